@@ -1,0 +1,45 @@
+// Every quantity is a whole number of tenths: of a degree, of a percent or of an amp. So the check
+// is exact, and no rounding error can decide whether a map passes.
+
+type Tenths = Decimal(1)
+
+// Writes 125 as "12.5", and 120 as "12.0".
+pub fn fixed(tenths: Int) -> Text { Tenths.units(tenths).text() }
+
+// Writes 125 as "12.5", and 120 as "12".
+pub fn short(tenths: Int) -> Text { fixed(tenths).without_trailing_zeros() }
+
+// Reads a number that has at most one decimal place.
+pub fn read_exact(text: Str) -> Int? { Tenths.read(respelled(text))?.units }
+
+// Reads a number that isn't negative, and drops whatever is finer than a tenth. For a limit and
+// for a ceiling alike, the lower current is the safer one.
+pub fn read_rounding_down(text: Str) -> Int? {
+  number = try respelled(text).to_float()
+  if number < 0.0 { return none }
+  Tenths.from_float(number, :down)?.units
+}
+
+// Accepts a typographic minus and a decimal comma. "1,200" is left unreadable, since it could be
+// either of two numbers.
+fn respelled(text: Str) -> Text {
+  plain = text.trim().replace("−", "-")
+  (_, decimals) = plain.cut(',')
+  if decimals is some(digits) and digits.size < 3 { plain.replace(",", ".") } else { plain }
+}
+
+expect fixed(120) == "12.0" and fixed(-5) == "-0.5"
+expect short(1000) == "100" and short(125) == "12.5" and short(0) == "0"
+expect read_exact(" −7,5 ") == -75
+expect read_exact("7.55") is none
+expect read_rounding_down("12.39") == 123
+expect read_rounding_down("0.3") == 3
+
+test "text that isn't a current is refused" {
+  expect read_rounding_down(each("", "-0.01", "1,200", "1e99", "NaN", "a")) is none
+}
+
+test "what's written reads back" (tenths: u16) {
+  expect read_exact(short(-Int(tenths))) == -Int(tenths)
+  expect read_rounding_down(fixed(tenths)) == Int(tenths)
+}
