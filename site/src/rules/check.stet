@@ -1,0 +1,73 @@
+// Compares the limits with the ceiling at every crossing of both tables' axis points. Why that's
+// enough for all the spots between the crossings is proved in between.stet.
+import ./axis { Point }
+import ./grid { Spot }
+import ./surface { Ceiling, Exact, Limits, ceiling_at, limit_at }
+
+pub type Verdict = passes | untested | overshoots
+
+// What both tables say at one spot.
+pub data Reading { spot: Spot, limit: Exact, ceiling: Exact? }
+
+pub fn reading_at(limits: Limits, ceiling: Ceiling, spot: Spot) -> Reading {
+  Reading { spot, limit: limit_at(limits, spot), ceiling: ceiling_at(ceiling, spot) }
+}
+
+// A limit may equal the ceiling. An untested spot doesn't pass, even with a limit of zero.
+pub fn Reading.verdict(self) -> Verdict {
+  ceiling = @ceiling else return :untested
+  if @limit.exceeds(ceiling) { :overshoots } else { :passes }
+}
+
+pub fn verdict_at(limits: Limits, ceiling: Ceiling, spot: Spot) -> Verdict {
+  reading_at(limits, ceiling, spot).verdict()
+}
+
+// Whether any spot with a temperature from either table, and a charge level from either table,
+// gets this verdict.
+pub spec fn any_crossing(limits: Limits, ceiling: Ceiling, verdict: Verdict) -> Bool {
+  any temperature in limits.temperatures.points + ceiling.temperatures.points {
+    any charge in limits.charges.points + ceiling.charges.points {
+      verdict_at(limits, ceiling, Spot { temperature, charge }) == verdict
+    }
+  }
+}
+
+// `readings` has a row for each of `temperatures`, and in that a reading for each of `charges`.
+pub type Check {
+  pub readonly temperatures: List<Point>,
+  pub readonly charges: List<Point>,
+  pub readonly readings: List<List<Reading>>,
+  pub readonly verdict: Verdict,
+}
+
+pub fn Check.new(limits: Limits, ceiling: Ceiling) -> Check {
+  claim (result.verdict == :overshoots) == any_crossing(limits, ceiling, :overshoots)
+  claim (result.verdict == :passes)
+    == (not any_crossing(limits, ceiling, :overshoots)
+      and not any_crossing(limits, ceiling, :untested))
+
+  temperatures = axis.merged(limits.temperatures, ceiling.temperatures)
+  charges = axis.merged(limits.charges, ceiling.charges)
+  readings = temperatures.map(temperature => {
+    charges.map(charge => reading_at(limits, ceiling, Spot { temperature, charge }))
+  })
+
+  Check { temperatures, charges, readings, verdict: worst_of(readings) }
+}
+
+fn worst_of(readings: [List<Reading>]) -> Verdict {
+  if readings.any(row => row.any(reading => reading.verdict() == :overshoots)) {
+    return :overshoots
+  }
+
+  if readings.any(row => row.any(reading => reading.verdict() == :untested)) { return :untested }
+  :passes
+}
+
+// How many crossings get this verdict.
+pub fn Check.count(self, verdict: Verdict) -> Int {
+  @readings.sum(row => row.count(reading => reading.verdict() == verdict))
+}
+
+pub fn Check.size(self) -> Int { @temperatures.size * @charges.size }

@@ -1,0 +1,40 @@
+import ./tables { at, blank, ceiling_of, limits_of }
+import ./surface { Cell }
+
+test "an overshoot is found where one table's row crosses the other's column" {
+  // The limits have a ridge along 10 °C, and the ceiling has a valley along 50 %. Every cell of
+  // either table passes.
+  limits = limits_of([0, 10, 20], [0, 100], [[10, 10], [50, 50], [10, 10]])
+  ceiling = ceiling_of([0, 20], [0, 50, 100], [[60, 40, 60], [60, 40, 60]])
+  check = Check(limits, ceiling)
+  expect check.verdict == :overshoots
+  expect (check.size(), check.count(:overshoots), check.count(:passes)) == (9, 1, 8)
+  expect verdict_at(limits, ceiling, at(10, 50)) == :overshoots
+}
+
+test "a limit may equal the ceiling, but not pass it by the smallest fraction" {
+  ceiling = ceiling_of([0, 1, 100], [0, 100], [[10, 10], [10, 10], [99, 99]])
+  var limits = limits_of([0, 100], [0, 100], [[10, 10], [10, 10]])
+  expect Check(limits, ceiling).verdict == :passes
+  limits.set(1, 1, Cell { current: 101 })
+  expect Check(limits, ceiling).count(:overshoots) == 1
+}
+
+test "an untested region doesn't pass, even at zero amps" {
+  limits = limits_of([0, 20], [0, 100], [[0, 0], [0, 0]])
+  with_hole = ceiling_of([0, 10, 20], [0, 100], [[9, 9], [9, blank], [9, 9]])
+  too_narrow = ceiling_of([0, 19], [0, 100], [[9, 9], [9, 9]])
+  expect Check(limits, with_hole).verdict == :untested
+  expect Check(limits, too_narrow).verdict == :untested
+}
+
+test "past the map's edge, the current that's held there is checked" {
+  limits = limits_of([0, 20], [0, 100], [[30, 30], [30, 30]])
+  ceiling = ceiling_of([-20, 0, 20], [0, 100], [[5, 5], [30, 30], [30, 30]])
+  expect Check(limits, ceiling).count(:overshoots) == 2
+}
+
+test "an overshoot is reported ahead of an untested region" {
+  limits = limits_of([0, 20], [0, 100], [[10, 0], [0, 0]])
+  expect Check(limits, ceiling_of([0, 20], [0, 100], [[9, 9], [9, blank]])).verdict == :overshoots
+}
