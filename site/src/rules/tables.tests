@@ -1,6 +1,7 @@
 // Helpers that make tables for tests. They take whole degrees, percents and amps.
+import random
 import ./axis { Axis, Point }
-import ./grid { Spot }
+import ./grid { Range, Spot }
 import ./surface { Ceiling, Cell, Current, Limits }
 
 // Stands for an untested cell in `ceiling_of`.
@@ -24,4 +25,35 @@ pub fn ceiling_of(temperatures: [Int], charges: [Int], amps: [List<Int>]) -> Cei
   grid.build(axis_of(temperatures), axis_of(charges), (row, column) => {
     Current.of(amps[row][column] * 10)
   })
+}
+
+// The currents of a map, in tenths of an amp.
+pub fn tenths_in(limits: Limits) -> List<List<Int>> {
+  limits.rows.map(row => row.map(cell => Int(cell.current)))
+}
+
+pub fn one_cell(row: Size, column: Size) -> Range {
+  Range { top: row, bottom: row, left: column, right: column }
+}
+
+// A small, uneven map that a seed repeats, with about one cell in five locked.
+pub fn random_limits(seed: u32) -> Limits {
+  var rng = random.new(seed)
+  grid.build(random_axis(edit rng), random_axis(edit rng), (_, _) => {
+    Cell { current: rng.below(2000), is_locked: rng.below(5) == 0 }
+  })
+}
+
+// The same for a ceiling, with about one cell in twenty untested.
+pub fn random_ceiling(seed: u32) -> Ceiling {
+  var rng = random.new(Int(seed) + 1)
+  grid.build(random_axis(edit rng), random_axis(edit rng), (_, _) => {
+    if rng.below(20) == 0 { none } else { Current.of(rng.below(2000)) }
+  })
+}
+
+fn random_axis(edit rng: random.Rng) -> Axis {
+  var points: List<Int> = [rng.below(5)]
+  for _ in 0..=rng.below(4) { points.push(points[points.size - 1] + 1 + rng.below(15)) }
+  axis_of(points)
 }
