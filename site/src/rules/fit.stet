@@ -1,0 +1,151 @@
+// Moves the limits toward the ceiling: down where they overshoot, or up where there's room. These
+// only propose currents. `revised` spares the locks, and the check judges the result.
+import ./axis { Axis, Point, Span }
+import ./check { Check }
+import ./edits { respects_locks, revised }
+import ./grid { Range }
+import ./surface { Ceiling, Limits, max_current }
+
+// Room is handed out a part at a time, so that the first cell doesn't take its neighbors' share.
+const rounds = 8
+
+type Currents = List<List<Int>>
+
+// How much one cell counts at a crossing.
+data Share { row: Size, column: Size, weight: Int }
+
+// A tested crossing passes if its cells' weighted sum is at most `most`.
+data Budget { shares: List<Share>, most: Int }
+
+// Lowers unlocked cells in the range until nothing that they can mend is over the ceiling. No cell
+// is left lower than it has to be, given its neighbors.
+pub fn lowered(limits: Limits, ceiling: Ceiling, range: Range) -> Limits {
+  claim respects_locks(limits, result, range)
+
+  budgets = budgets_of(limits, Check(limits, ceiling))
+  original = currents_of(limits)
+  var currents = copy original
+  for budget in budgets {
+    free = budget.shares.filter(share => is_free(limits, range, share.row, share.column))
+    cut(edit currents, budget, free)
+  }
+
+  // A later cut may have made an earlier one needless.
+  grow(edit currents, budgets, original)
+  revised(limits, range, (row, column) => currents[row][column])
+}
+
+// Raises unlocked cells in the range as far as the ceiling allows. A cell that has any share in an
+// overshoot or an untested region stays as it is.
+pub fn raised(limits: Limits, ceiling: Ceiling, range: Range) -> Limits {
+  claim respects_locks(limits, result, range)
+
+  check = Check(limits, ceiling)
+  failing = cells_near_failures(limits, check)
+  var currents = currents_of(limits), caps = currents_of(limits)
+  for row in range.top..=range.bottom {
+    for column in range.left..=range.right {
+      if is_free(limits, range, row, column) and not failing.any(near => near.has(row, column)) {
+        caps[row][column] = max_current
+      }
+    }
+  }
+
+  grow(edit currents, budgets_of(limits, check), caps)
+  revised(limits, range, (row, column) => currents[row][column])
+}
+
+fn is_free(limits: Limits, range: Range, row: Size, column: Size) -> Bool {
+  range.has(row, column) and not limits.rows[row][column].is_locked
+}
+
+fn currents_of(limits: Limits) -> Currents {
+  limits.rows.map(cells => cells.map(cell => Int(cell.current)))
+}
+
+// Those with the fewest cells come first, since they leave the least choice.
+fn budgets_of(limits: Limits, check: Check) -> List<Budget> {
+  var budgets = List<Budget>()
+  for readings in check.readings {
+    for reading in readings {
+      ceiling = reading.ceiling else continue
+      rows = limits.temperatures.locate(reading.spot.temperature)
+      columns = limits.charges.locate(reading.spot.charge)
+      most = ceiling.sum * reading.limit.weight / ceiling.weight
+      budgets.push(Budget { shares: shares_of(rows, columns), most })
+    }
+  }
+
+  budgets.sorted_by(budget => budget.shares.size)
+}
+
+fn shares_of(rows: Span, columns: Span) -> List<Share> {
+  [
+    Share { row: rows.low, column: columns.low, weight: rows.low_weight * columns.low_weight },
+    Share { row: rows.low, column: columns.high, weight: rows.low_weight * columns.high_weight },
+    Share { row: rows.high, column: columns.low, weight: rows.high_weight * columns.low_weight },
+    Share { row: rows.high, column: columns.high, weight: rows.high_weight * columns.high_weight },
+  ].filter(share => share.weight > 0)
+}
+
+fn weighted_sum(currents: Currents, shares: [Share]) -> Int {
+  shares.sum(share => share.weight * currents[share.row][share.column])
+}
+
+// This is negative if the crossing is over the ceiling.
+fn Budget.room(self, currents: Currents) -> Int { @most - weighted_sum(currents, @shares) }
+
+// Takes most from the cells that count most, which is the smallest change that meets the budget.
+// If even zeros in the `free` cells wouldn't meet it, they're left alone.
+fn cut(edit currents: Currents, budget: Budget, free: [Share]) {
+  if budget.room(currents) + weighted_sum(currents, free) < 0 { return }
+  while budget.room(currents) < 0 {
+    excess = -budget.room(currents)
+    givers = free.filter(share => currents[share.row][share.column] > 0)
+    squares = givers.sum(share => share.weight * share.weight)
+    for share in givers {
+      edit current = currents[share.row][share.column]
+      current -= min(current, (excess * share.weight).ceil_div(squares))
+    }
+  }
+}
+
+// Raises each cell toward its cap, without using more room than any of its crossings has.
+fn grow(edit currents: Currents, budgets: [Budget], caps: Currents) {
+  var weights_by_cell = Map<(Size, Size), List<(Size, Int)>>()
+  for index, budget in budgets {
+    for share in budget.shares {
+      weights_by_cell.get_or_insert((share.row, share.column), []).push((index, share.weight))
+    }
+  }
+
+  for parts in reverse 1..=rounds {
+    for place, weights in weights_by_cell {
+      (row, column) = place
+      var rise = caps[row][column] - currents[row][column]
+      for (index, weight) in weights { rise = min(rise, budgets[index].room(currents) / weight) }
+      currents[row][column] += max(rise, 0) / parts
+    }
+  }
+}
+
+// For each crossing that doesn't pass, the cells that have a share in the four tiles around it.
+fn cells_near_failures(limits: Limits, check: Check) -> List<Range> {
+  var ranges = List<Range>()
+  for row, readings in check.readings {
+    for column, reading in readings {
+      if reading.verdict() == :passes { continue }
+      (top, bottom) = reach(limits.temperatures, check.temperatures, row)
+      (left, right) = reach(limits.charges, check.charges, column)
+      ranges.push(Range { top, bottom, left, right })
+    }
+  }
+
+  ranges
+}
+
+fn reach(own: Axis, points: [Point], index: Size) -> (Size, Size) {
+  before = points[max(index - 1, 0)]
+  after = points[min(index + 1, points.size - 1)]
+  (own.locate(before).low, own.locate(after).high)
+}

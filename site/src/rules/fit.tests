@@ -1,0 +1,84 @@
+import ./check { verdict_at }
+import ./grid { Spot }
+import ./surface { limit_at }
+import ./tables { blank, ceiling_of, limits_of, one_cell, random_ceiling, random_limits, tenths_in }
+
+fn valley() -> Ceiling {
+  ceiling_of([0, 20], [0, 50, 100], [[60, 40, 60], [60, 60, 60]])
+}
+
+fn flat() -> Limits { limits_of([0, 20], [0, 100], [[50, 50], [50, 50]]) }
+
+test "an overshoot between two cells is shared by both" {
+  expect tenths_in(lowered(flat(), valley(), flat().whole())) == [[400, 400], [500, 500]]
+}
+
+test "if one of the two is locked, the other gives it all" {
+  limits = edits.with_locks(flat(), one_cell(0, 0), true)
+  expect tenths_in(lowered(limits, valley(), limits.whole())) == [[500, 300], [500, 500]]
+}
+
+test "a cell isn't sacrificed to an overshoot that it can't mend" {
+  limits = limits_of([0, 20], [0, 100], [[90, 50], [50, 50]])
+  expect lowered(limits, valley(), one_cell(0, 1)) == limits
+}
+
+test "raising stops at a dip between the cells, and shares the room nearly evenly" {
+  limits = limits_of([0, 20], [0, 100], [[10, 10], [10, 10]])
+  currents = tenths_in(raised(limits, valley(), limits.whole()))
+  expect currents[1] == [600, 600]
+  expect currents[0].sum() == 800 and (currents[0][0] - currents[0][1]).abs() < 100
+}
+
+test "a cell that feeds an untested region isn't raised" {
+  limits = limits_of([0, 10, 20], [0, 100], [[1, 1], [1, 1], [1, 1]])
+  ceiling = ceiling_of([0, 15, 20], [0, 100], [[9, 9], [9, 9], [9, blank]])
+  expect tenths_in(raised(limits, ceiling, limits.whole())) == [[90, 90], [10, 10], [10, 10]]
+}
+
+test "a cell isn't raised if that would widen its neighbor's overshoot" {
+  limits = limits_of([0, 20], [0, 100], [[20, 1], [1, 1]])
+  ceiling = ceiling_of([0, 20], [0, 100], [[9, 9], [9, 9]])
+  expect raised(limits, ceiling, limits.whole()) == limits
+}
+
+test "the widest tables and the highest currents don't overflow" {
+  limits = limits_of([-100, 200], [-100, 200], [[9999, 9999], [9999, 9999]])
+  ceiling = ceiling_of(
+    [-100, -99, 200],
+    [-100, -99, 200],
+    [[9999, 9999, 9999], [9999, 0, 9999], [9999, 9999, 9999]],
+  )
+  expect Check(lowered(limits, ceiling, limits.whole()), ceiling).verdict == :passes
+}
+
+test "lowering an unlocked map mends every overshoot, and takes no more than it must" (seed: u32) {
+  limits = edits.with_locks(random_limits(seed), random_limits(seed).whole(), false)
+  ceiling = random_ceiling(seed)
+  after = lowered(limits, ceiling, limits.whole())
+  expect Check(after, ceiling).verdict != :overshoots
+  for row, cells in after.rows {
+    for column, cell in cells {
+      expect cell.current <= limits.rows[row][column].current
+      if cell == limits.rows[row][column] { continue }
+      expect Check(edits.shifted(after, one_cell(row, column), 1), ceiling).verdict == :overshoots
+    }
+  }
+}
+
+test "raising lifts no spot that ends up over the ceiling or untested" (seed: u32) {
+  (limits, ceiling) = (random_limits(seed), random_ceiling(seed))
+  after = raised(limits, ceiling, limits.whole())
+  for temperature in 0..=600 by 25 {
+    for charge in 0..=600 by 25 {
+      spot = Spot { temperature, charge }
+      is_covered = (limits.temperatures.covers(temperature)
+          or ceiling.temperatures.covers(temperature))
+        and (limits.charges.covers(charge) or ceiling.charges.covers(charge))
+      expect not limit_at(limits, spot).exceeds(limit_at(after, spot))
+      if is_covered and limit_at(after, spot).exceeds(limit_at(limits, spot)) {
+        expect verdict_at(after, ceiling, spot) == :passes
+      }
+    }
+  }
+}
