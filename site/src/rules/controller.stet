@@ -1,0 +1,110 @@
+// The table as the controller gets it, in whole steps of current.
+import ./between { no_gap_hides, no_overshoot_hides }
+import ./check { Check, any_crossing, verdict_at }
+import ./grid { Spot }
+import ./surface { Ceiling, Cell, Current, Limits, limit_at }
+
+// The controller's smallest change of current, in tenths of an amp.
+pub type Step = Int where 1 <= it <= 1000
+
+pub data Overshoots {}
+
+// `limits` has the currents that the controller will really allow. `has_passed` is false if some of
+// the map is untested, and the files then say so.
+pub type Export {
+  pub readonly limits: Limits,
+  pub readonly step: Step,
+  pub readonly has_passed: Bool,
+}
+
+pub fn Export.new(limits: Limits, ceiling: Ceiling, step: Step) -> Export {
+  claim fails == any_crossing(limits, ceiling, :overshoots)
+  claim if succeeds {
+    result.step == step and is_rounded_down(limits, result.limits, step)
+  }
+
+  claim if succeeds {
+    result.has_passed == not any_crossing(limits, ceiling, :untested)
+  }
+
+  // Whatever the rules above say, the vehicle is never told to charge above a tested ceiling, and
+  // is only told that a map passed if all of it was tested.
+  claim every spot: Spot {
+    if succeeds { verdict_at(result.limits, ceiling, spot) != :overshoots }
+  }
+
+  claim every spot: Spot {
+    if succeeds and result.has_passed and is_on_map(limits, spot) {
+      verdict_at(result.limits, ceiling, spot) == :passes
+    }
+  }
+
+  verdict = Check(limits, ceiling).verdict
+  if verdict == :overshoots { fail Overshoots {} }
+  rounded = rounded_down(limits, step)
+  prove every spot: Spot { verdict_at(rounded, ceiling, spot) != :overshoots } by {
+    no_overshoot_hides(limits, ceiling, spot)
+    rounding_adds_no_overshoot(limits, rounded, step, ceiling, spot)
+  }
+
+  prove every spot: Spot {
+    if verdict == :passes and is_on_map(limits, spot) {
+      verdict_at(rounded, ceiling, spot) != :untested
+    }
+  } by {
+    no_gap_hides(limits, ceiling, spot)
+  }
+
+  Export { limits: rounded, step, has_passed: verdict == :passes }
+}
+
+// The number that the controller stores for a cell.
+pub fn Export.steps(self, row: Size, column: Size) -> Int {
+  claim result * @step <= @limits.rows[row][column].current < (result + 1) * @step
+
+  @limits.rows[row][column].current / @step
+}
+
+pub spec fn is_on_map(limits: Limits, spot: Spot) -> Bool {
+  limits.temperatures.covers(spot.temperature) and limits.charges.covers(spot.charge)
+}
+
+// Each current is a whole number of steps, is no higher than it was, and has lost less than a step.
+pub spec fn is_rounded_down(before: Limits, after: Limits, step: Step) -> Bool {
+  after.temperatures == before.temperatures
+    and after.charges == before.charges
+    and every row, cells in before.rows {
+      every column, cell in cells {
+        after.rows[row][column].current % step == 0
+          and cell.current - step < after.rows[row][column].current <= cell.current
+      }
+    }
+}
+
+fn rounded_down(limits: Limits, step: Step) -> Limits {
+  claim is_rounded_down(limits, result, step)
+
+  grid.build(limits.temperatures, limits.charges, (row, column) => {
+    Cell { current: whole_steps(limits.rows[row][column].current, step) }
+  })
+}
+
+fn whole_steps(current: Current, step: Step) -> Current {
+  claim result % step == 0 and current - step < result <= current
+
+  current / step * step
+}
+
+proof fn rounding_adds_no_overshoot(
+  before: Limits,
+  after: Limits,
+  step: Step,
+  ceiling: Ceiling,
+  spot: Spot,
+) {
+  require is_rounded_down(before, after, step) and verdict_at(before, ceiling, spot) != :overshoots
+  claim verdict_at(after, ceiling, spot) != :overshoots
+
+  prove limit_at(after, spot).weight == limit_at(before, spot).weight
+  prove limit_at(after, spot).sum <= limit_at(before, spot).sum
+}
