@@ -1,0 +1,57 @@
+// Reads what a person types, pastes or opens, and says what's wrong with it if anything is.
+import ./axis { Axis, AxisError, Point, max_points }
+import ./grid { Side }
+import ./surface { Current, max_current }
+import ./tenths
+
+// Why something wasn't done, as a sentence to show.
+pub data Refusal { reason: Text }
+
+pub fn refuse(reason: Str) -> never fails Refusal { fail Refusal { reason } }
+
+pub fn read_current(text: Str) -> Current {
+  if text.is_blank() { refuse("A limit can't be blank.") }
+  amps = text.trim().strip_suffix("A") else text
+  if tenths.read_rounding_down(amps) is some(number) and Current.of(number) is some(current) {
+    return current
+  }
+
+  refuse("“{text.trim()}” isn't a current from 0 to {tenths.short(max_current)} A.")
+}
+
+// A blank cell of the ceiling, or one with a dash, wasn't tested.
+pub fn read_tested(text: Str) -> Current? {
+  if text.trim() is "" | "-" | "–" | "—" { none } else { read_current(text) }
+}
+
+pub fn read_point(side: Side, text: Str) -> Point {
+  range = "from {tenths.short(side.least)} to {side.show(side.most)}"
+  side.read(text) else refuse("“{text.trim()}” isn't a number {range}, with at most one decimal.")
+}
+
+// Reads points that are separated by spaces, commas or semicolons.
+pub fn read_axis(side: Side, text: Str) -> Axis {
+  axis_from(side, text.replace(",", " ").replace(";", " ").words().map(word => Text(word)).list())
+}
+
+pub fn axis_from(side: Side, texts: [Text]) -> Axis {
+  points = texts.map(text => read_point(side, text))
+  Axis(points) catch error { refuse(explain(side, error)) }
+}
+
+pub fn explain(side: Side, error: AxisError) -> Text {
+  match error {
+    :too_few => "{side.label} needs at least 2 points."
+    :too_many => "{side.label} can have at most {max_points} points."
+    :out_of_order => "{side.label} points have to strictly increase."
+  }
+}
+
+expect read_current(" 12.59 A") == 125
+expect read_current(each("", "-1", "10000", "high")) fails Refusal { .. }
+expect read_tested(" – ") is none and read_tested("0") == 0
+expect read_axis(:temperature, "-20, -7.5;0  25").points == [-200, -75, 0, 250]
+
+expect read_axis(:charge, "0 50 50") fails Refusal {
+  reason: "Charge points have to strictly increase.",
+}

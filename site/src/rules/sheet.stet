@@ -1,0 +1,80 @@
+// A table in amps as a spreadsheet has it, with charge levels along the top and temperatures down
+// the left.
+import csv
+import ./entry { Refusal, refuse }
+import ./grid { Grid }
+import ./surface { Ceiling, Cell, Limits }
+import ./tenths
+
+pub fn read_limits(text: Str) -> Limits {
+  texts = read_texts(text)
+  var limits = grid.filled(texts.temperatures, texts.charges, Cell { current: 0 })
+  for row, cells in texts.rows {
+    for column, cell in cells {
+      current = entry.read_current(cell) catch refusal { refuse_at(texts, row, column, refusal) }
+      limits.set(row, column, Cell { current })
+    }
+  }
+
+  limits
+}
+
+pub fn read_ceiling(text: Str) -> Ceiling {
+  texts = read_texts(text)
+  var ceiling: Ceiling = grid.filled(texts.temperatures, texts.charges, none)
+  for row, cells in texts.rows {
+    for column, cell in cells {
+      tested = entry.read_tested(cell) catch refusal { refuse_at(texts, row, column, refusal) }
+      ceiling.set(row, column, tested)
+    }
+  }
+
+  ceiling
+}
+
+fn refuse_at(texts: Grid<Text>, row: Size, column: Size, refusal: Refusal) -> never fails Refusal {
+  refuse("At {texts.spot(row, column).show()}: {refusal.reason}")
+}
+
+fn read_texts(text: Str) -> Grid<Text> {
+  all_lines = csv.rows(text, csv.guess_separator(text)) catch error {
+    refuse("That isn't CSV: {error}.")
+  }
+
+  lines = all_lines.filter(cells => not cells.all(cell => cell.is_blank()))
+  header = lines.first() else refuse("There's no table in that file.")
+  body = lines[1..]
+
+  // A short row may have lost a cell from anywhere, which would put the rest in the wrong columns.
+  if body.first_where(cells => cells.size != header.size) is some(cells) {
+    refuse("The row that starts with “{cells[0]}” doesn't have as many cells as the first row.")
+  }
+
+  temperatures = entry.axis_from(:temperature, body.map(cells => cells[0]))
+  charges = entry.axis_from(:charge, header[1..])
+  grid.build(temperatures, charges, (row, column) => body[row][column + 1])
+}
+
+pub fn limit_texts(limits: Limits) -> Grid<Text> {
+  grid.build(limits.temperatures, limits.charges, (row, column) => {
+    tenths.fixed(limits.rows[row][column].current)
+  })
+}
+
+pub fn ceiling_texts(ceiling: Ceiling) -> Grid<Text> {
+  grid.build(ceiling.temperatures, ceiling.charges, (row, column) => {
+    if ceiling.rows[row][column] is some(current) { tenths.fixed(current) } else { "" }
+  })
+}
+
+pub fn write(texts: Grid<Text>) -> Text {
+  var writer = csv.Writer.for_programs(',', line_ending: :lf)
+  writer.write_row(
+    [Text("A by degC and %")] + texts.charges.points.map(point => tenths.short(point))
+  )
+  for row, temperature in texts.temperatures.points {
+    writer.write_row([tenths.short(temperature)] + texts.rows[row])
+  }
+
+  writer.take_text()
+}
