@@ -1,0 +1,57 @@
+.cells { overflow: auto; padding: 0 0.5rem 0.5rem 0; outline: none }
+
+table {
+  width: 100%;
+  margin: 0;
+  border: 0;
+  border-collapse: separate;
+  border-spacing: 0;
+  font-variant-numeric: tabular-nums;
+  user-select: none;
+}
+
+th, td { padding: 0; border: 0; text-align: center; vertical-align: middle; white-space: nowrap }
+th { font-size: 0.85rem; font-weight: 600; color: var(--muted-foreground) }
+th[scope="row"], .corner { position: sticky; left: 0; z-index: 3; width: 4.2rem; background: var(--card) }
+.corner { font-size: 0.8rem; color: var(--muted-foreground) }
+
+tbody td {
+  position: relative;
+  min-width: 3.9rem;
+  height: 2.85rem;
+  line-height: 1.15;
+  cursor: cell;
+  border: 1px solid var(--card);
+  border-radius: 4px;
+  background: color-mix(in oklab, var(--heat-color) calc(7% + var(--heat) * 0.55%), var(--card));
+}
+
+.current { display: block; font-weight: 600 }
+small { display: block; font-size: 0.72rem; color: color-mix(in oklab, var(--foreground) 72%, transparent) }
+
+td[data-kind="overshoot"] { color: white; background: var(--overshoot-fill) }
+td[data-kind="overshoot"] small { color: white }
+td[data-kind="untested"] { background: var(--hatching) }
+
+/* Unused capacity folds down a cell's corner. */
+td[data-kind="unused"]::before {
+  content: "";
+  position: absolute;
+  inset: 0 0 auto auto;
+  border: 6px solid var(--unused-fill);
+  border-bottom-color: transparent;
+  border-left-color: transparent;
+}
+
+.mark {
+  position: absolute;
+  z-index: 2;
+  width: 11px;
+  height: 11px;
+  transform: translate(-50%, -50%) rotate(45deg);
+  border: 1.5px solid var(--card);
+  background: var(--untested);
+}
+
+.mark[data-verdict="overshoots"] { background: var(--overshoot-fill) }
+

@@ -1,0 +1,29 @@
+// The phrases that several views share.
+import ../rules/check { Check, Reading }
+import ../rules/findings { Finding, margin_of }
+import ../rules/tenths
+
+pub fn amps(current: Int) -> Text { "{tenths.fixed(current)} A" }
+
+// How the limit compares with the ceiling at one spot.
+pub fn standing(reading: Reading) -> Text {
+  margin = margin_of(reading) else return "untested"
+  if margin < 0 { "{amps(-margin)} over" } else { "{amps(margin)} spare" }
+}
+
+// Such as "3 overshoots and 1 untested region", or "" if there are none.
+pub fn failures(findings: [Finding]) -> Text {
+  overshoots = findings.count(finding => finding.kind == :overshoot)
+  untested = findings.count(finding => finding.kind == :untested)
+  var parts = List<Text>()
+  if overshoots > 0 { parts.push(overshoots.with_noun("overshoot", "overshoots")) }
+  if untested > 0 {
+    parts.push(untested.with_noun("untested region", "untested regions"))
+  }
+
+  parts.join(" and ")
+}
+
+pub fn verdict(check: Check, findings: [Finding]) -> Text {
+  if check.verdict == :passes { "Passes" } else { "Doesn't pass: {failures(findings)}" }
+}
