@@ -71,3 +71,15 @@ pub fn Check.count(self, verdict: Verdict) -> Int {
 }
 
 pub fn Check.size(self) -> Int { @temperatures.size * @charges.size }
+
+// The highest current in either table.
+pub fn Check.highest(self) -> Int {
+  var highest = 0
+  for row in @readings {
+    for reading in row {
+      highest = max(highest, max(reading.limit.rounded_up(), reading.ceiling?.rounded_up() else 0))
+    }
+  }
+
+  highest
+}

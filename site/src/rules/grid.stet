@@ -35,6 +35,11 @@ pub fn Range.has(self, row: Int, column: Int) -> Bool {
   @top <= row <= @bottom and @left <= column <= @right
 }
 
+// Whether it includes this row, or this column.
+pub fn Range.spans(self, side: Side, index: Size) -> Bool {
+  if side == :temperature { @top <= index <= @bottom } else { @left <= index <= @right }
+}
+
 pub fn Range.height(self) -> Int { @bottom - @top + 1 }
 pub fn Range.width(self) -> Int { @right - @left + 1 }
 

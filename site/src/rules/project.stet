@@ -2,8 +2,10 @@
 import json { Json }
 import ./axis { Axis }
 import ./controller { Step }
+import ./edits
+import ./entry
 import ./findings { Slack }
-import ./grid { Grid, Side }
+import ./grid { Grid, Range, Side }
 import ./sheet
 import ./surface { Ceiling, Limits }
 
@@ -37,4 +39,40 @@ pub fn Project.axis(self, layer: Layer, side: Side) -> read Axis {
 
 pub fn Project.texts(self, layer: Layer) -> Grid<Text> {
   if layer == :limits { sheet.limit_texts(@limits) } else { sheet.ceiling_texts(@ceiling) }
+}
+
+// Puts each text in the cell at the same place in the range. Locked cells are skipped, and if any
+// text isn't a current, nothing changes.
+pub fn Project.entering(self, layer: Layer, range: Range, texts: [List<Text>]) -> Project {
+  if layer == :limits {
+    currents = texts.map(line => line.map(text => entry.read_current(text)))
+    limits =
+      edits.revised(@limits, range, (row, column) => currents[row - range.top][column - range.left])
+    return Project { ..self, limits }
+  }
+
+  var ceiling = copy @ceiling
+  for down, line in texts {
+    for across, text in line {
+      ceiling.set(range.top + down, range.left + across, entry.read_tested(text))
+    }
+  }
+
+  Project { ..self, ceiling }
+}
+
+pub fn Project.filling(self, layer: Layer, range: Range, text: Str) -> Project {
+  @entering(layer, range, List.filled(range.height(), List.filled(range.width(), Text(text))))
+}
+
+// How many of a table's currents differ in `next`, which has the same axes.
+pub fn Project.count_changes(self, next: Project, layer: Layer) -> Int {
+  (before, after) =
+    (@texts(layer).rows.flat_map(row => row), next.texts(layer).rows.flat_map(row => row))
+  var count = 0
+  for index, text in before {
+    if after[index] != text { count += 1 }
+  }
+
+  count
 }

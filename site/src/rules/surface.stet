@@ -22,6 +22,7 @@ pub data Exact { sum: Int where 0 <= it <= 899_991_000_000, weight: Int where 1 
 pub fn Exact.exceeds(self, other: Exact) -> Bool { @sum * other.weight > other.sum * @weight }
 
 pub fn Exact.rounded_down(self) -> Int { @sum / @weight }
+pub fn Exact.rounded_up(self) -> Int { @sum.ceil_div(@weight) }
 
 // In tenths of an amp. This is for drawing, and never decides a verdict.
 pub fn Exact.approximate(self) -> F64 { F64(@sum) / F64(@weight) }

@@ -1,11 +1,40 @@
 // The project, which is saved in the browser, and all that's worked out from it.
 import storage
+import extra/undo
 import ../rules/check { Check }
 import ../rules/findings { findings_of }
-import ../rules/project { sample }
+import ../rules/project { Project, sample }
+import ./typing
 
-live saved = storage.slot("project", sample())
+live saved = storage.slot("project", sample(), on.outside_change: follow_other_tab())
+var history = undo.History<Project>.new(max_steps: 200)
 
 pub live current = @saved.value
 pub live check = Check(@current.limits, @current.ceiling)
 pub live findings = findings_of(@check, @current.limits, @current.slack)
+pub live can_undo = @history.can_undo()
+pub live can_redo = @history.can_redo()
+
+// Saves the project as one step for Undo. Returns false if it's no different.
+pub fn commit(next: Project) -> ignorable Bool {
+  if next == @saved.value { return false }
+  @history.record(@saved.value)
+  @saved.set(next)
+  true
+}
+
+pub fn go_back() {
+  var project = copy @saved.value
+  if @history.undo(edit project) { @saved.set(project) }
+}
+
+pub fn go_forward() {
+  var project = copy @saved.value
+  if @history.redo(edit project) { @saved.set(project) }
+}
+
+// Undo would erase the other tab's work, and an entry under way may be for cells that have gone.
+fn follow_other_tab() {
+  @history.clear()
+  typing.cancel()
+}

@@ -55,3 +55,40 @@ td[data-kind="unused"]::before {
 
 .mark[data-verdict="overshoots"] { background: var(--overshoot-fill) }
 
+table:focus-visible { outline: none }
+th.active { color: var(--foreground) }
+
+/* Each selected cell draws its own part of the range's outline. */
+td[aria-selected="true"]::after {
+  content: "";
+  position: absolute;
+  inset: -1px;
+  z-index: 1;
+  border: 0 solid var(--muted-foreground);
+  background: color-mix(in oklab, var(--foreground) 9%, transparent);
+  pointer-events: none;
+}
+
+table:focus-within td[aria-selected="true"]::after { border-color: var(--foreground) }
+td.top[aria-selected]::after { border-top-width: 2px }
+td.bottom[aria-selected]::after { border-bottom-width: 2px }
+td.left[aria-selected]::after { border-left-width: 2px }
+td.right[aria-selected]::after { border-right-width: 2px }
+td.cursor[aria-selected]::after { background: none }
+
+.lock { position: absolute; top: 2px; left: 2px; font-size: 0.7rem; line-height: 1 }
+
+input {
+  position: absolute;
+  inset: 0;
+  z-index: 4;
+  width: 100%;
+  min-width: 0;
+  height: 100%;
+  padding: 0;
+  border-radius: 2px;
+  background: var(--card);
+  color: var(--foreground);
+  font-weight: 600;
+  text-align: center;
+}

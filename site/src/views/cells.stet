@@ -1,30 +1,58 @@
-// The table of currents.
-import ../rules/check { reading_at }
+// The table of currents, which shows either the limits or the ceiling.
+import icons { Icon }
+import ../rules/check { Reading, reading_at }
 import ../rules/findings { kind_of }
 import ../rules/grid { Side }
 import ../rules/marks { Mark, marks_of }
+import ../rules/project { Layer }
 import ../rules/tenths
 import ../state/document
+import ../state/keys
+import ../state/selection
+import ../state/typing
 import ./words
 
-live limits = document.current.limits
-live marks = marks_of(document.check, @limits.temperatures, @limits.charges)
-live highest = @limits.rows.flat_map(cells => cells.map(cell => Int(cell.current))).max() else 0
+live marks = marks_of(document.check, selection.texts.temperatures, selection.texts.charges)
+
+// Both tables are shaded on one scale.
+live highest = document.check.highest()
+
+var is_sweeping = false
+
+task end_sweep {
+  run while @is_sweeping
+
+  await Window.wait_for(["pointerup", "pointercancel", "blur"])
+  @is_sweeping = false
+}
 
 pub view CellTable() {
   <div class="cells">
-    <table aria-label="Limit map">
+    <table
+      id="table"
+      role="grid"
+      tabindex="0"
+      autofocus
+      aria-label={selection.layer.label}
+      aria-multiselectable="true"
+      aria-activedescendant="cell-{selection.cursor.line}-{selection.cursor.column}"
+      on.keydown={if event.target_is_self { keys.press_in_table(event) }}
+    >
       <thead>
         <tr>
           <td class="corner">"Amps"</td>
-          for charge in @limits.charges.points { <th scope="col">{Side.charge.show(charge)}</th> }
+          for column in 0..selection.texts.charges.size() {
+            <Heading side={:charge} index={column}/>
+          }
         </tr>
       </thead>
       <tbody>
-        for row, temperature in @limits.temperatures.points key row {
+        for row, texts in selection.texts.rows key row {
           <tr>
-            <th scope="row">{Side.temperature.show(temperature)}</th>
-            for column in 0..@limits.charges.size() { <TableCell row={row} column={column}/> }
+            <Heading side={:temperature} index={row}/>
+            for column, text in texts key column {
+              <TableCell row={row} column={column} text={text}/>
+            }
           </tr>
         }
       </tbody>
@@ -32,27 +60,88 @@ pub view CellTable() {
   </div>
 }
 
-view TableCell(row: Size, column: Size) {
-  live reading = reading_at(@limits, document.current.ceiling, @limits.spot(row, column))
-  live current = @limits.rows[row][column].current
+view Heading(side: Side, index: Size) {
+  point = selection.texts.axis(side).points.get(index) else return
+
+  <th
+    scope={if side == :temperature { "row" } else { "col" }}
+    class.active={selection.range.spans(side, index)}
+  >
+    {side.show(point)}
+  </th>
+}
+
+view TableCell(row: Size, column: Size, text: Str) {
+  live reading =
+    reading_at(document.current.limits, document.current.ceiling, selection.texts.spot(row, column))
+  live kind = kind_of(@reading, document.current.slack)
+  live is_cursor = selection.cursor.line == row and selection.cursor.column == column
+  live is_selected = selection.range.has(row, column)
+  live is_locked =
+    selection.layer == :limits and document.current.limits.rows[row][column].is_locked
+
+  fn press(event: PointerEvent) {
+    if event.button != 0 or (@is_cursor and typing.entry is not none) { return }
+    typing.leave()
+    selection.go_to(row, column, extend: event.shift)
+    @is_sweeping = not event.touch
+  }
 
   <td
     id="cell-{row}-{column}"
-    data-kind={kind_of(@reading, document.current.slack)}
-    style.--heat={@current * 100 / max(@highest, 1)}
+    aria-selected={@is_selected}
+    class.cursor={@is_cursor}
+    class.top={@is_selected and row == selection.range.top}
+    class.bottom={@is_selected and row == selection.range.bottom}
+    class.left={@is_selected and column == selection.range.left}
+    class.right={@is_selected and column == selection.range.right}
+    data-kind={@kind}
+    style.--heat={own_current(selection.layer, @reading) * 100 / max(@highest, 1)}
+    on.pointerdown={press(event)}
+    on.pointerenter={if @is_sweeping { selection.go_to(row, column, extend: true) }}
+    on.dblclick={if typing.entry is none { typing.begin() }}
   >
-    <span class="current">{tenths.fixed(@current)}</span>
-    <small>
-      if @reading.ceiling is some(ceiling) {
-        "of {tenths.fixed(ceiling.rounded_down())}"
-      } else {
-        "untested"
-      }
-    </small>
+    <span class="current">
+      if text.is_empty() { "–" } else { {text} }
+    </span>
+    <small>{comparison(selection.layer, @reading)}</small>
+    if @is_locked {
+      <span class="lock" role="img" aria-label="Locked"><Icon name={icons.lock}/></span>
+    }
     for mark in @marks if mark.row == row and mark.column == column key (mark.down, mark.across) {
-      <GapMark mark={mark}/>
+      // An untested cell is warning enough of the untested crossings beside it.
+      if @kind != :untested or mark.reading.verdict() == :overshoots { <GapMark mark={mark}/> }
+    }
+    if @is_cursor and typing.entry is some(entry) {
+      <input
+        id="entry"
+        aria-label="Current in amps"
+        inputmode="decimal"
+        autocomplete="off"
+        value={entry.text}
+        on.input={typing.set_text(value)}
+        on.keydown={keys.press_in_entry(event)}
+        on.blur={typing.leave()}
+      />
     }
   </td>
+}
+
+fn own_current(layer: Layer, reading: Reading) -> Int {
+  if layer == :limits {
+    reading.limit.rounded_down()
+  } else {
+    reading.ceiling?.rounded_down() else 0
+  }
+}
+
+// What the other table says at the same spot.
+fn comparison(layer: Layer, reading: Reading) -> Text {
+  ceiling = reading.ceiling else return "untested"
+  match layer {
+    :limits => "of {tenths.fixed(ceiling.rounded_down())}"
+    :ceiling => "map {tenths.fixed(reading.limit.rounded_up())}"
+  }
 }
 
 view GapMark(mark: Mark) {

@@ -1,4 +1,5 @@
 import icons { Icon }
+import ../state/changes
 import ../state/document
 import ./words
 
@@ -13,5 +14,23 @@ pub view TopBar() {
       />
       {words.verdict(document.check, document.findings)}
     </p>
+    <div class="row end">
+      <button
+        class="ghost icon"
+        aria-label="Undo"
+        disabled={not document.can_undo}
+        on.click={changes.undo()}
+      >
+        <Icon name={icons.undo_2}/>
+      </button>
+      <button
+        class="ghost icon"
+        aria-label="Redo"
+        disabled={not document.can_redo}
+        on.click={changes.redo()}
+      >
+        <Icon name={icons.redo_2}/>
+      </button>
+    </div>
   </header>
 }

@@ -1,0 +1,60 @@
+// The keys that move about the table and type into it.
+import extra/data_table/cells { Move }
+import ./changes
+import ./selection
+import ./typing
+
+pub fn press_in_table(event: KeyEvent) {
+  if event.in_text_field or event.alt { return }
+  has_modifier = event.ctrl or event.meta
+  if cells.move_for(event.key, has_modifier, false) is some(move) {
+    selection.move(move, extend: event.shift)
+  } else if has_modifier {
+    if not press_with_modifier(event.key) { return }
+  } else if not press_plain(event.key) {
+    return
+  }
+
+  event.prevent_default()
+}
+
+fn press_with_modifier(key: Str) -> Bool {
+  match key {
+    "a" => selection.select(selection.texts.whole())
+    "c" => changes.copy_selection()
+    else => return false
+  }
+
+  true
+}
+
+fn press_plain(key: Str) -> Bool {
+  match key {
+    "Enter" | "F2" => typing.begin()
+    "Delete" | "Backspace" => changes.clear()
+    "Escape" => selection.go_to(selection.cursor.line, selection.cursor.column)
+    _ if key.size == 1 and key[0] is '0'..='9' | '.' | ',' => typing.begin(typed: key)
+    else => return false
+  }
+
+  true
+}
+
+pub fn press_in_entry(event: KeyEvent) {
+  match event.key {
+    "Escape" => typing.cancel()
+    "Enter" => keep_and_move(if event.shift { :up } else { :down })
+    "Tab" => keep_and_move(if event.shift { :back } else { :forward })
+    "ArrowUp" => keep_and_move(:up)
+    "ArrowDown" => keep_and_move(:down)
+    else => return
+  }
+
+  event.prevent_default()
+  if typing.entry is none { selection.focus_table() }
+}
+
+// A range that was filled stays selected.
+fn keep_and_move(move: Move) {
+  if typing.keep() and selection.size == 1 { selection.move(move) }
+}

@@ -1,0 +1,54 @@
+// Which table is showing, and which of its cells are selected.
+import extra/data_table/cells { Block, Cell, Move }
+import ../rules/grid { Range }
+import ../rules/project { Layer }
+import ./document
+
+const page_rows = 5
+
+pub var layer = Layer.limits
+
+// The selection runs from where it began to the cursor. Undo may shrink the table under them, so
+// everything else reads them through `within`.
+var start = Cell { line: 0, column: 0 }
+var end = Cell { line: 0, column: 0 }
+
+pub live texts = document.current.texts(@layer)
+live last = Cell { line: @texts.whole().bottom, column: @texts.whole().right }
+pub live cursor = within(@end, @last)
+pub live range = range_between(within(@start, @last), @cursor)
+pub live size = @range.height() * @range.width()
+
+fn within(cell: Cell, corner: Cell) -> Cell {
+  Cell { line: min(cell.line, corner.line), column: min(cell.column, corner.column) }
+}
+
+fn range_between(one: Cell, other: Cell) -> Range {
+  block = Block.between(one, other)
+  Range { top: block.top, bottom: block.bottom, left: block.left, right: block.right }
+}
+
+pub fn show(next: Layer) {
+  if next == @layer { return }
+  @layer = next
+  go_to(0, 0)
+}
+
+pub fn go_to(row: Size, column: Size, extend: Bool = false) {
+  @end = Cell { line: row, column }
+  if not extend { @start = @end }
+}
+
+pub fn move(step: Move, extend: Bool = false) {
+  next = @cursor.after(step, @last, page_rows)
+  go_to(next.line, next.column, extend: extend)
+  Window.scroll_into_view("cell-{next.line}-{next.column}")
+}
+
+// The cursor goes to the top left corner.
+pub fn select(cells: Range) {
+  go_to(cells.bottom, cells.right)
+  go_to(cells.top, cells.left, extend: true)
+}
+
+pub fn focus_table() { Window.focus("table") }

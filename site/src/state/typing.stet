@@ -1,0 +1,50 @@
+// A current that's being typed into the table.
+import ../rules/entry { Refusal }
+import ../rules/grid { Range }
+import ../rules/project { Layer }
+import ./changes
+import ./news
+import ./selection
+
+// An entry remembers its cells, since a click elsewhere moves the selection before it ends this.
+// `is_touched` is false until something is typed, so that opening a cell can't fill a range.
+pub data Entry { layer: Layer, range: Range, text: Text, is_touched: Bool }
+
+pub var entry: Entry? = none
+
+// Begins with what was typed, or else with what's in the cursor's cell.
+pub fn begin(typed: Str? = none) {
+  text = Text(typed else selection.texts.rows[selection.cursor.line][selection.cursor.column])
+  Window.focus("entry")
+  Window.place_caret("entry", text)
+  @entry = Entry {
+    layer: selection.layer,
+    range: selection.range,
+    text,
+    is_touched: typed is not none,
+  }
+}
+
+pub fn set_text(text: Str) {
+  if edit @entry is some(entry) { (entry.text, entry.is_touched) = (text, true) }
+}
+
+pub fn cancel() { @entry = none }
+
+// Returns false, and leaves the entry open to be corrected, if it isn't a current.
+pub fn keep() -> Bool {
+  if @entry is some(entry) and entry.is_touched {
+    changes.fill(entry.layer, entry.range, entry.text) catch Refusal(refusal) {
+      news.warn(refusal.reason)
+      return false
+    }
+  }
+
+  @entry = none
+  true
+}
+
+// Ends the entry because the person has gone on to something else.
+pub fn leave() {
+  if not keep() { cancel() }
+}

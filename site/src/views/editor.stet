@@ -1,0 +1,28 @@
+// The panel that holds the two tables.
+import widgets/tabs
+import ../rules/project { Layer }
+import ../state/news
+import ../state/selection
+import ./cells { CellTable }
+
+pub view Editor() {
+  <section class="panel editor" aria-label="Tables">
+    <header>
+      <tabs.Tabs
+        id="layers"
+        aria-label="Tables"
+        items={Layer.all}
+        selected={selection.layer}
+        on.select={selection.show(value)}
+      >
+        view label(layer) { {layer.label} }
+      </tabs.Tabs>
+    </header>
+    <tabs.Panel id="layers">
+      <CellTable/>
+    </tabs.Panel>
+    <footer>
+      <p class="news" role="status" class.refusal={news.is_refusal}>{news.text}</p>
+    </footer>
+  </section>
+}
