@@ -1,26 +1,52 @@
 // An editor for a battery's charging limits, which checks them against a tested ceiling.
+import widgets/shortcuts
 import widgets/tooltips
 import ./rules/entry { Refusal }
 import ./state/changes
+import ./state/commands
+import ./state/dialogs
 import ./state/keys
 import ./state/news
 import ./views/editor { Editor }
+import ./views/help { HelpDialog }
+import ./views/scale_dialog { ScaleDialog }
 import ./views/top_bar { TopBar }
 
 view Page() {
+  var listener = shortcuts.Listener()
+
+  fn press(event: KeyEvent) {
+    if @listener.press(event, commands.bindings) is some(command) {
+      commands.run(command)
+    } else if event.target_is_self {
+      // The table also gets the keys when nothing has the focus.
+      keys.press_in_table(event)
+    }
+  }
+
   fn paste(event: TextEvent) {
-    if event.in_text_field { return }
+    if event.in_text_field or dialogs.current is not none { return }
     changes.paste(event.text) catch Refusal(refusal) { news.warn(refusal.reason) }
   }
 
-  // The table also gets the keys when nothing has the focus.
-  <div
-    class="app"
-    on.keydown={if event.target_is_self { keys.press_in_table(event) }}
-    on.paste={paste(event)}
-  >
+  <div class="app" on.keydown={press(event)} on.paste={paste(event)}>
     <TopBar/>
     <main><Editor/></main>
+    <OpenDialog/>
     <tooltips.Tooltips/>
   </div>
+}
+
+view OpenDialog() {
+  open = dialogs.current else return
+
+  match open {
+    :scale => <ScaleDialog/>
+    :help => <HelpDialog/>
+    :palette => <shortcuts.Palette
+      commands={commands.available}
+      on.run={commands.run(value)}
+      on.close={dialogs.close()}
+    />
+  }
 }

@@ -1,7 +1,7 @@
 // The changes that can be made to a selected range of the limits.
 import ./axis { Axis }
 import ./grid { Range }
-import ./surface { Cell, Current, Limits, max_current }
+import ./surface { Cell, Limits, max_current }
 
 // Only the currents of unlocked cells inside the range differ.
 pub spec fn respects_locks(before: Limits, after: Limits, range: Range) -> Bool {
@@ -35,12 +35,6 @@ pub fn revised(limits: Limits, range: Range, propose: fn(Size, Size) -> Int) -> 
   }
 
   after
-}
-
-pub fn filled(limits: Limits, range: Range, current: Current) -> Limits {
-  claim respects_locks(limits, result, range)
-
-  revised(limits, range, (_, _) => current)
 }
 
 // Adds tenths of an amp, or takes them away.

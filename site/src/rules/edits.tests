@@ -5,7 +5,6 @@ test "scaling rounds down, and a shift stops at zero" {
   top_row = Range { top: 0, bottom: 0, left: 0, right: 1 }
   expect tenths_in(scaled(limits, top_row, 975)) == [[9, 146], [200, 300]]
   expect tenths_in(shifted(limits, top_row, -20)) == [[0, 130], [200, 300]]
-  expect tenths_in(filled(limits, one_cell(1, 0), 77)) == [[10, 150], [77, 300]]
 }
 
 test "a blend follows the axes' spacing, and not the cells' positions" {

@@ -4,6 +4,7 @@ import ../rules/project { Layer }
 import ../state/news
 import ../state/selection
 import ./cells { CellTable }
+import ./toolbar { Toolbar }
 
 pub view Editor() {
   <section class="panel editor" aria-label="Tables">
@@ -19,7 +20,7 @@ pub view Editor() {
       </tabs.Tabs>
     </header>
     <tabs.Panel id="layers">
-      <CellTable/>
+      <Toolbar/><CellTable/>
     </tabs.Panel>
     <footer>
       <p class="news" role="status" class.refusal={news.is_refusal}>{news.text}</p>

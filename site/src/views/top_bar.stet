@@ -1,6 +1,6 @@
 import icons { Icon }
-import ../state/changes
 import ../state/document
+import ./toolbar { IconCommand }
 import ./words
 
 pub view TopBar() {
@@ -15,22 +15,14 @@ pub view TopBar() {
       {words.verdict(document.check, document.findings)}
     </p>
     <div class="row end">
-      <button
-        class="ghost icon"
-        aria-label="Undo"
-        disabled={not document.can_undo}
-        on.click={changes.undo()}
-      >
+      <IconCommand command={:undo} disabled={not document.can_undo}>
         <Icon name={icons.undo_2}/>
-      </button>
-      <button
-        class="ghost icon"
-        aria-label="Redo"
-        disabled={not document.can_redo}
-        on.click={changes.redo()}
-      >
+      </IconCommand>
+      <IconCommand command={:redo} disabled={not document.can_redo}>
         <Icon name={icons.redo_2}/>
-      </button>
+      </IconCommand>
+      <IconCommand command={:palette}><Icon name={icons.search}/></IconCommand>
+      <IconCommand command={:help}><Icon name={icons.keyboard}/></IconCommand>
     </div>
   </header>
 }

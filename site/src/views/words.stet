@@ -1,6 +1,6 @@
 // The phrases that several views share.
 import ../rules/check { Check, Reading }
-import ../rules/findings { Finding, margin_of }
+import ../rules/findings { Finding, margin_of, percent_used }
 import ../rules/tenths
 
 pub fn amps(current: Int) -> Text { "{tenths.fixed(current)} A" }
@@ -26,4 +26,9 @@ pub fn failures(findings: [Finding]) -> Text {
 
 pub fn verdict(check: Check, findings: [Finding]) -> Text {
   if check.verdict == :passes { "Passes" } else { "Doesn't pass: {failures(findings)}" }
+}
+
+pub fn usage(check: Check) -> Text {
+  percent = percent_used(check) else return "There's no tested capacity to use."
+  "Uses {percent.to_fixed(1)} % of the tested capacity"
 }

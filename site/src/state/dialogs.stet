@@ -1,0 +1,14 @@
+// Which dialog is open.
+import ./selection
+
+pub type Dialog = scale | palette | help
+
+pub var current: Dialog? = none
+
+pub fn open(dialog: Dialog) { @current = dialog }
+
+// The work goes on in the table, even if a button opened the dialog.
+pub fn close() {
+  @current = none
+  selection.focus_table()
+}

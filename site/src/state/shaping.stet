@@ -1,0 +1,73 @@
+// The commands that reshape the selected limits.
+import ../rules/edits { Blend }
+import ../rules/fit
+import ../rules/project { Project }
+import ../rules/surface { Limits }
+import ./changes
+import ./document
+import ./news
+import ./selection
+
+live limits = document.current.limits
+
+pub live is_all_locked = edits.count_locked(@limits, selection.range) == selection.size
+
+fn apply(verb: Str, next: Limits) {
+  changes.apply(verb, :limits, selection.range, Project { ..document.current, limits: next })
+}
+
+pub fn scale(share: Int) {
+  apply("Scaled", edits.scaled(@limits, selection.range, share))
+}
+
+pub fn step_by(steps: Int) {
+  next = edits.shifted(@limits, selection.range, steps * document.current.step)
+  apply(if steps > 0 { "Raised" } else { "Lowered" }, next)
+}
+
+pub fn smooth() { apply("Smoothed", edits.smoothed(@limits, selection.range)) }
+
+pub fn blend(how: Blend) {
+  range = selection.range
+  length = match how {
+    :across => range.width()
+    :down => range.height()
+    :corners => max(range.width(), range.height())
+  }
+
+  if length < 3 {
+    return news.warn("Select at least three cells in that direction to blend between the ends.")
+  }
+
+  apply("Blended", edits.blended(@limits, range, how))
+}
+
+pub fn toggle_locks() {
+  is_locking = not @is_all_locked
+  document.commit(Project {
+    ..document.current,
+    limits: edits.with_locks(@limits, selection.range, is_locking),
+  })
+
+  news.tell(
+    "{if is_locking { "Locked" } else { "Unlocked" }} {selection.size.with_noun("cell", "cells")}."
+  )
+}
+
+pub fn fit_under_ceiling() {
+  apply("Lowered", fit.lowered(@limits, document.current.ceiling, selection.range))
+  if document.check.verdict == :overshoots {
+    news.tell("{news.text} What still overshoots needs cells that are locked or not selected.")
+  }
+}
+
+pub fn raise_to_ceiling() {
+  next = fit.raised(@limits, document.current.ceiling, selection.range)
+  if next == @limits {
+    return news.tell(
+      "Nothing changed. These cells are at the ceiling, locked, or beside a place that doesn't pass."
+    )
+  }
+
+  apply("Raised", next)
+}

@@ -1,0 +1,42 @@
+// The parts that the dialogs share.
+import widgets/dialog
+import ../rules/check { Check }
+import ../rules/findings { findings_of }
+import ../rules/project { Project }
+import ../state/dialogs
+import ./words
+
+// What a dialog's change would lead to, or why it can't be made.
+pub type Proposal = ready(Project) | refused(Text)
+
+pub view Modal(title: Str, children: view(), is_wide: Bool = false) {
+  <dialog.Dialog
+    aria-label={title}
+    on.close={dialogs.close()}
+    class={if is_wide { "wide-dialog" } else { "form-dialog" }}
+  >
+    <h2>{title}</h2>
+    children()
+  </dialog.Dialog>
+}
+
+// Runs the check on a change before it's made.
+pub view Outcome(proposal: Proposal) {
+  <div class="outcome" role="status">
+    match proposal {
+      :refused(reason) => <p data-verdict="overshoots">{reason}</p>
+      :ready(project) => {
+        check = Check(project.limits, project.ceiling)
+        <small>"After this change"</small>
+        <p data-verdict={check.verdict}>
+          {words.verdict(check, findings_of(check, project.limits, project.slack))}
+        </p>
+        <small>{words.usage(check)}</small>
+      }
+    }
+  </div>
+}
+
+pub view CancelButton(label: Str = "Cancel") {
+  <button type="button" on.click={dialogs.close()}>{label}</button>
+}

@@ -1,0 +1,15 @@
+import widgets/shortcuts
+import ../state/commands
+import ./forms { CancelButton, Modal }
+
+pub view HelpDialog() {
+  <Modal title="Keys" is_wide>
+    <p>
+      "The arrows move, and with Shift they select a range. Type a number to put it in every "
+      "selected cell. Ctrl or ⌘ with A, C and V selects all, copies and pastes. No command changes "
+      "a locked cell's current."
+    </p>
+    <shortcuts.Sheet commands={commands.available}/>
+    <footer><CancelButton label="Close"/></footer>
+  </Modal>
+}

@@ -1,0 +1,51 @@
+import icons { Icon }
+import widgets/shortcuts { KeyCaps }
+import ../state/commands { Command }
+import ../state/selection
+import ../state/shaping
+
+pub view Toolbar() {
+  <div class="tools" role="group" aria-label="Change the selection">
+    if selection.layer == :limits {
+      <Tool command={:scale}>"Scale"</Tool>
+      <Tool command={:smooth}>"Smooth"</Tool>
+      <Tool command={:lock}>
+        if shaping.is_all_locked { "Unlock" } else { "Lock" }
+      </Tool>
+      <span class="group">"Blend"</span>
+      <Tool command={:blend_across}><Icon name={icons.move_horizontal}/></Tool>
+      <Tool command={:blend_down}><Icon name={icons.move_vertical}/></Tool>
+      <Tool command={:blend_corners}><Icon name={icons.expand}/></Tool>
+      <span class="group">"Ceiling"</span>
+      <Tool command={:fit}>"Fit under"</Tool>
+      <Tool command={:raise}>"Raise to"</Tool>
+    } else {
+      <p>"Type or paste the highest currents that were tested. Delete marks a cell as untested."</p>
+    }
+  </div>
+}
+
+view Tool(command: Command, children: view()) {
+  <button
+    class="small"
+    aria-label={command.label}
+    data-tip={command.label}
+    on.click={commands.run(command)}
+  >
+    children()
+    <KeyCaps keys={command.keys}/>
+  </button>
+}
+
+// A button that shows only an icon.
+pub view IconCommand(command: Command, children: view(), ...button) {
+  <button
+    class="ghost icon"
+    aria-label={command.label}
+    data-tip={command.label}
+    on.click={commands.run(command)}
+    ...
+  >
+    children()
+  </button>
+}
