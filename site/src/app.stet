@@ -7,6 +7,8 @@ import ./state/commands
 import ./state/dialogs
 import ./state/keys
 import ./state/news
+import ./views/axes_dialog { AxesDialog }
+import ./views/point_dialog { PointDialog }
 import ./views/editor { Editor }
 import ./views/help { HelpDialog }
 import ./views/scale_dialog { ScaleDialog }
@@ -42,6 +44,8 @@ view OpenDialog() {
 
   match open {
     :scale => <ScaleDialog/>
+    :point(side, index) => <PointDialog side={side} index={index}/>
+    :axes => <AxesDialog/>
     :help => <HelpDialog/>
     :palette => <shortcuts.Palette
       commands={commands.available}

@@ -54,6 +54,13 @@ pub fn Axis.adding(self, point: Point) -> Axis { Axis((@points + [point]).sorted
 
 pub fn Axis.removing(self, index: Size) -> Axis { Axis(@points[..index] + @points[index + 1..]) }
 
+// Runs between the same ends, with `count` points that are as evenly spaced as tenths allow.
+pub fn Axis.respaced(self, count: Int) -> Axis {
+  if count < 2 { fail AxisError.too_few }
+  if count > max_points { fail AxisError.too_many }
+  Axis(List.filled_by(count, index => Point(@first() + (@last() - @first()) * index / (count - 1))))
+}
+
 // The two points that a value is interpolated from, and how much each of them counts.
 pub data Span { low: Size, high: Size, low_weight: Weight, high_weight: Weight }
   where 1 <= low_weight + high_weight <= 3000

@@ -29,6 +29,11 @@ test "the nearer point counts for more, and the ends are held" {
   expect axis.locate(201) == Span.exactly(2)
 }
 
+test "respacing keeps the ends, and refuses points that would tie" {
+  expect Axis([-200, 0, 800]).respaced(4).points == [-200, 133, 466, 800]
+  expect Axis([0, 2]).respaced(4) fails AxisError.out_of_order
+}
+
 test "merging keeps each point once" {
   expect merged(Axis([0, 100, 200]), Axis([-50, 100, 150, 300])) == [-50, 0, 100, 150, 200, 300]
 }

@@ -1,11 +1,12 @@
 // Everything that's saved, and that Undo brings back.
 import json { Json }
-import ./axis { Axis }
+import ./axis { Axis, AxisError, Point }
 import ./controller { Step }
 import ./edits
 import ./entry
 import ./findings { Slack }
 import ./grid { Grid, Range, Side }
+import ./resample { DropsLock }
 import ./sheet
 import ./surface { Ceiling, Limits }
 
@@ -75,4 +76,34 @@ pub fn Project.count_changes(self, next: Project, layer: Layer) -> Int {
   }
 
   count
+}
+
+pub fn Project.with_axes(self, layer: Layer, temperatures: Axis, charges: Axis) -> Project {
+  if layer == :ceiling {
+    return Project { ..self, ceiling: resample.regridded(@ceiling, temperatures, charges) }
+  }
+
+  limits = resample.resampled(@limits, temperatures, charges) catch DropsLock(lock) {
+    entry.refuse("That would lose the locked cell at {lock.spot.show()}. Unlock it first.")
+  }
+
+  Project { ..self, limits }
+}
+
+pub type PointChange = move(index: Size, to: Point) | add(Point) | remove(index: Size)
+
+pub fn Project.changing_point(self, layer: Layer, side: Side, change: PointChange) -> Project {
+  before = @axis(layer, side)
+  after = match change {
+    :move(index, to) => before.moving(index, to)
+    :add(point) => before.adding(point)
+    :remove(index) => before.removing(index)
+  } catch AxisError(error) {
+    entry.refuse(entry.explain(side, error))
+  }
+
+  match side {
+    :temperature => @with_axes(layer, after, @axis(layer, :charge))
+    :charge => @with_axes(layer, @axis(layer, :temperature), after)
+  }
 }

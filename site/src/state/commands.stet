@@ -19,6 +19,9 @@ pub table Command | label: Str                        | keys: Str     | layer: L
   lock            | "Lock or unlock"                  | "l"           | :limits
   fit             | "Fit under the ceiling"           | "f"           | :limits
   raise           | "Raise to the ceiling"            | "r"           | :limits
+  edit_row        | "Move, add or remove a row"       | "t"           | none
+  edit_column     | "Move, add or remove a column"    | "c"           | none
+  resample        | "Change both axes"                | "a"           | none
   switch_table    | "Show the other table"            | "g"           | none
   undo            | "Undo"                            | "mod+z"       | none
   redo            | "Redo"                            | "mod+shift+z" | none
@@ -55,6 +58,9 @@ pub fn run(command: Command) {
     :lock => shaping.toggle_locks()
     :fit => shaping.fit_under_ceiling()
     :raise => shaping.raise_to_ceiling()
+    :edit_row => dialogs.open(:point(:temperature, selection.cursor.line))
+    :edit_column => dialogs.open(:point(:charge, selection.cursor.column))
+    :resample => dialogs.open(:axes)
     :switch_table => selection.show(if selection.layer == :limits { :ceiling } else { :limits })
     :undo => changes.undo()
     :redo => changes.redo()

@@ -1,7 +1,8 @@
 // Which dialog is open.
+import ../rules/grid { Side }
 import ./selection
 
-pub type Dialog = scale | palette | help
+pub type Dialog = scale | point(side: Side, index: Size) | axes | palette | help
 
 pub var current: Dialog? = none
 

@@ -4,6 +4,7 @@ import extra/undo
 import ../rules/check { Check }
 import ../rules/findings { findings_of }
 import ../rules/project { Project, sample }
+import ./dialogs
 import ./typing
 
 live saved = storage.slot("project", sample(), on.outside_change: follow_other_tab())
@@ -33,8 +34,9 @@ pub fn go_forward() {
   if @history.redo(edit project) { @saved.set(project) }
 }
 
-// Undo would erase the other tab's work, and an entry under way may be for cells that have gone.
+// Undo would erase the other tab's work, and a change under way may be to cells that have gone.
 fn follow_other_tab() {
   @history.clear()
   typing.cancel()
+  if dialogs.current is some(:point(_, _) | :axes) { dialogs.close() }
 }

@@ -92,3 +92,6 @@ input {
   font-weight: 600;
   text-align: center;
 }
+
+th button { width: 100%; padding: 0.35rem 0; border-radius: 4px; font: inherit; color: inherit; text-align: center }
+th button:hover { background: var(--muted); color: var(--foreground) }

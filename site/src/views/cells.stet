@@ -6,6 +6,7 @@ import ../rules/grid { Side }
 import ../rules/marks { Mark, marks_of }
 import ../rules/project { Layer }
 import ../rules/tenths
+import ../state/dialogs
 import ../state/document
 import ../state/keys
 import ../state/selection
@@ -67,7 +68,14 @@ view Heading(side: Side, index: Size) {
     scope={if side == :temperature { "row" } else { "col" }}
     class.active={selection.range.spans(side, index)}
   >
-    {side.show(point)}
+    <button
+      class="plain"
+      tabindex="-1"
+      data-tip="Move, add or remove a {side.line}"
+      on.click={dialogs.open(:point(side, index))}
+    >
+      {side.show(point)}
+    </button>
   </th>
 }
 

@@ -4,7 +4,7 @@ import ../rules/project { Layer }
 import ../state/news
 import ../state/selection
 import ./cells { CellTable }
-import ./toolbar { Toolbar }
+import ./toolbar { AxisTools, Toolbar }
 
 pub view Editor() {
   <section class="panel editor" aria-label="Tables">
@@ -18,6 +18,7 @@ pub view Editor() {
       >
         view label(layer) { {layer.label} }
       </tabs.Tabs>
+      <AxisTools/>
     </header>
     <tabs.Panel id="layers">
       <Toolbar/><CellTable/>

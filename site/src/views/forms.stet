@@ -4,6 +4,8 @@ import ../rules/check { Check }
 import ../rules/findings { findings_of }
 import ../rules/project { Project }
 import ../state/dialogs
+import ../state/document
+import ../state/news
 import ./words
 
 // What a dialog's change would lead to, or why it can't be made.
@@ -35,6 +37,13 @@ pub view Outcome(proposal: Proposal) {
       }
     }
   </div>
+}
+
+// Makes the change and closes the dialog, unless it was refused.
+pub fn accept(proposal: Proposal, message: Str) {
+  :ready(project) = proposal else return
+  news.tell(if document.commit(project) { message } else { "Nothing changed." })
+  dialogs.close()
 }
 
 pub view CancelButton(label: Str = "Cancel") {

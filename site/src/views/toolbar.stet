@@ -25,6 +25,17 @@ pub view Toolbar() {
   </div>
 }
 
+pub view AxisTools() {
+  <div class="tools" role="group" aria-label="Change the axes">
+    <span class="group">"Axes"</span>
+    <Tool command={:edit_row}>"Row"</Tool>
+    <Tool command={:edit_column}>"Column"</Tool>
+    <Tool command={:resample}>
+      if selection.layer == :limits { "Resample" } else { "Both" }
+    </Tool>
+  </div>
+}
+
 view Tool(command: Command, children: view()) {
   <button
     class="small"
