@@ -18,7 +18,7 @@
   --hatching: repeating-linear-gradient(135deg, light-dark(#dde1e7, #303741) 0 2px, light-dark(#f5f6f8, #1b2027) 2px 7px);
 }
 
-body { background: var(--page) }
+html, body { background: var(--page) }
 
 [data-verdict="passes"] { --tone: var(--passes) }
 [data-verdict="overshoots"], [data-kind="overshoot"] { --tone: var(--overshoot) }
@@ -29,6 +29,8 @@ body { background: var(--page) }
 
 .app > main {
   display: grid;
+  grid-template-columns: minmax(0, 1.6fr) minmax(0, 1fr);
+  align-items: start;
   gap: 0.75rem;
   max-width: 130rem;
   margin: 0 auto;
@@ -41,4 +43,29 @@ body { background: var(--page) }
   background: var(--card);
   border: 1px solid var(--border);
   border-radius: 12px;
+}
+
+.column { display: grid; gap: 0.75rem; min-width: 0 }
+
+.panel > header {
+  display: flex;
+  flex-wrap: wrap;
+  align-items: center;
+  justify-content: space-between;
+  gap: 0.25rem 1rem;
+  margin-bottom: 0.5rem;
+}
+
+.panel h2 { margin: 0; font-size: 1rem }
+.panel [role="tablist"] { margin: 0; border: 0; box-shadow: none }
+.panel [role="tabpanel"] { margin: 0; padding: 0 }
+.form-dialog { width: 27rem }
+.wide-dialog { width: 46rem; max-width: calc(100vw - 2rem) }
+
+/* On a narrow screen the panels make one column, with the findings right under the table. */
+@media (max-width: 1150px) {
+  .app > main { grid-template-columns: minmax(0, 1fr) }
+  .column { display: contents }
+  .editor { order: -2 }
+  .findings { order: -1 }
 }

@@ -10,6 +10,7 @@ import ./state/news
 import ./views/axes_dialog { AxesDialog }
 import ./views/point_dialog { PointDialog }
 import ./views/editor { Editor }
+import ./views/findings { Findings }
 import ./views/help { HelpDialog }
 import ./views/scale_dialog { ScaleDialog }
 import ./views/top_bar { TopBar }
@@ -33,7 +34,7 @@ view Page() {
 
   <div class="app" on.keydown={press(event)} on.paste={paste(event)}>
     <TopBar/>
-    <main><Editor/></main>
+    <main><div class="column"><Editor/></div><div class="column"><Findings/></div></main>
     <OpenDialog/>
     <tooltips.Tooltips/>
   </div>

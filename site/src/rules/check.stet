@@ -72,6 +72,10 @@ pub fn Check.count(self, verdict: Verdict) -> Int {
 
 pub fn Check.size(self) -> Int { @temperatures.size * @charges.size }
 
+// The two far corners of what was checked.
+pub fn Check.first_spot(self) -> Spot { @readings[0][0].spot }
+pub fn Check.last_spot(self) -> Spot { @readings[@temperatures.size - 1][@charges.size - 1].spot }
+
 // The highest current in either table.
 pub fn Check.highest(self) -> Int {
   var highest = 0

@@ -72,6 +72,16 @@ pub fn Grid.whole(self) -> Range {
   Range { top: 0, bottom: @temperatures.size() - 1, left: 0, right: @charges.size() - 1 }
 }
 
+// The cells that the box between two spots is interpolated from.
+pub fn Grid.around(self, from: Spot, to: Spot) -> Range {
+  Range {
+    top: @temperatures.locate(from.temperature).low,
+    bottom: @temperatures.locate(to.temperature).high,
+    left: @charges.locate(from.charge).low,
+    right: @charges.locate(to.charge).high,
+  }
+}
+
 pub fn Grid.set(edit self, row: Size, column: Size, take cell: T) { @rows[row][column] = cell }
 
 // Makes a table from a function of each cell's row and column.

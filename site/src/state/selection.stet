@@ -1,6 +1,6 @@
 // Which table is showing, and which of its cells are selected.
 import extra/data_table/cells { Block, Cell, Move }
-import ../rules/grid { Range }
+import ../rules/grid { Range, Spot }
 import ../rules/project { Layer }
 import ./document
 
@@ -13,11 +13,15 @@ pub var layer = Layer.limits
 var start = Cell { line: 0, column: 0 }
 var end = Cell { line: 0, column: 0 }
 
+// A spot between the selected cells, such as the worst of an overshoot. It lasts until they change.
+var pinned: Spot? = none
+
 pub live texts = document.current.texts(@layer)
 live last = Cell { line: @texts.whole().bottom, column: @texts.whole().right }
 pub live cursor = within(@end, @last)
 pub live range = range_between(within(@start, @last), @cursor)
 pub live size = @range.height() * @range.width()
+pub live spot = @pinned else @texts.spot(@cursor.line, @cursor.column)
 
 fn within(cell: Cell, corner: Cell) -> Cell {
   Cell { line: min(cell.line, corner.line), column: min(cell.column, corner.column) }
@@ -35,6 +39,7 @@ pub fn show(next: Layer) {
 }
 
 pub fn go_to(row: Size, column: Size, extend: Bool = false) {
+  @pinned = none
   @end = Cell { line: row, column }
   if not extend { @start = @end }
 }
@@ -49,6 +54,12 @@ pub fn move(step: Move, extend: Bool = false) {
 pub fn select(cells: Range) {
   go_to(cells.bottom, cells.right)
   go_to(cells.top, cells.left, extend: true)
+}
+
+// Selects every cell that has a share in the box between two spots.
+pub fn surround(from: Spot, to: Spot, pin: Spot) {
+  select(@texts.around(from, to))
+  @pinned = pin
 }
 
 pub fn focus_table() { Window.focus("table") }

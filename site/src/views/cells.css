@@ -76,7 +76,7 @@ td.left[aria-selected]::after { border-left-width: 2px }
 td.right[aria-selected]::after { border-right-width: 2px }
 td.cursor[aria-selected]::after { background: none }
 
-.lock { position: absolute; top: 2px; left: 2px; font-size: 0.7rem; line-height: 1 }
+.lock { position: absolute; top: 1px; left: 1px; font-size: 0.58rem; line-height: 1 }
 
 input {
   position: absolute;

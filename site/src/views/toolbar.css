@@ -8,5 +8,6 @@
 }
 
 .tools :global(.shortcut) { margin-inline-end: -0.25rem }
+button { padding-inline: 0.55rem }
 .group { margin: 0 0.15rem 0 0.7rem; font-size: 0.85rem; color: var(--muted-foreground) }
 p { margin: 0; color: var(--muted-foreground) }

@@ -9,16 +9,15 @@ pub view Toolbar() {
     if selection.layer == :limits {
       <Tool command={:scale}>"Scale"</Tool>
       <Tool command={:smooth}>"Smooth"</Tool>
-      <Tool command={:lock}>
-        if shaping.is_all_locked { "Unlock" } else { "Lock" }
-      </Tool>
+      // A label that changed could rewrap the toolbar, and move the cells under a held pointer.
+      <Tool command={:lock} aria-pressed={shaping.is_all_locked}>"Lock"</Tool>
       <span class="group">"Blend"</span>
       <Tool command={:blend_across}><Icon name={icons.move_horizontal}/></Tool>
       <Tool command={:blend_down}><Icon name={icons.move_vertical}/></Tool>
       <Tool command={:blend_corners}><Icon name={icons.expand}/></Tool>
       <span class="group">"Ceiling"</span>
       <Tool command={:fit}>"Fit under"</Tool>
-      <Tool command={:raise}>"Raise to"</Tool>
+      <Tool command={:raise}>"Raise"</Tool>
     } else {
       <p>"Type or paste the highest currents that were tested. Delete marks a cell as untested."</p>
     }
@@ -36,12 +35,13 @@ pub view AxisTools() {
   </div>
 }
 
-view Tool(command: Command, children: view()) {
+view Tool(command: Command, children: view(), ...button) {
   <button
     class="small"
     aria-label={command.label}
     data-tip={command.label}
     on.click={commands.run(command)}
+    ...
   >
     children()
     <KeyCaps keys={command.keys}/>

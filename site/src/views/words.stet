@@ -1,6 +1,7 @@
 // The phrases that several views share.
 import ../rules/check { Check, Reading }
 import ../rules/findings { Finding, margin_of, percent_used }
+import ../rules/grid { Side, Spot }
 import ../rules/tenths
 
 pub fn amps(current: Int) -> Text { "{tenths.fixed(current)} A" }
@@ -31,4 +32,19 @@ pub fn verdict(check: Check, findings: [Finding]) -> Text {
 pub fn usage(check: Check) -> Text {
   percent = percent_used(check) else return "There's no tested capacity to use."
   "Uses {percent.to_fixed(1)} % of the tested capacity"
+}
+
+pub fn coverage(check: Check) -> Text {
+  (first, last) = (check.first_spot(), check.last_spot())
+  counts = "{check.count(:passes).with_commas()} of {check.size().with_commas()}"
+  "{counts} crossings pass, over {region(first, last)}. Nothing beyond that is tested."
+}
+
+// The box between two spots, such as "0 °C, 10 to 35 %".
+pub fn region(from: Spot, to: Spot) -> Text {
+  Side.all.map(side => extent(side, from.on(side), to.on(side))).join(", ")
+}
+
+fn extent(side: Side, from: Int, to: Int) -> Text {
+  if from == to { side.show(to) } else { "{tenths.short(from)} to {side.show(to)}" }
 }
