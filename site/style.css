@@ -14,6 +14,10 @@
   --overshoot-fill: light-dark(#dc1f42, #e5304f);
   --unused: light-dark(#925600, #f7bd52);
   --unused-fill: light-dark(#f5a915, #e9a21a);
+  --under-fill: light-dark(#d5f1ec, #12393a);
+  --close-fill: light-dark(#86d6ca, #17706a);
+  --unused-area: light-dark(#fcd98a, #8a651c);
+  --overshoot-area: light-dark(#f47288, #c22a45);
   --untested: light-dark(#566070, #a3adbb);
   --hatching: repeating-linear-gradient(135deg, light-dark(#dde1e7, #303741) 0 2px, light-dark(#f5f6f8, #1b2027) 2px 7px);
 }

@@ -13,6 +13,7 @@ import ./views/editor { Editor }
 import ./views/findings { Findings }
 import ./views/help { HelpDialog }
 import ./views/scale_dialog { ScaleDialog }
+import ./views/surface { SurfacePanel }
 import ./views/top_bar { TopBar }
 
 view Page() {
@@ -34,7 +35,9 @@ view Page() {
 
   <div class="app" on.keydown={press(event)} on.paste={paste(event)}>
     <TopBar/>
-    <main><div class="column"><Editor/></div><div class="column"><Findings/></div></main>
+    <main>
+      <div class="column"><Editor/></div><div class="column"><SurfacePanel/><Findings/></div>
+    </main>
     <OpenDialog/>
     <tooltips.Tooltips/>
   </div>

@@ -12,6 +12,12 @@ pub live reading = reading_at(document.current.limits, document.current.ceiling,
 
 pub fn hover(over: Spot?) { @hovered = over }
 
+// Stays on a spot after the pointer has left, and selects the cells around it.
+pub fn pin(chosen: Spot) {
+  selection.surround(chosen, chosen, pin: chosen)
+  selection.focus_table()
+}
+
 // Selects the limits that a finding is interpolated from, ready for a command.
 pub fn inspect(finding: Finding) {
   selection.show(:limits)

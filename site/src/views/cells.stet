@@ -148,7 +148,7 @@ fn comparison(layer: Layer, reading: Reading) -> Text {
   ceiling = reading.ceiling else return "untested"
   match layer {
     :limits => "of {tenths.fixed(ceiling.rounded_down())}"
-    :ceiling => "map {tenths.fixed(reading.limit.rounded_up())}"
+    :ceiling => "map {tenths.fixed(reading.limit.rounded_down())}"
   }
 }
 

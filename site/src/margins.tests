@@ -1,0 +1,40 @@
+// The margin map. In the sample, x is 62 + 4.2 for each percent, and y is 34 + 3.76 for each degree
+// above -20 °C.
+import test_tabs { BrowserTab, css, open_tab }
+import ./driving { press_all, selected, text_of }
+
+with test_tabs
+
+fn path(tab: BrowserTab, class: Str) -> Text {
+  tab.attribute(css("#margins .{class}"), "d") else ""
+}
+
+test "each crossing that's over is marked at its own place" {
+  tab = open_tab("/")
+  expect tab.count(css("#margins .overshoot")) == 11
+  expect tab.count(css(`#margins .overshoot[d^="M335.0 203.2"]`)) == 1
+  expect path(tab, "over").contains("335.0 203.2")
+  press_all(tab, "ctrl+a f")
+  expect tab.count(css("#margins .overshoot")) == 0 and path(tab, "over") == ""
+}
+
+test "the tested area stops at 50 °C, and the unused one is where the finding is" {
+  tab = open_tab("/")
+  expect path(tab, "under").contains("482.0 297.2") and not path(tab, "under").contains("316.0")
+  expect path(tab, "unused").contains("62.0 203.2") and not path(tab, "unused").contains("482.0")
+}
+
+test "a click selects the cells that the spot is interpolated from" {
+  tab = open_tab("/")
+  tab.point_at(css("#margins"), 335.0, 109.2)
+  tab.pointer_down()
+  tab.pointer_up()
+  expect selected(tab) == 4
+  expect text_of(tab, "#table th.active") == "60 % 70 % -5 °C 5 °C"
+}
+
+test "the share of the capacity follows the limits" {
+  tab = open_tab("/")
+  press_all(tab, "g ctrl+a 2 0 0 enter g ctrl+a 5 0 enter")
+  expect text_of(tab, ".usage") == "Uses 25.0 % of the tested capacity"
+}

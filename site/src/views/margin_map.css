@@ -1,0 +1,17 @@
+svg { display: block; width: 100%; font-size: 11px; user-select: none; cursor: crosshair }
+text { fill: var(--foreground) }
+.ceiling-labels text { fill: var(--muted-foreground) }
+.title { font-weight: 600 }
+
+.hatch { stroke: var(--untested); stroke-opacity: 0.4; stroke-width: 1.5 }
+.under { fill: var(--under-fill) }
+.close { fill: var(--close-fill) }
+.unused { fill: var(--unused-area) }
+.over { fill: var(--overshoot-area) }
+
+.limit-lines, .ceiling-lines, .crosshair, .selected { fill: none; stroke: var(--foreground) }
+.limit-lines { stroke-opacity: 0.22 }
+.ceiling-lines { stroke-opacity: 0.4; stroke-dasharray: 1.5 3.5 }
+.crosshair { stroke-opacity: 0.75 }
+.selected { stroke-width: 1.5 }
+.overshoot { fill: var(--overshoot-fill); stroke: var(--card) }
