@@ -13,6 +13,8 @@ import ./views/editor { Editor }
 import ./views/findings { Findings }
 import ./views/help { HelpDialog }
 import ./views/scale_dialog { ScaleDialog }
+import ./views/shapes { Hatching }
+import ./views/slices { Slices }
 import ./views/surface { SurfacePanel }
 import ./views/top_bar { TopBar }
 
@@ -36,9 +38,11 @@ view Page() {
   <div class="app" on.keydown={press(event)} on.paste={paste(event)}>
     <TopBar/>
     <main>
-      <div class="column"><Editor/></div><div class="column"><SurfacePanel/><Findings/></div>
+      <div class="column"><Editor/><Slices/></div>
+      <div class="column"><SurfacePanel/><Findings/></div>
     </main>
     <OpenDialog/>
+    <Hatching/>
     <tooltips.Tooltips/>
   </div>
 }

@@ -30,6 +30,18 @@ pub fn Scale.labeled(self, points: [Int], gap: F64) -> List<Int> {
   kept.reversed()
 }
 
+// Round numbers from zero that reach `highest` in at most four steps.
+pub fn ticks_up_to(highest: Int) -> List<Int> {
+  var power = 1
+  loop {
+    if [power, 2 * power, 5 * power].first_where(step => 4 * step >= highest) is some(step) {
+      return List.filled_by(max(highest.ceil_div(step), 1) + 1, index => index * step)
+    }
+
+    power *= 10
+  }
+}
+
 // A path's commands for a line through the points.
 pub fn line(points: [(F64, F64)]) -> Text {
   "M" + points.map(((x, y)) => "{x.to_fixed(1)} {y.to_fixed(1)}").join("L")
@@ -45,3 +57,5 @@ test "a place reads back as a whole unit on the scale" {
   expect [scale.value_at(0.0), scale.value_at(100.2), scale.value_at(999.0)] == [-205, 300, 795]
   expect scale.labeled([-205, 0, 20, 795], 5.0) == [-205, 20, 795]
 }
+
+expect ticks_up_to(2900) == [0, 1000, 2000, 3000] and ticks_up_to(0) == [0, 1]

@@ -19,6 +19,8 @@ pub fn Reading.verdict(self) -> Verdict {
   if @limit.exceeds(ceiling) { :overshoots } else { :passes }
 }
 
+pub fn Reading.highest(self) -> Int { max(@limit.rounded_up(), @ceiling?.rounded_up() else 0) }
+
 pub fn verdict_at(limits: Limits, ceiling: Ceiling, spot: Spot) -> Verdict {
   reading_at(limits, ceiling, spot).verdict()
 }
@@ -78,12 +80,5 @@ pub fn Check.last_spot(self) -> Spot { @readings[@temperatures.size - 1][@charge
 
 // The highest current in either table.
 pub fn Check.highest(self) -> Int {
-  var highest = 0
-  for row in @readings {
-    for reading in row {
-      highest = max(highest, max(reading.limit.rounded_up(), reading.ceiling?.rounded_up() else 0))
-    }
-  }
-
-  highest
+  @readings.flat_map(row => row.map(reading => reading.highest())).max() else 0
 }

@@ -24,7 +24,18 @@ pub view Editor() {
       <Toolbar/><CellTable/>
     </tabs.Panel>
     <footer>
-      <p class="news" role="status" class.refusal={news.is_refusal}>{news.text}</p>
+      <p class="news" role="status" class.refusal={news.is_refusal}>
+        if news.text.is_empty() {
+          <span class="hint">
+            "Select with Shift and the arrows, then type a current or press a command's key."
+          </span>
+        } else {
+          {news.text}
+        }
+      </p>
+      <p class="key">
+        <span class="diamond"></span>"Over, between cells"<span class="fold"></span>"Unused"
+      </p>
     </footer>
   </section>
 }

@@ -1,4 +1,4 @@
-.findings { --background: var(--card) }
+.findings :global(tr) { --row-background: var(--card) }
 .kind, .worst { font-weight: 600; color: var(--tone) }
 .worst { font-variant-numeric: tabular-nums }
 button.link { color: var(--foreground); text-align: start }

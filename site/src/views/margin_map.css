@@ -3,7 +3,6 @@ text { fill: var(--foreground) }
 .ceiling-labels text { fill: var(--muted-foreground) }
 .title { font-weight: 600 }
 
-.hatch { stroke: var(--untested); stroke-opacity: 0.4; stroke-width: 1.5 }
 .under { fill: var(--under-fill) }
 .close { fill: var(--close-fill) }
 .unused { fill: var(--unused-area) }
@@ -14,4 +13,3 @@ text { fill: var(--foreground) }
 .ceiling-lines { stroke-opacity: 0.4; stroke-dasharray: 1.5 3.5 }
 .crosshair { stroke-opacity: 0.75 }
 .selected { stroke-width: 1.5 }
-.overshoot { fill: var(--overshoot-fill); stroke: var(--card) }

@@ -6,6 +6,7 @@ import ../rules/tenths
 import ../state/document
 import ../state/probe
 import ../state/selection
+import ./shapes { Diamond }
 
 const width = 520.0
 const height = 340.0
@@ -56,17 +57,6 @@ pub view MarginMap() {
 view Regions() {
   live unused_share = F64(100 - document.current.slack) / 100.0
 
-  <defs>
-    <pattern
-      id="hatching"
-      width="6"
-      height="6"
-      patternUnits="userSpaceOnUse"
-      patternTransform="rotate(45)"
-    >
-      <line class="hatch" x1="3" x2="3" y1="0" y2="6"/>
-    </pattern>
-  </defs>
   <rect x={left} y={top} width={right - left} height={bottom - top} fill="url(#hatching)"/>
   <Area region={:tested} class="under"/>
   <Area region={:above(close_share)} class="close"/>
@@ -94,8 +84,7 @@ fn lines(temperatures: [Int], charges: [Int], across: Scale, down: Scale) -> Tex
 view Overshoots() {
   for readings in document.check.readings key readings[0].spot.temperature {
     for reading in readings if reading.verdict() == :overshoots key reading.spot.charge {
-      (across, down) = (@x.at(reading.spot.charge), @y.at(reading.spot.temperature))
-      <path class="overshoot" d="M{across.to_fixed(1)} {down.to_fixed(1)}m0-5 5 5-5 5-5-5z"/>
+      <Diamond x={@x.at(reading.spot.charge)} y={@y.at(reading.spot.temperature)}/>
     }
   }
 }

@@ -1,0 +1,35 @@
+import test_tabs { BrowserTab, css, open_tab }
+import ./driving { pick, text_of }
+
+with test_tabs
+
+fn readout(tab: BrowserTab) -> Text { text_of(tab, `[aria-label="Slices"] :is(h2, .readout > *)`) }
+
+test "the readout and the slices follow the cursor" {
+  tab = open_tab("/")
+  pick(tab, 5, 6)
+  expect readout(tab) == "At 25 °C, 60 % Limit 183.0 A Ceiling 185.0 A 2.0 A spare"
+  expect tab.texts(css("figcaption")) == ["By charge, at 25 °C", "By temperature, at 60 %"]
+  expect text_of(tab, "#slice-charge .tick") == "0 A 100 A 200 A 300 A"
+
+  // 65 % is at 40 + 0.65 × 362, and 163.5 A is at 150 - 163.5 / 300 × 140.
+  expect tab.attribute(css("#slice-charge .overshoot"), "d")?.starts_with("M275.3 73.7") == true
+  expect tab.count(css("#slice-temperature .overshoot")) == 0
+  pick(tab, 8, 0)
+  expect readout(tab) == "At 55 °C, 0 % Limit 50.0 A untested"
+}
+
+test "choosing a finding slices through its worst crossing" {
+  tab = open_tab("/")
+  tab.click("0 °C, 0 to 55 %")
+  expect readout(tab) == "At 0 °C, 20 % Limit 88.0 A Ceiling 81.0 A 7.0 A over"
+  expect tab.count(css("#slice-charge .overshoot")) == 9
+}
+
+test "the pointer probes the margin map until it leaves" {
+  tab = open_tab("/")
+  tab.point_at(css("#margins"), 419.0, 240.8)
+  expect readout(tab) == "At 35 °C, 85 % Limit 107.5 A Ceiling 104.0 A 3.5 A over"
+  tab.hover(css("h1"))
+  expect readout(tab).starts_with("At -20 °C, 0 %")
+}
