@@ -5,6 +5,7 @@ import ./rules/entry { Refusal }
 import ./state/changes
 import ./state/commands
 import ./state/dialogs
+import ./state/dragging
 import ./state/keys
 import ./state/news
 import ./views/axes_dialog { AxesDialog }
@@ -22,6 +23,7 @@ view Page() {
   var listener = shortcuts.Listener()
 
   fn press(event: KeyEvent) {
+    if event.key == "Escape" { dragging.cancel() }
     if @listener.press(event, commands.bindings) is some(command) {
       commands.run(command)
     } else if event.target_is_self {

@@ -50,6 +50,15 @@ pub fn Axis.moving(self, index: Size, to: Point) -> Axis {
   Axis(points)
 }
 
+// The nearest place to `wanted` that the point can move to, without closing within `gap` of a
+// neighbor.
+pub fn Axis.nearest_free(self, index: Size, wanted: Point, gap: Weight) -> Point {
+  own = @points[index]
+  least = if index > 0 { min(@points[index - 1] + gap, own) } else { min(wanted, own) }
+  most = if index + 1 < @size() { max(@points[index + 1] - gap, own) } else { max(wanted, own) }
+  wanted.clamp(least, most)
+}
+
 pub fn Axis.adding(self, point: Point) -> Axis { Axis((@points + [point]).sorted()) }
 
 pub fn Axis.removing(self, index: Size) -> Axis { Axis(@points[..index] + @points[index + 1..]) }

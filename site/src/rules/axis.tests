@@ -13,6 +13,12 @@ test "a point moves only between its neighbors" {
   expect axis.moving(1, 250) fails AxisError.out_of_order
 }
 
+test "a dragged point stops short of its neighbors, unless it was nearer already" {
+  axis = Axis([0, 5, 200])
+  expect [axis.nearest_free(1, 500, gap: 10), axis.nearest_free(1, -50, gap: 10)] == [190, 5]
+  expect [axis.nearest_free(0, -50, gap: 10), axis.nearest_free(2, 500, gap: 10)] == [-50, 500]
+}
+
 test "points are added in order, and two always remain" {
   axis = Axis([0, 200])
   expect axis.adding(50).points == [0, 50, 200]

@@ -1,12 +1,16 @@
 // Which dialog is open.
 import ../rules/grid { Side }
+import ./dragging
 import ./selection
 
 pub type Dialog = scale | point(side: Side, index: Size) | axes | palette | help
 
 pub var current: Dialog? = none
 
-pub fn open(dialog: Dialog) { @current = dialog }
+pub fn open(dialog: Dialog) {
+  dragging.cancel()
+  @current = dialog
+}
 
 // The work goes on in the table, even if a button opened the dialog.
 pub fn close() {

@@ -1,7 +1,4 @@
 svg { display: block; width: 100%; font-size: 11px; user-select: none; cursor: crosshair }
-text { fill: var(--foreground) }
-.ceiling-labels text { fill: var(--muted-foreground) }
-.title { font-weight: 600 }
 
 .under { fill: var(--under-fill) }
 .close { fill: var(--close-fill) }

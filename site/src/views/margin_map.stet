@@ -1,27 +1,21 @@
 // The whole surface from above, to scale, colored by how near the limit is to the ceiling.
 import ../drawing/regions { Region, outline }
 import ../drawing/scale { Scale }
-import ../rules/grid { Side, Spot }
-import ../rules/tenths
+import ../rules/grid { Spot }
 import ../state/document
 import ../state/probe
 import ../state/selection
+import ./margin_axes { CeilingLabels, Handles }
+import ./margin_frame { bottom, height, left, right, top, width }
 import ./shapes { Diamond }
-
-const width = 520.0
-const height = 340.0
-const left = 62.0
-const right = 482.0
-const top = 34.0
-const bottom = 316.0
 
 // A limit is drawn as close to the ceiling once it's above this share of it.
 const close_share = 0.95
 
 live limits = document.current.limits
 live ceiling = document.current.ceiling
-live x = scale.across(document.check.charges, left, right)
-live y = scale.across(document.check.temperatures, top, bottom)
+live x = margin_frame.x
+live y = margin_frame.y
 
 pub view MarginMap() {
   fn spot_at(event: PointerEvent) -> Spot {
@@ -50,7 +44,9 @@ pub view MarginMap() {
     <Overshoots/>
     <Selected/>
     <Crosshair/>
-    <Labels/>
+    <CeilingLabels/>
+    <Handles side={:charge} scale={@x}/>
+    <Handles side={:temperature} scale={@y}/>
   </svg>
 }
 
@@ -105,27 +101,4 @@ view Selected() {
 
 view Crosshair() {
   <path class="crosshair" d={lines([probe.spot.temperature], [probe.spot.charge], @x, @y)}/>
-}
-
-// The map's points are along the top and the left, and the ceiling's are opposite them.
-view Labels() {
-  <text class="title" x="2" y="20">"Map"</text>
-  for point in @x.labeled(@limits.charges.points, 30.0) {
-    <text x={@x.at(point)} y={top - 14.0} text-anchor="middle">{tenths.short(point)}</text>
-  }
-  for point in @y.labeled(@limits.temperatures.points, 15.0) {
-    <text x={left - 10.0} y={@y.at(point) + 4.0} text-anchor="end">
-      {Side.temperature.show(point)}
-    </text>
-  }
-  <g class="ceiling-labels">
-    <text class="title" x="2" y={bottom + 19.0}>"Ceiling"</text>
-    for point in @x.labeled(@ceiling.charges.points, 20.0) {
-      <text x={@x.at(point)} y={bottom + 19.0} text-anchor="middle">{tenths.short(point)}</text>
-    }
-    for point in @y.labeled(@ceiling.temperatures.points, 12.0) {
-      <text x={right + 7.0} y={@y.at(point) + 4.0}>"{tenths.short(point)}°"</text>
-    }
-    <text x={right + 14.0} y={bottom + 19.0}>"%"</text>
-  </g>
 }

@@ -18,3 +18,4 @@ li::before { content: ""; width: 0.9rem; height: 0.9rem; border-radius: 3px; bac
 .under { --swatch: var(--under-fill) }
 .unused { --swatch: var(--unused-area) }
 .untested { --swatch: var(--hatching) }
+.hint { margin: 0.3rem 0 0; font-size: 0.85rem; text-align: center; color: var(--muted-foreground) }

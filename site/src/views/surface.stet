@@ -17,5 +17,8 @@ pub view SurfacePanel() {
       <li class="unused">"Unused"</li>
       <li class="untested">"Untested"</li>
     </ul>
+    <p class="hint">
+      "Drag the map's points along the top and the left to move its columns and rows."
+    </p>
   </section>
 }
