@@ -11,6 +11,7 @@ import ./state/news
 import ./views/axes_dialog { AxesDialog }
 import ./views/point_dialog { PointDialog }
 import ./views/editor { Editor }
+import ./views/export_dialog { ExportDialog }
 import ./views/findings { Findings }
 import ./views/help { HelpDialog }
 import ./views/scale_dialog { ScaleDialog }
@@ -56,6 +57,7 @@ view OpenDialog() {
     :scale => <ScaleDialog/>
     :point(side, index) => <PointDialog side={side} index={index}/>
     :axes => <AxesDialog/>
+    :export_table => <ExportDialog/>
     :help => <HelpDialog/>
     :palette => <shortcuts.Palette
       commands={commands.available}

@@ -23,6 +23,7 @@ pub table Command | label: Str                        | keys: Str     | layer: L
   edit_column     | "Move, add or remove a column"    | "c"           | none
   resample        | "Change both axes"                | "a"           | none
   switch_table    | "Show the other table"            | "g"           | none
+  export_table | "Export for the controller" | "e" | none
   undo            | "Undo"                            | "mod+z"       | none
   redo            | "Redo"                            | "mod+shift+z" | none
   palette         | "Find a command"                  | "mod+k"       | none
@@ -62,6 +63,7 @@ pub fn run(command: Command) {
     :edit_column => dialogs.open(:point(:charge, selection.cursor.column))
     :resample => dialogs.open(:axes)
     :switch_table => selection.show(if selection.layer == :limits { :ceiling } else { :limits })
+    :export_table => dialogs.open(:export_table)
     :undo => changes.undo()
     :redo => changes.redo()
     :palette => dialogs.open(:palette)

@@ -1,4 +1,5 @@
 import icons { Icon }
+import ../state/commands
 import ../state/document
 import ./toolbar { IconCommand }
 import ./words
@@ -23,6 +24,7 @@ pub view TopBar() {
       </IconCommand>
       <IconCommand command={:palette}><Icon name={icons.search}/></IconCommand>
       <IconCommand command={:help}><Icon name={icons.keyboard}/></IconCommand>
+      <button class="primary" on.click={commands.run(:export_table)}><Icon name={icons.cpu}/>"Export"</button>
     </div>
   </header>
 }

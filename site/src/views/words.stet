@@ -30,7 +30,7 @@ pub fn verdict(check: Check, findings: [Finding]) -> Text {
 }
 
 pub fn usage(check: Check) -> Text {
-  percent = percent_used(check) else return "There's no tested capacity to use."
+  percent = percent_used(check) else return "There's no tested capacity to use"
   "Uses {percent.to_fixed(1)} % of the tested capacity"
 }
 

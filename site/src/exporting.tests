@@ -1,0 +1,73 @@
+import test_tabs { BrowserTab, css, open_tab }
+import ./driving { cell, press_all }
+
+with test_tabs
+
+const agreement = "Part of the map is untested. Export it marked NOT PASSED."
+
+fn passing_tab() -> BrowserTab {
+  tab = open_tab("/")
+  press_all(tab, "ctrl+down t 5 0 enter ctrl+a f")
+  tab
+}
+
+test "a map that overshoots can't be downloaded or copied" {
+  tab = open_tab("/")
+  press_all(tab, "e enter")
+  expect tab.is_disabled("Download") and tab.downloads().is_empty()
+  expect tab.has_text(css("dialog"), "A map that overshoots the ceiling can't be exported.")
+  expect not tab.has_text(css("dialog"), "steps of")
+}
+
+test "a passing map is exported in whole steps, rounded down, and keeps its own tenths" {
+  tab = passing_tab()
+  tab.click("Export")
+  tab.type("Controller step in amps", "2")
+  expect tab.has_text(css("dialog"), "-200,6,6,6,5,4,4,3,2,2,1,0")
+  tab.click("Download")
+  expect tab.downloads().map(file => file.name) == ["charge-limits.csv"]
+  lines = tab.downloads()[0].text().lines()
+  expect lines.size == 10 and lines[0].ends_with(",0,100,200,300,400,500,600,700,800,900,1000")
+  expect lines[1] == "-200,6,6,6,5,4,4,3,2,2,1,0"
+  expect lines[9] == "500,66,66,66,65,64,60,55,48,38,26,13"
+
+  // The step is remembered, and the plus key goes by it.
+  tab.press("+")
+  expect cell(tab, 0, 0) == "14.5"
+}
+
+test "the header is offered too" {
+  tab = passing_tab()
+  tab.press("e")
+  tab.click("C header")
+  tab.click("Download")
+  expect tab.downloads()[0].name == "charge-limits.h"
+  expect tab.downloads()[0].text().contains("#define CHARGE_LIMIT_STEP_MA 500\n")
+}
+
+test "a step that isn't one is refused" {
+  tab = passing_tab()
+  tab.press("e")
+  tab.type("Controller step in amps", each("0", "0.25", ""))
+  tab.press("enter")
+  expect tab.is_disabled("Download") and tab.downloads().is_empty()
+}
+
+test "an untested map goes out only when that's agreed to, and is marked" {
+  tab = open_tab("/")
+  press_all(tab, "ctrl+a f e")
+  expect tab.is_disabled("Download")
+  tab.click(agreement)
+  tab.click("Download")
+  expect tab.downloads()[0].name == "charge-limits-NOT-PASSED.csv"
+  tab.press("e")
+  expect tab.is_disabled("Download")
+}
+
+test "an agreement doesn't carry over to another tab's change" {
+  tab = open_tab("/")
+  press_all(tab, "ctrl+a f e")
+  tab.click(agreement)
+  press_all(open_tab("/"), "-")
+  expect tab.is_disabled("Download") and not tab.is_checked(agreement)
+}

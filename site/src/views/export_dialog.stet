@@ -1,0 +1,81 @@
+// Previews and downloads the table for the controller.
+import browser
+import extra/code_view
+import ../rules/check { Check }
+import ../rules/controller { Export, Overshoots, Step }
+import ../rules/firmware { Format }
+import ../rules/project { Project }
+import ../rules/tenths
+import ../state/dialogs
+import ../state/document
+import ../state/news
+import ./forms { CancelButton, Modal }
+import ./words
+
+var format = Format.csv
+
+pub view ExportDialog() {
+  var step_text = tenths.short(document.current.step)
+
+  // The project that the person agreed to export untested. Another tab's change voids that.
+  var accepted: Project? = none
+
+  live step = read_step(@step_text)
+  live table = prepare(document.current, @step)
+  live is_ready = @table is some(table) and (table.has_passed or @accepted == document.current)
+
+  fn download() {
+    ready = @table else return
+    if not @is_ready { return }
+    name = firmware.file_name(ready, @format)
+    Files.download(File([firmware.write(ready, @format)], name))
+    document.commit(Project { ..document.current, step: ready.step })
+    news.tell("Exported {name}.")
+    dialogs.close()
+  }
+
+  <Modal title="Export for the controller" is_wide>
+    <form on.submit={download()}>
+      <div class="settings">
+        <label>"Controller step in amps" <input inputmode="decimal" autocomplete="off" value={edit @step_text}/></label>
+        <div class="segmented" role="group" aria-label="Format">
+          for choice in Format.all {
+            <button type="button" aria-pressed={choice == @format} on.click={@format = choice}>{choice.label}</button>
+          }
+        </div>
+      </div>
+      if @table is some(table) {
+        <Preview table={table}/>
+        if not table.has_passed {
+          <label class="alert warning">
+            <input type="checkbox" checked={@accepted == document.current} on.change={@accepted = if checked { document.current } else { none }}/>
+            "Part of the map is untested. Export it marked NOT PASSED."
+          </label>
+        }
+      } else if @step is none {
+        <p class="alert danger" role="alert">"The step has to be from 0.1 to 100 A, in tenths of an amp."</p>
+      } else {
+        <p class="alert danger" role="alert">
+          "A map that overshoots the ceiling can't be exported. To lower it just enough, select all of it and press F."
+        </p>
+      }
+      <footer>
+        <CancelButton/>
+        <button class="primary" disabled={not @is_ready}>"Download"</button>
+      </footer>
+    </form>
+  </Modal>
+}
+
+view Preview(table: Export) {
+  live usage = words.usage(Check(table.limits, document.current.ceiling))
+
+  <code_view.Code text={firmware.write(table, @format)} language={@format.language} title={firmware.file_name(table, @format)} line_numbers={false}/>
+  <p class="rounding">"Every current is rounded down to whole steps of {words.amps(table.step)}. {@usage}."</p>
+}
+
+fn read_step(text: Str) -> Step? { Step.of(try tenths.read_exact(text)) }
+
+fn prepare(project: Project, step: Step?) -> Export? {
+  Export(project.limits, project.ceiling, try step) catch Overshoots(_) { return none }
+}
