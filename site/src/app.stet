@@ -1,10 +1,12 @@
 // An editor for a battery's charging limits, which checks them against a tested ceiling.
 import widgets/shortcuts
+import widgets/toasts
 import widgets/tooltips
 import ./rules/entry { Refusal }
 import ./state/changes
 import ./state/commands
 import ./state/dialogs
+import ./state/document
 import ./state/dragging
 import ./state/keys
 import ./state/news
@@ -12,6 +14,7 @@ import ./views/axes_dialog { AxesDialog }
 import ./views/point_dialog { PointDialog }
 import ./views/editor { Editor }
 import ./views/export_dialog { ExportDialog }
+import ./views/files_dialog { FilesDialog }
 import ./views/findings { Findings }
 import ./views/help { HelpDialog }
 import ./views/scale_dialog { ScaleDialog }
@@ -40,12 +43,16 @@ view Page() {
 
   <div class="app" on.keydown={press(event)} on.paste={paste(event)}>
     <TopBar/>
+    if document.is_unreadable {
+      <p class="alert warning" role="alert">"What this browser had saved couldn't be read, so this is the sample."</p>
+    }
     <main>
       <div class="column"><Editor/><Slices/></div>
       <div class="column"><SurfacePanel/><Findings/></div>
     </main>
     <OpenDialog/>
     <Hatching/>
+    <toasts.ToastList/>
     <tooltips.Tooltips/>
   </div>
 }
@@ -57,6 +64,7 @@ view OpenDialog() {
     :scale => <ScaleDialog/>
     :point(side, index) => <PointDialog side={side} index={index}/>
     :axes => <AxesDialog/>
+    :files => <FilesDialog/>
     :export_table => <ExportDialog/>
     :help => <HelpDialog/>
     :palette => <shortcuts.Palette

@@ -15,6 +15,7 @@ var history = undo.History<Project>.new(max_steps: 200)
 pub live current = dragging.drag?.after else @saved.value
 pub live check = Check(@current.limits, @current.ceiling)
 pub live findings = findings_of(@check, @current.limits, @current.slack)
+pub live is_unreadable = @saved.is_unreadable
 pub live can_undo = @history.can_undo()
 pub live can_redo = @history.can_redo()
 

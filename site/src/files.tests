@@ -1,0 +1,50 @@
+import test_tabs { BrowserTab, css, open_tab }
+import ./driving { cell, news, press_all, text_of, verdict }
+
+with test_tabs
+
+fn drop_file(tab: BrowserTab, layer: Str, contents: [u8]) {
+  tab.add_file("lab.csv", "text/csv", contents)
+  tab.press("o")
+  tab.drop_files(css("#drop-{layer}"), ["lab.csv"])
+}
+
+test "a ceiling is opened, checked against and undone" {
+  tab = open_tab("/")
+  tab.press("ctrl+end")
+  drop_file(tab, "ceiling", "T,0,100\n-20,300,300\n55,300,250.09\n")
+  expect news(tab) == "Opened lab.csv as the tested ceiling. Undo takes that back."
+  expect verdict(tab) == "Passes" and cell(tab, 1, 1) == "250.0"
+  tab.click("Undo")
+  expect verdict(tab) == "Doesn't pass: 3 overshoots and 1 untested region"
+}
+
+test "a file that's wrong says why, and changes nothing" {
+  tab = open_tab("/")
+  drop_file(tab, "limits", "T,0,100\n0,5,5\n25,5,lots\n")
+  expect text_of(tab, ".toast")
+    .contains("lab.csv wasn't opened. At 25 °C, 100 %: “lots” isn't a current")
+  tab.click("Close")
+  expect tab.is_disabled("Undo")
+}
+
+test "a saved map opens again after the sample is brought back" {
+  tab = open_tab("/")
+  press_all(tab, "7 enter o")
+  tab.click("Save the limit map")
+  tab.click("Bring back the sample")
+  expect cell(tab, 0, 0) == "12.5"
+  expect tab.downloads()[0].name == "limit-map-amps.csv"
+  drop_file(tab, "limits", tab.downloads()[0].body)
+  expect (cell(tab, 0, 0), cell(tab, 8, 10)) == ("7.0", "16.0")
+}
+
+test "a saved project whose axis doesn't increase isn't used, and the page says so" {
+  tab = open_tab("/")
+  press_all(tab, "7 enter")
+  saved = tab.stored(:local, "project") else ""
+  tab.store(:local, "project", saved.replace("[-200,-100,-50,", "[-200,-200,-50,"))
+  tab.reload()
+  expect cell(tab, 0, 0) == "12.5"
+  expect tab.is_visible("What this browser had saved couldn't be read, so this is the sample.")
+}

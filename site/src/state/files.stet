@@ -1,0 +1,48 @@
+// Opens and saves either table as CSV, in amps.
+import browser
+import widgets/toasts
+import ../rules/entry { Refusal }
+import ../rules/project { Layer, Project, sample }
+import ../rules/sheet
+import ./dialogs
+import ./document
+import ./news
+import ./selection
+import ./typing
+
+// The largest table takes about 20 KB, so a file that's past this is something else.
+const max_bytes = 1_000_000
+
+pub action open(file: File, layer: Layer) {
+  queue if running
+
+  name = Files.name(file)
+  if Files.size(file) > max_bytes { return turn_down(name, "It's too large to be a table.") }
+  text = await Files.read_text(file) else return turn_down(name, "It isn't UTF-8 text.")
+  typing.leave()
+  next = replacing(document.current, layer, text) catch Refusal(refusal) { return turn_down(name, refusal.reason) }
+  replace_project(next, layer, "Opened {name} as the {layer.label.lower_ascii()}.")
+}
+
+fn replacing(project: Project, layer: Layer, text: Str) -> Project {
+  match layer {
+    :limits => Project { ..project, limits: sheet.read_limits(text) }
+    :ceiling => Project { ..project, ceiling: sheet.read_ceiling(text) }
+  }
+}
+
+fn turn_down(name: Str, reason: Str) { toasts.show("{name} wasn't opened. {reason}", kind: :error, duration: 12s) }
+
+pub fn restore_sample() { replace_project(sample(), :limits, "Brought back the sample.") }
+
+fn replace_project(next: Project, layer: Layer, message: Str) {
+  dialogs.close()
+  news.tell(if document.commit(next) { "{message} Undo takes that back." } else { message })
+  selection.show(layer)
+  selection.go_to(0, 0)
+}
+
+pub fn save(layer: Layer) {
+  name = if layer == :limits { "limit-map-amps.csv" } else { "tested-ceiling-amps.csv" }
+  Files.download(File([sheet.write(document.current.texts(layer))], name))
+}
