@@ -44,7 +44,9 @@ view Page() {
   <div class="app" on.keydown={press(event)} on.paste={paste(event)}>
     <TopBar/>
     if document.is_unreadable {
-      <p class="alert warning" role="alert">"What this browser had saved couldn't be read, so this is the sample."</p>
+      <p class="alert warning" role="alert">
+        "What this browser had saved couldn't be read, so this is the sample."
+      </p>
     }
     <main>
       <div class="column"><Editor/><Slices/></div>

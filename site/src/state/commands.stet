@@ -23,8 +23,8 @@ pub table Command | label: Str                        | keys: Str     | layer: L
   edit_column     | "Move, add or remove a column"    | "c"           | none
   resample        | "Change both axes"                | "a"           | none
   switch_table    | "Show the other table"            | "g"           | none
-  files | "Open and save tables" | "o" | none
-  export_table | "Export for the controller" | "e" | none
+  files           | "Open and save tables"            | "o"           | none
+  export_table    | "Export for the controller"       | "e"           | none
   undo            | "Undo"                            | "mod+z"       | none
   redo            | "Redo"                            | "mod+shift+z" | none
   palette         | "Find a command"                  | "mod+k"       | none

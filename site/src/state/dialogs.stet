@@ -3,7 +3,14 @@ import ../rules/grid { Side }
 import ./dragging
 import ./selection
 
-pub type Dialog = scale | point(side: Side, index: Size) | axes | files | export_table | palette | help
+pub type Dialog =
+  | scale
+  | point(side: Side, index: Size)
+  | axes
+  | files
+  | export_table
+  | palette
+  | help
 
 pub var current: Dialog? = none
 

@@ -20,7 +20,10 @@ pub action open(file: File, layer: Layer) {
   if Files.size(file) > max_bytes { return turn_down(name, "It's too large to be a table.") }
   text = await Files.read_text(file) else return turn_down(name, "It isn't UTF-8 text.")
   typing.leave()
-  next = replacing(document.current, layer, text) catch Refusal(refusal) { return turn_down(name, refusal.reason) }
+  next = replacing(document.current, layer, text) catch Refusal(refusal) {
+    return turn_down(name, refusal.reason)
+  }
+
   replace_project(next, layer, "Opened {name} as the {layer.label.lower_ascii()}.")
 }
 
@@ -31,9 +34,13 @@ fn replacing(project: Project, layer: Layer, text: Str) -> Project {
   }
 }
 
-fn turn_down(name: Str, reason: Str) { toasts.show("{name} wasn't opened. {reason}", kind: :error, duration: 12s) }
+fn turn_down(name: Str, reason: Str) {
+  toasts.show("{name} wasn't opened. {reason}", kind: :error, duration: 12s)
+}
 
-pub fn restore_sample() { replace_project(sample(), :limits, "Brought back the sample.") }
+pub fn restore_sample() {
+  replace_project(sample(), :limits, "Brought back the sample.")
+}
 
 fn replace_project(next: Project, layer: Layer, message: Str) {
   dialogs.close()

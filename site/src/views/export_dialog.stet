@@ -37,10 +37,15 @@ pub view ExportDialog() {
   <Modal title="Export for the controller" is_wide>
     <form on.submit={download()}>
       <div class="settings">
-        <label>"Controller step in amps" <input inputmode="decimal" autocomplete="off" value={edit @step_text}/></label>
+        <label>
+          "Controller step in amps"
+          <input inputmode="decimal" autocomplete="off" value={edit @step_text}/>
+        </label>
         <div class="segmented" role="group" aria-label="Format">
           for choice in Format.all {
-            <button type="button" aria-pressed={choice == @format} on.click={@format = choice}>{choice.label}</button>
+            <button type="button" aria-pressed={choice == @format} on.click={@format = choice}>
+              {choice.label}
+            </button>
           }
         </div>
       </div>
@@ -48,12 +53,18 @@ pub view ExportDialog() {
         <Preview table={table}/>
         if not table.has_passed {
           <label class="alert warning">
-            <input type="checkbox" checked={@accepted == document.current} on.change={@accepted = if checked { document.current } else { none }}/>
+            <input
+              type="checkbox"
+              checked={@accepted == document.current}
+              on.change={@accepted = if checked { document.current } else { none }}
+            />
             "Part of the map is untested. Export it marked NOT PASSED."
           </label>
         }
       } else if @step is none {
-        <p class="alert danger" role="alert">"The step has to be from 0.1 to 100 A, in tenths of an amp."</p>
+        <p class="alert danger" role="alert">
+          "The step has to be from 0.1 to 100 A, in tenths of an amp."
+        </p>
       } else {
         <p class="alert danger" role="alert">
           "A map that overshoots the ceiling can't be exported. To lower it just enough, select all of it and press F."
@@ -70,8 +81,15 @@ pub view ExportDialog() {
 view Preview(table: Export) {
   live usage = words.usage(Check(table.limits, document.current.ceiling))
 
-  <code_view.Code text={firmware.write(table, @format)} language={@format.language} title={firmware.file_name(table, @format)} line_numbers={false}/>
-  <p class="rounding">"Every current is rounded down to whole steps of {words.amps(table.step)}. {@usage}."</p>
+  <code_view.Code
+    text={firmware.write(table, @format)}
+    language={@format.language}
+    title={firmware.file_name(table, @format)}
+    line_numbers={false}
+  />
+  <p class="rounding">
+    "Every current is rounded down to whole steps of {words.amps(table.step)}. {@usage}."
+  </p>
 }
 
 fn read_step(text: Str) -> Step? { Step.of(try tenths.read_exact(text)) }

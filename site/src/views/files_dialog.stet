@@ -28,7 +28,14 @@ view TableFile(layer: Layer) {
     <h3>{layer.label}</h3>
     <p>"Drop a CSV file here"</p>
     <div class="row">
-      <uploads.FileButton aria-label="Open a {@name}" accept=".csv,.tsv,.txt" multiple={false} on.files={open_first(value)}>"Open"</uploads.FileButton>
+      <uploads.FileButton
+        aria-label="Open a {@name}"
+        accept=".csv,.tsv,.txt"
+        multiple={false}
+        on.files={open_first(value)}
+      >
+        "Open"
+      </uploads.FileButton>
       <button aria-label="Save the {@name}" on.click={files.save(layer)}>"Save"</button>
     </div>
   </uploads.DropZone>

@@ -88,7 +88,6 @@ view Handle(side: Side, index: Size, point: Int, scale: Scale, has_room: Bool) {
     on.pointermove={move(event)}
     on.pointerup={release(event)}
     on.pointercancel={if @is_held { dragging.cancel() }}
-    on.click={event.stop_propagation()}
   >
     <title>"Drag to move this {side.line}, or click to edit it"</title>
     <Grip side={side} point={point} place={scale.at(point)} has_label={has_room or @is_held}/>

@@ -1,4 +1,5 @@
-svg { display: block; width: 100%; font-size: 11px; user-select: none; cursor: crosshair }
+svg { display: block; width: 100%; font-size: 11px; user-select: none }
+.target { fill: transparent; cursor: crosshair }
 
 .under { fill: var(--under-fill) }
 .close { fill: var(--close-fill) }

@@ -18,32 +18,18 @@ live x = margin_frame.x
 live y = margin_frame.y
 
 pub view MarginMap() {
-  fn spot_at(event: PointerEvent) -> Spot {
-    zoom = width / event.width
-    Spot { temperature: @y.value_at(event.y * zoom), charge: @x.value_at(event.x * zoom) }
-  }
-
-  fn is_inside(event: PointerEvent) -> Bool {
-    zoom = width / event.width
-    left <= event.x * zoom <= right and top <= event.y * zoom <= bottom
-  }
-
   <svg
     id="margins"
     viewBox="0 0 {width} {height}"
     role="img"
     aria-label="The limit compared with the ceiling, by temperature and charge"
-    on.pointermove={probe.hover(
-      if is_inside(event) and not event.touch { spot_at(event) } else { none }
-    )}
-    on.pointerleave={probe.hover(none)}
-    on.click={if is_inside(event) { probe.pin(spot_at(event)) }}
   >
     <Regions/>
     <GridLines/>
     <Overshoots/>
     <Selected/>
     <Crosshair/>
+    <PointerTarget/>
     <CeilingLabels/>
     <Handles side={:charge} scale={@x}/>
     <Handles side={:temperature} scale={@y}/>
@@ -101,4 +87,27 @@ view Selected() {
 
 view Crosshair() {
   <path class="crosshair" d={lines([probe.spot.temperature], [probe.spot.charge], @x, @y)}/>
+}
+
+// With the keys, the table's cursor and the findings do what this does.
+view PointerTarget() {
+  fn spot_at(event: PointerEvent) -> Spot {
+    zoom = (right - left) / event.width
+    Spot {
+      temperature: @y.value_at(top + event.y * zoom),
+      charge: @x.value_at(left + event.x * zoom),
+    }
+  }
+
+  <rect
+    class="target"
+    role="presentation"
+    x={left}
+    y={top}
+    width={right - left}
+    height={bottom - top}
+    on.pointermove={if not event.touch { probe.hover(spot_at(event)) }}
+    on.pointerleave={probe.hover(none)}
+    on.click={probe.pin(spot_at(event))}
+  />
 }

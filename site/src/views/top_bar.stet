@@ -25,7 +25,9 @@ pub view TopBar() {
       <IconCommand command={:palette}><Icon name={icons.search}/></IconCommand>
       <IconCommand command={:help}><Icon name={icons.keyboard}/></IconCommand>
       <button on.click={commands.run(:files)}><Icon name={icons.folder_open}/>"Tables"</button>
-      <button class="primary" on.click={commands.run(:export_table)}><Icon name={icons.cpu}/>"Export"</button>
+      <button class="primary" on.click={commands.run(:export_table)}>
+        <Icon name={icons.cpu}/>"Export"
+      </button>
     </div>
   </header>
 }
