@@ -38,3 +38,14 @@ test "the share of the capacity follows the limits" {
   press_all(tab, "g ctrl+a 2 0 0 enter g ctrl+a 5 0 enter")
   expect text_of(tab, ".usage") == "Uses 25.0 % of the tested capacity"
 }
+
+test "the 3D view has a facet for each tile, marks the same overshoots, and turns" {
+  tab = open_tab("/")
+  tab.click("3D")
+  expect tab.count(css("#relief .facet")) == 11 * 17
+  expect tab.count(css("#relief .untested")) == 17
+  expect tab.count(css("#relief .overshoot")) == 11
+  tab.type(css(`input[type="range"]`), "0")
+  expect tab.attribute(css("#relief .floor"), "d")
+    == "M102.0 296.9L418.0 296.9L418.0 183.1L102.0 183.1Z"
+}

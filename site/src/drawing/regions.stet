@@ -9,7 +9,7 @@ const piece_size = 6.0
 pub type Region = tested | above(share: F64) | below(share: F64)
 
 // This is positive inside the region.
-fn Region.depth(self, limit: F64, ceiling: F64) -> F64 {
+pub fn Region.depth(self, limit: F64, ceiling: F64) -> F64 {
   match self {
     :tested => 1.0
     :above(share) => limit - share * ceiling

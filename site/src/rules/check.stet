@@ -74,6 +74,17 @@ pub fn Check.count(self, verdict: Verdict) -> Int {
 
 pub fn Check.size(self) -> Int { @temperatures.size * @charges.size }
 
+pub fn Check.overshoots(self) -> List<Reading> {
+  @readings.flat_map(row => row.filter(reading => reading.verdict() == :overshoots))
+}
+
+// The corners of the tile that ends at this crossing, clockwise from the top left.
+pub fn Check.tile(self, row: Size, column: Size) -> List<Reading> {
+  above = @readings[row - 1]
+  own = @readings[row]
+  [above[column - 1], above[column], own[column], own[column - 1]]
+}
+
 // The two far corners of what was checked.
 pub fn Check.first_spot(self) -> Spot { @readings[0][0].spot }
 pub fn Check.last_spot(self) -> Spot { @readings[@temperatures.size - 1][@charges.size - 1].spot }

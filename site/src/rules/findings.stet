@@ -107,13 +107,10 @@ pub fn percent_used(check: Check) -> F64? {
   if available > 0.0 { 100.0 * used / available } else { none }
 }
 
-// The limit and the ceiling at each corner of the tile that ends at this crossing, clockwise from
-// the top left. It's none for a tile that isn't wholly tested.
+// The limit and the ceiling at each corner of a tile. It's none for one that isn't wholly tested.
 pub fn tile_corners(check: Check, row: Size, column: Size) -> List<(Exact, Exact)>? {
   var corners = List<(Exact, Exact)>()
-  for (y, x) in [(row - 1, column - 1), (row - 1, column), (row, column), (row, column - 1)] {
-    corners.push((check.readings[y][x].limit, try check.readings[y][x].ceiling))
-  }
+  for reading in check.tile(row, column) { corners.push((reading.limit, try reading.ceiling)) }
 
   corners
 }

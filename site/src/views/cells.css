@@ -18,7 +18,7 @@ th[scope="row"], .corner { position: sticky; left: 0; z-index: 3; width: 4.2rem;
 tbody td {
   position: relative;
   min-width: 3.9rem;
-  height: 2.85rem;
+  height: 2.72rem;
   line-height: 1.15;
   cursor: cell;
   border: 1px solid var(--card);

@@ -64,10 +64,8 @@ fn lines(temperatures: [Int], charges: [Int], across: Scale, down: Scale) -> Tex
 
 // An overshoot can be too thin to see as an area, so its crossings are marked too.
 view Overshoots() {
-  for readings in document.check.readings key readings[0].spot.temperature {
-    for reading in readings if reading.verdict() == :overshoots key reading.spot.charge {
-      <Diamond x={@x.at(reading.spot.charge)} y={@y.at(reading.spot.temperature)}/>
-    }
+  for reading in document.check.overshoots() key (reading.spot.temperature, reading.spot.charge) {
+    <Diamond x={@x.at(reading.spot.charge)} y={@y.at(reading.spot.temperature)}/>
   }
 }
 

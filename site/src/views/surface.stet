@@ -1,24 +1,47 @@
-// The panel that shows the whole surface.
+// The panel that shows the whole surface, from above or in three dimensions.
+import widgets/tabs
 import ../state/document
 import ./margin_map { MarginMap }
+import ./relief { Relief, TurnSlider }
 import ./words
 
+table Picture | label: Str {
+  margins     | "Margin"
+  relief      | "3D"
+}
+
 pub view SurfacePanel() {
+  var picture = Picture.margins
+
   <section class="panel" aria-label="The whole surface">
     <header>
-      <h2>"Margin"</h2>
+      <tabs.Tabs
+        id="pictures"
+        aria-label="Pictures"
+        items={Picture.all}
+        selected={@picture}
+        on.select={@picture = value}
+      >
+        view label(item) { {item.label} }
+      </tabs.Tabs>
       <p class="usage">{words.usage(document.check)}</p>
     </header>
-    <MarginMap/>
-    <ul class="legend">
-      <li class="over">"Over"</li>
-      <li class="close">"Within 5 %"</li>
-      <li class="under">"Under"</li>
-      <li class="unused">"Unused"</li>
-      <li class="untested">"Untested"</li>
-    </ul>
-    <p class="hint">
-      "Drag the map's points along the top and the left to move its columns and rows."
-    </p>
+    <tabs.Panel id="pictures">
+      if @picture == :margins { <MarginMap/> } else { <Relief/> }
+      <ul class="legend">
+        <li class="over">"Over"</li>
+        if @picture == :margins { <li class="close">"Within 5 %"</li> }
+        <li class="under">"Under"</li>
+        <li class="unused">"Unused"</li>
+        <li class="untested">"Untested"</li>
+      </ul>
+      <div class="hint">
+        if @picture == :margins {
+          "Drag the map's points along the top and the left to move its columns and rows."
+        } else {
+          <TurnSlider/>
+        }
+      </div>
+    </tabs.Panel>
   </section>
 }
