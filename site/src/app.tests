@@ -24,3 +24,9 @@ test "an overshoot between two cells is marked between them" {
   // Halfway from 183 A to 144 A is 163.5 A, where the ceiling is 158 A.
   expect tab.attribute(css("#cell-5-6 .mark"), "aria-label") == "25 °C, 65 %: 5.5 A over"
 }
+
+test "the page fits a phone" {
+  tab = open_tab("/")
+  tab.resize(390, 800)
+  expect not tab.overflows_horizontally(css("html"))
+}

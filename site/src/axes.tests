@@ -68,7 +68,7 @@ test "both axes are resampled as one step" {
   tab.press("a")
   tab.click(css(`[aria-label="Temperature"] button`, text: "Match the ceiling"))
   tab.type("Charge points in %", "0 20 100")
-  tab.click(css(`[aria-label="Charge"] button`, text: "One more"))
+  tab.click(css(`[aria-label="Charge"] button`, text: "Evenly, one more"))
   tab.click("Change the axes")
   expect (temperatures(tab), charges(tab)) == ("-20 -10 0 10 25 35 45 50", "0 33.3 66.6 100")
   expect cell(tab, 2, 0) == "90.5"

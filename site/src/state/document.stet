@@ -16,6 +16,7 @@ pub live current = dragging.drag?.after else @saved.value
 pub live check = Check(@current.limits, @current.ceiling)
 pub live findings = findings_of(@check, @current.limits, @current.slack)
 pub live is_unreadable = @saved.is_unreadable
+pub live is_sample = @saved.value == sample()
 pub live can_undo = @history.can_undo()
 pub live can_redo = @history.can_redo()
 

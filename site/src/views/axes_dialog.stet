@@ -36,7 +36,7 @@ pub view AxesDialog() {
 }
 
 view AxisField(side: Side, edit text: Text) {
-  <div class="axis-field" role="group" aria-label={side.label}>
+  <div class="stack" style.--gap="0.5rem" role="group" aria-label={side.label}>
     <label>
       "{side.label} points in {side.unit}"
       <input autofocus={side == :temperature} autocomplete="off" value={edit @text}/>
@@ -50,7 +50,7 @@ view AxisField(side: Side, edit text: Text) {
         >
           "Match the ceiling"
         </button>
-        for (label, change) in [("Space evenly", 0), ("One fewer", -1), ("One more", 1)] key label {
+        for (label, change) in [("Space evenly", 0), ("Evenly, one fewer", -1), ("Evenly, one more", 1)] key label {
           respacing = respaced(side, @text, change)
           <button
             type="button"

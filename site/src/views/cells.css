@@ -1,4 +1,5 @@
-.cells { overflow: auto; padding: 0 0.5rem 0.5rem 0; outline: none }
+/* The padding leaves room for marks on the last row and column. */
+.cells { max-height: 72dvh; overflow: auto; padding: 0 0.5rem 0.5rem 0; scroll-padding: 2rem 0 0 4.5rem }
 
 table {
   width: 100%;
@@ -13,11 +14,12 @@ table {
 th, td { padding: 0; border: 0; text-align: center; vertical-align: middle; white-space: nowrap }
 th { font-size: 0.85rem; font-weight: 600; color: var(--muted-foreground) }
 th[scope="row"], .corner { position: sticky; left: 0; z-index: 3; width: 4.2rem; background: var(--card) }
-.corner { font-size: 0.8rem; color: var(--muted-foreground) }
+thead th { position: sticky; top: 0; z-index: 3; background: var(--card) }
+.corner { top: 0; z-index: 5; font-size: 0.8rem; color: var(--muted-foreground) }
 
 tbody td {
   position: relative;
-  min-width: 3.9rem;
+  min-width: 3.8rem;
   height: 2.72rem;
   line-height: 1.15;
   cursor: cell;
@@ -27,7 +29,7 @@ tbody td {
 }
 
 .current { display: block; font-weight: 600 }
-small { display: block; font-size: 0.72rem; color: color-mix(in oklab, var(--foreground) 72%, transparent) }
+small { display: block; padding: 0 3px; font-size: 0.72rem; color: color-mix(in oklab, var(--foreground) 72%, transparent) }
 
 td[data-kind="overshoot"] { color: white; background: var(--overshoot-fill) }
 td[data-kind="overshoot"] small { color: white }
@@ -93,5 +95,5 @@ input {
   text-align: center;
 }
 
-th button { width: 100%; padding: 0.35rem 0; border-radius: 4px; font: inherit; color: inherit; text-align: center }
+th button { width: 100%; padding: 0.35rem 0.3rem; white-space: nowrap; border-radius: 4px; font: inherit; color: inherit; text-align: center }
 th button:hover { background: var(--muted); color: var(--foreground) }

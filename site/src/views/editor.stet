@@ -1,6 +1,7 @@
 // The panel that holds the two tables.
 import widgets/tabs
 import ../rules/project { Layer }
+import ../state/document
 import ../state/news
 import ../state/selection
 import ./cells { CellTable }
@@ -27,7 +28,7 @@ pub view Editor() {
       <p class="news" role="status" class.refusal={news.is_refusal}>
         if news.text.is_empty() {
           <span class="hint">
-            "Select with Shift and the arrows, then type a current or press a command's key."
+            {hint(document.is_sample)}
           </span>
         } else {
           {news.text}
@@ -38,4 +39,9 @@ pub view Editor() {
       </p>
     </footer>
   </section>
+}
+
+table hint(is_sample: Bool) -> Str {
+  true => "In this made-up sample, no cell is over the ceiling, but the map is between them."
+  false => "Select with Shift and the arrows, then type a current or press a command's key."
 }

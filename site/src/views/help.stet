@@ -9,7 +9,7 @@ pub view HelpDialog() {
       "selected cell. Ctrl or ⌘ with A, C and V selects all, copies and pastes. No command changes "
       "a locked cell's current."
     </p>
-    <shortcuts.Sheet commands={commands.available}/>
+    <div class="sheet"><shortcuts.Sheet commands={commands.available}/></div>
     <footer><CancelButton label="Close"/></footer>
   </Modal>
 }

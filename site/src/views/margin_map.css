@@ -1,4 +1,4 @@
-svg { display: block; width: 100%; font-size: 11px; user-select: none }
+svg { display: block; width: 100%; max-width: 52rem; margin: auto; font-size: 11px; user-select: none }
 .target { fill: transparent; cursor: crosshair }
 
 .under { fill: var(--under-fill) }

@@ -1,4 +1,4 @@
-svg { display: block; width: 100%; font-size: 11px; cursor: grab; touch-action: pan-y; user-select: none }
+svg { display: block; width: 100%; max-width: 52rem; margin: auto; font-size: 11px; cursor: grab; touch-action: pan-y; user-select: none }
 text { fill: var(--muted-foreground); text-anchor: middle }
 circle { fill: none; stroke: var(--foreground); stroke-width: 1.5 }
 

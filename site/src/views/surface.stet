@@ -37,7 +37,7 @@ pub view SurfacePanel() {
       </ul>
       <div class="hint">
         if @picture == :margins {
-          "Drag the map's points along the top and the left to move its columns and rows."
+          "Drag a tab on the top or the left to move that column or row."
         } else {
           <TurnSlider/>
         }

@@ -11,3 +11,7 @@
 button { padding-inline: 0.55rem }
 .group { margin: 0 0.15rem 0 0.7rem; font-size: 0.85rem; color: var(--muted-foreground) }
 p { margin: 0; color: var(--muted-foreground) }
+
+@media (max-width: 600px) {
+  .tools :global(.shortcut) { display: none }
+}

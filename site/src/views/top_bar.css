@@ -26,6 +26,13 @@ h1 :global(svg) { color: var(--primary-text); font-size: 1.3em }
   padding: 0.3rem 0.8rem;
   border-radius: 1rem;
   font-weight: 600;
-  color: var(--tone);
-  background: color-mix(in oklab, var(--tone) 12%, transparent);
+  color: var(--overshoot);
+  background: color-mix(in oklab, currentColor 12%, transparent);
+}
+
+.verdict[data-verdict="passes"] { color: var(--passes) }
+
+/* The verdict stays in view wherever there's room for it. */
+@media (min-width: 1151px) {
+  header { position: sticky; top: 0; z-index: 10 }
 }
