@@ -10,6 +10,7 @@ import ./state/document
 import ./state/dragging
 import ./state/keys
 import ./state/news
+import ./state/probe
 import ./views/axes_dialog { AxesDialog }
 import ./views/point_dialog { PointDialog }
 import ./views/editor { Editor }
@@ -27,6 +28,8 @@ view Page() {
   var listener = shortcuts.Listener()
 
   fn press(event: KeyEvent) {
+    // The keys take over from a pointer that's resting on the margin map.
+    probe.hover(none)
     if event.key == "Escape" { dragging.cancel() }
     if @listener.press(event, commands.bindings) is some(command) {
       commands.run(command)

@@ -48,3 +48,22 @@ test "a saved project whose axis doesn't increase isn't used, and the page says 
   expect cell(tab, 0, 0) == "12.5"
   expect tab.is_visible("What this browser had saved couldn't be read, so this is the sample.")
 }
+
+// A table of the most points, 3 apart from `first`, whose currents zigzag around `amps`.
+fn largest(first: Int, amps: Int) -> Text {
+  points = List.filled_by(32, index => first + 3 * index)
+  rows =
+    points.map(row => "{row},{points.map(column => "{amps + (row + column) % 2 * 10}").join(",")}")
+  "T,{points.map(point => "{point}").join(",")}\n{rows.join("\n")}"
+}
+
+test "the largest tables are checked and fitted" {
+  set_time_limit(120s)
+  tab = open_tab("/")
+  drop_file(tab, "ceiling", largest(1, 100))
+  drop_file(tab, "limits", largest(0, 105))
+  expect text_of(tab, ".coverage").contains("of 4,096 crossings")
+  expect verdict(tab).contains("overshoot")
+  press_all(tab, "ctrl+a f")
+  expect verdict(tab) == "Doesn't pass: 1 untested region"
+}

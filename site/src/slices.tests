@@ -1,5 +1,5 @@
 import test_tabs { BrowserTab, css, open_tab }
-import ./driving { pick, text_of }
+import ./driving { pick, press_all, text_of }
 
 with test_tabs
 
@@ -32,4 +32,19 @@ test "the pointer probes the margin map until it leaves" {
   expect readout(tab) == "At 35 °C, 85 % Limit 107.5 A Ceiling 104.0 A 3.5 A over"
   tab.hover(css("h1"))
   expect readout(tab).starts_with("At -20 °C, 0 %")
+}
+
+test "the keys take the probe back from a resting pointer" {
+  tab = open_tab("/")
+  tab.point_at(css("#margins"), 419.0, 240.8)
+  tab.press("down")
+  expect readout(tab).starts_with("At -10 °C, 0 %")
+}
+
+test "a spot that the tables no longer reach is let go" {
+  tab = open_tab("/")
+  tab.click("55 °C, 0 to 100 %")
+  expect readout(tab).starts_with("At 55 °C, 0 %")
+  press_all(tab, "t 5 0 enter")
+  expect readout(tab).starts_with("At 50 °C, 0 %")
 }

@@ -1,7 +1,7 @@
 // Compares the limits with the ceiling at every crossing of both tables' axis points. Why that's
 // enough for all the spots between the crossings is proved in between.stet.
 import ./axis { Point }
-import ./grid { Spot }
+import ./grid { Side, Spot }
 import ./surface { Ceiling, Exact, Limits, ceiling_at, limit_at }
 
 pub type Verdict = passes | untested | overshoots
@@ -88,6 +88,10 @@ pub fn Check.tile(self, row: Size, column: Size) -> List<Reading> {
 // The two far corners of what was checked.
 pub fn Check.first_spot(self) -> Spot { @readings[0][0].spot }
 pub fn Check.last_spot(self) -> Spot { @readings[@temperatures.size - 1][@charges.size - 1].spot }
+
+pub fn Check.covers(self, spot: Spot) -> Bool {
+  Side.all.all(side => @first_spot().on(side) <= spot.on(side) <= @last_spot().on(side))
+}
 
 // The highest current in either table.
 pub fn Check.highest(self) -> Int {

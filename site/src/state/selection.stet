@@ -3,6 +3,7 @@ import extra/data_table/cells { Block, Cell, Move }
 import ../rules/grid { Range, Spot }
 import ../rules/project { Layer }
 import ./document
+import ./typing
 
 const page_rows = 5
 
@@ -21,7 +22,12 @@ live last = Cell { line: @texts.whole().bottom, column: @texts.whole().right }
 pub live cursor = within(@end, @last)
 pub live range = range_between(within(@start, @last), @cursor)
 pub live size = @range.height() * @range.width()
-pub live spot = @pinned else @texts.spot(@cursor.line, @cursor.column)
+
+pub live spot = if @pinned is some(spot) and document.check.covers(spot) {
+  spot
+} else {
+  @texts.spot(@cursor.line, @cursor.column)
+}
 
 fn within(cell: Cell, corner: Cell) -> Cell {
   Cell { line: min(cell.line, corner.line), column: min(cell.column, corner.column) }
@@ -39,6 +45,7 @@ pub fn show(next: Layer) {
 }
 
 pub fn go_to(row: Size, column: Size, extend: Bool = false) {
+  typing.leave()
   @pinned = none
   @end = Cell { line: row, column }
   if not extend { @start = @end }

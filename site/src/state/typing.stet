@@ -6,7 +6,7 @@ import ./changes
 import ./news
 import ./selection
 
-// An entry remembers its cells, since a click elsewhere moves the selection before it ends this.
+// An entry remembers its cells, since the other table may be showing by the time that it ends.
 // `is_touched` is false until something is typed, so that opening a cell can't fill a range.
 pub data Entry { layer: Layer, range: Range, text: Text, is_touched: Bool }
 

@@ -50,7 +50,10 @@ view AxisField(side: Side, edit text: Text) {
         >
           "Match the ceiling"
         </button>
-        for (label, change) in [("Space evenly", 0), ("Evenly, one fewer", -1), ("Evenly, one more", 1)] key label {
+        for (label, change) in [
+          ("Space evenly", 0), ("Evenly, one fewer", -1), ("Evenly, one more", 1),
+        ]
+            key label {
           respacing = respaced(side, @text, change)
           <button
             type="button"

@@ -90,7 +90,6 @@ view TableCell(row: Size, column: Size, text: Str) {
 
   fn press(event: PointerEvent) {
     if event.button != 0 or (@is_cursor and typing.entry is not none) { return }
-    typing.leave()
     selection.go_to(row, column, extend: event.shift)
     @is_sweeping = not event.touch
   }

@@ -27,9 +27,7 @@ pub view Editor() {
     <footer>
       <p class="news" role="status" class.refusal={news.is_refusal}>
         if news.text.is_empty() {
-          <span class="hint">
-            {hint(document.is_sample)}
-          </span>
+          <span class="hint">{hint(document.is_sample)}</span>
         } else {
           {news.text}
         }
@@ -42,6 +40,6 @@ pub view Editor() {
 }
 
 table hint(is_sample: Bool) -> Str {
-  true => "In this made-up sample, no cell is over the ceiling, but the map is between them."
+  true  => "In this made-up sample, no cell is over the ceiling, but the map is between them."
   false => "Select with Shift and the arrows, then type a current or press a command's key."
 }

@@ -78,15 +78,18 @@ pub view ExportDialog() {
   </Modal>
 }
 
+// This has no Copy button, which would get around the question about untested regions.
 view Preview(table: Export) {
   live usage = words.usage(Check(table.limits, document.current.ceiling))
 
-  <code_view.Code
-    text={firmware.write(table, @format)}
-    language={@format.language}
-    title={firmware.file_name(table, @format)}
-    line_numbers={false}
-  />
+  <figure>
+    <figcaption>{firmware.file_name(table, @format)}</figcaption>
+    <code_view.Lines
+      text={firmware.write(table, @format)}
+      language={@format.language}
+      line_numbers={false}
+    />
+  </figure>
   <p class="rounding">
     "Every current is rounded down to whole steps of {words.amps(table.step)}. {@usage}."
   </p>
