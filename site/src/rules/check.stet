@@ -22,6 +22,9 @@ pub fn Reading.verdict(self) -> Verdict {
 pub fn Reading.highest(self) -> Int { max(@limit.rounded_up(), @ceiling?.rounded_up() else 0) }
 
 pub fn verdict_at(limits: Limits, ceiling: Ceiling, spot: Spot) -> Verdict {
+  claim (result == :untested)
+    == (surface.is_outside(ceiling, spot) or surface.is_beside_untested(ceiling, spot))
+
   reading_at(limits, ceiling, spot).verdict()
 }
 

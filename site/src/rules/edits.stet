@@ -95,6 +95,14 @@ pub fn smoothed(limits: Limits, range: Range) -> Limits {
 }
 
 pub fn with_locks(limits: Limits, range: Range, is_locked: Bool) -> Limits {
+  claim result.temperatures == limits.temperatures and result.charges == limits.charges
+  claim every row, cells in limits.rows {
+    every column, cell in cells {
+      result.rows[row][column]
+        == if range.has(row, column) { Cell { current: cell.current, is_locked } } else { cell }
+    }
+  }
+
   grid.build(limits.temperatures, limits.charges, (row, column) => {
     cell = limits.rows[row][column]
     if range.has(row, column) { Cell { ..cell, is_locked } } else { cell }

@@ -1,6 +1,6 @@
 // The two tables, and what each of them says between its cells.
 import json { Json }
-import ./axis { Span }
+import ./axis { Axis, Point, Span }
 import ./grid { Grid, Spot }
 
 pub const max_current = 99_999
@@ -54,6 +54,8 @@ pub fn limit_at(limits: Limits, spot: Spot) -> Exact {
 // Test results are never extended: there's no ceiling outside the tested axes, or wherever an
 // untested cell would have a share in it.
 pub fn ceiling_at(ceiling: Ceiling, spot: Spot) -> Exact? {
+  claim (result is none) == (is_outside(ceiling, spot) or is_beside_untested(ceiling, spot))
+
   if not ceiling.temperatures.covers(spot.temperature) { return none }
   if not ceiling.charges.covers(spot.charge) { return none }
   rows = ceiling.temperatures.locate(spot.temperature)
@@ -66,4 +68,30 @@ pub fn ceiling_at(ceiling: Ceiling, spot: Spot) -> Exact? {
     try bottom[columns.low],
     try bottom[columns.high],
   ])
+}
+
+pub spec fn is_outside(ceiling: Ceiling, spot: Spot) -> Bool {
+  (temperatures, charges) = (ceiling.temperatures.points, ceiling.charges.points)
+  spot.temperature < temperatures[0]
+    or spot.temperature > temperatures[temperatures.size - 1]
+    or spot.charge < charges[0]
+    or spot.charge > charges[charges.size - 1]
+}
+
+pub spec fn is_beside_untested(ceiling: Ceiling, spot: Spot) -> Bool {
+  any row in 0..ceiling.temperatures.points.size {
+    any column in 0..ceiling.charges.points.size {
+      ceiling.rows[row][column] is none
+        and reaches(ceiling.temperatures, row, spot.temperature)
+        and reaches(ceiling.charges, column, spot.charge)
+    }
+  }
+}
+
+// A row or a column has a share in everything that's short of its two neighbors.
+pub spec fn reaches(axis: Axis, index: Int, point: Point) -> Bool {
+  require 0 <= index < axis.points.size
+
+  (index == 0 or axis.points[index - 1] < point)
+    and (index == axis.points.size - 1 or point < axis.points[index + 1])
 }
