@@ -4,6 +4,8 @@ import ./axis { Point }
 import ./grid { Side, Spot }
 import ./surface { Ceiling, Exact, Limits, ceiling_at, limit_at }
 
+part lemmas/check
+
 pub type Verdict = passes | untested | overshoots
 
 // What both tables say at one spot.
@@ -58,16 +60,18 @@ pub fn Check.new(limits: Limits, ceiling: Ceiling) -> Check {
     charges.map(charge => reading_at(limits, ceiling, Spot { temperature, charge }))
   })
 
+  proof covers_every_crossing(limits, ceiling, temperatures, charges, readings, :overshoots)
+  proof covers_every_crossing(limits, ceiling, temperatures, charges, readings, :untested)
   Check { temperatures, charges, readings, verdict: worst_of(readings) }
 }
 
 fn worst_of(readings: [List<Reading>]) -> Verdict {
-  if readings.any(row => row.any(reading => reading.verdict() == :overshoots)) {
-    return :overshoots
-  }
+  if any_reading(readings, :overshoots) { return :overshoots }
+  if any_reading(readings, :untested) { :untested } else { :passes }
+}
 
-  if readings.any(row => row.any(reading => reading.verdict() == :untested)) { return :untested }
-  :passes
+fn any_reading(readings: [List<Reading>], verdict: Verdict) -> Bool {
+  readings.any(row => row.any(reading => reading.verdict() == verdict))
 }
 
 // How many crossings get this verdict.

@@ -1,8 +1,11 @@
 // The table as the controller gets it, in whole steps of current.
+import ./axis { Span }
 import ./between { no_gap_hides, no_overshoot_hides }
 import ./check { Check, any_crossing, verdict_at }
 import ./grid { Spot }
 import ./surface { Ceiling, Cell, Current, Limits, limit_at }
+
+part lemmas/controller
 
 // The controller's smallest change of current, in tenths of an amp.
 pub type Step = Int where 1 <= it <= 1000
@@ -93,18 +96,4 @@ fn whole_steps(current: Current, step: Step) -> Current {
   claim result % step == 0 and current - step < result <= current
 
   current / step * step
-}
-
-proof fn rounding_adds_no_overshoot(
-  before: Limits,
-  after: Limits,
-  step: Step,
-  ceiling: Ceiling,
-  spot: Spot,
-) {
-  require is_rounded_down(before, after, step) and verdict_at(before, ceiling, spot) != :overshoots
-  claim verdict_at(after, ceiling, spot) != :overshoots
-
-  prove limit_at(after, spot).weight == limit_at(before, spot).weight
-  prove limit_at(after, spot).sum <= limit_at(before, spot).sum
 }

@@ -1,0 +1,56 @@
+// Shows that the merged axes give a reading for every crossing, and for nothing else.
+part of check
+
+proof fn covers_every_crossing(
+  limits: Limits,
+  ceiling: Ceiling,
+  temperatures: [Point],
+  charges: [Point],
+  readings: [List<Reading>],
+  verdict: Verdict,
+) {
+  spec all_temperatures = limits.temperatures.points + ceiling.temperatures.points
+  spec all_charges = limits.charges.points + ceiling.charges.points
+
+  require is_same_set(temperatures, all_temperatures) and is_same_set(charges, all_charges)
+  require readings.size == temperatures.size and every row in readings { row.size == charges.size }
+  require every row, temperature in temperatures {
+    every column, charge in charges {
+      readings[row][column].verdict() == verdict_at(limits, ceiling, Spot { temperature, charge })
+    }
+  }
+
+  claim any_reading(readings, verdict) == any_crossing(limits, ceiling, verdict)
+
+  // Each crossing has a reading.
+  prove every temperature in all_temperatures {
+    every charge in all_charges {
+      if verdict_at(limits, ceiling, Spot { temperature, charge }) == verdict {
+        any_reading(readings, verdict)
+      }
+    }
+  } by {
+    if temperatures.find(temperature) is some(row) and charges.find(charge) is some(column) {
+      prove readings[row][column].verdict() == verdict
+    }
+  }
+
+  // Each reading is of a crossing.
+  prove every row, temperature in temperatures {
+    every column, charge in charges {
+      if readings[row][column].verdict() == verdict { any_crossing(limits, ceiling, verdict) }
+    }
+  } by {
+    if all_temperatures.find(temperature) is some(down)
+        and all_charges.find(charge) is some(across) {
+      prove verdict_at(limits, ceiling, Spot {
+        temperature: all_temperatures[down],
+        charge: all_charges[across],
+      }) == verdict
+    }
+  }
+}
+
+spec fn is_same_set(one: [Point], other: [Point]) -> Bool {
+  (every point in one { other.has(point) }) and every point in other { one.has(point) }
+}

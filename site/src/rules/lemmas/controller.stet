@@ -1,0 +1,38 @@
+// Shows that rounding cells down can't raise the surface anywhere between them.
+part of controller
+
+proof fn rounding_adds_no_overshoot(
+  before: Limits,
+  after: Limits,
+  step: Step,
+  ceiling: Ceiling,
+  spot: Spot,
+) {
+  require is_rounded_down(before, after, step) and verdict_at(before, ceiling, spot) != :overshoots
+  claim verdict_at(after, ceiling, spot) != :overshoots
+
+  (rows, columns) =
+    (before.temperatures.locate(spot.temperature), before.charges.locate(spot.charge))
+  prove mix_of(after, rows.low, columns) <= mix_of(before, rows.low, columns)
+  prove mix_of(after, rows.high, columns) <= mix_of(before, rows.high, columns)
+  mul_monotonic(
+    mix_of(after, rows.low, columns),
+    mix_of(before, rows.low, columns),
+    rows.low_weight,
+  )
+  mul_monotonic(
+    mix_of(after, rows.high, columns),
+    mix_of(before, rows.high, columns),
+    rows.high_weight,
+  )
+  prove limit_at(after, spot).weight == limit_at(before, spot).weight
+  prove limit_at(after, spot).sum <= limit_at(before, spot).sum
+}
+
+spec fn mix_of(limits: Limits, row: Size, columns: Span) -> Int {
+  require row < limits.rows.size and columns.low <= columns.high < limits.charges.points.size
+
+  cells = limits.rows[row]
+  columns.low_weight * cells[columns.low].current
+    + columns.high_weight * cells[columns.high].current
+}
