@@ -41,10 +41,13 @@ pub proof fn no_gap_hides(limits: Limits, ceiling: Ceiling, spot: Spot) {
   prove verdict_at(limits, ceiling, Spot { temperature: cold, charge: high }) != :untested
   prove verdict_at(limits, ceiling, Spot { temperature: warm, charge: low }) != :untested
   prove verdict_at(limits, ceiling, Spot { temperature: warm, charge: high }) != :untested
-  prove ceiling.temperatures.locate(spot.temperature).low == ceiling.temperatures.locate(cold).low
-  prove ceiling.temperatures.locate(spot.temperature).high == ceiling.temperatures.locate(warm).high
-  prove ceiling.charges.locate(spot.charge).low == ceiling.charges.locate(low).low
-  prove ceiling.charges.locate(spot.charge).high == ceiling.charges.locate(high).high
+
+  // The cells that the spot is interpolated from are among those of its tile's corners.
+  (rows, columns) = (ceiling.temperatures, ceiling.charges)
+  prove rows.locate(spot.temperature).low == rows.locate(cold).low
+    and rows.locate(spot.temperature).high == rows.locate(warm).high
+    and columns.locate(spot.charge).low == columns.locate(low).low
+    and columns.locate(spot.charge).high == columns.locate(high).high
 }
 
 // The nearest points of either axis on each side of `point`, which are both `point` if it's one.

@@ -27,8 +27,6 @@ pub fn revised(limits: Limits, range: Range, propose: fn(Size, Size) -> Int) -> 
     invariant respects_locks(limits, after, range)
 
     for column, cell in cells {
-      invariant respects_locks(limits, after, range)
-
       if cell.is_locked or not range.has(row, column) { continue }
       after.set(row, column, Cell { current: propose(row, column).clamp(0, max_current) })
     }

@@ -16,26 +16,12 @@ pub fn resampled(limits: Limits, temperatures: Axis, charges: Axis) -> Limits {
   claim if succeeds { keeps_locked_cells(limits, result) }
 
   if dropped_lock(limits, temperatures, charges) is some(spot) { fail DropsLock { spot } }
-  after = grid.build(temperatures, charges, (row, column) => {
+  grid.build(temperatures, charges, (row, column) => {
     resampled_cell(limits, Spot {
       temperature: temperatures.points[row],
       charge: charges.points[column],
     })
   })
-
-  prove every row in 0..temperatures.size() {
-    every column in 0..charges.size() {
-      after.rows[row][column] == resampled_cell(limits, after.spot(row, column))
-    }
-  }
-
-  prove every row in 0..limits.temperatures.size() {
-    every column in 0..limits.charges.size() {
-      cell_at(limits, limits.spot(row, column)) == some(limits.rows[row][column])
-    }
-  }
-
-  after
 }
 
 fn resampled_cell(limits: Limits, spot: Spot) -> Cell {

@@ -66,9 +66,9 @@ pub proof fn under_inside_tile(
   under_across(lower, upper, top, left, x, right)
   under_across(lower, upper, bottom, left, x, right)
   turning_changes_nothing(lower, upper, top, x)
-  turning_changes_nothing(lower, upper, bottom, x)
+  turning_changes_nothing(lower, upper, bottom, x)  // The other end of the way down.
   under_across(lower.turned(), upper.turned(), x, top, y, bottom)
-  turning_changes_nothing(lower, upper, y, x)
+  turning_changes_nothing(lower, upper, y, x)  // And turn the result back.
 }
 
 spec fn Sheet.turned(self) -> Sheet {
@@ -87,12 +87,6 @@ spec fn Sheet.turned(self) -> Sheet {
 proof fn turned_sum(sheet: Sheet, y: Point, x: Point) {
   require sheet.is_whole()
   claim sheet.turned().sum(x, y) == sheet.sum(y, x)
-
-  (rows, columns) = (sheet.down.locate(y), sheet.across.locate(x))
-  prove sheet.turned().values[columns.low][rows.low] == sheet.values[rows.low][columns.low]
-  prove sheet.turned().values[columns.low][rows.high] == sheet.values[rows.high][columns.low]
-  prove sheet.turned().values[columns.high][rows.low] == sheet.values[rows.low][columns.high]
-  prove sheet.turned().values[columns.high][rows.high] == sheet.values[rows.high][columns.high]
 }
 
 proof fn turning_changes_nothing(lower: Sheet, upper: Sheet, y: Point, x: Point) {
@@ -100,9 +94,7 @@ proof fn turning_changes_nothing(lower: Sheet, upper: Sheet, y: Point, x: Point)
   claim is_under(lower.turned(), upper.turned(), x, y) == is_under(lower, upper, y, x)
 
   turned_sum(lower, y, x)
-  turned_sum(upper, y, x)
-  prove lower.turned().weight(x, y) == lower.weight(y, x)
-  prove upper.turned().weight(x, y) == upper.weight(y, x)
+  turned_sum(upper, y, x)  // Both sheets are turned.
 }
 
 proof fn under_across(lower: Sheet, upper: Sheet, y: Point, from: Point, x: Point, to: Point) {
@@ -116,7 +108,7 @@ proof fn under_across(lower: Sheet, upper: Sheet, y: Point, from: Point, x: Poin
     sum_is_straight(upper, y, from, x, to)
     (lower_weight, upper_weight) = (lower.weight(y, x), upper.weight(y, x))
     end_is_under(lower, upper, y, from, x)
-    end_is_under(lower, upper, y, to, x)
+    end_is_under(lower, upper, y, to, x)  // The blend needs both ends.
     blend_is_under(
       lower.sum(y, x),
       lower.sum_for(y, from, x),
@@ -185,18 +177,9 @@ proof fn mix_is_straight(axis: Axis, values: [Int], from: Point, x: Point, to: P
   if axis.covers(x) {
     (low, high) = (axis.points[span.low], axis.points[span.high])
     prove low <= from and to <= high
-    prove at_start == (high - from) * values[span.low] + (from - low) * values[span.high] by {
-      cases from == low
-    }
+    prove at_start == (high - from) * values[span.low] + (from - low) * values[span.high]
 
-    prove at_end == (high - to) * values[span.low] + (to - low) * values[span.high] by {
-      cases to == high
-    }
-
-    prove mix(span, values) == (high - x) * values[span.low] + (x - low) * values[span.high]
-  } else {
-    prove start == span and end == span
-    prove at_start == mix(span, values) and at_end == mix(span, values)
+    prove at_end == (high - to) * values[span.low] + (to - low) * values[span.high]
   }
 }
 
@@ -219,7 +202,6 @@ proof fn blend_is_under(
   require a_start * b_weight <= b_start * a_weight and a_end * b_weight <= b_end * a_weight
   claim a * b_weight <= b * a_weight
 
-  mul_monotonic(a_start * b_weight, b_start * a_weight, start_share)
+  mul_monotonic(a_start * b_weight, b_start * a_weight, start_share)  // Each end keeps its order.
   mul_monotonic(a_end * b_weight, b_end * a_weight, end_share)
-  prove (a * b_weight) * (start_share + end_share) <= (b * a_weight) * (start_share + end_share)
 }

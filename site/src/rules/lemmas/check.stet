@@ -29,10 +29,6 @@ proof fn covers_every_crossing(
         any_reading(readings, verdict)
       }
     }
-  } by {
-    if temperatures.find(temperature) is some(row) and charges.find(charge) is some(column) {
-      prove readings[row][column].verdict() == verdict
-    }
   }
 
   // Each reading is of a crossing.

@@ -13,8 +13,6 @@ proof fn rounding_adds_no_overshoot(
 
   (rows, columns) =
     (before.temperatures.locate(spot.temperature), before.charges.locate(spot.charge))
-  prove mix_of(after, rows.low, columns) <= mix_of(before, rows.low, columns)
-  prove mix_of(after, rows.high, columns) <= mix_of(before, rows.high, columns)
   mul_monotonic(
     mix_of(after, rows.low, columns),
     mix_of(before, rows.low, columns),
@@ -25,7 +23,6 @@ proof fn rounding_adds_no_overshoot(
     mix_of(before, rows.high, columns),
     rows.high_weight,
   )
-  prove limit_at(after, spot).weight == limit_at(before, spot).weight
   prove limit_at(after, spot).sum <= limit_at(before, spot).sum
 }
 
