@@ -12,12 +12,12 @@ import ./state/keys
 import ./state/news
 import ./state/probe
 import ./views/axes_dialog { AxesDialog }
-import ./views/point_dialog { PointDialog }
 import ./views/editor { Editor }
 import ./views/export_dialog { ExportDialog }
 import ./views/files_dialog { FilesDialog }
 import ./views/findings { Findings }
 import ./views/help { HelpDialog }
+import ./views/point_dialog { PointDialog }
 import ./views/scale_dialog { ScaleDialog }
 import ./views/shapes { Hatching }
 import ./views/slices { Slices }

@@ -23,6 +23,15 @@ test "an overshoot between two cells is marked between them" {
 
   // Halfway from 183 A to 144 A is 163.5 A, where the ceiling is 158 A.
   expect tab.attribute(css("#cell-5-6 .mark"), "aria-label") == "25 °C, 65 %: 5.5 A over"
+  style = tab.attribute(css("#cell-5-6 .mark"), "style") else ""
+  expect style.contains("top: 50%") and style.contains("left: 100%")
+}
+
+test "the ceiling's table shows what the map gives at each of its cells" {
+  tab = open_tab("/")
+  tab.click("Tested ceiling")
+  expect tab.texts(css("#cell-4-4 > :is(.current, small)")) == ["158.0", "map 163.5"]
+  expect tab.attribute(css("#cell-4-4"), "data-kind") == "overshoot"
 }
 
 test "the page fits a phone" {

@@ -36,6 +36,15 @@ test "a passing map is exported in whole steps, rounded down, and keeps its own 
   expect cell(tab, 0, 0) == "14.5"
 }
 
+test "the preview tells how much capacity is left after rounding" {
+  tab = open_tab("/")
+  press_all(tab, "g ctrl+a 1 0 0 enter g ctrl+a 7 9 enter e")
+  tab.type("Controller step in amps", "20")
+  expect tab.texts(css(".rounding")) == [
+    "Every current is rounded down to whole steps of 20.0 A. Uses 60.0 % of the tested capacity.",
+  ]
+}
+
 test "the header is offered too" {
   tab = passing_tab()
   tab.press("e")

@@ -24,6 +24,18 @@ test "the tested area stops at 50 °C, and the unused one is where the finding i
   expect path(tab, "unused").contains("62.0 203.2") and not path(tab, "unused").contains("482.0")
 }
 
+test "the close band and the grid lines are where the tables put them" {
+  tab = open_tab("/")
+
+  // 25 °C and 60 % is at 99 % of the ceiling, and the coldest, emptiest cell is at 89 %.
+  expect path(tab, "close").contains("314.0 203.2") and not path(tab, "close").contains("62.0 34.0")
+
+  // Only the ceiling has 0 °C and 65 %, and only the map has 5 °C and 60 %.
+  lines = ["M62.0 109.2L", "M335.0 34.0L", "M62.0 128.0L", "M314.0 34.0L"]
+  expect lines.map(line => path(tab, "ceiling-lines").contains(line)) == [true, true, false, false]
+  expect lines.map(line => path(tab, "limit-lines").contains(line)) == [false, false, true, true]
+}
+
 test "a click selects the cells that the spot is interpolated from" {
   tab = open_tab("/")
   tab.point_at(css("#margins"), 335.0, 109.2)

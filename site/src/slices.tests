@@ -14,6 +14,10 @@ test "the readout and the slices follow the cursor" {
 
   // 65 % is at 40 + 0.65 × 362, and 163.5 A is at 150 - 163.5 / 300 × 140.
   expect tab.attribute(css("#slice-charge .overshoot"), "d")?.starts_with("M275.3 73.7") == true
+
+  // At 0 %, the map has 180 A and the ceiling 270 A.
+  expect tab.attribute(css("#slice-charge .limit"), "d")?.starts_with("M40.0 66.0") == true
+  expect tab.attribute(css("#slice-charge .ceiling"), "d")?.starts_with("M40.0 24.0") == true
   expect tab.count(css("#slice-temperature .overshoot")) == 0
   pick(tab, 8, 0)
   expect readout(tab) == "At 55 °C, 0 % Limit 50.0 A untested"
