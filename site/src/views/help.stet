@@ -6,8 +6,8 @@ pub view HelpDialog() {
   <Modal title="Keys" is_wide>
     <p>
       "The arrows move, and with Shift they select a range. Type a number to put it in every "
-      "selected cell. Ctrl or ⌘ with A, C and V selects all, copies and pastes. No command changes "
-      "a locked cell's current."
+      "selected cell. Ctrl or ⌘ with A, C and V selects all, copies and pastes. Edits leave "
+      "locked cells alone."
     </p>
     <div class="sheet"><shortcuts.Sheet commands={commands.available}/></div>
     <footer><CancelButton label="Close"/></footer>
