@@ -1,8 +1,8 @@
 // Helpers that make tables for tests. They take whole degrees, percents and amps.
 import random
-import ./axis { Axis, Point }
-import ./grid { Range, Spot }
-import ./surface { Ceiling, Cell, Current, Limits }
+import ./axis { Axis, Point, max_points }
+import ./grid { Range, Side, Spot }
+import ./surface { Ceiling, Cell, Current, Limits, max_current }
 
 // Stands for an untested cell in `ceiling_of`.
 pub const blank = -1
@@ -56,4 +56,26 @@ fn random_axis(edit rng: random.Rng) -> Axis {
   var points: List<Int> = [rng.below(5)]
   for _ in 0..=rng.below(4) { points.push(points[points.size - 1] + 1 + rng.below(15)) }
   axis_of(points)
+}
+
+// How many points an axis may have.
+pub type Length = Int where 2 <= it <= max_points
+
+// An axis with this many points, at any tenth that a person may enter on this side.
+pub fn scattered_axis(edit rng: random.Rng, side: Side, length: Length) -> Axis {
+  var points = Set<Point>()
+  while points.size < length { points.add(side.least + rng.below(side.most - side.least + 1)) }
+  var listed = List<Point>()
+  for point in points { listed.push(point) }
+  Axis(listed.sorted()) catch _ { panic("the points are distinct") }
+}
+
+// A map of any shape, whose points and currents come from the whole of their ranges.
+pub fn scattered_limits(seed: u32, height: Length, width: Length) -> Limits {
+  var rng = random.new(seed)
+  temperatures = scattered_axis(edit rng, :temperature, height)
+  charges = scattered_axis(edit rng, :charge, width)
+  grid.build(temperatures, charges, (_, _) => {
+    Cell { current: rng.below(max_current + 1), is_locked: rng.below(5) == 0 }
+  })
 }

@@ -1,0 +1,39 @@
+#!/bin/sh
+# A C compiler accepts an exported header, and finds each current at its own temperature and charge
+# level. firmware.tests checks that the header is what the page writes.
+set -eu
+
+if ! command -v cc >/dev/null; then
+  echo "there's no C compiler" >"$SKIP_FILE"
+  exit 0
+fi
+
+work=$(mktemp -d)
+trap 'rm -rf "$work"' EXIT
+
+cat >"$work/read.c" <<'END'
+#include <stdio.h>
+#include "charge-limits.h"
+
+#define COUNT(array) (sizeof(array) / sizeof((array)[0]))
+
+int main(void) {
+  for (size_t row = 0; row < COUNT(charge_limit_steps); row++)
+    for (size_t column = 0; column < COUNT(charge_limit_steps[0]); column++)
+      printf("%d %d %d\n", charge_limit_temperatures[row], charge_limit_levels[column],
+             charge_limit_steps[row][column] * CHARGE_LIMIT_STEP_MA);
+}
+END
+
+cc -std=c99 -Wall -Wextra -pedantic -Werror -I site/src/rules/golden -o "$work/read" "$work/read.c"
+"$work/read" >"$work/found"
+
+# The map has 2, 5 and 8 A at -10 °C, and 149, 90 and 44 A at 25 °C. Its step is 2.5 A.
+diff - "$work/found" <<'END'
+-100 0 0
+-100 500 5000
+-100 1000 7500
+250 0 147500
+250 500 90000
+250 1000 42500
+END
