@@ -28,6 +28,9 @@ pub fn kind_of(reading: Reading, slack: Slack) -> Kind? {
 // How far the limit is under the ceiling, in tenths of an amp. It rounds down, so even the smallest
 // overshoot shows as one.
 pub fn margin_of(reading: Reading) -> Int? {
+  claim (result is none) == (reading.verdict() == :untested)
+  claim if result is some(margin) { (margin < 0) == (reading.verdict() == :overshoots) }
+
   (limit, ceiling) = (reading.limit, try reading.ceiling)
   (ceiling.sum * limit.weight - limit.sum * ceiling.weight).floor_div(limit.weight * ceiling.weight)
 }

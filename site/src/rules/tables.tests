@@ -64,7 +64,10 @@ pub type Length = Int where 2 <= it <= max_points
 // An axis with this many points, at any tenth that a person may enter on this side.
 pub fn scattered_axis(edit rng: random.Rng, side: Side, length: Length) -> Axis {
   var points = Set<Point>()
-  while points.size < length { points.add(side.least + rng.below(side.most - side.least + 1)) }
+  while points.size < length {
+    points.add(side.least + rng.below(side.most - side.least + 1))
+  }
+
   var listed = List<Point>()
   for point in points { listed.push(point) }
   Axis(listed.sorted()) catch _ { panic("the points are distinct") }

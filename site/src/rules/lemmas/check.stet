@@ -47,6 +47,18 @@ proof fn covers_every_crossing(
   }
 }
 
-spec fn is_same_set(one: [Point], other: [Point]) -> Bool {
-  (every point in one { other.has(point) }) and every point in other { one.has(point) }
+// A count reaches the number of crossings only if it takes in every one of them.
+proof fn count_is_full(readings: [List<Reading>], width: Size, verdict: Verdict) {
+  spec total = readings.sum(row => row.count(reading => reading.verdict() == verdict))
+
+  require every row in readings { row.size == width }
+
+  claim total <= readings.size * width
+  claim if total == readings.size * width {
+    every row in readings {
+      every reading in row { reading.verdict() == verdict }
+    }
+  }
+
+  if readings.size > 0 { count_is_full(readings[..readings.size - 1], width, verdict) }
 }
