@@ -104,7 +104,7 @@ pub fn Axis.locate(self, point: Point) -> Span {
 
 // The points of both axes, in order and once each.
 pub fn merged(one: Axis, other: Axis) -> List<Point> {
-  claim increases(result)
+  claim increases(result) and result.size <= one.size() + other.size()
   claim every point in one.points { result.has(point) }
   claim every point in other.points { result.has(point) }
   claim every point in result { one.points.has(point) or other.points.has(point) }

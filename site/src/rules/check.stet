@@ -1,6 +1,6 @@
 // Compares the limits with the ceiling at every crossing of both tables' axis points. Why that's
 // enough for all the spots between the crossings is proved in between.stet.
-import ./axis { Point, increases }
+import ./axis { Point, increases, max_points }
 import ./grid { Side, Spot }
 import ./surface { Ceiling, Exact, Limits, ceiling_at, limit_at }
 
@@ -50,8 +50,8 @@ pub type Check {
   pub readonly readings: List<List<Reading>>,
   pub readonly verdict: Verdict,
 }
-  claim @temperatures.size >= 2 and increases(@temperatures)
-  claim @charges.size >= 2 and increases(@charges)
+  claim 2 <= @temperatures.size <= 2 * max_points and increases(@temperatures)
+  claim 2 <= @charges.size <= 2 * max_points and increases(@charges)
   claim @readings.size == @temperatures.size
   claim every row in @readings { row.size == @charges.size }
   claim every row, temperature in @temperatures {

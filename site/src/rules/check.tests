@@ -1,4 +1,4 @@
-import ./tables { at, blank, ceiling_of, limits_of }
+import ./tables { at, blank, ceiling_of, limits_of, random_ceiling, random_limits }
 import ./surface { Cell }
 
 test "an overshoot is found where one table's row crosses the other's column" {
@@ -37,4 +37,19 @@ test "past the map's edge, the current that's held there is checked" {
 test "an overshoot is reported ahead of an untested region" {
   limits = limits_of([0, 20], [0, 100], [[10, 0], [0, 0]])
   expect Check(limits, ceiling_of([0, 20], [0, 100], [[9, 9], [9, blank]])).verdict == :overshoots
+}
+
+test "the counts take in each crossing once" (seed: u32, verdict: Verdict) {
+  (limits, ceiling) = (random_limits(seed), random_ceiling(seed))
+  var verdicts = List<Verdict>()
+  for temperature in Set.of(limits.temperatures.points + ceiling.temperatures.points) {
+    for charge in Set.of(limits.charges.points + ceiling.charges.points) {
+      verdicts.push(verdict_at(limits, ceiling, Spot { temperature, charge }))
+    }
+  }
+
+  check = Check(limits, ceiling)
+  expect check.size() == verdicts.size
+  expect check.count(verdict) == verdicts.count(it => it == verdict)
+  expect check.overshoots().size == verdicts.count(it => it == :overshoots)
 }

@@ -4,6 +4,8 @@ import ./check { Check, Reading }
 import ./grid { Spot }
 import ./surface { Exact, Limits }
 
+part lemmas/findings
+
 // In order of how much they matter. Unused capacity is only advice, and doesn't fail the check.
 pub table Kind | label: Str {
   overshoot    | "Overshoot"
@@ -39,12 +41,47 @@ pub fn margin_of(reading: Reading) -> Int? {
 // none of them is a cell of the limits, so that reading the table would never show it.
 pub data Finding { kind: Kind, worst: Reading, from: Spot, to: Spot, is_hidden: Bool }
 
+spec fn Finding.surrounds(self, spot: Spot) -> Bool {
+  @from.temperature <= spot.temperature <= @to.temperature
+    and @from.charge <= spot.charge <= @to.charge
+}
+
+// It shows one of the check's crossings, which really has that trouble.
+spec fn Finding.is_true(self, check: Check, slack: Slack) -> Bool {
+  check.has(@worst) and kind_of(@worst, slack) == @kind and @surrounds(@worst.spot)
+}
+
+// If a crossing has any trouble, it's within a finding of that kind.
+spec fn is_reported(findings: [Finding], reading: Reading, slack: Slack) -> Bool {
+  kind = kind_of(reading, slack) else return true
+  any finding in findings { finding.kind == kind and finding.surrounds(reading.spot) }
+}
+
 // The worst come first.
 pub fn findings_of(check: Check, limits: Limits, slack: Slack) -> List<Finding> {
+  claim every finding in result { finding.is_true(check, slack) }
+  claim every row in check.readings {
+    every reading in row { is_reported(result, reading, slack) }
+  }
+
   var kinds = check.readings.map(row => row.map(reading => kind_of(reading, slack)))
   var findings = List<Finding>()
   for row in 0..check.temperatures.size {
+    invariant is_waiting_or_reported(kinds, findings, check, slack)
+    invariant every finding in findings { finding.is_true(check, slack) }
+    invariant every y in 0..row {
+      every x in 0..check.charges.size { kinds[y][x] is none }
+    }
+
     for column in 0..check.charges.size {
+      invariant is_waiting_or_reported(kinds, findings, check, slack)
+      invariant every finding in findings { finding.is_true(check, slack) }
+      invariant every y in 0..row {
+        every x in 0..check.charges.size { kinds[y][x] is none }
+      }
+
+      invariant every x in 0..column { kinds[row][x] is none }
+
       kind = kinds[row][column] else continue
       region = take_region(edit kinds, kind, row, column)
       findings.push(sum_up(kind, region.map(at => check.readings[at.0][at.1]), limits))
@@ -61,8 +98,19 @@ fn take_region(
   row: Int,
   column: Int,
 ) -> List<(Int, Int)> {
+  proved require 0 <= row < kinds.size and 0 <= column < kinds[row].size
+  proved require kinds[row][column] == kind
+  claim is_taken(old kinds, kinds, kind, result) and result.has((row, column))
+
   var region = List<(Int, Int)>(), waiting: List<(Int, Int)> = [(row, column)]
   while waiting.pop() is some((y, x)) {
+    invariant is_taken(old kinds, kinds, kind, region)
+    invariant if region.is_empty() {
+      waiting == [(row, column)]
+    } else {
+      region[0] == (row, column)
+    }
+
     if not (0 <= y < kinds.size and 0 <= x < kinds[y].size) or kinds[y][x] != kind { continue }
     kinds[y][x] = none
     region.push((y, x))
@@ -73,6 +121,9 @@ fn take_region(
 }
 
 fn sum_up(kind: Kind, readings: [Reading], limits: Limits) -> Finding {
+  claim result.kind == kind and readings.has(result.worst)
+  claim every reading in readings { result.surrounds(reading.spot) }
+
   temperatures = readings.map(reading => reading.spot.temperature).sorted()
   charges = readings.map(reading => reading.spot.charge).sorted()
   last = readings.size - 1

@@ -1,5 +1,6 @@
 import ./check { reading_at }
-import ./tables { at, blank, ceiling_of, limits_of }
+import ./resample
+import ./tables { at, blank, ceiling_of, limits_of, random_ceiling, random_limits }
 
 fn flat(amps: Int) -> Limits { limits_of([0, 20], [0, 100], [[amps, amps], [amps, amps]]) }
 
@@ -36,4 +37,51 @@ test "the share that's used is weighted by area, and leaves out overshoots and u
   expect percent_used(Check(flat(50), ceiling))?.to_fixed(1) == "55.6"
   expect percent_used(Check(flat(999), ceiling)) == 100.0
   expect percent_used(Check(flat(50), ceiling_of([0, 20], [0, 100], [[1, 1], [1, blank]]))) is none
+}
+
+// A slow way to find the regions: each crossing takes the lowest label of its like neighbors, until
+// none changes.
+fn plain_regions(check: Check, slack: Slack) -> List<List<Reading>> {
+  readings = check.readings.flat_map(row => row)
+  width = check.charges.size
+  var labels = List.filled_by(readings.size, index => Int(index))
+  var is_settled = false
+  while not is_settled {
+    is_settled = true
+    for one in 0..readings.size {
+      for other in 0..readings.size {
+        distance = (one / width - other / width).abs() + (one % width - other % width).abs()
+        if distance != 1 or labels[one] <= labels[other] { continue }
+        if kind_of(readings[one], slack) != kind_of(readings[other], slack) { continue }
+        (labels[one], is_settled) = (labels[other], false)
+      }
+    }
+  }
+
+  var regions = Map<Int, List<Reading>>()
+  for index, reading in readings {
+    if kind_of(reading, slack) is not none {
+      regions.get_or_insert(labels[index], []).push(reading)
+    }
+  }
+
+  regions.values()
+}
+
+test "each region is one finding, with its own box and its worst crossing" (
+  seed: u32,
+  slack: Slack,
+) {
+  limits = random_limits(seed)
+  check = Check(limits, random_ceiling(seed))
+  (found, regions) = (findings_of(check, limits, slack), plain_regions(check, slack))
+  expect found.size == regions.size
+  for region in regions {
+    [finding] = found.filter(it => region.has(it.worst)) else panic("it needs exactly one finding")
+    (ys, xs) = (region.map(it => it.spot.temperature), region.map(it => it.spot.charge))
+    expect ys.min() == finding.from.temperature and ys.max() == finding.to.temperature
+    expect xs.min() == finding.from.charge and xs.max() == finding.to.charge
+    expect region.filter_map(it => margin_of(it)?.abs()).max() == margin_of(finding.worst)?.abs()
+    expect finding.is_hidden == region.all(it => resample.cell_at(limits, it.spot) is none)
+  }
 }
