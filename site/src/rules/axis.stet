@@ -45,6 +45,11 @@ pub fn Axis.covers(self, point: Point) -> Bool { @first() <= point <= @last() }
 
 // A point can't reach or pass a neighbor.
 pub fn Axis.moving(self, index: Size, to: Point) -> Axis {
+  claim if succeeds { result.points == @points.with_item_at(index, to) }
+  claim succeeds
+    == ((index == 0 or @points[index - 1] < to)
+      and (index + 1 == @size() or to < @points[index + 1]))
+
   var points = copy @points
   points[index] = to
   Axis(points)
@@ -59,9 +64,19 @@ pub fn Axis.nearest_free(self, index: Size, wanted: Point, gap: Weight) -> Point
   wanted.clamp(least, most)
 }
 
-pub fn Axis.adding(self, point: Point) -> Axis { Axis((@points + [point]).sorted()) }
+pub fn Axis.adding(self, point: Point) -> Axis {
+  claim if succeeds { is_permutation(result.points, @points + [point]) }
+  claim succeeds == (@size() < max_points and not @points.has(point))
 
-pub fn Axis.removing(self, index: Size) -> Axis { Axis(@points[..index] + @points[index + 1..]) }
+  Axis((@points + [point]).sorted())
+}
+
+pub fn Axis.removing(self, index: Size) -> Axis {
+  claim if succeeds { result.points == @points.without(index) }
+  claim succeeds == (@size() > 2)
+
+  Axis(@points[..index] + @points[index + 1..])
+}
 
 // Runs between the same ends, with `count` points that are as evenly spaced as tenths allow.
 pub fn Axis.respaced(self, count: Int) -> Axis {

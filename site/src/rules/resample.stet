@@ -1,7 +1,7 @@
 // Puts a table on new axes, as when a point is moved, added or removed.
 import ./axis { Axis }
 import ./grid { Grid, Spot }
-import ./surface { Ceiling, Cell, Limits, limit_at }
+import ./surface { Ceiling, Cell, Exact, Limits, limit_at }
 
 // The new axes have no place for the locked cell at this spot.
 pub data DropsLock { spot: Spot }
@@ -14,6 +14,17 @@ pub fn resampled(limits: Limits, temperatures: Axis, charges: Axis) -> Limits {
   }
 
   claim if succeeds { keeps_locked_cells(limits, result) }
+  claim fails == not has_room_for_locks(limits, temperatures, charges)
+  claim if succeeds { keeps_shared_cells(limits, result) }
+  claim if succeeds {
+    every row, cells in result.rows {
+      every column, cell in cells {
+        if not has_cell(limits, result.spot(row, column)) {
+          not cell.is_locked and is_floor(cell.current, limit_at(limits, result.spot(row, column)))
+        }
+      }
+    }
+  }
 
   if dropped_lock(limits, temperatures, charges) is some(spot) { fail DropsLock { spot } }
   grid.build(temperatures, charges, (row, column) => {
@@ -25,6 +36,12 @@ pub fn resampled(limits: Limits, temperatures: Axis, charges: Axis) -> Limits {
 }
 
 fn resampled_cell(limits: Limits, spot: Spot) -> Cell {
+  claim if cell_at(limits, spot) is some(kept) {
+    result == kept
+  } else {
+    not result.is_locked and is_floor(result.current, limit_at(limits, spot))
+  }
+
   cell_at(limits, spot) else Cell { current: limit_at(limits, spot).rounded_down() }
 }
 
@@ -37,31 +54,64 @@ pub spec fn keeps_locked_cells(before: Limits, after: Limits) -> Bool {
   }
 }
 
+// Each locked cell's temperature and charge level are on these axes.
+pub spec fn has_room_for_locks(limits: Limits, temperatures: Axis, charges: Axis) -> Bool {
+  every row, cells in limits.rows {
+    every column, cell in cells {
+      if cell.is_locked {
+        temperatures.points.has(limits.temperatures.points[row])
+          and charges.points.has(limits.charges.points[column])
+      }
+    }
+  }
+}
+
+// Wherever both tables have a cell, it's the same.
+pub spec fn keeps_shared_cells<T: Copy + Equal>(before: Grid<T>, after: Grid<T>) -> Bool {
+  every row, cells in after.rows {
+    every column, cell in cells {
+      if cell_at(before, after.spot(row, column)) is some(kept) { cell == kept }
+    }
+  }
+}
+
+spec fn has_cell<T>(table: Grid<T>, spot: Spot) -> Bool {
+  table.temperatures.points.has(spot.temperature) and table.charges.points.has(spot.charge)
+}
+
+spec fn is_floor(current: Int, exact: Exact) -> Bool {
+  current * exact.weight <= exact.sum < (current + 1) * exact.weight
+}
+
 // Measurements can't be made up, so a cell that wasn't on the old axes is untested.
 pub fn regridded(ceiling: Ceiling, temperatures: Axis, charges: Axis) -> Ceiling {
+  claim result.temperatures == temperatures and result.charges == charges
+  claim keeps_shared_cells(ceiling, result)
+  claim every row, cells in result.rows {
+    every column, cell in cells { cell is none or has_cell(ceiling, result.spot(row, column)) }
+  }
+
   grid.build(temperatures, charges, (row, column) => {
     spot = Spot { temperature: temperatures.points[row], charge: charges.points[column] }
     cell_at(ceiling, spot) else none
   })
 }
 
-pub fn cell_at<T: Copy>(table: Grid<T>, spot: Spot) -> T? {
+pub fn cell_at<T: Copy + Equal>(table: Grid<T>, spot: Spot) -> T? {
+  claim (result is none) == not has_cell(table, spot)
+  claim every row, cells in table.rows {
+    every column, cell in cells {
+      if table.spot(row, column) == spot { result == some(cell) }
+    }
+  }
+
   row = try table.temperatures.points.find(spot.temperature)
   column = try table.charges.points.find(spot.charge)
   some(table.rows[row][column])
 }
 
 fn dropped_lock(limits: Limits, temperatures: Axis, charges: Axis) -> Spot? {
-  claim if result is none {
-    every row, cells in limits.rows {
-      every column, cell in cells {
-        if cell.is_locked {
-          temperatures.points.has(limits.temperatures.points[row])
-            and charges.points.has(limits.charges.points[column])
-        }
-      }
-    }
-  }
+  claim (result is none) == has_room_for_locks(limits, temperatures, charges)
 
   for row, cells in limits.rows {
     for column, cell in cells {
