@@ -18,9 +18,20 @@ pub spec fn respects_locks(before: Limits, after: Limits, range: Range) -> Bool 
     }
 }
 
+pub fn is_free(limits: Limits, range: Range, row: Size, column: Size) -> Bool {
+  range.has(row, column) and not limits.rows[row][column].is_locked
+}
+
 // Every change to currents goes through here, so it can propose anything and still spare the locks.
 pub fn revised(limits: Limits, range: Range, propose: fn(Size, Size) -> Int) -> Limits {
   claim respects_locks(limits, result, range)
+  claim every row, cells in result.rows {
+    every column, cell in cells {
+      if is_free(limits, range, row, column) {
+        cell.current == propose(row, column).clamp(0, max_current)
+      }
+    }
+  }
 
   var after = copy limits
   for row, cells in limits.rows {
@@ -38,6 +49,13 @@ pub fn revised(limits: Limits, range: Range, propose: fn(Size, Size) -> Int) -> 
 // Adds tenths of an amp, or takes them away.
 pub fn shifted(limits: Limits, range: Range, change: Int) -> Limits {
   claim respects_locks(limits, result, range)
+  claim every row, cells in limits.rows {
+    every column, cell in cells {
+      if is_free(limits, range, row, column) {
+        result.rows[row][column].current == min(max(cell.current + change, 0), max_current)
+      }
+    }
+  }
 
   revised(limits, range, (row, column) => limits.rows[row][column].current + change)
 }
@@ -45,6 +63,13 @@ pub fn shifted(limits: Limits, range: Range, change: Int) -> Limits {
 // `share` is in tenths of a percent, so 1000 changes nothing.
 pub fn scaled(limits: Limits, range: Range, share: Int) -> Limits {
   claim respects_locks(limits, result, range)
+  claim every row, cells in limits.rows {
+    every column, cell in cells {
+      if is_free(limits, range, row, column) and share >= 0 {
+        result.rows[row][column].current == min(cell.current * share / 1000, max_current)
+      }
+    }
+  }
 
   revised(limits, range, (row, column) => limits.rows[row][column].current * share / 1000)
 }

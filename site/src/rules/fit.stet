@@ -2,7 +2,7 @@
 // only propose currents. `revised` spares the locks, and the check judges the result.
 import ./axis { Axis, Point, Span }
 import ./check { Check }
-import ./edits { respects_locks, revised }
+import ./edits { is_free, respects_locks, revised }
 import ./grid { Range }
 import ./surface { Ceiling, Limits, max_current }
 
@@ -53,10 +53,6 @@ pub fn raised(limits: Limits, ceiling: Ceiling, range: Range) -> Limits {
 
   grow(edit currents, budgets_of(limits, check), caps)
   revised(limits, range, (row, column) => currents[row][column])
-}
-
-fn is_free(limits: Limits, range: Range, row: Size, column: Size) -> Bool {
-  range.has(row, column) and not limits.rows[row][column].is_locked
 }
 
 fn currents_of(limits: Limits) -> Currents {

@@ -2,11 +2,11 @@
 import json { Json }
 import ./axis { Axis, AxisError, Point }
 import ./controller { Step }
-import ./edits
+import ./edits { respects_locks }
 import ./entry
 import ./findings { Slack }
 import ./grid { Grid, Range, Side }
-import ./resample { DropsLock }
+import ./resample { DropsLock, has_room_for_locks, keeps_locked_cells, keeps_shared_cells }
 import ./sheet
 import ./surface { Ceiling, Limits }
 
@@ -42,9 +42,21 @@ pub fn Project.texts(self, layer: Layer) -> Grid<Text> {
   if layer == :limits { sheet.limit_texts(@limits) } else { sheet.ceiling_texts(@ceiling) }
 }
 
+// The other table and the settings are the same in `next`.
+spec fn Project.differs_only_in(self, layer: Layer, next: Project) -> Bool {
+  match layer {
+    :limits => next == Project { ..self, limits: next.limits }
+    :ceiling => next == Project { ..self, ceiling: next.ceiling }
+  }
+}
+
 // Puts each text in the cell at the same place in the range. Locked cells are skipped, and if any
 // text isn't a current, nothing changes.
 pub fn Project.entering(self, layer: Layer, range: Range, texts: [List<Text>]) -> Project {
+  claim if succeeds {
+    @differs_only_in(layer, result) and respects_locks(@limits, result.limits, range)
+  }
+
   if layer == :limits {
     currents = texts.map(line => line.map(text => entry.read_current(text)))
     limits =
@@ -63,6 +75,10 @@ pub fn Project.entering(self, layer: Layer, range: Range, texts: [List<Text>]) -
 }
 
 pub fn Project.filling(self, layer: Layer, range: Range, text: Str) -> Project {
+  claim if succeeds {
+    @differs_only_in(layer, result) and respects_locks(@limits, result.limits, range)
+  }
+
   @entering(layer, range, List.filled(range.height(), List.filled(range.width(), Text(text))))
 }
 
@@ -78,7 +94,21 @@ pub fn Project.count_changes(self, next: Project, layer: Layer) -> Int {
   count
 }
 
+// No locked cell is lost, and no cell of either table changes if `next` still has a place for it.
+spec fn Project.keeps_cells_in(self, next: Project) -> Bool {
+  keeps_locked_cells(@limits, next.limits)
+    and keeps_shared_cells(@limits, next.limits)
+    and keeps_shared_cells(@ceiling, next.ceiling)
+}
+
 pub fn Project.with_axes(self, layer: Layer, temperatures: Axis, charges: Axis) -> Project {
+  claim fails == (layer == :limits and not has_room_for_locks(@limits, temperatures, charges))
+  claim if succeeds {
+    result.axis(layer, :temperature) == temperatures and result.axis(layer, :charge) == charges
+  }
+
+  claim if succeeds { @differs_only_in(layer, result) and @keeps_cells_in(result) }
+
   if layer == :ceiling {
     return Project { ..self, ceiling: resample.regridded(@ceiling, temperatures, charges) }
   }
@@ -93,6 +123,11 @@ pub fn Project.with_axes(self, layer: Layer, temperatures: Axis, charges: Axis) 
 pub type PointChange = move(index: Size, to: Point) | add(Point) | remove(index: Size)
 
 pub fn Project.changing_point(self, layer: Layer, side: Side, change: PointChange) -> Project {
+  claim if succeeds { @differs_only_in(layer, result) and @keeps_cells_in(result) }
+  claim every other: Side {
+    if succeeds and other != side { result.axis(layer, other) == @axis(layer, other) }
+  }
+
   before = @axis(layer, side)
   after = match change {
     :move(index, to) => before.moving(index, to)
