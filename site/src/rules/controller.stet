@@ -1,11 +1,9 @@
 // The table as the controller gets it, in whole steps of current.
-import ./axis { Span }
 import ./between { no_gap_hides, no_overshoot_hides }
 import ./check { Check, any_crossing, verdict_at }
 import ./grid { Spot }
-import ./surface { Ceiling, Cell, Current, Limits, limit_at }
-
-part lemmas/controller
+import ./lowering { lowering_adds_no_overshoot }
+import ./surface { Ceiling, Cell, Current, Limits }
 
 // The controller's smallest change of current, in tenths of an amp.
 pub type Step = Int where 1 <= it <= 1000
@@ -47,7 +45,7 @@ pub fn Export.new(limits: Limits, ceiling: Ceiling, step: Step) -> Export {
   rounded = rounded_down(limits, step)
   prove every spot: Spot { verdict_at(rounded, ceiling, spot) != :overshoots } by {
     no_overshoot_hides(limits, ceiling, spot)
-    rounding_adds_no_overshoot(limits, rounded, step, ceiling, spot)
+    lowering_adds_no_overshoot(limits, rounded, ceiling, spot)
   }
 
   prove every spot: Spot {

@@ -1,10 +1,13 @@
 // Moves the limits toward the ceiling: down where they overshoot, or up where there's room. These
 // only propose currents. `revised` spares the locks, and the check judges the result.
 import ./axis { Axis, Point, Span }
-import ./check { Check }
+import ./check { Check, Reading, any_crossing, reading_at, verdict_at }
 import ./edits { is_free, respects_locks, revised }
-import ./grid { Range }
-import ./surface { Ceiling, Limits, max_current }
+import ./grid { Range, Spot }
+import ./lowering { lowering_adds_no_overshoot, no_cell_rises }
+import ./surface { Ceiling, Limits, limit_at, max_current }
+
+part lemmas/fit
 
 // Room is handed out a part at a time, so that the first cell doesn't take its neighbors' share.
 const rounds = 8
@@ -15,30 +18,50 @@ type Currents = List<List<Int>>
 data Share { row: Size, column: Size, weight: Int }
 
 // A tested crossing passes if its cells' weighted sum is at most `most`.
-data Budget { shares: List<Share>, most: Int }
+type Budget { shares: List<Share>, most: Int }
+  claim every share in @shares { share.weight > 0 }
 
 // Lowers unlocked cells in the range until nothing that they can mend is over the ceiling. No cell
 // is left lower than it has to be, given its neighbors.
 pub fn lowered(limits: Limits, ceiling: Ceiling, range: Range) -> Limits {
   claim respects_locks(limits, result, range)
+  claim no_cell_rises(limits, result)
+  claim every spot: Spot {
+    if verdict_at(result, ceiling, spot) == :overshoots {
+      verdict_at(limits, ceiling, spot) == :overshoots
+    }
+  }
 
   budgets = budgets_of(limits, Check(limits, ceiling))
   original = currents_of(limits)
   var currents = copy original
   for budget in budgets {
+    invariant is_within(currents, original)
+
     free = budget.shares.filter(share => is_free(limits, range, share.row, share.column))
     cut(edit currents, budget, free)
   }
 
   // A later cut may have made an earlier one needless.
   grow(edit currents, budgets, original)
-  revised(limits, range, (row, column) => currents[row][column])
+  after = revised(limits, range, (row, column) => currents[row][column])
+  prove no_cell_rises(limits, after)
+  prove every spot: Spot {
+    if verdict_at(limits, ceiling, spot) != :overshoots {
+      verdict_at(after, ceiling, spot) != :overshoots
+    }
+  } by {
+    lowering_adds_no_overshoot(limits, after, ceiling, spot)
+  }
+
+  after
 }
 
 // Raises unlocked cells in the range as far as the ceiling allows. A cell that has any share in an
 // overshoot or an untested region stays as it is.
 pub fn raised(limits: Limits, ceiling: Ceiling, range: Range) -> Limits {
   claim respects_locks(limits, result, range)
+  claim no_cell_rises(result, limits)
 
   check = Check(limits, ceiling)
   failing = cells_near_failures(limits, check)
@@ -56,6 +79,8 @@ pub fn raised(limits: Limits, ceiling: Ceiling, range: Range) -> Limits {
 }
 
 fn currents_of(limits: Limits) -> Currents {
+  claim has_currents(limits, result)
+
   limits.rows.map(cells => cells.map(cell => Int(cell.current)))
 }
 
@@ -94,12 +119,19 @@ fn Budget.room(self, currents: Currents) -> Int { @most - weighted_sum(currents,
 // Takes most from the cells that count most, which is the smallest change that meets the budget.
 // If even zeros in the `free` cells wouldn't meet it, they're left alone.
 fn cut(edit currents: Currents, budget: Budget, free: [Share]) {
+  proved require is_within(currents, currents) and every share in free { share.weight > 0 }
+  claim is_within(currents, old currents)
+
   if budget.room(currents) + weighted_sum(currents, free) < 0 { return }
   while budget.room(currents) < 0 {
+    invariant is_within(currents, old currents)
+
     excess = -budget.room(currents)
     givers = free.filter(share => currents[share.row][share.column] > 0)
     squares = givers.sum(share => share.weight * share.weight)
     for share in givers {
+      invariant is_within(currents, old currents)
+
       edit current = currents[share.row][share.column]
       current -= min(current, (excess * share.weight).ceil_div(squares))
     }
@@ -108,6 +140,9 @@ fn cut(edit currents: Currents, budget: Budget, free: [Share]) {
 
 // Raises each cell toward its cap, without using more room than any of its crossings has.
 fn grow(edit currents: Currents, budgets: [Budget], caps: Currents) {
+  proved require is_within(currents, caps)
+  claim is_within(old currents, currents) and is_within(currents, caps)
+
   var weights_by_cell = Map<(Size, Size), List<(Size, Int)>>()
   for index, budget in budgets {
     for share in budget.shares {
@@ -116,7 +151,11 @@ fn grow(edit currents: Currents, budgets: [Budget], caps: Currents) {
   }
 
   for parts in reverse 1..=rounds {
+    invariant is_within(old currents, currents) and is_within(currents, caps)
+
     for place, weights in weights_by_cell {
+      invariant is_within(old currents, currents) and is_within(currents, caps)
+
       (row, column) = place
       var rise = caps[row][column] - currents[row][column]
       for (index, weight) in weights { rise = min(rise, budgets[index].room(currents) / weight) }

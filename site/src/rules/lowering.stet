@@ -1,14 +1,25 @@
-// Shows that rounding cells down can't raise the surface anywhere between them.
-part of controller
+// The proof that lowering cells can't raise the surface anywhere between them. No code in this file
+// runs.
+import ./axis { Span }
+import ./check { verdict_at }
+import ./grid { Spot }
+import ./surface { Ceiling, Limits, limit_at }
 
-proof fn rounding_adds_no_overshoot(
+pub spec fn no_cell_rises(before: Limits, after: Limits) -> Bool {
+  after.temperatures == before.temperatures
+    and after.charges == before.charges
+    and every row, cells in before.rows {
+      every column, cell in cells { after.rows[row][column].current <= cell.current }
+    }
+}
+
+pub proof fn lowering_adds_no_overshoot(
   before: Limits,
   after: Limits,
-  step: Step,
   ceiling: Ceiling,
   spot: Spot,
 ) {
-  require is_rounded_down(before, after, step) and verdict_at(before, ceiling, spot) != :overshoots
+  require no_cell_rises(before, after) and verdict_at(before, ceiling, spot) != :overshoots
   claim verdict_at(after, ceiling, spot) != :overshoots
 
   (rows, columns) =
