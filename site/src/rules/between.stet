@@ -30,9 +30,18 @@ pub proof fn no_overshoot_hides(limits: Limits, ceiling: Ceiling, spot: Spot) {
 // If no crossing is untested, then no spot is that's within the axes of either table.
 pub proof fn no_gap_hides(limits: Limits, ceiling: Ceiling, spot: Spot) {
   require not any_crossing(limits, ceiling, :untested)
-  require limits.temperatures.covers(spot.temperature)
-    or ceiling.temperatures.covers(spot.temperature)
-  require limits.charges.covers(spot.charge) or ceiling.charges.covers(spot.charge)
+  require is_checked(limits, ceiling, spot)
+  claim verdict_at(limits, ceiling, spot) != :untested
+
+  tested_if_corners_are(limits, ceiling, spot)
+}
+
+proof fn tested_if_corners_are(limits: Limits, ceiling: Ceiling, spot: Spot) {
+  require is_checked(limits, ceiling, spot)
+  require every corner: Spot {
+    if is_corner(limits, ceiling, corner, spot) { verdict_at(limits, ceiling, corner) != :untested }
+  }
+
   claim verdict_at(limits, ceiling, spot) != :untested
 
   (cold, warm) = sides(limits.temperatures, ceiling.temperatures, spot.temperature)
@@ -50,6 +59,43 @@ pub proof fn no_gap_hides(limits: Limits, ceiling: Ceiling, spot: Spot) {
     and columns.locate(spot.charge).high == columns.locate(high).high
 }
 
+// The spot is within the axes of one table or the other, in each direction.
+pub spec fn is_checked(limits: Limits, ceiling: Ceiling, spot: Spot) -> Bool {
+  (limits.temperatures.covers(spot.temperature) or ceiling.temperatures.covers(spot.temperature))
+    and (limits.charges.covers(spot.charge) or ceiling.charges.covers(spot.charge))
+}
+
+// `side` is a point of either axis, and no other comes between it and `point`.
+pub spec fn is_side(one: Axis, other: Axis, side: Point, point: Point) -> Bool {
+  (one.points + other.points).has(side)
+    and every at in one.points + other.points { not (side < at <= point or point <= at < side) }
+}
+
+pub spec fn is_corner(limits: Limits, ceiling: Ceiling, corner: Spot, spot: Spot) -> Bool {
+  is_side(limits.temperatures, ceiling.temperatures, corner.temperature, spot.temperature)
+    and is_side(limits.charges, ceiling.charges, corner.charge, spot.charge)
+}
+
+// A spot passes if its own tile's corners do, whatever the other crossings say.
+pub proof fn passes_if_corners_do(limits: Limits, ceiling: Ceiling, spot: Spot) {
+  require is_checked(limits, ceiling, spot)
+  require every corner: Spot {
+    if is_corner(limits, ceiling, corner, spot) { verdict_at(limits, ceiling, corner) == :passes }
+  }
+
+  claim verdict_at(limits, ceiling, spot) == :passes
+
+  (cold, warm) = sides(limits.temperatures, ceiling.temperatures, spot.temperature)
+  (low, high) = sides(limits.charges, ceiling.charges, spot.charge)
+  passes_if_under(limits, ceiling, Spot { temperature: cold, charge: low })
+  passes_if_under(limits, ceiling, Spot { temperature: cold, charge: high })
+  passes_if_under(limits, ceiling, Spot { temperature: warm, charge: low })
+  passes_if_under(limits, ceiling, Spot { temperature: warm, charge: high })
+  under_inside_tile(limit_sheet(limits), ceiling_sheet(ceiling), spot, cold, warm, low, high)
+  tested_if_corners_are(limits, ceiling, spot)
+  passes_if_under(limits, ceiling, spot)
+}
+
 // The nearest points of either axis on each side of `point`, which are both `point` if it's one.
 spec fn sides(one: Axis, other: Axis, point: Point) -> (Point, Point) {
   opaque
@@ -57,7 +103,7 @@ spec fn sides(one: Axis, other: Axis, point: Point) -> (Point, Point) {
   require one.covers(point) or other.covers(point)
   claim is_straight(one, result.0, point, result.1)
     and is_straight(other, result.0, point, result.1)
-  claim (one.points + other.points).has(result.0) and (one.points + other.points).has(result.1)
+  claim is_side(one, other, result.0, point) and is_side(one, other, result.1, point)
 
   points = one.points + other.points
   (

@@ -1,11 +1,12 @@
 // Moves the limits toward the ceiling: down where they overshoot, or up where there's room. These
 // only propose currents. `revised` spares the locks, and the check judges the result.
 import ./axis { Axis, Point, Span }
-import ./check { Check, Reading, any_crossing, reading_at, verdict_at }
+import ./between { is_checked, is_corner, is_side, passes_if_corners_do }
+import ./check { Check, Reading, Verdict, any_crossing, is_same_set, reading_at, verdict_at }
 import ./edits { is_free, respects_locks, revised }
 import ./grid { Range, Spot }
 import ./lowering { lowering_adds_no_overshoot, no_cell_rises }
-import ./surface { Ceiling, Limits, limit_at, max_current }
+import ./surface { Ceiling, Exact, Limits, ceiling_at, limit_at, max_current }
 
 part lemmas/fit
 
@@ -20,6 +21,7 @@ data Share { row: Size, column: Size, weight: Int }
 // A tested crossing passes if its cells' weighted sum is at most `most`.
 type Budget { shares: List<Share>, most: Int }
   claim every share in @shares { share.weight > 0 }
+  claim are_distinct(@shares)
 
 // Lowers unlocked cells in the range until nothing that they can mend is over the ceiling. No cell
 // is left lower than it has to be, given its neighbors.
@@ -63,19 +65,74 @@ pub fn raised(limits: Limits, ceiling: Ceiling, range: Range) -> Limits {
   claim respects_locks(limits, result, range)
   claim no_cell_rises(result, limits)
 
-  check = Check(limits, ceiling)
-  failing = cells_near_failures(limits, check)
-  var currents = currents_of(limits), caps = currents_of(limits)
-  for row in range.top..=range.bottom {
-    for column in range.left..=range.right {
-      if is_free(limits, range, row, column) and not failing.any(near => near.has(row, column)) {
-        caps[row][column] = max_current
-      }
+  // Wherever the vehicle's current changes, between the cells too, it's tested and under the
+  // ceiling.
+  claim every spot: Spot {
+    if is_checked(limits, ceiling, spot) and limit_at(result, spot) != limit_at(limits, spot) {
+      verdict_at(result, ceiling, spot) == :passes
     }
   }
 
-  grow(edit currents, budgets_of(limits, check), caps)
-  revised(limits, range, (row, column) => currents[row][column])
+  claim every spot: Spot {
+    if verdict_at(result, ceiling, spot) == :overshoots {
+      verdict_at(limits, ceiling, spot) == :overshoots
+    }
+  }
+
+  check = Check(limits, ceiling)
+  budgets = budgets_of(limits, check)
+  var currents = currents_of(limits)
+  grow(edit currents, budgets, caps_of(limits, range, cells_near_failures(limits, check)))
+  after = revised(limits, range, (row, column) => currents[row][column])
+  prove has_currents(after, currents)
+  prove every row, temperature in check.temperatures {
+    every column, charge in check.charges {
+      if check.readings[row][column].verdict() == :passes {
+        verdict_at(after, ceiling, Spot { temperature, charge }) == :passes
+      }
+    }
+  } by {
+    spot = Spot { temperature, charge }
+    if budget_for(limits, check.readings[row][column]) is some(budget) {
+      budget_decides(limits, ceiling, spot, budget, limits, currents_of(limits))
+      budget_decides(limits, ceiling, spot, budget, after, currents)
+    }
+  }
+
+  prove is_safe_at_crossings(limits, after, ceiling, check)
+  prove every spot: Spot {
+    if is_checked(limits, ceiling, spot) {
+      limit_at(after, spot) == limit_at(limits, spot) or verdict_at(after, ceiling, spot) == :passes
+    }
+  } by {
+    is_safe_between(limits, after, ceiling, check, spot)
+  }
+
+  after
+}
+
+// How high each cell may be raised, if the ceiling has room.
+fn caps_of(limits: Limits, range: Range, failing: [Range]) -> Currents {
+  claim is_within(currents_of(limits), result)
+  claim every row, cells in limits.rows {
+    every column, cell in cells {
+      result[row][column]
+        == if is_free(limits, range, row, column)
+            and not failing.any(near => near.has(row, column)) {
+              max_current
+            } else {
+              cell.current
+            }
+    }
+  }
+
+  List.filled_by(limits.temperatures.size(), row => {
+    List.filled_by(limits.charges.size(), column => {
+      may_rise =
+        is_free(limits, range, row, column) and not failing.any(near => near.has(row, column))
+      if may_rise { max_current } else { Int(limits.rows[row][column].current) }
+    })
+  })
 }
 
 fn currents_of(limits: Limits) -> Currents {
@@ -86,21 +143,40 @@ fn currents_of(limits: Limits) -> Currents {
 
 // Those with the fewest cells come first, since they leave the least choice.
 fn budgets_of(limits: Limits, check: Check) -> List<Budget> {
+  claim every readings in check.readings {
+    every reading in readings {
+      if budget_for(limits, reading) is some(budget) { result.has(budget) }
+    }
+  }
+
+  claim every budget in result {
+    any readings in check.readings {
+      any reading in readings { budget_for(limits, reading) == budget }
+    }
+  }
+
   var budgets = List<Budget>()
   for readings in check.readings {
-    for reading in readings {
-      ceiling = reading.ceiling else continue
-      rows = limits.temperatures.locate(reading.spot.temperature)
-      columns = limits.charges.locate(reading.spot.charge)
-      most = ceiling.sum * reading.limit.weight / ceiling.weight
-      budgets.push(Budget { shares: shares_of(rows, columns), most })
-    }
+    for reading in readings { budgets.push(budget_for(limits, reading) else continue) }
   }
 
   budgets.sorted_by(budget => budget.shares.size)
 }
 
+fn budget_for(limits: Limits, reading: Reading) -> Budget? {
+  ceiling = try reading.ceiling
+  rows = limits.temperatures.locate(reading.spot.temperature)
+  columns = limits.charges.locate(reading.spot.charge)
+  most = ceiling.sum * reading.limit.weight / ceiling.weight
+  Budget { shares: shares_of(rows, columns), most }
+}
+
 fn shares_of(rows: Span, columns: Span) -> List<Share> {
+  proved require rows.low != rows.high or rows.high_weight == 0
+  proved require columns.low != columns.high or columns.high_weight == 0
+  claim are_distinct(result) and every share in result { share.weight > 0 }
+  claim every currents: Currents { load(currents, result) == bilinear(currents, rows, columns) }
+
   [
     Share { row: rows.low, column: columns.low, weight: rows.low_weight * columns.low_weight },
     Share { row: rows.low, column: columns.high, weight: rows.low_weight * columns.high_weight },
@@ -110,6 +186,8 @@ fn shares_of(rows: Span, columns: Span) -> List<Share> {
 }
 
 fn weighted_sum(currents: Currents, shares: [Share]) -> Int {
+  claim result == load(currents, shares)
+
   shares.sum(share => share.weight * currents[share.row][share.column])
 }
 
@@ -142,6 +220,42 @@ fn cut(edit currents: Currents, budget: Budget, free: [Share]) {
 fn grow(edit currents: Currents, budgets: [Budget], caps: Currents) {
   proved require is_within(currents, caps)
   claim is_within(old currents, currents) and is_within(currents, caps)
+  claim stays_within(budgets, old currents, currents)
+
+  weights_by_cell = weights_of(budgets)
+  for parts in reverse 1..=rounds {
+    invariant is_within(old currents, currents) and is_within(currents, caps)
+    invariant stays_within(budgets, old currents, currents)
+
+    for place, weights in weights_by_cell {
+      invariant is_within(old currents, currents) and is_within(currents, caps)
+      invariant stays_within(budgets, old currents, currents)
+
+      (row, column) = place
+      var rise = caps[row][column] - currents[row][column]
+      for done, (index, weight) in weights {
+        invariant rise <= caps[row][column] - currents[row][column]
+        invariant every entry in weights[..done] { has_room(budgets, currents, entry, rise) }
+
+        rise = min(rise, budgets[index].room(currents) / weight)
+      }
+
+      spec before = currents
+      currents[row][column] += max(rise, 0) / parts
+      prove every index, budget in budgets { budget.allows(before, currents) } by {
+        rise_is_allowed(budgets, index, weights, before, currents, row, column, rise)
+      }
+    }
+  }
+}
+
+// For each cell, the budgets that it counts in, by their index, and its weight in each.
+fn weights_of(budgets: [Budget]) -> Map<(Size, Size), List<(Size, Int)>> {
+  claim every index, budget in budgets {
+    every share in budget.shares {
+      result.get((share.row, share.column)) is some(weights) and weights.has((index, share.weight))
+    }
+  }
 
   var weights_by_cell = Map<(Size, Size), List<(Size, Int)>>()
   for index, budget in budgets {
@@ -150,33 +264,32 @@ fn grow(edit currents: Currents, budgets: [Budget], caps: Currents) {
     }
   }
 
-  for parts in reverse 1..=rounds {
-    invariant is_within(old currents, currents) and is_within(currents, caps)
-
-    for place, weights in weights_by_cell {
-      invariant is_within(old currents, currents) and is_within(currents, caps)
-
-      (row, column) = place
-      var rise = caps[row][column] - currents[row][column]
-      for (index, weight) in weights { rise = min(rise, budgets[index].room(currents) / weight) }
-      currents[row][column] += max(rise, 0) / parts
-    }
-  }
+  weights_by_cell
 }
 
 // For each crossing that doesn't pass, the cells that have a share in the four tiles around it.
 fn cells_near_failures(limits: Limits, check: Check) -> List<Range> {
+  claim every row, readings in check.readings {
+    every column, reading in readings {
+      reading.verdict() == :passes or result.has(cells_around(limits, check, row, column))
+    }
+  }
+
   var ranges = List<Range>()
   for row, readings in check.readings {
     for column, reading in readings {
       if reading.verdict() == :passes { continue }
-      (top, bottom) = reach(limits.temperatures, check.temperatures, row)
-      (left, right) = reach(limits.charges, check.charges, column)
-      ranges.push(Range { top, bottom, left, right })
+      ranges.push(cells_around(limits, check, row, column))
     }
   }
 
   ranges
+}
+
+fn cells_around(limits: Limits, check: Check, row: Size, column: Size) -> Range {
+  (top, bottom) = reach(limits.temperatures, check.temperatures, row)
+  (left, right) = reach(limits.charges, check.charges, column)
+  Range { top, bottom, left, right }
 }
 
 fn reach(own: Axis, points: [Point], index: Size) -> (Size, Size) {

@@ -1,7 +1,10 @@
+import random
 import ./check { verdict_at }
 import ./grid { Spot }
-import ./surface { limit_at }
-import ./tables { blank, ceiling_of, limits_of, one_cell, random_ceiling, random_limits, tenths_in }
+import ./surface { Current, limit_at }
+import ./tables {
+  axis_of, blank, ceiling_of, limits_of, one_cell, random_ceiling, random_limits, tenths_in,
+}
 
 fn valley() -> Ceiling {
   ceiling_of([0, 20], [0, 50, 100], [[60, 40, 60], [60, 60, 60]])
@@ -81,4 +84,23 @@ test "raising lifts no spot that ends up over the ceiling or untested" (seed: u3
       }
     }
   }
+}
+
+test "raising a map that passes leaves no unlocked cell with room for more" (seed: u32) {
+  (limits, ceiling) = (random_limits(seed), generous_ceiling(seed))
+  after = raised(limits, ceiling, limits.whole())
+  expect Check(after, ceiling).verdict == :passes
+  for row, cells in after.rows {
+    for column, cell in cells {
+      if cell.is_locked { continue }
+      expect Check(edits.shifted(after, one_cell(row, column), 1), ceiling).verdict == :overshoots
+    }
+  }
+}
+
+// An uneven ceiling with no blank, which reaches past any of `random_limits` and is above it.
+fn generous_ceiling(seed: u32) -> Ceiling {
+  var rng = random.new(seed)
+  points = axis_of([0, 1 + rng.below(20), 25 + rng.below(20), 70])
+  grid.build(points, points, (_, _) => Current.of(2000 + rng.below(2000)))
 }
