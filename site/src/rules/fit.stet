@@ -34,20 +34,33 @@ pub fn lowered(limits: Limits, ceiling: Ceiling, range: Range) -> Limits {
     }
   }
 
-  budgets = budgets_of(limits, Check(limits, ceiling))
-  original = currents_of(limits)
-  var currents = copy original
-  for budget in budgets {
-    invariant is_within(currents, original)
+  // A map that has no overshoot is left alone.
+  claim any_crossing(limits, ceiling, :overshoots) or result == limits
 
-    free = budget.shares.filter(share => is_free(limits, range, share.row, share.column))
-    cut(edit currents, budget, free)
+  // No other change to the same cells could have mended a crossing that's left over the ceiling.
+  claim every other: Limits {
+    if respects_locks(limits, other, range) { mends_as_much(result, other, ceiling) }
   }
+
+  check = Check(limits, ceiling)
+  budgets = budgets_of(limits, check)
+  original = currents_of(limits)
+  var currents = cut_to_fit(limits, range, budgets)
 
   // A later cut may have made an earlier one needless.
   grow(edit currents, budgets, original)
   after = revised(limits, range, (row, column) => currents[row][column])
-  prove no_cell_rises(limits, after)
+  prove no_cell_rises(limits, after) and has_currents(after, currents)
+  prove if not any_crossing(limits, ceiling, :overshoots) { after == limits } by {
+    all_are_met(limits, ceiling, check, budgets)
+  }
+
+  prove every other: Limits {
+    if respects_locks(limits, other, range) { mends_as_much(after, other, ceiling) }
+  } by {
+    none_does_better(limits, ceiling, range, check, budgets, after, currents, other)
+  }
+
   prove every spot: Spot {
     if verdict_at(limits, ceiling, spot) != :overshoots {
       verdict_at(after, ceiling, spot) != :overshoots
@@ -57,6 +70,16 @@ pub fn lowered(limits: Limits, ceiling: Ceiling, range: Range) -> Limits {
   }
 
   after
+}
+
+// Each crossing that's over the ceiling in `one` is over it in `other` too.
+spec fn mends_as_much(one: Limits, other: Limits, ceiling: Ceiling) -> Bool {
+  every temperature in one.temperatures.points + ceiling.temperatures.points {
+    every charge in one.charges.points + ceiling.charges.points {
+      verdict_at(one, ceiling, Spot { temperature, charge }) != :overshoots
+        or verdict_at(other, ceiling, Spot { temperature, charge }) == :overshoots
+    }
+  }
 }
 
 // Raises unlocked cells in the range as far as the ceiling allows. A cell that has any share in an
@@ -143,23 +166,9 @@ fn currents_of(limits: Limits) -> Currents {
 
 // Those with the fewest cells come first, since they leave the least choice.
 fn budgets_of(limits: Limits, check: Check) -> List<Budget> {
-  claim every readings in check.readings {
-    every reading in readings {
-      if budget_for(limits, reading) is some(budget) { result.has(budget) }
-    }
-  }
+  claim are_budgets_of(limits, check, result)
 
-  claim every budget in result {
-    any readings in check.readings {
-      any reading in readings { budget_for(limits, reading) == budget }
-    }
-  }
-
-  var budgets = List<Budget>()
-  for readings in check.readings {
-    for reading in readings { budgets.push(budget_for(limits, reading) else continue) }
-  }
-
+  budgets = check.readings.flat_map(row => row.filter_map(reading => budget_for(limits, reading)))
   budgets.sorted_by(budget => budget.shares.size)
 }
 
@@ -194,21 +203,56 @@ fn weighted_sum(currents: Currents, shares: [Share]) -> Int {
 // This is negative if the crossing is over the ceiling.
 fn Budget.room(self, currents: Currents) -> Int { @most - weighted_sum(currents, @shares) }
 
+// Meets each budget in turn, if the unlocked cells in the range can.
+fn cut_to_fit(limits: Limits, range: Range, budgets: [Budget]) -> Currents {
+  claim is_within(result, currents_of(limits)) and moves_only_free(limits, range, result)
+  claim every budget in budgets { budget.is_met(result) or budget.is_hopeless(limits, range) }
+  claim if every budget in budgets { budget.is_met(currents_of(limits)) } {
+    result == currents_of(limits)
+  }
+
+  var currents = currents_of(limits)
+  for done, budget in budgets {
+    invariant is_within(currents, currents_of(limits)) and moves_only_free(limits, range, currents)
+    invariant every earlier in budgets[..done] {
+      earlier.is_met(currents) or earlier.is_hopeless(limits, range)
+    }
+
+    invariant if every other in budgets { other.is_met(currents_of(limits)) } {
+      currents == currents_of(limits)
+    }
+
+    spec before = currents
+    free = budget.shares.filter(share => is_free(limits, range, share.row, share.column))
+    proof load_splits(limits, range, currents, budget.shares, free)
+    cut(edit currents, budget, free)
+    prove every other in budgets { other.allows(before, currents) } by {
+      load_is_monotonic(currents, before, other.shares)
+    }
+  }
+
+  currents
+}
+
 // Takes most from the cells that count most, which is the smallest change that meets the budget.
 // If even zeros in the `free` cells wouldn't meet it, they're left alone.
 fn cut(edit currents: Currents, budget: Budget, free: [Share]) {
   proved require is_within(currents, currents) and every share in free { share.weight > 0 }
-  claim is_within(currents, old currents)
+  claim is_within(currents, old currents) and differs_only_in(old currents, currents, free)
+  claim budget.is_met(currents)
+    or load(old currents, budget.shares) - load(old currents, free) > budget.most
+  claim if budget.is_met(old currents) { currents == old currents }
 
   if budget.room(currents) + weighted_sum(currents, free) < 0 { return }
   while budget.room(currents) < 0 {
-    invariant is_within(currents, old currents)
+    invariant is_within(currents, old currents) and differs_only_in(old currents, currents, free)
+    invariant if budget.is_met(old currents) { currents == old currents }
 
     excess = -budget.room(currents)
     givers = free.filter(share => currents[share.row][share.column] > 0)
     squares = givers.sum(share => share.weight * share.weight)
     for share in givers {
-      invariant is_within(currents, old currents)
+      invariant is_within(currents, old currents) and differs_only_in(old currents, currents, free)
 
       edit current = currents[share.row][share.column]
       current -= min(current, (excess * share.weight).ceil_div(squares))
