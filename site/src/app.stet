@@ -8,9 +8,11 @@ import ./state/commands
 import ./state/dialogs
 import ./state/document
 import ./state/dragging
+import ./state/files
 import ./state/keys
 import ./state/news
 import ./state/probe
+import ./state/shaping
 import ./views/axes_dialog { AxesDialog }
 import ./views/editor { Editor }
 import ./views/export_dialog { ExportDialog }
@@ -23,6 +25,20 @@ import ./views/shapes { Hatching }
 import ./views/slices { Slices }
 import ./views/surface { SurfacePanel }
 import ./views/top_bar { TopBar }
+
+// These claims cover every handler, including any that's added later. A project is saved only by
+// `commit`, which keeps every locked cell, by the Lock command, by Undo and Redo, or by opening a
+// map or the sample.
+claim never uses Storage.set except [document.save_step, document.go_back, document.go_forward]
+
+claim never uses document.save_step except [
+  document.commit,
+  document.set_locks,
+  document.start_over,
+]
+
+claim never uses document.set_locks except [shaping.toggle_locks]
+claim never uses document.start_over except [files.open, files.restore_sample]
 
 view Page() {
   var listener = shortcuts.Listener()

@@ -63,6 +63,17 @@ test "a row with a locked cell stays where it is" {
   expect news(tab) == "That would lose the locked cell at 55 °C, 0 %. Unlock it first."
 }
 
+test "a lock that's set during a drag is saved with the map as it's shown" {
+  tab = open_tab("/")
+  tab.press("ctrl+down")
+  holding_last_row(tab)
+  move_to(tab, 297.0)
+  tab.press("l")
+  move_to(tab, 290.0)
+  tab.pointer_up()
+  expect last_row(tab) == "50 °C" and tab.count(css("#cell-8-0 .lock")) == 1
+}
+
 test "a click on a handle keeps what was being typed, and opens its dialog" {
   tab = open_tab("/")
   tab.press("7")

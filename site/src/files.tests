@@ -39,6 +39,19 @@ test "a saved map opens again after the sample is brought back" {
   expect (cell(tab, 0, 0), cell(tab, 8, 10)) == ("7.0", "16.0")
 }
 
+test "opening a ceiling keeps the locks, and opening a map or the sample replaces them" {
+  tab = open_tab("/")
+  press_all(tab, "7 enter up l")
+  drop_file(tab, "ceiling", "T,0,100\n-20,300,300\n55,300,250\n")
+  tab.click("Limit map")
+  expect cell(tab, 0, 0) == "7.0" and tab.count(css("#cell-0-0 .lock")) == 1
+  drop_file(tab, "limits", "T,0,100\n-20,1,2\n55,3,4\n")
+  expect cell(tab, 0, 0) == "1.0" and tab.count(css("#table .lock")) == 0
+  press_all(tab, "l o")
+  tab.click("Bring back the sample")
+  expect cell(tab, 0, 0) == "12.5" and tab.count(css("#table .lock")) == 0
+}
+
 test "a saved project whose axis doesn't increase isn't used, and the page says so" {
   tab = open_tab("/")
   press_all(tab, "7 enter")

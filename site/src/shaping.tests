@@ -70,6 +70,22 @@ test "no command changes a locked cell" {
   expect tab.count(css("#table .lock")) == 99
 }
 
+test "locked cells outlast every edit around them, and none of those is stopped" {
+  set_time_limit(120s)
+  tab = open_tab("/")
+  pick(tab, 5, 6)
+  press_all(tab, "l ctrl+home t - 1 5 enter c 5 enter ctrl+a")
+  expect text_of(tab, "#table thead th").starts_with("5 % 10 %")
+  expect text_of(tab, "#table tbody th").starts_with("-15 °C -10 °C")
+  for keys in ["s", "h", "v", "b", "+", "-", "delete", "r", "9 9 9 enter", "f", "* 5 0 enter"] {
+    before = text_of(tab, "#table .current")
+    press_all(tab, keys)
+    expect text_of(tab, "#table .current") != before
+    expect cell(tab, 5, 6) == "183.0" and tab.count(css("#cell-5-6 .lock")) == 1
+    tab.press("ctrl+z")
+  }
+}
+
 test "fitting mends the overshoots that the selection can, and says when some are left" {
   tab = open_tab("/")
   pick(tab, 5, 6)

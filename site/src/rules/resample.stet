@@ -54,6 +54,22 @@ pub spec fn keeps_locked_cells(before: Limits, after: Limits) -> Bool {
   }
 }
 
+// The same, except that a cell may have been unlocked.
+pub spec fn keeps_locked_currents(before: Limits, after: Limits) -> Bool {
+  every row, cells in before.rows {
+    every column, cell in cells {
+      if cell.is_locked {
+        cell_at(after, before.spot(row, column))?.current == cell.current
+      }
+    }
+  }
+}
+
+pub proof fn locks_are_passed_on(first: Limits, second: Limits, third: Limits) {
+  require keeps_locked_cells(first, second) and keeps_locked_cells(second, third)
+  claim keeps_locked_cells(first, third)
+}
+
 // Each locked cell's temperature and charge level are on these axes.
 pub spec fn has_room_for_locks(limits: Limits, temperatures: Axis, charges: Axis) -> Bool {
   every row, cells in limits.rows {

@@ -2,8 +2,11 @@
 import storage
 import extra/undo
 import ../rules/check { Check }
+import ../rules/edits
 import ../rules/findings { findings_of }
+import ../rules/grid { Range }
 import ../rules/project { Project, sample }
+import ../rules/resample { keeps_locked_cells, keeps_locked_currents, locks_are_passed_on }
 import ./dialogs
 import ./dragging
 import ./typing
@@ -12,7 +15,7 @@ live saved = storage.slot("project", sample(), on.outside_change: follow_other_t
 var history = undo.History<Project>.new(max_steps: 200)
 
 // While a point is being dragged, this is the project as it would be if it were let go.
-pub live current = dragging.drag?.after else @saved.value
+pub live current = dragging.drag?.applied_to(@saved.value) else @saved.value
 pub live check = Check(@current.limits, @current.ceiling)
 pub live findings = findings_of(@check, @current.limits, @current.slack)
 pub live is_unreadable = @saved.is_unreadable
@@ -20,8 +23,29 @@ pub live is_sample = @saved.value == sample()
 pub live can_undo = @history.can_undo()
 pub live can_redo = @history.can_redo()
 
-// Saves the project as one step for Undo. Returns false if it's no different.
+// Saves an edit as one step for Undo. Returns false if it's no different. Every caller has to prove
+// that its edit keeps the locked cells.
 pub fn commit(next: Project) -> ignorable Bool {
+  proved require keeps_locked_cells(@current.limits, next.limits)
+  claim before save_step(project) { keeps_locked_cells(@saved.value.limits, project.limits) }
+
+  // These differ during a drag. They're read here since a proof step can't read a var itself.
+  (was, shown) = (@saved.value, @current)
+  proof locks_are_passed_on(was.limits, shown.limits, next.limits)
+  save_step(next)
+}
+
+// This is the only edit that takes a lock off, and even it leaves a locked cell's current alone.
+pub fn set_locks(range: Range, is_locked: Bool) {
+  claim before save_step(project) { keeps_locked_currents(@saved.value.limits, project.limits) }
+
+  _ = save_step(Project { ..@current, limits: edits.with_locks(@current.limits, range, is_locked) })
+}
+
+// Saves another map in place of this one, whatever was locked.
+pub fn start_over(next: Project) -> Bool { save_step(next) }
+
+fn save_step(next: Project) -> Bool {
   dragging.cancel()
   if next == @saved.value { return false }
   @history.record(@saved.value)

@@ -2,6 +2,7 @@
 import ../rules/entry { Refusal }
 import ../rules/grid { Side, Spot }
 import ../rules/project { Project }
+import ../rules/resample { keeps_locked_cells }
 import ./document
 import ./news
 import ./selection
@@ -9,7 +10,21 @@ import ./typing
 
 // Every move resamples `before`, so passing through other values on the way loses nothing.
 // `extent` is the corners of the margin map when the drag began, which hold still until it ends.
-pub data Drag { side: Side, index: Size, extent: (Spot, Spot), before: Project, after: Project }
+pub type Drag {
+  pub readonly side: Side,
+  pub readonly index: Size,
+  pub readonly extent: (Spot, Spot),
+  before: Project,
+  after: Project,
+}
+  claim keeps_locked_cells(@before.limits, @after.limits)
+
+// What the drag makes of the saved project. It's none if the drag began from another.
+pub fn Drag.applied_to(self, saved: Project) -> Project? {
+  claim if result is some(moved) { keeps_locked_cells(saved.limits, moved.limits) }
+
+  if saved == @before { @after } else { none }
+}
 
 pub var drag: Drag? = none
 
@@ -33,10 +48,11 @@ pub fn move_to(wanted: Int) {
   }
 }
 
+// Saves the project as it's shown, which ends the drag.
 pub fn drop() {
-  held = replace(edit @drag, none) else return
+  held = @drag else return
   point = held.after.limits.axis(held.side).points[held.index]
-  if document.commit(held.after) {
+  if document.commit(document.current) {
     news.tell("Moved a {held.side.line} to {held.side.show(point)}.")
   }
 

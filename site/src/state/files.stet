@@ -44,7 +44,12 @@ pub fn restore_sample() {
 
 fn replace_project(next: Project, layer: Layer, message: Str) {
   dialogs.close()
-  news.tell(if document.commit(next) { "{message} Undo takes that back." } else { message })
+  has_changed = match layer {
+    :limits => document.start_over(next)
+    :ceiling => document.commit(Project { ..document.current, ceiling: next.ceiling })
+  }
+
+  news.tell(if has_changed { "{message} Undo takes that back." } else { message })
   selection.show(layer)
   selection.go_to(0, 0)
 }

@@ -2,6 +2,7 @@
 import ../rules/edits { Blend }
 import ../rules/fit
 import ../rules/project { Project }
+import ../rules/resample { keeps_locked_cells }
 import ../rules/surface { Limits }
 import ./changes
 import ./document
@@ -13,6 +14,8 @@ live limits = document.current.limits
 pub live is_all_locked = edits.count_locked(@limits, selection.range) == selection.size
 
 fn apply(verb: Str, next: Limits) {
+  proved require keeps_locked_cells(@limits, next)
+
   changes.apply(verb, :limits, selection.range, Project { ..document.current, limits: next })
 }
 
@@ -44,11 +47,7 @@ pub fn blend(how: Blend) {
 
 pub fn toggle_locks() {
   is_locking = not @is_all_locked
-  document.commit(Project {
-    ..document.current,
-    limits: edits.with_locks(@limits, selection.range, is_locking),
-  })
-
+  document.set_locks(selection.range, is_locking)
   news.tell(
     "{if is_locking { "Locked" } else { "Unlocked" }} {selection.size.with_noun("cell", "cells")}."
   )

@@ -3,6 +3,7 @@ import widgets/dialog
 import ../rules/check { Check }
 import ../rules/findings { findings_of }
 import ../rules/project { Project }
+import ../rules/resample { keeps_locked_cells }
 import ../state/dialogs
 import ../state/document
 import ../state/news
@@ -41,6 +42,10 @@ pub view Outcome(proposal: Proposal) {
 
 // Makes the change and closes the dialog, unless it was refused.
 pub fn accept(proposal: Proposal, message: Str) {
+  proved require if proposal is :ready(next) {
+    keeps_locked_cells(document.current.limits, next.limits)
+  }
+
   :ready(project) = proposal else return
   news.tell(if document.commit(project) { message } else { "Nothing changed." })
   dialogs.close()
