@@ -3,11 +3,13 @@ import widgets/shortcuts
 import widgets/toasts
 import widgets/tooltips
 import ./rules/entry { Refusal }
+import ./rules/firmware
 import ./state/changes
 import ./state/commands
 import ./state/dialogs
 import ./state/document
 import ./state/dragging
+import ./state/exporting
 import ./state/files
 import ./state/keys
 import ./state/news
@@ -39,6 +41,14 @@ claim never uses document.save_step except [
 
 claim never uses document.set_locks except [shaping.toggle_locks]
 claim never uses document.start_over except [files.open, files.restore_sample]
+
+// A file for the controller leaves only by `exporting.download`, which claims that it was checked.
+// Its text shows only in the preview, and only the tick box gives an agreement.
+claim never uses Files.download except [files.offer]
+claim never uses files.offer except [files.save, exporting.download]
+claim never uses firmware.write except [exporting.download, export_dialog.Preview]
+claim never uses Clipboard.write except [changes.copy_selection]
+claim never uses exporting.agree except [export_dialog.AgreementBox]
 
 view Page() {
   var listener = shortcuts.Listener()

@@ -80,3 +80,22 @@ test "an agreement doesn't carry over to another tab's change" {
   press_all(open_tab("/"), "-")
   expect tab.is_disabled("Download") and not tab.is_checked(agreement)
 }
+
+test "an agreement can be taken back" {
+  tab = open_tab("/")
+  press_all(tab, "ctrl+a f e")
+  tab.click(agreement)
+  expect not tab.is_disabled("Download")
+  tab.click(agreement)
+  tab.press_in("Controller step in amps", "enter")
+  expect tab.is_disabled("Download") and tab.downloads().is_empty()
+}
+
+test "an open dialog stops offering a map that another tab has put over the ceiling" {
+  tab = passing_tab()
+  tab.press("e")
+  expect not tab.is_disabled("Download")
+  press_all(open_tab("/"), "9 9 enter")
+  tab.press("enter")
+  expect tab.is_disabled("Download") and tab.downloads().is_empty()
+}

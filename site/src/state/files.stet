@@ -55,6 +55,11 @@ fn replace_project(next: Project, layer: Layer, message: Str) {
 }
 
 pub fn save(layer: Layer) {
+  claim before offer(_, text) { text == sheet.write(document.current.texts(layer)) }
+
   name = if layer == :limits { "limit-map-amps.csv" } else { "tested-ceiling-amps.csv" }
-  Files.download(File([sheet.write(document.current.texts(layer))], name))
+  offer(name, sheet.write(document.current.texts(layer)))
 }
+
+// Every download goes through here.
+pub fn offer(name: Str, text: Str) { Files.download(File([text], name)) }

@@ -1,14 +1,11 @@
 // Previews and downloads the table for the controller.
-import browser
 import extra/code_view
 import ../rules/check { Check }
-import ../rules/controller { Export, Overshoots, Step }
+import ../rules/controller { Export, Step }
 import ../rules/firmware { Format }
-import ../rules/project { Project }
 import ../rules/tenths
-import ../state/dialogs
 import ../state/document
-import ../state/news
+import ../state/exporting { Agreement }
 import ./forms { CancelButton, Modal }
 import ./words
 
@@ -16,26 +13,13 @@ var format = Format.csv
 
 pub view ExportDialog() {
   var step_text = tenths.short(document.current.step)
-
-  // The project that the person agreed to export untested. Another tab's change voids that.
-  var accepted: Project? = none
-
+  var agreement: Agreement? = none
   live step = read_step(@step_text)
-  live table = prepare(document.current, @step)
-  live is_ready = @table is some(table) and (table.has_passed or @accepted == document.current)
-
-  fn download() {
-    ready = @table else return
-    if not @is_ready { return }
-    name = firmware.file_name(ready, @format)
-    Files.download(File([firmware.write(ready, @format)], name))
-    document.commit(Project { ..document.current, step: ready.step })
-    news.tell("Exported {name}.")
-    dialogs.close()
-  }
+  live table = @step.map(step => exporting.prepare(document.current, step)) else none
+  live is_ready = @table is some(table) and exporting.is_ready(table, @agreement)
 
   <Modal title="Export for the controller" is_wide>
-    <form on.submit={download()}>
+    <form on.submit={exporting.download(@step else return, @format, @agreement)}>
       <div class="settings">
         <label>
           "Controller step in amps"
@@ -51,16 +35,7 @@ pub view ExportDialog() {
       </div>
       if @table is some(table) {
         <Preview table={table}/>
-        if not table.has_passed {
-          <label class="alert warning">
-            <input
-              type="checkbox"
-              checked={@accepted == document.current}
-              on.change={@accepted = if checked { document.current } else { none }}
-            />
-            "Part of the map is untested. Export it marked NOT PASSED."
-          </label>
-        }
+        if not table.has_passed { <AgreementBox agreement={edit @agreement}/> }
       } else if @step is none {
         <p class="alert danger" role="alert">
           "The step has to be from 0.1 to 100 A, in tenths of an amp."
@@ -76,6 +51,17 @@ pub view ExportDialog() {
       </footer>
     </form>
   </Modal>
+}
+
+view AgreementBox(edit agreement: Agreement?) {
+  <label class="alert warning">
+    <input
+      type="checkbox"
+      checked={exporting.is_agreed(@agreement)}
+      on.change={@agreement = if checked { exporting.agree() } else { none }}
+    />
+    "Part of the map is untested. Export it marked NOT PASSED."
+  </label>
 }
 
 // This has no Copy button, which would get around the question about untested regions.
@@ -96,7 +82,3 @@ view Preview(table: Export) {
 }
 
 fn read_step(text: Str) -> Step? { Step.of(try tenths.read_exact(text)) }
-
-fn prepare(project: Project, step: Step?) -> Export? {
-  Export(project.limits, project.ceiling, try step) catch Overshoots(_) { return none }
-}

@@ -1,0 +1,60 @@
+// Downloads the table for the controller, if the check and the person allow it.
+import ../rules/check { any_crossing }
+import ../rules/controller { Export, Overshoots, Step, is_rounded_down }
+import ../rules/firmware { Format }
+import ../rules/project { Project }
+import ./dialogs
+import ./document
+import ./files
+import ./news
+
+// The person's word that one project may go out untested. Any change to it voids that.
+pub type Agreement { project: Project }
+
+pub fn agree() -> Agreement {
+  claim result.project == document.current
+
+  Agreement { project: document.current }
+}
+
+pub fn is_agreed(agreement: Agreement?) -> Bool { agreement?.project == document.current }
+
+pub fn prepare(project: Project, step: Step) -> Export? {
+  claim (result is none) == any_crossing(project.limits, project.ceiling, :overshoots)
+  claim if result is some(table) {
+    table.step == step
+      and is_rounded_down(project.limits, table.limits, step)
+      and table.has_passed == not any_crossing(project.limits, project.ceiling, :untested)
+  }
+
+  Export(project.limits, project.ceiling, step) catch Overshoots(_) { return none }
+}
+
+pub fn is_ready(table: Export, agreement: Agreement?) -> Bool {
+  table.has_passed or is_agreed(agreement)
+}
+
+pub fn download(step: Step, format: Format, agreement: Agreement?) {
+  spec limits = document.current.limits
+  spec ceiling = document.current.ceiling
+
+  claim before files.offer(_, _) { not any_crossing(limits, ceiling, :overshoots) }
+  claim before files.offer(_, _) {
+    not any_crossing(limits, ceiling, :untested) or agreement?.project == document.current
+  }
+
+  // The file is made from the map that was checked.
+  claim before files.offer(name, text) {
+    prepare(document.current, step) is some(table)
+      and name == firmware.file_name(table, format)
+      and text == firmware.write(table, format)
+  }
+
+  table = prepare(document.current, step) else return
+  if not is_ready(table, agreement) { return }
+  name = firmware.file_name(table, format)
+  files.offer(name, firmware.write(table, format))
+  document.commit(Project { ..document.current, step })
+  news.tell("Exported {name}.")
+  dialogs.close()
+}
