@@ -8,25 +8,76 @@ pub table Format | label: Str | extension: Str | language: Str {
 }
 
 pub fn file_name(table: Export, format: Format) -> Text {
+  claim table.has_passed or result.starts_with("charge-limits-NOT-PASSED.")
+
   "charge-limits{if table.has_passed { "" } else { "-NOT-PASSED" }}.{format.extension}"
 }
 
 pub fn write(table: Export, format: Format) -> Text {
+  claim if format == :csv { is_csv_of(result, table) }
+  claim if format == :csv and not table.has_passed { result.starts_with("NOT PASSED") }
+
   match format {
     :csv => write_csv(table)
     :header => write_header(table)
   }
 }
 
-fn write_csv(table: Export) -> Text {
-  warning = if table.has_passed { "" } else { "NOT PASSED: " }
-  corner = "{warning}steps of {table.step * 100} mA by 0.1 degC (down) and 0.1 % (across)"
-  var text = "{corner},{joined(table.limits.charges.points, ",")}\n"
-  for row, temperature in table.limits.temperatures.points {
-    text.add("{temperature},{joined(steps_in(table, row), ",")}\n")
-  }
+// Split into lines and then at the commas, it reads back as the table's axes and steps.
+pub spec fn is_csv_of(text: [u8], table: Export) -> Bool {
+  (lines, temperatures) = (text.parts('\n'), table.limits.temperatures.points)
+  lines.size == temperatures.size + 2
+    and lines[temperatures.size + 1].is_empty()
+    and reads_as(lines[0].parts(',')[1..], table.limits.charges.points)
+    and every row, temperature in temperatures {
+      reads_as(
+        lines[row + 1].parts(','),
+        [Int(temperature)] + table.limits.rows[row].map(cell => cell.current / table.step),
+      )
+    }
+}
 
-  text
+spec fn reads_as(fields: [[u8]], numbers: [Int]) -> Bool {
+  fields.size == numbers.size
+    and every index, number in numbers { parsed_int(fields[index]) == number }
+}
+
+fn write_csv(table: Export) -> Text {
+  claim is_csv_of(result, table)
+  claim table.has_passed or result.starts_with("NOT PASSED")
+
+  temperatures = table.limits.temperatures.points
+  heading = csv_line(corner(table), table.limits.charges.points)
+  rows =
+    List.filled_by(temperatures.size, row => csv_line("{temperatures[row]}", steps_in(table, row)))
+  lines = [heading] + rows + [Text("")]
+  proof splits_again(lines, "\n")
+  lines.join("\n")
+}
+
+fn corner(table: Export) -> Text {
+  claim not result.has(',') and not result.has('\n')
+  claim table.has_passed or result.starts_with("NOT PASSED")
+
+  warning = if table.has_passed { "" } else { "NOT PASSED: " }
+  "{warning}steps of {table.step * 100} mA by 0.1 degC (down) and 0.1 % (across)"
+}
+
+fn csv_line(label: Str, numbers: [Int]) -> Text {
+  proved require not label.has(',') and not label.has('\n')
+  claim not result.has('\n') and result.starts_with(label)
+  claim result.parts(',')[0] == label and reads_as(result.parts(',')[1..], numbers)
+
+  fields = [Text(label)] + numbers.map(number => "{number}")
+  proof splits_again(fields, ",")
+  fields.join(",")
+}
+
+proof fn splits_again(pieces: [Text], separator: Str) {
+  require pieces.size > 0 and separator.size == 1
+  require every piece in pieces { not piece.has(separator[0]) }
+  claim pieces.join(separator).parts(separator[0]).size == pieces.size
+  claim every index, piece in pieces { pieces.join(separator).parts(separator[0])[index] == piece }
 }
 
 fn write_header(table: Export) -> Text {
@@ -68,6 +119,8 @@ fn write_header(table: Export) -> Text {
 }
 
 fn steps_in(table: Export, row: Size) -> List<Int> {
+  claim result == table.limits.rows[row].map(cell => cell.current / table.step)
+
   List.filled_by(table.limits.charges.size(), column => table.steps(row, column))
 }
 

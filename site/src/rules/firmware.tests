@@ -130,3 +130,10 @@ test "a table that isn't square gives the header that a C compiler is tried on" 
   map = limits_of([-10, 25], [0, 50, 100], [[2, 5, 8], [149, 90, 44]])
   expect write(exported(map, 25), :header) == compiled_header
 }
+
+test "only a header that passed says so, and only one that didn't has a warning" {
+  (passed, untested) = (Export(limits(), ceiling(44), 25), Export(limits(), ceiling(blank), 25))
+  expect not write(passed, each(Format.csv, :header)).contains("NOT PASSED")
+  expect write(untested, :header).lines()[3].starts_with(`#warning "NOT PASSED`)
+  expect not write(untested, :header).contains("Passed")
+}
