@@ -50,11 +50,32 @@ spec fn Project.differs_only_in(self, layer: Layer, next: Project) -> Bool {
   }
 }
 
+// No measurement outside the range is touched.
+spec fn keeps_outside(before: Ceiling, after: Ceiling, range: Range) -> Bool {
+  after.temperatures == before.temperatures
+    and after.charges == before.charges
+    and every row, cells in before.rows {
+      every column, cell in cells { range.has(row, column) or after.rows[row][column] == cell }
+    }
+}
+
 // Puts each text in the cell at the same place in the range. Locked cells are skipped, and if any
 // text isn't a current, nothing changes.
 pub fn Project.entering(self, layer: Layer, range: Range, texts: [List<Text>]) -> Project {
+  require texts.size == range.height() and every line in texts { line.size == range.width() }
   claim if succeeds {
     @differs_only_in(layer, result) and respects_locks(@limits, result.limits, range)
+  }
+
+  claim if succeeds { keeps_outside(@ceiling, result.ceiling, range) }
+  claim if succeeds and layer == :limits {
+    every row, cells in result.limits.rows {
+      every column, cell in cells {
+        if range.has(row, column) and not cell.is_locked {
+          cell.current == entry.read_current(texts[row - range.top][column - range.left])
+        }
+      }
+    }
   }
 
   if layer == :limits {
@@ -66,6 +87,8 @@ pub fn Project.entering(self, layer: Layer, range: Range, texts: [List<Text>]) -
 
   var ceiling = copy @ceiling
   for down, line in texts {
+    invariant keeps_outside(@ceiling, ceiling, range)
+
     for across, text in line {
       ceiling.set(range.top + down, range.left + across, entry.read_tested(text))
     }
