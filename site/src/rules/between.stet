@@ -93,7 +93,7 @@ pub proof fn passes_if_corners_do(limits: Limits, ceiling: Ceiling, spot: Spot) 
   passes_if_under(limits, ceiling, Spot { temperature: warm, charge: high })
   under_inside_tile(limit_sheet(limits), ceiling_sheet(ceiling), spot, cold, warm, low, high)
   tested_if_corners_are(limits, ceiling, spot)
-  passes_if_under(limits, ceiling, spot)
+  passes_if_under(limits, ceiling, spot)  // It's tested and under, so it passes.
 }
 
 // The nearest points of either axis on each side of `point`, which are both `point` if it's one.

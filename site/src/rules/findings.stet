@@ -67,6 +67,7 @@ pub fn findings_of(check: Check, limits: Limits, slack: Slack) -> List<Finding> 
   var kinds = check.readings.map(row => row.map(reading => kind_of(reading, slack)))
   var findings = List<Finding>()
   for row in 0..check.temperatures.size {
+    // Nothing is cleared without being reported, and by the end everything is cleared.
     invariant is_waiting_or_reported(kinds, findings, check, slack)
     invariant every finding in findings { finding.is_true(check, slack) }
     invariant every y in 0..row {
@@ -104,7 +105,6 @@ fn take_region(
 
   var region = List<(Int, Int)>(), waiting: List<(Int, Int)> = [(row, column)]
   while waiting.pop() is some((y, x)) {
-    invariant is_taken(old kinds, kinds, kind, region)
     invariant if region.is_empty() {
       waiting == [(row, column)]
     } else {

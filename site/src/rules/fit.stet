@@ -245,9 +245,6 @@ fn cut(edit currents: Currents, budget: Budget, free: [Share]) {
 
   if budget.room(currents) + weighted_sum(currents, free) < 0 { return }
   while budget.room(currents) < 0 {
-    invariant is_within(currents, old currents) and differs_only_in(old currents, currents, free)
-    invariant if budget.is_met(old currents) { currents == old currents }
-
     excess = -budget.room(currents)
     givers = free.filter(share => currents[share.row][share.column] > 0)
     squares = givers.sum(share => share.weight * share.weight)

@@ -117,7 +117,6 @@ proof fn rise_is_allowed(
   one_cell_changes(shares, before, after, row, column)
   if shares.first_where(share => share.row == row and share.column == column) is some(share) {
     prove has_room(budgets, before, (index, share.weight), rise)
-    mul_monotonic(change, max(rise, 0), share.weight)
   }
 }
 
@@ -230,6 +229,7 @@ proof fn reach_covers(own: Axis, other: Axis, points: [Point], index: Size, poin
   claim reach(own, points, index).0 <= own.locate(point).low
   claim own.locate(point).high <= reach(own, points, index).1
 
+  // The point lies between the crossing's two neighbors.
   prove points[max(index - 1, 0)] <= point <= points[min(index + 1, points.size - 1)]
 }
 
