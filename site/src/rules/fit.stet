@@ -1,5 +1,5 @@
-// Moves the limits toward the ceiling: down where they overshoot, or up where there's room. These
-// only propose currents. `revised` spares the locks, and the check judges the result.
+// Moves the limits toward the ceiling: down where they overshoot, or up where there's room. Each
+// tested crossing is a budget for the cells that it's interpolated from.
 import ./axis { Axis, Point, Span }
 import ./between { is_checked, is_corner, is_side, passes_if_corners_do }
 import ./check { Check, Reading, Verdict, any_crossing, is_same_set, reading_at, verdict_at }
@@ -8,7 +8,10 @@ import ./grid { Range, Spot }
 import ./lowering { lowering_adds_no_overshoot, no_cell_rises }
 import ./surface { Ceiling, Exact, Limits, ceiling_at, limit_at, max_current }
 
+part lemmas/budgets
 part lemmas/fit
+part lemmas/growing
+part lemmas/raise
 
 // Room is handed out a part at a time, so that the first cell doesn't take its neighbors' share.
 const rounds = 8
