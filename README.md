@@ -9,7 +9,7 @@ It runs in the browser, has no server, and keeps your work in the browser's stor
 Stet, whose pages are experimental, and it has only been tried in Chromium.
 
     stet run --watch    # serves it at http://127.0.0.1:8080, with Node 22.15 or later
-    stet test           # runs the tests
+    stet test           # runs the tests, and with --scripts, compiles a header too
     stet prove          # proves the claims
     stet release        # writes the site to site/dist
 
@@ -38,24 +38,61 @@ untested. Point at the margin map, or choose a finding, to see both surfaces sli
 A *crossing* is a temperature from either table with a charge level from either table. Both tables
 are interpolated bilinearly, in exact fractions.
 
-These are proved for all tables, in site/src/rules:
+### Proved for all tables
 
-- **The check covers every crossing.** The map passes exactly when no crossing is over the ceiling
-  or untested.
+These are in site/src/rules.
+
+- **The check covers every crossing.** It has a reading of both tables at each crossing, and nowhere
+  else. The map passes exactly when no crossing is over the ceiling or untested, and exactly then
+  does the count say that all of them pass.
 - **Nothing hides between crossings.** If no crossing is over the ceiling, then no spot is, at any
   0.1 °C and 0.1 %. If none is untested, then no spot within the two tables' axes is.
 - **Untested regions never pass,** even at 0 A. A spot is untested exactly when it's outside the
   ceiling's axes, or a blank cell of the ceiling has a share in it.
+- **No failing crossing is left out.** Each is within a finding of its kind, and if it isn't a cell,
+  its gap has a mark. Each finding and mark shows a crossing that really has that trouble. How
+  crossings are grouped, which is called the worst, and drawing them are only tested.
 - **Exported currents round down** to whole controller steps, and lose less than one. The rounded
-  table is nowhere over a tested ceiling, and counts as passed only if all of it is tested. Writing
-  its numbers into the CSV or the C header is only tested.
+  table is nowhere over a tested ceiling, and counts as passed only if all of it is tested. If it
+  doesn't, the file's name says NOT-PASSED. The CSV reads back as just those axes and steps. The
+  step's size in its corner, and all of the C header's text, are only tested.
 - **Axis values strictly increase.** No axis that doesn't can be made, and one in storage is refused.
-- **Smoothing never changes a locked cell,** or one outside the selection. Nor do scaling, stepping,
-  blending, fitting or raising. Resampling either keeps every locked cell or is refused.
+- **Smoothing never changes a locked cell,** or one outside the selection. Nor do typing, pasting,
+  scaling, stepping, blending, fitting or raising.
+- **Resampling is refused exactly when it would lose a locked cell.** A cell that's on the new axes
+  too stays as it is. A new one has the interpolated current rounded down, or in the ceiling, is
+  untested.
+- **Fit never raises a cell,** or makes a new overshoot, and leaves a map that has none alone. If a
+  crossing is still over, no change to the selected, unlocked cells could have mended it. That it
+  takes no more than it must is only tested.
+- **Raise makes no new overshoot,** and never lowers a cell. Wherever it changes the current within
+  the two tables' axes, between cells too, that spot passes. That it uses all the room is only tested.
 
-The rest is only tested: the currents that smoothing, blending, fitting, raising and resampling work
-out, the reading of numbers and files, the findings and percentages, the drawings, and that each key
-and button calls the right rule. Whatever an edit does, the proved check then judges its result.
+### Proved for every handler
+
+These also cover a handler that's added later. They begin at the top of site/src/app.stet, and rest
+on Stet's model of a page, which is experimental.
+
+- **No edit changes, unlocks or loses a locked cell.** The Lock command may unlock one, and keeps its
+  current. Undo, Redo, opening a map and bringing back the sample may replace anything. Nothing else
+  in this tab writes to storage. What another tab has saved is taken as it is.
+- **A file for the controller is made from the map as it stands, and never if that overshoots.** If
+  any of it is untested, it takes an agreement to that very project, which only the tick box can give.
+  The only other download is Save, which gives a working table in amps, unchecked. This covers Stet's
+  calls for downloads and the clipboard, and not a link in markup or text that's copied by hand.
+
+A page that never saved or downloaded would keep both, so tests check that it does.
+
+### Only tested
+
+- Both exported files are read back for tables of any shape, and test/header.sh compiles one header.
+- The findings are compared with a slow, plain search.
+- Other tests cover the currents that smoothing and blending work out, the reading of numbers and
+  files, the percentages, the drawings, and that each key and button calls the right rule. Whatever an
+  edit does, the proved check then judges its result.
+
+A claim says nothing about a call that panics. Indexes and sums that aren't proved safe are checked
+as the page runs, and a handler that fails such a check is undone.
 
 The proofs are about exact interpolation. A controller that rounds upward as it interpolates can
 exceed them by that much, so have it truncate, or scale the map down a little.
@@ -70,7 +107,7 @@ exceed them by that much, so have it truncate, or scale the map down a little.
   which you can change, and that never fails the check.
 - Numbers are kept in tenths, and a finer current is rounded down. An axis has 2 to 32 points,
   temperatures run from -100 to 200 °C, and currents go up to 9999.9 A.
-- A row or a column with a locked cell can't be moved or removed. Undo, opening a file and bringing
+- A row or a column with a locked cell can't be moved or removed. Undo, opening a map and bringing
   back the sample replace the whole map, locks included.
 - The ceiling is never resampled. A point that's added to it or moved is untested until it's filled.
 - Another tab's change shows here at once, and clears this tab's Undo.
@@ -79,7 +116,8 @@ exceed them by that much, so have it truncate, or scale the map down a little.
 
 In site/src, rules/ has the tables, the check and the proofs, and drawing/ has the geometry. Neither
 has any state. state/ has the vars and the commands, views/ has the markup, and the .tests files
-beside app.stet drive the page.
+beside app.stet drive the page. A new edit is saved by `document.commit`, and `stet prove` refuses it
+unless it keeps the locked cells, as any that goes through `edits.revised` does.
 
 It uses Stet's look, dialogs, tabs, toasts, tooltips, shortcuts, uploads, icons, undo, code_view and
 data_table, which draws the findings. These parts were left:
