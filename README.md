@@ -59,9 +59,9 @@ These are in site/src/rules.
 - **Axis values strictly increase.** No axis that doesn't can be made, and one in storage is refused.
 - **Smoothing never changes a locked cell,** or one outside the selection. Nor do typing, pasting,
   scaling, stepping, blending, fitting or raising.
-- **Resampling is refused exactly when it would lose a locked cell.** A cell that's on the new axes
-  too stays as it is. A new one has the interpolated current rounded down, or in the ceiling, is
-  untested.
+- **Resampling onto valid axes is refused exactly when it would lose a locked cell.** A cell that's
+  on the new axes too stays as it is. A new one has the interpolated current rounded down, or in the
+  ceiling, is untested.
 - **Fit never raises a cell,** or makes a new overshoot, and leaves a map that has none alone. If a
   crossing is still over, no change to the selected, unlocked cells could have mended it. That it
   takes no more than it must is only tested.
@@ -92,7 +92,7 @@ A page that never saved or downloaded would keep both, so tests check that it do
   edit does, the proved check then judges its result.
 
 A claim says nothing about a call that panics. Indexes and sums that aren't proved safe are checked
-as the page runs, and a handler that fails such a check is undone.
+as the page runs, and a failure there stops that one handler or view.
 
 The proofs are about exact interpolation. A controller that rounds upward as it interpolates can
 exceed them by that much, so have it truncate, or scale the map down a little.
