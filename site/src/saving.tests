@@ -1,6 +1,6 @@
 // Work that's been saved isn't lost.
 import test_tabs { BrowserTab, css, open_tab }
-import ./driving { cell, press_all }
+import ./driving { cell, news, press_all, text_of }
 
 with test_tabs
 
@@ -20,4 +20,67 @@ test "a tab that missed another's save doesn't erase it" {
   press_all(tab, "right 5 enter")
   tab.reload()
   expect cell(tab, 0, 0) == "7.0" and tab.count(css("#cell-0-0 .lock")) == 1
+}
+
+// Each of the ways in which the page comes to save.
+type Way =
+  | typing
+  | pasting
+  | shaping
+  | locking
+  | moving_a_row
+  | slack
+  | sample
+  | exporting
+  | undo
+  | redo
+
+fn save_by(tab: BrowserTab, way: Way) {
+  match way {
+    :typing => press_all(tab, "5 enter")
+    :pasting => tab.paste(css("#table"), "5")
+    :shaping => tab.press("s")
+    :locking => tab.press("l")
+    :moving_a_row => press_all(tab, "t - 1 5 enter")
+    :slack => tab.type("Unused past", "50")
+    :sample => {
+      tab.press("o")
+      tab.click("Bring back the sample")
+    }
+    :exporting => {
+      tab.press("e")
+      tab.type("Controller step in amps", "2")
+      tab.click(css(`dialog [type="checkbox"]`))
+      tab.click("Download")
+    }
+    :undo => tab.press("ctrl+z")
+    :redo => tab.press("ctrl+shift+z")
+  }
+}
+
+// A tab on a map that can be exported, with a step to undo and one to redo.
+fn tab_with_history() -> BrowserTab {
+  tab = open_tab("/")
+  press_all(tab, "ctrl+a f - ctrl+z")
+  tab
+}
+
+test "every way of saving does save" {
+  set_time_limit(120s)
+  tab = tab_with_history()
+  before = tab.stored(:local, "project")
+  save_by(tab, each(Way.all))
+  expect tab.stored(:local, "project") != before and tab.count(css(".toast")) == 0
+}
+
+test "whatever a tab that's behind does, it keeps the newer project, shows it and says so" {
+  set_time_limit(120s)
+  way = each(Way.all)
+  tab = tab_with_history()
+  newer = miss_a_save(tab)
+  save_by(tab, way)
+  expect tab.stored(:local, "project") == newer
+  expect cell(tab, 0, 0) == "7.0" and tab.is_disabled("Undo") and tab.is_disabled("Redo")
+  expect text_of(tab, ".toast").contains("Another tab had changed the tables")
+  if way is not :slack | :exporting { expect news(tab) == "Nothing changed." }
 }
