@@ -31,7 +31,8 @@ import ./views/top_bar { TopBar }
 // These claims cover every handler, including any that's added later. A project is saved only by
 // `commit`, which keeps every locked cell, by the Lock command, by Undo and Redo, or by opening a
 // map or the sample.
-claim never uses Storage.set except [document.save_step, document.go_back, document.go_forward]
+claim never uses Storage.set except [document.write]
+claim never uses document.write except [document.save_step, document.go_back, document.go_forward]
 
 claim never uses document.save_step except [
   document.commit,
@@ -42,11 +43,11 @@ claim never uses document.save_step except [
 claim never uses document.set_locks except [shaping.toggle_locks]
 claim never uses document.start_over except [files.open, files.restore_sample]
 
-// A file for the controller leaves only by `exporting.download`, which claims that it was checked.
-// Its text shows only in the preview, and only the tick box gives an agreement.
+// A file for the controller leaves only by `offer_checked`, which claims that it was checked. Its
+// text shows only in the preview, and only the tick box gives an agreement.
 claim never uses Files.download except [files.offer]
-claim never uses files.offer except [files.save, exporting.download]
-claim never uses firmware.write except [exporting.download, export_dialog.Preview]
+claim never uses files.offer except [files.save, exporting.offer_checked]
+claim never uses firmware.write except [exporting.offer_checked, export_dialog.Preview]
 claim never uses Clipboard.write except [changes.copy_selection]
 claim never uses exporting.agree except [export_dialog.AgreementBox]
 

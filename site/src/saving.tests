@@ -84,3 +84,22 @@ test "whatever a tab that's behind does, it keeps the newer project, shows it an
   expect text_of(tab, ".toast").contains("Another tab had changed the tables")
   if way is not :slack | :exporting { expect news(tab) == "Nothing changed." }
 }
+
+test "edits that couldn't be saved aren't taken for a missed save, and go with the next that can" {
+  tab = open_tab("/")
+  press_all(tab, "4 enter")
+  tab.set_storage_full(true)
+  press_all(tab, "1 5 0 enter 1 6 0 enter")
+  tab.set_storage_full(false)
+  press_all(tab, "7 enter")
+  tab.reload()
+  expect [0, 1, 2, 3].map(row => cell(tab, row, 0)) == ["4.0", "150.0", "160.0", "7.0"]
+}
+
+test "an edit is saved over a project that can't be read, whose text is set aside" {
+  tab = open_tab("/")
+  tab.store(:local, "project", "damaged")
+  press_all(tab, "5 enter")
+  tab.reload()
+  expect cell(tab, 0, 0) == "5.0" and tab.stored(:local, "project.unread") == "damaged"
+}

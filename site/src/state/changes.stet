@@ -15,14 +15,13 @@ pub fn apply(verb: Str, layer: Layer, range: Range, next: Project) {
 
   changed = document.current.count_changes(next, layer)
   locked = if layer == :limits { edits.count_locked(next.limits, range) } else { 0 }
-  done = if changed == 0 {
-    "Nothing changed."
-  } else {
+  done = if document.commit(next) and changed > 0 {
     "{verb} {changed.with_noun("cell", "cells")}."
+  } else {
+    "Nothing changed."
   }
 
   spared = " {locked.with_noun("locked cell was", "locked cells were")} left alone."
-  document.commit(next)
   news.tell(if locked > 0 { done + spared } else { done })
 }
 
@@ -74,10 +73,9 @@ pub fn undo() { travel("Undone.", () => document.go_back()) }
 pub fn redo() { travel("Redone.", () => document.go_forward()) }
 
 // Shows the table that a step of history changed, so that nothing changes out of sight.
-fn travel(message: Str, step: fn()) {
+fn travel(message: Str, step: fn() -> Bool) {
   before = copy document.current
-  step()
-  if document.current == before { return }
+  if not step() { return news.tell("Nothing changed.") }
   if document.current.limits != before.limits {
     selection.show(:limits)
   } else if document.current.ceiling != before.ceiling {

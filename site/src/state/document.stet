@@ -1,6 +1,7 @@
 // The project, which is saved in the browser, and all that's worked out from it.
 import storage
 import extra/undo
+import widgets/toasts
 import ../rules/check { Check }
 import ../rules/edits
 import ../rules/findings { findings_of }
@@ -23,46 +24,75 @@ pub live is_sample = @saved.value == sample()
 pub live can_undo = @history.can_undo()
 pub live can_redo = @history.can_redo()
 
-// Saves an edit as one step for Undo. Returns false if it's no different. Every caller has to prove
-// that its edit keeps the locked cells.
+// Saves an edit as one step for Undo. Returns false if it's no different, or if this tab was behind
+// another. Every caller has to prove that its edit keeps the locked cells.
 pub fn commit(next: Project) -> ignorable Bool {
   proved require keeps_locked_cells(@current.limits, next.limits)
-  claim before save_step(project) { keeps_locked_cells(@saved.value.limits, project.limits) }
 
   // These differ during a drag. They're read here since a proof step can't read a var itself.
   (was, shown) = (@saved.value, @current)
   proof locks_are_passed_on(was.limits, shown.limits, next.limits)
-  save_step(next)
+  save_step(next, :kept)
 }
 
 // This is the only edit that takes a lock off, and even it leaves a locked cell's current alone.
-pub fn set_locks(range: Range, is_locked: Bool) {
-  claim before save_step(project) { keeps_locked_currents(@saved.value.limits, project.limits) }
-
-  _ = save_step(Project { ..@current, limits: edits.with_locks(@current.limits, range, is_locked) })
+pub fn set_locks(range: Range, is_locked: Bool) -> Bool {
+  limits = edits.with_locks(@current.limits, range, is_locked)
+  save_step(Project { ..@current, limits }, :may_be_unlocked)
 }
 
 // Saves another map in place of this one, whatever was locked.
-pub fn start_over(next: Project) -> Bool { save_step(next) }
+pub fn start_over(next: Project) -> Bool { save_step(next, :may_be_replaced) }
 
-fn save_step(next: Project) -> Bool {
+// What a step may do to the locked cells that are saved.
+type Locks = kept | may_be_unlocked | may_be_replaced
+
+fn save_step(next: Project, locks: Locks) -> Bool {
+  proved require match locks {
+    :kept => keeps_locked_cells(@saved.value.limits, next.limits)
+    :may_be_unlocked => keeps_locked_currents(@saved.value.limits, next.limits)
+    :may_be_replaced => true
+  }
+
   dragging.cancel()
-  if next == @saved.value { return false }
-  @history.record(@saved.value)
-  @saved.set(next)
+  before = copy @saved.value
+  if next == before or not write(next) { return false }
+  @history.record(before)
   true
 }
 
-pub fn go_back() {
+pub fn go_back() -> Bool {
   dragging.cancel()
   var project = copy @saved.value
-  if @history.undo(edit project) { @saved.set(project) }
+  @history.undo(edit project) and write(project)
 }
 
-pub fn go_forward() {
+pub fn go_forward() -> Bool {
   dragging.cancel()
   var project = copy @saved.value
-  if @history.redo(edit project) { @saved.set(project) }
+  @history.redo(edit project) and write(project)
+}
+
+// A tab that was frozen may have missed another's save. It then takes that project in place of
+// erasing it, and returns false.
+fn write(next: Project) -> Bool {
+  known = copy @saved.value
+  is_written = @saved.change(stored => {
+    if stored != known { return false }
+    stored = copy next
+    true
+  })
+
+  if not is_written {
+    follow_other_tab()
+    toasts.show(
+      "Another tab had changed the tables, so your last change wasn't made. These are the newer ones.",
+      kind: :warning,
+      duration: 12s,
+    )
+  }
+
+  is_written
 }
 
 // Undo would erase the other tab's work, and a change under way may be to cells that have gone.

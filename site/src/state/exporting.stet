@@ -35,6 +35,14 @@ pub fn is_ready(table: Export, agreement: Agreement?) -> Bool {
 }
 
 pub fn download(step: Step, format: Format, agreement: Agreement?) {
+  name = offer_checked(step, format, agreement) else return
+  document.commit(Project { ..document.current, step })
+  news.tell("Exported {name}.")
+  dialogs.close()
+}
+
+// Returns the file's name, or none if it may not go out.
+fn offer_checked(step: Step, format: Format, agreement: Agreement?) -> Text? {
   spec limits = document.current.limits
   spec ceiling = document.current.ceiling
 
@@ -50,11 +58,9 @@ pub fn download(step: Step, format: Format, agreement: Agreement?) {
       and text == firmware.write(table, format)
   }
 
-  table = prepare(document.current, step) else return
-  if not is_ready(table, agreement) { return }
+  table = try prepare(document.current, step)
+  if not is_ready(table, agreement) { return none }
   name = firmware.file_name(table, format)
   files.offer(name, firmware.write(table, format))
-  document.commit(Project { ..document.current, step })
-  news.tell("Exported {name}.")
-  dialogs.close()
+  name
 }

@@ -49,7 +49,7 @@ fn replace_project(next: Project, layer: Layer, message: Str) {
     :ceiling => document.commit(Project { ..document.current, ceiling: next.ceiling })
   }
 
-  news.tell(if has_changed { "{message} Undo takes that back." } else { message })
+  news.tell(if has_changed { "{message} Undo takes that back." } else { "Nothing changed." })
   selection.show(layer)
   selection.go_to(0, 0)
 }

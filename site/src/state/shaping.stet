@@ -47,7 +47,7 @@ pub fn blend(how: Blend) {
 
 pub fn toggle_locks() {
   is_locking = not @is_all_locked
-  document.set_locks(selection.range, is_locking)
+  if not document.set_locks(selection.range, is_locking) { return news.tell("Nothing changed.") }
   news.tell(
     "{if is_locking { "Locked" } else { "Unlocked" }} {selection.size.with_noun("cell", "cells")}."
   )
