@@ -99,3 +99,13 @@ test "an open dialog stops offering a map that another tab has put over the ceil
   tab.press("enter")
   expect tab.is_disabled("Download") and tab.downloads().is_empty()
 }
+
+test "Undo after an export takes back the last edit, and not the controller's step" {
+  tab = passing_tab()
+  press_all(tab, "ctrl+home 5 enter e")
+  tab.type("Controller step in amps", "2")
+  tab.click("Download")
+  press_all(tab, "ctrl+z e enter")
+  expect tab.downloads()[1].text().starts_with("steps of 2000 mA")
+  expect cell(tab, 0, 0) == "12.5"
+}
