@@ -103,3 +103,12 @@ test "an edit is saved over a project that can't be read, whose text is set asid
   tab.reload()
   expect cell(tab, 0, 0) == "5.0" and tab.stored(:local, "project.unread") == "damaged"
 }
+
+test "the controller's step outlasts everything but an export with another" {
+  set_time_limit(120s)
+  tab = tab_with_history()
+  save_by(tab, :exporting)
+  save_by(tab, each(Way.all))
+  tab.press("e")
+  expect tab.value("Controller step in amps") == "2"
+}

@@ -76,6 +76,10 @@ pub fn go_forward() -> Bool {
 // A tab that was frozen may have missed another's save. It then takes that project in place of
 // erasing it, and returns false.
 fn write(next: Project) -> Bool {
+  // The step says what the numbers in her files mean, so it never changes along with something else.
+  proved require next.step == @saved.value.step
+    or next == Project { ..@saved.value, step: next.step }
+
   known = copy @saved.value
   is_written = @saved.change(stored => {
     if stored != known { return false }
