@@ -109,6 +109,7 @@ exceed them by that much, so have it truncate, or scale the map down a little.
   temperatures run from -100 to 200 °C, and currents go up to 9999.9 A.
 - A row or a column with a locked cell can't be moved or removed. Undo, opening a map and bringing
   back the sample replace the whole map, locks included.
+- The controller's step is the one that was last exported with. Undo and the sample leave it alone.
 - The ceiling is never resampled. A point that's added to it or moved is untested until it's filled.
 - Another tab's change shows here at once, and clears this tab's Undo. A tab that missed one, as a
   frozen tab may, drops its own next change, says so, and shows the newer tables.

@@ -30,9 +30,15 @@ import ./views/top_bar { TopBar }
 
 // These claims cover every handler, including any that's added later. A project is saved only by
 // `commit`, which keeps every locked cell, by the Lock command, by Undo and Redo, or by opening a
-// map or the sample.
+// map or the sample. An export saves its step, and nothing else.
 claim never uses Storage.set except [document.write]
-claim never uses document.write except [document.save_step, document.go_back, document.go_forward]
+
+claim never uses document.write except [
+  document.save_step,
+  document.go_back,
+  document.go_forward,
+  document.set_step,
+]
 
 claim never uses document.save_step except [
   document.commit,
@@ -42,6 +48,7 @@ claim never uses document.save_step except [
 
 claim never uses document.set_locks except [shaping.toggle_locks]
 claim never uses document.start_over except [files.open, files.restore_sample]
+claim never uses document.set_step except [exporting.download]
 
 // A file for the controller leaves only by `offer_checked`, which claims that it was checked. Its
 // text shows only in the preview, and only the tick box gives an agreement.

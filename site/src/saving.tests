@@ -109,6 +109,6 @@ test "the controller's step outlasts everything but an export with another" {
   tab = tab_with_history()
   save_by(tab, :exporting)
   save_by(tab, each(Way.all))
-  tab.press("e")
+  tab.click("Export")
   expect tab.value("Controller step in amps") == "2"
 }

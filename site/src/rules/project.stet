@@ -1,4 +1,4 @@
-// Everything that's saved, and that Undo brings back.
+// Everything that's saved. Undo brings back all of it but the step.
 import json { Json }
 import ./axis { Axis, AxisError, Point }
 import ./controller { Step }

@@ -3,6 +3,7 @@ import storage
 import extra/undo
 import widgets/toasts
 import ../rules/check { Check }
+import ../rules/controller { Step }
 import ../rules/edits
 import ../rules/findings { findings_of }
 import ../rules/grid { Range }
@@ -20,7 +21,7 @@ pub live current = dragging.drag?.applied_to(@saved.value) else @saved.value
 pub live check = Check(@current.limits, @current.ceiling)
 pub live findings = findings_of(@check, @current.limits, @current.slack)
 pub live is_unreadable = @saved.is_unreadable
-pub live is_sample = @saved.value == sample()
+pub live is_sample = @saved.value == with_saved_step(sample())
 pub live can_undo = @history.can_undo()
 pub live can_redo = @history.can_redo()
 
@@ -55,8 +56,8 @@ fn save_step(next: Project, locks: Locks) -> Bool {
   }
 
   dragging.cancel()
-  before = copy @saved.value
-  if next == before or not write(next) { return false }
+  (before, after) = (copy @saved.value, with_saved_step(next))
+  if after == before or not write(after) { return false }
   @history.record(before)
   true
 }
@@ -64,19 +65,27 @@ fn save_step(next: Project, locks: Locks) -> Bool {
 pub fn go_back() -> Bool {
   dragging.cancel()
   var project = copy @saved.value
-  @history.undo(edit project) and write(project)
+  @history.undo(edit project) and write(with_saved_step(project))
 }
 
 pub fn go_forward() -> Bool {
   dragging.cancel()
   var project = copy @saved.value
-  @history.redo(edit project) and write(project)
+  @history.redo(edit project) and write(with_saved_step(project))
 }
+
+// The step belongs to her controller and not to the map, so this is all that changes it. It isn't
+// an edit, and Undo passes over it.
+pub fn set_step(step: Step) {
+  if step != @saved.value.step { _ = write(Project { ..@saved.value, step }) }
+}
+
+fn with_saved_step(project: Project) -> Project { Project { ..project, step: @saved.value.step } }
 
 // A tab that was frozen may have missed another's save. It then takes that project in place of
 // erasing it, and returns false.
 fn write(next: Project) -> Bool {
-  // The step says what the numbers in her files mean, so it never changes along with something else.
+  // The step says what the numbers in her files mean, so it never changes with something else.
   proved require next.step == @saved.value.step
     or next == Project { ..@saved.value, step: next.step }
 

@@ -36,7 +36,7 @@ pub fn is_ready(table: Export, agreement: Agreement?) -> Bool {
 
 pub fn download(step: Step, format: Format, agreement: Agreement?) {
   name = offer_checked(step, format, agreement) else return
-  document.commit(Project { ..document.current, step })
+  document.set_step(step)
   news.tell("Exported {name}.")
   dialogs.close()
 }
