@@ -96,3 +96,12 @@ test "another tab's change closes a dialog whose row may have gone" {
   other.click("Remove row")
   expect tab.count(css("dialog")) == 0 and temperatures(tab).ends_with("45")
 }
+
+test "a decimal comma in a list of points doesn't make two points of one" {
+  tab = open_tab("/")
+  tab.press("a")
+  tab.type("Temperature points in °C", "-20; -7,5; 25; 50")
+  tab.press("enter")
+  expect temperatures(tab) != "-20 -7 5 25 50"
+  expect text_of(tab, ".outcome").starts_with("“-7,5” could be one point or two.")
+}
