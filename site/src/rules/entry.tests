@@ -1,0 +1,21 @@
+import random
+import ./tables { Length, scattered_axis }
+
+fn written(axis: Axis, separator: Str, decimal_mark: Str) -> Text {
+  axis.points.map(point => tenths.short(point).replace(".", decimal_mark)).join(separator)
+}
+
+test "a list of points reads back, however it's separated" (seed: u32, side: Side, length: Length) {
+  var rng = random.new(seed)
+  axis = scattered_axis(edit rng, side, length)
+  expect read_axis(side, written(axis, each(",", ", ", " ", ";", "; ", "\t"), ".")) == axis
+}
+
+type Inner = Int where -999 <= it <= 1999
+
+// Only one point has tenths, since a longer misreading would seldom increase, and so be refused.
+test "a list with a decimal comma is never read as other points" (middle: Inner) {
+  axis = Axis([-1000, middle, 2000])
+  text = written(axis, each(", ", " ", ";", "; ", "\t"), ",")
+  expect (read_axis(:temperature, text) catch Refusal(_) { return }) == axis
+}
