@@ -29,10 +29,22 @@ pub fn read_point(side: Side, text: Str) -> Point {
   side.read(text) else refuse("“{text.trim()}” isn't a number {range}, with at most one decimal.")
 }
 
-// Reads points that are separated by spaces, commas or semicolons.
+// Reads points that are separated by spaces, commas or semicolons. Unless commas alone separate
+// them, one that's inside a number may be a decimal comma, as it is in any other field.
 pub fn read_axis(side: Side, text: Str) -> Axis {
-  axis_from(side, text.replace(",", " ").replace(";", " ").words().map(word => Text(word)).list())
+  words = words_in(text.replace(";", " "))
+  if words.size > 1 and words.first_where(word => split_at_commas(word).size > 1) is some(word) {
+    refuse(
+      "“{word}” could be one point or two. Write a decimal with a dot, and put a space between points."
+    )
+  }
+
+  axis_from(side, words.flat_map(word => split_at_commas(word)))
 }
+
+fn words_in(text: Str) -> List<Text> { text.words().map(word => Text(word)).list() }
+
+fn split_at_commas(word: Str) -> List<Text> { words_in(word.replace(",", " ")) }
 
 pub fn axis_from(side: Side, texts: [Text]) -> Axis {
   points = texts.map(text => read_point(side, text))
