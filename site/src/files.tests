@@ -80,3 +80,12 @@ test "the largest tables are checked and fitted" {
   press_all(tab, "ctrl+a f")
   expect verdict(tab) == "Doesn't pass: 1 untested region"
 }
+
+test "her own map doesn't pass against the sample's ceiling without a word about that" {
+  tab = open_tab("/")
+  drop_file(tab, "limits", "T,0,100\n-20,1,1\n0,1,1\n25,50,10\n45,50,10\n")
+  expect verdict(tab) == "Passes"
+  expect text_of(tab, "header").contains("made-up")
+  tab.press("e")
+  expect text_of(tab, "dialog").contains("made-up")
+}
