@@ -17,7 +17,8 @@ Stet, whose pages are experimental, and it has only been tried in Chromium.
 
 It opens on a made-up sample that doesn't pass. To mend that, drag the 55 °C tab on the margin map
 up to 50 °C, select everything, and press F. Then open your own tables with **Tables**, or paste
-cells from a spreadsheet.
+cells from a spreadsheet. While a whole row or column of the sample's ceiling is left, the verdict and
+the export say that it's made up.
 
 | Keys | What they do |
 |-|-|

@@ -34,6 +34,21 @@ pub fn sample() -> Project {
   }
 }
 
+// Whether a whole row or column of the sample's ceiling is still in this one, which no real
+// measurements would match by chance.
+pub fn Project.has_made_up_ceiling(self) -> Bool {
+  made_up = sample().ceiling
+  is_left = grid.build(made_up.temperatures, made_up.charges, (row, column) => {
+    resample.cell_at(@ceiling, made_up.spot(row, column)) == some(made_up.rows[row][column])
+  })
+
+  for column in 0..made_up.charges.size() {
+    if is_left.rows.all(row => row[column]) { return true }
+  }
+
+  is_left.rows.any(row => not row.has(false))
+}
+
 pub fn Project.axis(self, layer: Layer, side: Side) -> read Axis {
   if layer == :limits { @limits.axis(side) } else { @ceiling.axis(side) }
 }

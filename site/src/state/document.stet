@@ -22,6 +22,7 @@ pub live check = Check(@current.limits, @current.ceiling)
 pub live findings = findings_of(@check, @current.limits, @current.slack)
 pub live is_unreadable = @saved.is_unreadable
 pub live is_sample = @saved.value == with_saved_step(sample())
+pub live has_made_up_ceiling = @saved.value.has_made_up_ceiling()
 pub live can_undo = @history.can_undo()
 pub live can_redo = @history.can_redo()
 

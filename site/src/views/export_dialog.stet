@@ -33,6 +33,12 @@ pub view ExportDialog() {
           }
         </div>
       </div>
+      if document.has_made_up_ceiling {
+        <p class="alert warning">
+          "The ceiling has the sample's made-up figures, so this file isn't for a real battery. "
+          "Open your own tested ceiling with Tables."
+        </p>
+      }
       if @table is some(table) {
         <Preview table={table}/>
         if not table.has_passed { <AgreementBox agreement={edit @agreement}/> }

@@ -32,6 +32,8 @@ h1 :global(svg) { color: var(--primary-text); font-size: 1.3em }
 
 .verdict[data-verdict="passes"] { color: var(--passes) }
 
+.made-up { margin: 0 0 0 -0.5rem; font-weight: 600; color: var(--unused) }
+
 /* The verdict stays in view wherever there's room for it. */
 @media (min-width: 1151px) {
   header { position: sticky; top: 0; z-index: 10 }
