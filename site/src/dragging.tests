@@ -81,3 +81,11 @@ test "a click on a handle keeps what was being typed, and opens its dialog" {
   tab.pointer_up()
   expect cell(tab, 0, 0) == "7.0" and tab.is_visible("The row at 55 °C")
 }
+
+test "showing the ceiling while a handle is held doesn't open a row that it hasn't got" {
+  tab = open_tab("/")
+  holding_last_row(tab)
+  tab.press("g")
+  tab.pointer_up()
+  expect tab.count(css("dialog")) == 0 and cell(tab, 0, 0) == "14.0"
+}
