@@ -2,6 +2,7 @@
 // each degree is 3.76 units.
 import test_tabs { BrowserTab, css, open_tab }
 import ./driving { cell, news, press_all, text_of, verdict }
+import ./state/commands { Command }
 
 with test_tabs
 
@@ -88,4 +89,16 @@ test "showing the ceiling while a handle is held doesn't open a row that it hasn
   tab.press("g")
   tab.pointer_up()
   expect tab.count(css("dialog")) == 0 and cell(tab, 0, 0) == "14.0"
+}
+
+test "whatever command comes while a handle is held, letting go opens its row or nothing" {
+  set_time_limit(120s)
+  tab = open_tab("/")
+  move_to(tab, 278.4)
+  tab.pointer_down()
+  tab.press(each(Command.all).keys.replace("mod", "ctrl").replace("plus", "+"))
+  opened_by_key = text_of(tab, "dialog h2")
+  tab.pointer_up()
+  opened = text_of(tab, "dialog h2")
+  expect opened == opened_by_key or (opened == "The row at 45 °C" and last_row(tab) == "55 °C")
 }
