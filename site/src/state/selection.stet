@@ -3,6 +3,7 @@ import extra/data_table/cells { Block, Cell, Move }
 import ../rules/grid { Range, Spot }
 import ../rules/project { Layer }
 import ./document
+import ./dragging
 import ./typing
 
 const page_rows = 5
@@ -38,8 +39,10 @@ fn range_between(one: Cell, other: Cell) -> Range {
   Range { top: block.top, bottom: block.bottom, left: block.left, right: block.right }
 }
 
+// A point that's being dragged belongs to the table that was showing.
 pub fn show(next: Layer) {
   if next == @layer { return }
+  dragging.cancel()
   @layer = next
   go_to(0, 0)
 }
