@@ -26,6 +26,16 @@ test "a cell isn't sacrificed to an overshoot that it can't mend" {
   expect lowered(limits, valley(), one_cell(0, 1)) == limits
 }
 
+test "a cell gets back a cut that turns out needless, even beside an overshoot that can't be mended" {
+  flat_top = limits_of([0, 20], [0, 40, 80, 100], [[100, 100, 100, 100], [0, 0, 0, 0]])
+  limits = edits.with_locks(flat_top, one_cell(0, 0), true)
+  dips = [100, 40, 100, 80, 100, 20, 100]
+  ceiling = ceiling_of([0, 20], [0, 20, 40, 60, 80, 90, 100], [dips, dips])
+
+  // The lock alone is over at 20 %. Mending 90 % takes the third cell so low that 60 % passes too.
+  expect tenths_in(lowered(limits, ceiling, limits.whole()))[0] == [1000, 1000, 100, 300]
+}
+
 test "raising stops at a dip between the cells, and shares the room nearly evenly" {
   limits = limits_of([0, 20], [0, 100], [[10, 10], [10, 10]])
   currents = tenths_in(raised(limits, valley(), limits.whole()))
