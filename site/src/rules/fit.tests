@@ -79,6 +79,23 @@ test "lowering an unlocked map mends every overshoot, and takes no more than it 
   }
 }
 
+test "with any locks and selection, each tenth that Fit takes mends a crossing" (
+  seed: u32,
+  top: u8,
+) {
+  (limits, ceiling) = (random_limits(seed), random_ceiling(seed))
+  range = Range { ..limits.whole(), top: Int(top) % limits.rows.size }
+  after = lowered(limits, ceiling, range)
+  left_over = Check(after, ceiling).count(:overshoots)
+  for row, cells in after.rows {
+    for column, cell in cells {
+      if cell == limits.rows[row][column] { continue }
+      given_back = edits.shifted(after, one_cell(row, column), 1)
+      expect Check(given_back, ceiling).count(:overshoots) > left_over
+    }
+  }
+}
+
 test "raising lifts no spot that ends up over the ceiling or untested" (seed: u32) {
   (limits, ceiling) = (random_limits(seed), random_ceiling(seed))
   after = raised(limits, ceiling, limits.whole())
