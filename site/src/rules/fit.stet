@@ -50,8 +50,10 @@ pub fn lowered(limits: Limits, ceiling: Ceiling, range: Range) -> Limits {
   original = currents_of(limits)
   var currents = cut_to_fit(limits, range, budgets)
 
-  // A later cut may have made an earlier one needless.
-  grow(edit currents, budgets, original)
+  // A later cut may have made an earlier one needless. A crossing that can't be mended has no say
+  // in that.
+  met = budgets.filter(budget => budget.room(currents) >= 0)
+  grow(edit currents, met, original)
   after = revised(limits, range, (row, column) => currents[row][column])
   prove no_cell_rises(limits, after) and has_currents(after, currents)
   prove if not any_crossing(limits, ceiling, :overshoots) { after == limits } by {
