@@ -37,3 +37,23 @@ test "the cursor is in sight after the other table is shown" {
   tab.press("g")
   expect is_cursor_in_sight(tab)
 }
+
+type Jump = other_table | undo | opening | finding | margin_map
+
+test "the cursor is in sight after anything that moves it" {
+  set_time_limit(240s)
+  tab = tab_at_far_corner()
+  match each(Jump.all) {
+    :other_table => tab.click("Tested ceiling")
+    :undo => press_all(tab, "5 enter g ctrl+end ctrl+z")
+    :opening => open_table(tab, "limits", 80)
+    :finding => tab.click("48 °C, 48 %")
+    :margin_map => {
+      tab.point_at(css("#margins"), 100.0, 60.0)
+      tab.pointer_down()
+      tab.pointer_up()
+    }
+  }
+
+  expect tab.count(css("#cell-24-24.cursor")) == 0 and is_cursor_in_sight(tab)
+}
