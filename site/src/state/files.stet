@@ -50,8 +50,7 @@ fn replace_project(next: Project, layer: Layer, message: Str) {
   }
 
   news.tell(if has_changed { "{message} Undo takes that back." } else { "Nothing changed." })
-  selection.show(layer)
-  selection.go_to(0, 0)
+  selection.start_in(layer)
 }
 
 pub fn save(layer: Layer) {

@@ -39,12 +39,16 @@ fn range_between(one: Cell, other: Cell) -> Range {
   Range { top: block.top, bottom: block.bottom, left: block.left, right: block.right }
 }
 
-// A point that's being dragged belongs to the table that was showing.
 pub fn show(next: Layer) {
-  if next == @layer { return }
+  if next != @layer { start_in(next) }
+}
+
+// Goes to a table's first cell. A point that's being dragged belongs to the table that was showing.
+pub fn start_in(next: Layer) {
   dragging.cancel()
   @layer = next
   go_to(0, 0)
+  Window.scroll("cells", 0, 0)
 }
 
 pub fn go_to(row: Size, column: Size, extend: Bool = false) {
@@ -57,7 +61,11 @@ pub fn go_to(row: Size, column: Size, extend: Bool = false) {
 pub fn move(step: Move, extend: Bool = false) {
   next = @cursor.after(step, @last, page_rows)
   go_to(next.line, next.column, extend: extend)
-  Window.scroll_into_view("cell-{next.line}-{next.column}")
+  scroll_to_cursor()
+}
+
+fn scroll_to_cursor() {
+  Window.scroll_into_view("cell-{@cursor.line}-{@cursor.column}")
 }
 
 // The cursor goes to the top left corner.
@@ -70,6 +78,7 @@ pub fn select(cells: Range) {
 pub fn surround(from: Spot, to: Spot, pin: Spot) {
   select(@texts.around(from, to))
   @pinned = pin
+  scroll_to_cursor()
 }
 
 pub fn focus_table() { Window.focus("table") }

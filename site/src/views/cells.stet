@@ -28,7 +28,7 @@ task end_sweep {
 }
 
 pub view CellTable() {
-  <div class="cells">
+  <div id="cells" class="cells">
     <table
       id="table"
       role="grid"
