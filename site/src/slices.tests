@@ -52,3 +52,9 @@ test "a spot that the tables no longer reach is let go" {
   press_all(tab, "t 5 0 enter")
   expect readout(tab).starts_with("At 50 °C, 0 %")
 }
+
+test "the keys can read a diamond that's no cell of either table, and no finding's worst" {
+  tab = open_tab("/")
+  press_all(tab, "p 0 tab 3 0 enter")
+  expect readout(tab) == "At 0 °C, 30 % Limit 82.0 A Ceiling 75.0 A 7.0 A over"
+}
