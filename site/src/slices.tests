@@ -58,3 +58,21 @@ test "the keys can read a diamond that's no cell of either table, and no finding
   press_all(tab, "p 0 tab 3 0 enter")
   expect readout(tab) == "At 0 °C, 30 % Limit 82.0 A Ceiling 75.0 A 7.0 A over"
 }
+
+test "wherever the pointer can probe, the keys read the same" {
+  set_time_limit(120s)
+  (temperature, charge) = (each(-20, 7, 55), each(0, 33, 100))
+  tab = open_tab("/")
+
+  // A hair inside the map's edges, which still rounds to them.
+  x = (62.0 + 4.2 * F64(charge)).clamp(63.0, 481.0)
+  y = (34.0 + 3.76 * F64(temperature + 20)).clamp(35.0, 315.0)
+  tab.point_at(css("#margins"), x, y)
+  pointed = readout(tab)
+  tab.hover(css("h1"))
+  tab.press("p")
+  tab.type("Temperature in °C", "{temperature}")
+  tab.type("Charge in %", "{charge}")
+  tab.press("enter")
+  expect readout(tab) == pointed and pointed.starts_with("At {temperature} °C, {charge} %")
+}
