@@ -28,11 +28,13 @@ the export say that it's made up.
 | S, L | Smooth, and lock or unlock |
 | F, R | Fit under the ceiling, or raise to it |
 | T, C, A | Move, add or remove a temperature or a charge level, or resample both axes |
+| P | Read both tables at any spot |
 | G, O, E | Show the other table, open and save tables, export |
 | Ctrl Z, Ctrl K, ? | Undo, find a command, list the keys |
 
 A red diamond is a crossing that's over the ceiling, amber is unused capacity, and hatching is
-untested. Point at the margin map, or choose a finding, to see both surfaces sliced through there.
+untested. Point at the margin map, choose a finding or press P to see both surfaces sliced through
+there.
 
 ## The rules
 

@@ -22,6 +22,7 @@ import ./views/files_dialog { FilesDialog }
 import ./views/findings { Findings }
 import ./views/help { HelpDialog }
 import ./views/point_dialog { PointDialog }
+import ./views/probe_dialog { ProbeDialog }
 import ./views/scale_dialog { ScaleDialog }
 import ./views/shapes { Hatching }
 import ./views/slices { Slices }
@@ -103,6 +104,7 @@ view OpenDialog() {
     :scale => <ScaleDialog/>
     :point(side, index) => <PointDialog side={side} index={index}/>
     :axes => <AxesDialog/>
+    :probe => <ProbeDialog/>
     :files => <FilesDialog/>
     :export_table => <ExportDialog/>
     :help => <HelpDialog/>

@@ -76,3 +76,12 @@ test "wherever the pointer can probe, the keys read the same" {
   tab.press("enter")
   expect readout(tab) == pointed and pointed.starts_with("At {temperature} °C, {charge} %")
 }
+
+test "a spot that's mistyped or beyond both tables isn't probed" {
+  tab = open_tab("/")
+  tab.press("p")
+  tab.type("Temperature in °C", each("55.1", "", "cold"))
+  expect tab.is_disabled("Read")
+  press_all(tab, "enter escape")
+  expect readout(tab).starts_with("At -20 °C, 0 %")
+}

@@ -23,6 +23,7 @@ pub table Command | label: Str                        | keys: Str     | layer: L
   edit_column     | "Move, add or remove a column"    | "c"           | none
   resample        | "Change both axes"                | "a"           | none
   switch_table    | "Show the other table"            | "g"           | none
+  probe           | "Read both tables at a spot"      | "p"           | none
   files           | "Open and save tables"            | "o"           | none
   export_table    | "Export for the controller"       | "e"           | none
   undo            | "Undo"                            | "mod+z"       | none
@@ -64,6 +65,7 @@ pub fn run(command: Command) {
     :edit_column => dialogs.open(:point(:charge, selection.cursor.column))
     :resample => dialogs.open(:axes)
     :switch_table => selection.show(if selection.layer == :limits { :ceiling } else { :limits })
+    :probe => dialogs.open(:probe)
     :files => dialogs.open(:files)
     :export_table => dialogs.open(:export_table)
     :undo => changes.undo()

@@ -7,6 +7,7 @@ pub type Dialog =
   | scale
   | point(side: Side, index: Size)
   | axes
+  | probe
   | files
   | export_table
   | palette

@@ -1,4 +1,5 @@
 // The parts that the dialogs share.
+import browser
 import widgets/dialog
 import ../rules/check { Check }
 import ../rules/findings { findings_of }
@@ -50,6 +51,9 @@ pub fn accept(proposal: Proposal, message: Str) {
   news.tell(if document.commit(project) { message } else { "Nothing changed." })
   dialogs.close()
 }
+
+// So that typing replaces the suggestion.
+pub fn select_all(field: HTMLInputElement) { field.select() }
 
 pub view CancelButton(label: Str = "Cancel") {
   <button type="button" on.click={dialogs.close()}>{label}</button>

@@ -87,7 +87,7 @@ view Crosshair() {
   <path class="crosshair" d={lines([probe.spot.temperature], [probe.spot.charge], @x, @y)}/>
 }
 
-// With the keys, the table's cursor and the findings do what this does.
+// With the keys, ProbeDialog does what this does.
 view PointerTarget() {
   fn spot_at(event: PointerEvent) -> Spot {
     zoom = (right - left) / event.width

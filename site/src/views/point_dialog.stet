@@ -7,7 +7,7 @@ import ../rules/project { Layer, PointChange, Project }
 import ../rules/tenths
 import ../state/document
 import ../state/selection
-import ./forms { CancelButton, Modal, Outcome, Proposal, accept }
+import ./forms { CancelButton, Modal, Outcome, Proposal, accept, select_all }
 
 table Intent | verb: Str | done: Str {
   move       | "Move"    | "Moved"
@@ -81,9 +81,6 @@ fn propose(
     :refused(refusal.reason)
   }
 }
-
-// So that typing replaces the suggestion.
-fn select_all(field: HTMLInputElement) { field.select() }
 
 // Halfway to the next point, or to the one before if this is the last.
 fn halfway(axis: Axis, index: Size) -> Int {
