@@ -112,3 +112,16 @@ test "the controller's step outlasts everything but an export with another" {
   tab.click("Export")
   expect tab.value("Controller step in amps") == "2"
 }
+
+test "the browser asks before a tab is left, just while it has edits that couldn't be saved" {
+  tab = open_tab("/")
+  tab.set_storage_full(true)
+  press_all(tab, "5 enter")
+  tab.reload()
+  expect tab.browser_messages() == ["Leave site?"]
+  press_all(tab, "5 enter")
+  tab.set_storage_full(false)
+  press_all(tab, "6 enter")
+  tab.reload()
+  expect tab.browser_messages() == ["Leave site?"] and cell(tab, 0, 0) == "5.0"
+}
