@@ -114,6 +114,7 @@ exceed them by that much, so have it truncate, or scale the map down a little.
   back the sample replace the whole map, locks included.
 - The controller's step is the one that was last exported with. Undo and the sample leave it alone.
 - The ceiling is never resampled. A point that's added to it or moved is untested until it's filled.
+- If the browser can't save, editing goes on under a notice, and it asks before the tab is left.
 - Another tab's change shows here at once, and clears this tab's Undo. A tab that missed one, as a
   frozen tab may, drops its own next change, says so, and shows the newer tables.
 

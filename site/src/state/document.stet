@@ -1,4 +1,5 @@
 // The project, which is saved in the browser, and all that's worked out from it.
+import router
 import storage
 import extra/undo
 import widgets/toasts
@@ -25,6 +26,12 @@ pub live is_sample = @saved.value == with_saved_step(sample())
 pub live has_made_up_ceiling = @saved.value.has_made_up_ceiling()
 pub live can_undo = @history.can_undo()
 pub live can_redo = @history.can_redo()
+
+task hold_unsaved_work {
+  run while @saved.has_failed
+
+  await router.ask_before_leaving("Your changes couldn't be saved. Leave without them?")
+}
 
 // Saves an edit as one step for Undo. Returns false if it's no different, or if this tab was behind
 // another. Every caller has to prove that its edit keeps the locked cells.
