@@ -85,6 +85,14 @@ test "a block is copied and pasted as a spreadsheet has it" {
   expect (cell(tab, 7, 9), cell(tab, 7, 10), cell(tab, 8, 9)) == ("1.0", "2.0", "3.0")
 }
 
+test "a block goes into the ceiling the right way up, and its blanks are untested" {
+  tab = open_tab("/")
+  press_all(tab, "g down right")
+  tab.paste(css("#table"), "1\t2\r\n3\t\r\n")
+  expect [cell(tab, 1, 1), cell(tab, 1, 2), cell(tab, 2, 1), cell(tab, 2, 2)]
+    == ["1.0", "2.0", "3.0", "–"]
+}
+
 test "a paste that doesn't fit or has a bad cell changes nothing" {
   tab = open_tab("/")
   pick(tab, 8, 9)

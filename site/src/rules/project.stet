@@ -93,6 +93,16 @@ pub fn Project.entering(self, layer: Layer, range: Range, texts: [List<Text>]) -
     }
   }
 
+  claim if succeeds and layer == :ceiling {
+    every row, cells in result.ceiling.rows {
+      every column, cell in cells {
+        if range.has(row, column) {
+          cell == entry.read_tested(texts[row - range.top][column - range.left])
+        }
+      }
+    }
+  }
+
   if layer == :limits {
     currents = texts.map(line => line.map(text => entry.read_current(text)))
     limits =
@@ -100,14 +110,14 @@ pub fn Project.entering(self, layer: Layer, range: Range, texts: [List<Text>]) -
     return Project { ..self, limits }
   }
 
-  var ceiling = copy @ceiling
-  for down, line in texts {
-    invariant keeps_outside(@ceiling, ceiling, range)
-
-    for across, text in line {
-      ceiling.set(range.top + down, range.left + across, entry.read_tested(text))
+  tested = texts.map(line => line.map(text => entry.read_tested(text)))
+  ceiling = grid.build(@ceiling.temperatures, @ceiling.charges, (row, column) => {
+    if range.has(row, column) {
+      tested[row - range.top][column - range.left]
+    } else {
+      @ceiling.rows[row][column]
     }
-  }
+  })
 
   Project { ..self, ceiling }
 }
