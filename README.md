@@ -13,6 +13,25 @@ Stet, whose pages are experimental, and it has only been tried in Chromium.
     stet prove          # proves the claims
     stet release        # writes the site to site/dist
 
+## Questions for the owner
+
+1. **Does the controller stop charging outside the map?** The check takes it to hold the edge's
+   currents, but looks no further than the two tables reach. So the mended sample passes, though such a
+   controller would charge at 133 A at 55 °C, where it had 50 A and nothing was tested. The files don't
+   mention that. The alternative is to refuse, or mark, a map whose edges aren't 0 A.
+2. **May a row or a column be removed from the ceiling?** It may now, and the ceiling is then
+   interpolated across the gap. That can make an overshoot or a blank cell pass with no new
+   measurement, as removing the sample's 0 °C row does. The alternative is to leave the gap untested.
+3. **Should a map be exported against the sample's made-up ceiling?** The page warns, but the file
+   says that it passed. It could be refused, or marked NOT PASSED.
+4. **Does the controller round down as it interpolates?** The proofs are about exact interpolation,
+   and one that rounds upward can exceed the ceiling by that much. Fit and Raise could leave a step spare.
+5. **Should Save mark a map that doesn't pass?** It gives the working table in amps, unchecked and
+   without its locks, and someone could take that for a finished one.
+6. **Is one saved project enough?** Opening a table or bringing back the sample replaces it without
+   asking, and Undo ends at a reload or another tab's change. A browser that's killed can also lose its
+   last minute. The page could ask first, or keep earlier projects.
+
 ## Using it
 
 It opens on a made-up sample that doesn't pass. To mend that, drag the 55 °C tab on the margin map
@@ -62,6 +81,8 @@ These are in site/src/rules.
 - **Axis values strictly increase.** No axis that doesn't can be made, and one in storage is refused.
 - **Smoothing never changes a locked cell,** or one outside the selection. Nor do typing, pasting,
   scaling, stepping, blending, fitting or raising.
+- **A pasted block lands cell for cell** in either table, apart from locked cells. Reading the
+  clipboard and its numbers, and choosing the block's corner, are only tested.
 - **Resampling onto valid axes is refused exactly when it would lose a locked cell.** A cell that's
   on the new axes too stays as it is. A new one has the interpolated current rounded down, or in the
   ceiling, is untested.
@@ -69,7 +90,8 @@ These are in site/src/rules.
   crossing is still over, no change to the selected, unlocked cells could have mended it. That it
   takes no more than it must is only tested.
 - **Raise makes no new overshoot,** and never lowers a cell. Wherever it changes the current within
-  the two tables' axes, between cells too, that spot passes. That it uses all the room is only tested.
+  the two tables' axes, between cells too, that spot passes. That it uses all the room is only tested,
+  and only in a map that passes.
 
 ### Proved for every handler
 
@@ -78,13 +100,16 @@ on Stet's model of a page, which is experimental.
 
 - **No edit changes, unlocks or loses a locked cell.** The Lock command may unlock one, and keeps its
   current. Undo, Redo, opening a map and bringing back the sample may replace anything. Nothing else
-  in this tab writes to storage. What another tab has saved is taken as it is.
+  in this tab saves the tables. What another tab has saved is taken as it is. That a tab which missed
+  such a save doesn't erase it is only tested. No claim keeps a handler from changing the ceiling.
+- **No save changes the controller's step along with anything else.** That only Download changes it
+  is tested.
 - **A file for the controller is made from the map as it stands, and never if that overshoots.** If
   any of it is untested, it takes an agreement to that very project, which only the tick box can give.
   The only other download is Save, which gives a working table in amps, unchecked. This covers Stet's
   calls for downloads and the clipboard, and not a link in markup or text that's copied by hand.
 
-A page that never saved or downloaded would keep both, so tests check that it does.
+A page that never saved or downloaded would keep these, so tests check that it does.
 
 ### Only tested
 
@@ -97,9 +122,6 @@ A page that never saved or downloaded would keep both, so tests check that it do
 A claim says nothing about a call that panics. Indexes and sums that aren't proved safe are checked
 as the page runs, and a failure there stops that one handler or view.
 
-The proofs are about exact interpolation. A controller that rounds upward as it interpolates can
-exceed them by that much, so have it truncate, or scale the map down a little.
-
 ## Where the brief was silent
 
 - A map that overshoots can't be exported for the controller. One whose only fault is an untested
@@ -110,8 +132,9 @@ exceed them by that much, so have it truncate, or scale the map down a little.
   which you can change, and that never fails the check.
 - Numbers are kept in tenths, and a finer current is rounded down. An axis has 2 to 32 points,
   temperatures run from -100 to 200 °C, and currents go up to 9999.9 A.
+- A decimal may have a comma, except in a list of points, where "2,5" could be one point or two.
 - A row or a column with a locked cell can't be moved or removed. Undo, opening a map and bringing
-  back the sample replace the whole map, locks included.
+  back the sample replace the whole map, locks included. The sample replaces the ceiling too.
 - The controller's step is the one that was last exported with. Undo and the sample leave it alone.
 - The ceiling is never resampled. A point that's added to it or moved is untested until it's filled.
 - If the browser can't save, editing goes on under a notice, and it asks before the tab is left.
