@@ -1,6 +1,9 @@
 // Moving, adding and removing axis points in the dialogs.
 import test_tabs { BrowserTab, css, open_tab }
-import ./driving { cell, pick, press_all, row_of, selected, text_of, verdict }
+import ./driving {
+  cell, pick, press_all, row_of, sagging_ceiling, selected, straight_map, tab_with, text_of,
+  verdict,
+}
 
 with test_tabs
 
@@ -104,4 +107,69 @@ test "a decimal comma in a list of points doesn't make two points of one" {
   tab.press("enter")
   expect temperatures(tab) != "-20 -7 5 25 50"
   expect text_of(tab, ".outcome").starts_with("“-7,5” could be one point or two.")
+}
+
+// Tries to submit the open dialog, which has to refuse, give her the two ways on, and save nothing.
+fn expect_gap_is_refused(tab: BrowserTab) {
+  before = tab.stored(:local, "project")
+  expect tab.is_disabled(css("dialog button.primary"))
+  reason = text_of(tab, ".outcome")
+  expect reason.contains("Clearing those cells marks them untested")
+  expect reason.contains("a corrected ceiling can be opened from a file")
+  press_all(tab, "enter escape")
+  expect tab.stored(:local, "project") == before and tab.is_disabled("Undo")
+}
+
+test "a row can't be removed from inside the ceiling, even if it has blank cells" {
+  set_time_limit(120s)
+  (row, expected) = each(
+    ("10,30,30", "Doesn't pass: 1 overshoot"),
+    ("10,30,", "Doesn't pass: 1 overshoot and 1 untested region"),
+    ("10,,", "Doesn't pass: 1 untested region"),
+  )
+  tab = tab_with(straight_map, sagging_ceiling.replace("10,30,30", row))
+  expect verdict(tab) == expected
+  press_all(tab, "g down t")
+  tab.click("Remove")
+  expect_gap_is_refused(tab)
+  expect temperatures(tab) == "0 10 20" and verdict(tab) == expected
+}
+
+test "a row can't be left out of the ceiling's list of temperatures" {
+  tab = tab_with(straight_map, sagging_ceiling)
+  press_all(tab, "g a")
+  tab.type("Temperature points in °C", each("0 20", "-5 0 20"))
+  expect_gap_is_refused(tab)
+  expect temperatures(tab) == "0 10 20" and verdict(tab) == "Doesn't pass: 1 overshoot"
+}
+
+test "a column can't be removed from inside the ceiling" {
+  tab = tab_with(straight_map, "T,0,50,100\n0,20,10,20\n20,100,50,100\n")
+  press_all(tab, "g right c")
+  tab.click("Remove")
+  expect_gap_is_refused(tab)
+  expect charges(tab) == "0 50 100" and verdict(tab) == "Doesn't pass: 1 overshoot"
+}
+
+test "a row of the ceiling can be moved or replaced, which leaves it untested" {
+  tab = tab_with(straight_map, sagging_ceiling)
+  if each(true, false) {
+    press_all(tab, "g down t 5 enter")
+  } else {
+    press_all(tab, "g a")
+    tab.type("Temperature points in °C", "0 5 20")
+    tab.press("enter")
+  }
+
+  expect temperatures(tab) == "0 5 20" and row_of(tab, 1) == "– –"
+  expect verdict(tab) == "Doesn't pass: 1 untested region"
+}
+
+test "a row can be removed from the ceiling's end" {
+  tab = tab_with(straight_map, sagging_ceiling)
+  press_all(tab, "g t")
+  tab.click("Remove")
+  tab.click("Remove row")
+  expect temperatures(tab) == "10 20"
+  expect verdict(tab) == "Doesn't pass: 1 overshoot and 1 untested region"
 }

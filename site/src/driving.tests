@@ -1,5 +1,24 @@
 // Helpers for the page's tests.
-import test_tabs { BrowserTab, css }
+import test_tabs { BrowserTab, css, open_tab }
+
+// The map's cells are at this ceiling, but halfway between its rows it's 30 A over.
+pub const straight_map = "T,0,100\n0,20,20\n20,100,100\n"
+pub const sagging_ceiling = "T,0,100\n0,20,20\n10,30,30\n20,100,100\n"
+
+// A tab that shows the map, with nothing to undo.
+pub fn tab_with(map: Str, ceiling: Str) -> BrowserTab {
+  tab = open_tab("/")
+  drop_file(tab, "limits", map)
+  drop_file(tab, "ceiling", ceiling)
+  tab.reload()
+  tab
+}
+
+pub fn drop_file(tab: BrowserTab, layer: Str, contents: [u8]) {
+  tab.add_file("lab.csv", "text/csv", contents)
+  tab.press("o")
+  tab.drop_files(css("#drop-{layer}"), ["lab.csv"])
+}
 
 pub fn pick(tab: BrowserTab, row: Int, column: Int) {
   tab.click(css("#cell-{row}-{column} .current"))

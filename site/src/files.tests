@@ -1,13 +1,7 @@
 import test_tabs { BrowserTab, css, open_tab }
-import ./driving { cell, news, press_all, text_of, verdict }
+import ./driving { cell, drop_file, news, press_all, text_of, verdict }
 
 with test_tabs
-
-fn drop_file(tab: BrowserTab, layer: Str, contents: [u8]) {
-  tab.add_file("lab.csv", "text/csv", contents)
-  tab.press("o")
-  tab.drop_files(css("#drop-{layer}"), ["lab.csv"])
-}
 
 test "a ceiling is opened, checked against and undone" {
   tab = open_tab("/")
