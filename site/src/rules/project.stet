@@ -6,7 +6,9 @@ import ./edits { respects_locks }
 import ./entry
 import ./findings { Slack }
 import ./grid { Grid, Range, Side }
-import ./resample { DropsLock, has_room_for_locks, keeps_locked_cells, keeps_shared_cells }
+import ./resample {
+  DropsLock, has_room_for_locks, keeps_locked_cells, keeps_shared_cells, tests_nothing_new,
+}
 import ./sheet
 import ./surface { Ceiling, Limits }
 
@@ -143,10 +145,12 @@ pub fn Project.count_changes(self, next: Project, layer: Layer) -> Int {
 }
 
 // No locked cell is lost, and no cell of either table changes if `next` still has a place for it.
+// Nor does the ceiling come to say anything that wasn't measured.
 spec fn Project.keeps_cells_in(self, next: Project) -> Bool {
   keeps_locked_cells(@limits, next.limits)
     and keeps_shared_cells(@limits, next.limits)
     and keeps_shared_cells(@ceiling, next.ceiling)
+    and tests_nothing_new(@ceiling, next.ceiling)
 }
 
 pub fn Project.with_axes(self, layer: Layer, temperatures: Axis, charges: Axis) -> Project {

@@ -1,7 +1,7 @@
 // Puts a table on new axes, as when a point is moved, added or removed.
 import ./axis { Axis }
 import ./grid { Grid, Spot }
-import ./surface { Ceiling, Cell, Exact, Limits, limit_at }
+import ./surface { Ceiling, Cell, Exact, Limits, ceiling_at, limit_at }
 
 // The new axes have no place for the locked cell at this spot.
 pub data DropsLock { spot: Spot }
@@ -99,10 +99,18 @@ spec fn is_floor(current: Int, exact: Exact) -> Bool {
   current * exact.weight <= exact.sum < (current + 1) * exact.weight
 }
 
+// Every spot that's tested was tested before, and has the same ceiling.
+pub spec fn tests_nothing_new(before: Ceiling, after: Ceiling) -> Bool {
+  every spot: Spot {
+    ceiling_at(after, spot) is none or ceiling_at(after, spot) == ceiling_at(before, spot)
+  }
+}
+
 // Measurements can't be made up, so a cell that wasn't on the old axes is untested.
 pub fn regridded(ceiling: Ceiling, temperatures: Axis, charges: Axis) -> Ceiling {
   claim result.temperatures == temperatures and result.charges == charges
   claim keeps_shared_cells(ceiling, result)
+  claim tests_nothing_new(ceiling, result)
   claim every row, cells in result.rows {
     every column, cell in cells { cell is none or has_cell(ceiling, result.spot(row, column)) }
   }
