@@ -7,7 +7,7 @@ import ./entry
 import ./findings { Slack }
 import ./grid { Grid, Range, Side }
 import ./resample {
-  DropsLock, has_room_for_locks, keeps_locked_cells, keeps_shared_cells, tests_nothing_new,
+  DropsLock, SkipsPoint, has_room_for_locks, keeps_locked_cells, keeps_shared_cells, skips_point, tests_nothing_new,
 }
 import ./sheet
 import ./surface { Ceiling, Limits }
@@ -154,7 +154,11 @@ spec fn Project.keeps_cells_in(self, next: Project) -> Bool {
 }
 
 pub fn Project.with_axes(self, layer: Layer, temperatures: Axis, charges: Axis) -> Project {
-  claim fails == (layer == :limits and not has_room_for_locks(@limits, temperatures, charges))
+  claim fails == match layer {
+    :limits => not has_room_for_locks(@limits, temperatures, charges)
+    :ceiling => skips_point(@ceiling.temperatures, temperatures) or skips_point(@ceiling.charges, charges)
+  }
+
   claim if succeeds {
     result.axis(layer, :temperature) == temperatures and result.axis(layer, :charge) == charges
   }
@@ -162,7 +166,14 @@ pub fn Project.with_axes(self, layer: Layer, temperatures: Axis, charges: Axis) 
   claim if succeeds { @differs_only_in(layer, result) and @keeps_cells_in(result) }
 
   if layer == :ceiling {
-    return Project { ..self, ceiling: resample.regridded(@ceiling, temperatures, charges) }
+    ceiling = resample.regridded(@ceiling, temperatures, charges) catch SkipsPoint(skip) {
+      entry.refuse(
+        "That would interpolate the ceiling across its {skip.side.line} at {skip.side.show(skip.point)}. "
+          + "Clearing those cells marks them untested, and a corrected ceiling can be opened from a file."
+      )
+    }
+
+    return Project { ..self, ceiling }
   }
 
   limits = resample.resampled(@limits, temperatures, charges) catch DropsLock(lock) {

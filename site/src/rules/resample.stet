@@ -1,10 +1,13 @@
 // Puts a table on new axes, as when a point is moved, added or removed.
-import ./axis { Axis }
-import ./grid { Grid, Spot }
+import ./axis { Axis, Point }
+import ./grid { Grid, Side, Spot }
 import ./surface { Ceiling, Cell, Exact, Limits, ceiling_at, limit_at }
 
 // The new axes have no place for the locked cell at this spot.
 pub data DropsLock { spot: Spot }
+
+// The new axes would have the ceiling interpolated across this point of the old ones.
+pub data SkipsPoint { side: Side, point: Point }
 
 // A cell that's on the new axes too is kept as it is. A new one takes the current that the vehicle
 // would have used there, rounded down.
@@ -106,19 +109,56 @@ pub spec fn tests_nothing_new(before: Ceiling, after: Ceiling) -> Bool {
   }
 }
 
-// Measurements can't be made up, so a cell that wasn't on the old axes is untested.
+// Two of the old points are side by side, though they had another between them.
+pub spec fn skips_point(before: Axis, after: Axis) -> Bool {
+  any index in 1..after.points.size {
+    before.points.has(after.points[index - 1])
+      and before.points.has(after.points[index])
+      and any point in before.points { after.points[index - 1] < point < after.points[index] }
+  }
+}
+
+// Measurements can't be made up, so a cell that wasn't on the old axes is untested, and one that
+// was can't give way to a straight line between its neighbors.
 pub fn regridded(ceiling: Ceiling, temperatures: Axis, charges: Axis) -> Ceiling {
-  claim result.temperatures == temperatures and result.charges == charges
-  claim keeps_shared_cells(ceiling, result)
-  claim tests_nothing_new(ceiling, result)
-  claim every row, cells in result.rows {
-    every column, cell in cells { cell is none or has_cell(ceiling, result.spot(row, column)) }
+  claim fails
+    == (skips_point(ceiling.temperatures, temperatures) or skips_point(ceiling.charges, charges))
+  claim if succeeds {
+    result.temperatures == temperatures and result.charges == charges
+  }
+
+  claim if succeeds { keeps_shared_cells(ceiling, result) }
+  claim if succeeds { tests_nothing_new(ceiling, result) }
+  claim if succeeds {
+    every row, cells in result.rows {
+      every column, cell in cells { cell is none or has_cell(ceiling, result.spot(row, column)) }
+    }
+  }
+
+  if skipped_point(ceiling.temperatures, temperatures) is some(point) {
+    fail SkipsPoint { side: :temperature, point }
+  }
+
+  if skipped_point(ceiling.charges, charges) is some(point) {
+    fail SkipsPoint { side: :charge, point }
   }
 
   grid.build(temperatures, charges, (row, column) => {
     spot = Spot { temperature: temperatures.points[row], charge: charges.points[column] }
     cell_at(ceiling, spot) else none
   })
+}
+
+fn skipped_point(before: Axis, after: Axis) -> Point? {
+  claim (result is none) == not skips_point(before, after)
+
+  for index in 1..after.size() {
+    low = before.points.find(after.points[index - 1]) else continue
+    high = before.points.find(after.points[index]) else continue
+    if high > low + 1 { return before.points[low + 1] }
+  }
+
+  none
 }
 
 pub fn cell_at<T: Copy + Equal>(table: Grid<T>, spot: Spot) -> T? {

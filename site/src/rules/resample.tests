@@ -33,3 +33,22 @@ test "a ceiling's new points are untested" {
   expect regridded(ceiling, axis_of([0, 10, 20]), ceiling.charges)
     == ceiling_of([0, 10, 20], [0, 100], [[1, 2], [blank, blank], [3, blank]])
 }
+
+test "a ceiling's inner points can give way to a new one, but not to nothing" {
+  ceiling: Ceiling = grid.filled(axis_of([0, 10, 20, 30]), axis_of([0, 50, 100]), some(1))
+  _ = regridded(ceiling, axis_of([0, 15, 30]), axis_of([50, 100]))
+  expect regridded(ceiling, axis_of([0, 30]), ceiling.charges) fails SkipsPoint {
+    side: :temperature,
+    point: 100,
+  }
+
+  expect regridded(ceiling, axis_of([0, 5, 10, 30]), ceiling.charges) fails SkipsPoint {
+    side: :temperature,
+    point: 200,
+  }
+
+  expect regridded(ceiling, ceiling.temperatures, axis_of([0, 100])) fails SkipsPoint {
+    side: :charge,
+    point: 500,
+  }
+}
