@@ -1,5 +1,5 @@
 import test_tabs { BrowserTab, css, open_tab }
-import ./driving { cell, press_all }
+import ./driving { cell, press_all, verdict }
 
 with test_tabs
 
@@ -108,4 +108,42 @@ test "Undo after an export takes back the last edit, and not the controller's st
   press_all(tab, "ctrl+z e enter")
   expect tab.downloads()[1].text().starts_with("steps of 2000 mA")
   expect cell(tab, 0, 0) == "12.5"
+}
+
+// Downloads both files from the dialog, which has to wait for this tick box each time.
+fn download_both_after(tab: BrowserTab, box: Str) {
+  for format in ["CSV", "C header"] {
+    tab.click("Export")
+    tab.click(format)
+    expect tab.is_disabled("Download")
+    tab.click(box)
+    tab.click("Download")
+  }
+
+  expect tab.downloads().map(file => file.name)
+    == ["charge-limits-NOT-PASSED.csv", "charge-limits-NOT-PASSED.h"]
+}
+
+test "the mended sample passes on the page, but goes out marked as made up" {
+  tab = open_tab("/")
+  press_all(tab, "ctrl+down t 5 0 enter ctrl+a f")
+  expect verdict(tab) == "Passes" and tab.is_visible("against a made-up ceiling")
+  download_both_after(tab, "The ceiling is made up. Export it marked NOT PASSED.")
+  for file in tab.downloads() {
+    expect file.text().contains("NOT PASSED: the ceiling is made up")
+    expect not file.text().contains("Passed") and not file.text().contains("no tested ceiling")
+  }
+}
+
+test "a map that's untested against a made-up ceiling is marked with both reasons" {
+  tab = open_tab("/")
+  press_all(tab, "ctrl+a f")
+  download_both_after(
+    tab,
+    "The ceiling is made up, and part of the map is untested. Export it marked NOT PASSED.",
+  )
+  for file in tab.downloads() {
+    expect file.text()
+      .contains("NOT PASSED: the ceiling is made up and part of this table has no tested ceiling")
+  }
 }
