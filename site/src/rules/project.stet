@@ -7,7 +7,8 @@ import ./entry
 import ./findings { Slack }
 import ./grid { Grid, Range, Side }
 import ./resample {
-  DropsLock, SkipsPoint, has_room_for_locks, keeps_locked_cells, keeps_shared_cells, skips_point, tests_nothing_new,
+  DropsLock, SkipsPoint, has_room_for_locks, keeps_locked_cells, keeps_shared_cells, skips_point,
+  tests_nothing_new,
 }
 import ./sheet
 import ./surface { Ceiling, Limits }
@@ -156,7 +157,8 @@ spec fn Project.keeps_cells_in(self, next: Project) -> Bool {
 pub fn Project.with_axes(self, layer: Layer, temperatures: Axis, charges: Axis) -> Project {
   claim fails == match layer {
     :limits => not has_room_for_locks(@limits, temperatures, charges)
-    :ceiling => skips_point(@ceiling.temperatures, temperatures) or skips_point(@ceiling.charges, charges)
+    :ceiling =>
+      skips_point(@ceiling.temperatures, temperatures) or skips_point(@ceiling.charges, charges)
   }
 
   claim if succeeds {

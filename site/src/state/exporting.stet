@@ -51,6 +51,13 @@ fn offer_checked(step: Step, format: Format, agreement: Agreement?) -> Text? {
     not any_crossing(limits, ceiling, :untested) or agreement?.project == document.current
   }
 
+  // Nothing goes out against a made-up ceiling unless she agreed to that, and its name says so.
+  claim before files.offer(name, _) {
+    if document.current.has_made_up_ceiling() {
+      agreement?.project == document.current and name.starts_with("charge-limits-NOT-PASSED.")
+    }
+  }
+
   // The file is made from the map that was checked.
   claim before files.offer(name, text) {
     prepare(document.current, step) is some(table)
