@@ -1,13 +1,21 @@
 import test_tabs { BrowserTab, css, open_tab }
-import ./driving { cell, press_all, verdict }
+import ./driving { cell, drop_file, press_all, verdict }
 
 with test_tabs
 
 const agreement = "Part of the map is untested. Export it marked NOT PASSED."
 
-fn passing_tab() -> BrowserTab {
+// The sample's map against a ceiling of her own, which ends at 50 °C.
+fn untested_tab() -> BrowserTab {
   tab = open_tab("/")
-  press_all(tab, "ctrl+down t 5 0 enter ctrl+a f")
+  drop_file(tab, "ceiling", "T,0,100\n-20,14,14\n-10,300,300\n50,300,300\n")
+  press_all(tab, "g ctrl+a")
+  tab
+}
+
+fn passing_tab() -> BrowserTab {
+  tab = untested_tab()
+  press_all(tab, "ctrl+down t 5 0 enter ctrl+a")
   tab
 }
 
@@ -63,27 +71,30 @@ test "a step that isn't one is refused" {
 }
 
 test "an untested map goes out only when that's agreed to, and is marked" {
-  tab = open_tab("/")
-  press_all(tab, "ctrl+a f e")
+  tab = untested_tab()
+  tab.press("e")
   expect tab.is_disabled("Download")
   tab.click(agreement)
   tab.click("Download")
   expect tab.downloads()[0].name == "charge-limits-NOT-PASSED.csv"
+  expect tab.downloads()[0]
+    .text()
+    .starts_with("NOT PASSED: part of this table has no tested ceiling. steps")
   tab.press("e")
   expect tab.is_disabled("Download")
 }
 
 test "an agreement doesn't carry over to another tab's change" {
-  tab = open_tab("/")
-  press_all(tab, "ctrl+a f e")
+  tab = untested_tab()
+  tab.press("e")
   tab.click(agreement)
   press_all(open_tab("/"), "-")
   expect tab.is_disabled("Download") and not tab.is_checked(agreement)
 }
 
 test "an agreement can be taken back" {
-  tab = open_tab("/")
-  press_all(tab, "ctrl+a f e")
+  tab = untested_tab()
+  tab.press("e")
   tab.click(agreement)
   expect not tab.is_disabled("Download")
   tab.click(agreement)

@@ -3,6 +3,7 @@ import ./between { no_gap_hides, no_overshoot_hides }
 import ./check { Check, any_crossing, verdict_at }
 import ./grid { Spot }
 import ./lowering { lowering_adds_no_overshoot }
+import ./project
 import ./surface { Ceiling, Cell, Current, Limits }
 
 // The controller's smallest change of current, in tenths of an amp.
@@ -10,13 +11,16 @@ pub type Step = Int where 1 <= it <= 1000
 
 pub data Overshoots {}
 
-// `limits` has the currents that the controller will really allow. `has_passed` is false if some of
-// the map is untested, and the files then say so.
+// `limits` has the currents that the controller will really allow. It hasn't passed if the ceiling is
+// made up or some of the map is untested, and the files then say which.
 pub type Export {
   pub readonly limits: Limits,
   pub readonly step: Step,
-  pub readonly has_passed: Bool,
+  pub readonly is_made_up: Bool,
+  pub readonly is_untested: Bool,
 }
+
+pub fn Export.has_passed(self) -> Bool { not @is_made_up and not @is_untested }
 
 pub fn Export.new(limits: Limits, ceiling: Ceiling, step: Step) -> Export {
   claim fails == any_crossing(limits, ceiling, :overshoots)
@@ -25,17 +29,18 @@ pub fn Export.new(limits: Limits, ceiling: Ceiling, step: Step) -> Export {
   }
 
   claim if succeeds {
-    result.has_passed == not any_crossing(limits, ceiling, :untested)
+    result.is_made_up == project.is_made_up(ceiling)
+      and result.is_untested == any_crossing(limits, ceiling, :untested)
   }
 
   // Whatever the rules above say, the vehicle is never told to charge above a tested ceiling, and
-  // is only told that a map passed if all of it was tested.
+  // is only told that a map is tested if all of it is.
   claim every spot: Spot {
     if succeeds { verdict_at(result.limits, ceiling, spot) != :overshoots }
   }
 
   claim every spot: Spot {
-    if succeeds and result.has_passed and is_on_map(limits, spot) {
+    if succeeds and not result.is_untested and is_on_map(limits, spot) {
       verdict_at(result.limits, ceiling, spot) == :passes
     }
   }
@@ -56,7 +61,7 @@ pub fn Export.new(limits: Limits, ceiling: Ceiling, step: Step) -> Export {
     no_gap_hides(limits, ceiling, spot)
   }
 
-  Export { limits: rounded, step, has_passed: verdict == :passes }
+  Export { limits: rounded, step, is_made_up: project.is_made_up(ceiling), is_untested: verdict == :untested }
 }
 
 // The number that the controller stores for a cell.

@@ -8,14 +8,14 @@ pub table Format | label: Str | extension: Str | language: Str {
 }
 
 pub fn file_name(table: Export, format: Format) -> Text {
-  claim table.has_passed or result.starts_with("charge-limits-NOT-PASSED.")
+  claim table.has_passed() or result.starts_with("charge-limits-NOT-PASSED.")
 
-  "charge-limits{if table.has_passed { "" } else { "-NOT-PASSED" }}.{format.extension}"
+  "charge-limits{if table.has_passed() { "" } else { "-NOT-PASSED" }}.{format.extension}"
 }
 
 pub fn write(table: Export, format: Format) -> Text {
   claim if format == :csv { is_csv_of(result, table) }
-  claim if format == :csv and not table.has_passed { result.starts_with("NOT PASSED") }
+  claim if format == :csv and not table.has_passed() { result.starts_with("NOT PASSED") }
 
   match format {
     :csv => write_csv(table)
@@ -44,7 +44,7 @@ spec fn reads_as(fields: [[u8]], numbers: [Int]) -> Bool {
 
 fn write_csv(table: Export) -> Text {
   claim is_csv_of(result, table)
-  claim table.has_passed or result.starts_with("NOT PASSED")
+  claim table.has_passed() or result.starts_with("NOT PASSED")
 
   temperatures = table.limits.temperatures.points
   heading = csv_line(corner(table), table.limits.charges.points)
@@ -57,10 +57,19 @@ fn write_csv(table: Export) -> Text {
 
 fn corner(table: Export) -> Text {
   claim not result.has(',') and not result.has('\n')
-  claim table.has_passed or result.starts_with("NOT PASSED")
+  claim table.has_passed() or result.starts_with("NOT PASSED")
 
-  warning = if table.has_passed { "" } else { "NOT PASSED: " }
+  warning = if table.has_passed() { "" } else { "{failure(table)}. " }
   "{warning}steps of {table.step * 100} mA by 0.1 degC (down) and 0.1 % (across)"
+}
+
+// What both files say of a table that hasn't passed.
+fn failure(table: Export) -> Text {
+  proved require not table.has_passed()
+
+  (made_up, untested) = ("the ceiling is made up", "part of this table has no tested ceiling")
+  if not table.is_untested { return "NOT PASSED: {made_up}" }
+  if table.is_made_up { "NOT PASSED: {made_up} and {untested}" } else { "NOT PASSED: {untested}" }
 }
 
 fn csv_line(label: Str, numbers: [Int]) -> Text {
@@ -90,10 +99,10 @@ fn write_header(table: Export) -> Text {
   }
 
   lines = rows.map(row => "  \{ {row.map(steps => "{steps}".pad_start(4)).join(", ")} },")
-  verdict = if table.has_passed {
+  verdict = if table.has_passed() {
     "/* Passed: at or under the tested ceiling across the whole table. */"
   } else {
-    `#warning "NOT PASSED: part of this table has no tested ceiling"`
+    "#warning \"{failure(table)}\""
   }
 
   """

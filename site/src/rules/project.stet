@@ -39,10 +39,10 @@ pub fn sample() -> Project {
 
 // Whether a whole row or column of the sample's ceiling is still in this one, which no real
 // measurements would match by chance.
-pub fn Project.has_made_up_ceiling(self) -> Bool {
+pub fn is_made_up(ceiling: Ceiling) -> Bool {
   made_up = sample().ceiling
   is_left = grid.build(made_up.temperatures, made_up.charges, (row, column) => {
-    resample.cell_at(@ceiling, made_up.spot(row, column)) == some(made_up.rows[row][column])
+    resample.cell_at(ceiling, made_up.spot(row, column)) == some(made_up.rows[row][column])
   })
 
   for column in 0..made_up.charges.size() {

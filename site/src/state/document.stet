@@ -8,7 +8,7 @@ import ../rules/controller { Step }
 import ../rules/edits
 import ../rules/findings { findings_of }
 import ../rules/grid { Range }
-import ../rules/project { Project, sample }
+import ../rules/project { Project, is_made_up, sample }
 import ../rules/resample { keeps_locked_cells, keeps_locked_currents, locks_are_passed_on }
 import ./dialogs
 import ./dragging
@@ -23,7 +23,7 @@ pub live check = Check(@current.limits, @current.ceiling)
 pub live findings = findings_of(@check, @current.limits, @current.slack)
 pub live is_unreadable = @saved.is_unreadable
 pub live is_sample = @saved.value == with_saved_step(sample())
-pub live has_made_up_ceiling = @saved.value.has_made_up_ceiling()
+pub live has_made_up_ceiling = is_made_up(@saved.value.ceiling)
 pub live can_undo = @history.can_undo()
 pub live can_redo = @history.can_redo()
 

@@ -2,13 +2,13 @@
 import ../rules/check { any_crossing }
 import ../rules/controller { Export, Overshoots, Step, is_rounded_down }
 import ../rules/firmware { Format }
-import ../rules/project { Project }
+import ../rules/project { Project, is_made_up }
 import ./dialogs
 import ./document
 import ./files
 import ./news
 
-// The person's word that one project may go out untested. Any change to it voids that.
+// The person's word that one project may go out though it hasn't passed. Any change to it voids that.
 pub type Agreement { project: Project }
 
 pub fn agree() -> Agreement {
@@ -24,14 +24,15 @@ pub fn prepare(project: Project, step: Step) -> Export? {
   claim if result is some(table) {
     table.step == step
       and is_rounded_down(project.limits, table.limits, step)
-      and table.has_passed == not any_crossing(project.limits, project.ceiling, :untested)
+      and table.is_made_up == is_made_up(project.ceiling)
+      and table.is_untested == any_crossing(project.limits, project.ceiling, :untested)
   }
 
   Export(project.limits, project.ceiling, step) catch Overshoots(_) { return none }
 }
 
 pub fn is_ready(table: Export, agreement: Agreement?) -> Bool {
-  table.has_passed or is_agreed(agreement)
+  table.has_passed() or is_agreed(agreement)
 }
 
 pub fn download(step: Step, format: Format, agreement: Agreement?) {
@@ -53,7 +54,7 @@ fn offer_checked(step: Step, format: Format, agreement: Agreement?) -> Text? {
 
   // Nothing goes out against a made-up ceiling unless she agreed to that, and its name says so.
   claim before files.offer(name, _) {
-    if document.current.has_made_up_ceiling() {
+    if is_made_up(ceiling) {
       agreement?.project == document.current and name.starts_with("charge-limits-NOT-PASSED.")
     }
   }

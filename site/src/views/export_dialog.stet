@@ -41,7 +41,7 @@ pub view ExportDialog() {
       }
       if @table is some(table) {
         <Preview table={table}/>
-        if not table.has_passed { <AgreementBox agreement={edit @agreement}/> }
+        if not table.has_passed() { <AgreementBox table={table} agreement={edit @agreement}/> }
       } else if @step is none {
         <p class="alert danger" role="alert">
           "The step has to be from 0.1 to 100 A, in tenths of an amp."
@@ -59,18 +59,24 @@ pub view ExportDialog() {
   </Modal>
 }
 
-view AgreementBox(edit agreement: Agreement?) {
+view AgreementBox(table: Export, edit agreement: Agreement?) {
   <label class="alert warning">
     <input
       type="checkbox"
       checked={exporting.is_agreed(@agreement)}
       on.change={@agreement = if checked { exporting.agree() } else { none }}
     />
-    "Part of the map is untested. Export it marked NOT PASSED."
+    "{reason(table)} Export it marked NOT PASSED."
   </label>
 }
 
-// This has no Copy button, which would get around the question about untested regions.
+fn reason(table: Export) -> Str {
+  if not table.is_made_up { return "Part of the map is untested." }
+  if not table.is_untested { return "The ceiling is made up." }
+  "The ceiling is made up, and part of the map is untested."
+}
+
+// This has no Copy button, which would get around the tick box.
 view Preview(table: Export) {
   live usage = words.usage(Check(table.limits, document.current.ceiling))
 
