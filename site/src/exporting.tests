@@ -158,3 +158,14 @@ test "a map that's untested against a made-up ceiling is marked with both reason
       .contains("NOT PASSED: the ceiling is made up and part of this table has no tested ceiling")
   }
 }
+
+test "the sample's ceiling is still made up with a row and a column off its ends" {
+  tab = open_tab("/")
+  drop_file(tab, "limits", "T,0,90\n0,1,1\n25,1,1\n")
+  press_all(tab, "g a")
+  tab.type("Temperature points in °C", "-10 0 10 25 35 45 50")
+  tab.type("Charge points in %", "0 15 35 55 65 75 85 95")
+  tab.press("enter")
+  expect verdict(tab) == "Passes" and tab.is_visible("against a made-up ceiling")
+  download_both_after(tab, "The ceiling is made up. Export it marked NOT PASSED.")
+}
