@@ -37,8 +37,8 @@ pub fn sample() -> Project {
   }
 }
 
-// Whether a whole row or column of the sample's ceiling is still in this one, which no real
-// measurements would match by chance.
+// Whether a whole row or column of the sample's ceiling is still in this one, or all of this one is
+// from the sample's. No real measurements would match either by chance.
 pub fn is_made_up(ceiling: Ceiling) -> Bool {
   made_up = sample().ceiling
   is_left = grid.build(made_up.temperatures, made_up.charges, (row, column) => {
@@ -50,6 +50,8 @@ pub fn is_made_up(ceiling: Ceiling) -> Bool {
   }
 
   is_left.rows.any(row => not row.has(false))
+    or is_left.rows.sum(row => row.count(cell => cell))
+      == ceiling.temperatures.size() * ceiling.charges.size()
 }
 
 pub fn Project.axis(self, layer: Layer, side: Side) -> read Axis {
