@@ -1,0 +1,80 @@
+// What the page and the files say about charging beyond the ceiling's edges.
+import test_tabs { BrowserTab, open_tab }
+import ./driving { press_all, sagging_ceiling, straight_map, tab_with, text_of, verdict }
+
+with test_tabs
+
+const preface = "Beyond the ceiling, the map still charges at up to "
+
+// The note beside the verdict, which the export dialog has to repeat. It's "" if there's none.
+fn note(tab: BrowserTab) -> Text {
+  shown = text_of(tab, "header .beyond")
+  tab.click("Export")
+  expect text_of(tab, "dialog .beyond") == shown
+  tab.click("Cancel")
+  shown
+}
+
+fn download(tab: BrowserTab, format: Str, box: Str? = none) -> Text {
+  tab.click("Export")
+  tab.click(format)
+  if box is some(label) { tab.click(label) }
+  tab.click("Download")
+  (tab.downloads().last() else panic("nothing was downloaded")).text()
+}
+
+fn constants(header: Str) -> List<Text> {
+  header.lines()
+    .filter_map(line => line.strip_prefix("#define CHARGE_STOP_").map(rest => Text(rest)))
+}
+
+const constants_of_sagging: List<Text> = [
+  "BELOW_TEMPERATURE 0",
+  "ABOVE_TEMPERATURE 200",
+  "BELOW_LEVEL 0",
+  "ABOVE_LEVEL 1000",
+]
+
+const stop_of_sagging =
+  "Charging must be stopped outside the ceiling's range of 0 to 20 degC and 0 to 100 %"
+
+test "the mended sample would go on charging below -20 and above 50 °C" {
+  tab = open_tab("/")
+  press_all(tab, "ctrl+down t 5 0 enter ctrl+a f")
+  expect note(tab) == preface + "12.5 A below -20 °C and 133.0 A above 50 °C."
+  header = download(tab, "C header", box: "The ceiling is made up. Export it marked NOT PASSED.")
+  expect constants(header)
+    == ["BELOW_TEMPERATURE -200", "ABOVE_TEMPERATURE 500", "BELOW_LEVEL 0", "ABOVE_LEVEL 1000"]
+}
+
+test "the edges are the ceiling's, even where the map ends sooner" {
+  tab = tab_with("T,0,100\n0,20,20\n10,30,30\n", sagging_ceiling)
+  expect verdict(tab) == "Passes"
+  expect note(tab) == preface + "20.0 A below 0 °C and 30.0 A above 20 °C."
+  expect download(tab, "CSV").lines() == [
+    "steps of 500 mA by 0.1 degC (down) and 0.1 % (across). {stop_of_sagging},0,1000",
+    "0,40,40",
+    "100,60,60",
+  ]
+
+  expect constants(download(tab, "C header")) == constants_of_sagging
+  expect tab.downloads().map(file => file.name) == ["charge-limits.csv", "charge-limits.h"]
+}
+
+test "an edge of charge is named unless it's 0 or 100 %, and one at 0 A is left out" {
+  tab = tab_with("T,10,90\n0,0,0\n10,50,30\n20,40,20\n", "T,10,90\n0,20,20\n20,100,100\n")
+  expect verdict(tab) == "Passes"
+  expect note(tab) == preface + "40.0 A above 20 °C, 50.0 A below 10 % and 30.0 A above 90 %."
+}
+
+test "a map that stops by itself has no note, but its files still give the range" {
+  tab = tab_with("T,0,100\n0,0,0\n10,30,30\n20,0,0\n", sagging_ceiling)
+  expect verdict(tab) == "Passes" and note(tab) == ""
+  expect download(tab, "CSV").contains(stop_of_sagging)
+  expect constants(download(tab, "C header")) == constants_of_sagging
+}
+
+test "a map that doesn't pass has no note" {
+  tab = tab_with(each(straight_map, "T,0,100\n0,5,5\n30,5,5\n"), sagging_ceiling)
+  expect verdict(tab).starts_with("Doesn't pass") and note(tab) == ""
+}
