@@ -137,3 +137,31 @@ test "only a header that passed says so, and only one that didn't has a warning"
   expect write(untested, :header).lines()[3].starts_with(`#warning "NOT PASSED`)
   expect not write(untested, :header).contains("Passed")
 }
+
+// The first and last temperature, and then charge level, that a file says charging must stop
+// outside.
+fn range_in(text: Str, format: Format) -> List<Int> {
+  sentence =
+    between(text, "Charging must be stopped outside ", if format == :csv { "," } else { "*/" })
+  match format {
+    :csv => sentence.words().filter_map(word => tenths.read_exact(word)).list()
+    :header => ["BELOW_TEMPERATURE", "ABOVE_TEMPERATURE", "BELOW_LEVEL", "ABOVE_LEVEL"].map(
+      name => whole_number(between(text, "#define CHARGE_STOP_{name} ", "\n"))
+    )
+  }
+}
+
+test "every file gives the ceiling's range, and not the map's, passed or not" (
+  seed: u32,
+  height: Length,
+  width: Length,
+  format: Format,
+  is_same_shape: Bool,
+) {
+  shape = scattered_limits(seed, height, width)
+  generous: Ceiling = grid.filled(shape.temperatures, shape.charges, some(max_current))
+  table = Export(if is_same_shape { shape } else { scattered_limits(seed +% 1, 2, 2) }, generous, 1)
+  (temperatures, charges) = (shape.temperatures.points, shape.charges.points)
+  expect range_in(write(table, format), format)
+    == [Int(temperatures[0]), temperatures[height - 1], charges[0], charges[width - 1]]
+}
