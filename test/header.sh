@@ -18,6 +18,8 @@ cat >"$work/read.c" <<'END'
 #define COUNT(array) (sizeof(array) / sizeof((array)[0]))
 
 int main(void) {
+  printf("%d %d %d %d\n", CHARGE_STOP_BELOW_TEMPERATURE, CHARGE_STOP_ABOVE_TEMPERATURE,
+         CHARGE_STOP_BELOW_LEVEL, CHARGE_STOP_ABOVE_LEVEL);
   for (size_t row = 0; row < COUNT(charge_limit_steps); row++)
     for (size_t column = 0; column < COUNT(charge_limit_steps[0]); column++)
       printf("%d %d %d\n", charge_limit_temperatures[row], charge_limit_levels[column],
@@ -29,7 +31,9 @@ cc -std=c99 -Wall -Wextra -pedantic -Werror -I site/src/rules/golden -o "$work/r
 "$work/read" >"$work/found"
 
 # The map has 2, 5 and 8 A at -10 °C, and 149, 90 and 44 A at 25 °C. Its step is 2.5 A.
+# The first line is the ceiling's range.
 diff - "$work/found" <<'END'
+-100 250 0 1000
 -100 0 0
 -100 500 5000
 -100 1000 7500

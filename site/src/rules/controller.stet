@@ -11,13 +11,16 @@ pub type Step = Int where 1 <= it <= 1000
 
 pub data Overshoots {}
 
-// `limits` has the currents that the controller will really allow. It hasn't passed if the ceiling is
-// made up or some of the map is untested, and the files then say which.
+// `limits` has the currents that the controller will really allow. It hasn't passed if the ceiling
+// is made up or some of the map is untested, and the files then say which. `first` and `last` are
+// the ceiling's far corners, outside which charging has to stop.
 pub type Export {
   pub readonly limits: Limits,
   pub readonly step: Step,
   pub readonly is_made_up: Bool,
   pub readonly is_untested: Bool,
+  pub readonly first: Spot,
+  pub readonly last: Spot,
 }
 
 pub fn Export.has_passed(self) -> Bool { not @is_made_up and not @is_untested }
@@ -32,6 +35,8 @@ pub fn Export.new(limits: Limits, ceiling: Ceiling, step: Step) -> Export {
     result.is_made_up == project.is_made_up(ceiling)
       and result.is_untested == any_crossing(limits, ceiling, :untested)
   }
+
+  claim if succeeds { result.has_range_of(ceiling) }
 
   // Whatever the rules above say, the vehicle is never told to charge above a tested ceiling, and
   // is only told that a map is tested if all of it is.
@@ -61,7 +66,14 @@ pub fn Export.new(limits: Limits, ceiling: Ceiling, step: Step) -> Export {
     no_gap_hides(limits, ceiling, spot)
   }
 
-  Export { limits: rounded, step, is_made_up: project.is_made_up(ceiling), is_untested: verdict == :untested }
+  Export {
+    limits: rounded,
+    step,
+    is_made_up: project.is_made_up(ceiling),
+    is_untested: verdict == :untested,
+    first: ceiling.spot(0, 0),
+    last: ceiling.spot(ceiling.whole().bottom, ceiling.whole().right),
+  }
 }
 
 // The number that the controller stores for a cell.
@@ -69,6 +81,11 @@ pub fn Export.steps(self, row: Size, column: Size) -> Int {
   claim result * @step <= @limits.rows[row][column].current < (result + 1) * @step
 
   @limits.rows[row][column].current / @step
+}
+
+pub spec fn Export.has_range_of(self, ceiling: Ceiling) -> Bool {
+  @first == Spot { temperature: ceiling.temperatures.first(), charge: ceiling.charges.first() }
+    and @last == Spot { temperature: ceiling.temperatures.last(), charge: ceiling.charges.last() }
 }
 
 pub spec fn is_on_map(limits: Limits, spot: Spot) -> Bool {

@@ -16,6 +16,9 @@ pub fn file_name(table: Export, format: Format) -> Text {
 pub fn write(table: Export, format: Format) -> Text {
   claim if format == :csv { is_csv_of(result, table) }
   claim if format == :csv and not table.has_passed() { result.starts_with("NOT PASSED") }
+  claim if format == :csv {
+    result.parts('\n')[0].parts(',')[0].ends_with(stopping_rule(table))
+  }
 
   match format {
     :csv => write_csv(table)
@@ -43,7 +46,7 @@ spec fn reads_as(fields: [[u8]], numbers: [Int]) -> Bool {
 }
 
 fn write_csv(table: Export) -> Text {
-  claim is_csv_of(result, table)
+  claim is_csv_of(result, table) and result.parts('\n')[0].parts(',')[0] == corner(table)
   claim table.has_passed() or result.starts_with("NOT PASSED")
 
   temperatures = table.limits.temperatures.points
@@ -58,9 +61,21 @@ fn write_csv(table: Export) -> Text {
 fn corner(table: Export) -> Text {
   claim not result.has(',') and not result.has('\n')
   claim table.has_passed() or result.starts_with("NOT PASSED")
+  claim result.ends_with(stopping_rule(table))
 
   warning = if table.has_passed() { "" } else { "{failure(table)}. " }
-  "{warning}steps of {table.step * 100} mA by 0.1 degC (down) and 0.1 % (across)"
+  units = "steps of {table.step * 100} mA by 0.1 degC (down) and 0.1 % (across)"
+  "{warning}{units}. {stopping_rule(table)}"
+}
+
+// The controller holds the edge's currents, so it's for the firmware's author to prevent that.
+fn stopping_rule(table: Export) -> Text {
+  claim not result.has(',') and not result.has('\n')
+
+  temperatures =
+    "{tenths.short(table.first.temperature)} to {tenths.short(table.last.temperature)} degC"
+  charges = "{tenths.short(table.first.charge)} to {tenths.short(table.last.charge)} %"
+  "Charging must be stopped outside the ceiling's range of {temperatures} and {charges}"
 }
 
 // What both files say of a table that hasn't passed.
@@ -112,6 +127,13 @@ fn write_header(table: Export) -> Text {
     {verdict}
 
     #define CHARGE_LIMIT_STEP_MA {table.step * 100}
+
+    /* {stopping_rule(table)}.
+       These are its ends, in 0.1 degC and 0.1 % like the axes. */
+    #define CHARGE_STOP_BELOW_TEMPERATURE {table.first.temperature}
+    #define CHARGE_STOP_ABOVE_TEMPERATURE {table.last.temperature}
+    #define CHARGE_STOP_BELOW_LEVEL {table.first.charge}
+    #define CHARGE_STOP_ABOVE_LEVEL {table.last.charge}
 
     /* In 0.1 degC. */
     static const int16_t charge_limit_temperatures[{temperatures.size}] = \{ {joined(temperatures, ", ")} };

@@ -9,17 +9,18 @@ fn ceiling(corner: Int) -> Ceiling { ceiling_of([-10, 25], [0, 100], [[9, 9], [9
 test "the CSV has whole steps, rounded down" {
   table = Export(limits(), ceiling(44), 25)
   expect file_name(table, :csv) == "charge-limits.csv"
-  expect write(table, :csv).lines()
-    == ["steps of 2500 mA by 0.1 degC (down) and 0.1 % (across),0,1000", "-100,0,2", "250,59,17"]
+  units = "steps of 2500 mA by 0.1 degC (down) and 0.1 % (across)"
+  rule = "Charging must be stopped outside the ceiling's range of -10 to 25 degC and 0 to 100 %"
+  expect write(table, :csv).lines() == ["{units}. {rule},0,1000", "-100,0,2", "250,59,17"]
 }
 
 test "the header has the same numbers" {
   lines = write(Export(limits(), ceiling(44), 25), :header).lines()
   expect lines[3].starts_with("/* Passed")
   expect lines[5] == "#define CHARGE_LIMIT_STEP_MA 2500"
-  expect lines[8] == `static const int16_t charge_limit_temperatures[2] = { -100, 250 };`
-  expect lines[11] == `static const int16_t charge_limit_levels[2] = { 0, 1000 };`
-  expect lines[14..].join("|")
+  expect lines[15] == `static const int16_t charge_limit_temperatures[2] = { -100, 250 };`
+  expect lines[18] == `static const int16_t charge_limit_levels[2] = { 0, 1000 };`
+  expect lines[21..].join("|")
     == `static const uint16_t charge_limit_steps[2][2] = {|  {    0,    2 },|  {   59,   17 },|};`
 }
 

@@ -7,7 +7,11 @@ type Tenths = Decimal(1)
 pub fn fixed(tenths: Int) -> Text { Tenths.units(tenths).text() }
 
 // Writes 125 as "12.5", and 120 as "12".
-pub fn short(tenths: Int) -> Text { fixed(tenths).without_trailing_zeros() }
+pub fn short(tenths: Int) -> Text {
+  claim not result.has(',') and not result.has('\n')  // So it can go in a CSV's cell.
+
+  fixed(tenths).without_trailing_zeros()
+}
 
 // Reads a number that has at most one decimal place.
 pub fn read_exact(text: Str) -> Int? { Tenths.read(respelled(text))?.units }

@@ -8,7 +8,8 @@ import ./document
 import ./files
 import ./news
 
-// The person's word that one project may go out though it hasn't passed. Any change to it voids that.
+// The person's word that one project may go out though it hasn't passed. Any change to it voids
+// that.
 pub type Agreement { project: Project }
 
 pub fn agree() -> Agreement {
@@ -24,6 +25,7 @@ pub fn prepare(project: Project, step: Step) -> Export? {
   claim if result is some(table) {
     table.step == step
       and is_rounded_down(project.limits, table.limits, step)
+      and table.has_range_of(project.ceiling)
       and table.is_made_up == is_made_up(project.ceiling)
       and table.is_untested == any_crossing(project.limits, project.ceiling, :untested)
   }

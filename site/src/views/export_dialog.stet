@@ -41,7 +41,9 @@ pub view ExportDialog() {
       }
       if @table is some(table) {
         <Preview table={table}/>
-        if not table.has_passed() { <AgreementBox table={table} agreement={edit @agreement}/> }
+        if not table.has_passed() {
+          <AgreementBox table={table} agreement={edit @agreement}/>
+        }
       } else if @step is none {
         <p class="alert danger" role="alert">
           "The step has to be from 0.1 to 100 A, in tenths of an amp."
