@@ -5,6 +5,7 @@ import extra/undo
 import widgets/toasts
 import ../rules/check { Check }
 import ../rules/controller { Step }
+import ../rules/edges { Edge, overrun_at }
 import ../rules/edits
 import ../rules/findings { findings_of }
 import ../rules/grid { Range }
@@ -21,6 +22,13 @@ var history = undo.History<Project>.new(max_steps: 200)
 pub live current = dragging.drag?.applied_to(@saved.value) else @saved.value
 pub live check = Check(@current.limits, @current.ceiling)
 pub live findings = findings_of(@check, @current.limits, @current.slack)
+
+pub live overruns = if @check.verdict == :passes {
+  Edge.all.filter_map(edge => overrun_at(@current.limits, @current.ceiling, edge))
+} else {
+  []
+}
+
 pub live is_unreadable = @saved.is_unreadable
 pub live is_sample = @saved.value == with_saved_step(sample())
 pub live has_made_up_ceiling = is_made_up(@saved.value.ceiling)

@@ -39,6 +39,9 @@ pub view ExportDialog() {
           "Open your own tested ceiling with Tables."
         </p>
       }
+      if not document.overruns.is_empty() {
+        <p class="alert warning beyond">{words.overruns(document.overruns)}</p>
+      }
       if @table is some(table) {
         <Preview table={table}/>
         if not table.has_passed() {

@@ -16,6 +16,9 @@ pub view TopBar() {
       {words.verdict(document.check, document.findings)}
     </p>
     if document.has_made_up_ceiling { <p class="made-up">"against a made-up ceiling"</p> }
+    if not document.overruns.is_empty() {
+      <p class="beyond">{words.overruns(document.overruns)}</p>
+    }
     <div class="row end">
       <IconCommand command={:undo} disabled={not document.can_undo}>
         <Icon name={icons.undo_2}/>

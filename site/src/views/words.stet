@@ -1,5 +1,6 @@
 // The phrases that several views share.
 import ../rules/check { Check, Reading }
+import ../rules/edges { Overrun }
 import ../rules/findings { Finding, margin_of, percent_used }
 import ../rules/grid { Side, Spot }
 import ../rules/tenths
@@ -27,6 +28,18 @@ pub fn failures(findings: [Finding]) -> Text {
 
 pub fn verdict(check: Check, findings: [Finding]) -> Text {
   if check.verdict == :passes { "Passes" } else { "Doesn't pass: {failures(findings)}" }
+}
+
+// There has to be at least one.
+pub fn overruns(found: [Overrun]) -> Text {
+  parts = found.map(overrun => {
+    direction = if overrun.edge.is_low { "below" } else { "above" }
+    "{amps(overrun.current)} {direction} {overrun.edge.side.show(overrun.point)}"
+  })
+
+  (others, last) = (parts[..parts.size - 1], parts[parts.size - 1])
+  listed = if others.is_empty() { last } else { "{others.join(", ")} and {last}" }
+  "Beyond the ceiling, the map still charges at up to {listed}."
 }
 
 pub fn usage(check: Check) -> Text {
