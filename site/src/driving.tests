@@ -20,6 +20,15 @@ pub fn drop_file(tab: BrowserTab, layer: Str, contents: [u8]) {
   tab.drop_files(css("#drop-{layer}"), ["lab.csv"])
 }
 
+// The ceiling as Save gives it, with the same corner as these tests' own tables.
+pub fn ceiling_in(tab: BrowserTab) -> Text {
+  tab.click("Tables")
+  tab.click("Save the tested ceiling")
+  tab.click("Close")
+  file = tab.downloads().last() else panic("nothing was saved")
+  file.text().replace("A by degC and %", "T").replace(".0", "")
+}
+
 pub fn pick(tab: BrowserTab, row: Int, column: Int) {
   tab.click(css("#cell-{row}-{column} .current"))
 }

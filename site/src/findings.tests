@@ -1,5 +1,7 @@
 import test_tabs { BrowserTab, css, open_tab }
-import ./driving { cell, press_all, selected, text_of, verdict }
+import ./driving {
+  ceiling_in, cell, press_all, sagging_ceiling, selected, straight_map, tab_with, text_of, verdict,
+}
 
 with test_tabs
 
@@ -51,4 +53,12 @@ test "the slack decides what counts as unused, and an empty list says so" {
   expect worst(tab) == ["105.0 A spare"]
   tab.type("Unused past", "50")
   expect tab.is_visible("Nothing is over the ceiling, untested or far below it.")
+}
+
+test "the slack leaves her ceiling alone, after a reload too" {
+  tab = tab_with(straight_map, sagging_ceiling)
+  tab.type("Unused past", "10")
+  expect ceiling_in(tab) == sagging_ceiling
+  tab.reload()
+  expect tab.value("Unused past") == "10" and ceiling_in(tab) == sagging_ceiling
 }
