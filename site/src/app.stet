@@ -30,8 +30,9 @@ import ./views/surface { SurfacePanel }
 import ./views/top_bar { TopBar }
 
 // These claims cover every handler, including any that's added later. A project is saved only by
-// `commit`, which keeps every locked cell, by the Lock command, by Undo and Redo, or by opening a
-// map or the sample. An export saves its step, and nothing else.
+// `commit`, which keeps every locked cell and changes the ceiling only while that's shown, by the
+// Lock command, by Undo and Redo, or by opening a table or the sample. An export saves its step,
+// and nothing else.
 claim never uses Storage.set except [document.write]
 
 claim never uses document.write except [
@@ -44,11 +45,13 @@ claim never uses document.write except [
 claim never uses document.save_step except [
   document.commit,
   document.set_locks,
+  document.replace_table,
   document.start_over,
 ]
 
 claim never uses document.set_locks except [shaping.toggle_locks]
-claim never uses document.start_over except [files.open, files.restore_sample]
+claim never uses document.replace_table except [files.open]
+claim never uses document.start_over except [files.restore_sample]
 claim never uses document.set_step except [exporting.download]
 
 // A file for the controller leaves only by `offer_checked`, which claims that it was checked. Its

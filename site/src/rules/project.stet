@@ -63,11 +63,22 @@ pub fn Project.texts(self, layer: Layer) -> Grid<Text> {
 }
 
 // The other table and the settings are the same in `next`.
-spec fn Project.differs_only_in(self, layer: Layer, next: Project) -> Bool {
+pub spec fn Project.differs_only_in(self, layer: Layer, next: Project) -> Bool {
   match layer {
     :limits => next == Project { ..self, limits: next.limits }
     :ceiling => next == Project { ..self, ceiling: next.ceiling }
   }
+}
+
+// An edit changes the ceiling only while that's shown, and then changes nothing else. If it changes
+// the ceiling's axes, it leaves no spot tested that wasn't, or with another ceiling.
+pub spec fn Project.respects_ceiling(self, next: Project, shown: Layer) -> Bool {
+  has_same_axes =
+    next.ceiling.temperatures == @ceiling.temperatures and next.ceiling.charges == @ceiling.charges
+  next.ceiling == @ceiling
+    or (shown == :ceiling
+      and @differs_only_in(:ceiling, next)
+      and (has_same_axes or tests_nothing_new(@ceiling, next.ceiling)))
 }
 
 // No measurement outside the range is touched.
@@ -131,6 +142,8 @@ pub fn Project.filling(self, layer: Layer, range: Range, text: Str) -> Project {
   claim if succeeds {
     @differs_only_in(layer, result) and respects_locks(@limits, result.limits, range)
   }
+
+  claim if succeeds { keeps_outside(@ceiling, result.ceiling, range) }
 
   @entering(layer, range, List.filled(range.height(), List.filled(range.width(), Text(text))))
 }

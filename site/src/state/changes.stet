@@ -12,6 +12,7 @@ import ./selection
 // Commits a change to a range's currents, and tells how many cells it reached.
 pub fn apply(verb: Str, layer: Layer, range: Range, next: Project) {
   proved require keeps_locked_cells(document.current.limits, next.limits)
+  proved require document.current.respects_ceiling(next, selection.layer)
 
   changed = document.current.count_changes(next, layer)
   locked = if layer == :limits { edits.count_locked(next.limits, range) } else { 0 }
@@ -26,6 +27,8 @@ pub fn apply(verb: Str, layer: Layer, range: Range, next: Project) {
 }
 
 pub fn fill(layer: Layer, range: Range, text: Str) {
+  proved require layer == selection.layer
+
   apply("Set", layer, range, document.current.filling(layer, range, text))
 }
 

@@ -9,10 +9,11 @@ import ../rules/edges { Edge, overrun_at }
 import ../rules/edits
 import ../rules/findings { findings_of }
 import ../rules/grid { Range }
-import ../rules/project { Project, is_made_up, sample }
+import ../rules/project { Layer, Project, is_made_up, sample }
 import ../rules/resample { keeps_locked_cells, keeps_locked_currents, locks_are_passed_on }
 import ./dialogs
 import ./dragging
+import ./selection
 import ./typing
 
 live saved = storage.slot("project", sample(), on.outside_change: follow_other_tab())
@@ -42,14 +43,15 @@ task hold_unsaved_work {
 }
 
 // Saves an edit as one step for Undo. Returns false if it's no different, or if this tab was behind
-// another. Every caller has to prove that its edit keeps the locked cells.
+// another. Every caller has to prove that its edit keeps the locked cells and the measurements.
 pub fn commit(next: Project) -> ignorable Bool {
   proved require keeps_locked_cells(@current.limits, next.limits)
+  proved require @current.respects_ceiling(next, selection.layer)
 
   // These differ during a drag. They're read here since a proof step can't read a var itself.
   (was, shown) = (@saved.value, @current)
   proof locks_are_passed_on(was.limits, shown.limits, next.limits)
-  save_step(next, :kept)
+  save_step(next, :kept, may_change_ceiling: selection.layer == :ceiling)
 }
 
 // This is the only edit that takes a lock off, and even it leaves a locked cell's current alone.
@@ -58,13 +60,27 @@ pub fn set_locks(range: Range, is_locked: Bool) -> Bool {
   save_step(Project { ..@current, limits }, :may_be_unlocked)
 }
 
-// Saves another map in place of this one, whatever was locked.
-pub fn start_over(next: Project) -> Bool { save_step(next, :may_be_replaced) }
+// Saves a table that she opened in place of this one, whatever was locked or measured in it.
+pub fn replace_table(layer: Layer, next: Project) -> Bool {
+  proved require @current.differs_only_in(layer, next)
+
+  (was, shown) = (@saved.value, @current)
+  prove shown.ceiling == was.ceiling  // A drag moves only the map's points.
+  match layer {
+    :limits => save_step(next, :may_be_replaced)
+    :ceiling => save_step(next, :kept, may_change_ceiling: true)
+  }
+}
+
+pub fn start_over() -> Bool {
+  save_step(sample(), :may_be_replaced, may_change_ceiling: true)
+}
 
 // What a step may do to the locked cells that are saved.
 type Locks = kept | may_be_unlocked | may_be_replaced
 
-fn save_step(next: Project, locks: Locks) -> Bool {
+fn save_step(next: Project, locks: Locks, may_change_ceiling: Bool = false) -> Bool {
+  proved require may_change_ceiling or next.ceiling == @saved.value.ceiling
   proved require match locks {
     :kept => keeps_locked_cells(@saved.value.limits, next.limits)
     :may_be_unlocked => keeps_locked_currents(@saved.value.limits, next.limits)
@@ -96,7 +112,11 @@ pub fn set_step(step: Step) {
   if step != @saved.value.step { _ = write(Project { ..@saved.value, step }) }
 }
 
-fn with_saved_step(project: Project) -> Project { Project { ..project, step: @saved.value.step } }
+fn with_saved_step(project: Project) -> Project {
+  claim result.limits == project.limits and result.ceiling == project.ceiling
+
+  Project { ..project, step: @saved.value.step }
+}
 
 // A tab that was frozen may have missed another's save. It then takes that project in place of
 // erasing it, and returns false.

@@ -18,10 +18,13 @@ pub type Drag {
   after: Project,
 }
   claim keeps_locked_cells(@before.limits, @after.limits)
+  claim @after.ceiling == @before.ceiling
 
 // What the drag makes of the saved project. It's none if the drag began from another.
 pub fn Drag.applied_to(self, saved: Project) -> Project? {
-  claim if result is some(moved) { keeps_locked_cells(saved.limits, moved.limits) }
+  claim if result is some(moved) {
+    keeps_locked_cells(saved.limits, moved.limits) and moved.ceiling == saved.ceiling
+  }
 
   if saved == @before { @after } else { none }
 }

@@ -2,7 +2,7 @@
 import browser
 import widgets/toasts
 import ../rules/entry { Refusal }
-import ../rules/project { Layer, Project, sample }
+import ../rules/project { Layer, Project }
 import ../rules/sheet
 import ./dialogs
 import ./document
@@ -24,7 +24,8 @@ pub action open(file: File, layer: Layer) {
     return turn_down(name, refusal.reason)
   }
 
-  replace_project(next, layer, "Opened {name} as the {layer.label.lower_ascii()}.")
+  has_changed = document.replace_table(layer, next)
+  show_outcome(has_changed, layer, "Opened {name} as the {layer.label.lower_ascii()}.")
 }
 
 fn replacing(project: Project, layer: Layer, text: Str) -> Project {
@@ -39,16 +40,11 @@ fn turn_down(name: Str, reason: Str) {
 }
 
 pub fn restore_sample() {
-  replace_project(sample(), :limits, "Brought back the sample.")
+  show_outcome(document.start_over(), :limits, "Brought back the sample.")
 }
 
-fn replace_project(next: Project, layer: Layer, message: Str) {
+fn show_outcome(has_changed: Bool, layer: Layer, message: Str) {
   dialogs.close()
-  has_changed = match layer {
-    :limits => document.start_over(next)
-    :ceiling => document.commit(Project { ..document.current, ceiling: next.ceiling })
-  }
-
   news.tell(if has_changed { "{message} Undo takes that back." } else { "Nothing changed." })
   selection.start_in(layer)
 }

@@ -43,9 +43,10 @@ pub fn show(next: Layer) {
   if next != @layer { start_in(next) }
 }
 
-// Goes to a table's first cell. A point that's being dragged belongs to the table that was showing.
+// Goes to a table's first cell. A drag or an entry belongs to the table that was showing.
 pub fn start_in(next: Layer) {
   dragging.cancel()
+  typing.leave()
   @layer = next
   go_to(0, 0)
   Window.scroll("cells", 0, 0)

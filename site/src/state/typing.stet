@@ -6,7 +6,7 @@ import ./changes
 import ./news
 import ./selection
 
-// An entry remembers its cells, since the other table may be showing by the time that it ends.
+// An entry remembers its table and its cells, so that it can't land in any others.
 // `is_touched` is false until something is typed, so that opening a cell can't fill a range.
 pub data Entry { layer: Layer, range: Range, text: Text, is_touched: Bool }
 
@@ -34,6 +34,7 @@ pub fn cancel() { @entry = none }
 // Returns false, and leaves the entry open to be corrected, if it isn't a current.
 pub fn keep() -> Bool {
   if @entry is some(entry) and entry.is_touched {
+    if entry.layer != selection.layer { panic("an entry ends before the other table is shown") }
     changes.fill(entry.layer, entry.range, entry.text) catch Refusal(refusal) {
       news.warn(refusal.reason)
       return false

@@ -8,6 +8,7 @@ import ../rules/resample { keeps_locked_cells }
 import ../state/dialogs
 import ../state/document
 import ../state/news
+import ../state/selection
 import ./words
 
 // What a dialog's change would lead to, or why it can't be made.
@@ -45,6 +46,7 @@ pub view Outcome(proposal: Proposal) {
 pub fn accept(proposal: Proposal, message: Str) {
   proved require if proposal is :ready(next) {
     keeps_locked_cells(document.current.limits, next.limits)
+      and document.current.respects_ceiling(next, selection.layer)
   }
 
   :ready(project) = proposal else return
