@@ -90,6 +90,6 @@ fn halfway(axis: Axis, index: Size) -> Int {
 table consequence(layer: Layer, intent: Intent) -> Str {
   :limits  | :remove => "The vehicle will interpolate across the gap, or hold the new edge's currents."
   :limits  | _       => "It takes the currents that the vehicle uses there now, rounded down."
-  :ceiling | :remove => "Only one at an end can be removed, and its measurements go with it."
+  :ceiling | :remove => "Its measurements go. Only one at an end can be removed."
   :ceiling | _       => "Its cells will be untested until you enter their measurements."
 }
