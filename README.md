@@ -13,31 +13,12 @@ Stet, whose pages are experimental, and it has only been tried in Chromium.
     stet prove          # proves the claims
     stet release        # writes the site to site/dist
 
-## Questions for the owner
-
-1. **Does the controller stop charging outside the map?** The check takes it to hold the edge's
-   currents, but looks no further than the two tables reach. So the mended sample passes, though such a
-   controller would charge at 133 A at 55 °C, where it had 50 A and nothing was tested. The files don't
-   mention that. The alternative is to refuse, or mark, a map whose edges aren't 0 A.
-2. **May a row or a column be removed from the ceiling?** It may now, and the ceiling is then
-   interpolated across the gap. That can make an overshoot or a blank cell pass with no new
-   measurement, as removing the sample's 0 °C row does. The alternative is to leave the gap untested.
-3. **Should a map be exported against the sample's made-up ceiling?** The page warns, but the file
-   says that it passed. It could be refused, or marked NOT PASSED.
-4. **Does the controller round down as it interpolates?** The proofs are about exact interpolation,
-   and one that rounds upward can exceed the ceiling by that much. Fit and Raise could leave a step spare.
-5. **Should Save mark a map that doesn't pass?** It gives the working table in amps, unchecked and
-   without its locks, and someone could take that for a finished one.
-6. **Is one saved project enough?** Opening a table or bringing back the sample replaces it without
-   asking, and Undo ends at a reload or another tab's change. A browser that's killed can also lose its
-   last minute. The page could ask first, or keep earlier projects.
-
 ## Using it
 
 It opens on a made-up sample that doesn't pass. To mend that, drag the 55 °C tab on the margin map
 up to 50 °C, select everything, and press F. Then open your own tables with **Tables**, or paste
-cells from a spreadsheet. While a whole row or column of the sample's ceiling is left, the verdict and
-the export say that it's made up.
+cells from a spreadsheet. While a whole row or column of the sample's ceiling is left, or every cell
+of yours is the sample's, the page says that the ceiling is made up, and exports are marked NOT PASSED.
 
 | Keys | What they do |
 |-|-|
@@ -58,7 +39,14 @@ there.
 ## The rules
 
 A *crossing* is a temperature from either table with a charge level from either table. Both tables
-are interpolated bilinearly, in exact fractions.
+are interpolated bilinearly, in exact fractions. The check holds on two conditions:
+
+- **The controller interpolates exactly, or rounds down.** One that rounds up can exceed the ceiling.
+- **The vehicle's cut-offs stop charging outside the ceiling's axes,** since the controller holds the
+  edge's currents there. Every controller file says so and gives that range: the CSV in its corner,
+  and the header as four `CHARGE_STOP_` constants, in the axes' units. While a map passes, a note by
+  the verdict and in the export names each edge beyond which it would still charge, and the most that
+  it holds there. The note leaves out an edge at 0 A, 0 % or 100 %.
 
 ### Proved for all tables
 
@@ -75,17 +63,26 @@ These are in site/src/rules.
   its gap has a mark. Each finding and mark shows a crossing that really has that trouble. How
   crossings are grouped, which is called the worst, and drawing them are only tested.
 - **Exported currents round down** to whole controller steps, and lose less than one. The rounded
-  table is nowhere over a tested ceiling, and counts as passed only if all of it is tested. If it
-  doesn't, the file's name says NOT-PASSED. The CSV reads back as just those axes and steps. The
-  step's size in its corner, and all of the C header's text, are only tested.
+  table is nowhere over a tested ceiling. The CSV reads back as just those axes and steps. The step's
+  size in its corner, and all of the C header's text, are only tested.
+- **An export counts as passed only if all of it is tested, against a ceiling that isn't called made
+  up.** If it doesn't, the file's name says NOT-PASSED, and the CSV begins with NOT PASSED. Telling a
+  made-up ceiling, and the reasons that are given, are only tested.
+- **An export carries the ceiling's own range,** and the CSV's corner ends with the rule about it. How
+  that rule and its numbers are written is only tested.
+- **Beyond an edge of the ceiling, a passing map allows no more than the note's current,** and nothing
+  if that edge is left out. That the current is no higher than it need be, and showing the note, are
+  only tested.
 - **Axis values strictly increase.** No axis that doesn't can be made, and one in storage is refused.
 - **Smoothing never changes a locked cell,** or one outside the selection. Nor do typing, pasting,
   scaling, stepping, blending, fitting or raising.
 - **A pasted block lands cell for cell** in either table, apart from locked cells. Reading the
   clipboard and its numbers, and choosing the block's corner, are only tested.
-- **Resampling onto valid axes is refused exactly when it would lose a locked cell.** A cell that's
-  on the new axes too stays as it is. A new one has the interpolated current rounded down, or in the
-  ceiling, is untested.
+- **Resampling the map onto valid axes is refused exactly when it would lose a locked cell.** A cell
+  that's on the new axes too stays as it is. A new one has the interpolated current rounded down.
+- **After any change to the ceiling's axes, a spot that's tested was tested before, with the same
+  ceiling.** Valid axes are refused exactly when they'd leave two old points side by side that had
+  another between them. A cell that's on the new axes too stays as it is, and a new one is untested.
 - **Fit never raises a cell,** or makes a new overshoot, and leaves a map that has none alone. If a
   crossing is still over, no change to the selected, unlocked cells could have mended it. That it
   takes no more than it must is only tested.
@@ -101,13 +98,19 @@ on Stet's model of a page, which is experimental.
 - **No edit changes, unlocks or loses a locked cell.** The Lock command may unlock one, and keeps its
   current. Undo, Redo, opening a map and bringing back the sample may replace anything. Nothing else
   in this tab saves the tables. What another tab has saved is taken as it is. That a tab which missed
-  such a save doesn't erase it is only tested. No claim keeps a handler from changing the ceiling.
+  such a save doesn't erase it is only tested.
+- **Work on the map or the settings never changes the ceiling.** An edit changes it only while it's
+  shown, and then changes nothing else, and keeps the rule above about its axes. Otherwise only opening
+  a ceiling, bringing back the sample, Undo, Redo and another tab's save change it. That a typed entry
+  ends in the table where it began is checked on every call. That Undo and Redo bring back the right
+  ceiling, and that a file is opened as the table that she chose, are only tested.
 - **No save changes the controller's step along with anything else.** That only Download changes it
   is tested.
 - **A file for the controller is made from the map as it stands, and never if that overshoots.** If
-  any of it is untested, it takes an agreement to that very project, which only the tick box can give.
-  The only other download is Save, which gives a working table in amps, unchecked. This covers Stet's
-  calls for downloads and the clipboard, and not a link in markup or text that's copied by hand.
+  any of it is untested, or the ceiling is called made up, it takes an agreement to that very project,
+  which only the tick box can give. The only other download is Save, which gives a working table in
+  amps, unchecked. This covers Stet's calls for downloads and the clipboard, and not a link in markup
+  or text that's copied by hand.
 
 A page that never saved or downloaded would keep these, so tests check that it does.
 
@@ -124,9 +127,9 @@ as the page runs, and a failure there stops that one handler or view.
 
 ## Where the brief was silent
 
-- A map that overshoots can't be exported for the controller. One whose only fault is an untested
-  region can, once you agree, and its file's name and text then say NOT PASSED.
-- Past the map's edges the vehicle is taken to hold the edge's currents, and that's checked as far as
+- A map that overshoots can't be exported for the controller. One with an untested region or a
+  made-up ceiling can, once you agree. Its file's name and text then say NOT PASSED, and the text why.
+- Past the map's edges the vehicle holds the edge's currents, and that's checked as far as
   the ceiling reaches. Beyond both tables nothing is tested, and the page says where that begins.
 - A limit may equal the ceiling. Capacity is unused where more than 20 % of the ceiling is spare,
   which you can change, and that never fails the check.
@@ -137,6 +140,9 @@ as the page runs, and a failure there stops that one handler or view.
   back the sample replace the whole map, locks included. The sample replaces the ceiling too.
 - The controller's step is the one that was last exported with. Undo and the sample leave it alone.
 - The ceiling is never resampled. A point that's added to it or moved is untested until it's filled.
+  One can be removed only from an end. Inside, clear its cells, or open a corrected ceiling.
+- There's one saved project. Opening a table or the sample changes it without asking, and Undo ends at
+  a reload.
 - If the browser can't save, editing goes on under a notice, and it asks before the tab is left.
 - Another tab's change shows here at once, and clears this tab's Undo. A tab that missed one, as a
   frozen tab may, drops its own next change, says so, and shows the newer tables.
@@ -146,7 +152,8 @@ as the page runs, and a failure there stops that one handler or view.
 In site/src, rules/ has the tables, the check and the proofs, and drawing/ has the geometry. Neither
 has any state. state/ has the vars and the commands, views/ has the markup, and the .tests files
 beside app.stet drive the page. A new edit is saved by `document.commit`, and `stet prove` refuses it
-unless it keeps the locked cells, as any that goes through `edits.revised` does.
+unless it keeps the locked cells, as any that goes through `edits.revised` does, and the ceiling too
+unless that's what is shown.
 
 It uses Stet's look, dialogs, tabs, toasts, tooltips, shortcuts, uploads, icons, undo, code_view and
 data_table, which draws the findings. These parts were left:
