@@ -38,15 +38,35 @@ there.
 
 ## The rules
 
-A *crossing* is a temperature from either table with a charge level from either table. Both tables
-are interpolated bilinearly, in exact fractions. The check holds on two conditions:
+Both tables are interpolated bilinearly, in exact fractions. The vehicle looks the map up by
+*readings*, which are never exact, so there are three *allowances*: a temperature error of up to
+10 °C, a charge-level error of up to 20 points of %, and a safety margin of up to 50 %. They're in
+tenths, start at 0 and are saved. A change to them is one step for Undo, and changes neither table.
+Opening a table or the sample leaves them alone.
+
+The margin comes off each cell of the ceiling, rounding down to 0.1 A. At a reading, the battery may
+truly be at any spot within both errors and within the ceiling's axes. The *allowed current* is the
+lowest reduced ceiling at any of those spots that's tested. With no allowances, it's the ceiling.
+
+- A reading outside the ceiling's axes is untested.
+- Any other *overshoots* if the map is above the allowed current.
+- Otherwise it's untested if any of its spots is.
+
+Everything goes by the allowed current, except the ceiling's own figures, its saved file and
+"Uses N %", which stay as measured.
+
+A *crossing* is a temperature with a charge level, each of which is a point of either table, or is
+within the ceiling's axes and just its error away from one of their points. The check holds on two
+conditions:
 
 - **The controller interpolates exactly, or rounds down.** One that rounds up can exceed the ceiling.
-- **The vehicle's cut-offs stop charging outside the ceiling's axes,** since the controller holds the
-  edge's currents there. Every controller file says so and gives that range: the CSV in its corner,
-  and the header as four `CHARGE_STOP_` constants, in the axes' units. While a map passes, a note by
-  the verdict and in the export names each edge beyond which it would still charge, and the most that
-  it holds there. The note leaves out an edge at 0 A, 0 % or 100 %.
+- **The vehicle stops charging at readings outside the cut-offs,** since the map doesn't. Those are the
+  ends of the ceiling's axes, each moved inward by its error unless it's at 0 % or 100 %. Every
+  controller file says so and gives them: the CSV in its corner, and the header as four `CHARGE_STOP_`
+  constants, in the axes' units. If any allowance is set, both state all three. While a map passes, a
+  note by the verdict and in the export names each cut-off, with the most that the map allows at or
+  beyond it, rounded up. The note leaves out one at 0 A, 0 % or 100 %. If two cut-offs meet or cross,
+  the page says that no reading is left to charge at, and there's no export.
 
 ### Proved for all tables
 
