@@ -43,6 +43,15 @@ pub fn Axis.first(self) -> Point { @points[0] }
 pub fn Axis.last(self) -> Point { @points[@points.size - 1] }
 pub fn Axis.covers(self, point: Point) -> Bool { @first() <= point <= @last() }
 
+// The two ends of a stretch, and the points between them, which are where a table may bend.
+pub fn Axis.stops(self, from: Point, to: Point) -> List<Point> {
+  claim every stop: Point {
+    result.has(stop) == (stop == from or stop == to or (from < stop < to and @points.has(stop)))
+  }
+
+  [from] + @points.filter(point => from < point < to) + [to]
+}
+
 // A point can't reach or pass a neighbor.
 pub fn Axis.moving(self, index: Size, to: Point) -> Axis {
   claim if succeeds { result.points == @points.with_item_at(index, to) }

@@ -1,5 +1,6 @@
 // Helpers that make tables for tests. They take whole degrees, percents and amps.
 import random
+import ./allowances { Allowances }
 import ./axis { Axis, Point, max_points }
 import ./grid { Range, Side, Spot }
 import ./surface { Ceiling, Cell, Current, Limits, max_current }
@@ -81,4 +82,32 @@ pub fn scattered_limits(seed: u32, height: Length, width: Length) -> Limits {
   grid.build(temperatures, charges, (_, _) => {
     Cell { current: rng.below(max_current + 1), is_locked: rng.below(5) == 0 }
   })
+}
+
+// Tables and errors of a few tenths, so that a test can try every reading. Their points are all
+// from 0 to `tiny_end`. About half of the maps have the ceiling's ends, and so may pass.
+pub fn tiny_case(seed: u32) -> (Limits, Ceiling, Allowances) {
+  var rng = random.new(seed)
+  ceiling: Ceiling = grid.build(tiny_axis(edit rng), tiny_axis(edit rng), (_, _) => {
+    if rng.below(15) == 0 { none } else { Current.of(500 + rng.below(1500)) }
+  })
+
+  (temperatures, charges) = if rng.below(2) == 0 {
+    (tiny_axis(edit rng), tiny_axis(edit rng))
+  } else {
+    (ceiling.temperatures.respaced(2), ceiling.charges.respaced(2)) catch _ { panic("it has ends") }
+  }
+
+  most = 300 + rng.below(1500)
+  limits = grid.build(temperatures, charges, (_, _) => Cell { current: rng.below(most) })
+  (temperature, charge, margin) = (rng.below(4), rng.below(4), rng.below(2) * rng.below(501))
+  (limits, ceiling, Allowances { temperature, charge, margin })
+}
+
+pub const tiny_end = 20
+
+fn tiny_axis(edit rng: random.Rng) -> Axis {
+  var points: List<Point> = [rng.below(3)]
+  for _ in 0..=rng.below(3) { points.push(points[points.size - 1] + 1 + rng.below(6)) }
+  Axis(points) catch _ { panic("the points increase") }
 }
