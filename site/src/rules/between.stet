@@ -8,7 +8,7 @@ import ./check { any_crossing, verdict_at }
 import ./grid { Spot }
 import ./surface { Ceiling, Limits, ceiling_at, limit_at }
 
-import ./straight { Sheet, is_straight, is_under, under_inside_tile }
+import ./straight { Run, Sheet, is_straight, is_under, under_inside_tile }
 
 // If no crossing is over the ceiling, then no other spot is.
 pub proof fn no_overshoot_hides(limits: Limits, ceiling: Ceiling, spot: Spot) {
@@ -22,7 +22,9 @@ pub proof fn no_overshoot_hides(limits: Limits, ceiling: Ceiling, spot: Spot) {
     corner_is_under(limits, ceiling, spot, Spot { temperature: cold, charge: high })
     corner_is_under(limits, ceiling, spot, Spot { temperature: warm, charge: low })
     corner_is_under(limits, ceiling, spot, Spot { temperature: warm, charge: high })
-    under_inside_tile(limit_sheet(limits), ceiling_sheet(ceiling), spot, cold, warm, low, high)
+    y = Run { from: cold, at: spot.temperature, to: warm }
+    x = Run { from: low, at: spot.charge, to: high }
+    under_inside_tile(limit_sheet(limits), y, x, ceiling_sheet(ceiling), y, x)
     passes_if_under(limits, ceiling, spot)
   }
 }
@@ -91,7 +93,9 @@ pub proof fn passes_if_corners_do(limits: Limits, ceiling: Ceiling, spot: Spot) 
   passes_if_under(limits, ceiling, Spot { temperature: cold, charge: high })
   passes_if_under(limits, ceiling, Spot { temperature: warm, charge: low })
   passes_if_under(limits, ceiling, Spot { temperature: warm, charge: high })
-  under_inside_tile(limit_sheet(limits), ceiling_sheet(ceiling), spot, cold, warm, low, high)
+  y = Run { from: cold, at: spot.temperature, to: warm }
+  x = Run { from: low, at: spot.charge, to: high }
+  under_inside_tile(limit_sheet(limits), y, x, ceiling_sheet(ceiling), y, x)
   tested_if_corners_are(limits, ceiling, spot)
   passes_if_under(limits, ceiling, spot)  // It's tested and under, so it passes.
 }
@@ -101,8 +105,8 @@ spec fn sides(one: Axis, other: Axis, point: Point) -> (Point, Point) {
   opaque
 
   require one.covers(point) or other.covers(point)
-  claim is_straight(one, result.0, point, result.1)
-    and is_straight(other, result.0, point, result.1)
+  claim is_straight(one, Run { from: result.0, at: point, to: result.1 })
+    and is_straight(other, Run { from: result.0, at: point, to: result.1 })
   claim is_side(one, other, result.0, point) and is_side(one, other, result.1, point)
 
   points = one.points + other.points
@@ -142,8 +146,14 @@ proof fn ceiling_is_bilinear(ceiling: Ceiling, spot: Spot) {
 
 proof fn passes_if_under(limits: Limits, ceiling: Ceiling, spot: Spot) {
   require verdict_at(limits, ceiling, spot) != :untested
-  claim (verdict_at(limits, ceiling, spot) == :passes)
-    == is_under(limit_sheet(limits), ceiling_sheet(ceiling), spot.temperature, spot.charge)
+  claim (verdict_at(limits, ceiling, spot) == :passes) == is_under(
+    limit_sheet(limits),
+    spot.temperature,
+    spot.charge,
+    ceiling_sheet(ceiling),
+    spot.temperature,
+    spot.charge,
+  )
 
   limit_is_bilinear(limits, spot)
   ceiling_is_bilinear(ceiling, spot)
@@ -157,7 +167,14 @@ proof fn corner_is_under(limits: Limits, ceiling: Ceiling, spot: Spot, corner: S
   require (limits.charges.points + ceiling.charges.points).has(corner.charge)
   require uses_no_more(ceiling.temperatures, corner.temperature, spot.temperature)
   require uses_no_more(ceiling.charges, corner.charge, spot.charge)
-  claim is_under(limit_sheet(limits), ceiling_sheet(ceiling), corner.temperature, corner.charge)
+  claim is_under(
+    limit_sheet(limits),
+    corner.temperature,
+    corner.charge,
+    ceiling_sheet(ceiling),
+    corner.temperature,
+    corner.charge,
+  )
 
   passes_if_under(limits, ceiling, corner)
 }

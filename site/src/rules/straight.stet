@@ -1,7 +1,7 @@
 // The geometry behind between.stet: if one bilinear surface is under another at a tile's four
-// corners, it's under it all across the tile. No code in this file runs.
+// corners, it's under it all across the tile. The two may be read at different spots, as the map
+// and the ceiling are when a sensor is wrong. No code in this file runs.
 import ./axis { Axis, Point, Span }
-import ./grid { Spot }
 
 // A table of plain numbers, whose value at a spot is `sum` divided by `weight`.
 pub spec data Sheet { down: Axis, across: Axis, values: List<List<Int>> }
@@ -30,45 +30,51 @@ pub spec fn mix(span: Span, values: [Int]) -> Int {
   span.low_weight * values[span.low] + span.high_weight * values[span.high]
 }
 
-pub spec fn is_under(lower: Sheet, upper: Sheet, y: Point, x: Point) -> Bool {
+// `lower` at `y` and `x` is no higher than `upper` at `v` and `u`.
+pub spec fn is_under(lower: Sheet, y: Point, x: Point, upper: Sheet, v: Point, u: Point) -> Bool {
   opaque
 
   require lower.is_whole() and upper.is_whole()
 
-  lower.sum(y, x) * upper.weight(y, x) <= upper.sum(y, x) * lower.weight(y, x)
+  lower.sum(y, x) * upper.weight(v, u) <= upper.sum(v, u) * lower.weight(y, x)
 }
+
+// A point, and the two sides of its tile.
+pub data Run { from: Point, at: Point, to: Point }
+
+pub spec fn still(at: Point) -> Run { Run { from: at, at, to: at } }
 
 // The three points are the same, or are in order with no point of the axis between the outer two.
-pub spec fn is_straight(axis: Axis, from: Point, point: Point, to: Point) -> Bool {
-  (from == point == to or from < point < to) and every at in axis.points { at <= from or at >= to }
+pub spec fn is_straight(axis: Axis, run: Run) -> Bool {
+  (run.from == run.at == run.to or run.from < run.at < run.to)
+    and every point in axis.points { point <= run.from or point >= run.to }
 }
 
-pub proof fn under_inside_tile(
-  lower: Sheet,
-  upper: Sheet,
-  spot: Spot,
-  top: Point,
-  bottom: Point,
-  left: Point,
-  right: Point,
-) {
-  spec (y, x) = (spot.temperature, spot.charge)
+// One of them stands still, or they're the same but for a shift.
+pub spec fn are_in_step(one: Run, other: Run) -> Bool {
+  one.from == one.to
+    or other.from == other.to
+    or (one.at - one.from == other.at - other.from and one.to - one.at == other.to - other.at)
+}
 
+pub proof fn under_inside_tile(lower: Sheet, y: Run, x: Run, upper: Sheet, v: Run, u: Run) {
   require lower.is_whole() and upper.is_whole()
-  require is_straight(lower.down, top, y, bottom) and is_straight(upper.down, top, y, bottom)
-  require is_straight(lower.across, left, x, right) and is_straight(upper.across, left, x, right)
-  require is_under(lower, upper, top, left) and is_under(lower, upper, top, right)
-  require is_under(lower, upper, bottom, left) and is_under(lower, upper, bottom, right)
+  require is_straight(lower.down, y) and is_straight(upper.down, v) and are_in_step(y, v)
+  require is_straight(lower.across, x) and is_straight(upper.across, u) and are_in_step(x, u)
+  require is_under(lower, y.from, x.from, upper, v.from, u.from)
+  require is_under(lower, y.from, x.to, upper, v.from, u.to)
+  require is_under(lower, y.to, x.from, upper, v.to, u.from)
+  require is_under(lower, y.to, x.to, upper, v.to, u.to)
 
-  claim is_under(lower, upper, y, x)
+  claim is_under(lower, y.at, x.at, upper, v.at, u.at)
 
   // Go along the top and the bottom, and then down between them, which is across once it's turned.
-  under_across(lower, upper, top, left, x, right)
-  under_across(lower, upper, bottom, left, x, right)
-  turning_changes_nothing(lower, upper, top, x)
-  turning_changes_nothing(lower, upper, bottom, x)  // The other end of the way down.
-  under_across(lower.turned(), upper.turned(), x, top, y, bottom)
-  turning_changes_nothing(lower, upper, y, x)  // And turn the result back.
+  under_across(lower, y.from, x, upper, v.from, u)
+  under_across(lower, y.to, x, upper, v.to, u)
+  turning_changes_nothing(lower, y.from, x.at, upper, v.from, u.at)
+  turning_changes_nothing(lower, y.to, x.at, upper, v.to, u.at)  // The other end of the way down.
+  under_across(lower.turned(), x.at, y, upper.turned(), u.at, v)
+  turning_changes_nothing(lower, y.at, x.at, upper, v.at, u.at)  // And turn the result back.
 }
 
 spec fn Sheet.turned(self) -> Sheet {
@@ -89,37 +95,45 @@ proof fn turned_sum(sheet: Sheet, y: Point, x: Point) {
   claim sheet.turned().sum(x, y) == sheet.sum(y, x)
 }
 
-proof fn turning_changes_nothing(lower: Sheet, upper: Sheet, y: Point, x: Point) {
+proof fn turning_changes_nothing(
+  lower: Sheet,
+  y: Point,
+  x: Point,
+  upper: Sheet,
+  v: Point,
+  u: Point,
+) {
   require lower.is_whole() and upper.is_whole()
-  claim is_under(lower.turned(), upper.turned(), x, y) == is_under(lower, upper, y, x)
+  claim is_under(lower.turned(), x, y, upper.turned(), u, v) == is_under(lower, y, x, upper, v, u)
 
   turned_sum(lower, y, x)
-  turned_sum(upper, y, x)  // Both sheets are turned.
+  turned_sum(upper, v, u)  // Both sheets are turned.
 }
 
-proof fn under_across(lower: Sheet, upper: Sheet, y: Point, from: Point, x: Point, to: Point) {
+proof fn under_across(lower: Sheet, y: Point, x: Run, upper: Sheet, v: Point, u: Run) {
   require lower.is_whole() and upper.is_whole()
-  require is_straight(lower.across, from, x, to) and is_straight(upper.across, from, x, to)
-  require is_under(lower, upper, y, from) and is_under(lower, upper, y, to)
-  claim is_under(lower, upper, y, x)
+  require is_straight(lower.across, x) and is_straight(upper.across, u) and are_in_step(x, u)
+  require is_under(lower, y, x.from, upper, v, u.from) and is_under(lower, y, x.to, upper, v, u.to)
+  claim is_under(lower, y, x.at, upper, v, u.at)
 
-  if from < x {
-    sum_is_straight(lower, y, from, x, to)
-    sum_is_straight(upper, y, from, x, to)
-    (lower_weight, upper_weight) = (lower.weight(y, x), upper.weight(y, x))
-    end_is_under(lower, upper, y, from, x)
-    end_is_under(lower, upper, y, to, x)  // The blend needs both ends.
+  moving = if x.from < x.to { x } else { u }
+  if moving.from < moving.to {
+    (start_share, end_share) = (moving.to - moving.at, moving.at - moving.from)
+    sum_is_blend(lower, y, x, start_share, end_share)
+    sum_is_blend(upper, v, u, start_share, end_share)
+    end_is_under(lower, y, x.from, x.at, upper, v, u.from, u.at)
+    end_is_under(lower, y, x.to, x.at, upper, v, u.to, u.at)  // The blend needs both ends.
     blend_is_under(
-      lower.sum(y, x),
-      lower.sum_for(y, from, x),
-      lower.sum_for(y, to, x),
-      lower_weight,
-      upper.sum(y, x),
-      upper.sum_for(y, from, x),
-      upper.sum_for(y, to, x),
-      upper_weight,
-      to - x,
-      x - from,
+      lower.sum(y, x.at),
+      lower.sum_for(y, x.from, x.at),
+      lower.sum_for(y, x.to, x.at),
+      lower.weight(y, x.at),
+      upper.sum(v, u.at),
+      upper.sum_for(v, u.from, u.at),
+      upper.sum_for(v, u.to, u.at),
+      upper.weight(v, u.at),
+      start_share,
+      end_share,
     )
   }
 }
@@ -138,22 +152,47 @@ spec fn Sheet.sum_for(self, y: Point, end: Point, x: Point) -> Int {
   stretch(@across, end, x) * @sum(y, end)
 }
 
-proof fn end_is_under(lower: Sheet, upper: Sheet, y: Point, end: Point, x: Point) {
-  require lower.is_whole() and upper.is_whole() and is_under(lower, upper, y, end)
-  require lower.weight(y, x) == stretch(lower.across, end, x) * lower.weight(y, end)
-  require upper.weight(y, x) == stretch(upper.across, end, x) * upper.weight(y, end)
-  claim lower.sum_for(y, end, x) * upper.weight(y, x)
-    <= upper.sum_for(y, end, x) * lower.weight(y, x)
+proof fn end_is_under(
+  lower: Sheet,
+  y: Point,
+  x_end: Point,
+  x: Point,
+  upper: Sheet,
+  v: Point,
+  u_end: Point,
+  u: Point,
+) {
+  require lower.is_whole() and upper.is_whole() and is_under(lower, y, x_end, upper, v, u_end)
+  require lower.weight(y, x) == stretch(lower.across, x_end, x) * lower.weight(y, x_end)
+  require upper.weight(v, u) == stretch(upper.across, u_end, u) * upper.weight(v, u_end)
+  claim lower.sum_for(y, x_end, x) * upper.weight(v, u)
+    <= upper.sum_for(v, u_end, u) * lower.weight(y, x)
 
   mul_monotonic(
-    lower.sum(y, end) * upper.weight(y, end),
-    upper.sum(y, end) * lower.weight(y, end),
-    stretch(lower.across, end, x) * stretch(upper.across, end, x),
+    lower.sum(y, x_end) * upper.weight(v, u_end),
+    upper.sum(v, u_end) * lower.weight(y, x_end),
+    stretch(lower.across, x_end, x) * stretch(upper.across, u_end, u),
   )
 }
 
+// A run that stands still is any blend of its ends.
+proof fn sum_is_blend(sheet: Sheet, y: Point, x: Run, start_share: Int, end_share: Int) {
+  require sheet.is_whole() and is_straight(sheet.across, x)
+  require x.from == x.to or (start_share == x.to - x.at and end_share == x.at - x.from)
+  claim sheet.weight(y, x.at) == stretch(sheet.across, x.from, x.at) * sheet.weight(y, x.from)
+  claim sheet.weight(y, x.at) == stretch(sheet.across, x.to, x.at) * sheet.weight(y, x.to)
+  claim sheet.sum(y, x.at) * (start_share + end_share)
+    == sheet.sum_for(y, x.from, x.at) * start_share + sheet.sum_for(y, x.to, x.at) * end_share
+
+  if x.from < x.to {
+    sum_is_straight(sheet, y, x.from, x.at, x.to)
+  } else {
+    prove stretch(sheet.across, x.at, x.at) == 1
+  }
+}
+
 proof fn sum_is_straight(sheet: Sheet, y: Point, from: Point, x: Point, to: Point) {
-  require sheet.is_whole() and from < x and is_straight(sheet.across, from, x, to)
+  require sheet.is_whole() and from < x and is_straight(sheet.across, Run { from, at: x, to })
   claim sheet.weight(y, x) == stretch(sheet.across, from, x) * sheet.weight(y, from)
   claim sheet.weight(y, x) == stretch(sheet.across, to, x) * sheet.weight(y, to)
   claim sheet.sum(y, x) * ((to - x) + (x - from))
@@ -165,7 +204,9 @@ proof fn sum_is_straight(sheet: Sheet, y: Point, from: Point, x: Point, to: Poin
 }
 
 proof fn mix_is_straight(axis: Axis, values: [Int], from: Point, x: Point, to: Point) {
-  require values.size == axis.points.size and from < x and is_straight(axis, from, x, to)
+  require values.size == axis.points.size
+    and from < x
+    and is_straight(axis, Run { from, at: x, to })
 
   spec (start, span, end) = (axis.locate(from), axis.locate(x), axis.locate(to))
   spec at_start = stretch(axis, from, x) * mix(start, values)
