@@ -2,8 +2,11 @@
 import ./allowances { Allowances, Margin }
 import ./axis { Point }
 import ./grid { Spot }
-import ./sensor { stops_near }
+import ./sensor { between_stops, may_read, stops_near }
 import ./surface { Ceiling, Current, Exact, ceiling_at }
+import ./tiles { no_dip_inside_tile, spot_at, tested_with_corners }
+
+part lemmas/envelope
 
 // A ceiling with its allowances. `reduced` has the margin taken off each cell.
 pub type Envelope {
@@ -43,27 +46,73 @@ pub fn Envelope.new(ceiling: Ceiling, allowances: Allowances) -> Envelope {
 // `is_tested` says that all of them are.
 pub data Allowed { current: Exact?, is_tested: Bool }
 
+// It allows no more than `other` does, and isn't tested unless that is.
+pub spec fn Allowed.heeds(self, other: Allowed) -> Bool {
+  (other.is_tested or not @is_tested)
+    and if other.current is some(most) { @current is some(own) and not own.exceeds(most) }
+}
+
+// At this reading, the battery may truly be at that spot.
+pub spec fn Envelope.may_be_at(self, reading: Spot, truth: Spot) -> Bool {
+  may_read(@measured.temperatures, @allowances.temperature, reading.temperature, truth.temperature)
+    and may_read(@measured.charges, @allowances.charge, reading.charge, truth.charge)
+}
+
+pub spec fn Envelope.has_stop_with(self, reading: Spot, current: Exact?) -> Bool {
+  any temperature in @temperatures_near(reading.temperature) {
+    any charge in @charges_near(reading.charge) {
+      ceiling_at(@reduced, Spot { temperature, charge }) == current
+    }
+  }
+}
+
 pub fn Envelope.allowed_at(self, reading: Spot) -> Allowed {
-  temperatures = stops_near(@reduced.temperatures, @allowances.temperature, reading.temperature)
-  lowest(temperatures, temperature => @allowed_along(temperature, reading.charge))
+  claim every temperature in @temperatures_near(reading.temperature) {
+    every charge in @charges_near(reading.charge) {
+      result.heeds(@allowed_by(Spot { temperature, charge }))
+    }
+  }
+
+  claim result.current is none or @has_stop_with(reading, result.current)
+  claim result.is_tested or @has_stop_with(reading, none)
+
+  lowest(@temperatures_near(reading.temperature).map(stop => @allowed_along(stop, reading.charge)))
 }
 
 // The same, if the temperature were known exactly.
 fn Envelope.allowed_along(self, temperature: Point, reading: Point) -> Allowed {
-  lowest(stops_near(@reduced.charges, @allowances.charge, reading), charge => {
-    current = ceiling_at(@reduced, Spot { temperature, charge })
-    Allowed { current, is_tested: current is not none }
-  })
+  lowest(@charges_near(reading).map(charge => @allowed_by(Spot { temperature, charge })))
 }
 
-fn lowest(stops: [Point], allowed_by: fn(Point) -> Allowed) -> Allowed {
-  var least = Allowed { current: none, is_tested: true }
-  for stop in stops {
-    next = allowed_by(stop)
-    if not next.is_tested { least.is_tested = false }
-    current = next.current else continue
-    if least.current?.exceeds(current) else true { least.current = current }
+// The same, if the charge level were too.
+pub fn Envelope.allowed_by(self, truth: Spot) -> Allowed {
+  current = ceiling_at(@reduced, truth)
+  Allowed { current, is_tested: current is not none }
+}
+
+pub fn Envelope.temperatures_near(self, reading: Point) -> List<Point> {
+  stops_near(@reduced.temperatures, @allowances.temperature, reading)
+}
+
+pub fn Envelope.charges_near(self, reading: Point) -> List<Point> {
+  stops_near(@reduced.charges, @allowances.charge, reading)
+}
+
+fn lowest(parts: [Allowed]) -> Allowed {
+  claim every part in parts { result.heeds(part) }
+  claim result.current is none or any part in parts { part.current == result.current }
+  claim result.is_tested or any part in parts { not part.is_tested }
+
+  var least: Exact? = none, is_tested = true
+  for done, part in parts {
+    invariant every earlier in parts[..done] {
+      Allowed { current: least, is_tested }.heeds(earlier)
+    }
+
+    if not part.is_tested { is_tested = false }
+    current = part.current else continue
+    if least?.exceeds(current) else true { least = current }
   }
 
-  least
+  Allowed { current: least, is_tested }
 }
