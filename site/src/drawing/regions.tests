@@ -1,10 +1,10 @@
-import ../rules/tables { blank, ceiling_of, limits_of }
+import ../rules/tables { bare, blank, ceiling_of, limits_of }
 
 // Draws the whole plane as a single piece, five units square.
 fn drawn(limits: [List<Int>], corner: Int, region: Region) -> Text {
   check = Check(
     limits_of([0, 10], [0, 100], limits),
-    ceiling_of([0, 10], [0, 100], [[50, 50], [50, corner]]),
+    bare(ceiling_of([0, 10], [0, 100], [[50, 50], [50, corner]])),
   )
   outline(check, region, scale.across([0, 1000], 0.0, 5.0), scale.across([0, 100], 0.0, 5.0))
 }

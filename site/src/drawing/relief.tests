@@ -1,9 +1,9 @@
-import ../rules/tables { blank, ceiling_of, limits_of }
+import ../rules/tables { bare, blank, ceiling_of, limits_of }
 
 fn facets_at(degrees: Int) -> List<Facet> {
   limits = limits_of([0, 10, 20], [0, 100], [[0, 0], [50, 50], [100, 100]])
   ceiling = ceiling_of([0, 10, 20], [0, 100], [[0, 0], [40, 60], [100, blank]])
-  check = Check(limits, ceiling)
+  check = Check(limits, bare(ceiling))
   facets(Project { limits, ceiling, step: 1, slack: 20 }, check, Camera(check, degrees))
 }
 

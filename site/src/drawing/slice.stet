@@ -1,7 +1,8 @@
 // A cut through both surfaces, along one side and through one spot.
 import ../rules/check { Check, Reading, reading_at }
+import ../rules/envelope { Envelope }
 import ../rules/grid { Side, Spot }
-import ../rules/project { Project }
+import ../rules/surface { Limits }
 import ./regions { Vertex, inside }
 import ./scale { Scale, line, polygon }
 
@@ -11,13 +12,19 @@ pub data Slice { side: Side, readings: List<Reading> }
 // The commands of each path in a slice's chart.
 pub data Paths { limit: Text, ceiling: Text = "", over: Text = "", untested: Text = "" }
 
-pub fn slice_through(project: Project, check: Check, side: Side, spot: Spot) -> Slice {
+pub fn slice_through(
+  limits: Limits,
+  envelope: Envelope,
+  check: Check,
+  side: Side,
+  spot: Spot,
+) -> Slice {
   spots = match side {
     :temperature => check.temperatures.map(temperature => Spot { ..spot, temperature })
     :charge => check.charges.map(charge => Spot { ..spot, charge })
   }
 
-  Slice { side, readings: spots.map(each => reading_at(project.limits, project.ceiling, each)) }
+  Slice { side, readings: spots.map(each => reading_at(limits, envelope, each)) }
 }
 
 pub fn Slice.points(self) -> List<Int> { @readings.map(reading => Int(reading.spot.on(@side))) }

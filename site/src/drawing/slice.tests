@@ -1,10 +1,9 @@
-import ../rules/tables { at, blank, ceiling_of, limits_of }
+import ../rules/tables { at, bare, blank, ceiling_of, limits_of }
 
 test "a slice shows where the limit cuts across a dip, and where the ceiling stops" {
   limits = limits_of([0, 10], [0, 100], [[40, 40], [60, 60]])
   ceiling = ceiling_of([0, 10], [0, 20, 40, 100], [[60, 40, 60, 60], [60, 40, 60, blank]])
-  project = Project { limits, ceiling, step: 1, slack: 20 }
-  slice = slice_through(project, Check(limits, ceiling), :charge, at(5, 0))
+  slice = slice_through(limits, bare(ceiling), Check(limits, bare(ceiling)), :charge, at(5, 0))
   paths = slice.paths(scale.across([0, 1000], 0.0, 100.0), scale.across([0, 1000], 100.0, 0.0))
   expect slice.highest() == 600
   expect paths.limit == "M0.0 50.0L20.0 50.0L40.0 50.0L100.0 50.0"

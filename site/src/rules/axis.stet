@@ -126,15 +126,15 @@ pub fn Axis.locate(self, point: Point) -> Span {
   Span { low, high, low_weight: @points[high] - point, high_weight: point - @points[low] }
 }
 
-// The points of both axes, in order and once each.
-pub fn merged(one: Axis, other: Axis) -> List<Point> {
-  claim increases(result) and result.size <= one.size() + other.size()
+// The points of an axis and some others, in order and once each.
+pub fn merged(one: Axis, others: [Point]) -> List<Point> {
+  claim increases(result) and result.size <= one.size() + others.size
   claim every point in one.points { result.has(point) }
-  claim every point in other.points { result.has(point) }
-  claim every point in result { one.points.has(point) or other.points.has(point) }
+  claim every point in others { result.has(point) }
+  claim every point in result { one.points.has(point) or others.has(point) }
 
   var points = copy one.points
-  for point in other.points {
+  for point in others {
     at = points.find_where(each => each >= point) else points.size
     if points.get(at) != point { points.insert(at, point) }
   }

@@ -41,7 +41,7 @@ test "respacing keeps the ends, and refuses points that would tie" {
 }
 
 test "merging keeps each point once" {
-  expect merged(Axis([0, 100, 200]), Axis([-50, 100, 150, 300])) == [-50, 0, 100, 150, 200, 300]
+  expect merged(Axis([0, 100, 200]), [-50, 100, 150, 300]) == [-50, 0, 100, 150, 200, 300]
 }
 
 test "saved points that are out of order aren't read" {

@@ -1,187 +1,143 @@
 // The proof that checking the crossings is enough. No code in this file runs.
 //
-// The crossings cut the plane into tiles, and neither table bends inside a tile. So along any line
-// of constant temperature or charge, the gap between the two is straight from one side of a tile to
-// the other, and can't be positive in the middle unless it is at an end.
-import ./axis { Axis, Point }
+// The crossings cut the plane into tiles. As a reading moves across its tile, each of its stops
+// either stays on a point of the ceiling, or moves with the reading and passes no such point. So
+// neither the map nor the ceiling at that stop bends. Along any line of constant temperature or
+// charge, the gap between them is straight, and can't be positive in the middle unless it is at an
+// end.
 import ./check { any_crossing, verdict_at }
+import ./envelope { Envelope, no_spot_is_missed }
 import ./grid { Spot }
-import ./surface { Ceiling, Limits, ceiling_at, limit_at }
+import ./sensor { followed }
+import ./straight { Run, is_straight }
+import ./surface { Exact, Limits, ceiling_at, is_outside, limit_at }
+import ./tiles { fits, fits_inside_tile, is_side, sides, spot_at, tested_with_corners }
 
-import ./straight { Run, Sheet, is_straight, is_under, under_inside_tile }
+// If no crossing is over the allowed current, then no other reading is.
+pub proof fn no_overshoot_hides(limits: Limits, envelope: Envelope, spot: Spot) {
+  require not any_crossing(limits, envelope, :overshoots)
+  claim verdict_at(limits, envelope, spot) != :overshoots
 
-// If no crossing is over the ceiling, then no other spot is.
-pub proof fn no_overshoot_hides(limits: Limits, ceiling: Ceiling, spot: Spot) {
-  require not any_crossing(limits, ceiling, :overshoots)
-  claim verdict_at(limits, ceiling, spot) != :overshoots
-
-  if verdict_at(limits, ceiling, spot) != :untested {
-    (cold, warm) = sides(limits.temperatures, ceiling.temperatures, spot.temperature)
-    (low, high) = sides(limits.charges, ceiling.charges, spot.charge)
-    corner_is_under(limits, ceiling, spot, Spot { temperature: cold, charge: low })
-    corner_is_under(limits, ceiling, spot, Spot { temperature: cold, charge: high })
-    corner_is_under(limits, ceiling, spot, Spot { temperature: warm, charge: low })
-    corner_is_under(limits, ceiling, spot, Spot { temperature: warm, charge: high })
-    y = Run { from: cold, at: spot.temperature, to: warm }
-    x = Run { from: low, at: spot.charge, to: high }
-    under_inside_tile(limit_sheet(limits), y, x, ceiling_sheet(ceiling), y, x)
-    passes_if_under(limits, ceiling, spot)
-  }
+  under_if_corners_are(limits, envelope, spot)
 }
 
-// If no crossing is untested, then no spot is that's within the axes of either table.
-pub proof fn no_gap_hides(limits: Limits, ceiling: Ceiling, spot: Spot) {
-  require not any_crossing(limits, ceiling, :untested)
-  require is_checked(limits, ceiling, spot)
-  claim verdict_at(limits, ceiling, spot) != :untested
+// If every crossing passes, then so does every reading that's within the axes of either table.
+pub proof fn nothing_hides(limits: Limits, envelope: Envelope, spot: Spot) {
+  require not any_crossing(limits, envelope, :overshoots)
+  require not any_crossing(limits, envelope, :untested)
+  require is_checked(limits, envelope, spot)
+  claim verdict_at(limits, envelope, spot) == :passes
 
-  tested_if_corners_are(limits, ceiling, spot)
+  passes_if_corners_do(limits, envelope, spot)
 }
 
-proof fn tested_if_corners_are(limits: Limits, ceiling: Ceiling, spot: Spot) {
-  require is_checked(limits, ceiling, spot)
+// A reading passes if its own tile's corners do, whatever the other crossings say.
+pub proof fn passes_if_corners_do(limits: Limits, envelope: Envelope, spot: Spot) {
+  require is_checked(limits, envelope, spot)
   require every corner: Spot {
-    if is_corner(limits, ceiling, corner, spot) { verdict_at(limits, ceiling, corner) != :untested }
+    if is_corner(limits, envelope, corner, spot) { verdict_at(limits, envelope, corner) == :passes }
   }
 
-  claim verdict_at(limits, ceiling, spot) != :untested
+  claim verdict_at(limits, envelope, spot) == :passes
 
-  (cold, warm) = sides(limits.temperatures, ceiling.temperatures, spot.temperature)
-  (low, high) = sides(limits.charges, ceiling.charges, spot.charge)
-  prove verdict_at(limits, ceiling, Spot { temperature: cold, charge: low }) != :untested
-  prove verdict_at(limits, ceiling, Spot { temperature: cold, charge: high }) != :untested
-  prove verdict_at(limits, ceiling, Spot { temperature: warm, charge: low }) != :untested
-  prove verdict_at(limits, ceiling, Spot { temperature: warm, charge: high }) != :untested
+  no_gap_hides(limits, envelope, spot)
+  under_if_corners_are(limits, envelope, spot)
+}
 
-  // The cells that the spot is interpolated from are among those of its tile's corners.
-  (rows, columns) = (ceiling.temperatures, ceiling.charges)
-  prove rows.locate(spot.temperature).low == rows.locate(cold).low
-    and rows.locate(spot.temperature).high == rows.locate(warm).high
-    and columns.locate(spot.charge).low == columns.locate(low).low
-    and columns.locate(spot.charge).high == columns.locate(high).high
+// A reading has no untested spot unless a crossing at a corner of its tile has one.
+pub proof fn no_gap_hides(limits: Limits, envelope: Envelope, spot: Spot) {
+  require is_checked(limits, envelope, spot)
+  require every corner: Spot {
+    if is_corner(limits, envelope, corner, spot) { envelope.allowed_at(corner).is_tested }
+  }
+
+  claim envelope.allowed_at(spot).is_tested
+
+  (y, x) = tile_of(limits, envelope, spot)
+  prove envelope.allowed_at(spot_at(y.from, x.from)).is_tested
+  prove envelope.allowed_at(spot_at(y.to, x.to)).is_tested
+  if not envelope.allowed_at(spot).is_tested {
+    (v, u) = tile_of_stop(limits, envelope, spot, envelope.stop_with(spot, none))
+    no_spot_is_missed(envelope, spot_at(y.from, x.from), spot_at(v.from, u.from))
+    no_spot_is_missed(envelope, spot_at(y.from, x.to), spot_at(v.from, u.to))
+    no_spot_is_missed(envelope, spot_at(y.to, x.from), spot_at(v.to, u.from))
+    no_spot_is_missed(envelope, spot_at(y.to, x.to), spot_at(v.to, u.to))
+    tested_with_corners(envelope.reduced, v, u)
+  }
+}
+
+proof fn under_if_corners_are(limits: Limits, envelope: Envelope, spot: Spot) {
+  require every corner: Spot {
+    if is_corner(limits, envelope, corner, spot) {
+      verdict_at(limits, envelope, corner) != :overshoots
+    }
+  }
+
+  claim verdict_at(limits, envelope, spot) != :overshoots
+
+  allowed = envelope.allowed_at(spot).current
+  if allowed is not none {
+    (y, x) = tile_of(limits, envelope, spot)
+    (v, u) = tile_of_stop(limits, envelope, spot, envelope.stop_with(spot, allowed))
+    tested_with_corners(envelope.reduced, v, u)
+    fits_wherever_it_is(limits, envelope, spot_at(y.from, x.from), spot_at(v.from, u.from))
+    fits_wherever_it_is(limits, envelope, spot_at(y.from, x.to), spot_at(v.from, u.to))
+    fits_wherever_it_is(limits, envelope, spot_at(y.to, x.from), spot_at(v.to, u.from))
+    fits_wherever_it_is(limits, envelope, spot_at(y.to, x.to), spot_at(v.to, u.to))
+    fits_inside_tile(limits, y, x, envelope.reduced, v, u)
+  }
+}
+
+// A reading that doesn't overshoot is under the reduced ceiling at any tested spot that it may be.
+pub proof fn fits_wherever_it_is(limits: Limits, envelope: Envelope, reading: Spot, truth: Spot) {
+  require verdict_at(limits, envelope, reading) != :overshoots
+  require envelope.may_be_at(reading, truth) and ceiling_at(envelope.reduced, truth) is not none
+  claim fits(limits, reading, envelope.reduced, truth)
+
+  no_spot_is_missed(envelope, reading, truth)
+  if envelope.allowed_at(reading).current is some(allowed)
+      and ceiling_at(envelope.reduced, truth) is some(tested) {
+    order_is_passed_on(limit_at(limits, reading), allowed, tested)
+  }
+}
+
+pub proof fn order_is_passed_on(low: Exact, middle: Exact, high: Exact) {
+  require not low.exceeds(middle) and not middle.exceeds(high)
+  claim not low.exceeds(high)
 }
 
 // The spot is within the axes of one table or the other, in each direction.
-pub spec fn is_checked(limits: Limits, ceiling: Ceiling, spot: Spot) -> Bool {
+pub spec fn is_checked(limits: Limits, envelope: Envelope, spot: Spot) -> Bool {
+  ceiling = envelope.measured
   (limits.temperatures.covers(spot.temperature) or ceiling.temperatures.covers(spot.temperature))
     and (limits.charges.covers(spot.charge) or ceiling.charges.covers(spot.charge))
 }
 
-// `side` is a point of either axis, and no other comes between it and `point`.
-pub spec fn is_side(one: Axis, other: Axis, side: Point, point: Point) -> Bool {
-  (one.points + other.points).has(side)
-    and every at in one.points + other.points { not (side < at <= point or point <= at < side) }
+pub spec fn is_corner(limits: Limits, envelope: Envelope, corner: Spot, spot: Spot) -> Bool {
+  is_side(limits.temperatures.points + envelope.temperatures, corner.temperature, spot.temperature)
+    and is_side(limits.charges.points + envelope.charges, corner.charge, spot.charge)
 }
 
-pub spec fn is_corner(limits: Limits, ceiling: Ceiling, corner: Spot, spot: Spot) -> Bool {
-  is_side(limits.temperatures, ceiling.temperatures, corner.temperature, spot.temperature)
-    and is_side(limits.charges, ceiling.charges, corner.charge, spot.charge)
-}
+spec fn tile_of(limits: Limits, envelope: Envelope, spot: Spot) -> (Run, Run) {
+  require is_checked(limits, envelope, spot)
+  claim is_straight(limits.temperatures, result.0) and is_straight(limits.charges, result.1)
 
-// A spot passes if its own tile's corners do, whatever the other crossings say.
-pub proof fn passes_if_corners_do(limits: Limits, ceiling: Ceiling, spot: Spot) {
-  require is_checked(limits, ceiling, spot)
-  require every corner: Spot {
-    if is_corner(limits, ceiling, corner, spot) { verdict_at(limits, ceiling, corner) == :passes }
-  }
-
-  claim verdict_at(limits, ceiling, spot) == :passes
-
-  (cold, warm) = sides(limits.temperatures, ceiling.temperatures, spot.temperature)
-  (low, high) = sides(limits.charges, ceiling.charges, spot.charge)
-  passes_if_under(limits, ceiling, Spot { temperature: cold, charge: low })
-  passes_if_under(limits, ceiling, Spot { temperature: cold, charge: high })
-  passes_if_under(limits, ceiling, Spot { temperature: warm, charge: low })
-  passes_if_under(limits, ceiling, Spot { temperature: warm, charge: high })
-  y = Run { from: cold, at: spot.temperature, to: warm }
-  x = Run { from: low, at: spot.charge, to: high }
-  under_inside_tile(limit_sheet(limits), y, x, ceiling_sheet(ceiling), y, x)
-  tested_if_corners_are(limits, ceiling, spot)
-  passes_if_under(limits, ceiling, spot)  // It's tested and under, so it passes.
-}
-
-// The nearest points of either axis on each side of `point`, which are both `point` if it's one.
-spec fn sides(one: Axis, other: Axis, point: Point) -> (Point, Point) {
-  opaque
-
-  require one.covers(point) or other.covers(point)
-  claim is_straight(one, Run { from: result.0, at: point, to: result.1 })
-    and is_straight(other, Run { from: result.0, at: point, to: result.1 })
-  claim is_side(one, other, result.0, point) and is_side(one, other, result.1, point)
-
-  points = one.points + other.points
   (
-    points.filter(at => at <= point).max() else point,
-    points.filter(at => at >= point).min() else point,
+    sides(limits.temperatures.points + envelope.temperatures, spot.temperature),
+    sides(limits.charges.points + envelope.charges, spot.charge),
   )
 }
 
-spec fn limit_sheet(limits: Limits) -> Sheet {
-  claim result.is_whole()
+// Where one of a reading's stops goes, as the reading moves about its tile.
+spec fn tile_of_stop(limits: Limits, envelope: Envelope, spot: Spot, stop: Spot) -> (Run, Run) {
+  require not is_outside(envelope.measured, spot)
+  require envelope.temperatures_near(spot.temperature).has(stop.temperature)
+  require envelope.charges_near(spot.charge).has(stop.charge)
 
-  values = limits.rows.map(row => row.map(cell => Int(cell.current)))
-  Sheet { down: limits.temperatures, across: limits.charges, values }
-}
-
-// The zero that stands for an untested cell never has a share in a tested spot.
-spec fn ceiling_sheet(ceiling: Ceiling) -> Sheet {
-  claim result.is_whole()
-
-  values = ceiling.rows.map(row => row.map(cell => Int(cell else 0)))
-  Sheet { down: ceiling.temperatures, across: ceiling.charges, values }
-}
-
-// The code's interpolation is the textbook's.
-proof fn limit_is_bilinear(limits: Limits, spot: Spot) {
-  claim limit_at(limits, spot).sum == limit_sheet(limits).sum(spot.temperature, spot.charge)
-  claim limit_at(limits, spot).weight == limit_sheet(limits).weight(spot.temperature, spot.charge)
-}
-
-proof fn ceiling_is_bilinear(ceiling: Ceiling, spot: Spot) {
-  claim if ceiling_at(ceiling, spot) is some(tested) {
-    tested.sum == ceiling_sheet(ceiling).sum(spot.temperature, spot.charge)
-      and tested.weight == ceiling_sheet(ceiling).weight(spot.temperature, spot.charge)
-  }
-}
-
-proof fn passes_if_under(limits: Limits, ceiling: Ceiling, spot: Spot) {
-  require verdict_at(limits, ceiling, spot) != :untested
-  claim (verdict_at(limits, ceiling, spot) == :passes) == is_under(
-    limit_sheet(limits),
-    spot.temperature,
-    spot.charge,
-    ceiling_sheet(ceiling),
-    spot.temperature,
-    spot.charge,
+  (y, x) = tile_of(limits, envelope, spot)
+  (ceiling, errors) = (envelope.measured, envelope.allowances)
+  (
+    followed(ceiling.temperatures, errors.temperature, envelope.temperatures, y, stop.temperature),
+    followed(ceiling.charges, errors.charge, envelope.charges, x, stop.charge),
   )
-
-  limit_is_bilinear(limits, spot)
-  ceiling_is_bilinear(ceiling, spot)
-}
-
-// A corner of a tested spot's tile is tested too, so if it isn't over the ceiling, it's under.
-proof fn corner_is_under(limits: Limits, ceiling: Ceiling, spot: Spot, corner: Spot) {
-  require not any_crossing(limits, ceiling, :overshoots)
-  require verdict_at(limits, ceiling, spot) != :untested
-  require (limits.temperatures.points + ceiling.temperatures.points).has(corner.temperature)
-  require (limits.charges.points + ceiling.charges.points).has(corner.charge)
-  require uses_no_more(ceiling.temperatures, corner.temperature, spot.temperature)
-  require uses_no_more(ceiling.charges, corner.charge, spot.charge)
-  claim is_under(
-    limit_sheet(limits),
-    corner.temperature,
-    corner.charge,
-    ceiling_sheet(ceiling),
-    corner.temperature,
-    corner.charge,
-  )
-
-  passes_if_under(limits, ceiling, corner)
-}
-
-// Interpolating at `side` reads none but the points that interpolating at `point` does.
-spec fn uses_no_more(axis: Axis, side: Point, point: Point) -> Bool {
-  (inner, outer) = (axis.locate(side), axis.locate(point))
-  axis.covers(side)
-    and [inner.low, inner.high].all(index => index == outer.low or index == outer.high)
 }

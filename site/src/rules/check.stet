@@ -1,44 +1,49 @@
-// Compares the limits with the ceiling at every crossing of both tables' axis points. Why that's
-// enough for all the spots between the crossings is proved in between.stet.
+// Compares the limits with the allowed current at every crossing of their points and the
+// envelope's. Why that's enough for all the readings between is proved in between.stet.
 import ./axis { Point, increases, max_points }
+import ./envelope { Allowed, Envelope }
 import ./grid { Side, Spot }
-import ./surface { Ceiling, Exact, Limits, ceiling_at, limit_at }
+import ./surface { Exact, Limits, ceiling_at, limit_at }
 
 part lemmas/check
 
 pub type Verdict = passes | untested | overshoots
 
-// What both tables say at one spot.
-pub data Reading { spot: Spot, limit: Exact, ceiling: Exact? }
+// What both tables say at one spot, and what's allowed when the vehicle reads that it's there.
+pub data Reading { spot: Spot, limit: Exact, ceiling: Exact?, allowed: Allowed }
 
-pub fn reading_at(limits: Limits, ceiling: Ceiling, spot: Spot) -> Reading {
-  claim result.spot == spot
-  claim result.limit == limit_at(limits, spot) and result.ceiling == ceiling_at(ceiling, spot)
+pub fn reading_at(limits: Limits, envelope: Envelope, spot: Spot) -> Reading {
+  claim result.spot == spot and result.allowed == envelope.allowed_at(spot)
+  claim result.limit == limit_at(limits, spot)
+    and result.ceiling == ceiling_at(envelope.measured, spot)
 
-  Reading { spot, limit: limit_at(limits, spot), ceiling: ceiling_at(ceiling, spot) }
+  Reading {
+    spot,
+    limit: limit_at(limits, spot),
+    ceiling: ceiling_at(envelope.measured, spot),
+    allowed: envelope.allowed_at(spot),
+  }
 }
 
-// A limit may equal the ceiling. An untested spot doesn't pass, even with a limit of zero.
+// A limit may equal the allowed current. A reading that may be at an untested spot doesn't pass,
+// even with a limit of zero.
 pub fn Reading.verdict(self) -> Verdict {
-  ceiling = @ceiling else return :untested
-  if @limit.exceeds(ceiling) { :overshoots } else { :passes }
+  if @allowed.current is some(allowed) and @limit.exceeds(allowed) { return :overshoots }
+  if @allowed.is_tested { :passes } else { :untested }
 }
 
 pub fn Reading.highest(self) -> Int { max(@limit.rounded_up(), @ceiling?.rounded_up() else 0) }
 
-pub fn verdict_at(limits: Limits, ceiling: Ceiling, spot: Spot) -> Verdict {
-  claim (result == :untested)
-    == (surface.is_outside(ceiling, spot) or surface.is_beside_untested(ceiling, spot))
-
-  reading_at(limits, ceiling, spot).verdict()
+pub fn verdict_at(limits: Limits, envelope: Envelope, spot: Spot) -> Verdict {
+  reading_at(limits, envelope, spot).verdict()
 }
 
-// Whether any spot with a temperature from either table, and a charge level from either table,
+// Whether any reading whose temperature and charge level are each the map's or the envelope's
 // gets this verdict.
-pub spec fn any_crossing(limits: Limits, ceiling: Ceiling, verdict: Verdict) -> Bool {
-  any temperature in limits.temperatures.points + ceiling.temperatures.points {
-    any charge in limits.charges.points + ceiling.charges.points {
-      verdict_at(limits, ceiling, Spot { temperature, charge }) == verdict
+pub spec fn any_crossing(limits: Limits, envelope: Envelope, verdict: Verdict) -> Bool {
+  any temperature in limits.temperatures.points + envelope.temperatures {
+    any charge in limits.charges.points + envelope.charges {
+      verdict_at(limits, envelope, Spot { temperature, charge }) == verdict
     }
   }
 }
@@ -50,8 +55,8 @@ pub type Check {
   pub readonly readings: List<List<Reading>>,
   pub readonly verdict: Verdict,
 }
-  claim 2 <= @temperatures.size <= 2 * max_points and increases(@temperatures)
-  claim 2 <= @charges.size <= 2 * max_points and increases(@charges)
+  claim 2 <= @temperatures.size <= 4 * max_points and increases(@temperatures)
+  claim 2 <= @charges.size <= 4 * max_points and increases(@charges)
   claim @readings.size == @temperatures.size
   claim every row in @readings { row.size == @charges.size }
   claim every row, temperature in @temperatures {
@@ -64,13 +69,13 @@ pub type Check {
     every reading in row { reading.verdict() == :passes }
   }
 
-// It has the points of both tables and no others, and what both tables say at each crossing.
-pub spec fn Check.is_of(self, limits: Limits, ceiling: Ceiling) -> Bool {
-  is_same_set(@temperatures, limits.temperatures.points + ceiling.temperatures.points)
-    and is_same_set(@charges, limits.charges.points + ceiling.charges.points)
+// It has the points of the map and the envelope and no others, and the reading at each crossing.
+pub spec fn Check.is_of(self, limits: Limits, envelope: Envelope) -> Bool {
+  is_same_set(@temperatures, limits.temperatures.points + envelope.temperatures)
+    and is_same_set(@charges, limits.charges.points + envelope.charges)
     and every row, temperature in @temperatures {
       every column, charge in @charges {
-        @readings[row][column] == reading_at(limits, ceiling, Spot { temperature, charge })
+        @readings[row][column] == reading_at(limits, envelope, Spot { temperature, charge })
       }
     }
 }
@@ -83,21 +88,21 @@ pub spec fn is_same_set(one: [Point], other: [Point]) -> Bool {
   (every point in one { other.has(point) }) and every point in other { one.has(point) }
 }
 
-pub fn Check.new(limits: Limits, ceiling: Ceiling) -> Check {
-  claim result.is_of(limits, ceiling)
-  claim (result.verdict == :overshoots) == any_crossing(limits, ceiling, :overshoots)
+pub fn Check.new(limits: Limits, envelope: Envelope) -> Check {
+  claim result.is_of(limits, envelope)
+  claim (result.verdict == :overshoots) == any_crossing(limits, envelope, :overshoots)
   claim (result.verdict == :passes)
-    == (not any_crossing(limits, ceiling, :overshoots)
-      and not any_crossing(limits, ceiling, :untested))
+    == (not any_crossing(limits, envelope, :overshoots)
+      and not any_crossing(limits, envelope, :untested))
 
-  temperatures = axis.merged(limits.temperatures, ceiling.temperatures)
-  charges = axis.merged(limits.charges, ceiling.charges)
+  temperatures = axis.merged(limits.temperatures, envelope.temperatures)
+  charges = axis.merged(limits.charges, envelope.charges)
   readings = temperatures.map(temperature => {
-    charges.map(charge => reading_at(limits, ceiling, Spot { temperature, charge }))
+    charges.map(charge => reading_at(limits, envelope, Spot { temperature, charge }))
   })
 
-  proof covers_every_crossing(limits, ceiling, temperatures, charges, readings, :overshoots)
-  proof covers_every_crossing(limits, ceiling, temperatures, charges, readings, :untested)
+  proof covers_every_crossing(limits, envelope, temperatures, charges, readings, :overshoots)
+  proof covers_every_crossing(limits, envelope, temperatures, charges, readings, :untested)
   Check { temperatures, charges, readings, verdict: worst_of(readings) }
 }
 

@@ -1,6 +1,7 @@
 // The table as the controller gets it, in whole steps of current.
-import ./between { no_gap_hides, no_overshoot_hides }
+import ./between { nothing_hides, no_overshoot_hides }
 import ./check { Check, any_crossing, verdict_at }
+import ./envelope { Envelope }
 import ./grid { Spot }
 import ./lowering { lowering_adds_no_overshoot }
 import ./project
@@ -25,51 +26,52 @@ pub type Export {
 
 pub fn Export.has_passed(self) -> Bool { not @is_made_up and not @is_untested }
 
-pub fn Export.new(limits: Limits, ceiling: Ceiling, step: Step) -> Export {
-  claim fails == any_crossing(limits, ceiling, :overshoots)
+pub fn Export.new(limits: Limits, envelope: Envelope, step: Step) -> Export {
+  claim fails == any_crossing(limits, envelope, :overshoots)
   claim if succeeds {
     result.step == step and is_rounded_down(limits, result.limits, step)
   }
 
   claim if succeeds {
-    result.is_made_up == project.is_made_up(ceiling)
-      and result.is_untested == any_crossing(limits, ceiling, :untested)
+    result.is_made_up == project.is_made_up(envelope.measured)
+      and result.is_untested == any_crossing(limits, envelope, :untested)
   }
 
-  claim if succeeds { result.has_range_of(ceiling) }
+  claim if succeeds { result.has_range_of(envelope.measured) }
 
   // Whatever the rules above say, the vehicle is never told to charge above a tested ceiling, and
   // is only told that a map is tested if all of it is.
   claim every spot: Spot {
-    if succeeds { verdict_at(result.limits, ceiling, spot) != :overshoots }
+    if succeeds { verdict_at(result.limits, envelope, spot) != :overshoots }
   }
 
   claim every spot: Spot {
     if succeeds and not result.is_untested and is_on_map(limits, spot) {
-      verdict_at(result.limits, ceiling, spot) == :passes
+      verdict_at(result.limits, envelope, spot) == :passes
     }
   }
 
-  verdict = Check(limits, ceiling).verdict
+  verdict = Check(limits, envelope).verdict
   if verdict == :overshoots { fail Overshoots {} }
   rounded = rounded_down(limits, step)
-  prove every spot: Spot { verdict_at(rounded, ceiling, spot) != :overshoots } by {
-    no_overshoot_hides(limits, ceiling, spot)
-    lowering_adds_no_overshoot(limits, rounded, ceiling, spot)
+  prove every spot: Spot { verdict_at(rounded, envelope, spot) != :overshoots } by {
+    no_overshoot_hides(limits, envelope, spot)
+    lowering_adds_no_overshoot(limits, rounded, envelope, spot)
   }
 
   prove every spot: Spot {
     if verdict == :passes and is_on_map(limits, spot) {
-      verdict_at(rounded, ceiling, spot) != :untested
+      verdict_at(rounded, envelope, spot) != :untested
     }
   } by {
-    no_gap_hides(limits, ceiling, spot)
+    nothing_hides(limits, envelope, spot)
   }
 
+  ceiling = envelope.measured
   Export {
     limits: rounded,
     step,
-    is_made_up: project.is_made_up(ceiling),
+    is_made_up: project.is_made_up(envelope.measured),
     is_untested: verdict == :untested,
     first: ceiling.spot(0, 0),
     last: ceiling.spot(ceiling.whole().bottom, ceiling.whole().right),

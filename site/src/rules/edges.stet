@@ -1,6 +1,8 @@
 // What a map still allows beyond the ceiling, where the controller holds its edge's currents.
+import ./allowances { Allowances }
 import ./axis { Point }
 import ./check { any_crossing, verdict_at }
+import ./envelope { Envelope }
 import ./grid { Side, Spot }
 import ./surface { Ceiling, Current, Limits, limit_at }
 
@@ -17,7 +19,7 @@ pub data Overrun { edge: Edge, point: Point, current: Current }
 // It's none if the map doesn't charge beyond that edge, or a battery can't get there. A map that
 // passes is within the ceiling's axes, so it's the map's own edge that's held.
 pub fn overrun_at(limits: Limits, ceiling: Ceiling, edge: Edge) -> Overrun? {
-  spec is_within = not any_crossing(limits, ceiling, :untested)
+  spec is_within = not any_crossing(limits, Envelope(ceiling, Allowances {}), :untested)
 
   // The map never allows more there than she's told, or anything if she's told nothing.
   claim every spot: Spot {
@@ -79,13 +81,17 @@ fn highest_along(limits: Limits, edge: Edge) -> Current {
 }
 
 proof fn edge_is_held(limits: Limits, ceiling: Ceiling, edge: Edge, spot: Spot) {
-  require not any_crossing(limits, ceiling, :untested) and is_beyond(ceiling, edge, spot)
+  require not any_crossing(limits, Envelope(ceiling, Allowances {}), :untested)
+    and is_beyond(ceiling, edge, spot)
   claim limit_at(limits, spot).sum <= highest_along(limits, edge) * limit_at(limits, spot).weight
 
   // The map's corners are tested, so the spot is past the map's edge too.
-  prove verdict_at(limits, ceiling, limits.spot(0, 0)) != :untested
-  prove verdict_at(limits, ceiling, limits.spot(limits.whole().bottom, limits.whole().right))
-    != :untested
+  prove verdict_at(limits, Envelope(ceiling, Allowances {}), limits.spot(0, 0)) != :untested
+  prove verdict_at(
+    limits,
+    Envelope(ceiling, Allowances {}),
+    limits.spot(limits.whole().bottom, limits.whole().right),
+  ) != :untested
 
   blend_is_bounded(limits, spot, highest_along(limits, edge))
 }

@@ -1,20 +1,26 @@
 // The current that's allowed at a reading, once the errors and the margin are taken into account.
 import ./allowances { Allowances, Margin }
-import ./axis { Point }
+import ./axis { Point, max_points }
 import ./grid { Spot }
-import ./sensor { between_stops, may_read, stops_near }
-import ./surface { Ceiling, Current, Exact, ceiling_at }
+import ./sensor { are_bends, bends_of, between_stops, may_read, stops_near }
+import ./surface { Ceiling, Current, Exact, ceiling_at, is_outside }
 import ./tiles { no_dip_inside_tile, spot_at, tested_with_corners }
 
 part lemmas/envelope
 
-// A ceiling with its allowances. `reduced` has the margin taken off each cell.
+// A ceiling with its allowances. `reduced` has the margin taken off each cell. `temperatures` and
+// `charges` are the readings at which a map has to be checked, besides its own points.
 pub type Envelope {
   pub readonly measured: Ceiling,
   pub readonly reduced: Ceiling,
   pub readonly allowances: Allowances,
+  pub readonly temperatures: List<Point>,
+  pub readonly charges: List<Point>,
 }
   claim is_reduced(@measured, @reduced, @allowances.margin)
+  claim are_bends(@temperatures, @measured.temperatures, @allowances.temperature)
+  claim are_bends(@charges, @measured.charges, @allowances.charge)
+  claim @temperatures.size <= 3 * max_points and @charges.size <= 3 * max_points
 
 // A blank cell stays blank, and any other has the highest current that leaves the margin spare.
 pub spec fn is_reduced(measured: Ceiling, reduced: Ceiling, margin: Margin) -> Bool {
@@ -39,12 +45,18 @@ pub fn Envelope.new(ceiling: Ceiling, allowances: Allowances) -> Envelope {
     ceiling.rows[row][column].map(current => Current(current * (1000 - allowances.margin) / 1000))
   })
 
-  Envelope { measured: ceiling, reduced, allowances }
+  Envelope {
+    measured: ceiling,
+    reduced,
+    allowances,
+    temperatures: bends_of(ceiling.temperatures, allowances.temperature),
+    charges: bends_of(ceiling.charges, allowances.charge),
+  }
 }
 
 // What some spots allow. `current` is the lowest reduced ceiling of those that are tested, and
 // `is_tested` says that all of them are.
-pub data Allowed { current: Exact?, is_tested: Bool }
+pub data Allowed { current: Exact?, is_tested: Bool } where current is not none or not is_tested
 
 // It allows no more than `other` does, and isn't tested unless that is.
 pub spec fn Allowed.heeds(self, other: Allowed) -> Bool {
@@ -75,6 +87,7 @@ pub fn Envelope.allowed_at(self, reading: Spot) -> Allowed {
 
   claim result.current is none or @has_stop_with(reading, result.current)
   claim result.is_tested or @has_stop_with(reading, none)
+  claim if is_outside(@measured, reading) { result.current is none and not result.is_tested }
 
   lowest(@temperatures_near(reading.temperature).map(stop => @allowed_along(stop, reading.charge)))
 }
@@ -99,6 +112,7 @@ pub fn Envelope.charges_near(self, reading: Point) -> List<Point> {
 }
 
 fn lowest(parts: [Allowed]) -> Allowed {
+  require parts.size > 0
   claim every part in parts { result.heeds(part) }
   claim result.current is none or any part in parts { part.current == result.current }
   claim result.is_tested or any part in parts { not part.is_tested }
@@ -106,7 +120,7 @@ fn lowest(parts: [Allowed]) -> Allowed {
   var least: Exact? = none, is_tested = true
   for done, part in parts {
     invariant every earlier in parts[..done] {
-      Allowed { current: least, is_tested }.heeds(earlier)
+      if earlier.current is some(most) { least is some(own) and not own.exceeds(most) }
     }
 
     if not part.is_tested { is_tested = false }

@@ -13,28 +13,29 @@ pub table Kind | label: Str {
   unused       | "Unused"
 }
 
-// Capacity counts as unused where more than this percentage of the ceiling is left.
+// Capacity counts as unused where more than this percentage of the allowed current is left.
 pub type Slack = Int where 1 <= it <= 99
 
 pub fn kind_of(reading: Reading, slack: Slack) -> Kind? {
   claim (result == :overshoot) == (reading.verdict() == :overshoots)
   claim (result == :untested) == (reading.verdict() == :untested)
 
-  ceiling = reading.ceiling else return :untested
-  if reading.limit.exceeds(ceiling) { return :overshoot }
-  used = i128(reading.limit.sum * ceiling.weight) * 100
-  allowed = i128(ceiling.sum * reading.limit.weight) * (100 - slack)
+  if reading.verdict() == :overshoots { return :overshoot }
+  (some(most), true) = (reading.allowed.current, reading.allowed.is_tested) else return :untested
+  used = i128(reading.limit.sum * most.weight) * 100
+  allowed = i128(most.sum * reading.limit.weight) * (100 - slack)
   if used < allowed { :unused } else { none }
 }
 
-// How far the limit is under the ceiling, in tenths of an amp. It rounds down, so even the smallest
-// overshoot shows as one.
+// How far the limit is under the allowed current, in tenths of an amp. It rounds down, so even the
+// smallest overshoot shows as one.
 pub fn margin_of(reading: Reading) -> Int? {
   claim (result is none) == (reading.verdict() == :untested)
   claim if result is some(margin) { (margin < 0) == (reading.verdict() == :overshoots) }
 
-  (limit, ceiling) = (reading.limit, try reading.ceiling)
-  (ceiling.sum * limit.weight - limit.sum * ceiling.weight).floor_div(limit.weight * ceiling.weight)
+  if reading.verdict() == :untested { return none }
+  (limit, allowed) = (reading.limit, try reading.allowed.current)
+  (allowed.sum * limit.weight - limit.sum * allowed.weight).floor_div(limit.weight * allowed.weight)
 }
 
 // `from` and `to` are the corners of the smallest box around its crossings. `is_hidden` says that

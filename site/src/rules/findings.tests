@@ -1,12 +1,12 @@
 import ./check { reading_at }
 import ./resample
-import ./tables { at, blank, ceiling_of, limits_of, random_ceiling, random_limits }
+import ./tables { at, bare, blank, ceiling_of, limits_of, random_ceiling, random_limits }
 
 fn flat(amps: Int) -> Limits { limits_of([0, 20], [0, 100], [[amps, amps], [amps, amps]]) }
 
 test "separate dips are separate findings, the worst first" {
   ceiling = ceiling_of([0, 20], [0, 20, 50, 80, 100], [[50, 45, 50, 40, 50], [50, 50, 50, 30, 50]])
-  found = findings_of(Check(flat(50), ceiling), flat(50), 20)
+  found = findings_of(Check(flat(50), bare(ceiling)), flat(50), 20)
   expect found.map(it => (it.kind, it.worst.spot, margin_of(it.worst), it.is_hidden))
     == [(:overshoot, at(20, 80), -200, true), (:overshoot, at(0, 20), -50, true)]
   expect (found[0].from, found[0].to) == (at(0, 80), at(20, 80))
@@ -14,29 +14,30 @@ test "separate dips are separate findings, the worst first" {
 
 test "overshoots come before untested regions, and those before unused capacity" {
   ceiling = ceiling_of([0, 20], [0, 100], [[99, blank], [50, 40]])
-  found = findings_of(Check(flat(50), ceiling), flat(50), 20)
+  found = findings_of(Check(flat(50), bare(ceiling)), flat(50), 20)
   expect found.map(it => (it.kind, it.is_hidden))
     == [(:overshoot, false), (:untested, false), (:unused, false)]
 }
 
 test "capacity is unused only past the slack" {
   ceiling = ceiling_of([0, 20], [0, 100], [[100, 100], [100, 100]])
-  expect kind_of(reading_at(flat(80), ceiling, at(5, 5)), 20) is none
-  expect kind_of(reading_at(flat(79), ceiling, at(5, 5)), 20) == :unused
+  expect kind_of(reading_at(flat(80), bare(ceiling), at(5, 5)), 20) is none
+  expect kind_of(reading_at(flat(79), bare(ceiling), at(5, 5)), 20) == :unused
 }
 
 test "an overshoot of less than a tenth doesn't show as zero" {
   limits = limits_of([0, 100], [0, 100], [[10, 10], [11, 11]])
   ceiling = ceiling_of([0, 100], [0, 100], [[10, 10], [10, 10]])
-  expect margin_of(reading_at(limits, ceiling, at(1, 0))) == -1
+  expect margin_of(reading_at(limits, bare(ceiling), at(1, 0))) == -1
 }
 
 test "the share that's used is weighted by area, and leaves out overshoots and untested tiles" {
   // The first tile has 20 * 50 of 20 * 50, and the second 80 * 50 of 80 * 100.
   ceiling = ceiling_of([0, 20, 30], [0, 20, 100], [[50, 50, 150], [50, 50, 150], [blank, blank, 9]])
-  expect percent_used(Check(flat(50), ceiling))?.to_fixed(1) == "55.6"
-  expect percent_used(Check(flat(999), ceiling)) == 100.0
-  expect percent_used(Check(flat(50), ceiling_of([0, 20], [0, 100], [[1, 1], [1, blank]]))) is none
+  expect percent_used(Check(flat(50), bare(ceiling)))?.to_fixed(1) == "55.6"
+  expect percent_used(Check(flat(999), bare(ceiling))) == 100.0
+  expect percent_used(Check(flat(50), bare(ceiling_of([0, 20], [0, 100], [[1, 1], [1, blank]]))))
+    is none
 }
 
 // A slow way to find the regions: each crossing takes the lowest label of its like neighbors, until
@@ -73,7 +74,7 @@ test "each region is one finding, with its own box and its worst crossing" (
   slack: Slack,
 ) {
   limits = random_limits(seed)
-  check = Check(limits, random_ceiling(seed))
+  check = Check(limits, bare(random_ceiling(seed)))
   (found, regions) = (findings_of(check, limits, slack), plain_regions(check, slack))
   expect found.size == regions.size
   for region in regions {

@@ -1,13 +1,13 @@
 import ./controller { Overshoots, Step }
 import ./grid
 import ./surface { Ceiling, Cell, Limits, max_current }
-import ./tables { Length, blank, ceiling_of, limits_of, scattered_limits }
+import ./tables { Length, bare, blank, ceiling_of, limits_of, scattered_limits }
 
 fn limits() -> Limits { limits_of([-10, 25], [0, 100], [[2, 5], [149, 44]]) }
 fn ceiling(corner: Int) -> Ceiling { ceiling_of([-10, 25], [0, 100], [[9, 9], [9999, corner]]) }
 
 test "the CSV has whole steps, rounded down" {
-  table = Export(limits(), ceiling(44), 25)
+  table = Export(limits(), bare(ceiling(44)), 25)
   expect file_name(table, :csv) == "charge-limits.csv"
   units = "steps of 2500 mA by 0.1 degC (down) and 0.1 % (across)"
   rule = "Charging must be stopped outside the ceiling's range of -10 to 25 degC and 0 to 100 %"
@@ -15,7 +15,7 @@ test "the CSV has whole steps, rounded down" {
 }
 
 test "the header has the same numbers" {
-  lines = write(Export(limits(), ceiling(44), 25), :header).lines()
+  lines = write(Export(limits(), bare(ceiling(44)), 25), :header).lines()
   expect lines[3].starts_with("/* Passed")
   expect lines[5] == "#define CHARGE_LIMIT_STEP_MA 2500"
   expect lines[15] == `static const int16_t charge_limit_temperatures[2] = { -100, 250 };`
@@ -26,7 +26,7 @@ test "the header has the same numbers" {
 
 test "steps that don't fit in 16 bits get a wider type" {
   high = limits_of([-10, 25], [0, 100], [[0, 0], [6554, 0]])
-  expect write(Export(high, ceiling(44), 1), :header).contains("uint32_t charge_limit_steps")
+  expect write(Export(high, bare(ceiling(44)), 1), :header).contains("uint32_t charge_limit_steps")
 }
 
 test "the wider type begins at 65,536 steps, in any cell" {
@@ -37,11 +37,11 @@ test "the wider type begins at 65,536 steps, in any cell" {
 }
 
 test "a map that overshoots isn't exported" {
-  expect Export(limits(), ceiling(43), 25) fails Overshoots {}
+  expect Export(limits(), bare(ceiling(43)), 25) fails Overshoots {}
 }
 
 test "a map with an untested region says so in its name and its text" (format: Format) {
-  table = Export(limits(), ceiling(blank), 25)
+  table = Export(limits(), bare(ceiling(blank)), 25)
   expect file_name(table, format).contains("NOT-PASSED")
   expect write(table, format).contains("NOT PASSED")
 }
@@ -62,7 +62,7 @@ fn numbers_for(map: Limits, step: Step) -> Numbers {
 // Exports a map under a ceiling that allows anything.
 fn exported(map: Limits, step: Step) -> Export {
   generous: Ceiling = grid.filled(map.temperatures, map.charges, some(max_current))
-  Export(map, generous, step)
+  Export(map, bare(generous), step)
 }
 
 fn whole_number(text: Str) -> Int { text.trim().to_int() else panic("“{text}” isn't a number") }
@@ -133,7 +133,8 @@ test "a table that isn't square gives the header that a C compiler is tried on" 
 }
 
 test "only a header that passed says so, and only one that didn't has a warning" {
-  (passed, untested) = (Export(limits(), ceiling(44), 25), Export(limits(), ceiling(blank), 25))
+  (passed, untested) =
+    (Export(limits(), bare(ceiling(44)), 25), Export(limits(), bare(ceiling(blank)), 25))
   expect not write(passed, each(Format.csv, :header)).contains("NOT PASSED")
   expect write(untested, :header).lines()[3].starts_with(`#warning "NOT PASSED`)
   expect not write(untested, :header).contains("Passed")
@@ -161,7 +162,8 @@ test "every file gives the ceiling's range, and not the map's, passed or not" (
 ) {
   shape = scattered_limits(seed, height, width)
   generous: Ceiling = grid.filled(shape.temperatures, shape.charges, some(max_current))
-  table = Export(if is_same_shape { shape } else { scattered_limits(seed +% 1, 2, 2) }, generous, 1)
+  table =
+    Export(if is_same_shape { shape } else { scattered_limits(seed +% 1, 2, 2) }, bare(generous), 1)
   (temperatures, charges) = (shape.temperatures.points, shape.charges.points)
   expect range_in(write(table, format), format)
     == [Int(temperatures[0]), temperatures[height - 1], charges[0], charges[width - 1]]

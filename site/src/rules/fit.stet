@@ -1,12 +1,14 @@
-// Moves the limits toward the ceiling: down where they overshoot, or up where there's room. Each
-// tested crossing is a budget for the cells that it's interpolated from.
+// Moves the limits toward the allowed current: down where they overshoot, or up where there's room.
+// Each crossing that has such a current is a budget for the cells that it's interpolated from.
 import ./axis { Axis, Point, Span }
-import ./between { is_checked, is_corner, is_side, passes_if_corners_do }
+import ./between { is_checked, is_corner, passes_if_corners_do }
 import ./check { Check, Reading, Verdict, any_crossing, is_same_set, reading_at, verdict_at }
 import ./edits { is_free, respects_locks, revised }
+import ./envelope { Envelope }
 import ./grid { Range, Spot }
 import ./lowering { lowering_adds_no_overshoot, no_cell_rises }
-import ./surface { Ceiling, Exact, Limits, ceiling_at, limit_at, max_current }
+import ./surface { Exact, Limits, limit_at, max_current }
+import ./tiles { is_side }
 
 part lemmas/budgets
 part lemmas/fit
@@ -21,31 +23,31 @@ type Currents = List<List<Int>>
 // How much one cell counts at a crossing.
 data Share { row: Size, column: Size, weight: Int }
 
-// A tested crossing passes if its cells' weighted sum is at most `most`.
+// A crossing overshoots if its cells' weighted sum is more than `most`.
 type Budget { shares: List<Share>, most: Int }
   claim every share in @shares { share.weight > 0 }
   claim are_distinct(@shares)
 
 // Lowers unlocked cells in the range until nothing that they can mend is over the ceiling. No cell
 // is left lower than it has to be, given its neighbors.
-pub fn lowered(limits: Limits, ceiling: Ceiling, range: Range) -> Limits {
+pub fn lowered(limits: Limits, envelope: Envelope, range: Range) -> Limits {
   claim respects_locks(limits, result, range)
   claim no_cell_rises(limits, result)
   claim every spot: Spot {
-    if verdict_at(result, ceiling, spot) == :overshoots {
-      verdict_at(limits, ceiling, spot) == :overshoots
+    if verdict_at(result, envelope, spot) == :overshoots {
+      verdict_at(limits, envelope, spot) == :overshoots
     }
   }
 
   // A map that has no overshoot is left alone.
-  claim any_crossing(limits, ceiling, :overshoots) or result == limits
+  claim any_crossing(limits, envelope, :overshoots) or result == limits
 
   // No other change to the same cells could have mended a crossing that's left over the ceiling.
   claim every other: Limits {
-    if respects_locks(limits, other, range) { mends_as_much(result, other, ceiling) }
+    if respects_locks(limits, other, range) { mends_as_much(result, other, envelope) }
   }
 
-  check = Check(limits, ceiling)
+  check = Check(limits, envelope)
   budgets = budgets_of(limits, check)
   original = currents_of(limits)
   var currents = cut_to_fit(limits, range, budgets)
@@ -56,58 +58,58 @@ pub fn lowered(limits: Limits, ceiling: Ceiling, range: Range) -> Limits {
   grow(edit currents, met, original)
   after = revised(limits, range, (row, column) => currents[row][column])
   prove no_cell_rises(limits, after) and has_currents(after, currents)
-  prove if not any_crossing(limits, ceiling, :overshoots) { after == limits } by {
-    all_are_met(limits, ceiling, check, budgets)
+  prove if not any_crossing(limits, envelope, :overshoots) { after == limits } by {
+    all_are_met(limits, envelope, check, budgets)
   }
 
   prove every other: Limits {
-    if respects_locks(limits, other, range) { mends_as_much(after, other, ceiling) }
+    if respects_locks(limits, other, range) { mends_as_much(after, other, envelope) }
   } by {
-    none_does_better(limits, ceiling, range, check, budgets, after, currents, other)
+    none_does_better(limits, envelope, range, check, budgets, after, currents, other)
   }
 
   prove every spot: Spot {
-    if verdict_at(limits, ceiling, spot) != :overshoots {
-      verdict_at(after, ceiling, spot) != :overshoots
+    if verdict_at(limits, envelope, spot) != :overshoots {
+      verdict_at(after, envelope, spot) != :overshoots
     }
   } by {
-    lowering_adds_no_overshoot(limits, after, ceiling, spot)
+    lowering_adds_no_overshoot(limits, after, envelope, spot)
   }
 
   after
 }
 
 // Each crossing that's over the ceiling in `one` is over it in `other` too.
-spec fn mends_as_much(one: Limits, other: Limits, ceiling: Ceiling) -> Bool {
-  every temperature in one.temperatures.points + ceiling.temperatures.points {
-    every charge in one.charges.points + ceiling.charges.points {
-      verdict_at(one, ceiling, Spot { temperature, charge }) != :overshoots
-        or verdict_at(other, ceiling, Spot { temperature, charge }) == :overshoots
+spec fn mends_as_much(one: Limits, other: Limits, envelope: Envelope) -> Bool {
+  every temperature in one.temperatures.points + envelope.temperatures {
+    every charge in one.charges.points + envelope.charges {
+      verdict_at(one, envelope, Spot { temperature, charge }) != :overshoots
+        or verdict_at(other, envelope, Spot { temperature, charge }) == :overshoots
     }
   }
 }
 
 // Raises unlocked cells in the range as far as the ceiling allows. A cell that has any share in an
 // overshoot or an untested region stays as it is.
-pub fn raised(limits: Limits, ceiling: Ceiling, range: Range) -> Limits {
+pub fn raised(limits: Limits, envelope: Envelope, range: Range) -> Limits {
   claim respects_locks(limits, result, range)
   claim no_cell_rises(result, limits)
 
   // Wherever the vehicle's current changes, between the cells too, it's tested and under the
   // ceiling.
   claim every spot: Spot {
-    if is_checked(limits, ceiling, spot) and limit_at(result, spot) != limit_at(limits, spot) {
-      verdict_at(result, ceiling, spot) == :passes
+    if is_checked(limits, envelope, spot) and limit_at(result, spot) != limit_at(limits, spot) {
+      verdict_at(result, envelope, spot) == :passes
     }
   }
 
   claim every spot: Spot {
-    if verdict_at(result, ceiling, spot) == :overshoots {
-      verdict_at(limits, ceiling, spot) == :overshoots
+    if verdict_at(result, envelope, spot) == :overshoots {
+      verdict_at(limits, envelope, spot) == :overshoots
     }
   }
 
-  check = Check(limits, ceiling)
+  check = Check(limits, envelope)
   budgets = budgets_of(limits, check)
   var currents = currents_of(limits)
   grow(edit currents, budgets, caps_of(limits, range, cells_near_failures(limits, check)))
@@ -116,24 +118,25 @@ pub fn raised(limits: Limits, ceiling: Ceiling, range: Range) -> Limits {
   prove every row, temperature in check.temperatures {
     every column, charge in check.charges {
       if check.readings[row][column].verdict() == :passes {
-        verdict_at(after, ceiling, Spot { temperature, charge }) == :passes
+        verdict_at(after, envelope, Spot { temperature, charge }) == :passes
       }
     }
   } by {
     spot = Spot { temperature, charge }
     if budget_for(limits, check.readings[row][column]) is some(budget) {
-      budget_decides(limits, ceiling, spot, budget, limits, currents_of(limits))
-      budget_decides(limits, ceiling, spot, budget, after, currents)
+      budget_decides(limits, envelope, spot, budget, limits, currents_of(limits))
+      budget_decides(limits, envelope, spot, budget, after, currents)
     }
   }
 
-  prove is_safe_at_crossings(limits, after, ceiling, check)
+  prove is_safe_at_crossings(limits, after, envelope, check)
   prove every spot: Spot {
-    if is_checked(limits, ceiling, spot) {
-      limit_at(after, spot) == limit_at(limits, spot) or verdict_at(after, ceiling, spot) == :passes
+    if is_checked(limits, envelope, spot) {
+      limit_at(after, spot) == limit_at(limits, spot)
+        or verdict_at(after, envelope, spot) == :passes
     }
   } by {
-    is_safe_between(limits, after, ceiling, check, spot)
+    is_safe_between(limits, after, envelope, check, spot)
   }
 
   after
@@ -178,10 +181,10 @@ fn budgets_of(limits: Limits, check: Check) -> List<Budget> {
 }
 
 fn budget_for(limits: Limits, reading: Reading) -> Budget? {
-  ceiling = try reading.ceiling
+  allowed = try reading.allowed.current
   rows = limits.temperatures.locate(reading.spot.temperature)
   columns = limits.charges.locate(reading.spot.charge)
-  most = ceiling.sum * reading.limit.weight / ceiling.weight
+  most = allowed.sum * reading.limit.weight / allowed.weight
   Budget { shares: shares_of(rows, columns), most }
 }
 

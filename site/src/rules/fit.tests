@@ -1,9 +1,11 @@
 import random
+import ./allowances { Allowances }
 import ./check { verdict_at }
 import ./grid { Spot }
-import ./surface { Current, limit_at }
+import ./surface { Ceiling, Cell, Current, limit_at }
 import ./tables {
-  axis_of, blank, ceiling_of, limits_of, one_cell, random_ceiling, random_limits, tenths_in,
+  axis_of, bare, blank, ceiling_of, limits_of, one_cell, random_ceiling, random_limits, tenths_in,
+  tiny_case,
 }
 
 fn valley() -> Ceiling {
@@ -13,17 +15,17 @@ fn valley() -> Ceiling {
 fn flat() -> Limits { limits_of([0, 20], [0, 100], [[50, 50], [50, 50]]) }
 
 test "an overshoot between two cells is shared by both" {
-  expect tenths_in(lowered(flat(), valley(), flat().whole())) == [[400, 400], [500, 500]]
+  expect tenths_in(lowered(flat(), bare(valley()), flat().whole())) == [[400, 400], [500, 500]]
 }
 
 test "if one of the two is locked, the other gives it all" {
   limits = edits.with_locks(flat(), one_cell(0, 0), true)
-  expect tenths_in(lowered(limits, valley(), limits.whole())) == [[500, 300], [500, 500]]
+  expect tenths_in(lowered(limits, bare(valley()), limits.whole())) == [[500, 300], [500, 500]]
 }
 
 test "a cell isn't sacrificed to an overshoot that it can't mend" {
   limits = limits_of([0, 20], [0, 100], [[90, 50], [50, 50]])
-  expect lowered(limits, valley(), one_cell(0, 1)) == limits
+  expect lowered(limits, bare(valley()), one_cell(0, 1)) == limits
 }
 
 test "a cell gets back a cut that turns out needless, even beside an overshoot that can't be mended" {
@@ -33,12 +35,12 @@ test "a cell gets back a cut that turns out needless, even beside an overshoot t
   ceiling = ceiling_of([0, 20], [0, 20, 40, 60, 80, 90, 100], [dips, dips])
 
   // The lock alone is over at 20 %. Mending 90 % takes the third cell so low that 60 % passes too.
-  expect tenths_in(lowered(limits, ceiling, limits.whole()))[0] == [1000, 1000, 100, 300]
+  expect tenths_in(lowered(limits, bare(ceiling), limits.whole()))[0] == [1000, 1000, 100, 300]
 }
 
 test "raising stops at a dip between the cells, and shares the room nearly evenly" {
   limits = limits_of([0, 20], [0, 100], [[10, 10], [10, 10]])
-  currents = tenths_in(raised(limits, valley(), limits.whole()))
+  currents = tenths_in(raised(limits, bare(valley()), limits.whole()))
   expect currents[1] == [600, 600]
   expect currents[0].sum() == 800 and (currents[0][0] - currents[0][1]).abs() < 100
 }
@@ -46,13 +48,13 @@ test "raising stops at a dip between the cells, and shares the room nearly evenl
 test "a cell that feeds an untested region isn't raised" {
   limits = limits_of([0, 10, 20], [0, 100], [[1, 1], [1, 1], [1, 1]])
   ceiling = ceiling_of([0, 15, 20], [0, 100], [[9, 9], [9, 9], [9, blank]])
-  expect tenths_in(raised(limits, ceiling, limits.whole())) == [[90, 90], [10, 10], [10, 10]]
+  expect tenths_in(raised(limits, bare(ceiling), limits.whole())) == [[90, 90], [10, 10], [10, 10]]
 }
 
 test "a cell isn't raised if that would widen its neighbor's overshoot" {
   limits = limits_of([0, 20], [0, 100], [[20, 1], [1, 1]])
   ceiling = ceiling_of([0, 20], [0, 100], [[9, 9], [9, 9]])
-  expect raised(limits, ceiling, limits.whole()) == limits
+  expect raised(limits, bare(ceiling), limits.whole()) == limits
 }
 
 test "the widest tables and the highest currents don't overflow" {
@@ -62,19 +64,20 @@ test "the widest tables and the highest currents don't overflow" {
     [-100, -99, 200],
     [[9999, 9999, 9999], [9999, 0, 9999], [9999, 9999, 9999]],
   )
-  expect Check(lowered(limits, ceiling, limits.whole()), ceiling).verdict == :passes
+  expect Check(lowered(limits, bare(ceiling), limits.whole()), bare(ceiling)).verdict == :passes
 }
 
 test "lowering an unlocked map mends every overshoot, and takes no more than it must" (seed: u32) {
   limits = edits.with_locks(random_limits(seed), random_limits(seed).whole(), false)
   ceiling = random_ceiling(seed)
-  after = lowered(limits, ceiling, limits.whole())
-  expect Check(after, ceiling).verdict != :overshoots
+  after = lowered(limits, bare(ceiling), limits.whole())
+  expect Check(after, bare(ceiling)).verdict != :overshoots
   for row, cells in after.rows {
     for column, cell in cells {
       expect cell.current <= limits.rows[row][column].current
       if cell == limits.rows[row][column] { continue }
-      expect Check(edits.shifted(after, one_cell(row, column), 1), ceiling).verdict == :overshoots
+      expect Check(edits.shifted(after, one_cell(row, column), 1), bare(ceiling)).verdict
+        == :overshoots
     }
   }
 }
@@ -85,20 +88,20 @@ test "with any locks and selection, each tenth that Fit takes mends a crossing" 
 ) {
   (limits, ceiling) = (random_limits(seed), random_ceiling(seed))
   range = Range { ..limits.whole(), top: Int(top) % limits.rows.size }
-  after = lowered(limits, ceiling, range)
-  left_over = Check(after, ceiling).count(:overshoots)
+  after = lowered(limits, bare(ceiling), range)
+  left_over = Check(after, bare(ceiling)).count(:overshoots)
   for row, cells in after.rows {
     for column, cell in cells {
       if cell == limits.rows[row][column] { continue }
       given_back = edits.shifted(after, one_cell(row, column), 1)
-      expect Check(given_back, ceiling).count(:overshoots) > left_over
+      expect Check(given_back, bare(ceiling)).count(:overshoots) > left_over
     }
   }
 }
 
 test "raising lifts no spot that ends up over the ceiling or untested" (seed: u32) {
   (limits, ceiling) = (random_limits(seed), random_ceiling(seed))
-  after = raised(limits, ceiling, limits.whole())
+  after = raised(limits, bare(ceiling), limits.whole())
   for temperature in 0..=600 by 25 {
     for charge in 0..=600 by 25 {
       spot = Spot { temperature, charge }
@@ -107,7 +110,7 @@ test "raising lifts no spot that ends up over the ceiling or untested" (seed: u3
         and (limits.charges.covers(charge) or ceiling.charges.covers(charge))
       expect not limit_at(limits, spot).exceeds(limit_at(after, spot))
       if is_covered and limit_at(after, spot).exceeds(limit_at(limits, spot)) {
-        expect verdict_at(after, ceiling, spot) == :passes
+        expect verdict_at(after, bare(ceiling), spot) == :passes
       }
     }
   }
@@ -115,12 +118,13 @@ test "raising lifts no spot that ends up over the ceiling or untested" (seed: u3
 
 test "raising a map that passes leaves no unlocked cell with room for more" (seed: u32) {
   (limits, ceiling) = (random_limits(seed), generous_ceiling(seed))
-  after = raised(limits, ceiling, limits.whole())
-  expect Check(after, ceiling).verdict == :passes
+  after = raised(limits, bare(ceiling), limits.whole())
+  expect Check(after, bare(ceiling)).verdict == :passes
   for row, cells in after.rows {
     for column, cell in cells {
       if cell.is_locked { continue }
-      expect Check(edits.shifted(after, one_cell(row, column), 1), ceiling).verdict == :overshoots
+      expect Check(edits.shifted(after, one_cell(row, column), 1), bare(ceiling)).verdict
+        == :overshoots
     }
   }
 }
@@ -130,4 +134,33 @@ fn generous_ceiling(seed: u32) -> Ceiling {
   var rng = random.new(seed)
   points = axis_of([0, 1 + rng.below(20), 25 + rng.below(20), 70])
   grid.build(points, points, (_, _) => Current.of(2000 + rng.below(2000)))
+}
+
+test "with any allowances, Fit mends every overshoot, and takes no more than it must" (seed: u32) {
+  (limits, ceiling, allowances) = tiny_case(seed)
+  envelope = Envelope(ceiling, allowances)
+  after = lowered(limits, envelope, limits.whole())
+  expect Check(after, envelope).verdict != :overshoots
+  for row, cells in after.rows {
+    for column, cell in cells {
+      if cell == limits.rows[row][column] { continue }
+      expect Check(edits.shifted(after, one_cell(row, column), 1), envelope).verdict == :overshoots
+    }
+  }
+}
+
+test "with any allowances, raising a map that passes uses all the room and no more" (
+  seed: u32,
+  allowances: Allowances,
+) {
+  envelope = Envelope(generous_ceiling(seed), allowances)
+  shape = random_limits(seed)
+  limits = grid.filled(shape.temperatures, shape.charges, Cell { current: 0 })
+  after = raised(limits, envelope, limits.whole())
+  expect Check(after, envelope).verdict == :passes
+  for row, cells in after.rows {
+    for column in 0..cells.size {
+      expect Check(edits.shifted(after, one_cell(row, column), 1), envelope).verdict == :overshoots
+    }
+  }
 }

@@ -2,8 +2,9 @@
 // runs.
 import ./axis { Span }
 import ./check { verdict_at }
+import ./envelope { Envelope }
 import ./grid { Spot }
-import ./surface { Ceiling, Limits, limit_at }
+import ./surface { Limits, limit_at }
 
 pub spec fn no_cell_rises(before: Limits, after: Limits) -> Bool {
   after.temperatures == before.temperatures
@@ -16,11 +17,11 @@ pub spec fn no_cell_rises(before: Limits, after: Limits) -> Bool {
 pub proof fn lowering_adds_no_overshoot(
   before: Limits,
   after: Limits,
-  ceiling: Ceiling,
+  envelope: Envelope,
   spot: Spot,
 ) {
-  require no_cell_rises(before, after) and verdict_at(before, ceiling, spot) != :overshoots
-  claim verdict_at(after, ceiling, spot) != :overshoots
+  require no_cell_rises(before, after) and verdict_at(before, envelope, spot) != :overshoots
+  claim verdict_at(after, envelope, spot) != :overshoots
 
   (rows, columns) =
     (before.temperatures.locate(spot.temperature), before.charges.locate(spot.charge))

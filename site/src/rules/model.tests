@@ -1,7 +1,8 @@
 // The rule for the allowed current, worked out slowly from its words, for tests to compare with.
 import ./allowances { Allowances }
+import ./check { Verdict }
 import ./grid { Spot }
-import ./surface { Ceiling, Current, Exact, ceiling_at }
+import ./surface { Ceiling, Current, Exact, Limits, ceiling_at, limit_at }
 
 // The allowed current, and whether each spot where the battery may be is tested.
 pub fn plain_allowed(ceiling: Ceiling, allowances: Allowances, reading: Spot) -> (Exact?, Bool) {
@@ -20,6 +21,17 @@ pub fn plain_allowed(ceiling: Ceiling, allowances: Allowances, reading: Spot) ->
 
   tested = currents.filter_map(current => current)
   (tested.min_by(current => current.approximate()), tested.size == currents.size)
+}
+
+pub fn plain_verdict(
+  limits: Limits,
+  ceiling: Ceiling,
+  allowances: Allowances,
+  reading: Spot,
+) -> Verdict {
+  (allowed, is_tested) = plain_allowed(ceiling, allowances, reading)
+  if limit_at(limits, reading).exceeds(allowed else return :untested) { return :overshoots }
+  if is_tested { :passes } else { :untested }
 }
 
 fn is_on_axes(ceiling: Ceiling, spot: Spot) -> Bool {

@@ -1,9 +1,11 @@
 // Everything that's saved. Undo brings back all of it but the step.
 import json { Json }
+import ./allowances { Allowances }
 import ./axis { Axis, AxisError, Point }
 import ./controller { Step }
 import ./edits { respects_locks }
 import ./entry
+import ./envelope { Envelope }
 import ./findings { Slack }
 import ./grid { Grid, Range, Side }
 import ./resample {
@@ -19,7 +21,13 @@ pub table Layer | label: Str {
   ceiling       | "Tested ceiling"
 }
 
-pub data Project is Json { limits: Limits, ceiling: Ceiling, step: Step, slack: Slack }
+pub data Project is Json {
+  limits: Limits,
+  ceiling: Ceiling,
+  step: Step,
+  slack: Slack,
+  allowances: Allowances = Allowances {},
+}
 
 const sample_limits: Str = embed "../sample/limits.csv"
 const sample_ceiling: Str = embed "../sample/ceiling.csv"
@@ -53,6 +61,8 @@ pub fn is_made_up(ceiling: Ceiling) -> Bool {
     or is_left.rows.sum(row => row.count(cell => cell))
       == ceiling.temperatures.size() * ceiling.charges.size()
 }
+
+pub fn Project.envelope(self) -> Envelope { Envelope(@ceiling, @allowances) }
 
 pub fn Project.axis(self, layer: Layer, side: Side) -> read Axis {
   if layer == :limits { @limits.axis(side) } else { @ceiling.axis(side) }

@@ -1,7 +1,7 @@
 // What a sensor's error does along one of the ceiling's axes, which is called `tested` here.
 import ./allowances { SensorError }
 import ./axis { Axis, Point }
-import ./straight { Run, is_straight }
+import ./straight { Run, are_in_step, is_straight, still }
 import ./tiles { sides }
 
 // The reading and the truth are both on the axis, and no further apart than the error.
@@ -35,10 +35,56 @@ pub spec fn between_stops(tested: Axis, error: SensorError, reading: Point, trut
   spec stops = stops_near(tested, error, reading)
 
   require may_read(tested, error, reading, truth)
+
   claim result.at == truth and is_straight(tested, result)
   claim stops.has(result.from) and stops.has(result.to)
 
   prove stops.has(max(reading - error, tested.first()))
   prove stops.has(min(reading + error, tested.last()))
   sides(stops_near(tested, error, reading), truth)
+}
+
+// They're the readings that are on a point of the axis, or have one at the very end of their error.
+pub spec fn are_bends(bends: [Point], tested: Axis, error: SensorError) -> Bool {
+  (every point in tested.points {
+    bends.has(point)
+      and (point - error < tested.first() or bends.has(point - error))
+      and (point + error > tested.last() or bends.has(point + error))
+  })
+    and every bend in bends {
+      tested.covers(bend) and any point in tested.points {
+        bend == point or bend == point - error or bend == point + error
+      }
+    }
+}
+
+// These are in no order, and may repeat.
+pub fn bends_of(tested: Axis, error: SensorError) -> List<Point> {
+  claim are_bends(result, tested, error) and result.size <= 3 * tested.size()
+
+  below = tested.points.map(point => Point(max(point - error, tested.first())))
+  above = tested.points.map(point => Point(min(point + error, tested.last())))
+  tested.points + below + above
+}
+
+// Where a stop goes as its reading moves between two bends. One that's on a point of the axis stays
+// there, and any other keeps its distance.
+pub spec fn followed(
+  tested: Axis,
+  error: SensorError,
+  bends: [Point],
+  reading: Run,
+  stop: Point,
+) -> Run {
+  opaque
+
+  require are_bends(bends, tested, error) and is_stop(tested, error, reading.at, stop)
+  require reading.from == reading.at == reading.to or reading.from < reading.at < reading.to
+  require every bend in bends { bend <= reading.from or bend >= reading.to }
+  claim result.at == stop and is_straight(tested, result) and are_in_step(reading, result)
+  claim may_read(tested, error, reading.from, result.from)
+  claim may_read(tested, error, reading.to, result.to)
+
+  if tested.points.has(stop) { return still(stop) }
+  Run { from: reading.from + stop - reading.at, at: stop, to: reading.to + stop - reading.at }
 }

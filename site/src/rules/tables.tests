@@ -2,6 +2,7 @@
 import random
 import ./allowances { Allowances }
 import ./axis { Axis, Point, max_points }
+import ./envelope { Envelope }
 import ./grid { Range, Side, Spot }
 import ./surface { Ceiling, Cell, Current, Limits, max_current }
 
@@ -27,6 +28,9 @@ pub fn ceiling_of(temperatures: [Int], charges: [Int], amps: [List<Int>]) -> Cei
     Current.of(amps[row][column] * 10)
   })
 }
+
+// A ceiling with no allowances.
+pub fn bare(ceiling: Ceiling) -> Envelope { Envelope(ceiling, Allowances {}) }
 
 // The currents of a map, in tenths of an amp.
 pub fn tenths_in(limits: Limits) -> List<List<Int>> {

@@ -26,6 +26,7 @@ proof fn ends_use_the_same_points(axis: Axis, run: Run) {
   spec (start, span, end) = (axis.locate(run.from), axis.locate(run.at), axis.locate(run.to))
 
   require is_straight(axis, run)
+
   claim axis.covers(run.at) == (axis.covers(run.from) and axis.covers(run.to))
   claim start.low == span.low and (start.high == span.low or start.high == span.high)
   claim end.high == span.high and (end.low == span.low or end.low == span.high)
@@ -91,6 +92,7 @@ proof fn lower_if_under(ceiling: Ceiling, low: Spot, y: Point, x: Point) {
   spec sheet = ceiling_sheet(ceiling)
 
   require ceiling_at(ceiling, low) is not none and is_tested(ceiling, y, x)
+
   claim is_lower(ceiling, low, y, x) == is_under(sheet, low.temperature, low.charge, sheet, y, x)
 
   ceiling_is_bilinear(ceiling, low)

@@ -21,7 +21,8 @@ var history = undo.History<Project>.new(max_steps: 200)
 
 // While a point is being dragged, this is the project as it would be if it were let go.
 pub live current = dragging.drag?.applied_to(@saved.value) else @saved.value
-pub live check = Check(@current.limits, @current.ceiling)
+pub live envelope = @current.envelope()
+pub live check = Check(@current.limits, @envelope)
 pub live findings = findings_of(@check, @current.limits, @current.slack)
 
 pub live overruns = if @check.verdict == :passes {

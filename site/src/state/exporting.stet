@@ -21,16 +21,16 @@ pub fn agree() -> Agreement {
 pub fn is_agreed(agreement: Agreement?) -> Bool { agreement?.project == document.current }
 
 pub fn prepare(project: Project, step: Step) -> Export? {
-  claim (result is none) == any_crossing(project.limits, project.ceiling, :overshoots)
+  claim (result is none) == any_crossing(project.limits, project.envelope(), :overshoots)
   claim if result is some(table) {
     table.step == step
       and is_rounded_down(project.limits, table.limits, step)
       and table.has_range_of(project.ceiling)
       and table.is_made_up == is_made_up(project.ceiling)
-      and table.is_untested == any_crossing(project.limits, project.ceiling, :untested)
+      and table.is_untested == any_crossing(project.limits, project.envelope(), :untested)
   }
 
-  Export(project.limits, project.ceiling, step) catch Overshoots(_) { return none }
+  Export(project.limits, project.envelope(), step) catch Overshoots(_) { return none }
 }
 
 pub fn is_ready(table: Export, agreement: Agreement?) -> Bool {
@@ -48,10 +48,11 @@ pub fn download(step: Step, format: Format, agreement: Agreement?) {
 fn offer_checked(step: Step, format: Format, agreement: Agreement?) -> Text? {
   spec limits = document.current.limits
   spec ceiling = document.current.ceiling
+  spec envelope = document.current.envelope()
 
-  claim before files.offer(_, _) { not any_crossing(limits, ceiling, :overshoots) }
+  claim before files.offer(_, _) { not any_crossing(limits, envelope, :overshoots) }
   claim before files.offer(_, _) {
-    not any_crossing(limits, ceiling, :untested) or agreement?.project == document.current
+    not any_crossing(limits, envelope, :untested) or agreement?.project == document.current
   }
 
   // Nothing goes out against a made-up ceiling unless she agreed to that, and its name says so.

@@ -8,7 +8,7 @@ import ./selection
 var hovered: Spot? = none
 
 pub live spot = @hovered else selection.spot
-pub live reading = reading_at(document.current.limits, document.current.ceiling, @spot)
+pub live reading = reading_at(document.current.limits, document.envelope, @spot)
 
 pub fn hover(over: Spot?) { @hovered = over }
 

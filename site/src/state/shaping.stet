@@ -54,14 +54,14 @@ pub fn toggle_locks() {
 }
 
 pub fn fit_under_ceiling() {
-  apply("Lowered", fit.lowered(@limits, document.current.ceiling, selection.range))
+  apply("Lowered", fit.lowered(@limits, document.envelope, selection.range))
   if document.check.verdict == :overshoots {
     news.tell("{news.text} What still overshoots needs cells that are locked or not selected.")
   }
 }
 
 pub fn raise_to_ceiling() {
-  next = fit.raised(@limits, document.current.ceiling, selection.range)
+  next = fit.raised(@limits, document.envelope, selection.range)
   if next == @limits {
     return news.tell(
       "Nothing changed. These cells are at the ceiling, locked, or beside a place that doesn't pass."

@@ -81,7 +81,7 @@ view Heading(side: Side, index: Size) {
 
 view TableCell(row: Size, column: Size, text: Str) {
   live reading =
-    reading_at(document.current.limits, document.current.ceiling, selection.texts.spot(row, column))
+    reading_at(document.current.limits, document.envelope, selection.texts.spot(row, column))
   live kind = kind_of(@reading, document.current.slack)
   live is_cursor = selection.cursor.line == row and selection.cursor.column == column
   live is_selected = selection.range.has(row, column)
@@ -142,12 +142,14 @@ fn own_current(layer: Layer, reading: Reading) -> Int {
   }
 }
 
-// What the other table says at the same spot.
+// What a cell of the map is allowed, or what the map says at a cell of the ceiling.
 fn comparison(layer: Layer, reading: Reading) -> Text {
-  ceiling = reading.ceiling else return "untested"
-  match layer {
-    :limits => "of {tenths.fixed(ceiling.rounded_down())}"
-    :ceiling => "map {tenths.fixed(reading.limit.rounded_down())}"
+  match (layer, reading.allowed.current) {
+    (:limits, some(allowed)) if reading.verdict() != :untested =>
+      "of {tenths.fixed(allowed.rounded_down())}"
+    (:ceiling, _) if reading.ceiling is not none =>
+      "map {tenths.fixed(reading.limit.rounded_down())}"
+    else => "untested"
   }
 }
 

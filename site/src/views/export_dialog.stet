@@ -1,6 +1,5 @@
 // Previews and downloads the table for the controller.
 import extra/code_view
-import ../rules/check { Check }
 import ../rules/controller { Export, Step }
 import ../rules/firmware { Format }
 import ../rules/tenths
@@ -83,7 +82,7 @@ fn reason(table: Export) -> Str {
 
 // This has no Copy button, which would get around the tick box.
 view Preview(table: Export) {
-  live usage = words.usage(Check(table.limits, document.current.ceiling))
+  live usage = words.usage(table.limits, document.current.ceiling)
 
   <figure>
     <figcaption>{firmware.file_name(table, @format)}</figcaption>

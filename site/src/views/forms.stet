@@ -31,12 +31,12 @@ pub view Outcome(proposal: Proposal) {
     match proposal {
       :refused(reason) => <p data-verdict="overshoots">{reason}</p>
       :ready(project) => {
-        check = Check(project.limits, project.ceiling)
+        check = Check(project.limits, project.envelope())
         <small>"After this change"</small>
         <p data-verdict={check.verdict}>
           {words.verdict(check, findings_of(check, project.limits, project.slack))}
         </p>
-        <small>{words.usage(check)}</small>
+        <small>{words.usage(project.limits, project.ceiling)}</small>
       }
     }
   </div>

@@ -39,7 +39,8 @@ pub view Slices() {
 }
 
 view Chart(side: Side, caption: Str) {
-  live slice = slice_through(document.current, document.check, side, probe.spot)
+  live slice =
+    slice_through(document.current.limits, document.envelope, document.check, side, probe.spot)
   live ticks = scale.ticks_up_to(@slice.highest())
   live x = scale.across(@slice.points(), left, right)
   live y = scale.across(@ticks, bottom, top)

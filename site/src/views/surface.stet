@@ -24,7 +24,7 @@ pub view SurfacePanel() {
       >
         view label(item) { {item.label} }
       </tabs.Tabs>
-      <p class="usage">{words.usage(document.check)}</p>
+      <p class="usage">{words.usage(document.current.limits, document.current.ceiling)}</p>
     </header>
     <tabs.Panel id="pictures">
       if @picture == :margins { <MarginMap/> } else { <Relief/> }

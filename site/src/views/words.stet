@@ -1,8 +1,11 @@
 // The phrases that several views share.
+import ../rules/allowances { Allowances }
 import ../rules/check { Check, Reading }
 import ../rules/edges { Overrun }
+import ../rules/envelope { Envelope }
 import ../rules/findings { Finding, margin_of, percent_used }
 import ../rules/grid { Side, Spot }
+import ../rules/surface { Ceiling, Limits }
 import ../rules/tenths
 
 pub fn amps(current: Int) -> Text { "{tenths.fixed(current)} A" }
@@ -42,7 +45,9 @@ pub fn overruns(found: [Overrun]) -> Text {
   "Beyond the ceiling, the map still charges at up to {listed}."
 }
 
-pub fn usage(check: Check) -> Text {
+// This goes by the measured ceiling, so it shows what the allowances cost.
+pub fn usage(limits: Limits, ceiling: Ceiling) -> Text {
+  check = Check(limits, Envelope(ceiling, Allowances {}))
   percent = percent_used(check) else return "There's no tested capacity to use"
   "Uses {percent.to_fixed(1)} % of the tested capacity"
 }

@@ -42,27 +42,26 @@ spec fn are_distinct(shares: [Share]) -> Bool {
 
 spec fn Budget.is_met(self, currents: Currents) -> Bool { load(currents, @shares) <= @most }
 
-// A crossing's budget is met just when the check would pass that crossing.
+// A crossing's budget is met just when that crossing doesn't overshoot.
 proof fn budget_decides(
   limits: Limits,
-  ceiling: Ceiling,
+  envelope: Envelope,
   spot: Spot,
   budget: Budget,
   after: Limits,
   currents: Currents,
 ) {
-  require budget_for(limits, reading_at(limits, ceiling, spot)) == budget
+  require budget_for(limits, reading_at(limits, envelope, spot)) == budget
   require after.temperatures == limits.temperatures and after.charges == limits.charges
   require has_currents(after, currents)
-  claim verdict_at(after, ceiling, spot)
-    == if budget.is_met(currents) { Verdict.passes } else { :overshoots }
+  claim (verdict_at(after, envelope, spot) == :overshoots) == not budget.is_met(currents)
 
   (rows, columns) =
     (limits.temperatures.locate(spot.temperature), limits.charges.locate(spot.charge))
   prove load(currents, budget.shares) == bilinear(currents, rows, columns)
   prove bilinear(currents, rows, columns) == limit_at(after, spot).sum
   prove limit_at(after, spot).weight == limit_at(limits, spot).weight
-  if ceiling_at(ceiling, spot) is some(tested) {
+  if envelope.allowed_at(spot).current is some(tested) {
     floor_decides(limit_at(after, spot), tested, budget.most)
   }
 }
@@ -72,7 +71,7 @@ proof fn floor_decides(limit: Exact, tested: Exact, most: Int) {
   claim limit.exceeds(tested) == (limit.sum > most)
 }
 
-// There's one for each tested crossing, and no others.
+// There's one for each crossing that has an allowed current, and no others.
 spec fn are_budgets_of(limits: Limits, check: Check, budgets: [Budget]) -> Bool {
   (every readings in check.readings {
     every reading in readings {

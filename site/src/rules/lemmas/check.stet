@@ -3,29 +3,29 @@ part of check
 
 proof fn covers_every_crossing(
   limits: Limits,
-  ceiling: Ceiling,
+  envelope: Envelope,
   temperatures: [Point],
   charges: [Point],
   readings: [List<Reading>],
   verdict: Verdict,
 ) {
-  spec all_temperatures = limits.temperatures.points + ceiling.temperatures.points
-  spec all_charges = limits.charges.points + ceiling.charges.points
+  spec all_temperatures = limits.temperatures.points + envelope.temperatures
+  spec all_charges = limits.charges.points + envelope.charges
 
   require is_same_set(temperatures, all_temperatures) and is_same_set(charges, all_charges)
   require readings.size == temperatures.size and every row in readings { row.size == charges.size }
   require every row, temperature in temperatures {
     every column, charge in charges {
-      readings[row][column].verdict() == verdict_at(limits, ceiling, Spot { temperature, charge })
+      readings[row][column].verdict() == verdict_at(limits, envelope, Spot { temperature, charge })
     }
   }
 
-  claim any_reading(readings, verdict) == any_crossing(limits, ceiling, verdict)
+  claim any_reading(readings, verdict) == any_crossing(limits, envelope, verdict)
 
   // Each crossing has a reading.
   prove every temperature in all_temperatures {
     every charge in all_charges {
-      if verdict_at(limits, ceiling, Spot { temperature, charge }) == verdict {
+      if verdict_at(limits, envelope, Spot { temperature, charge }) == verdict {
         any_reading(readings, verdict)
       }
     }
@@ -34,12 +34,12 @@ proof fn covers_every_crossing(
   // Each reading is of a crossing.
   prove every row, temperature in temperatures {
     every column, charge in charges {
-      if readings[row][column].verdict() == verdict { any_crossing(limits, ceiling, verdict) }
+      if readings[row][column].verdict() == verdict { any_crossing(limits, envelope, verdict) }
     }
   } by {
     if all_temperatures.find(temperature) is some(down)
         and all_charges.find(charge) is some(across) {
-      prove verdict_at(limits, ceiling, Spot {
+      prove verdict_at(limits, envelope, Spot {
         temperature: all_temperatures[down],
         charge: all_charges[across],
       }) == verdict

@@ -62,8 +62,8 @@ proof fn load_includes_fixed(limits: Limits, range: Range, currents: Currents, s
   claim fixed_load(limits, range, shares) <= load(currents, shares)
 }
 
-proof fn all_are_met(limits: Limits, ceiling: Ceiling, check: Check, budgets: [Budget]) {
-  require check.is_of(limits, ceiling) and not any_crossing(limits, ceiling, :overshoots)
+proof fn all_are_met(limits: Limits, envelope: Envelope, check: Check, budgets: [Budget]) {
+  require check.is_of(limits, envelope) and not any_crossing(limits, envelope, :overshoots)
   require are_budgets_of(limits, check, budgets)
   claim every budget in budgets { budget.is_met(currents_of(limits)) }
 
@@ -77,7 +77,7 @@ proof fn all_are_met(limits: Limits, ceiling: Ceiling, check: Check, budgets: [B
     if budget_for(limits, check.readings[row][column]) is some(budget) {
       budget_decides(
         limits,
-        ceiling,
+        envelope,
         Spot { temperature, charge },
         budget,
         limits,
@@ -89,7 +89,7 @@ proof fn all_are_met(limits: Limits, ceiling: Ceiling, check: Check, budgets: [B
 
 proof fn none_does_better(
   limits: Limits,
-  ceiling: Ceiling,
+  envelope: Envelope,
   range: Range,
   check: Check,
   budgets: [Budget],
@@ -97,24 +97,24 @@ proof fn none_does_better(
   currents: Currents,
   other: Limits,
 ) {
-  require check.is_of(limits, ceiling) and are_budgets_of(limits, check, budgets)
+  require check.is_of(limits, envelope) and are_budgets_of(limits, check, budgets)
   require respects_locks(limits, after, range) and respects_locks(limits, other, range)
   require has_currents(after, currents)
   require every budget in budgets { budget.is_met(currents) or budget.is_hopeless(limits, range) }
 
-  claim mends_as_much(after, other, ceiling)
+  claim mends_as_much(after, other, envelope)
 
   prove every row, temperature in check.temperatures {
     every column, charge in check.charges {
-      if verdict_at(after, ceiling, Spot { temperature, charge }) == :overshoots {
-        verdict_at(other, ceiling, Spot { temperature, charge }) == :overshoots
+      if verdict_at(after, envelope, Spot { temperature, charge }) == :overshoots {
+        verdict_at(other, envelope, Spot { temperature, charge }) == :overshoots
       }
     }
   } by {
     spot = Spot { temperature, charge }
     if budget_for(limits, check.readings[row][column]) is some(budget) {
-      budget_decides(limits, ceiling, spot, budget, after, currents)
-      budget_decides(limits, ceiling, spot, budget, other, currents_of(other))
+      budget_decides(limits, envelope, spot, budget, after, currents)
+      budget_decides(limits, envelope, spot, budget, other, currents_of(other))
       load_includes_fixed(limits, range, currents_of(other), budget.shares)
     }
   }

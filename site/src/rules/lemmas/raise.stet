@@ -25,13 +25,13 @@ spec fn is_held_around(
 spec fn is_safe_at_crossings(
   limits: Limits,
   after: Limits,
-  ceiling: Ceiling,
+  envelope: Envelope,
   check: Check,
 ) -> Bool {
   every row, temperature in check.temperatures {
     every column, charge in check.charges {
       if check.readings[row][column].verdict() == :passes {
-        verdict_at(after, ceiling, Spot { temperature, charge }) == :passes
+        verdict_at(after, envelope, Spot { temperature, charge }) == :passes
       } else {
         is_held_around(limits, after, check, row, column)
       }
@@ -44,39 +44,38 @@ spec fn is_safe_at_crossings(
 proof fn is_safe_between(
   limits: Limits,
   after: Limits,
-  ceiling: Ceiling,
+  envelope: Envelope,
   check: Check,
   spot: Spot,
 ) {
-  require check.is_of(limits, ceiling) and is_safe_at_crossings(limits, after, ceiling, check)
+  require check.is_of(limits, envelope) and is_safe_at_crossings(limits, after, envelope, check)
   require after.temperatures == limits.temperatures and after.charges == limits.charges
-  require is_checked(limits, ceiling, spot)
+  require is_checked(limits, envelope, spot)
   claim limit_at(after, spot) == limit_at(limits, spot)
-    or verdict_at(after, ceiling, spot) == :passes
+    or verdict_at(after, envelope, spot) == :passes
 
   if limit_at(after, spot) != limit_at(limits, spot) {
     prove every corner: Spot {
-      if is_corner(after, ceiling, corner, spot) { verdict_at(after, ceiling, corner) == :passes }
+      if is_corner(after, envelope, corner, spot) { verdict_at(after, envelope, corner) == :passes }
     } by {
       if check.temperatures.find(corner.temperature) is some(row)
           and check.charges.find(corner.charge) is some(column) {
         reach_covers(
-          limits.temperatures, ceiling.temperatures, check.temperatures, row, spot.temperature,
+          limits.temperatures, envelope.temperatures, check.temperatures, row, spot.temperature,
         )
-        reach_covers(limits.charges, ceiling.charges, check.charges, column, spot.charge)
+        reach_covers(limits.charges, envelope.charges, check.charges, column, spot.charge)
         prove not is_held_around(limits, after, check, row, column)
       }
     }
 
-    passes_if_corners_do(after, ceiling, spot)
+    passes_if_corners_do(after, envelope, spot)
   }
 }
 
-proof fn reach_covers(own: Axis, other: Axis, points: [Point], index: Size, point: Point) {
-  require index < points.size
-    and axis.increases(points)
-    and is_same_set(points, own.points + other.points)
-  require (own.covers(point) or other.covers(point)) and is_side(own, other, points[index], point)
+proof fn reach_covers(own: Axis, other: [Point], points: [Point], index: Size, point: Point) {
+  require index < points.size and axis.increases(points) and is_same_set(points, own.points + other)
+  require points[0] <= point <= points[points.size - 1]
+    and is_side(own.points + other, points[index], point)
   claim reach(own, points, index).0 <= own.locate(point).low
   claim own.locate(point).high <= reach(own, points, index).1
 
