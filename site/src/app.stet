@@ -15,6 +15,7 @@ import ./state/keys
 import ./state/news
 import ./state/probe
 import ./state/shaping
+import ./views/allowances_dialog { AllowancesDialog }
 import ./views/axes_dialog { AxesDialog }
 import ./views/editor { Editor }
 import ./views/export_dialog { ExportDialog }
@@ -31,8 +32,8 @@ import ./views/top_bar { TopBar }
 
 // These claims cover every handler, including any that's added later. A project is saved only by
 // `commit`, which keeps every locked cell and changes the ceiling only while that's shown, by the
-// Lock command, by Undo and Redo, or by opening a table or the sample. An export saves its step,
-// and nothing else.
+// Lock command, by the allowances' dialog, by Undo and Redo, or by opening a table or the sample.
+// An export saves its step, and nothing else.
 claim never uses Storage.set except [document.write]
 
 claim never uses document.write except [
@@ -45,11 +46,13 @@ claim never uses document.write except [
 claim never uses document.save_step except [
   document.commit,
   document.set_locks,
+  document.set_allowances,
   document.replace_table,
   document.start_over,
 ]
 
 claim never uses document.set_locks except [shaping.toggle_locks]
+claim never uses document.set_allowances except [allowances_dialog.AllowancesDialog]
 claim never uses document.replace_table except [files.open]
 claim never uses document.start_over except [files.restore_sample]
 claim never uses document.set_step except [exporting.download]
@@ -108,6 +111,7 @@ view OpenDialog() {
     :point(side, index) => <PointDialog side={side} index={index}/>
     :axes => <AxesDialog/>
     :probe => <ProbeDialog/>
+    :allowances => <AllowancesDialog/>
     :files => <FilesDialog/>
     :export_table => <ExportDialog/>
     :help => <HelpDialog/>

@@ -29,6 +29,18 @@ pub fn ceiling_in(tab: BrowserTab) -> Text {
   file.text().replace("A by degC and %", "T").replace(".0", "")
 }
 
+pub fn allow(tab: BrowserTab, temperature: Str, charge: Str, margin: Str) {
+  tab.press("m")
+  type_allowances(tab, temperature, charge, margin)
+  tab.press("enter")
+}
+
+pub fn type_allowances(tab: BrowserTab, temperature: Str, charge: Str, margin: Str) {
+  tab.type("Temperature error in °C", temperature)
+  tab.type("Charge-level error in points of %", charge)
+  tab.type("Safety margin in % of the ceiling", margin)
+}
+
 pub fn pick(tab: BrowserTab, row: Int, column: Int) {
   tab.click(css("#cell-{row}-{column} .current"))
 }

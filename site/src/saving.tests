@@ -30,6 +30,7 @@ type Way =
   | locking
   | moving_a_row
   | slack
+  | allowances
   | sample
   | exporting
   | undo
@@ -43,6 +44,7 @@ fn save_by(tab: BrowserTab, way: Way) {
     :locking => tab.press("l")
     :moving_a_row => press_all(tab, "t - 1 5 enter")
     :slack => tab.type("Unused past", "50")
+    :allowances => press_all(tab, "m 1 enter")
     :sample => {
       tab.press("o")
       tab.click("Bring back the sample")

@@ -2,14 +2,17 @@
 import json { Json }
 import ./grid { Side }
 
-// Either way, in tenths of a degree or of a point of charge.
-pub type SensorError = Int where 0 <= it <= 200
+// In tenths: of a degree, of a point of charge, and of a percent of the ceiling.
+pub const max_temperature_error = 100
+pub const max_charge_error = 200
+pub const max_margin = 500
 
-// In tenths of a percent of the ceiling.
-pub type Margin = Int where 0 <= it <= 500
+// A reading may be this far from the truth, either way.
+pub type SensorError = Int where 0 <= it <= max_charge_error
+pub type Margin = Int where 0 <= it <= max_margin
 
 pub data Allowances is Json {
-  temperature: SensorError where it <= 100 = 0,
+  temperature: SensorError where it <= max_temperature_error = 0,
   charge: SensorError = 0,
   margin: Margin = 0,
 }

@@ -1,4 +1,5 @@
 // Reads what a person types, pastes or opens, and says what's wrong with it if anything is.
+import ./allowances { Allowances, max_charge_error, max_margin, max_temperature_error }
 import ./axis { Axis, AxisError, Point, max_points }
 import ./grid { Side }
 import ./surface { Current, max_current }
@@ -57,6 +58,20 @@ pub fn explain(side: Side, error: AxisError) -> Text {
     :too_many => "{side.label} can have at most {max_points} points."
     :out_of_order => "{side.label} points have to strictly increase."
   }
+}
+
+pub fn read_allowances(temperature: Str, charge: Str, margin: Str) -> Allowances {
+  Allowances {
+    temperature: read_allowance(temperature, "temperature error", max_temperature_error, "°C"),
+    charge: read_allowance(charge, "charge-level error", max_charge_error, "%"),
+    margin: read_allowance(margin, "safety margin", max_margin, "%"),
+  }
+}
+
+fn read_allowance(text: Str, name: Str, most: Int, unit: Str) -> Int {
+  number = tenths.read_exact(text.trim().strip_suffix(unit) else text)
+  if number is some(amount) and 0 <= amount <= most { return amount }
+  refuse("The {name} has to be from 0 to {tenths.short(most)} {unit}, with at most one decimal.")
 }
 
 expect read_current(" 12.59 A") == 125

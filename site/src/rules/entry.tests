@@ -19,3 +19,11 @@ test "a list with a decimal comma is never read as other points" (middle: Inner)
   text = written(axis, each(", ", " ", ";", "; ", "\t"), ",")
   expect (read_axis(:temperature, text) catch Refusal(_) { return }) == axis
 }
+
+test "each allowance is read in tenths, up to its own limit" {
+  expect read_allowances("10 °C", "20%", "50")
+    == Allowances { temperature: 100, charge: 200, margin: 500 }
+  expect read_allowances("0", "0,1", " 2.5") == Allowances { charge: 1, margin: 25 }
+  expect read_allowances("0", each("20.1", "-0.1", "0.05", " "), "0") fails Refusal { .. }
+  expect read_allowances("0", "0", each("50.1", "-0.1", "0.05", "%")) fails Refusal { .. }
+}

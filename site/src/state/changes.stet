@@ -13,6 +13,7 @@ import ./selection
 pub fn apply(verb: Str, layer: Layer, range: Range, next: Project) {
   proved require keeps_locked_cells(document.current.limits, next.limits)
   proved require document.current.respects_ceiling(next, selection.layer)
+  proved require next.allowances == document.current.allowances
 
   changed = document.current.count_changes(next, layer)
   locked = if layer == :limits { edits.count_locked(next.limits, range) } else { 0 }

@@ -24,6 +24,7 @@ pub table Command | label: Str                        | keys: Str     | layer: L
   resample        | "Change both axes"                | "a"           | none
   switch_table    | "Show the other table"            | "g"           | none
   probe           | "Read both tables at a spot"      | "p"           | none
+  allowances      | "Set the allowances"              | "m"           | none
   files           | "Open and save tables"            | "o"           | none
   export_table    | "Export for the controller"       | "e"           | none
   undo            | "Undo"                            | "mod+z"       | none
@@ -66,6 +67,7 @@ pub fn run(command: Command) {
     :resample => dialogs.open(:axes)
     :switch_table => selection.show(if selection.layer == :limits { :ceiling } else { :limits })
     :probe => dialogs.open(:probe)
+    :allowances => dialogs.open(:allowances)
     :files => dialogs.open(:files)
     :export_table => dialogs.open(:export_table)
     :undo => changes.undo()

@@ -8,6 +8,7 @@ pub type Dialog =
   | point(side: Side, index: Size)
   | axes
   | probe
+  | allowances
   | files
   | export_table
   | palette

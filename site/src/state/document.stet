@@ -3,6 +3,7 @@ import router
 import storage
 import extra/undo
 import widgets/toasts
+import ../rules/allowances { Allowances }
 import ../rules/check { Check }
 import ../rules/controller { Step }
 import ../rules/edges { Edge, overrun_at }
@@ -44,10 +45,12 @@ task hold_unsaved_work {
 }
 
 // Saves an edit as one step for Undo. Returns false if it's no different, or if this tab was behind
-// another. Every caller has to prove that its edit keeps the locked cells and the measurements.
+// another. Every caller has to prove that its edit keeps the locked cells, the measurements and the
+// allowances.
 pub fn commit(next: Project) -> ignorable Bool {
   proved require keeps_locked_cells(@current.limits, next.limits)
   proved require @current.respects_ceiling(next, selection.layer)
+  proved require next.allowances == @current.allowances
 
   // These differ during a drag. They're read here since a proof step can't read a var itself.
   (was, shown) = (@saved.value, @current)
@@ -59,6 +62,15 @@ pub fn commit(next: Project) -> ignorable Bool {
 pub fn set_locks(range: Range, is_locked: Bool) -> Bool {
   limits = edits.with_locks(@current.limits, range, is_locked)
   save_step(Project { ..@current, limits }, :may_be_unlocked)
+}
+
+// This is the only edit that changes the allowances, and it changes nothing else.
+pub fn set_allowances(allowances: Allowances) -> Bool {
+  spec was = (old @saved).value
+
+  claim before write(next) { next == Project { ..was, allowances } }
+
+  save_step(Project { ..@saved.value, allowances }, :kept, may_change_allowances: true)
 }
 
 // Saves a table that she opened in place of this one, whatever was locked or measured in it.
@@ -74,13 +86,15 @@ pub fn replace_table(layer: Layer, next: Project) -> Bool {
 }
 
 pub fn start_over() -> Bool {
-  save_step(sample(), :may_be_replaced, may_change_ceiling: true)
+  next = Project { ..sample(), allowances: @saved.value.allowances }
+  save_step(next, :may_be_replaced, may_change_ceiling: true)
 }
 
 // What a step may do to the locked cells that are saved.
 type Locks = kept | may_be_unlocked | may_be_replaced
 
-fn save_step(next: Project, locks: Locks, may_change_ceiling: Bool = false) -> Bool {
+fn save_step(next: Project, locks: Locks, may_change_ceiling: Bool = false, may_change_allowances: Bool = false) -> Bool {
+  proved require may_change_allowances or next.allowances == @saved.value.allowances
   proved require may_change_ceiling or next.ceiling == @saved.value.ceiling
   proved require match locks {
     :kept => keeps_locked_cells(@saved.value.limits, next.limits)
@@ -150,5 +164,5 @@ fn follow_other_tab() {
   @history.clear()
   typing.cancel()
   dragging.cancel()
-  if dialogs.current is some(:point(_, _) | :axes) { dialogs.close() }
+  if dialogs.current is some(:point(_, _) | :axes | :allowances) { dialogs.close() }
 }

@@ -18,12 +18,12 @@ pub type Drag {
   after: Project,
 }
   claim keeps_locked_cells(@before.limits, @after.limits)
-  claim @after.ceiling == @before.ceiling
+  claim @after.ceiling == @before.ceiling and @after.allowances == @before.allowances
 
 // What the drag makes of the saved project. It's none if the drag began from another.
 pub fn Drag.applied_to(self, saved: Project) -> Project? {
   claim if result is some(moved) {
-    keeps_locked_cells(saved.limits, moved.limits) and moved.ceiling == saved.ceiling
+    keeps_locked_cells(saved.limits, moved.limits) and moved.ceiling == saved.ceiling and moved.allowances == saved.allowances
   }
 
   if saved == @before { @after } else { none }

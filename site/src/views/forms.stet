@@ -47,6 +47,7 @@ pub fn accept(proposal: Proposal, message: Str) {
   proved require if proposal is :ready(next) {
     keeps_locked_cells(document.current.limits, next.limits)
       and document.current.respects_ceiling(next, selection.layer)
+      and next.allowances == document.current.allowances
   }
 
   :ready(project) = proposal else return

@@ -33,6 +33,7 @@ h1 :global(svg) { color: var(--primary-text); font-size: 1.3em }
 .verdict[data-verdict="passes"] { color: var(--passes) }
 
 .made-up { margin: 0 0 0 -0.5rem; font-weight: 600; color: var(--unused) }
+.allowances { margin: 0; font-size: 0.85rem }
 
 /* This takes the row's spare room, so that the tables don't jump when a map starts to pass. */
 .beyond { flex: 1 1 14rem; margin: 0; font-size: 0.85rem; line-height: 1.2; color: var(--unused) }

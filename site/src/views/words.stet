@@ -33,6 +33,11 @@ pub fn verdict(check: Check, findings: [Finding]) -> Text {
   if check.verdict == :passes { "Passes" } else { "Doesn't pass: {failures(findings)}" }
 }
 
+pub fn allowing(allowances: Allowances) -> Text {
+  errors = Side.all.map(side => "±{side.show(allowances.error(side))}").join(", ")
+  "allowing for {errors} and a margin of {tenths.short(allowances.margin)} %"
+}
+
 // There has to be at least one.
 pub fn overruns(found: [Overrun]) -> Text {
   parts = found.map(overrun => {
