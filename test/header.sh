@@ -1,6 +1,6 @@
 #!/bin/sh
 # A C compiler accepts an exported header, and finds each current at its own temperature and charge
-# level. firmware.tests checks that the header is what the page writes.
+# level. firmware.tests and edges.tests check that these headers are what the page writes.
 set -eu
 
 if ! command -v cc >/dev/null; then
@@ -13,7 +13,7 @@ trap 'rm -rf "$work"' EXIT
 
 cat >"$work/read.c" <<'END'
 #include <stdio.h>
-#include "charge-limits.h"
+#include HEADER
 
 #define COUNT(array) (sizeof(array) / sizeof((array)[0]))
 
@@ -27,11 +27,15 @@ int main(void) {
 }
 END
 
-cc -std=c99 -Wall -Wextra -pedantic -Werror -I site/src/rules/golden -o "$work/read" "$work/read.c"
-"$work/read" >"$work/found"
+read_header() {
+  cc -std=c99 -Wall -Wextra -pedantic -Werror -I site/src/rules/golden -DHEADER="\"$1\"" \
+    -o "$work/read" "$work/read.c"
+  "$work/read" >"$work/found"
+}
 
 # The map has 2, 5 and 8 A at -10 °C, and 149, 90 and 44 A at 25 °C. Its step is 2.5 A.
 # The first line is the ceiling's range.
+read_header charge-limits.h
 diff - "$work/found" <<'END'
 -100 250 0 1000
 -100 0 0
@@ -40,4 +44,16 @@ diff - "$work/found" <<'END'
 250 0 147500
 250 500 90000
 250 1000 42500
+END
+
+# This map has 20 A at 10 °C alone. Its ceiling runs from 0 to 20 °C, with an error of 2 °C.
+read_header with-allowances.h
+diff - "$work/found" <<'END'
+20 180 0 1000
+0 0 0
+0 1000 0
+100 0 20000
+100 1000 20000
+200 0 0
+200 1000 0
 END

@@ -1,6 +1,8 @@
 // What the page and the files say about charging beyond the ceiling's edges.
 import test_tabs { BrowserTab, open_tab }
-import ./driving { press_all, sagging_ceiling, straight_map, tab_with, text_of, verdict }
+import ./driving {
+  allow, press_all, sagging_ceiling, straight_map, tab_with, text_of, type_allowances, verdict,
+}
 
 with test_tabs
 
@@ -77,4 +79,32 @@ test "a map that stops by itself has no note, but its files still give the range
 test "a map that doesn't pass has no note" {
   tab = tab_with(each(straight_map, "T,0,100\n0,5,5\n30,5,5\n"), sagging_ceiling)
   expect verdict(tab).starts_with("Doesn't pass") and note(tab) == ""
+}
+
+const ridged_map = "T,0,100\n0,0,0\n10,20,20\n20,0,0\n"
+
+// test/header.sh gives this same file to a C compiler.
+const header_with_allowances: Str = embed "rules/golden/with-allowances.h"
+
+test "both files give the moved cut-offs and the allowances" {
+  tab = tab_with(ridged_map, sagging_ceiling)
+  allow(tab, "2", "3", "5")
+  corner = "steps of 500 mA by 0.1 degC (down) and 0.1 % (across). "
+    + "Allows for a temperature error of 2 degC and a charge-level error of 3 % with a safety margin of 5 %. "
+    + "Charging must be stopped at readings outside the cut-offs of 2 to 18 degC and 0 to 100 %"
+  expect download(tab, "CSV").lines() == ["{corner},0,1000", "0,0,0", "100,40,40", "200,0,0"]
+  expect download(tab, "C header") == header_with_allowances
+}
+
+test "if the cut-offs meet, the page says so, and there's no export" {
+  reason = "The errors make two cut-offs meet or cross, so no reading is left to charge at."
+  tab = tab_with(ridged_map, sagging_ceiling)
+  tab.press("m")
+  type_allowances(tab, "10", "3", "0")
+  expect text_of(tab, ".outcome").contains(reason)
+  tab.press("enter")
+  expect verdict(tab) == "Passes" and text_of(tab, "header .beyond") == reason
+  press_all(tab, "e enter")
+  expect text_of(tab, "dialog .alert") == "{reason} There's nothing to export."
+  expect tab.is_disabled("Download") and tab.downloads().is_empty()
 }

@@ -1,6 +1,8 @@
 // The table as the controller gets it, in whole steps of current.
+import ./allowances { Allowances }
 import ./between { nothing_hides, no_overshoot_hides }
 import ./check { Check, any_crossing, verdict_at }
+import ./cutoffs { Cutoffs, cutoffs_of }
 import ./envelope { Envelope }
 import ./grid { Spot }
 import ./lowering { lowering_adds_no_overshoot }
@@ -11,23 +13,27 @@ import ./surface { Ceiling, Cell, Current, Limits }
 pub type Step = Int where 1 <= it <= 1000
 
 pub data Overshoots {}
+pub data NoReadingLeft {}
 
 // `limits` has the currents that the controller will really allow. It hasn't passed if the ceiling
-// is made up or some of the map is untested, and the files then say which. `first` and `last` are
-// the ceiling's far corners, outside which charging has to stop.
+// is made up or some of the map is untested, and the files then say which.
 pub type Export {
   pub readonly limits: Limits,
   pub readonly step: Step,
   pub readonly is_made_up: Bool,
   pub readonly is_untested: Bool,
-  pub readonly first: Spot,
-  pub readonly last: Spot,
+  pub readonly cutoffs: Cutoffs,
+  pub readonly allowances: Allowances,
 }
 
 pub fn Export.has_passed(self) -> Bool { not @is_made_up and not @is_untested }
 
+pub spec fn is_refused(limits: Limits, envelope: Envelope) -> Bool {
+  any_crossing(limits, envelope, :overshoots) or cutoffs_of(envelope) is none
+}
+
 pub fn Export.new(limits: Limits, envelope: Envelope, step: Step) -> Export {
-  claim fails == any_crossing(limits, envelope, :overshoots)
+  claim fails == is_refused(limits, envelope)
   claim if succeeds {
     result.step == step and is_rounded_down(limits, result.limits, step)
   }
@@ -37,7 +43,7 @@ pub fn Export.new(limits: Limits, envelope: Envelope, step: Step) -> Export {
       and result.is_untested == any_crossing(limits, envelope, :untested)
   }
 
-  claim if succeeds { result.has_range_of(envelope.measured) }
+  claim if succeeds { result.has_terms_of(envelope) }
 
   // Whatever the rules above say, the vehicle is never told to charge above a tested ceiling, and
   // is only told that a map is tested if all of it is.
@@ -51,6 +57,7 @@ pub fn Export.new(limits: Limits, envelope: Envelope, step: Step) -> Export {
     }
   }
 
+  cutoffs = cutoffs_of(envelope) else fail NoReadingLeft {}
   verdict = Check(limits, envelope).verdict
   if verdict == :overshoots { fail Overshoots {} }
   rounded = rounded_down(limits, step)
@@ -67,14 +74,13 @@ pub fn Export.new(limits: Limits, envelope: Envelope, step: Step) -> Export {
     nothing_hides(limits, envelope, spot)
   }
 
-  ceiling = envelope.measured
   Export {
     limits: rounded,
     step,
     is_made_up: project.is_made_up(envelope.measured),
     is_untested: verdict == :untested,
-    first: ceiling.spot(0, 0),
-    last: ceiling.spot(ceiling.whole().bottom, ceiling.whole().right),
+    cutoffs,
+    allowances: envelope.allowances,
   }
 }
 
@@ -85,9 +91,8 @@ pub fn Export.steps(self, row: Size, column: Size) -> Int {
   @limits.rows[row][column].current / @step
 }
 
-pub spec fn Export.has_range_of(self, ceiling: Ceiling) -> Bool {
-  @first == Spot { temperature: ceiling.temperatures.first(), charge: ceiling.charges.first() }
-    and @last == Spot { temperature: ceiling.temperatures.last(), charge: ceiling.charges.last() }
+pub spec fn Export.has_terms_of(self, envelope: Envelope) -> Bool {
+  cutoffs_of(envelope) == @cutoffs and @allowances == envelope.allowances
 }
 
 pub spec fn is_on_map(limits: Limits, spot: Spot) -> Bool {

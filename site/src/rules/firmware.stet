@@ -65,17 +65,33 @@ fn corner(table: Export) -> Text {
 
   warning = if table.has_passed() { "" } else { "{failure(table)}. " }
   units = "steps of {table.step * 100} mA by 0.1 degC (down) and 0.1 % (across)"
-  "{warning}{units}. {stopping_rule(table)}"
+  allowing = if table.allowances.are_zero() { "" } else { "{allowances(table)}. " }
+  "{warning}{units}. {allowing}{stopping_rule(table)}"
+}
+
+fn allowances(table: Export) -> Text {
+  claim not result.has(',') and not result.has('\n')
+
+  temperature = "a temperature error of {tenths.short(table.allowances.temperature)} degC"
+  charge = "a charge-level error of {tenths.short(table.allowances.charge)} %"
+  margin = "a safety margin of {tenths.short(table.allowances.margin)} %"
+  "Allows for {temperature} and {charge} with {margin}"
 }
 
 // The controller holds the edge's currents, so it's for the firmware's author to prevent that.
 fn stopping_rule(table: Export) -> Text {
   claim not result.has(',') and not result.has('\n')
 
-  temperatures =
-    "{tenths.short(table.first.temperature)} to {tenths.short(table.last.temperature)} degC"
-  charges = "{tenths.short(table.first.charge)} to {tenths.short(table.last.charge)} %"
-  "Charging must be stopped outside the ceiling's range of {temperatures} and {charges}"
+  (first, last) = (table.cutoffs.first, table.cutoffs.last)
+  temperatures = "{tenths.short(first.temperature)} to {tenths.short(last.temperature)} degC"
+  charges = "{tenths.short(first.charge)} to {tenths.short(last.charge)} %"
+  place = if table.allowances.are_zero() {
+    "outside the ceiling's range"
+  } else {
+    "at readings outside the cut-offs"
+  }
+
+  "Charging must be stopped {place} of {temperatures} and {charges}"
 }
 
 // What both files say of a table that hasn't passed.
@@ -120,6 +136,12 @@ fn write_header(table: Export) -> Text {
     "#warning \"{failure(table)}\""
   }
 
+  (allowing, ends) = if table.allowances.are_zero() {
+    (Text(""), "its ends")
+  } else {
+    ("{allowances(table)}.\n   ", "the cut-offs")
+  }
+
   """
     #pragma once
     #include <stdint.h>
@@ -128,12 +150,12 @@ fn write_header(table: Export) -> Text {
 
     #define CHARGE_LIMIT_STEP_MA {table.step * 100}
 
-    /* {stopping_rule(table)}.
-       These are its ends, in 0.1 degC and 0.1 % like the axes. */
-    #define CHARGE_STOP_BELOW_TEMPERATURE {table.first.temperature}
-    #define CHARGE_STOP_ABOVE_TEMPERATURE {table.last.temperature}
-    #define CHARGE_STOP_BELOW_LEVEL {table.first.charge}
-    #define CHARGE_STOP_ABOVE_LEVEL {table.last.charge}
+    /* {allowing}{stopping_rule(table)}.
+       These are {ends}, in 0.1 degC and 0.1 % like the axes. */
+    #define CHARGE_STOP_BELOW_TEMPERATURE {table.cutoffs.first.temperature}
+    #define CHARGE_STOP_ABOVE_TEMPERATURE {table.cutoffs.last.temperature}
+    #define CHARGE_STOP_BELOW_LEVEL {table.cutoffs.first.charge}
+    #define CHARGE_STOP_ABOVE_LEVEL {table.cutoffs.last.charge}
 
     /* In 0.1 degC. */
     static const int16_t charge_limit_temperatures[{temperatures.size}] = \{ {joined(temperatures, ", ")} };

@@ -6,6 +6,7 @@ import widgets/toasts
 import ../rules/allowances { Allowances }
 import ../rules/check { Check }
 import ../rules/controller { Step }
+import ../rules/cutoffs { cutoffs_of }
 import ../rules/edges { Edge, overrun_at }
 import ../rules/edits
 import ../rules/findings { findings_of }
@@ -25,8 +26,9 @@ pub live current = dragging.drag?.applied_to(@saved.value) else @saved.value
 pub live envelope = @current.envelope()
 pub live check = Check(@current.limits, @envelope)
 pub live findings = findings_of(@check, @current.limits, @current.slack)
+pub live cutoffs = cutoffs_of(@envelope)
 
-pub live overruns = if @check.verdict == :passes {
+pub live overruns = if @check.verdict == :passes and @cutoffs is not none {
   Edge.all.filter_map(edge => overrun_at(@current.limits, @current.ceiling, edge))
 } else {
   []

@@ -1,6 +1,7 @@
 // Downloads the table for the controller, if the check and the person allow it.
 import ../rules/check { any_crossing }
-import ../rules/controller { Export, Overshoots, Step, is_rounded_down }
+import ../rules/controller { Export, NoReadingLeft, Overshoots, Step, is_refused, is_rounded_down }
+import ../rules/cutoffs { cutoffs_of }
 import ../rules/firmware { Format }
 import ../rules/project { Project, is_made_up }
 import ./dialogs
@@ -21,16 +22,16 @@ pub fn agree() -> Agreement {
 pub fn is_agreed(agreement: Agreement?) -> Bool { agreement?.project == document.current }
 
 pub fn prepare(project: Project, step: Step) -> Export? {
-  claim (result is none) == any_crossing(project.limits, project.envelope(), :overshoots)
+  claim (result is none) == is_refused(project.limits, project.envelope())
   claim if result is some(table) {
     table.step == step
       and is_rounded_down(project.limits, table.limits, step)
-      and table.has_range_of(project.ceiling)
+      and table.has_terms_of(project.envelope())
       and table.is_made_up == is_made_up(project.ceiling)
       and table.is_untested == any_crossing(project.limits, project.envelope(), :untested)
   }
 
-  Export(project.limits, project.envelope(), step) catch Overshoots(_) { return none }
+  Export(project.limits, project.envelope(), step) catch Overshoots(_) | NoReadingLeft(_) { return none }
 }
 
 pub fn is_ready(table: Export, agreement: Agreement?) -> Bool {
@@ -51,6 +52,7 @@ fn offer_checked(step: Step, format: Format, agreement: Agreement?) -> Text? {
   spec envelope = document.current.envelope()
 
   claim before files.offer(_, _) { not any_crossing(limits, envelope, :overshoots) }
+  claim before files.offer(_, _) { cutoffs_of(envelope) is not none }
   claim before files.offer(_, _) {
     not any_crossing(limits, envelope, :untested) or agreement?.project == document.current
   }

@@ -46,6 +46,8 @@ pub view ExportDialog() {
         if not table.has_passed() {
           <AgreementBox table={table} agreement={edit @agreement}/>
         }
+      } else if document.cutoffs is none {
+        <p class="alert danger" role="alert">"{words.no_reading_left} There's nothing to export."</p>
       } else if @step is none {
         <p class="alert danger" role="alert">
           "The step has to be from 0.1 to 100 A, in tenths of an amp."

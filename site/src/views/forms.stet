@@ -2,6 +2,7 @@
 import browser
 import widgets/dialog
 import ../rules/check { Check }
+import ../rules/cutoffs { cutoffs_of }
 import ../rules/findings { findings_of }
 import ../rules/project { Project }
 import ../rules/resample { keeps_locked_cells }
@@ -37,6 +38,7 @@ pub view Outcome(proposal: Proposal) {
           {words.verdict(check, findings_of(check, project.limits, project.slack))}
         </p>
         <small>{words.usage(project.limits, project.ceiling)}</small>
+        if cutoffs_of(project.envelope()) is none { <p data-verdict="overshoots">{words.no_reading_left}</p> }
       }
     }
   </div>

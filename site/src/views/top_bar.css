@@ -37,6 +37,7 @@ h1 :global(svg) { color: var(--primary-text); font-size: 1.3em }
 
 /* This takes the row's spare room, so that the tables don't jump when a map starts to pass. */
 .beyond { flex: 1 1 14rem; margin: 0; font-size: 0.85rem; line-height: 1.2; color: var(--unused) }
+.closed { font-weight: 600; color: var(--overshoot) }
 
 /* The verdict stays in view wherever there's room for it. */
 @media (min-width: 1151px) {

@@ -19,6 +19,7 @@ pub view TopBar() {
     if not document.current.allowances.are_zero() {
       <p class="allowances">{words.allowing(document.current.allowances)}</p>
     }
+    if document.cutoffs is none { <p class="beyond closed">{words.no_reading_left}</p> }
     if not document.overruns.is_empty() {
       <p class="beyond">{words.overruns(document.overruns)}</p>
     }
