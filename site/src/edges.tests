@@ -83,6 +83,28 @@ test "a map that doesn't pass has no note" {
 
 const ridged_map = "T,0,100\n0,0,0\n10,20,20\n20,0,0\n"
 
+const moved_preface = "Beyond the cut-offs, the map still charges at up to "
+
+test "the note has the currents at the moved cut-offs, though the map's edges are at 0 A" {
+  tab = tab_with(ridged_map, sagging_ceiling)
+  allow(tab, "2", "3", "5")
+  expect verdict(tab) == "Passes"
+  expect note(tab) == moved_preface + "4.0 A below 2 °C and 4.0 A above 18 °C."
+}
+
+test "cut-offs of charge move too, unless they're at 0 or 100 %" {
+  tab = tab_with(
+    ridged_map.replace("T,0,100", "T,10,90"),
+    sagging_ceiling.replace("T,0,100", "T,10,90"),
+  )
+  allow(tab, "2", "3", "5")
+  expect note(tab)
+    == moved_preface
+      + "4.0 A below 2 °C, 4.0 A above 18 °C, 20.0 A below 13 % and 20.0 A above 87 %."
+  expect constants(download(tab, "C header"))
+    == ["BELOW_TEMPERATURE 20", "ABOVE_TEMPERATURE 180", "BELOW_LEVEL 130", "ABOVE_LEVEL 870"]
+}
+
 // test/header.sh gives this same file to a C compiler.
 const header_with_allowances: Str = embed "rules/golden/with-allowances.h"
 

@@ -2,9 +2,11 @@
 import json { Json }
 
 pub const max_points = 32
+pub const least_point = -1000
+pub const most_point = 2000
 
 // Tenths of a degree or of a percent. The range keeps the check's exact products within 64 bits.
-pub type Point = Int where -1000 <= it <= 2000
+pub type Point = Int where least_point <= it <= most_point
 pub type Weight = Int where 0 <= it <= 3000
 
 pub type Axis { pub readonly points: List<Point> }

@@ -1,10 +1,9 @@
-// What a map still allows beyond the ceiling, where the controller holds its edge's currents.
-import ./allowances { Allowances }
+// What a map still allows at the cut-offs and beyond them, where it's for the vehicle to stop.
 import ./axis { Point }
-import ./check { any_crossing, verdict_at }
-import ./envelope { Envelope }
+import ./cutoffs { Cutoffs }
 import ./grid { Side, Spot }
-import ./surface { Ceiling, Current, Limits, limit_at }
+import ./surface { Current, Limits, limit_at }
+import ./tiles { is_at_most, no_peak_inside_tile, sides }
 
 pub table Edge | side: Side   | is_low: Bool {
   cold         | :temperature | true
@@ -13,96 +12,86 @@ pub table Edge | side: Side   | is_low: Bool {
   full         | :charge      | false
 }
 
-// Beyond the ceiling's edge at `point`, the map still charges at up to `current`.
+// At or beyond the cut-off at `point`, the map still charges at up to `current`.
 pub data Overrun { edge: Edge, point: Point, current: Current }
 
-// It's none if the map doesn't charge beyond that edge, or a battery can't get there. A map that
-// passes is within the ceiling's axes, so it's the map's own edge that's held.
-pub fn overrun_at(limits: Limits, ceiling: Ceiling, edge: Edge) -> Overrun? {
-  spec is_within = not any_crossing(limits, Envelope(ceiling, Allowances {}), :untested)
-
+// It's none if the map doesn't charge there, or a battery can't get past that cut-off.
+pub fn overrun_at(limits: Limits, cutoffs: Cutoffs, edge: Edge) -> Overrun? {
   // The map never allows more there than she's told, or anything if she's told nothing.
   claim every spot: Spot {
-    if is_within and is_beyond(ceiling, edge, spot) {
-      limit_at(limits, spot).sum <= (result?.current else 0) * limit_at(limits, spot).weight
-    }
+    if is_beyond(cutoffs, edge, spot) { is_at_most(limits, spot, result?.current else 0) }
   }
 
   claim if result is some(overrun) {
     overrun.edge == edge
       and overrun.current > 0
       and overrun.point
-        == if edge.is_low {
-          ceiling.axis(edge.side).first()
-        } else {
-          ceiling.axis(edge.side).last()
-        }
+        == if edge.is_low { cutoffs.first.on(edge.side) } else { cutoffs.last.on(edge.side) }
   }
 
-  axis = ceiling.axis(edge.side)
-  point = if edge.is_low { axis.first() } else { axis.last() }
+  point = if edge.is_low { cutoffs.first.on(edge.side) } else { cutoffs.last.on(edge.side) }
   if (edge == :empty and point == Side.charge.least)
       or (edge == :full and point == Side.charge.most) {
     return none
   }
 
-  current = highest_along(limits, edge)
-  prove every spot: Spot {
-    if is_within and is_beyond(ceiling, edge, spot) {
-      limit_at(limits, spot).sum <= current * limit_at(limits, spot).weight
-    }
-  } by {
-    edge_is_held(limits, ceiling, edge, spot)
+  var from = Spot { temperature: axis.least_point, charge: axis.least_point }
+  var to = Spot { temperature: axis.most_point, charge: axis.most_point }
+  match edge {
+    :cold => to.temperature = point
+    :hot => from.temperature = point
+    :empty => to.charge = point
+    :full => from.charge = point
   }
 
+  current = highest_between(limits, from, to)
   if current > 0 { Overrun { edge, point, current } } else { none }
 }
 
-// The spot is past this edge, at a charge level that a battery can have.
-spec fn is_beyond(ceiling: Ceiling, edge: Edge, spot: Spot) -> Bool {
-  0 <= spot.charge <= 1000 and match edge {
-    :cold => spot.temperature < ceiling.temperatures.first()
-    :hot => spot.temperature > ceiling.temperatures.last()
-    :empty => spot.charge < ceiling.charges.first()
-    :full => spot.charge > ceiling.charges.last()
+// The reading is at or past this cut-off, which isn't one at 0 % or 100 %.
+spec fn is_beyond(cutoffs: Cutoffs, edge: Edge, spot: Spot) -> Bool {
+  match edge {
+    :cold => spot.temperature <= cutoffs.first.temperature
+    :hot => spot.temperature >= cutoffs.last.temperature
+    :empty => spot.charge <= cutoffs.first.charge and cutoffs.first.charge != 0
+    :full => spot.charge >= cutoffs.last.charge and cutoffs.last.charge != 1000
   }
 }
 
-fn highest_along(limits: Limits, edge: Edge) -> Current {
-  last = limits.whole()
-  currents = match edge {
-    :cold => limits.rows[0].map(cell => cell.current)
-    :hot => limits.rows[last.bottom].map(cell => cell.current)
-    :empty => limits.rows.map(cells => cells[0].current)
-    :full => limits.rows.map(cells => cells[last.right].current)
+// The most that the map allows in the box between two spots, rounded up.
+fn highest_between(limits: Limits, from: Spot, to: Spot) -> Current {
+  claim every spot: Spot {
+    if spot.is_between(from, to) { is_at_most(limits, spot, result) }
   }
 
-  currents.max() else panic("a table has cells")
-}
-
-proof fn edge_is_held(limits: Limits, ceiling: Ceiling, edge: Edge, spot: Spot) {
-  require not any_crossing(limits, Envelope(ceiling, Allowances {}), :untested)
-    and is_beyond(ceiling, edge, spot)
-  claim limit_at(limits, spot).sum <= highest_along(limits, edge) * limit_at(limits, spot).weight
-
-  // The map's corners are tested, so the spot is past the map's edge too.
-  prove verdict_at(limits, Envelope(ceiling, Allowances {}), limits.spot(0, 0)) != :untested
-  prove verdict_at(
-    limits,
-    Envelope(ceiling, Allowances {}),
-    limits.spot(limits.whole().bottom, limits.whole().right),
-  ) != :untested
-
-  blend_is_bounded(limits, spot, highest_along(limits, edge))
-}
-
-proof fn blend_is_bounded(limits: Limits, spot: Spot, most: Current) {
-  spec (rows, columns) =
-    (limits.temperatures.locate(spot.temperature), limits.charges.locate(spot.charge))
-
-  require every row in [rows.low, rows.high] {
-    every column in [columns.low, columns.high] { limits.rows[row][column].current <= most }
+  temperatures = limits.temperatures.stops(from.temperature, to.temperature)
+  charges = limits.charges.stops(from.charge, to.charge)
+  most = highest_of(limits, temperatures, charges)
+  prove every spot: Spot {
+    if spot.is_between(from, to) { is_at_most(limits, spot, most) }
+  } by {
+    no_peak_inside_tile(
+      limits,
+      sides(temperatures, spot.temperature),
+      sides(charges, spot.charge),
+      most,
+    )
   }
 
-  claim limit_at(limits, spot).sum <= most * limit_at(limits, spot).weight
+  most
+}
+
+fn highest_of(limits: Limits, temperatures: [Point], charges: [Point]) -> Current {
+  claim every temperature in temperatures {
+    every charge in charges { is_at_most(limits, Spot { temperature, charge }, result) }
+  }
+
+  var most = 0
+  for temperature in temperatures {
+    for charge in charges {
+      most = max(most, limit_at(limits, Spot { temperature, charge }).rounded_up())
+    }
+  }
+
+  most
 }

@@ -23,6 +23,10 @@ pub fn Spot.on(self, side: Side) -> Point {
   if side == :temperature { @temperature } else { @charge }
 }
 
+pub spec fn Spot.is_between(self, from: Spot, to: Spot) -> Bool {
+  from.temperature <= @temperature <= to.temperature and from.charge <= @charge <= to.charge
+}
+
 pub fn Spot.show(self) -> Text {
   "{Side.temperature.show(@temperature)}, {Side.charge.show(@charge)}"
 }

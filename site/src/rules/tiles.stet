@@ -2,7 +2,7 @@
 import ./axis { Axis, Point }
 import ./grid { Spot }
 import ./straight { Run, Sheet, are_in_step, is_straight, is_under, still, under_inside_tile }
-import ./surface { Ceiling, Limits, ceiling_at, limit_at }
+import ./surface { Ceiling, Current, Limits, ceiling_at, limit_at }
 
 pub spec fn spot_at(temperature: Point, charge: Point) -> Spot { Spot { temperature, charge } }
 
@@ -97,6 +97,30 @@ proof fn lower_if_under(ceiling: Ceiling, low: Spot, y: Point, x: Point) {
 
   ceiling_is_bilinear(ceiling, low)
   ceiling_is_bilinear(ceiling, spot_at(y, x))
+}
+
+pub spec fn is_at_most(limits: Limits, spot: Spot, most: Int) -> Bool {
+  limit_at(limits, spot).sum <= most * limit_at(limits, spot).weight
+}
+
+pub proof fn no_peak_inside_tile(limits: Limits, y: Run, x: Run, most: Current) {
+  require is_straight(limits.temperatures, y) and is_straight(limits.charges, x)
+  require is_at_most(limits, spot_at(y.from, x.from), most)
+  require is_at_most(limits, spot_at(y.from, x.to), most)
+  require is_at_most(limits, spot_at(y.to, x.from), most)
+  require is_at_most(limits, spot_at(y.to, x.to), most)
+  claim is_at_most(limits, spot_at(y.at, x.at), most)
+
+  // Compare it with the first cell of a table that has `most` everywhere.
+  flat = Sheet { ..limit_sheet(limits), values: limits.rows.map(row => row.map(_ => Int(most))) }
+  (top, left) = (limits.temperatures.first(), limits.charges.first())
+  prove flat.sum(top, left) == most and flat.weight(top, left) == 1
+  limit_is_bilinear(limits, spot_at(y.from, x.from))
+  limit_is_bilinear(limits, spot_at(y.from, x.to))
+  limit_is_bilinear(limits, spot_at(y.to, x.from))
+  limit_is_bilinear(limits, spot_at(y.to, x.to))
+  under_inside_tile(limit_sheet(limits), y, x, flat, still(top), still(left))
+  limit_is_bilinear(limits, spot_at(y.at, x.at))
 }
 
 // `side` is one of the points, and no other comes between it and `point`.

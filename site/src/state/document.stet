@@ -28,8 +28,8 @@ pub live check = Check(@current.limits, @envelope)
 pub live findings = findings_of(@check, @current.limits, @current.slack)
 pub live cutoffs = cutoffs_of(@envelope)
 
-pub live overruns = if @check.verdict == :passes and @cutoffs is not none {
-  Edge.all.filter_map(edge => overrun_at(@current.limits, @current.ceiling, edge))
+pub live overruns = if @check.verdict == :passes and @cutoffs is some(cutoffs) {
+  Edge.all.filter_map(edge => overrun_at(@current.limits, cutoffs, edge))
 } else {
   []
 }

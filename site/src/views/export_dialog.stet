@@ -39,7 +39,7 @@ pub view ExportDialog() {
         </p>
       }
       if not document.overruns.is_empty() {
-        <p class="alert warning beyond">{words.overruns(document.overruns)}</p>
+        <p class="alert warning beyond">{words.overruns(document.overruns, document.current.allowances)}</p>
       }
       if @table is some(table) {
         <Preview table={table}/>

@@ -21,7 +21,7 @@ pub view TopBar() {
     }
     if document.cutoffs is none { <p class="beyond closed">{words.no_reading_left}</p> }
     if not document.overruns.is_empty() {
-      <p class="beyond">{words.overruns(document.overruns)}</p>
+      <p class="beyond">{words.overruns(document.overruns, document.current.allowances)}</p>
     }
     <div class="row end">
       <IconCommand command={:undo} disabled={not document.can_undo}>

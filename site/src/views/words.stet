@@ -41,7 +41,7 @@ pub fn allowing(allowances: Allowances) -> Text {
 }
 
 // There has to be at least one.
-pub fn overruns(found: [Overrun]) -> Text {
+pub fn overruns(found: [Overrun], allowances: Allowances) -> Text {
   parts = found.map(overrun => {
     direction = if overrun.edge.is_low { "below" } else { "above" }
     "{amps(overrun.current)} {direction} {overrun.edge.side.show(overrun.point)}"
@@ -49,7 +49,8 @@ pub fn overruns(found: [Overrun]) -> Text {
 
   (others, last) = (parts[..parts.size - 1], parts[parts.size - 1])
   listed = if others.is_empty() { last } else { "{others.join(", ")} and {last}" }
-  "Beyond the ceiling, the map still charges at up to {listed}."
+  end = if allowances.are_zero() { "ceiling" } else { "cut-offs" }
+  "Beyond the {end}, the map still charges at up to {listed}."
 }
 
 // This goes by the measured ceiling, so it shows what the allowances cost.
