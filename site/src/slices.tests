@@ -1,5 +1,5 @@
 import test_tabs { BrowserTab, css, open_tab }
-import ./driving { pick, press_all, text_of }
+import ./driving { allow, pick, press_all, tab_with, text_of }
 
 with test_tabs
 
@@ -84,4 +84,17 @@ test "a spot that's mistyped or beyond both tables isn't probed" {
   expect tab.is_disabled("Read")
   press_all(tab, "enter escape")
   expect readout(tab).starts_with("At -20 °C, 0 %")
+}
+
+test "with allowances, a spot gives the allowed current beside the measured ceiling" {
+  tab = tab_with("T,0,100\n0,10,10\n20,10,10\n", "T,0,100\n0,40,20\n20,120,60\n")
+  expect tab.count(css(".allowed")) == 0
+  allow(tab, "5", "10", "20")
+  press_all(tab, "p 1 0 tab 5 0 enter")
+  expect readout(tab) == "At 10 °C, 50 % Limit 10.0 A Allowed 33.6 A Ceiling 60.0 A 23.6 A spare"
+
+  // At 0 %, the ceiling's 80 A is the top of the chart, and 45.6 A is at 150 - 45.6 / 80 × 140.
+  expect tab.attribute(css("#slice-charge .ceiling"), "d")?.starts_with("M40.0 10.0") == true
+  expect tab.attribute(css("#slice-charge .allowed"), "d")?.starts_with("M40.0 70.2") == true
+  expect text_of(tab, "#table small") == "of 30.4 of 16.0 of 76.0 of 40.0"
 }

@@ -2,15 +2,23 @@
 import ../rules/check { Check, Reading, reading_at }
 import ../rules/envelope { Envelope }
 import ../rules/grid { Side, Spot }
-import ../rules/surface { Limits }
+import ../rules/surface { Exact, Limits }
+import ./pieces { flat_pieces }
 import ./regions { Vertex, inside }
 import ./scale { Scale, line, polygon }
 
-// Neither surface bends between two of the readings, so straight lines draw them exactly.
-pub data Slice { side: Side, readings: List<Reading> }
+// `readings` are at the crossings' points. `course` has those and more, so that nothing bends
+// between one and the next, and straight lines draw it all exactly.
+pub data Slice { side: Side, readings: List<Reading>, course: List<Reading> }
 
 // The commands of each path in a slice's chart.
-pub data Paths { limit: Text, ceiling: Text = "", over: Text = "", untested: Text = "" }
+pub data Paths {
+  limit: Text,
+  ceiling: Text = "",
+  allowed: Text = "",
+  over: Text = "",
+  untested: Text = "",
+}
 
 pub fn slice_through(
   limits: Limits,
@@ -24,7 +32,16 @@ pub fn slice_through(
     :charge => check.charges.map(charge => Spot { ..spot, charge })
   }
 
-  Slice { side, readings: spots.map(each => reading_at(limits, envelope, each)) }
+  readings = spots.map(each => reading_at(limits, envelope, each))
+  var course: List<Reading> = [readings[0]]
+  for index in 1..readings.size {
+    // The stretch between two readings is a tile with no width.
+    (start, end) = (readings[index - 1], readings[index])
+    corners = if side == :temperature { [start, start, end, end] } else { [start, end, end, start] }
+    for piece in flat_pieces(limits, envelope, corners, (1, 1)) { course.push(piece[2]) }
+  }
+
+  Slice { side, readings, course }
 }
 
 pub fn Slice.points(self) -> List<Int> { @readings.map(reading => Int(reading.spot.on(@side))) }
@@ -32,32 +49,45 @@ pub fn Slice.points(self) -> List<Int> { @readings.map(reading => Int(reading.sp
 pub fn Slice.highest(self) -> Int { @readings.map(reading => reading.highest()).max() else 0 }
 
 pub fn Slice.paths(self, x: Scale, y: Scale) -> Paths {
-  limits = @readings.map(it => (x.at(it.spot.on(@side)), y.place(it.limit.approximate())))
-  var paths = Paths { limit: line(limits) }
-  for index in 1..@readings.size {
-    ((left, left_limit), (right, right_limit)) = (limits[index - 1], limits[index])
-    (some(start), some(end)) = (@readings[index - 1].ceiling, @readings[index].ceiling) else {
+  var paths = Paths {
+    limit: line(@readings.map(it => (x.at(it.spot.on(@side)), y.place(it.limit.approximate())))),
+  }
+
+  for index in 1..@course.size {
+    (start, end) = (@course[index - 1], @course[index])
+    (left, right) = (x.at(start.spot.on(@side)), x.at(end.spot.on(@side)))
+    if not (start.allowed.is_tested and end.allowed.is_tested) {
       paths.untested.add(polygon([
         (left, y.start),
         (left, y.end),
         (right, y.end),
         (right, y.start),
       ]))
-      continue
     }
 
-    (left_ceiling, right_ceiling) = (y.place(start.approximate()), y.place(end.approximate()))
-    paths.ceiling.add(line([(left, left_ceiling), (right, right_ceiling)]))
+    if heights(y, start.ceiling, end.ceiling) is some((left_ceiling, right_ceiling)) {
+      paths.ceiling.add(line([(left, left_ceiling), (right, right_ceiling)]))
+    }
+
+    (left_allowed, right_allowed) =
+      heights(y, start.allowed.current, end.allowed.current) else continue
+    paths.allowed.add(line([(left, left_allowed), (right, right_allowed)]))
 
     // A higher current has a smaller y.
-    (left_depth, right_depth) = (left_ceiling - left_limit, right_ceiling - right_limit)
+    (left_limit, right_limit) =
+      (y.place(start.limit.approximate()), y.place(end.limit.approximate()))
+    (left_depth, right_depth) = (left_allowed - left_limit, right_allowed - right_limit)
     paths.over.add(polygon(inside([
       Vertex { x: left, y: left_limit, depth: left_depth },
       Vertex { x: right, y: right_limit, depth: right_depth },
-      Vertex { x: right, y: right_ceiling, depth: right_depth },
-      Vertex { x: left, y: left_ceiling, depth: left_depth },
+      Vertex { x: right, y: right_allowed, depth: right_depth },
+      Vertex { x: left, y: left_allowed, depth: left_depth },
     ])))
   }
 
   paths
+}
+
+fn heights(y: Scale, start: Exact?, end: Exact?) -> (F64, F64)? {
+  (y.place((try start).approximate()), y.place((try end).approximate()))
 }

@@ -2,6 +2,7 @@
 strong { color: var(--tone) }
 .key::before { content: ""; display: inline-block; width: 1.2rem; margin-right: 0.4rem; vertical-align: middle }
 .key.limit::before { border-top: 2px solid var(--primary-text) }
+.key.allowed::before { border-top: 2px solid var(--foreground) }
 .key.ceiling::before { border-top: 2px dashed var(--foreground) }
 
 .charts { display: grid; grid-template-columns: repeat(auto-fit, minmax(min(20rem, 100%), 1fr)); gap: 0.5rem }
@@ -16,3 +17,4 @@ circle { fill: var(--primary-text) }
 .over { fill: var(--overshoot-area) }
 path.limit { fill: none; stroke: var(--primary-text); stroke-width: 1.75; stroke-linejoin: round }
 path.ceiling { fill: none; stroke: var(--foreground); stroke-width: 1.1; stroke-dasharray: 4 2.5 }
+path.allowed { fill: none; stroke: var(--foreground); stroke-width: 1.1 }

@@ -13,12 +13,18 @@ const right = 402.0
 const top = 10.0
 const bottom = 150.0
 
+// Without any, the allowed current is just the ceiling.
+live has_allowances = not document.current.allowances.are_zero()
+
 pub view Slices() {
   <section class="panel" aria-label="Slices">
     <header>
       <h2>"At {probe.spot.show()}"</h2>
       <p class="readout">
         <span class="key limit">"Limit {words.amps(probe.reading.limit.rounded_down())}"</span>
+        if @has_allowances and probe.reading.allowed.current is some(allowed) {
+          <span class="key allowed">"Allowed {words.amps(allowed.rounded_down())}"</span>
+        }
         if probe.reading.ceiling is some(ceiling) {
           <span class="key ceiling">"Ceiling {words.amps(ceiling.rounded_down())}"</span>
         }
@@ -68,6 +74,7 @@ view Chart(side: Side, caption: Str) {
       />
       <path class="over" d={@paths.over}/>
       <path class="ceiling" d={@paths.ceiling}/>
+      if @has_allowances { <path class="allowed" d={@paths.allowed}/> }
       <path class="limit" d={@paths.limit}/>
       for reading in @slice.readings key reading.spot.on(side) {
         (across, down) = (@x.at(reading.spot.on(side)), @y.place(reading.limit.approximate()))
