@@ -1,20 +1,31 @@
-// Outlines the parts of the plane where the limit is above or below some share of the ceiling.
-import ../rules/check { Check }
-import ../rules/findings { tile_corners }
+// Outlines the parts of the plane where the limit is above or below some share of what's allowed.
+import ../rules/check { Check, Reading }
+import ../rules/envelope { Envelope }
+import ../rules/surface { Limits }
+import ./pieces { flat_pieces, mix }
 import ./scale { Scale, polygon }
 
 // A boundary curves inside a tile, so it's followed in pieces of about this size.
 const piece_size = 6.0
 
-pub type Region = tested | above(share: F64) | below(share: F64)
+pub type Region = tested | over | above(share: F64) | below(share: F64)
 
-// This is positive inside the region.
-pub fn Region.depth(self, limit: F64, ceiling: F64) -> F64 {
-  match self {
-    :tested => 1.0
-    :above(share) => limit - share * ceiling
-    :below(share) => share * ceiling - limit
+// These are positive inside the region. It's none if the tile can't be in it, as one that's partly
+// untested can only be over.
+pub fn Region.depths(self, corners: [Reading]) -> List<F64>? {
+  var depths = List<F64>()
+  for corner in corners {
+    if self != :over and not corner.allowed.is_tested { return none }
+    (limit, allowed) = (corner.limit.approximate(), (try corner.allowed.current).approximate())
+    depths.push(match self {
+      :tested => 1.0
+      :over => limit - allowed
+      :above(share) => limit - share * allowed
+      :below(share) => share * allowed - limit
+    })
   }
+
+  depths
 }
 
 // `depths` are those of its corners, clockwise from the top left.
@@ -22,24 +33,40 @@ data Tile { left: F64, right: F64, top: F64, bottom: F64, depths: List<F64> }
 
 pub data Vertex { x: F64, y: F64, depth: F64 }
 
-// Returns a path's commands, with charge along `x` and temperature along `y`.
-pub fn outline(check: Check, region: Region, x: Scale, y: Scale) -> Text {
-  var path = ""
+// The corners of the check's tiles, which are cut up wherever the allowed current bends in them.
+pub fn tiles_of(
+  limits: Limits,
+  envelope: Envelope,
+  check: Check,
+  x: Scale,
+  y: Scale,
+) -> List<List<Reading>> {
+  finest = (y.tenths_in(piece_size), x.tenths_in(piece_size))
+  var tiles = List<List<Reading>>()
   for row in 1..check.temperatures.size {
     for column in 1..check.charges.size {
-      corners = tile_corners(check, row, column) else continue
-      path.add(
-        Tile {
-          left: x.at(check.charges[column - 1]),
-          right: x.at(check.charges[column]),
-          top: y.at(check.temperatures[row - 1]),
-          bottom: y.at(check.temperatures[row]),
-          depths: corners.map(
-            ((limit, ceiling)) => region.depth(limit.approximate(), ceiling.approximate())
-          ),
-        }.outline()
-      )
+      tiles.append(flat_pieces(limits, envelope, check.tile(row, column), finest))
     }
+  }
+
+  tiles
+}
+
+// Returns a path's commands, with charge along `x` and temperature along `y`.
+pub fn outline(tiles: [List<Reading>], region: Region, x: Scale, y: Scale) -> Text {
+  var path = ""
+  for corners in tiles {
+    depths = region.depths(corners) else continue
+    (from, to) = (corners[0].spot, corners[2].spot)
+    path.add(
+      Tile {
+        left: x.at(from.charge),
+        right: x.at(to.charge),
+        top: y.at(from.temperature),
+        bottom: y.at(to.temperature),
+        depths,
+      }.outline()
+    )
   }
 
   path
@@ -87,5 +114,3 @@ pub fn inside(corners: [Vertex]) -> List<(F64, F64)> {
 
   points
 }
-
-fn mix(from: F64, to: F64, share: F64) -> F64 { from * (1.0 - share) + to * share }

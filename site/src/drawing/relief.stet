@@ -49,25 +49,25 @@ fn in_order(points: Size, is_rising: Bool) -> List<Size> {
 }
 
 fn facet(project: Project, camera: Camera, corners: [Reading]) -> Facet {
-  is_tested = corners.all(corner => corner.ceiling is not none)
+  is_tested = corners.all(corner => corner.allowed.is_tested)
   unused_share = F64(100 - project.slack) / 100.0
   mean = corners.sum(corner => corner.limit.approximate()) / 4.0
   Facet {
     surface: polygon(corners.map(corner => camera.place(corner.spot, corner.limit.approximate()))),
     height: (100.0 * camera.z.place(mean) / tallest).to_int_clamped(0, 100),
     is_tested,
-    unused: if is_tested { patch(camera, corners, :below(unused_share)) } else { "" },
-    over: if is_tested { patch(camera, corners, :above(1.0)) } else { "" },
+    unused: patch(camera, corners, :below(unused_share)),
+    over: patch(camera, corners, :over),
     net: net(project, camera, corners),
   }
 }
 
-// The part of a tested tile that's in a region, with its boundary drawn straight.
+// The part of a tile that's in a region, with its boundary drawn straight.
 fn patch(camera: Camera, corners: [Reading], region: Region) -> Text {
-  polygon(inside(corners.filter_map(corner => {
-    (limit, ceiling) = (corner.limit.approximate(), (try corner.ceiling).approximate())
-    (x, y) = camera.place(corner.spot, limit)
-    Vertex { x, y, depth: region.depth(limit, ceiling) }
+  depths = region.depths(corners) else return ""
+  polygon(inside(List.filled_by(corners.size, index => {
+    (x, y) = camera.place(corners[index].spot, corners[index].limit.approximate())
+    Vertex { x, y, depth: depths[index] }
   })))
 }
 

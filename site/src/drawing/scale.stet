@@ -13,6 +13,11 @@ pub fn Scale.place(self, value: F64) -> F64 {
 
 pub fn Scale.at(self, value: Int) -> F64 { @place(F64(value)) }
 
+// How many tenths fit in a length of the drawing, and at least one.
+pub fn Scale.tenths_in(self, length: F64) -> Int {
+  (length * F64(@to - @from) / (@end - @start).abs()).to_int_clamped(1, @to - @from)
+}
+
 // The nearest whole degree or percent that's on the scale.
 pub fn Scale.value_at(self, place: F64) -> Int {
   value = F64(@from) + F64(@to - @from) * (place - @start) / (@end - @start)

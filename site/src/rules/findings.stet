@@ -163,7 +163,7 @@ pub fn percent_used(check: Check) -> F64? {
 }
 
 // The limit and the ceiling at each corner of a tile. It's none for one that isn't wholly tested.
-pub fn tile_corners(check: Check, row: Size, column: Size) -> List<(Exact, Exact)>? {
+fn tile_corners(check: Check, row: Size, column: Size) -> List<(Exact, Exact)>? {
   var corners = List<(Exact, Exact)>()
   for reading in check.tile(row, column) { corners.push((reading.limit, try reading.ceiling)) }
 

@@ -1,5 +1,5 @@
-// The whole surface from above, to scale, colored by how near the limit is to the ceiling.
-import ../drawing/regions { Region, outline }
+// The whole surface from above, to scale, colored by how near the limit is to the allowed current.
+import ../drawing/regions { Region, outline, tiles_of }
 import ../drawing/scale { Scale }
 import ../rules/grid { Spot }
 import ../state/document
@@ -9,13 +9,14 @@ import ./margin_axes { CeilingLabels, Handles }
 import ./margin_frame { bottom, height, left, right, top, width }
 import ./shapes { Diamond }
 
-// A limit is drawn as close to the ceiling once it's above this share of it.
+// A limit is drawn as close to the allowed current once it's above this share of it.
 const close_share = 0.95
 
 live limits = document.current.limits
 live ceiling = document.current.ceiling
 live x = margin_frame.x
 live y = margin_frame.y
+live tiles = tiles_of(@limits, document.envelope, document.check, @x, @y)
 
 pub view MarginMap() {
   <svg
@@ -43,10 +44,10 @@ view Regions() {
   <Area region={:tested} class="under"/>
   <Area region={:above(close_share)} class="close"/>
   <Area region={:below(@unused_share)} class="unused"/>
-  <Area region={:above(1.0)} class="over"/>
+  <Area region={:over} class="over"/>
 }
 
-view Area(region: Region, ...path) {<path d={outline(document.check, region, @x, @y)} .../>}
+view Area(region: Region, ...path) {<path d={outline(@tiles, region, @x, @y)} .../>}
 
 view GridLines() {
   <path
