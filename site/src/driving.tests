@@ -29,6 +29,20 @@ pub fn ceiling_in(tab: BrowserTab) -> Text {
   file.text().replace("A by degC and %", "T").replace(".0", "")
 }
 
+pub fn download(tab: BrowserTab, format: Str, box: Str? = none) -> Text {
+  tab.click("Export")
+  tab.click(format)
+  if box is some(label) { tab.click(label) }
+  tab.click("Download")
+  (tab.downloads().last() else panic("nothing was downloaded")).text()
+}
+
+// A header's four cut-offs.
+pub fn constants(header: Str) -> List<Text> {
+  header.lines()
+    .filter_map(line => line.strip_prefix("#define CHARGE_STOP_").map(rest => Text(rest)))
+}
+
 pub fn allow(tab: BrowserTab, temperature: Str, charge: Str, margin: Str) {
   tab.press("m")
   type_allowances(tab, temperature, charge, margin)

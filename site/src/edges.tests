@@ -1,7 +1,8 @@
 // What the page and the files say about charging beyond the ceiling's edges.
 import test_tabs { BrowserTab, open_tab }
 import ./driving {
-  allow, press_all, sagging_ceiling, straight_map, tab_with, text_of, type_allowances, verdict,
+  allow, constants, download, press_all, sagging_ceiling, straight_map, tab_with, text_of,
+  type_allowances, verdict,
 }
 
 with test_tabs
@@ -15,19 +16,6 @@ fn note(tab: BrowserTab) -> Text {
   expect text_of(tab, "dialog .beyond") == shown
   tab.click("Cancel")
   shown
-}
-
-fn download(tab: BrowserTab, format: Str, box: Str? = none) -> Text {
-  tab.click("Export")
-  tab.click(format)
-  if box is some(label) { tab.click(label) }
-  tab.click("Download")
-  (tab.downloads().last() else panic("nothing was downloaded")).text()
-}
-
-fn constants(header: Str) -> List<Text> {
-  header.lines()
-    .filter_map(line => line.strip_prefix("#define CHARGE_STOP_").map(rest => Text(rest)))
 }
 
 const constants_of_sagging: List<Text> = [

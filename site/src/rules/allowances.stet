@@ -22,3 +22,6 @@ pub fn Allowances.are_zero(self) -> Bool { self == Allowances {} }
 pub fn Allowances.error(self, side: Side) -> SensorError {
   if side == :temperature { @temperature } else { @charge }
 }
+
+// What the page calls the current that a map has to stay under.
+pub fn Allowances.bound_name(self) -> Str { if @are_zero() { "ceiling" } else { "allowed current" } }

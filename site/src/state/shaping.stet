@@ -63,8 +63,9 @@ pub fn fit_under_ceiling() {
 pub fn raise_to_ceiling() {
   next = fit.raised(@limits, document.envelope, selection.range)
   if next == @limits {
+    bound = document.current.allowances.bound_name()
     return news.tell(
-      "Nothing changed. These cells are at the ceiling, locked, or beside a place that doesn't pass."
+      "Nothing changed. These cells are at the {bound}, locked, or beside a place that doesn't pass."
     )
   }
 

@@ -54,7 +54,8 @@ pub view ExportDialog() {
         </p>
       } else {
         <p class="alert danger" role="alert">
-          "A map that overshoots the ceiling can't be exported. To lower it just enough, select all of it and press F."
+          "A map that overshoots the {document.current.allowances.bound_name()} can't be exported. "
+          "To lower it just enough, select all of it and press F."
         </p>
       }
       <footer>

@@ -38,7 +38,13 @@ pub view Findings() {
       </label>
     </header>
     if @lines.is_empty() {
-      <p class="empty">"Nothing is over the ceiling, untested or far below it."</p>
+      <p class="empty">
+        if document.current.allowances.are_zero() {
+          "Nothing is over the ceiling, untested or far below it."
+        } else {
+          "No crossing is over the allowed current, untested or far below it."
+        }
+      </p>
     } else {
       <data_table.Table table={@table} label="Findings" cards={false} style.max-height="19rem">
         view cell(line, field) { <FindingCell line={line} field={field}/> }

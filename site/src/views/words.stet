@@ -12,7 +12,7 @@ pub const no_reading_left = "The errors make two cut-offs meet or cross, so no r
 
 pub fn amps(current: Int) -> Text { "{tenths.fixed(current)} A" }
 
-// How the limit compares with the ceiling at one spot.
+// How the limit compares with the allowed current at one spot.
 pub fn standing(reading: Reading) -> Text {
   margin = margin_of(reading) else return "untested"
   if margin < 0 { "{amps(-margin)} over" } else { "{amps(margin)} spare" }
