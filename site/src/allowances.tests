@@ -7,7 +7,7 @@ import ./driving {
 
 with test_tabs
 
-const all_three = "allowing for ±2 °C, ±3 % and a margin of 5 %"
+const all_three = "Allowing for ±2 °C, ±3 % and a margin of 5 %."
 
 fn shown(tab: BrowserTab) -> Text { text_of(tab, "header .allowances") }
 
@@ -26,7 +26,7 @@ test "the keys set all three as one step for Undo" {
 
 test "their verdict shows before they're accepted, and they change neither table" {
   tab = tab_with(sagging_ceiling, sagging_ceiling)
-  tab.click("Allowances")
+  tab.click("Allowances for error and margin")
   type_allowances(tab, "0", "0", "0.1")
   expect text_of(tab, ".outcome p") == "Doesn't pass: 1 overshoot"
   expect verdict(tab) == "Passes" and shown(tab) == ""

@@ -1,4 +1,5 @@
 import test_tabs { css, open_tab }
+import ./driving { allow }
 
 with test_tabs
 
@@ -37,6 +38,8 @@ test "the ceiling's table shows what the map gives at each of its cells" {
 test "the page fits a phone" {
   tab = open_tab("/")
   tab.resize(390, 800)
+  expect not tab.overflows_horizontally(css("html"))
+  allow(tab, "2", "3", "5")
   expect not tab.overflows_horizontally(css("html"))
 }
 

@@ -24,7 +24,7 @@ pub table Command | label: Str                        | keys: Str     | layer: L
   resample        | "Change both axes"                | "a"           | none
   switch_table    | "Show the other table"            | "g"           | none
   probe           | "Read both tables at a spot"      | "p"           | none
-  allowances      | "Set the allowances"              | "m"           | none
+  allowances      | "Allowances for error and margin" | "m"           | none
   files           | "Open and save tables"            | "o"           | none
   export_table    | "Export for the controller"       | "e"           | none
   undo            | "Undo"                            | "mod+z"       | none

@@ -5,7 +5,7 @@ import ../state/document
 import ../state/news
 import ../state/selection
 import ./cells { CellTable }
-import ./toolbar { AxisTools, Toolbar }
+import ./toolbar { AllowancesTool, AxisTools, Toolbar }
 
 pub view Editor() {
   <section class="panel editor" aria-label="Tables">
@@ -19,6 +19,7 @@ pub view Editor() {
       >
         view label(layer) { {layer.label} }
       </tabs.Tabs>
+      <AllowancesTool/>
       <AxisTools/>
     </header>
     <tabs.Panel id="layers">

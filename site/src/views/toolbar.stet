@@ -24,6 +24,10 @@ pub view Toolbar() {
   </div>
 }
 
+pub view AllowancesTool() {
+  <div class="tools"><Tool command={:allowances}>"Allowances"</Tool></div>
+}
+
 pub view AxisTools() {
   <div class="tools" role="group" aria-label="Change the axes">
     <span class="group">"Axes"</span>

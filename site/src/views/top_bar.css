@@ -33,7 +33,10 @@ h1 :global(svg) { color: var(--primary-text); font-size: 1.3em }
 .verdict[data-verdict="passes"] { color: var(--passes) }
 
 .made-up { margin: 0 0 0 -0.5rem; font-weight: 600; color: var(--unused) }
-.allowances { margin: 0; font-size: 0.85rem }
+/* Allowances take a line under the verdict, which they share with the note. */
+.terms { display: contents }
+.terms:has(.allowances) { display: flex; flex: 100%; flex-wrap: wrap; gap: 0.25rem 1rem; order: 1 }
+.allowances { margin: 0; font-size: 0.85rem; line-height: 1.2; font-weight: 600 }
 
 /* This takes the row's spare room, so that the tables don't jump when a map starts to pass. */
 .beyond { flex: 1 1 14rem; margin: 0; font-size: 0.85rem; line-height: 1.2; color: var(--unused) }

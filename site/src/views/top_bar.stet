@@ -16,13 +16,15 @@ pub view TopBar() {
       {words.verdict(document.check, document.findings)}
     </p>
     if document.has_made_up_ceiling { <p class="made-up">"against a made-up ceiling"</p> }
-    if not document.current.allowances.are_zero() {
-      <p class="allowances">{words.allowing(document.current.allowances)}</p>
-    }
-    if document.cutoffs is none { <p class="beyond closed">{words.no_reading_left}</p> }
-    if not document.overruns.is_empty() {
-      <p class="beyond">{words.overruns(document.overruns, document.current.allowances)}</p>
-    }
+    <div class="terms">
+      if not document.current.allowances.are_zero() {
+        <p class="allowances">{words.allowing(document.current.allowances)}</p>
+      }
+      if document.cutoffs is none { <p class="beyond closed">{words.no_reading_left}</p> }
+      if not document.overruns.is_empty() {
+        <p class="beyond">{words.overruns(document.overruns, document.current.allowances)}</p>
+      }
+    </div>
     <div class="row end">
       <IconCommand command={:undo} disabled={not document.can_undo}>
         <Icon name={icons.undo_2}/>
@@ -32,7 +34,6 @@ pub view TopBar() {
       </IconCommand>
       <IconCommand command={:palette}><Icon name={icons.search}/></IconCommand>
       <IconCommand command={:help}><Icon name={icons.keyboard}/></IconCommand>
-      <button on.click={commands.run(:allowances)}><Icon name={icons.diff}/>"Allowances"</button>
       <button on.click={commands.run(:files)}><Icon name={icons.folder_open}/>"Tables"</button>
       <button class="primary" on.click={commands.run(:export_table)}>
         <Icon name={icons.cpu}/>"Export"

@@ -37,7 +37,7 @@ pub fn verdict(check: Check, findings: [Finding]) -> Text {
 
 pub fn allowing(allowances: Allowances) -> Text {
   errors = Side.all.map(side => "±{side.show(allowances.error(side))}").join(", ")
-  "allowing for {errors} and a margin of {tenths.short(allowances.margin)} %"
+  "Allowing for {errors} and a margin of {tenths.short(allowances.margin)} %."
 }
 
 // There has to be at least one.
