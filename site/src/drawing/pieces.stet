@@ -9,8 +9,8 @@ import ../rules/surface { Limits }
 // A ridge that's lower than this, in tenths of an amp, is drawn as flat.
 const unseen = 0.01
 
-// Halves a tile until each piece is flat, or no taller and wider than `finest`. A tile or a piece is
-// the readings at its corners, clockwise from the top left.
+// Halves a tile until each piece is flat, or no taller and wider than `finest`. A tile or a piece
+// is the readings at its corners, clockwise from the top left.
 pub fn flat_pieces(
   limits: Limits,
   envelope: Envelope,
@@ -20,7 +20,9 @@ pub fn flat_pieces(
   (from, to) = (corners[0].spot, corners[2].spot)
   temperatures = halved(from.temperature, to.temperature, finest.0)
   charges = halved(from.charge, to.charge, finest.1)
-  if (temperatures.size == 2 and charges.size == 2) or is_flat(envelope, corners) { return [corners] }
+  if (temperatures.size == 2 and charges.size == 2) or is_flat(envelope, corners) {
+    return [corners]
+  }
 
   rows = temperatures.map(temperature => {
     charges.map(charge => reading_at(limits, envelope, Spot { temperature, charge }))
@@ -42,8 +44,8 @@ fn halved(from: Point, to: Point, finest: Int) -> List<Point> {
   if to - from > finest { [from, (from + to) / 2, to] } else { [from, to] }
 }
 
-// A ridge anywhere in a tile lifts its middle above the blend of its corners. One with a corner that
-// has no allowed current has none inside, and so nothing to follow.
+// A ridge anywhere in a tile lifts its middle above the blend of its corners. One with a corner
+// that has no allowed current has none inside, and so nothing to follow.
 fn is_flat(envelope: Envelope, corners: [Reading]) -> Bool {
   if envelope.allowances.are_zero() { return true }
   [top_left, top_right, bottom_right, bottom_left] =

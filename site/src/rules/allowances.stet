@@ -24,4 +24,6 @@ pub fn Allowances.error(self, side: Side) -> SensorError {
 }
 
 // What the page calls the current that a map has to stay under.
-pub fn Allowances.bound_name(self) -> Str { if @are_zero() { "ceiling" } else { "allowed current" } }
+pub fn Allowances.bound_name(self) -> Str {
+  if @are_zero() { "ceiling" } else { "allowed current" }
+}

@@ -28,7 +28,8 @@ pub fn reading_at(limits: Limits, envelope: Envelope, spot: Spot) -> Reading {
 // A limit may equal the allowed current. A reading that may be at an untested spot doesn't pass,
 // even with a limit of zero.
 pub fn Reading.verdict(self) -> Verdict {
-  if @allowed.current is some(allowed) and @limit.exceeds(allowed) { return :overshoots }
+  allowed = @allowed.current else return :untested
+  if @limit.exceeds(allowed) { return :overshoots }
   if @allowed.is_tested { :passes } else { :untested }
 }
 

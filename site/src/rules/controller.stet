@@ -1,12 +1,13 @@
 // The table as the controller gets it, in whole steps of current.
 import ./allowances { Allowances }
-import ./between { nothing_hides, no_overshoot_hides }
+import ./between { is_checked, no_overshoot_hides, nothing_hides }
 import ./check { Check, any_crossing, verdict_at }
 import ./cutoffs { Cutoffs, cutoffs_of }
 import ./envelope { Envelope }
 import ./grid { Spot }
 import ./lowering { lowering_adds_no_overshoot }
 import ./project
+import ./promises { is_safe, is_within_errors, passing_is_safe }
 import ./surface { Ceiling, Cell, Current, Limits }
 
 // The controller's smallest change of current, in tenths of an amp.
@@ -52,8 +53,17 @@ pub fn Export.new(limits: Limits, envelope: Envelope, step: Step) -> Export {
   }
 
   claim every spot: Spot {
-    if succeeds and not result.is_untested and is_on_map(limits, spot) {
+    if succeeds and not result.is_untested and is_checked(limits, envelope, spot) {
       verdict_at(result.limits, envelope, spot) == :passes
+    }
+  }
+
+  // However its sensors are wrong, it charges only where the battery was tested, with the margin.
+  claim every reading: Spot {
+    every truth: Spot {
+      if succeeds and not result.is_untested and result.may_charge(reading, truth) {
+        is_safe(result.limits, envelope, reading, truth)
+      }
     }
   }
 
@@ -67,14 +77,14 @@ pub fn Export.new(limits: Limits, envelope: Envelope, step: Step) -> Export {
   }
 
   prove every spot: Spot {
-    if verdict == :passes and is_on_map(limits, spot) {
+    if verdict == :passes and is_checked(limits, envelope, spot) {
       verdict_at(rounded, envelope, spot) != :untested
     }
   } by {
     nothing_hides(limits, envelope, spot)
   }
 
-  Export {
+  table = Export {
     limits: rounded,
     step,
     is_made_up: project.is_made_up(envelope.measured),
@@ -82,6 +92,18 @@ pub fn Export.new(limits: Limits, envelope: Envelope, step: Step) -> Export {
     cutoffs,
     allowances: envelope.allowances,
   }
+
+  prove every reading: Spot {
+    every truth: Spot {
+      if verdict == :passes and table.may_charge(reading, truth) {
+        is_safe(table.limits, envelope, reading, truth)
+      }
+    }
+  } by {
+    passing_is_safe(table.limits, envelope, table.cutoffs, reading, truth)
+  }
+
+  table
 }
 
 // The number that the controller stores for a cell.
@@ -95,8 +117,9 @@ pub spec fn Export.has_terms_of(self, envelope: Envelope) -> Bool {
   cutoffs_of(envelope) == @cutoffs and @allowances == envelope.allowances
 }
 
-pub spec fn is_on_map(limits: Limits, spot: Spot) -> Bool {
-  limits.temperatures.covers(spot.temperature) and limits.charges.covers(spot.charge)
+spec fn Export.may_charge(self, reading: Spot, truth: Spot) -> Bool {
+  reading.is_between(@cutoffs.first, @cutoffs.last)
+    and is_within_errors(@allowances, reading, truth)
 }
 
 // Each current is a whole number of steps, is no higher than it was, and has lost less than a step.

@@ -56,7 +56,7 @@ pub fn Envelope.new(ceiling: Ceiling, allowances: Allowances) -> Envelope {
 
 // What some spots allow. `current` is the lowest reduced ceiling of those that are tested, and
 // `is_tested` says that all of them are.
-pub data Allowed { current: Exact?, is_tested: Bool } where current is not none or not is_tested
+pub data Allowed { current: Exact?, is_tested: Bool }
 
 // It allows no more than `other` does, and isn't tested unless that is.
 pub spec fn Allowed.heeds(self, other: Allowed) -> Bool {
@@ -86,7 +86,7 @@ pub fn Envelope.allowed_at(self, reading: Spot) -> Allowed {
   }
 
   claim result.current is none or @has_stop_with(reading, result.current)
-  claim result.is_tested or @has_stop_with(reading, none)
+  claim if result.is_tested { result.current is not none } else { @has_stop_with(reading, none) }
   claim if is_outside(@measured, reading) { result.current is none and not result.is_tested }
 
   lowest(@temperatures_near(reading.temperature).map(stop => @allowed_along(stop, reading.charge)))
@@ -112,7 +112,6 @@ pub fn Envelope.charges_near(self, reading: Point) -> List<Point> {
 }
 
 fn lowest(parts: [Allowed]) -> Allowed {
-  require parts.size > 0
   claim every part in parts { result.heeds(part) }
   claim result.current is none or any part in parts { part.current == result.current }
   claim result.is_tested or any part in parts { not part.is_tested }

@@ -112,24 +112,19 @@ pub fn raised(limits: Limits, envelope: Envelope, range: Range) -> Limits {
   check = Check(limits, envelope)
   budgets = budgets_of(limits, check)
   var currents = currents_of(limits)
-  grow(edit currents, budgets, caps_of(limits, range, cells_near_failures(limits, check)))
+  failing = cells_near_failures(limits, check)
+  grow(edit currents, budgets, caps_of(limits, range, failing))
   after = revised(limits, range, (row, column) => currents[row][column])
   prove has_currents(after, currents)
-  prove every row, temperature in check.temperatures {
-    every column, charge in check.charges {
-      if check.readings[row][column].verdict() == :passes {
-        verdict_at(after, envelope, Spot { temperature, charge }) == :passes
-      }
+  proof passing_crossings_still_pass(limits, envelope, check, budgets, after, currents)
+  prove every row, readings in check.readings {
+    every column, reading in readings {
+      reading.verdict() == :passes or is_held_around(limits, after, check, row, column)
     }
   } by {
-    spot = Spot { temperature, charge }
-    if budget_for(limits, check.readings[row][column]) is some(budget) {
-      budget_decides(limits, envelope, spot, budget, limits, currents_of(limits))
-      budget_decides(limits, envelope, spot, budget, after, currents)
-    }
+    prove failing.has(cells_around(limits, check, row, column))
   }
 
-  prove is_safe_at_crossings(limits, after, envelope, check)
   prove every spot: Spot {
     if is_checked(limits, envelope, spot) {
       limit_at(after, spot) == limit_at(limits, spot)

@@ -18,6 +18,7 @@ pub spec fn is_stop(tested: Axis, error: SensorError, reading: Point, stop: Poin
 // The ceiling is straight from each to the next, so it's lowest at one of them. A reading that's
 // off the axis stands for itself, and so is untested.
 pub fn stops_near(tested: Axis, error: SensorError, reading: Point) -> List<Point> {
+  claim result.size > 0
   claim if tested.covers(reading) {
     every stop: Point { result.has(stop) == is_stop(tested, error, reading, stop) }
   } else {

@@ -68,10 +68,6 @@ pub fn set_locks(range: Range, is_locked: Bool) -> Bool {
 
 // This is the only edit that changes the allowances, and it changes nothing else.
 pub fn set_allowances(allowances: Allowances) -> Bool {
-  spec was = (old @saved).value
-
-  claim before write(next) { next == Project { ..was, allowances } }
-
   save_step(Project { ..@saved.value, allowances }, :kept, may_change_allowances: true)
 }
 
@@ -95,8 +91,18 @@ pub fn start_over() -> Bool {
 // What a step may do to the locked cells that are saved.
 type Locks = kept | may_be_unlocked | may_be_replaced
 
-fn save_step(next: Project, locks: Locks, may_change_ceiling: Bool = false, may_change_allowances: Bool = false) -> Bool {
-  proved require may_change_allowances or next.allowances == @saved.value.allowances
+fn save_step(
+  next: Project,
+  locks: Locks,
+  may_change_ceiling: Bool = false,
+  may_change_allowances: Bool = false,
+) -> Bool {
+  proved require if may_change_allowances {
+    next == Project { ..@saved.value, allowances: next.allowances }
+  } else {
+    next.allowances == @saved.value.allowances
+  }
+
   proved require may_change_ceiling or next.ceiling == @saved.value.ceiling
   proved require match locks {
     :kept => keeps_locked_cells(@saved.value.limits, next.limits)

@@ -23,7 +23,9 @@ pub type Drag {
 // What the drag makes of the saved project. It's none if the drag began from another.
 pub fn Drag.applied_to(self, saved: Project) -> Project? {
   claim if result is some(moved) {
-    keeps_locked_cells(saved.limits, moved.limits) and moved.ceiling == saved.ceiling and moved.allowances == saved.allowances
+    keeps_locked_cells(saved.limits, moved.limits)
+      and moved.ceiling == saved.ceiling
+      and moved.allowances == saved.allowances
   }
 
   if saved == @before { @after } else { none }

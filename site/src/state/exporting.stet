@@ -31,7 +31,9 @@ pub fn prepare(project: Project, step: Step) -> Export? {
       and table.is_untested == any_crossing(project.limits, project.envelope(), :untested)
   }
 
-  Export(project.limits, project.envelope(), step) catch Overshoots(_) | NoReadingLeft(_) { return none }
+  Export(project.limits, project.envelope(), step) catch Overshoots(_) | NoReadingLeft(_) {
+    return none
+  }
 }
 
 pub fn is_ready(table: Export, agreement: Agreement?) -> Bool {

@@ -39,7 +39,9 @@ pub view ExportDialog() {
         </p>
       }
       if not document.overruns.is_empty() {
-        <p class="alert warning beyond">{words.overruns(document.overruns, document.current.allowances)}</p>
+        <p class="alert warning beyond">
+          {words.overruns(document.overruns, document.current.allowances)}
+        </p>
       }
       if @table is some(table) {
         <Preview table={table}/>
@@ -47,7 +49,9 @@ pub view ExportDialog() {
           <AgreementBox table={table} agreement={edit @agreement}/>
         }
       } else if document.cutoffs is none {
-        <p class="alert danger" role="alert">"{words.no_reading_left} There's nothing to export."</p>
+        <p class="alert danger" role="alert">
+          "{words.no_reading_left} There's nothing to export."
+        </p>
       } else if @step is none {
         <p class="alert danger" role="alert">
           "The step has to be from 0.1 to 100 A, in tenths of an amp."

@@ -38,7 +38,9 @@ pub view Outcome(proposal: Proposal) {
           {words.verdict(check, findings_of(check, project.limits, project.slack))}
         </p>
         <small>{words.usage(project.limits, project.ceiling)}</small>
-        if cutoffs_of(project.envelope()) is none { <p data-verdict="overshoots">{words.no_reading_left}</p> }
+        if cutoffs_of(project.envelope()) is none {
+          <p data-verdict="overshoots">{words.no_reading_left}</p>
+        }
       }
     }
   </div>

@@ -8,7 +8,8 @@ import ../rules/grid { Side, Spot }
 import ../rules/surface { Ceiling, Limits }
 import ../rules/tenths
 
-pub const no_reading_left = "The errors make two cut-offs meet or cross, so no reading is left to charge at."
+pub const no_reading_left =
+  "The errors make two cut-offs meet or cross, so no reading is left to charge at."
 
 pub fn amps(current: Int) -> Text { "{tenths.fixed(current)} A" }
 

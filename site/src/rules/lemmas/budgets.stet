@@ -55,6 +55,9 @@ proof fn budget_decides(
   require after.temperatures == limits.temperatures and after.charges == limits.charges
   require has_currents(after, currents)
   claim (verdict_at(after, envelope, spot) == :overshoots) == not budget.is_met(currents)
+  claim if budget.is_met(currents) and verdict_at(limits, envelope, spot) == :passes {
+    verdict_at(after, envelope, spot) == :passes
+  }
 
   (rows, columns) =
     (limits.temperatures.locate(spot.temperature), limits.charges.locate(spot.charge))

@@ -39,6 +39,33 @@ spec fn is_safe_at_crossings(
   }
 }
 
+proof fn passing_crossings_still_pass(
+  limits: Limits,
+  envelope: Envelope,
+  check: Check,
+  budgets: [Budget],
+  after: Limits,
+  currents: Currents,
+) {
+  require check.is_of(limits, envelope) and are_budgets_of(limits, check, budgets)
+  require after.temperatures == limits.temperatures and after.charges == limits.charges
+  require has_currents(after, currents) and stays_within(budgets, currents_of(limits), currents)
+  claim every row, temperature in check.temperatures {
+    every column, charge in check.charges {
+      if check.readings[row][column].verdict() == :passes {
+        verdict_at(after, envelope, Spot { temperature, charge }) == :passes
+      }
+    }
+  } by {
+    spot = Spot { temperature, charge }
+    if budget_for(limits, check.readings[row][column]) is some(budget) {
+      prove budgets.has(budget)
+      budget_decides(limits, envelope, spot, budget, limits, currents_of(limits))
+      budget_decides(limits, envelope, spot, budget, after, currents)
+    }
+  }
+}
+
 // A spot's tile either has a corner that failed, which holds it still, or passes at all its
 // corners.
 proof fn is_safe_between(
