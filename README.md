@@ -2,14 +2,14 @@
 
 An editor for a battery's charging-current table, by temperature and charge level. The vehicle
 interpolates between the cells, so a table whose every cell is safe can still be over the tested
-ceiling in between. This page finds those places as you edit, shows where capacity goes unused, and
-exports whole numbers for the controller.
+ceiling in between. This page finds those places as you edit, allowing for sensor error and a safety
+margin. It shows where capacity goes unused, and exports whole numbers for the controller.
 
 It runs in the browser, has no server, and keeps your work in the browser's storage. It's written in
 Stet, whose pages are experimental, and it has only been tried in Chromium.
 
     stet run --watch    # serves it at http://127.0.0.1:8080, with Node 22.15 or later
-    stet test           # runs the tests, and with --scripts, compiles a header too
+    stet test           # runs the tests, and with --scripts, compiles two headers too
     stet prove          # proves the claims
     stet release        # writes the site to site/dist
 
@@ -26,14 +26,15 @@ of yours is the sample's, the page says that the ceiling is made up, and exports
 | `*`, `+`, `-` | Scale by a percentage, or go up or down by a controller step |
 | H, V, B | Blend across, down, or between the selection's corners |
 | S, L | Smooth, and lock or unlock |
-| F, R | Fit under the ceiling, or raise to it |
+| F, R | Fit under the allowed current, or raise to it |
+| M | Set the allowances: the sensors' errors and the safety margin |
 | T, C, A | Move, add or remove a temperature or a charge level, or resample both axes |
-| P | Read both tables at any spot |
+| P | Read both tables, and the allowed current, at any spot |
 | G, O, E | Show the other table, open and save tables, export |
 | Ctrl Z, Ctrl K, ? | Undo, find a command, list the keys |
 
-A red diamond is a crossing that's over the ceiling, amber is unused capacity, and hatching is
-untested. Point at the margin map, choose a finding or press P to see both surfaces sliced through
+A red diamond is a crossing that's over the allowed current, amber is unused capacity, and hatching
+is untested. Point at the margin map, choose a finding or press P to see the surfaces sliced through
 there.
 
 ## The rules
@@ -72,27 +73,32 @@ conditions:
 
 These are in site/src/rules.
 
-- **The check covers every crossing.** It has a reading of both tables at each crossing, and nowhere
-  else. The map passes exactly when no crossing is over the ceiling or untested, and exactly then
-  does the count say that all of them pass.
-- **Nothing hides between crossings.** If no crossing is over the ceiling, then no spot is, at any
-  0.1 °C and 0.1 %. If none is untested, then no spot within the two tables' axes is.
-- **Untested regions never pass,** even at 0 A. A spot is untested exactly when it's outside the
-  ceiling's axes, or a blank cell of the ceiling has a share in it.
+- **A map that passes is safe, however the sensors are wrong.** At any reading between the cut-offs,
+  wherever the battery truly is within the errors, that spot was tested, and the exported current is at
+  or under its ceiling less the margin.
+- **Raising an allowance never makes a failing map pass,** or lets out a file that was refused.
+- **Each reading gets the verdict above.** It overshoots exactly when the map is over the reduced
+  ceiling at some spot where the battery may be. Otherwise it's untested, even at 0 A, exactly when it's
+  outside the ceiling's axes or a blank cell has a share in one of those spots.
+- **The check covers every crossing,** and nothing else. The map passes exactly when no crossing
+  overshoots or is untested, and exactly then does the count say that all of them pass.
+- **Nothing hides between crossings.** If no crossing overshoots, then no reading does, at any 0.1 °C
+  and 0.1 %. If none has an untested spot, then no reading within the two tables' axes has.
 - **No failing crossing is left out.** Each is within a finding of its kind, and if it isn't a cell,
   its gap has a mark. Each finding and mark shows a crossing that really has that trouble. How
   crossings are grouped, which is called the worst, and drawing them are only tested.
 - **Exported currents round down** to whole controller steps, and lose less than one. The rounded
-  table is nowhere over a tested ceiling. The CSV reads back as just those axes and steps. The step's
-  size in its corner, and all of the C header's text, are only tested.
+  table overshoots nowhere. The CSV reads back as just those axes and steps. The step's size in its
+  corner, and all of the C header's text, are only tested.
 - **An export counts as passed only if all of it is tested, against a ceiling that isn't called made
   up.** If it doesn't, the file's name says NOT-PASSED, and the CSV begins with NOT PASSED. Telling a
   made-up ceiling, and the reasons that are given, are only tested.
-- **An export carries the ceiling's own range,** and the CSV's corner ends with the rule about it. How
-  that rule and its numbers are written is only tested.
-- **Beyond an edge of the ceiling, a passing map allows no more than the note's current,** and nothing
-  if that edge is left out. That the current is no higher than it need be, and showing the note, are
-  only tested.
+- **An export carries the project's allowances, and the cut-offs as given above.** It's refused exactly
+  when the map overshoots, or two cut-offs meet or cross. The CSV's corner ends with the rule about
+  them. How that rule, its numbers and the allowances are written is only tested.
+- **At or beyond a cut-off, the map allows no more than the note's current,** and nothing if one is left
+  out that isn't at 0 % or 100 %. That the current is no higher than it need be, and showing the note,
+  are only tested.
 - **Axis values strictly increase.** No axis that doesn't can be made, and one in storage is refused.
 - **Smoothing never changes a locked cell,** or one outside the selection. Nor do typing, pasting,
   scaling, stepping, blending, fitting or raising.
@@ -124,20 +130,22 @@ on Stet's model of a page, which is experimental.
   a ceiling, bringing back the sample, Undo, Redo and another tab's save change it. That a typed entry
   ends in the table where it began is checked on every call. That Undo and Redo bring back the right
   ceiling, and that a file is opened as the table that she chose, are only tested.
+- **Only their dialog changes the allowances, and it changes nothing else.** Undo, Redo and another
+  tab's save may change them too. That it saves what was typed is only tested.
 - **No save changes the controller's step along with anything else.** That only Download changes it
   is tested.
-- **A file for the controller is made from the map as it stands, and never if that overshoots.** If
-  any of it is untested, or the ceiling is called made up, it takes an agreement to that very project,
-  which only the tick box can give. The only other download is Save, which gives a working table in
-  amps, unchecked. This covers Stet's calls for downloads and the clipboard, and not a link in markup
-  or text that's copied by hand.
+- **A file for the controller is made from the map as it stands, and never if that overshoots or no
+  reading is left to charge at.** If any of it is untested, or the ceiling is called made up, it takes
+  an agreement to that very project, which only the tick box can give. The only other download is
+  Save, which gives a working table in amps, unchecked. This covers Stet's calls for downloads and the
+  clipboard, and not a link in markup or text that's copied by hand.
 
 A page that never saved or downloaded would keep these, so tests check that it does.
 
 ### Only tested
 
-- Both exported files are read back for tables of any shape, and test/header.sh compiles one header.
-- The findings are compared with a slow, plain search.
+- Both exported files are read back for tables of any shape, and test/header.sh compiles two headers.
+- The findings, the allowed current, the verdict and the note are compared with slow, plain searches.
 - Other tests cover the currents that smoothing and blending work out, the reading of numbers and
   files, the percentages, the drawings, and that each key and button calls the right rule. Whatever an
   edit does, the proved check then judges its result.
@@ -151,8 +159,14 @@ as the page runs, and a failure there stops that one handler or view.
   made-up ceiling can, once you agree. Its file's name and text then say NOT PASSED, and the text why.
 - Past the map's edges the vehicle holds the edge's currents, and that's checked as far as
   the ceiling reaches. Beyond both tables nothing is tested, and the page says where that begins.
-- A limit may equal the ceiling. Capacity is unused where more than 20 % of the ceiling is spare,
+- A limit may equal the allowed current. Capacity is unused where more than 20 % of that is spare,
   which you can change, and that never fails the check.
+- Findings are made of crossings. With an error, the allowed current can peak between them, as it does
+  beside a peak of the ceiling. The margin map and the slices draw the room under such a peak, but the
+  list of unused capacity and the 3D view leave it out.
+- The ceiling's table keeps its measured figures, and its marks go by the allowed current. The net in
+  the 3D view is the measured ceiling.
+- Cut-offs that meet don't change the verdict, which may still be "Passes". The page says so under it.
 - Numbers are kept in tenths, and a finer current is rounded down. An axis has 2 to 32 points,
   temperatures run from -100 to 200 °C, and currents go up to 9999.9 A.
 - A decimal may have a comma, except in a list of points, where "2,5" could be one point or two.
