@@ -37,7 +37,8 @@ pub fn grab(side: Side, index: Size) {
   typing.leave()
   selection.show(:limits)
   extent = (document.check.first_spot(), document.check.last_spot())
-  @drag = Drag { side, index, extent, before: document.current, after: document.current }
+  project = document.current
+  @drag = Drag { side, index, extent, before: project, after: project }
 }
 
 // The point stops a whole unit short of its neighbors.
