@@ -117,11 +117,7 @@ fn lowest(parts: [Allowed]) -> Allowed {
   claim result.is_tested or any part in parts { not part.is_tested }
 
   var least: Exact? = none, is_tested = true
-  for done, part in parts {
-    invariant every earlier in parts[..done] {
-      if earlier.current is some(most) { least is some(own) and not own.exceeds(most) }
-    }
-
+  for part in parts {
     if not part.is_tested { is_tested = false }
     current = part.current else continue
     if least?.exceeds(current) else true { least = current }

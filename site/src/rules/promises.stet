@@ -17,6 +17,7 @@ pub proof fn overshoots_just_when(limits: Limits, envelope: Envelope, reading: S
     == any truth: Spot { is_over(limits, envelope, reading, truth) }
 
   if verdict_at(limits, envelope, reading) == :overshoots {
+    // It's over at the spot that the allowed current comes from.
     lowest = envelope.stop_with(reading, envelope.allowed_at(reading).current)
     prove is_over(limits, envelope, reading, lowest)
   } else {
@@ -47,7 +48,6 @@ pub proof fn is_untested_just_when(limits: Limits, envelope: Envelope, reading: 
       margin_blanks_nothing(envelope, truth)
     }
   } else if not is_outside(envelope.measured, reading) {
-    margin_blanks_nothing(envelope, envelope.stop_with(reading, none))
     prove is_gap(envelope, reading, envelope.stop_with(reading, none))
   }
 }
@@ -97,16 +97,6 @@ pub proof fn passing_is_safe(
   fits_wherever_it_is(limits, envelope, reading, truth)
   margin = envelope.allowances.margin
   cells_bound_the_surface(envelope.reduced, envelope.measured, 1000 - margin, truth)
-  if ceiling_at(envelope.reduced, truth) is some(reduced)
-      and ceiling_at(envelope.measured, truth) is some(measured) {
-    margin_is_passed_on(limit_at(limits, reading), reduced, measured, margin)
-  }
-}
-
-proof fn margin_is_passed_on(limit: Exact, reduced: Exact, measured: Exact, margin: Margin) {
-  require not limit.exceeds(reduced) and reduced.weight == measured.weight
-  require 1000 * reduced.sum <= (1000 - margin) * measured.sum
-  claim leaves_margin(limit, measured, margin)
 }
 
 // If each cell of `lower` is at most `share` thousandths of `upper`'s, so is each spot between.
@@ -134,6 +124,8 @@ proof fn cells_bound_the_surface(lower: Ceiling, upper: Ceiling, share: Int, spo
   (some(low), some(high)) = (ceiling_at(lower, spot), ceiling_at(upper, spot)) else return
   (low_top, low_bottom) = (mix_of(lower, rows.low, columns), mix_of(lower, rows.high, columns))
   (top, bottom) = (mix_of(upper, rows.low, columns), mix_of(upper, rows.high, columns))
+
+  // Both are the same blend of two rows, and the bound holds along each row.
   prove low.sum == rows.low_weight * low_top + rows.high_weight * low_bottom
   prove high.sum == rows.low_weight * top + rows.high_weight * bottom
   prove 1000 * low_top <= share * top
@@ -195,7 +187,7 @@ pub proof fn raising_excuses_nothing(limits: Limits, before: Envelope, after: En
       if is_checked(limits, after, spot) { verdict_at(limits, before, spot) == :passes }
     } by {
       nothing_hides(limits, after, spot)
-      no_reading_improves(limits, before, after, spot)
+      no_reading_improves(limits, before, after, spot)  // It passes now, so it did before.
     }
   }
 }

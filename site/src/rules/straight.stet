@@ -184,11 +184,7 @@ proof fn sum_is_blend(sheet: Sheet, y: Point, x: Run, start_share: Int, end_shar
   claim sheet.sum(y, x.at) * (start_share + end_share)
     == sheet.sum_for(y, x.from, x.at) * start_share + sheet.sum_for(y, x.to, x.at) * end_share
 
-  if x.from < x.to {
-    sum_is_straight(sheet, y, x.from, x.at, x.to)
-  } else {
-    prove stretch(sheet.across, x.at, x.at) == 1
-  }
+  if x.from < x.to { sum_is_straight(sheet, y, x.from, x.at, x.to) }
 }
 
 proof fn sum_is_straight(sheet: Sheet, y: Point, from: Point, x: Point, to: Point) {

@@ -81,11 +81,11 @@ pub proof fn no_dip_inside_tile(ceiling: Ceiling, low: Spot, y: Run, x: Run) {
   lower_if_under(ceiling, low, y.from, x.from)
   lower_if_under(ceiling, low, y.from, x.to)
   lower_if_under(ceiling, low, y.to, x.from)
-  lower_if_under(ceiling, low, y.to, x.to)
+  lower_if_under(ceiling, low, y.to, x.to)  // The tile needs all four corners.
   sheet = ceiling_sheet(ceiling)
   under_inside_tile(sheet, still(low.temperature), still(low.charge), sheet, y, x)
   tested_with_corners(ceiling, y, x)
-  lower_if_under(ceiling, low, y.at, x.at)
+  lower_if_under(ceiling, low, y.at, x.at)  // It's tested and under, so it's lower.
 }
 
 proof fn lower_if_under(ceiling: Ceiling, low: Spot, y: Point, x: Point) {
@@ -96,7 +96,7 @@ proof fn lower_if_under(ceiling: Ceiling, low: Spot, y: Point, x: Point) {
   claim is_lower(ceiling, low, y, x) == is_under(sheet, low.temperature, low.charge, sheet, y, x)
 
   ceiling_is_bilinear(ceiling, low)
-  ceiling_is_bilinear(ceiling, spot_at(y, x))
+  ceiling_is_bilinear(ceiling, spot_at(y, x))  // Both spots are read from the sheet.
 }
 
 pub spec fn is_at_most(limits: Limits, spot: Spot, most: Int) -> Bool {
