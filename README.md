@@ -69,6 +69,29 @@ conditions:
   beyond it, rounded up. The note leaves out one at 0 A, 0 % or 100 %. If two cut-offs meet or cross,
   the page says that no reading is left to charge at, and there's no export.
 
+### The axis unit
+
+The export gives its axes and cut-offs in **Tenths** or in **Whole** degrees and percent, and the file
+says which. The page's tables, verdict and notes stay in tenths, and are about the map and not the
+file. With Whole, each axis point goes to the nearest whole number, with halves going away from zero,
+and each cell keeps its steps. Whatever is refused or marked NOT PASSED in Tenths is in Whole too.
+
+Moving a point changes what the controller interpolates, so the file has to keep the rules above by
+itself. Where rounding to the nearest would break one, the rule wins:
+
+- **A cut-off rounds inward.** That's the nearest whole number, unless the nearest would let a battery
+  that's outside the ceiling's axes be charged. So a lower cut-off of 1.4 °C is 2, and not 1. If two
+  cut-offs then meet or cross, there's no export.
+- **If two points of an axis round to the same number,** there's no export.
+- **If the file's own table overshoots,** with its points moved and its currents in steps, there's no
+  export.
+- **If a point moves past the ceiling's axes,** that part is untested, so the file takes the tick box
+  and is marked NOT PASSED.
+
+The export says which of these refused or marked a file. A controller's CSV is in steps and not amps,
+so Tables refuses to open one, in either unit and as either table. It's told by a corner cell that has
+both "steps of" and "mA by".
+
 ### Proved for all tables
 
 These are in site/src/rules.
@@ -172,7 +195,8 @@ as the page runs, and a failure there stops that one handler or view.
 - A decimal may have a comma, except in a list of points, where "2,5" could be one point or two.
 - A row or a column with a locked cell can't be moved or removed. Undo, opening a map and bringing
   back the sample replace the whole map, locks included. The sample replaces the ceiling too.
-- The controller's step is the one that was last exported with. Undo and the sample leave it alone.
+- The controller's step and axis unit are the ones that were last exported with, and the unit starts as
+  Tenths. Undo and the sample leave them alone.
 - The ceiling is never resampled. A point that's added to it or moved is untested until it's filled.
   One can be removed only from an end. Inside, clear its cells, or open a corrected ceiling.
 - There's one saved project. Opening a table or the sample changes it without asking, and Undo ends at
