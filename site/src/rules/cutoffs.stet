@@ -6,6 +6,10 @@ import ./grid { Side, Spot }
 pub data Cutoffs { first: Spot, last: Spot }
   where first.temperature < last.temperature and first.charge < last.charge
 
+pub spec fn Cutoffs.is_within(self, other: Cutoffs) -> Bool {
+  @first.is_between(other.first, other.last) and @last.is_between(other.first, other.last)
+}
+
 // The ends of an axis, each moved inward by its error unless it's at 0 % or 100 %.
 spec fn moved_ends(envelope: Envelope, side: Side) -> (Int, Int) {
   (axis, error) = (envelope.measured.axis(side), envelope.allowances.error(side))
