@@ -1,31 +1,44 @@
-// The table as the controller gets it, in whole steps of current.
+// The table as the controller gets it, in whole steps of current and whole units along its axes.
 import ./allowances { Allowances }
 import ./between { is_checked, no_overshoot_hides, nothing_hides }
-import ./check { Check, any_crossing, verdict_at }
+import ./check { Check, Reading, any_crossing, verdict_at }
 import ./cutoffs { Cutoffs, cutoffs_of }
 import ./envelope { Envelope }
+import ./findings { margin_of }
 import ./grid { Spot }
 import ./lowering { lowering_adds_no_overshoot }
 import ./project
 import ./promises { is_safe, is_within_errors, passing_is_safe }
 import ./surface { Ceiling, Cell, Current, Limits }
+import ./units { AxisUnit, PointsMerge }
 
 // The controller's smallest change of current, in tenths of an amp.
 pub type Step = Int where 1 <= it <= 1000
 
-pub data Overshoots {}
-pub data NoReadingLeft {}
+// Why there's no export. The last three come of rounding to whole units.
+pub type Obstacle =
+  | overshoots
+  | no_reading_left
+  | no_whole_reading_left
+  | points_merge(PointsMerge)
+  | overshoots_once_moved(worst: Reading)
 
-// `limits` has the currents that the controller will really allow. It hasn't passed if the ceiling
-// is made up or some of the map is untested, and the files then say which.
+// `limits` and `cutoffs` are what the controller will really go by, still counted in tenths. It
+// hasn't passed if the ceiling is made up or some of the map is untested, and the files then say
+// which.
 pub type Export {
   pub readonly limits: Limits,
   pub readonly step: Step,
+  pub readonly unit: AxisUnit,
   pub readonly is_made_up: Bool,
   pub readonly is_untested: Bool,
   pub readonly cutoffs: Cutoffs,
   pub readonly allowances: Allowances,
 }
+  // Its axes and cut-offs are all whole numbers of the one unit.
+  claim every point in @limits.temperatures.points { @unit.divides(point) }
+  claim every point in @limits.charges.points { @unit.divides(point) }
+  claim @unit.states(@cutoffs)
 
 pub fn Export.has_passed(self) -> Bool { not @is_made_up and not @is_untested }
 
@@ -33,18 +46,25 @@ pub spec fn is_refused(limits: Limits, envelope: Envelope) -> Bool {
   any_crossing(limits, envelope, :overshoots) or cutoffs_of(envelope) is none
 }
 
-pub fn Export.new(limits: Limits, envelope: Envelope, step: Step) -> Export {
-  claim fails == is_refused(limits, envelope)
-  claim if succeeds {
-    result.step == step and is_rounded_down(limits, result.limits, step)
-  }
+// Whole units excuse nothing, and the table and the cut-offs have to be sound once they're rounded.
+pub spec fn is_refused_in(unit: AxisUnit, limits: Limits, envelope: Envelope, step: Step) -> Bool {
+  if unit == :tenths { return is_refused(limits, envelope) }
+  stored = rounded(limits, step, unit) catch PointsMerge(_) { return true }
+  is_refused(limits, envelope)
+    or any_crossing(stored, envelope, :overshoots)
+    or (cutoffs_of(envelope) is some(exact) and unit.within(exact) is none)
+}
 
-  claim if succeeds {
-    result.is_made_up == project.is_made_up(envelope.measured)
-      and result.is_untested == any_crossing(limits, envelope, :untested)
-  }
+pub fn Export.new(limits: Limits, envelope: Envelope, step: Step, unit: AxisUnit) -> Export {
+  claim fails == is_refused_in(unit, limits, envelope, step)
+  claim if succeeds { result.step == step and result.unit == unit and result.is_of(limits, envelope) }
 
-  claim if succeeds { result.has_terms_of(envelope) }
+  // Tenths move no point and no cut-off.
+  claim if succeeds and unit == :tenths {
+    result.limits.temperatures == limits.temperatures
+      and result.limits.charges == limits.charges
+      and cutoffs_of(envelope) == result.cutoffs
+  }
 
   // Whatever the rules above say, the vehicle is never told to charge above a tested ceiling, and
   // is only told that a map is tested if all of it is.
@@ -53,7 +73,7 @@ pub fn Export.new(limits: Limits, envelope: Envelope, step: Step) -> Export {
   }
 
   claim every spot: Spot {
-    if succeeds and not result.is_untested and is_checked(limits, envelope, spot) {
+    if succeeds and not result.is_untested and is_checked(result.limits, envelope, spot) {
       verdict_at(result.limits, envelope, spot) == :passes
     }
   }
@@ -67,40 +87,58 @@ pub fn Export.new(limits: Limits, envelope: Envelope, step: Step) -> Export {
     }
   }
 
-  cutoffs = cutoffs_of(envelope) else fail NoReadingLeft {}
+  exact = cutoffs_of(envelope) else fail Obstacle.no_reading_left
   verdict = Check(limits, envelope).verdict
-  if verdict == :overshoots { fail Overshoots {} }
-  rounded = rounded_down(limits, step)
-  prove every spot: Spot { verdict_at(rounded, envelope, spot) != :overshoots } by {
-    no_overshoot_hides(limits, envelope, spot)
-    lowering_adds_no_overshoot(limits, rounded, envelope, spot)
+  if verdict == :overshoots { fail Obstacle.overshoots }
+  cutoffs = unit.within(exact) else fail Obstacle.no_whole_reading_left
+  stored = rounded(limits, step, unit) catch PointsMerge(merge) { fail Obstacle.points_merge(merge) }
+  var is_untested = verdict == :untested
+
+  // Lowering currents can do no harm, but moving points can, so that table is checked afresh.
+  if unit == :whole {
+    moved = Check(stored, envelope)
+    if moved.overshoots().min_by(reading => margin_of(reading) else 0) is some(worst) {
+      fail Obstacle.overshoots_once_moved(worst)
+    }
+
+    if moved.verdict == :untested { is_untested = true }
+  }
+
+  prove every spot: Spot { verdict_at(stored, envelope, spot) != :overshoots } by {
+    if unit == :whole {
+      no_overshoot_hides(stored, envelope, spot)
+    } else {
+      no_overshoot_hides(limits, envelope, spot)
+      lowering_adds_no_overshoot(limits, stored, envelope, spot)
+    }
   }
 
   prove every spot: Spot {
-    if verdict == :passes and is_checked(limits, envelope, spot) {
-      verdict_at(rounded, envelope, spot) != :untested
+    if not is_untested and is_checked(stored, envelope, spot) {
+      verdict_at(stored, envelope, spot) != :untested
     }
   } by {
-    nothing_hides(limits, envelope, spot)
+    nothing_hides(if unit == :whole { stored } else { limits }, envelope, spot)
   }
 
   table = Export {
-    limits: rounded,
+    limits: stored,
     step,
+    unit,
     is_made_up: project.is_made_up(envelope.measured),
-    is_untested: verdict == :untested,
+    is_untested,
     cutoffs,
     allowances: envelope.allowances,
   }
 
   prove every reading: Spot {
     every truth: Spot {
-      if verdict == :passes and table.may_charge(reading, truth) {
+      if not is_untested and table.may_charge(reading, truth) {
         is_safe(table.limits, envelope, reading, truth)
       }
     }
   } by {
-    passing_is_safe(table.limits, envelope, table.cutoffs, reading, truth)
+    passing_is_safe(table.limits, envelope, exact, reading, truth)
   }
 
   table
@@ -113,8 +151,16 @@ pub fn Export.steps(self, row: Size, column: Size) -> Int {
   @limits.rows[row][column].current / @step
 }
 
-pub spec fn Export.has_terms_of(self, envelope: Envelope) -> Bool {
-  cutoffs_of(envelope) == @cutoffs and @allowances == envelope.allowances
+// It has this map's cells, and this ceiling's cut-offs, allowances and marks.
+pub spec fn Export.is_of(self, limits: Limits, envelope: Envelope) -> Bool {
+  is_rounded(limits, @limits, @step, @unit)
+    and cutoffs_of(envelope) is some(exact)
+    and @unit.within(exact) == @cutoffs
+    and @allowances == envelope.allowances
+    and @is_made_up == project.is_made_up(envelope.measured)
+    and @is_untested
+      == (any_crossing(limits, envelope, :untested)
+        or (@unit == :whole and any_crossing(@limits, envelope, :untested)))
 }
 
 spec fn Export.may_charge(self, reading: Spot, truth: Spot) -> Bool {
@@ -122,10 +168,11 @@ spec fn Export.may_charge(self, reading: Spot, truth: Spot) -> Bool {
     and is_within_errors(@allowances, reading, truth)
 }
 
-// Each current is a whole number of steps, is no higher than it was, and has lost less than a step.
-pub spec fn is_rounded_down(before: Limits, after: Limits, step: Step) -> Bool {
-  after.temperatures == before.temperatures
-    and after.charges == before.charges
+// Each point is the nearest in the unit. Each current is a whole number of steps, is no higher than
+// it was, and has lost less than a step.
+spec fn is_rounded(before: Limits, after: Limits, step: Step, unit: AxisUnit) -> Bool {
+  after.temperatures.points == before.temperatures.points.map(point => unit.nearest(point))
+    and after.charges.points == before.charges.points.map(point => unit.nearest(point))
     and every row, cells in before.rows {
       every column, cell in cells {
         after.rows[row][column].current % step == 0
@@ -134,10 +181,13 @@ pub spec fn is_rounded_down(before: Limits, after: Limits, step: Step) -> Bool {
     }
 }
 
-fn rounded_down(limits: Limits, step: Step) -> Limits {
-  claim is_rounded_down(limits, result, step)
+pub fn rounded(limits: Limits, step: Step, unit: AxisUnit) -> Limits {
+  claim fails == (unit.merges(limits.temperatures) or unit.merges(limits.charges))
+  claim if succeeds { is_rounded(limits, result, step, unit) }
 
-  grid.build(limits.temperatures, limits.charges, (row, column) => {
+  temperatures = unit.rounded(limits.temperatures, :temperature)
+  charges = unit.rounded(limits.charges, :charge)
+  grid.build(temperatures, charges, (row, column) => {
     Cell { current: whole_steps(limits.rows[row][column].current, step) }
   })
 }

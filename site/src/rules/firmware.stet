@@ -1,6 +1,8 @@
 // Writes an export as a file of whole numbers.
+import ./axis { Axis }
 import ./controller { Export }
 import ./tenths
+import ./units { AxisUnit }
 
 pub table Format | label: Str | extension: Str | language: Str {
   csv            | "CSV"      | "csv"          | "text"
@@ -17,7 +19,8 @@ pub fn write(table: Export, format: Format) -> Text {
   claim if format == :csv { is_csv_of(result, table) }
   claim if format == :csv and not table.has_passed() { result.starts_with("NOT PASSED") }
   claim if format == :csv {
-    result.parts('\n')[0].parts(',')[0].ends_with(stopping_rule(table))
+    result.parts('\n')[0].parts(',')[0].contains(units_of(table))
+      and result.parts('\n')[0].parts(',')[0].ends_with(stopping_rule(table))
   }
 
   match format {
@@ -26,16 +29,19 @@ pub fn write(table: Export, format: Format) -> Text {
   }
 }
 
-// Split into lines and then at the commas, it reads back as the table's axes and steps.
+// Split into lines and then at the commas, it reads back as the table's axes, in its unit, and
+// its steps.
 pub spec fn is_csv_of(text: [u8], table: Export) -> Bool {
-  (lines, temperatures) = (text.parts('\n'), table.limits.temperatures.points)
+  lines = text.parts('\n')
+  (temperatures, charges) = (table.limits.temperatures.points, table.limits.charges.points)
   lines.size == temperatures.size + 2
     and lines[temperatures.size + 1].is_empty()
-    and reads_as(lines[0].parts(',')[1..], table.limits.charges.points)
+    and reads_as(lines[0].parts(',')[1..], charges.map(charge => charge / table.unit.size))
     and every row, temperature in temperatures {
       reads_as(
         lines[row + 1].parts(','),
-        [Int(temperature)] + table.limits.rows[row].map(cell => cell.current / table.step),
+        [temperature / table.unit.size]
+          + table.limits.rows[row].map(cell => cell.current / table.step),
       )
     }
 }
@@ -49,8 +55,8 @@ fn write_csv(table: Export) -> Text {
   claim is_csv_of(result, table) and result.parts('\n')[0].parts(',')[0] == corner(table)
   claim table.has_passed() or result.starts_with("NOT PASSED")
 
-  temperatures = table.limits.temperatures.points
-  heading = csv_line(corner(table), table.limits.charges.points)
+  temperatures = counts_on(table.limits.temperatures, table.unit)
+  heading = csv_line(corner(table), counts_on(table.limits.charges, table.unit))
   rows =
     List.filled_by(temperatures.size, row => csv_line("{temperatures[row]}", steps_in(table, row)))
   lines = [heading] + rows + [Text("")]
@@ -61,12 +67,16 @@ fn write_csv(table: Export) -> Text {
 fn corner(table: Export) -> Text {
   claim not result.has(',') and not result.has('\n')
   claim table.has_passed() or result.starts_with("NOT PASSED")
-  claim result.ends_with(stopping_rule(table))
+  claim result.contains(units_of(table)) and result.ends_with(stopping_rule(table))
 
   warning = if table.has_passed() { "" } else { "{failure(table)}. " }
-  units = "steps of {table.step * 100} mA by 0.1 degC (down) and 0.1 % (across)"
   allowing = if table.allowances.are_zero() { "" } else { "{allowances(table)}. " }
-  "{warning}{units}. {allowing}{stopping_rule(table)}"
+  "{warning}{units_of(table)}. {allowing}{stopping_rule(table)}"
+}
+
+fn units_of(table: Export) -> Text {
+  unit = table.unit.written
+  "steps of {table.step * 100} mA by {unit} degC (down) and {unit} % (across)"
 }
 
 fn allowances(table: Export) -> Text {
@@ -121,7 +131,9 @@ proof fn splits_again(pieces: [Text], separator: Str) {
 }
 
 fn write_header(table: Export) -> Text {
-  (temperatures, charges) = (table.limits.temperatures.points, table.limits.charges.points)
+  (unit, first, last) = (table.unit, table.cutoffs.first, table.cutoffs.last)
+  temperatures = counts_on(table.limits.temperatures, unit)
+  charges = counts_on(table.limits.charges, unit)
   rows = List.filled_by(temperatures.size, row => steps_in(table, row))
   cell_type = if rows.any(row => row.any(steps => steps > 0xffff)) {
     "uint32_t"
@@ -151,16 +163,16 @@ fn write_header(table: Export) -> Text {
     #define CHARGE_LIMIT_STEP_MA {table.step * 100}
 
     /* {allowing}{stopping_rule(table)}.
-       These are {ends}, in 0.1 degC and 0.1 % like the axes. */
-    #define CHARGE_STOP_BELOW_TEMPERATURE {table.cutoffs.first.temperature}
-    #define CHARGE_STOP_ABOVE_TEMPERATURE {table.cutoffs.last.temperature}
-    #define CHARGE_STOP_BELOW_LEVEL {table.cutoffs.first.charge}
-    #define CHARGE_STOP_ABOVE_LEVEL {table.cutoffs.last.charge}
+       These are {ends}, in {unit.written} degC and {unit.written} % like the axes. */
+    #define CHARGE_STOP_BELOW_TEMPERATURE {unit.count(first.temperature)}
+    #define CHARGE_STOP_ABOVE_TEMPERATURE {unit.count(last.temperature)}
+    #define CHARGE_STOP_BELOW_LEVEL {unit.count(first.charge)}
+    #define CHARGE_STOP_ABOVE_LEVEL {unit.count(last.charge)}
 
-    /* In 0.1 degC. */
+    /* In {unit.written} degC. */
     static const int16_t charge_limit_temperatures[{temperatures.size}] = \{ {joined(temperatures, ", ")} };
 
-    /* In 0.1 % of full charge. */
+    /* In {unit.written} % of full charge. */
     static const int16_t charge_limit_levels[{charges.size}] = \{ {joined(charges, ", ")} };
 
     /* In steps of {tenths.short(table.step)} A, rounded down. */
@@ -169,6 +181,13 @@ fn write_header(table: Export) -> Text {
     };
 
     """
+}
+
+fn counts_on(axis: Axis, unit: AxisUnit) -> List<Int> {
+  proved require every point in axis.points { unit.divides(point) }
+  claim result == axis.points.map(point => point / unit.size)
+
+  axis.points.map(point => unit.count(point))
 }
 
 fn steps_in(table: Export, row: Size) -> List<Int> {

@@ -1,6 +1,6 @@
 // Downloads the table for the controller, if the check and the person allow it.
 import ../rules/check { any_crossing }
-import ../rules/controller { Export, NoReadingLeft, Overshoots, Step, is_refused, is_rounded_down }
+import ../rules/controller { Export, Obstacle, Step, is_refused }
 import ../rules/cutoffs { cutoffs_of }
 import ../rules/firmware { Format }
 import ../rules/project { Project, is_made_up }
@@ -24,16 +24,10 @@ pub fn is_agreed(agreement: Agreement?) -> Bool { agreement?.project == document
 pub fn prepare(project: Project, step: Step) -> Export? {
   claim (result is none) == is_refused(project.limits, project.envelope())
   claim if result is some(table) {
-    table.step == step
-      and is_rounded_down(project.limits, table.limits, step)
-      and table.has_terms_of(project.envelope())
-      and table.is_made_up == is_made_up(project.ceiling)
-      and table.is_untested == any_crossing(project.limits, project.envelope(), :untested)
+    table.step == step and table.is_of(project.limits, project.envelope())
   }
 
-  Export(project.limits, project.envelope(), step) catch Overshoots(_) | NoReadingLeft(_) {
-    return none
-  }
+  Export(project.limits, project.envelope(), step, :tenths) catch Obstacle(_) { return none }
 }
 
 pub fn is_ready(table: Export, agreement: Agreement?) -> Bool {
