@@ -1,6 +1,7 @@
 #!/bin/sh
 # A C compiler accepts an exported header, and finds each current at its own temperature and charge
-# level. firmware.tests and edges.tests check that these headers are what the page writes.
+# level. firmware.tests, edges.tests and axis_unit.tests check that these headers are what the page
+# writes.
 set -eu
 
 if ! command -v cc >/dev/null; then
@@ -56,4 +57,16 @@ diff - "$work/found" <<'END'
 100 1000 20000
 200 0 0
 200 1000 0
+END
+
+# The same map, in whole degrees and percent.
+read_header whole-axes.h
+diff - "$work/found" <<'END'
+2 18 0 100
+0 0 0
+0 100 0
+10 0 20000
+10 100 20000
+20 0 0
+20 100 0
 END

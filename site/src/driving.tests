@@ -31,6 +31,16 @@ pub fn ceiling_in(tab: BrowserTab) -> Text {
 
 pub fn download(tab: BrowserTab, format: Str, box: Str? = none) -> Text {
   tab.click("Export")
+  finish_download(tab, format, box)
+}
+
+pub fn download_in(tab: BrowserTab, unit: Str, format: Str, box: Str? = none) -> Text {
+  tab.click("Export")
+  tab.click(unit)
+  finish_download(tab, format, box)
+}
+
+fn finish_download(tab: BrowserTab, format: Str, box: Str?) -> Text {
   tab.click(format)
   if box is some(label) { tab.click(label) }
   tab.click("Download")

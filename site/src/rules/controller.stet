@@ -57,7 +57,9 @@ pub spec fn is_refused_in(unit: AxisUnit, limits: Limits, envelope: Envelope, st
 
 pub fn Export.new(limits: Limits, envelope: Envelope, step: Step, unit: AxisUnit) -> Export {
   claim fails == is_refused_in(unit, limits, envelope, step)
-  claim if succeeds { result.step == step and result.unit == unit and result.is_of(limits, envelope) }
+  claim if succeeds {
+    result.step == step and result.unit == unit and result.is_of(limits, envelope)
+  }
 
   // Tenths move no point and no cut-off.
   claim if succeeds and unit == :tenths {
@@ -91,7 +93,10 @@ pub fn Export.new(limits: Limits, envelope: Envelope, step: Step, unit: AxisUnit
   verdict = Check(limits, envelope).verdict
   if verdict == :overshoots { fail Obstacle.overshoots }
   cutoffs = unit.within(exact) else fail Obstacle.no_whole_reading_left
-  stored = rounded(limits, step, unit) catch PointsMerge(merge) { fail Obstacle.points_merge(merge) }
+  stored = rounded(limits, step, unit) catch PointsMerge(merge) {
+    fail Obstacle.points_merge(merge)
+  }
+
   var is_untested = verdict == :untested
 
   // Lowering currents can do no harm, but moving points can, so that table is checked afresh.

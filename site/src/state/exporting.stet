@@ -1,9 +1,10 @@
 // Downloads the table for the controller, if the check and the person allow it.
 import ../rules/check { any_crossing }
-import ../rules/controller { Export, Obstacle, Step, is_refused }
+import ../rules/controller { Export, Obstacle, Step, is_refused_in }
 import ../rules/cutoffs { cutoffs_of }
 import ../rules/firmware { Format }
 import ../rules/project { Project, is_made_up }
+import ../rules/units { AxisUnit }
 import ./dialogs
 import ./document
 import ./files
@@ -21,28 +22,32 @@ pub fn agree() -> Agreement {
 
 pub fn is_agreed(agreement: Agreement?) -> Bool { agreement?.project == document.current }
 
-pub fn prepare(project: Project, step: Step) -> Export? {
-  claim (result is none) == is_refused(project.limits, project.envelope())
-  claim if result is some(table) {
-    table.step == step and table.is_of(project.limits, project.envelope())
+pub type Prepared = ready(Export) | refused(Obstacle)
+
+pub fn prepare(project: Project, step: Step, unit: AxisUnit) -> Prepared {
+  claim (result is :refused(_)) == is_refused_in(unit, project.limits, project.envelope(), step)
+  claim if result is :ready(table) {
+    table.step == step and table.unit == unit and table.is_of(project.limits, project.envelope())
   }
 
-  Export(project.limits, project.envelope(), step, :tenths) catch Obstacle(_) { return none }
+  :ready(Export(project.limits, project.envelope(), step, unit)) catch obstacle {
+    :refused(obstacle)
+  }
 }
 
 pub fn is_ready(table: Export, agreement: Agreement?) -> Bool {
   table.has_passed() or is_agreed(agreement)
 }
 
-pub fn download(step: Step, format: Format, agreement: Agreement?) {
-  name = offer_checked(step, format, agreement) else return
+pub fn download(step: Step, unit: AxisUnit, format: Format, agreement: Agreement?) {
+  name = offer_checked(step, unit, format, agreement) else return
   document.set_step(step)
   news.tell("Exported {name}.")
   dialogs.close()
 }
 
 // Returns the file's name, or none if it may not go out.
-fn offer_checked(step: Step, format: Format, agreement: Agreement?) -> Text? {
+fn offer_checked(step: Step, unit: AxisUnit, format: Format, agreement: Agreement?) -> Text? {
   spec limits = document.current.limits
   spec ceiling = document.current.ceiling
   spec envelope = document.current.envelope()
@@ -60,14 +65,16 @@ fn offer_checked(step: Step, format: Format, agreement: Agreement?) -> Text? {
     }
   }
 
-  // The file is made from the map that was checked.
+  // The file is made from the map that was checked. Its own table, whose points may have moved,
+  // keeps the same rules.
   claim before files.offer(name, text) {
-    prepare(document.current, step) is some(table)
+    prepare(document.current, step, unit) is :ready(table)
       and name == firmware.file_name(table, format)
       and text == firmware.write(table, format)
+      and (table.has_passed() or agreement?.project == document.current)
   }
 
-  table = try prepare(document.current, step)
+  :ready(table) = prepare(document.current, step, unit) else return none
   if not is_ready(table, agreement) { return none }
   name = firmware.file_name(table, format)
   files.offer(name, firmware.write(table, format))

@@ -1,29 +1,44 @@
 // Previews and downloads the table for the controller.
 import extra/code_view
-import ../rules/controller { Export, Step }
+import ../rules/check { Verdict }
+import ../rules/controller { Export, Obstacle, Step }
 import ../rules/firmware { Format }
 import ../rules/tenths
+import ../rules/units { AxisUnit }
 import ../state/document
 import ../state/exporting { Agreement }
 import ./forms { CancelButton, Modal }
 import ./words
 
+const nothing_to_export = "{words.no_reading_left} There's nothing to export."
+
 var format = Format.csv
 
 pub view ExportDialog() {
   var step_text = tenths.short(document.current.step)
+  var unit = AxisUnit.tenths
   var agreement: Agreement? = none
   live step = read_step(@step_text)
-  live table = @step.map(step => exporting.prepare(document.current, step)) else none
-  live is_ready = @table is some(table) and exporting.is_ready(table, @agreement)
+  live prepared = @step.map(step => exporting.prepare(document.current, step, @unit))
+  live is_ready = @prepared is some(:ready(table)) and exporting.is_ready(table, @agreement)
 
   <Modal title="Export for the controller" is_wide>
-    <form on.submit={exporting.download(@step else return, @format, @agreement)}>
+    <form on.submit={exporting.download(@step else return, @unit, @format, @agreement)}>
       <div class="settings">
         <label>
           "Controller step in amps"
           <input inputmode="decimal" autocomplete="off" value={edit @step_text}/>
         </label>
+        <div class="unit">
+          <span id="axis-unit">"Axis unit"</span>
+          <div class="segmented" role="group" aria-labelledby="axis-unit">
+            for choice in AxisUnit.all {
+              <button type="button" aria-pressed={choice == @unit} on.click={@unit = choice}>
+                {choice.label}
+              </button>
+            }
+          </div>
+        </div>
         <div class="segmented" role="group" aria-label="Format">
           for choice in Format.all {
             <button type="button" aria-pressed={choice == @format} on.click={@format = choice}>
@@ -43,23 +58,20 @@ pub view ExportDialog() {
           {words.overruns(document.overruns, document.current.allowances)}
         </p>
       }
-      if @table is some(table) {
+      if @prepared is some(:ready(table)) {
         <Preview table={table}/>
         if not table.has_passed() {
           <AgreementBox table={table} agreement={edit @agreement}/>
         }
+      } else if @prepared is some(:refused(obstacle)) {
+        <p class="alert danger" role="alert">
+          {explain(obstacle, document.current.allowances.bound_name())}
+        </p>
       } else if document.cutoffs is none {
-        <p class="alert danger" role="alert">
-          "{words.no_reading_left} There's nothing to export."
-        </p>
-      } else if @step is none {
-        <p class="alert danger" role="alert">
-          "The step has to be from 0.1 to 100 A, in tenths of an amp."
-        </p>
+        <p class="alert danger" role="alert">{nothing_to_export}</p>
       } else {
         <p class="alert danger" role="alert">
-          "A map that overshoots the {document.current.allowances.bound_name()} can't be exported. "
-          "To lower it just enough, select all of it and press F."
+          "The step has to be from 0.1 to 100 A, in tenths of an amp."
         </p>
       }
       <footer>
@@ -70,6 +82,24 @@ pub view ExportDialog() {
   </Modal>
 }
 
+// `bound` is what the page calls the current that a map has to stay under.
+fn explain(obstacle: Obstacle, bound: Str) -> Text {
+  match obstacle {
+    :no_reading_left => nothing_to_export
+    :overshoots => "A map that overshoots the {bound} can't be exported. "
+      + "To lower it just enough, select all of it and press F."
+    :no_whole_reading_left => "Rounded inward to whole numbers, two cut-offs meet or cross, "
+      + "so no reading is left to charge at. This map can only be exported in Tenths."
+    :points_merge(merge) => {
+      (side, whole) = (merge.side, AxisUnit.whole.nearest(merge.low))
+      "The {side.line}s at {side.show(merge.low)} and {side.show(merge.high)} would both be at "
+        + "{side.show(whole)}. Move or remove one of them, or choose Tenths."
+    }
+    :overshoots_once_moved(worst) => "With whole axes, the map would be {words.standing(worst)} the {bound} at {worst.spot.show()}. "
+      + "Move its points to whole numbers and fit it, or choose Tenths."
+  }
+}
+
 view AgreementBox(table: Export, edit agreement: Agreement?) {
   <label class="alert warning">
     <input
@@ -77,11 +107,16 @@ view AgreementBox(table: Export, edit agreement: Agreement?) {
       checked={exporting.is_agreed(@agreement)}
       on.change={@agreement = if checked { exporting.agree() } else { none }}
     />
-    "{reason(table)} Export it marked NOT PASSED."
+    "{reason(table, document.check.verdict)} Export it marked NOT PASSED."
   </label>
 }
 
-fn reason(table: Export) -> Str {
+fn reason(table: Export, verdict: Verdict) -> Str {
+  if table.is_untested and verdict == :passes {
+    if not table.is_made_up { return "Whole axes take the map past the tested range." }
+    return "The ceiling is made up, and whole axes take the map past its range."
+  }
+
   if not table.is_made_up { return "Part of the map is untested." }
   if not table.is_untested { return "The ceiling is made up." }
   "The ceiling is made up, and part of the map is untested."
@@ -102,6 +137,9 @@ view Preview(table: Export) {
   <p class="rounding">
     "Every current is rounded down to whole steps of {words.amps(table.step)}. {@usage}."
   </p>
+  if table.unit == :whole {
+    <p class="rounding">"Axis points go to the nearest whole number, and cut-offs round inward."</p>
+  }
 }
 
 fn read_step(text: Str) -> Step? { Step.of(try tenths.read_exact(text)) }
