@@ -33,14 +33,14 @@ import ./views/top_bar { TopBar }
 // These claims cover every handler, including any that's added later. A project is saved only by
 // `commit`, which keeps every locked cell and changes the ceiling only while that's shown, by the
 // Lock command, by the allowances' dialog, by Undo and Redo, or by opening a table or the sample.
-// An export saves its step, and nothing else.
+// An export saves its step and its axis unit, and nothing else.
 claim never uses Storage.set except [document.write]
 
 claim never uses document.write except [
   document.save_step,
   document.go_back,
   document.go_forward,
-  document.set_step,
+  document.set_controller,
 ]
 
 claim never uses document.save_step except [
@@ -55,7 +55,7 @@ claim never uses document.set_locks except [shaping.toggle_locks]
 claim never uses document.set_allowances except [allowances_dialog.AllowancesDialog]
 claim never uses document.replace_table except [files.open]
 claim never uses document.start_over except [files.restore_sample]
-claim never uses document.set_step except [exporting.download]
+claim never uses document.set_controller except [exporting.download]
 
 // A file for the controller leaves only by `offer_checked`, which claims that it was checked. Its
 // text shows only in the preview, and only the tick box gives an agreement.

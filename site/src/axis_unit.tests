@@ -30,6 +30,7 @@ fn refusal_in_whole(tab: BrowserTab) -> Text {
 }
 
 test "both files state whole units, and are as they were back on Tenths" {
+  set_time_limit(120s)
   tab = tab_with("T,0,100\n0,0,0\n10,20,20\n20,0,0\n", sagging_ceiling)
   allow(tab, "2", "3", "5")
   corner = "{whole_units}. "
@@ -86,6 +87,7 @@ fn tab_with_errors(temperature: Str, charge: Str) -> BrowserTab {
 }
 
 test "cut-offs are whole, and never further out than the errors allow, which stay in tenths" {
+  set_time_limit(120s)
   (temperature, charge) = each(("1.7", "2.6"), ("1.1", "2.4"))
   tab = tab_with_errors(temperature, charge)
   header = download_in(tab, "Whole", "C header")
@@ -105,6 +107,7 @@ test "on Tenths, the same cut-offs aren't rounded" {
 }
 
 test "the sample is refused in Whole too, and once it's mended goes out marked" {
+  set_time_limit(120s)
   tab = open_tab("/")
   expect refusal_in_whole(tab).starts_with("A map that overshoots the ceiling can't be exported.")
   press_all(tab, "ctrl+down t 5 0 enter ctrl+a f")
@@ -169,4 +172,56 @@ test "an untested map is still marked if its whole axes are all tested" {
   tab = tab_with("T,0,100\n0,5,5\n20.4,5,5\n", generous_ceiling)
   box = "Part of the map is untested. Export it marked NOT PASSED."
   expect download_in(tab, "Whole", "CSV", box: box).starts_with("NOT PASSED")
+}
+
+// The unit and the step that the export opens on.
+fn settings(tab: BrowserTab) -> Text {
+  tab.click("Export")
+  unit = text_of(tab, `.unit [aria-pressed="true"]`)
+  step = tab.value("Controller step in amps")
+  tab.click("Cancel")
+  "{unit}, {step} A"
+}
+
+test "only Download saves the unit, even if the step stays" {
+  set_time_limit(120s)
+  tab = tab_with(sagging_ceiling, sagging_ceiling)
+  tab.click("Export")
+  tab.click("Whole")
+  tab.click("Cancel")
+  expect settings(tab) == "Tenths, 0.5 A"
+  _ = download_in(tab, "Whole", "CSV")
+  expect settings(tab) == "Whole, 0.5 A" and settings(open_tab("/")) == "Whole, 0.5 A"
+  _ = download_in(tab, "Tenths", "CSV")
+  expect settings(tab) == "Tenths, 0.5 A"
+}
+
+test "the unit and the step outlast Undo, Redo, a reload and the sample" {
+  set_time_limit(120s)
+  tab = tab_with(sagging_ceiling, sagging_ceiling)
+  press_all(tab, "5 enter e")
+  tab.click("Whole")
+  tab.type("Controller step in amps", "2")
+  tab.click("Download")
+  tab.press("ctrl+z")
+  expect row_of(tab, 0) == "20.0 20.0" and settings(tab) == "Whole, 2 A"
+  tab.press("ctrl+shift+z")
+  expect row_of(tab, 0) == "5.0 20.0" and settings(tab) == "Whole, 2 A"
+  tab.reload()
+  expect settings(tab) == "Whole, 2 A"
+  tab.press("o")
+  tab.click("Bring back the sample")
+  expect row_of(tab, 0).starts_with("12.5") and settings(tab) == "Whole, 2 A"
+}
+
+// As the page saved it before there was a choice of unit.
+const older_project: Str = embed "rules/golden/project-without-axis-unit.json"
+
+test "an older project opens with its tables, locks, allowances and step, on Tenths" {
+  tab = open_tab("/")
+  tab.store(:local, "project", older_project)
+  tab.reload()
+  expect row_of(tab, 0) == "7.0 10.0" and tab.count(css("#cell-0-0 .lock")) == 1
+  expect ceiling_in(tab) == sagging_ceiling and settings(tab) == "Tenths, 2 A"
+  expect text_of(tab, "header .allowances") == "Allowing for ±2 °C, ±3 % and a margin of 5 %."
 }

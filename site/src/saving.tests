@@ -52,6 +52,7 @@ fn save_by(tab: BrowserTab, way: Way) {
     :exporting => {
       tab.press("e")
       tab.type("Controller step in amps", "2")
+      tab.click("Whole")
       tab.click(css(`dialog [type="checkbox"]`))
       tab.click("Download")
     }
@@ -106,13 +107,14 @@ test "an edit is saved over a project that can't be read, whose text is set asid
   expect cell(tab, 0, 0) == "5.0" and tab.stored(:local, "project.unread") == "damaged"
 }
 
-test "the controller's step outlasts everything but an export with another" {
+test "the controller's step and axis unit outlast everything but an export with others" {
   set_time_limit(120s)
   tab = tab_with_history()
   save_by(tab, :exporting)
   save_by(tab, each(Way.all))
   tab.click("Export")
   expect tab.value("Controller step in amps") == "2"
+    and tab.attribute("Whole", "aria-pressed") == "true"
 }
 
 test "the browser asks before a tab is left, just while it has edits that couldn't be saved" {

@@ -1,4 +1,4 @@
-// Everything that's saved. Undo brings back all of it but the step.
+// Everything that's saved. Undo brings back all of it but the controller's step and axis unit.
 import json { Json }
 import ./allowances { Allowances }
 import ./axis { Axis, AxisError, Point }
@@ -14,6 +14,7 @@ import ./resample {
 }
 import ./sheet
 import ./surface { Ceiling, Limits }
+import ./units { AxisUnit }
 
 // Which of the two tables.
 pub table Layer | label: Str {
@@ -27,6 +28,7 @@ pub data Project is Json {
   step: Step,
   slack: Slack,
   allowances: Allowances = Allowances {},
+  axis_unit: AxisUnit = :tenths,
 }
 
 const sample_limits: Str = embed "../sample/limits.csv"

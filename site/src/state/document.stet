@@ -13,6 +13,7 @@ import ../rules/findings { findings_of }
 import ../rules/grid { Range }
 import ../rules/project { Layer, Project, is_made_up, sample }
 import ../rules/resample { keeps_locked_cells, keeps_locked_currents, locks_are_passed_on }
+import ../rules/units { AxisUnit }
 import ./dialogs
 import ./dragging
 import ./selection
@@ -35,7 +36,7 @@ pub live overruns = if @check.verdict == :passes and @cutoffs is some(cutoffs) {
 }
 
 pub live is_unreadable = @saved.is_unreadable
-pub live is_sample = @saved.value == with_saved_step(sample())
+pub live is_sample = @saved.value == with_saved_controller(sample())
 pub live has_made_up_ceiling = is_made_up(@saved.value.ceiling)
 pub live can_undo = @history.can_undo()
 pub live can_redo = @history.can_redo()
@@ -111,7 +112,7 @@ fn save_step(
   }
 
   dragging.cancel()
-  (before, after) = (copy @saved.value, with_saved_step(next))
+  (before, after) = (copy @saved.value, with_saved_controller(next))
   if after == before or not write(after) { return false }
   @history.record(before)
   true
@@ -120,33 +121,37 @@ fn save_step(
 pub fn go_back() -> Bool {
   dragging.cancel()
   var project = copy @saved.value
-  @history.undo(edit project) and write(with_saved_step(project))
+  @history.undo(edit project) and write(with_saved_controller(project))
 }
 
 pub fn go_forward() -> Bool {
   dragging.cancel()
   var project = copy @saved.value
-  @history.redo(edit project) and write(with_saved_step(project))
+  @history.redo(edit project) and write(with_saved_controller(project))
 }
 
-// The step belongs to her controller and not to the map, so this is all that changes it. It isn't
-// an edit, and Undo passes over it.
-pub fn set_step(step: Step) {
-  if step != @saved.value.step { _ = write(Project { ..@saved.value, step }) }
+// The step and the axis unit belong to her controller and not to the map, so this is all that
+// changes them. It isn't an edit, and Undo passes over it.
+pub fn set_controller(step: Step, axis_unit: AxisUnit) {
+  claim before write(written) { written == Project { ..(old @saved.value), step, axis_unit } }
+
+  next = Project { ..@saved.value, step, axis_unit }
+  if next != @saved.value { _ = write(next) }
 }
 
-fn with_saved_step(project: Project) -> Project {
+fn with_saved_controller(project: Project) -> Project {
   claim result.limits == project.limits and result.ceiling == project.ceiling
 
-  Project { ..project, step: @saved.value.step }
+  Project { ..project, step: @saved.value.step, axis_unit: @saved.value.axis_unit }
 }
 
 // A tab that was frozen may have missed another's save. It then takes that project in place of
 // erasing it, and returns false.
 fn write(next: Project) -> Bool {
-  // The step says what the numbers in her files mean, so it never changes with something else.
-  proved require next.step == @saved.value.step
-    or next == Project { ..@saved.value, step: next.step }
+  // The step and the axis unit say what the numbers in her files mean, so they never change with
+  // something else.
+  proved require (next.step == @saved.value.step and next.axis_unit == @saved.value.axis_unit)
+    or next == Project { ..@saved.value, step: next.step, axis_unit: next.axis_unit }
 
   known = copy @saved.value
   is_written = @saved.change(stored => {

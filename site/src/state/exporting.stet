@@ -40,8 +40,10 @@ pub fn is_ready(table: Export, agreement: Agreement?) -> Bool {
 }
 
 pub fn download(step: Step, unit: AxisUnit, format: Format, agreement: Agreement?) {
+  claim never uses Storage.set except [document.set_controller]
+
   name = offer_checked(step, unit, format, agreement) else return
-  document.set_step(step)
+  document.set_controller(step, unit)
   news.tell("Exported {name}.")
   dialogs.close()
 }

@@ -16,7 +16,7 @@ var format = Format.csv
 
 pub view ExportDialog() {
   var step_text = tenths.short(document.current.step)
-  var unit = AxisUnit.tenths
+  var unit = document.current.axis_unit
   var agreement: Agreement? = none
   live step = read_step(@step_text)
   live prepared = @step.map(step => exporting.prepare(document.current, step, @unit))
