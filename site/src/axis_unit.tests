@@ -1,12 +1,13 @@
 // Exporting the axes in whole degrees and whole percent.
 import test_tabs { BrowserTab, css, open_tab }
 import ./driving {
-  allow, ceiling_in, constants, download, download_in, press_all, row_of, sagging_ceiling, tab_with,
-  text_of, verdict,
+  allow, ceiling_in, constants, download, download_in, drop_file, press_all, row_of,
+  sagging_ceiling, tab_with, text_of, verdict,
 }
 
 with test_tabs
 
+const ridged_map = "T,0,100\n0,0,0\n10,20,20\n20,0,0\n"
 const whole_units = "steps of 500 mA by 1 degC (down) and 1 % (across)"
 const made_up_box = "The ceiling is made up. Export it marked NOT PASSED."
 
@@ -31,7 +32,7 @@ fn refusal_in_whole(tab: BrowserTab) -> Text {
 
 test "both files state whole units, and are as they were back on Tenths" {
   set_time_limit(120s)
-  tab = tab_with("T,0,100\n0,0,0\n10,20,20\n20,0,0\n", sagging_ceiling)
+  tab = tab_with(ridged_map, sagging_ceiling)
   allow(tab, "2", "3", "5")
   corner = "{whole_units}. "
     + "Allows for a temperature error of 2 degC and a charge-level error of 3 % with a safety margin of 5 %. "
@@ -172,6 +173,33 @@ test "an untested map is still marked if its whole axes are all tested" {
   tab = tab_with("T,0,100\n0,5,5\n20.4,5,5\n", generous_ceiling)
   box = "Part of the map is untested. Export it marked NOT PASSED."
   expect download_in(tab, "Whole", "CSV", box: box).starts_with("NOT PASSED")
+}
+
+// Opens the file as each table in turn.
+fn expect_refused(tab: BrowserTab, csv: Str) {
+  saved = tab.stored(:local, "project")
+  for layer in ["limits", "ceiling"] {
+    tab.reload()
+    drop_file(tab, layer, csv)
+    expect text_of(tab, ".toast")
+      .contains("lab.csv wasn't opened. It's a controller's file, which is in steps and not amps.")
+    tab.click("Close")
+    expect tab.stored(:local, "project") == saved and tab.is_disabled("Undo")
+  }
+}
+
+test "Tables refuses a controller's CSV, in either unit and as either table" {
+  set_time_limit(120s)
+  tab = tab_with(ridged_map, sagging_ceiling)
+  allow(tab, "2", "3", "5")
+  expect_refused(tab, download_in(tab, each("Whole", "Tenths"), "CSV"))
+}
+
+test "Tables refuses one that's marked NOT PASSED too" {
+  set_time_limit(120s)
+  tab = open_tab("/")
+  press_all(tab, "ctrl+down t 5 0 enter ctrl+a f")
+  expect_refused(tab, download_in(tab, each("Whole", "Tenths"), "CSV", box: made_up_box))
 }
 
 // The unit and the step that the export opens on.

@@ -1,6 +1,7 @@
 // Writes an export as a file of whole numbers.
 import ./axis { Axis }
 import ./controller { Export }
+import ./sheet
 import ./tenths
 import ./units { AxisUnit }
 
@@ -22,6 +23,9 @@ pub fn write(table: Export, format: Format) -> Text {
     result.parts('\n')[0].parts(',')[0].contains(units_of(table))
       and result.parts('\n')[0].parts(',')[0].ends_with(stopping_rule(table))
   }
+
+  // So Tables can tell it from a table in amps.
+  claim if format == :csv { sheet.is_in_steps(result.parts('\n')[0].parts(',')[0]) }
 
   match format {
     :csv => write_csv(table)
@@ -68,6 +72,7 @@ fn corner(table: Export) -> Text {
   claim not result.has(',') and not result.has('\n')
   claim table.has_passed() or result.starts_with("NOT PASSED")
   claim result.contains(units_of(table)) and result.ends_with(stopping_rule(table))
+  claim sheet.is_in_steps(result)
 
   warning = if table.has_passed() { "" } else { "{failure(table)}. " }
   allowing = if table.allowances.are_zero() { "" } else { "{allowances(table)}. " }

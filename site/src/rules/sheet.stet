@@ -36,6 +36,11 @@ fn refuse_at(texts: Grid<Text>, row: Size, column: Size, refusal: Refusal) -> ne
   refuse("At {texts.spot(row, column).show()}: {refusal.reason}")
 }
 
+// Whether this is the corner of a controller's CSV, in either axis unit, passed or not.
+pub fn is_in_steps(corner: [u8]) -> Bool {
+  corner.contains("steps of ") and corner.contains(" mA by ")
+}
+
 fn read_texts(text: Str) -> Grid<Text> {
   all_lines = csv.rows(text, csv.guess_separator(text)) catch error {
     refuse("That isn't CSV: {error}.")
@@ -43,6 +48,10 @@ fn read_texts(text: Str) -> Grid<Text> {
 
   lines = all_lines.filter(cells => not cells.all(cell => cell.is_blank()))
   header = lines.first() else refuse("There's no table in that file.")
+  if is_in_steps(header[0]) {
+    refuse("It's a controller's file, which is in steps and not amps.")
+  }
+
   body = lines[1..]
 
   // A short row may have lost a cell from anywhere, which would put the rest in the wrong columns.

@@ -28,6 +28,21 @@ test "a file that's wrong is refused, with the place and the reason" {
     == "“1000” isn't a number from 0 to 100 %, with at most one decimal."
 }
 
+test "a controller's corner is refused before anything else, however a spreadsheet saved it" {
+  corner = "NOT PASSED: the ceiling is made up. steps of 500 mA by 1 degC (down) and 1 % (across)"
+  text = each(
+    "{corner},0,100\n0,5,5\n25,5,5",
+    "\u{feff}\"{corner}\";0;100\r\n0;5;5\r\n25;5;5\r\n",
+    "\n{corner}\t0\t1000\n0\t5",
+  )
+  expect reason_for(text) == "It's a controller's file, which is in steps and not amps."
+}
+
+test "a corner of her own is accepted" {
+  corner = each("", "Temperature / SOC", "Amps in steps of 5 degC", "A (to 100 mA) by 1 degC")
+  expect reason_for("{corner},0,100\n0,5,5\n25,5,5") == "accepted"
+}
+
 test "what's written reads back" (seed: u32) {
   limits = edits.with_locks(random_limits(seed), random_limits(seed).whole(), false)
   expect read_limits(write(limit_texts(limits))) == limits
