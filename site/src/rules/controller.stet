@@ -1,7 +1,7 @@
 // The table as the controller gets it, in whole steps of current and whole units along its axes.
 import ./allowances { Allowances }
 import ./between { is_checked, no_overshoot_hides, nothing_hides }
-import ./check { Check, Reading, any_crossing, verdict_at }
+import ./check { Check, Reading, Verdict, any_crossing, verdict_at }
 import ./cutoffs { Cutoffs, cutoffs_of }
 import ./envelope { Envelope }
 import ./findings { margin_of }
@@ -97,18 +97,9 @@ pub fn Export.new(limits: Limits, envelope: Envelope, step: Step, unit: AxisUnit
     fail Obstacle.points_merge(merge)
   }
 
-  var is_untested = verdict == :untested
-
   // Lowering currents can do no harm, but moving points can, so that table is checked afresh.
-  if unit == :whole {
-    moved = Check(stored, envelope)
-    if moved.overshoots().min_by(reading => margin_of(reading) else 0) is some(worst) {
-      fail Obstacle.overshoots_once_moved(worst)
-    }
-
-    if moved.verdict == :untested { is_untested = true }
-  }
-
+  is_moved_out = unit == :whole and recheck(stored, envelope) == :untested
+  is_untested = verdict == :untested or is_moved_out
   prove every spot: Spot { verdict_at(stored, envelope, spot) != :overshoots } by {
     if unit == :whole {
       no_overshoot_hides(stored, envelope, spot)
@@ -147,6 +138,20 @@ pub fn Export.new(limits: Limits, envelope: Envelope, step: Step, unit: AxisUnit
   }
 
   table
+}
+
+// The verdict on a table whose points were moved, which is refused if it overshoots.
+fn recheck(moved: Limits, envelope: Envelope) -> Verdict {
+  claim fails == any_crossing(moved, envelope, :overshoots)
+  claim if succeeds {
+    (result == :untested) == any_crossing(moved, envelope, :untested)
+  }
+
+  found = Check(moved, envelope)
+  if found.verdict != :overshoots { return found.verdict }
+  worst = found.overshoots().min_by(reading => margin_of(reading) else panic("it's over something"))
+    else panic("some crossing overshoots")
+  fail Obstacle.overshoots_once_moved(worst)
 }
 
 // The number that the controller stores for a cell.

@@ -5,12 +5,13 @@ import ./between {
   fits_wherever_it_is, is_checked, no_overshoot_hides, nothing_hides, order_is_passed_on,
 }
 import ./check { any_crossing, verdict_at }
-import ./controller { is_refused }
+import ./controller { Step, is_refused, is_refused_in, rounded }
 import ./cutoffs { Cutoffs, cutoffs_of }
 import ./envelope { Envelope, no_spot_is_missed }
 import ./grid { Spot }
 import ./surface { Ceiling, Exact, Limits, ceiling_at, is_beside_untested, is_outside, limit_at }
 import ./tiles { fits }
+import ./units { AxisUnit }
 
 pub proof fn overshoots_just_when(limits: Limits, envelope: Envelope, reading: Spot) {
   claim (verdict_at(limits, envelope, reading) == :overshoots)
@@ -173,6 +174,7 @@ spec fn passes(limits: Limits, envelope: Envelope) -> Bool {
 pub proof fn raising_excuses_nothing(limits: Limits, before: Envelope, after: Envelope) {
   require is_raised(before, after)
   claim if passes(limits, after) { passes(limits, before) }
+  claim if any_crossing(limits, before, :overshoots) { any_crossing(limits, after, :overshoots) }
   claim if is_refused(limits, before) { is_refused(limits, after) }
 
   if not any_crossing(limits, after, :overshoots) {
@@ -189,6 +191,23 @@ pub proof fn raising_excuses_nothing(limits: Limits, before: Envelope, after: En
       nothing_hides(limits, after, spot)
       no_reading_improves(limits, before, after, spot)  // It passes now, so it did before.
     }
+  }
+}
+
+// The same goes for a file in either axis unit.
+pub proof fn raising_lets_out_no_file(
+  limits: Limits,
+  before: Envelope,
+  after: Envelope,
+  step: Step,
+  unit: AxisUnit,
+) {
+  require is_raised(before, after) and is_refused_in(unit, limits, before, step)
+  claim is_refused_in(unit, limits, after, step)
+
+  raising_excuses_nothing(limits, before, after)
+  if not unit.merges(limits.temperatures) and not unit.merges(limits.charges) {
+    raising_excuses_nothing(rounded(limits, step, unit), before, after)
   }
 }
 

@@ -133,10 +133,8 @@ pub fn go_forward() -> Bool {
 // The step and the axis unit belong to her controller and not to the map, so this is all that
 // changes them. It isn't an edit, and Undo passes over it.
 pub fn set_controller(step: Step, axis_unit: AxisUnit) {
-  claim before write(written) { written == Project { ..(old @saved.value), step, axis_unit } }
-
   next = Project { ..@saved.value, step, axis_unit }
-  if next != @saved.value { _ = write(next) }
+  if next != @saved.value { _ = write(next, is_export: true) }
 }
 
 fn with_saved_controller(project: Project) -> Project {
@@ -147,11 +145,14 @@ fn with_saved_controller(project: Project) -> Project {
 
 // A tab that was frozen may have missed another's save. It then takes that project in place of
 // erasing it, and returns false.
-fn write(next: Project) -> Bool {
-  // The step and the axis unit say what the numbers in her files mean, so they never change with
-  // something else.
-  proved require (next.step == @saved.value.step and next.axis_unit == @saved.value.axis_unit)
-    or next == Project { ..@saved.value, step: next.step, axis_unit: next.axis_unit }
+fn write(next: Project, is_export: Bool = false) -> Bool {
+  // The step and the axis unit say what the numbers in her files mean, so only an export changes
+  // them, and it changes nothing else.
+  proved require if is_export {
+    next == Project { ..@saved.value, step: next.step, axis_unit: next.axis_unit }
+  } else {
+    next.step == @saved.value.step and next.axis_unit == @saved.value.axis_unit
+  }
 
   known = copy @saved.value
   is_written = @saved.change(stored => {
