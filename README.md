@@ -9,7 +9,7 @@ It runs in the browser, has no server, and keeps your work in the browser's stor
 Stet, whose pages are experimental, and it has only been tried in Chromium.
 
     stet run --watch    # serves it at http://127.0.0.1:8080, with Node 22.15 or later
-    stet test           # runs the tests, and with --scripts, compiles two headers too
+    stet test           # runs the tests, and with --scripts, compiles three headers too
     stet prove          # proves the claims
     stet release        # writes the site to site/dist
 
@@ -98,8 +98,9 @@ These are in site/src/rules.
 
 - **A map that passes is safe, however the sensors are wrong.** At any reading between the cut-offs,
   wherever the battery truly is within the errors, that spot was tested, and the exported current is at
-  or under its ceiling less the margin.
-- **Raising an allowance never makes a failing map pass,** or lets out a file that was refused.
+  or under its ceiling less the margin. That's of the file's own axes and cut-offs, in either unit.
+- **Raising an allowance never makes a failing map pass,** or lets out a file that was refused, in
+  either unit.
 - **Each reading gets the verdict above.** It overshoots exactly when the map is over the reduced
   ceiling at some spot where the battery may be. Otherwise it's untested, even at 0 A, exactly when it's
   outside the ceiling's axes or a blank cell has a share in one of those spots.
@@ -111,14 +112,22 @@ These are in site/src/rules.
   its gap has a mark. Each finding and mark shows a crossing that really has that trouble. How
   crossings are grouped, which is called the worst, and drawing them are only tested.
 - **Exported currents round down** to whole controller steps, and lose less than one. The rounded
-  table overshoots nowhere. The CSV reads back as just those axes and steps. The step's size in its
-  corner, and all of the C header's text, are only tested.
+  table overshoots nowhere, in either unit. The CSV reads back as just those axes and steps. The
+  step's size in its corner, and all of the C header's text, are only tested.
+- **An export's axes and cut-offs are all whole numbers of its one unit,** and the CSV's axes are
+  written in it. Each point is the nearest, with halves going away from zero, and the cut-offs are the
+  widest that aren't outside the exact ones. Tenths move nothing. That the files' words name that unit,
+  and that their cut-offs are written in it, are only tested.
+- **Every controller's CSV has a corner that marks it as in steps.** That Tables then refuses it is
+  only tested.
 - **An export counts as passed only if all of it is tested, against a ceiling that isn't called made
-  up.** If it doesn't, the file's name says NOT-PASSED, and the CSV begins with NOT PASSED. Telling a
-  made-up ceiling, and the reasons that are given, are only tested.
+  up.** With Whole, that's both the map and the file's own table. If it doesn't, the file's name says
+  NOT-PASSED, and the CSV begins with NOT PASSED. Telling a made-up ceiling, and the reasons that are
+  given, are only tested.
 - **An export carries the project's allowances, and the cut-offs as given above.** It's refused exactly
-  when the map overshoots, or two cut-offs meet or cross. The CSV's corner ends with the rule about
-  them. How that rule, its numbers and the allowances are written is only tested.
+  when the map overshoots, two cut-offs meet or cross, or Whole is refused as above. The CSV's corner
+  ends with the rule about the cut-offs. How that rule, its numbers and the allowances are written is
+  only tested.
 - **At or beyond a cut-off, the map allows no more than the note's current,** and nothing if one is left
   out that isn't at 0 % or 100 %. That the current is no higher than it need be, and showing the note,
   are only tested.
@@ -155,19 +164,22 @@ on Stet's model of a page, which is experimental.
   ceiling, and that a file is opened as the table that she chose, are only tested.
 - **Only their dialog changes the allowances, and it changes nothing else.** Undo, Redo and another
   tab's save may change them too. That it saves what was typed is only tested.
-- **No save changes the controller's step along with anything else.** That only Download changes it
-  is tested.
+- **Download saves the controller's step and axis unit, and nothing else,** so it changes neither
+  table nor the allowances. No other save changes those two along with anything else. That only
+  Download changes them, and that choosing a unit saves nothing, are tested.
 - **A file for the controller is made from the map as it stands, and never if that overshoots or no
-  reading is left to charge at.** If any of it is untested, or the ceiling is called made up, it takes
-  an agreement to that very project, which only the tick box can give. The only other download is
-  Save, which gives a working table in amps, unchecked. This covers Stet's calls for downloads and the
-  clipboard, and not a link in markup or text that's copied by hand.
+  reading is left to charge at.** If any of it or of the file's table is untested, or the ceiling is
+  called made up, it takes an agreement to that very project, which only the tick box can give. The
+  only other download is Save, which gives a working table in amps, unchecked. This covers Stet's calls
+  for downloads and the clipboard, and not a link in markup or text that's copied by hand.
 
 A page that never saved or downloaded would keep these, so tests check that it does.
 
 ### Only tested
 
-- Both exported files are read back for tables of any shape, and test/header.sh compiles two headers.
+- Both exported files are read back for tables of any shape, and test/header.sh compiles three headers.
+  With Whole, they're compared with a search of every reading. With Tenths, they're compared byte for
+  byte with files from before there was a choice.
 - The findings, the allowed current, the verdict and the note are compared with slow, plain searches.
 - Other tests cover the currents that smoothing and blending work out, the reading of numbers and
   files, the percentages, the drawings, and that each key and button calls the right rule. Whatever an
