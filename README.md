@@ -94,11 +94,20 @@ both "steps of" and "mA by".
 
 ### Proved for all tables
 
-These are in site/src/rules.
+These are in site/src/rules, and hold at every 0.1 °C and 0.1 %. They share three gaps, which are only
+tested:
 
-- **A map that passes is safe, however the sensors are wrong.** At any reading between the cut-offs,
-  wherever the battery truly is within the errors, that spot was tested, and the exported current is at
-  or under its ceiling less the margin. That's of the file's own axes and cut-offs, in either unit.
+- **What goes in:** reading files and typed numbers, and that each rule is given the ceiling, the
+  allowances and the selection that the page shows.
+- **What the page shows** of each rule's answer.
+- **The files' text,** except where a rule below names it. So the whole C header is only tested, and so
+  are the step, the unit, the cut-offs and the allowances as the CSV's corner writes them.
+
+What's proved:
+
+- **An export that has passed is safe while the sensors stay within their errors.** At any reading
+  between its cut-offs, wherever the battery truly is, that spot was tested, and the exported current is
+  at or under its ceiling less the margin. That holds in either unit.
 - **Raising an allowance never makes a failing map pass,** or lets out a file that was refused, in
   either unit.
 - **Each reading gets the verdict above.** It overshoots exactly when the map is over the reduced
@@ -106,39 +115,36 @@ These are in site/src/rules.
   outside the ceiling's axes or a blank cell has a share in one of those spots.
 - **The check covers every crossing,** and nothing else. The map passes exactly when no crossing
   overshoots or is untested, and exactly then does the count say that all of them pass.
-- **Nothing hides between crossings.** If no crossing overshoots, then no reading does, at any 0.1 °C
-  and 0.1 %. If none has an untested spot, then no reading within the two tables' axes has.
+- **Nothing hides between crossings.** If no crossing overshoots, then no reading does. If none has an
+  untested spot, then no reading within the two tables' axes has.
 - **No failing crossing is left out.** Each is within a finding of its kind, and if it isn't a cell,
   its gap has a mark. Each finding and mark shows a crossing that really has that trouble. How
-  crossings are grouped, which is called the worst, and drawing them are only tested.
+  crossings are grouped, and which is called the worst, are only tested.
 - **Exported currents round down** to whole controller steps, and lose less than one. The rounded
-  table overshoots nowhere, in either unit. The CSV reads back as just those axes and steps. The
-  step's size in its corner, and all of the C header's text, are only tested.
-- **An export's axes and cut-offs are all whole numbers of its one unit,** and the CSV's axes are
-  written in it. Each point is the nearest, with halves going away from zero, and the cut-offs are the
-  widest that aren't outside the exact ones. Tenths move nothing. That the files' words name that unit,
-  and that their cut-offs are written in it, are only tested.
+  table overshoots nowhere, in either unit. The CSV reads back as just that table's axes and steps.
+- **An export's axes and cut-offs are all whole numbers of its one unit.** Each point goes to the
+  nearest, with halves going away from zero. Each cut-off is as given above, rounded inward no further
+  than it must be. Tenths move nothing.
 - **Every controller's CSV has a corner that marks it as in steps.** That Tables then refuses it is
   only tested.
 - **An export counts as passed only if all of it is tested, against a ceiling that isn't called made
-  up.** With Whole, that's both the map and the file's own table. If it doesn't, the file's name says
-  NOT-PASSED, and the CSV begins with NOT PASSED. Telling a made-up ceiling, and the reasons that are
-  given, are only tested.
-- **An export carries the project's allowances, and the cut-offs as given above.** It's refused exactly
-  when the map overshoots, two cut-offs meet or cross, or Whole is refused as above. The CSV's corner
-  ends with the rule about the cut-offs. How that rule, its numbers and the allowances are written is
-  only tested.
-- **At or beyond a cut-off, the map allows no more than the note's current,** and nothing if one is left
-  out that isn't at 0 % or 100 %. That the current is no higher than it need be, and showing the note,
-  are only tested.
+  up.** With Whole, that's both the map and the file's own table. Otherwise the file's name says
+  NOT-PASSED, and the CSV begins with NOT PASSED. Telling a made-up ceiling is only tested, and one
+  that mixes the sample's cells with yours may not be called made up.
+- **An export is refused exactly when** the map overshoots, two cut-offs meet or cross, or Whole is
+  refused as above.
+- **At or beyond a cut-off, the map allows no more than the note's current.** If the note leaves out a
+  cut-off that isn't at 0 % or 100 %, the map allows nothing there. This is about the map, and a Whole
+  file can allow more. That the note's current is no higher than it need be is only tested.
 - **Axis values strictly increase.** No axis that doesn't can be made, and one in storage is refused.
-- **Smoothing never changes a locked cell,** or one outside the selection. Nor do typing, pasting,
-  scaling, stepping, blending, fitting or raising.
-- **A pasted block lands cell for cell** in either table, apart from locked cells. Reading the
-  clipboard and its numbers, and choosing the block's corner, are only tested.
+- **Smoothing never changes a locked cell,** or one outside the selection. Nor do typing, scaling,
+  stepping, blending, fitting or raising.
+- **A pasted block lands cell for cell** in either table, apart from locked cells. It may reach past
+  the selection, but changes nothing outside the block. Reading the clipboard, and starting the block
+  at the selection's corner, are only tested.
 - **Resampling the map onto valid axes is refused exactly when it would lose a locked cell.** A cell
   that's on the new axes too stays as it is. A new one has the interpolated current rounded down.
-- **After any change to the ceiling's axes, a spot that's tested was tested before, with the same
+- **After any edit of the ceiling's axes, a spot that's tested was tested before, with the same
   ceiling.** Valid axes are refused exactly when they'd leave two old points side by side that had
   another between them. A cell that's on the new axes too stays as it is, and a new one is untested.
 - **Fit never raises a cell,** or makes a new overshoot, and leaves a map that has none alone. If a
@@ -150,8 +156,9 @@ These are in site/src/rules.
 
 ### Proved for every handler
 
-These also cover a handler that's added later. They begin at the top of site/src/app.stet, and rest
-on Stet's model of a page, which is experimental.
+A handler is the code that a key, a click or another event runs, and these also cover one that's added
+later. They begin at the top of site/src/app.stet, and rest on Stet's model of a page, which is
+experimental. The three gaps above apply here too.
 
 - **No edit changes, unlocks or loses a locked cell.** The Lock command may unlock one, and keeps its
   current. Undo, Redo, opening a map and bringing back the sample may replace anything. Nothing else
@@ -169,9 +176,9 @@ on Stet's model of a page, which is experimental.
   Download changes them, and that choosing a unit saves nothing, are tested.
 - **A file for the controller is made from the map as it stands, and never if that overshoots or no
   reading is left to charge at.** If any of it or of the file's table is untested, or the ceiling is
-  called made up, it takes an agreement to that very project, which only the tick box can give. The
-  only other download is Save, which gives a working table in amps, unchecked. This covers Stet's calls
-  for downloads and the clipboard, and not a link in markup or text that's copied by hand.
+  called made up, the tick box has to be ticked for the project as it stands. The only other download
+  is Save, which gives a working table in amps, unchecked. This covers Stet's calls for downloads and
+  the clipboard, and not a link in markup or text that's copied by hand.
 
 A page that never saved or downloaded would keep these, so tests check that it does.
 
