@@ -54,3 +54,63 @@ README.md allows each of these, and each was seen.
 4. **A replaced table can be lost by way of another tab.** Open the wrong file over your map, and then
    download from a second tab in a new unit. That changes neither table, but it clears the first tab's
    Undo, so the old map is gone. Should only a change to the tables clear it?
+
+## 2027-01-09, a second look, at 298571d
+
+Three bugs, and the first can put a current in a cell that wasn't chosen. The check itself gave no
+wrong verdict. The bugs and questions above weren't tried again, and the code hasn't changed since.
+
+### What was tried
+
+The built page was driven in Chromium, in places that the review above left out.
+
+- On 40 random pairs of tables, with blanks and allowances, the margin map's color at 13,000 spots away
+  from its boundaries, and 80 readouts, agreed with a separate model.
+- 400 random edits on those kept to their selections and locks. Blends, smoothing, scaling, steps and
+  added rows gave the model's currents. All were undone, redone and reloaded without loss.
+- Clicks during an entry in windows from 700 to 1920 px wide, touch, double clicks, the keys of other
+  layouts, the palette, pages of findings, and a tab that was frozen or came back by the Back button.
+- Copying untested cells, and files that were cut short, doubled, reversed or in other encodings.
+- Noisy 32 × 32 tables with errors of 1 °C and 1 %, in 3D too. No command took over 2 s.
+
+### Bugs
+
+1. **In a window that's half a screen wide, one click can select two cells, and the next number
+   overwrites both.** Make the window 960 px wide. Both tables have rows at 0, 20 and 40 °C and columns
+   at 0, 50 and 100 %. The map is 20 A. The ceiling is 50 A, but 10 A at 20 °C and 50 %. Show the
+   ceiling, and type 30 in that cell, without Enter. Click the middle of the cell at 40 °C and 0 %,
+   holding the button for 80 ms and the mouse still. Type 80, and press Enter.
+   - Only the clicked cell should become 80 A, as it does at 1440 px.
+   - The measurement at 20 °C and 0 % went from 50 to 80 A too. The table had jumped 39 px during the
+     click, as the verdict changed. The only signs were the selection's outline and "Set 2 cells."
+     Raising the map then exported 80 A there as charge-limits.csv, passed, where 50 A was measured.
+   - It happens in the map too, and whichever way the verdict changes. It was seen from 860 to 960 px
+     with tables like these, and from 1056 to 1120 px with the mended sample.
+2. **A finger can't drag a row or a column.** On the sample, with a touch screen, drag the 55 °C tab
+   up to 50 °C, as README.md and the hint under the margin map say to.
+   - The row should move, as it does with a mouse.
+   - Nothing moved, and nothing was said. Columns are the same, at widths of 390 and 1280 px. This was
+     Chromium's emulated touch, and no physical screen was tried.
+3. **"Uses N %" is wrong for a map that overshoots.** The ceiling is 100 A at 0 and 40 °C, and the map
+   is 0 and 200 A there, both with columns at 0 and 100 %.
+   - It should be 75 %, since current over the ceiling earns nothing: the map uses half of the capacity
+     up to 20 °C, and all of it from there on.
+   - It said 50.0 %. Adding a row at 20 °C, which changes no current anywhere, made it 75.0 %.
+
+### For the owner to decide
+
+Each of these was seen, and each could be meant.
+
+1. **Undo keeps only 200 steps, which nothing says.** Open the wrong file over your map, which says
+   "Undo takes that back", and hold + for 200 repeats. Undo then stops short, and the old map is gone.
+   Should a held key be one step?
+2. **Some spreadsheet habits give another current, with no warning.** Typing 3, the right arrow, 4 and
+   Enter puts 34 A in one cell. In a row's last cell, Tab stays put, so the next row's first number
+   overwrites it. Typing -5 over a selection sets all of it to 5 A, though Scale takes -5 as 5 % off.
+   Typing 12, visiting another tab, and then typing 5 leaves 5 A. Should any of these change?
+3. **A mistyped correction is dropped on the way to the export.** Type `3o` over a ceiling's 50 A, and
+   click Export. The cell stays at 50 A, and the export opens on a map that passes. The refusal shows
+   only under the table, behind the dialog. Should a refused entry hold back the command?
+4. **Some CSVs that a spreadsheet saves are refused.** One in Windows-1252 with "°C" in its corner
+   "isn't UTF-8 text". One with an empty last column gets "“” isn't a number from 0 to 100 %". Nothing
+   changes. Should they open?
