@@ -5,6 +5,13 @@ import test_tabs { BrowserTab, css, open_tab }
 pub const straight_map = "T,0,100\n0,20,20\n20,100,100\n"
 pub const sagging_ceiling = "T,0,100\n0,20,20\n10,30,30\n20,100,100\n"
 
+// A table with rows at 0, 20 and 40 °C and columns at 0, 50 and 100 %. It has `amps` in every cell,
+// unless the middle one is given.
+pub fn three_by_three(amps: Int, middle: Int? = none) -> Text {
+  edge = "{amps},{amps},{amps}"
+  "T,0,50,100\n0,{edge}\n20,{amps},{middle else amps},{amps}\n40,{edge}\n"
+}
+
 // A tab that shows the map, with nothing to undo.
 pub fn tab_with(map: Str, ceiling: Str) -> BrowserTab {
   tab = open_tab("/")
@@ -81,6 +88,12 @@ pub fn cell(tab: BrowserTab, row: Int, column: Int) -> Text {
 // The currents in one row of the table.
 pub fn row_of(tab: BrowserTab, row: Int) -> Text {
   text_of(tab, "#table tbody tr:nth-child({row + 1}) .current")
+}
+
+// The currents in the whole table, such as "20 20, 20 12.5".
+pub fn rows(tab: BrowserTab) -> Text {
+  lines = List.filled_by(tab.count(css("#table tbody tr")), row => row_of(tab, row))
+  lines.join(", ").replace(".0", "")
 }
 
 pub fn verdict(tab: BrowserTab) -> Text { text_of(tab, "header .verdict") }
