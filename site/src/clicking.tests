@@ -1,6 +1,6 @@
 // A click that ends an entry can change the verdict, which moves the page under the pointer.
 import test_tabs { BrowserTab, css, wait }
-import ./driving { news, press_all, rows, selected, tab_with, three_by_three }
+import ./driving { news, press_all, rows, selected, tab_with, text_of, three_by_three }
 
 with test_tabs
 
@@ -32,4 +32,63 @@ test "so does one in the map, and a drag still selects a range" {
   expect rows(tab) == "20 20 20, 10 60 20, 20 20 20"
   tab.drag(css("#cell-0-0"), css("#cell-1-1"))
   expect selected(tab) == 4
+}
+
+// Leaves an entry open in the map's first cell. Keeping it turns the verdict round, either way.
+fn tab_with_entry(width: Int) -> BrowserTab {
+  tab = tab_with(three_by_three(20), three_by_three(50))
+  tab.resize(width, 800)
+  press_all(tab, each("6 0", "6 0 enter up 2 0"))
+  tab
+}
+
+type Gesture = click | shaky_click | double_click | shift_click | drag
+
+test "however the page moves, a number lands in just the cells that a gesture chose" {
+  set_time_limit(120s)
+  tab = tab_with_entry(each(600, 900))
+  (target, gesture) = (css("#cell-1-1"), each(Gesture.all))
+  match gesture {
+    :click => click_slowly(tab, target)
+    :shaky_click => {
+      box = tab.bounding_box(target)
+      tab.point_at(target, 30.0, 10.0)
+      tab.pointer_down()
+      tab.point_at(target, 32.0, 12.0 + box.y - tab.bounding_box(target).y)
+      tab.pointer_up()
+    }
+    :double_click => {
+      tab.double_click(target)
+      expect tab.count(css("#cell-1-1 #entry")) == 1
+      tab.press("escape")
+    }
+    :shift_click => {
+      tab.key_down("shift")
+      click_slowly(tab, target)
+      tab.key_up("shift")
+    }
+    :drag => tab.drag(target, css("#cell-2-2"))
+  }
+
+  press_all(tab, "7 enter")
+  expect rows(tab).replace("60", "20") == match gesture {
+    :shift_click => "7 7 20, 7 7 20, 20 20 20"
+    :drag => "20 20 20, 20 7 7, 20 7 7"
+    else => "20 20 20, 20 7 20, 20 20 20"
+  }
+}
+
+test "however the page moves, a click that ends an entry reaches the control that was pressed" {
+  set_time_limit(120s)
+  tab = tab_with_entry(900)
+  (control, shown, text) = each(
+    ("Export", "dialog h2", "Export for the controller"),
+    ("Lock or unlock", ".news", "Locked 1 cell."),
+    ("20 °C", "dialog h2", "The row at 20 °C"),
+    ("Tested ceiling", "#cell-0-0 .current", "50.0"),
+    (css("#margins .target"), `[aria-label="Slices"] h2`, "At 20 °C, 50 %"),
+  )
+
+  click_slowly(tab, control)
+  expect text_of(tab, shown) == text and tab.count(css("#entry")) == 0
 }
