@@ -33,6 +33,9 @@ of yours is the sample's, the page says that the ceiling is made up, and exports
 | G, O, E | Show the other table, open and save tables, export |
 | Ctrl Z, Ctrl K, ? | Undo, find a command, list the keys |
 
+A click selects just the cell that was pressed, even if a new verdict moves the table under the
+pointer. Drag or Shift-click for a range.
+
 A red diamond is a crossing that's over the allowed current, amber is unused capacity, and hatching
 is untested. Point at the margin map, choose a finding or press P to see the surfaces sliced through
 there.

@@ -15,6 +15,7 @@ import ./state/keys
 import ./state/news
 import ./state/probe
 import ./state/shaping
+import ./state/typing
 import ./views/allowances_dialog { AllowancesDialog }
 import ./views/axes_dialog { AxesDialog }
 import ./views/editor { Editor }
@@ -85,7 +86,14 @@ view Page() {
     changes.paste(event.text) catch Refusal(refusal) { news.warn(refusal.reason) }
   }
 
-  <div class="app" on.keydown={press(event)} on.paste={paste(event)}>
+  <div
+    class="app"
+    role="presentation"
+    on.keydown={press(event)}
+    on.paste={paste(event)}
+    on.mousedown={if event.button == 0 { typing.press(is_outside: true) }}
+    on.click={if typing.is_awaiting_click { typing.leave() }}
+  >
     <TopBar/>
     if document.is_unreadable {
       <p class="alert warning" role="alert">

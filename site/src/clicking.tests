@@ -67,7 +67,12 @@ test "however the page moves, a number lands in just the cells that a gesture ch
       click_slowly(tab, target)
       tab.key_up("shift")
     }
-    :drag => tab.drag(target, css("#cell-2-2"))
+    :drag => {
+      tab.hover(target)
+      tab.pointer_down()
+      tab.point_at(css("#cell-2-2"), 30.0, 20.0)
+      tab.pointer_up()
+    }
   }
 
   press_all(tab, "7 enter")
@@ -91,4 +96,13 @@ test "however the page moves, a click that ends an entry reaches the control tha
 
   click_slowly(tab, control)
   expect text_of(tab, shown) == text and tab.count(css("#entry")) == 0
+}
+
+test "a click in an entry leaves it open, and one on nothing keeps it" {
+  tab = tab_with(three_by_three(20), three_by_three(50))
+  tab.press("3")
+  tab.click("Current in amps")
+  tab.press("5")
+  tab.click(css("h1"))
+  expect rows(tab) == "35 20 20, 20 20 20, 20 20 20" and tab.count(css("#entry")) == 0
 }

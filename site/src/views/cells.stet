@@ -18,13 +18,27 @@ live marks = marks_of(document.check, selection.texts.temperatures, selection.te
 // Both tables are shaded on one scale.
 live highest = document.check.highest()
 
-var is_sweeping = false
+// A cell, and where it was in the window when it was pressed. A press that ends an entry can change
+// the verdict and move the table, so another cell may be under a pointer that hasn't moved.
+data Press { row: Size, column: Size, left: F64, top: F64, width: F64, height: F64 }
+
+fn Press.is_under(self, event: PointerEvent) -> Bool {
+  @left <= event.client_x < @left + @width and @top <= event.client_y < @top + @height
+}
+
+var last_press: Press? = none
+var press_before: Press? = none
+
+// A sweep is `held` until the pointer leaves the place where it was pressed.
+type Sweep = idle | held | moving
+
+var sweep = Sweep.idle
 
 task end_sweep {
-  run while @is_sweeping
+  run while @sweep != :idle
 
   await Window.wait_for(["pointerup", "pointercancel", "blur"])
-  @is_sweeping = false
+  @sweep = :idle
 }
 
 pub view CellTable() {
@@ -91,9 +105,28 @@ view TableCell(row: Size, column: Size, text: Str) {
   fn press(event: PointerEvent) {
     if event.button != 0 or (@is_cursor and typing.entry is not none) { return }
     selection.go_to(row, column, extend: event.shift)
-    @is_sweeping = not event.touch
+    (left, top) = (event.client_x - event.x, event.client_y - event.y)
+    @press_before = @last_press
+    @last_press = Press { row, column, left, top, width: event.width, height: event.height }
+    @sweep = if event.touch { :idle } else { :held }
   }
 
+  fn sweep_over(event: PointerEvent) {
+    if @sweep == :held and @last_press?.is_under(event) == false { @sweep = :moving }
+    if @sweep == :moving and not @is_cursor { selection.go_to(row, column, extend: true) }
+  }
+
+  // A double click opens the cell that its first press was in.
+  fn open(event: PointerEvent) {
+    if typing.entry is not none { return }
+    if @press_before is some(first) and first.is_under(event) {
+      selection.go_to(first.row, first.column, extend: event.shift)
+    }
+
+    typing.begin()
+  }
+
+  // With on.pointermove in place of on.mousemove, the pressed cell would keep the pointer to itself.
   <td
     id="cell-{row}-{column}"
     aria-selected={@is_selected}
@@ -105,8 +138,9 @@ view TableCell(row: Size, column: Size, text: Str) {
     data-kind={@kind}
     style.--heat={own_current(selection.layer, @reading) * 100 / max(@highest, 1)}
     on.pointerdown={press(event)}
-    on.pointerenter={if @is_sweeping { selection.go_to(row, column, extend: true) }}
-    on.dblclick={if typing.entry is none { typing.begin() }}
+    on.pointerenter={sweep_over(event)}
+    on.mousemove={sweep_over(event)}
+    on.dblclick={open(event)}
   >
     <span class="current">
       if text.is_empty() { "–" } else { {text} }
@@ -128,7 +162,11 @@ view TableCell(row: Size, column: Size, text: Str) {
         value={entry.text}
         on.input={typing.set_text(value)}
         on.keydown={keys.press_in_entry(event)}
-        on.blur={typing.leave()}
+        on.mousedown={
+          event.stop_propagation()
+          typing.press(is_outside: false)
+        }
+        on.blur={if not typing.is_awaiting_click { typing.leave() }}
       />
     }
   </td>
