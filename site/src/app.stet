@@ -14,6 +14,7 @@ import ./state/files
 import ./state/keys
 import ./state/news
 import ./state/probe
+import ./state/selection
 import ./state/shaping
 import ./state/typing
 import ./views/allowances_dialog { AllowancesDialog }
@@ -65,6 +66,10 @@ claim never uses files.offer except [files.save, exporting.offer_checked]
 claim never uses firmware.write except [exporting.offer_checked, export_dialog.Preview]
 claim never uses Clipboard.write except [changes.copy_selection]
 claim never uses exporting.agree except [export_dialog.AgreementBox]
+
+// An entry is dropped only by a key in it, by a click on another cell or by another tab's save.
+claim never uses typing.cancel except [keys.press_in_entry, typing.leave, document.follow_other_tab]
+claim never uses typing.leave except [selection.click]
 
 view Page() {
   var listener = shortcuts.Listener()

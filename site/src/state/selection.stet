@@ -59,6 +59,12 @@ pub fn go_to(row: Size, column: Size, extend: Bool = false) {
   if not extend { @start = @end }
 }
 
+// A click on a cell goes there even from an entry that isn't a current.
+pub fn click(row: Size, column: Size, extend: Bool) {
+  typing.leave()
+  go_to(row, column, extend: extend)
+}
+
 pub fn move(step: Move, extend: Bool = false) {
   next = @cursor.after(step, @last, page_rows)
   go_to(next.line, next.column, extend: extend)

@@ -104,7 +104,7 @@ view TableCell(row: Size, column: Size, text: Str) {
 
   fn press(event: PointerEvent) {
     if event.button != 0 or (@is_cursor and typing.entry is not none) { return }
-    selection.go_to(row, column, extend: event.shift)
+    selection.click(row, column, extend: event.shift)
     (left, top) = (event.client_x - event.x, event.client_y - event.y)
     @press_before = @last_press
     @last_press = Press { row, column, left, top, width: event.width, height: event.height }
