@@ -34,7 +34,9 @@ of yours is the sample's, the page says that the ceiling is made up, and exports
 | Ctrl Z, Ctrl K, ? | Undo, find a command, list the keys |
 
 A click selects just the cell that was pressed, even if a new verdict moves the table under the
-pointer. Drag or Shift-click for a range.
+pointer. Drag or Shift-click for a range. What you've typed is kept when you go on to anything else.
+If it isn't a current, no command runs, no dialog opens and the other table isn't shown. It stays
+open with its refusal until you correct it, press Escape or click another cell.
 
 A red diamond is a crossing that's over the allowed current, amber is unused capacity, and hatching
 is untested. Point at the margin map, choose a finding or press P to see the surfaces sliced through
@@ -172,6 +174,10 @@ experimental. The three gaps above apply here too.
   a ceiling, bringing back the sample, Undo, Redo and another tab's save change it. That a typed entry
   ends in the table where it began is checked on every call. That Undo and Redo bring back the right
   ceiling, and that a file is opened as the table that she chose, are only tested.
+- **No command runs while an entry is open,** and only a key, a click on a cell or another tab's save
+  cancels one. It's only tested that the key is Escape, that a refused entry otherwise stays open, and
+  that it holds back the other table, the headings' dialogs, drags, pastes and the "Unused past"
+  setting too. So is which cells a click or a drag selects.
 - **Only their dialog changes the allowances, and it changes nothing else.** Undo, Redo and another
   tab's save may change them too. That it saves what was typed is only tested.
 - **Download saves the controller's step and axis unit, and nothing else,** so it changes neither
@@ -224,8 +230,9 @@ as the page runs, and a failure there stops that one handler or view.
 - There's one saved project. Opening a table or the sample changes it without asking, and Undo ends at
   a reload.
 - If the browser can't save, editing goes on under a notice, and it asks before the tab is left.
-- Another tab's change shows here at once, and clears this tab's Undo. A tab that missed one, as a
-  frozen tab may, drops its own next change, says so, and shows the newer tables.
+- Another tab's change shows here at once, clears this tab's Undo and drops an open entry, whose cells
+  may have gone. A tab that missed one, as a frozen tab may, drops its own next change, says so, and
+  shows the newer tables.
 
 ## The code
 

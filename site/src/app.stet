@@ -71,13 +71,22 @@ claim never uses exporting.agree except [export_dialog.AgreementBox]
 claim never uses typing.cancel except [keys.press_in_entry, typing.leave, document.follow_other_tab]
 claim never uses typing.leave except [selection.click]
 
+// While it's open, its cells are the ones that are shown and selected, and no dialog covers them.
+tested claim if typing.entry is some(entry) {
+  entry.layer == selection.layer and entry.range == selection.range and dialogs.current is none
+}
+
 view Page() {
   var listener = shortcuts.Listener()
 
   fn press(event: KeyEvent) {
     // The keys take over from a pointer that's resting on the margin map.
     probe.hover(none)
-    if event.key == "Escape" { dragging.cancel() }
+    if event.key == "Escape" {
+      dragging.cancel()
+      if typing.entry is not none { keys.press_in_entry(event) }
+    }
+
     if @listener.press(event, commands.bindings) is some(command) {
       commands.run(command)
     } else if event.target_is_self {
@@ -87,17 +96,15 @@ view Page() {
   }
 
   fn paste(event: TextEvent) {
-    if event.in_text_field or dialogs.current is not none { return }
+    if event.in_text_field or dialogs.current is not none or not typing.keep() { return }
     changes.paste(event.text) catch Refusal(refusal) { news.warn(refusal.reason) }
   }
 
   <div
     class="app"
-    role="presentation"
     on.keydown={press(event)}
     on.paste={paste(event)}
-    on.mousedown={if event.button == 0 { typing.press(is_outside: true) }}
-    on.click={if typing.is_awaiting_click { typing.leave() }}
+    on.mousedown={if event.button == 0 { typing.keep_after_click() }}
   >
     <TopBar/>
     if document.is_unreadable {

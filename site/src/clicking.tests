@@ -98,11 +98,11 @@ test "however the page moves, a click that ends an entry reaches the control tha
   expect text_of(tab, shown) == text and tab.count(css("#entry")) == 0
 }
 
-test "a click in an entry leaves it open, and one on nothing keeps it" {
+test "a click in an entry leaves it open, and one outside it keeps it" {
   tab = tab_with(three_by_three(20), three_by_three(50))
   tab.press("3")
   tab.click("Current in amps")
   tab.press("5")
-  tab.click(css("h1"))
+  tab.click(each(css("h1"), Text("3D")))
   expect rows(tab) == "35 20 20, 20 20 20, 20 20 20" and tab.count(css("#entry")) == 0
 }

@@ -49,7 +49,12 @@ pub live bindings = @available.flat_map(command => {
 })
 
 pub fn run(command: Command) {
-  typing.leave()
+  if typing.keep() { perform(command) }
+}
+
+fn perform(command: Command) {
+  proved require typing.entry is none
+
   selection.focus_table()
   match command {
     :scale => dialogs.open(:scale)

@@ -2,6 +2,7 @@
 import ../rules/grid { Side }
 import ./dragging
 import ./selection
+import ./typing
 
 pub type Dialog =
   | scale
@@ -17,6 +18,7 @@ pub type Dialog =
 pub var current: Dialog? = none
 
 pub fn open(dialog: Dialog) {
+  if not typing.keep() { return }
   dragging.cancel()
   @current = dialog
 }

@@ -19,7 +19,10 @@ pub action open(file: File, layer: Layer) {
   name = Files.name(file)
   if Files.size(file) > max_bytes { return turn_down(name, "It's too large to be a table.") }
   text = await Files.read_text(file) else return turn_down(name, "It isn't UTF-8 text.")
-  typing.leave()
+  if not typing.keep() {
+    return turn_down(name, "What's being typed isn't a current.")
+  }
+
   next = replacing(document.current, layer, text) catch Refusal(refusal) {
     return turn_down(name, refusal.reason)
   }

@@ -6,6 +6,7 @@ import ./typing
 
 pub fn press_in_table(event: KeyEvent) {
   if event.in_text_field or event.alt { return }
+  if typing.entry is not none { return press_in_entry(event) }
   has_modifier = event.ctrl or event.meta
   if cells.move_for(event.key, has_modifier, false) is some(move) {
     selection.move(move, extend: event.shift)

@@ -46,14 +46,14 @@ pub fn show(next: Layer) {
 // Goes to a table's first cell. A drag or an entry belongs to the table that was showing.
 pub fn start_in(next: Layer) {
   dragging.cancel()
-  typing.leave()
+  if not typing.keep() { return }
   @layer = next
   go_to(0, 0)
   Window.scroll("cells", 0, 0)
 }
 
 pub fn go_to(row: Size, column: Size, extend: Bool = false) {
-  typing.leave()
+  if not typing.keep() { return }
   @pinned = none
   @end = Cell { line: row, column }
   if not extend { @start = @end }

@@ -12,18 +12,11 @@ pub data Entry { layer: Layer, range: Range, text: Text, is_touched: Bool }
 
 pub var entry: Entry? = none
 
-// A press outside the entry leaves it open until the click. Keeping it any sooner could change the
-// verdict, and move what was pressed from under the pointer.
-pub var is_awaiting_click = false
-
-pub fn press(is_outside: Bool) { @is_awaiting_click = is_outside and @entry is not none }
-
 // Begins with what was typed, or else with what's in the cursor's cell.
 pub fn begin(typed: Str? = none) {
   text = Text(typed else selection.texts.rows[selection.cursor.line][selection.cursor.column])
   Window.focus("entry")
   Window.place_caret("entry", text)
-  @is_awaiting_click = false
   @entry = Entry {
     layer: selection.layer,
     range: selection.range,
@@ -38,9 +31,35 @@ pub fn set_text(text: Str) {
 
 pub fn cancel() { @entry = none }
 
-// Returns false, and leaves the entry open to be corrected, if it isn't a current.
-pub fn keep() -> Bool {
-  @is_awaiting_click = false
+// Whatever goes on from an entry calls this first, and stops if it returns false. The entry isn't a
+// current then, and stays open to be corrected, with its refusal in sight.
+pub fn keep() -> ignorable Bool {
+  claim if result { @entry is none }
+
+  if try_to_keep() { return true }
+  Window.focus("entry")
+  Window.scroll_into_view("news")
+  Window.scroll_into_view("entry")
+  false
+}
+
+// A press that takes the focus from the entry leaves it open until the click is over. Keeping it
+// any sooner could change the verdict, and move what was pressed from under the pointer.
+pub action keep_after_click() {
+  restart if running
+
+  if @entry is none { return }
+  await Window.wait_for(["mouseup", "blur"])
+  await sleep(0ms)  // The click comes straight after the mouseup.
+  if not Window.find("#entry", "id").any(((_, has_focus)) => has_focus) { keep() }
+}
+
+// Ends the entry even if it isn't a current.
+pub fn leave() {
+  if not try_to_keep() { cancel() }
+}
+
+fn try_to_keep() -> Bool {
   if @entry is some(entry) and entry.is_touched {
     if entry.layer != selection.layer { panic("an entry ends before the other table is shown") }
     changes.fill(entry.layer, entry.range, entry.text) catch Refusal(refusal) {
@@ -51,9 +70,4 @@ pub fn keep() -> Bool {
 
   @entry = none
   true
-}
-
-// Ends the entry because the person has gone on to something else.
-pub fn leave() {
-  if not keep() { cancel() }
 }

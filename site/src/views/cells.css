@@ -93,6 +93,7 @@ input {
   color: var(--foreground);
   font-weight: 600;
   text-align: center;
+  scroll-margin-top: 6rem; /* This clears the top bar, where that's sticky. */
 }
 
 th button { width: 100%; padding: 0.35rem 0.3rem; white-space: nowrap; border-radius: 4px; font: inherit; color: inherit; text-align: center }

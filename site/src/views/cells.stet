@@ -126,7 +126,8 @@ view TableCell(row: Size, column: Size, text: Str) {
     typing.begin()
   }
 
-  // With on.pointermove in place of on.mousemove, the pressed cell would keep the pointer to itself.
+  // With on.pointermove in place of on.mousemove, the pressed cell would keep the pointer to
+  // itself.
   <td
     id="cell-{row}-{column}"
     aria-selected={@is_selected}
@@ -162,11 +163,7 @@ view TableCell(row: Size, column: Size, text: Str) {
         value={entry.text}
         on.input={typing.set_text(value)}
         on.keydown={keys.press_in_entry(event)}
-        on.mousedown={
-          event.stop_propagation()
-          typing.press(is_outside: false)
-        }
-        on.blur={if not typing.is_awaiting_click { typing.leave() }}
+        on.blur={if not typing.keep_after_click.running { typing.keep() }}
       />
     }
   </td>

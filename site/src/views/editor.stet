@@ -26,7 +26,7 @@ pub view Editor() {
       <Toolbar/><CellTable/>
     </tabs.Panel>
     <footer>
-      <p class="news" role="status" class.refusal={news.is_refusal}>
+      <p id="news" class="news" role="status" class.refusal={news.is_refusal}>
         if news.text.is_empty() {
           <span class="hint">{hint(document.is_sample)}</span>
         } else {

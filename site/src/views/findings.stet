@@ -6,6 +6,7 @@ import ../rules/project { Project }
 import ../state/commands { Command }
 import ../state/document
 import ../state/probe
+import ../state/typing
 import ./words
 
 pub data Line { index: Size, kind: Text, place: Text, worst: Text }
@@ -31,7 +32,11 @@ pub view Findings() {
         "Unused past"
         <select
           value={document.current.slack}
-          on.change={document.commit(Project { ..document.current, slack: value })}
+          on.change={
+            if typing.keep() {
+              document.commit(Project { ..document.current, slack: value })
+            }
+          }
         >
           for slack in slacks { <option value={slack}>"{slack} % spare"</option> }
         </select>
