@@ -33,7 +33,7 @@ of yours is the sample's, the page says that the ceiling is made up, and exports
 | G, O, E | Show the other table, open and save tables, export |
 | Ctrl Z, Ctrl K, ? | Undo, find a command, list the keys |
 
-A click selects just the cell that was pressed, even if a new verdict moves the table under the
+Caps Lock makes no difference to the keys. A click selects just the cell that was pressed, even if a new verdict moves the table under the
 pointer. Drag or Shift-click for a range. What you've typed is kept when you go on to anything else.
 If it isn't a current, no command runs, no dialog opens and the other table isn't shown. It stays
 open with its refusal until you correct it, press Escape or click another cell.

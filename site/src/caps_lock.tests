@@ -1,6 +1,7 @@
 // With Caps Lock on, a letter comes as a capital, unless Shift is held.
-import test_tabs { BrowserTab, css }
-import ./driving { rows, selected, tab_with, three_by_three }
+import test_tabs { BrowserTab, css, open_tab }
+import ./driving { press_all, rows, selected, tab_with, three_by_three }
+import ./state/commands { Command }
 
 with test_tabs
 
@@ -25,4 +26,27 @@ test "copying, pasting, selecting all, Undo and Redo work with Caps Lock on" {
   expect rows(tab) == "10 10 10, 20 20 20, 20 20 20"
   strike(tab, each("ctrl+shift+Z", "ctrl+shift+z"))
   expect rows(tab) == "10 10 10, 10 20 20, 20 20 20"
+}
+
+// What the page is like after these keys, on a range of the sample with a step to undo and to redo.
+fn outcome(keys: Str, is_typing: Bool) -> (Text, Int, Text?) {
+  tab = open_tab("/", browser: keys)
+  press_all(
+    tab,
+    "5 enter 9 0 0 enter 6 enter ctrl+z ctrl+home shift+down shift+down shift+right shift+right",
+  )
+  if is_typing { tab.press("7") }
+  strike(tab, keys)
+  (tab.screen(), selected(tab), tab.stored(:local, "project"))
+}
+
+test "every shortcut does the same whichever case its letter comes in" {
+  set_time_limit(120s)
+  shortcuts = Command.all.map(command => Text(command.keys)) + [Text("mod+a")]
+  keys = each(shortcuts).replace("mod", "ctrl")
+  (modifiers, letter) = (keys[..keys.size - 1], keys[keys.size - 1..])
+  if keys == "plus" or letter.upper_ascii() == letter { return }
+  is_typing = modifiers != "" and each(false, true)
+  expect outcome(modifiers + letter.upper_ascii(), is_typing)
+    == outcome(modifiers + letter, is_typing)
 }

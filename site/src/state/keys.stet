@@ -1,5 +1,6 @@
 // The keys that move about the table and type into it.
 import extra/data_table/cells { Move }
+import widgets/shortcuts
 import ./changes
 import ./selection
 import ./typing
@@ -11,7 +12,7 @@ pub fn press_in_table(event: KeyEvent) {
   if cells.move_for(event.key, has_modifier, false) is some(move) {
     selection.move(move, extend: event.shift)
   } else if has_modifier {
-    if not press_with_modifier(event.key) { return }
+    if not press_with_modifier(event) { return }
   } else if not press_plain(event.key) {
     return
   }
@@ -19,10 +20,10 @@ pub fn press_in_table(event: KeyEvent) {
   event.prevent_default()
 }
 
-fn press_with_modifier(key: Str) -> Bool {
-  match key {
-    "a" => selection.select(selection.texts.whole())
-    "c" => changes.copy_selection()
+fn press_with_modifier(event: KeyEvent) -> Bool {
+  match shortcuts.keys_of(event) else "" {
+    "mod+a" => selection.select(selection.texts.whole())
+    "mod+c" => changes.copy_selection()
     else => return false
   }
 
