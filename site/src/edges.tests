@@ -118,3 +118,50 @@ test "if the cut-offs meet, the page says so, and there's no export" {
   expect text_of(tab, "dialog .alert") == "{reason} There's nothing to export."
   expect tab.is_disabled("Download") and tab.downloads().is_empty()
 }
+
+const file_preface = "Beyond its cut-offs, this file still charges at up to "
+const flat_ceiling = "T,0,100\n0,100,100\n40,100,100\n"
+
+// The export's note in this unit, or "" if there's none.
+fn note_in(tab: BrowserTab, unit: Str) -> Text {
+  tab.click(unit)
+  text_of(tab, "dialog .beyond")
+}
+
+test "on Whole, the export's note is about the file, though the map stops by itself" {
+  set_time_limit(120s)
+  (rows, whole_note) = each(
+    (
+      ["0,0", "1.4,0", "5,90", "30,90", "38.6,0", "40,0"][..],
+      file_preface + "22.5 A below 2 °C and 10.0 A above 38 °C.",
+    ),
+    (
+      ["0,0", "1.4,0", "20,50", "38.6,0", "40,0"][..],
+      file_preface + "2.7 A below 2 °C and 2.7 A above 38 °C.",
+    ),
+    (["0,0", "2,0", "20,50", "38,0", "40,0"][..], Text("")),
+  )
+
+  lines = rows.map(row => "{row},{row.cut(',').1 else ""}")
+  tab = tab_with("T,0,100\n{lines.join("\n")}", flat_ceiling)
+  allow(tab, "1.4", "0", "0")
+  expect verdict(tab) == "Passes" and note(tab) == ""
+  tab.click("Export")
+  expect note_in(tab, "Whole") == whole_note and text_of(tab, "header .beyond") == ""
+  expect note_in(tab, "Tenths") == ""
+}
+
+test "that note has the file's own cut-offs and steps, and the others keep the map's" {
+  tab = tab_with("T,10,90\n0,50.4,50.4\n40,50.4,50.4\n", flat_ceiling.replace("T,0,100", "T,10,90"))
+  allow(tab, "1.7", "2.6", "0")
+  map_note = moved_preface
+    + "50.4 A below 1.7 °C, 50.4 A above 38.3 °C, 50.4 A below 12.6 % and 50.4 A above 87.4 %."
+  expect note(tab) == map_note
+  tab.click("Export")
+  whole_note =
+    file_preface + "50.0 A below 2 °C, 50.0 A above 38 °C, 50.0 A below 13 % and 50.0 A above 87 %."
+  expect note_in(tab, "Whole") == whole_note and text_of(tab, "header .beyond") == map_note
+  tab.type("Controller step in amps", "4")
+  expect text_of(tab, "dialog .beyond") == whole_note.replace("50.0", "48.0")
+  expect note_in(tab, "Tenths") == map_note
+}
