@@ -15,6 +15,26 @@ pub table Edge | side: Side   | is_low: Bool {
 // At or beyond the cut-off at `point`, the map still charges at up to `current`.
 pub data Overrun { edge: Edge, point: Point, current: Current }
 
+// The note names cut-offs of this table, which allows no more at or beyond each than the note
+// gives, and nothing at one that it leaves out.
+pub spec fn warns_of_all(note: [Overrun], limits: Limits, cutoffs: Cutoffs) -> Bool {
+  (every overrun in note { is_true_of(overrun, limits, cutoffs) }) and every edge: Edge {
+    (any overrun in note { overrun.edge == edge }) or stays_under(limits, cutoffs, edge, 0)
+  }
+}
+
+spec fn is_true_of(overrun: Overrun, limits: Limits, cutoffs: Cutoffs) -> Bool {
+  corner = if overrun.edge.is_low { cutoffs.first } else { cutoffs.last }
+  overrun.point == corner.on(overrun.edge.side)
+    and stays_under(limits, cutoffs, overrun.edge, overrun.current)
+}
+
+spec fn stays_under(limits: Limits, cutoffs: Cutoffs, edge: Edge, most: Int) -> Bool {
+  every spot: Spot {
+    if is_beyond(cutoffs, edge, spot) { is_at_most(limits, spot, most) }
+  }
+}
+
 // It's none if the map doesn't charge there, or a battery can't get past that cut-off.
 pub fn overrun_at(limits: Limits, cutoffs: Cutoffs, edge: Edge) -> Overrun? {
   // The map never allows more there than she's told, or anything if she's told nothing.

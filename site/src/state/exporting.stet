@@ -2,6 +2,7 @@
 import ../rules/check { any_crossing }
 import ../rules/controller { Export, Obstacle, Step, is_refused_in }
 import ../rules/cutoffs { cutoffs_of }
+import ../rules/edges { Overrun, warns_of_all }
 import ../rules/firmware { Format }
 import ../rules/project { Project, is_made_up }
 import ../rules/units { AxisUnit }
@@ -33,6 +34,18 @@ pub fn prepare(project: Project, step: Step, unit: AxisUnit) -> Prepared {
   :ready(Export(project.limits, project.envelope(), step, unit)) catch obstacle {
     :refused(obstacle)
   }
+}
+
+// What the export says is still allowed at the cut-offs.
+pub fn note_for(prepared: Prepared?) -> List<Overrun> {
+  // She goes by this when she tells the firmware's author whether a stop is needed.
+  claim if prepared is some(:ready(table))
+      and table.unit == :whole
+      and document.check.verdict == :passes {
+    warns_of_all(result, table.limits, table.cutoffs)
+  }
+
+  document.overruns
 }
 
 pub fn is_ready(table: Export, agreement: Agreement?) -> Bool {

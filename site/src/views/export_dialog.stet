@@ -20,6 +20,7 @@ pub view ExportDialog() {
   var agreement: Agreement? = none
   live step = read_step(@step_text)
   live prepared = @step.map(step => exporting.prepare(document.current, step, @unit))
+  live note = exporting.note_for(@prepared)
   live is_ready = @prepared is some(:ready(table)) and exporting.is_ready(table, @agreement)
 
   <Modal title="Export for the controller" is_wide>
@@ -53,10 +54,8 @@ pub view ExportDialog() {
           "Open your own tested ceiling with Tables."
         </p>
       }
-      if not document.overruns.is_empty() {
-        <p class="alert warning beyond">
-          {words.overruns(document.overruns, document.current.allowances)}
-        </p>
+      if not @note.is_empty() {
+        <p class="alert warning beyond">{words.overruns(@note, document.current.allowances)}</p>
       }
       if @prepared is some(:ready(table)) {
         <Preview table={table}/>
