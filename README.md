@@ -77,9 +77,9 @@ conditions:
 ### The axis unit
 
 The export gives its axes and cut-offs in **Tenths** or in **Whole** degrees and percent, and the file
-says which. The page's tables, verdict and notes stay in tenths, and are about the map and not the
-file. With Whole, each axis point goes to the nearest whole number, with halves going away from zero,
-and each cell keeps its steps. Whatever is refused or marked NOT PASSED in Tenths is in Whole too.
+says which. The page's tables, the verdict and its note stay in tenths, and are about the map and not
+the file. With Whole, each axis point goes to the nearest whole number, with halves going away from
+zero, and each cell keeps its steps. Whatever is refused or marked NOT PASSED in Tenths is in Whole too.
 
 Moving a point changes what the controller interpolates, so the file has to keep the rules above by
 itself. Where rounding to the nearest would break one, the rule wins:
@@ -93,9 +93,13 @@ itself. Where rounding to the nearest would break one, the rule wins:
 - **If a point moves past the ceiling's axes,** that part is untested, so the file takes the tick box
   and is marked NOT PASSED.
 
-The export says which of these refused or marked a file. A controller's CSV is in steps and not amps,
-so Tables refuses to open one, in either unit and as either table. It's told by a corner cell that has
-both "steps of" and "mA by".
+The export says which of these refused or marked a file. When the map passes and Whole offers a file,
+the export's note is about that file, which can charge where the map doesn't. It names the file's own
+cut-offs, each with the most that its steps allow at or beyond it, rounded up to 0.1 A. It too leaves
+out one at 0 A, 0 % or 100 %.
+
+A controller's CSV is in steps and not amps, so Tables refuses to open one, in either unit and as
+either table. It's told by a corner cell that has both "steps of" and "mA by".
 
 ### Proved for all tables
 
@@ -139,8 +143,9 @@ What's proved:
 - **An export is refused exactly when** the map overshoots, two cut-offs meet or cross, or Whole is
   refused as above.
 - **At or beyond a cut-off, the map allows no more than the note's current.** If the note leaves out a
-  cut-off that isn't at 0 % or 100 %, the map allows nothing there. This is about the map, and a Whole
-  file can allow more. That the note's current is no higher than it need be is only tested.
+  cut-off that isn't at 0 % or 100 %, the map allows nothing there. For a Whole file of a passing map,
+  the same holds of the file's own table and cut-offs, and the export's note. That a note's current is
+  no higher than it need be is only tested.
 - **Axis values strictly increase.** No axis that doesn't can be made, and one in storage is refused.
 - **Smoothing never changes a locked cell,** or one outside the selection. Nor do typing, scaling,
   stepping, blending, fitting or raising.

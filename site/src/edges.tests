@@ -165,3 +165,19 @@ test "that note has the file's own cut-offs and steps, and the others keep the m
   expect text_of(tab, "dialog .beyond") == whole_note.replace("50.0", "48.0")
   expect note_in(tab, "Tenths") == map_note
 }
+
+test "a Whole file that's marked has its note, unless the map itself doesn't pass" {
+  (ceiling_end, whole_note) =
+    each(("20.5", file_preface + "5.0 A below 0 °C and 5.0 A above 20 °C."), ("20", Text("")))
+  tab = tab_with("T,0,100\n0,5,5\n20.5,5,5\n", "T,0,100\n0,9,9\n{ceiling_end},9,9\n")
+  tab.click("Export")
+  expect note_in(tab, "Whole") == whole_note
+    and text_of(tab, "dialog figure").contains("NOT PASSED")
+}
+
+test "where Whole offers no file, the export keeps the map's note" {
+  tab = tab_with("T,0,100\n0,5,5\n11.5,5,5\n12.4,5,5\n", flat_ceiling)
+  tab.click("Export")
+  expect note_in(tab, "Whole") == preface + "5.0 A below 0 °C and 5.0 A above 40 °C."
+  expect tab.is_disabled("Download")
+}

@@ -15,6 +15,12 @@ pub table Edge | side: Side   | is_low: Bool {
 // At or beyond the cut-off at `point`, the map still charges at up to `current`.
 pub data Overrun { edge: Edge, point: Point, current: Current }
 
+pub fn overruns_of(limits: Limits, cutoffs: Cutoffs) -> List<Overrun> {
+  claim warns_of_all(result, limits, cutoffs)
+
+  Edge.all.filter_map(edge => overrun_at(limits, cutoffs, edge))
+}
+
 // The note names cut-offs of this table, which allows no more at or beyond each than the note
 // gives, and nothing at one that it leaves out.
 pub spec fn warns_of_all(note: [Overrun], limits: Limits, cutoffs: Cutoffs) -> Bool {
@@ -36,7 +42,7 @@ spec fn stays_under(limits: Limits, cutoffs: Cutoffs, edge: Edge, most: Int) -> 
 }
 
 // It's none if the map doesn't charge there, or a battery can't get past that cut-off.
-pub fn overrun_at(limits: Limits, cutoffs: Cutoffs, edge: Edge) -> Overrun? {
+fn overrun_at(limits: Limits, cutoffs: Cutoffs, edge: Edge) -> Overrun? {
   // The map never allows more there than she's told, or anything if she's told nothing.
   claim every spot: Spot {
     if is_beyond(cutoffs, edge, spot) { is_at_most(limits, spot, result?.current else 0) }

@@ -28,7 +28,7 @@ test "an edge has the most that the vehicle allows past it" (
 test "0 and 100 are left out as charge levels, and not as temperatures" {
   limits = limits_of([0, 100], [0, 100], [[1, 2], [4, 3]])
   cutoffs = Cutoffs { first: at(0, 0), last: at(100, 100) }
-  expect Edge.all.filter_map(edge => overrun_at(limits, cutoffs, edge)) == [
+  expect overruns_of(limits, cutoffs) == [
     Overrun { edge: :cold, point: 0, current: 20 },
     Overrun { edge: :hot, point: 1000, current: 40 },
   ]

@@ -7,7 +7,7 @@ import ../rules/allowances { Allowances }
 import ../rules/check { Check }
 import ../rules/controller { Step }
 import ../rules/cutoffs { cutoffs_of }
-import ../rules/edges { Edge, overrun_at }
+import ../rules/edges { overruns_of }
 import ../rules/edits
 import ../rules/findings { findings_of }
 import ../rules/grid { Range }
@@ -30,7 +30,7 @@ pub live findings = findings_of(@check, @current.limits, @current.slack)
 pub live cutoffs = cutoffs_of(@envelope)
 
 pub live overruns = if @check.verdict == :passes and @cutoffs is some(cutoffs) {
-  Edge.all.filter_map(edge => overrun_at(@current.limits, cutoffs, edge))
+  overruns_of(@current.limits, cutoffs)
 } else {
   []
 }

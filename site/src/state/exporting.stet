@@ -2,7 +2,7 @@
 import ../rules/check { any_crossing }
 import ../rules/controller { Export, Obstacle, Step, is_refused_in }
 import ../rules/cutoffs { cutoffs_of }
-import ../rules/edges { Overrun, warns_of_all }
+import ../rules/edges { Overrun, overruns_of, warns_of_all }
 import ../rules/firmware { Format }
 import ../rules/project { Project, is_made_up }
 import ../rules/units { AxisUnit }
@@ -36,16 +36,23 @@ pub fn prepare(project: Project, step: Step, unit: AxisUnit) -> Prepared {
   }
 }
 
-// What the export says is still allowed at the cut-offs.
-pub fn note_for(prepared: Prepared?) -> List<Overrun> {
+// What the export says is still allowed at the cut-offs, by the file or else by the map.
+pub data Note { overruns: List<Overrun>, is_of_file: Bool }
+
+pub fn note_for(prepared: Prepared?) -> Note {
   // She goes by this when she tells the firmware's author whether a stop is needed.
   claim if prepared is some(:ready(table))
       and table.unit == :whole
       and document.check.verdict == :passes {
-    warns_of_all(result, table.limits, table.cutoffs)
+    warns_of_all(result.overruns, table.limits, table.cutoffs)
   }
 
-  document.overruns
+  // Whole moves the points and the cut-offs, so its file can allow more there than the map does.
+  if prepared is some(:ready(table)) and table.unit == :whole and document.check.verdict == :passes {
+    return Note { overruns: overruns_of(table.limits, table.cutoffs), is_of_file: true }
+  }
+
+  Note { overruns: document.overruns, is_of_file: false }
 }
 
 pub fn is_ready(table: Export, agreement: Agreement?) -> Bool {

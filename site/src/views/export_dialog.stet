@@ -54,8 +54,14 @@ pub view ExportDialog() {
           "Open your own tested ceiling with Tables."
         </p>
       }
-      if not @note.is_empty() {
-        <p class="alert warning beyond">{words.overruns(@note, document.current.allowances)}</p>
+      if not @note.overruns.is_empty() {
+        <p class="alert warning beyond">
+          if @note.is_of_file {
+            {words.file_overruns(@note.overruns)}
+          } else {
+            {words.overruns(@note.overruns, document.current.allowances)}
+          }
+        </p>
       }
       if @prepared is some(:ready(table)) {
         <Preview table={table}/>

@@ -41,17 +41,24 @@ pub fn allowing(allowances: Allowances) -> Text {
   "Allowing for {errors} and a margin of {tenths.short(allowances.margin)} %."
 }
 
-// There has to be at least one.
 pub fn overruns(found: [Overrun], allowances: Allowances) -> Text {
+  end = if allowances.are_zero() { "ceiling" } else { "cut-offs" }
+  "Beyond the {end}, the map still charges at up to {listed(found)}."
+}
+
+pub fn file_overruns(found: [Overrun]) -> Text {
+  "Beyond its cut-offs, this file still charges at up to {listed(found)}."
+}
+
+// There has to be at least one.
+fn listed(found: [Overrun]) -> Text {
   parts = found.map(overrun => {
     direction = if overrun.edge.is_low { "below" } else { "above" }
     "{amps(overrun.current)} {direction} {overrun.edge.side.show(overrun.point)}"
   })
 
   (others, last) = (parts[..parts.size - 1], parts[parts.size - 1])
-  listed = if others.is_empty() { last } else { "{others.join(", ")} and {last}" }
-  end = if allowances.are_zero() { "ceiling" } else { "cut-offs" }
-  "Beyond the {end}, the map still charges at up to {listed}."
+  if others.is_empty() { last } else { "{others.join(", ")} and {last}" }
 }
 
 // This goes by the measured ceiling, so it shows what the allowances cost.
