@@ -116,3 +116,26 @@ test "editing goes on when the browser can't save" {
   press_all(tab, "5 enter 6 enter")
   expect (cell(tab, 0, 0), cell(tab, 1, 0)) == ("5.0", "6.0")
 }
+
+test "a comma in a current is a decimal comma, unless it could be read two ways" {
+  (text, current, message) = each(
+    ("12,3999", "12.3", "Set 1 cell."),
+    ("12,5", "12.5", "Set 1 cell."),
+    ("1,200", "34.0", "“1,200” could be read two ways. Write 1.200 or 1200."),
+    ("33,333", "34.0", "“33,333” could be read two ways. Write 33.333 or 33333."),
+    ("1,200.5", "34.0", "“1,200.5” isn't a current from 0 to 9999.9 A."),
+    ("1,200,000", "34.0", "“1,200,000” isn't a current from 0 to 9999.9 A."),
+  )
+
+  tab = open_tab("/")
+  tab.press("down")
+  if each(false, true) {
+    tab.paste(css("#table"), text)
+  } else {
+    tab.press("enter")
+    tab.type("Current in amps", text)
+    tab.press("enter")
+  }
+
+  expect cell(tab, 1, 0) == current and news(tab) == message
+}

@@ -50,3 +50,8 @@ test "what's written reads back" (seed: u32) {
 }
 
 test "no text makes the reader panic" (text: Text) { _ = reason_for(text) }
+
+test "a decimal comma may have any number of digits after it" {
+  ceiling = read_ceiling("T;0;100\n0;33,3333;20\n20;80;0,125")
+  expect write(ceiling_texts(ceiling)) == "A by degC and %,0,100\n0,33.3,20.0\n20,80.0,0.1\n"
+}
