@@ -225,7 +225,10 @@ as the page runs, and a failure there stops that one handler or view.
 - Cut-offs that meet don't change the verdict, which may still be "Passes". The page says so under it.
 - Numbers are kept in tenths, and a finer current is rounded down. An axis has 2 to 32 points,
   temperatures run from -100 to 200 °C, and currents go up to 9999.9 A.
-- A decimal may have a comma, except in a list of points, where "2,5" could be one point or two.
+- A decimal may have a comma, except in a list of points, where "2,5" could be one point or two. In
+  a current, a lone comma with no dot is a decimal comma, so "33,3333" and "0,125" are read. The
+  exception has exactly three digits after it and a number other than 0 before it, as in "1,200". That
+  could be read two ways, so it's refused, whether it's typed, pasted or opened.
 - A row or a column with a locked cell can't be moved or removed. Undo, opening a map and bringing
   back the sample replace the whole map, locks included. The sample replaces the ceiling too.
 - The controller's step and axis unit are the ones that were last exported with, and the unit starts as

@@ -17,6 +17,11 @@ pub fn read_current(text: Str) -> Current {
     return current
   }
 
+  if tenths.is_ambiguous(amps) {
+    (decimal, thousands) = (amps.trim().replace(",", "."), amps.trim().replace(",", ""))
+    refuse("“{text.trim()}” could be read two ways. Write {decimal} or {thousands}.")
+  }
+
   refuse("“{text.trim()}” isn't a current from 0 to {tenths.short(max_current)} A.")
 }
 

@@ -14,30 +14,38 @@ pub fn short(tenths: Int) -> Text {
 }
 
 // Reads a number that has at most one decimal place.
-pub fn read_exact(text: Str) -> Int? { Tenths.read(respelled(text))?.units }
+pub fn read_exact(text: Str) -> Int? {
+  // Three digits after a comma may be thousands, even if the last two are zeros.
+  if text.trim().cut(',').1 is some(decimals) and decimals.size >= 3 { return none }
+  Tenths.read(respelled(text))?.units
+}
 
 // Reads a number that isn't negative, and drops whatever is finer than a tenth. For a limit and
 // for a ceiling alike, the lower current is the safer one.
 pub fn read_rounding_down(text: Str) -> Int? {
+  if is_ambiguous(text) { return none }
   number = try respelled(text).to_float()
   if number < 0.0 { return none }
   Tenths.from_float(number, :down)?.units
 }
 
-// Accepts a typographic minus and a decimal comma. "1,200" is left unreadable, since it could be
-// either of two numbers.
-fn respelled(text: Str) -> Text {
-  plain = text.trim().replace("−", "-")
-  (_, decimals) = plain.cut(',')
-  if decimals is some(digits) and digits.size < 3 { plain.replace(",", ".") } else { plain }
+// Whether its comma could mark either decimals or thousands, as in "1,200" but not "0,125".
+pub fn is_ambiguous(text: Str) -> Bool {
+  (before, some(after)) = text.trim().cut(',') else return false
+  whole = before.to_int() else return false
+  whole != 0 and after.size == 3 and after.parse_digits(10) is not none
 }
+
+// Accepts a typographic minus and a decimal comma.
+fn respelled(text: Str) -> Text { text.trim().replace("−", "-").replace(",", ".") }
 
 expect fixed(120) == "12.0" and fixed(-5) == "-0.5"
 expect short(1000) == "100" and short(125) == "12.5" and short(0) == "0"
 expect read_exact(" −7,5 ") == -75
-expect read_exact("7.55") is none
+expect read_exact(each("7.55", "1,200")) is none
 expect read_rounding_down("12.39") == 123
 expect read_rounding_down("0.3") == 3
+expect read_rounding_down(each(",125", "00,125", "1,25E-01")) == 1
 
 test "text that isn't a current is refused" {
   expect read_rounding_down(each("", "-0.01", "1,200", "1e99", "NaN", "a")) is none
