@@ -19,6 +19,8 @@ It opens on a made-up sample that doesn't pass. To mend that, drag the 55 °C ta
 up to 50 °C, select everything, and press F. Then open your own tables with **Tables**, or paste
 cells from a spreadsheet. While a whole row or column of the sample's ceiling is left, or every cell
 of yours is the sample's, the page says that the ceiling is made up, and exports are marked NOT PASSED.
+If you build your ceiling on the sample's, clear it first, with Ctrl A and Delete. Otherwise a few
+made-up currents can stay after that warning has gone.
 
 | Keys | What they do |
 |-|-|
@@ -33,14 +35,18 @@ of yours is the sample's, the page says that the ceiling is made up, and exports
 | G, O, E | Show the other table, open and save tables, export |
 | Ctrl Z, Ctrl K, ? | Undo, find a command, list the keys |
 
-Caps Lock makes no difference to the keys. A click selects just the cell that was pressed, even if a new verdict moves the table under the
-pointer. Drag or Shift-click for a range. What you've typed is kept when you go on to anything else.
-If it isn't a current, no command runs, no dialog opens and the other table isn't shown. It stays
-open with its refusal until you correct it, press Escape or click another cell.
+Caps Lock makes no difference to these, and Undo keeps 200 steps. A click selects just the cell that
+was pressed, even if a new verdict moves the table under the pointer. Drag or Shift-click for a range.
+On the margin map, a finger taps a row's or column's tab to move it, and can't drag it.
+
+What you've typed is kept when you go on to anything else. If it isn't a current, no command runs, no
+dialog opens and the other table isn't shown. It stays open with its refusal until you correct it,
+press Escape or click another cell.
 
 A red diamond is a crossing that's over the allowed current, amber is unused capacity, and hatching
 is untested. Point at the margin map, choose a finding or press P to see the surfaces sliced through
-there.
+there. "Uses N %" is the share of the tested capacity that the map uses, and may be too low while the
+map overshoots.
 
 ## The rules
 
