@@ -48,7 +48,9 @@ pub fn note_for(prepared: Prepared?) -> Note {
   }
 
   // Whole moves the points and the cut-offs, so its file can allow more there than the map does.
-  if prepared is some(:ready(table)) and table.unit == :whole and document.check.verdict == :passes {
+  if prepared is some(:ready(table))
+      and table.unit == :whole
+      and document.check.verdict == :passes {
     return Note { overruns: overruns_of(table.limits, table.cutoffs), is_of_file: true }
   }
 
