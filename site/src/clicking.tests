@@ -106,3 +106,17 @@ test "a click in an entry leaves it open, and one outside it keeps it" {
   tab.click(each(css("h1"), Text("3D")))
   expect rows(tab) == "35 20 20, 20 20 20, 20 20 20" and tab.count(css("#entry")) == 0
 }
+
+test "a click on a mark selects one cell, even where the mark juts out of it" {
+  ceiling = "T,0,25,50,100\n0,50,50,50,50\n20,50,15,50,50\n40,50,50,50,50\n"
+  tab = tab_with(three_by_three(20), ceiling)
+  tab.resize(900, 800)
+  press_all(tab, "down right shift+right 5")
+  mark = tab.bounding_box(css("#cell-1-0 .mark"))
+  tab.point_at(css("html"), mark.x + mark.width / 2.0 + 3.0, mark.y + mark.height / 2.0)
+  tab.pointer_down()
+  wait(80ms)
+  tab.pointer_up()
+  press_all(tab, "7 enter")
+  expect rows(tab) == "20 20 20, 7 5 5, 20 20 20"
+}
