@@ -11,6 +11,7 @@ import ../state/document
 import ../state/keys
 import ../state/selection
 import ../state/typing
+import ./margin_axes { slop }
 import ./words
 
 live marks = marks_of(document.check, selection.texts.temperatures, selection.texts.charges)
@@ -18,12 +19,16 @@ live marks = marks_of(document.check, selection.texts.temperatures, selection.te
 // Both tables are shaded on one scale.
 live highest = document.check.highest()
 
-// A cell, and where it was in the window when it was pressed. A press that ends an entry can change
-// the verdict and move the table, so another cell may be under a pointer that hasn't moved.
-data Press { row: Size, column: Size, left: F64, top: F64, width: F64, height: F64 }
+// A press that ends an entry can change the verdict and move the table, so another cell may be under
+// a pointer that hasn't moved. `event` has the pointer and the cell as they were.
+data Press { row: Size, column: Size, event: PointerEvent }
 
-fn Press.is_under(self, event: PointerEvent) -> Bool {
-  @left <= event.client_x < @left + @width and @top <= event.client_y < @top + @height
+// Whether the pointer is where the cell was, or hasn't left a spot on its edge or on a mark that
+// juts out of it.
+fn Press.is_under(self, pointer: PointerEvent) -> Bool {
+  (across, down) = (pointer.client_x - @event.client_x, pointer.client_y - @event.client_y)
+  (0.0 <= @event.x + across < @event.width and 0.0 <= @event.y + down < @event.height)
+    or max(across.abs(), down.abs()) < slop
 }
 
 var last_press: Press? = none
@@ -105,9 +110,8 @@ view TableCell(row: Size, column: Size, text: Str) {
   fn press(event: PointerEvent) {
     if event.button != 0 or (@is_cursor and typing.entry is not none) { return }
     selection.click(row, column, extend: event.shift)
-    (left, top) = (event.client_x - event.x, event.client_y - event.y)
     @press_before = @last_press
-    @last_press = Press { row, column, left, top, width: event.width, height: event.height }
+    @last_press = Press { row, column, event }
     @sweep = if event.touch { :idle } else { :held }
   }
 

@@ -10,7 +10,7 @@ import ../state/dragging
 import ./margin_frame { bottom, left, right, top, width }
 
 // A press that moves less than this many pixels is a click.
-const slop = 3.0
+pub const slop = 3.0
 
 pub view CeilingLabels() {
   live ceiling = document.current.ceiling
