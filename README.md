@@ -185,10 +185,10 @@ experimental. The three gaps above apply here too.
   a ceiling, bringing back the sample, Undo, Redo and another tab's save change it. That a typed entry
   ends in the table where it began is checked on every call. That Undo and Redo bring back the right
   ceiling, and that a file is opened as the table that she chose, are only tested.
-- **No command runs while an entry is open,** and only a key, a click on a cell or another tab's save
-  cancels one. It's only tested that the key is Escape, that a refused entry otherwise stays open, and
-  that it holds back the other table, the headings' dialogs, drags, pastes and the "Unused past"
-  setting too. So is which cells a click or a drag selects.
+- **No command runs while an entry is open,** and only a key, a cell's own handler or another tab's save
+  cancels one. It's only tested that the first two are Escape and a click on another cell, that a
+  refused entry otherwise stays open, and that it holds back the tabs, the headings' dialogs, drags,
+  pastes and the "Unused past" setting too. So is which cells a click or a drag selects.
 - **Only their dialog changes the allowances, and it changes nothing else.** Undo, Redo and another
   tab's save may change them too. That it saves what was typed is only tested.
 - **Download saves the controller's step and axis unit, and nothing else,** so it changes neither

@@ -19,6 +19,7 @@ import ./state/shaping
 import ./state/typing
 import ./views/allowances_dialog { AllowancesDialog }
 import ./views/axes_dialog { AxesDialog }
+import ./views/cells
 import ./views/editor { Editor }
 import ./views/export_dialog { ExportDialog }
 import ./views/files_dialog { FilesDialog }
@@ -70,6 +71,7 @@ claim never uses exporting.agree except [export_dialog.AgreementBox]
 // An entry is dropped only by a key in it, by a click on another cell or by another tab's save.
 claim never uses typing.cancel except [keys.press_in_entry, typing.leave, document.follow_other_tab]
 claim never uses typing.leave except [selection.click]
+claim never uses selection.click except [cells.TableCell]
 
 // While it's open, its cells are the ones that are shown and selected, and no dialog covers them.
 tested claim if typing.entry is some(entry) {

@@ -19,8 +19,8 @@ live marks = marks_of(document.check, selection.texts.temperatures, selection.te
 // Both tables are shaded on one scale.
 live highest = document.check.highest()
 
-// A press that ends an entry can change the verdict and move the table, so another cell may be under
-// a pointer that hasn't moved. `event` has the pointer and the cell as they were.
+// A press that ends an entry can change the verdict and move the table, so another cell may be
+// under a pointer that hasn't moved. `event` has the pointer and the cell as they were.
 data Press { row: Size, column: Size, event: PointerEvent }
 
 // Whether the pointer is where the cell was, or hasn't left a spot on its edge or on a mark that
