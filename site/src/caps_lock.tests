@@ -40,13 +40,26 @@ fn outcome(keys: Str, is_typing: Bool) -> (Text, Int, Text?) {
   (tab.screen(), selected(tab), tab.stored(:local, "project"))
 }
 
-test "every shortcut does the same whichever case its letter comes in" {
-  set_time_limit(120s)
-  shortcuts = Command.all.map(command => Text(command.keys)) + [Text("mod+a")]
-  keys = each(shortcuts).replace("mod", "ctrl")
+fn expect_same_in_capitals(shortcut: Str, is_typing: Bool) {
+  keys = shortcut.replace("mod", "ctrl")
   (modifiers, letter) = (keys[..keys.size - 1], keys[keys.size - 1..])
   if keys == "plus" or letter.upper_ascii() == letter { return }
-  is_typing = modifiers != "" and each(false, true)
-  expect outcome(modifiers + letter.upper_ascii(), is_typing)
-    == outcome(modifiers + letter, is_typing)
+  expect outcome(modifiers + letter.upper_ascii(), is_typing) == outcome(keys, is_typing)
+}
+
+fn shortcuts() -> List<Text> {
+  Command.all.map(command => Text(command.keys)) + [Text("mod+a")]
+}
+
+test "every shortcut does the same whichever case its letter comes in" {
+  set_time_limit(120s)
+  expect_same_in_capitals(each(shortcuts()), is_typing: false)
+}
+
+test "so does one with Ctrl in an entry" {
+  set_time_limit(120s)
+  expect_same_in_capitals(
+    each(shortcuts().filter(keys => keys.starts_with("mod"))),
+    is_typing: true,
+  )
 }
