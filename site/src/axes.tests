@@ -2,7 +2,7 @@
 import test_tabs { BrowserTab, css, open_tab }
 import ./driving {
   cell, pick, press_all, row_of, sagging_ceiling, selected, straight_map, tab_with, text_of,
-  verdict,
+  three_by_three, verdict,
 }
 
 with test_tabs
@@ -172,4 +172,19 @@ test "a row can be removed from the ceiling's end" {
   tab.click("Remove row")
   expect temperatures(tab) == "10 20"
   expect verdict(tab) == "Doesn't pass: 1 overshoot and 1 untested region"
+}
+
+test "a point may have a decimal comma, but not with three digits after it" {
+  tab = tab_with(three_by_three(40), three_by_three(50))
+  tab.press("t")
+  for text in ["12,500", "0,500"] {
+    tab.type("Temperature in °C", text)
+    expect tab.is_disabled("Move row")
+    expect text_of(tab, ".outcome")
+      == "“{text}” isn't a number from -100 to 200 °C, with at most one decimal."
+  }
+
+  tab.type("Temperature in °C", each("12,5", "12,50"))
+  tab.press("enter")
+  expect temperatures(tab) == "12.5 20 40"
 }

@@ -1,5 +1,8 @@
 import test_tabs { BrowserTab, css, open_tab }
-import ./driving { cell, drop_file, press_all, verdict }
+import ./driving {
+  allow, ceiling_in, cell, download_in, drop_file, press_all, tab_with, text_of, three_by_three,
+  verdict,
+}
 
 with test_tabs
 
@@ -168,4 +171,66 @@ test "the sample's ceiling is still made up with a row and a column off its ends
   tab.press("enter")
   expect verdict(tab) == "Passes" and tab.is_visible("against a made-up ceiling")
   download_both_after(tab, "The ceiling is made up. Export it marked NOT PASSED.")
+}
+
+const step_refusal = "The step has to be from 0.1 to 100 A, in tenths of an amp."
+
+test "a step may have a decimal comma, but not with three digits after it" {
+  tab = tab_with(three_by_three(40), three_by_three(50))
+  tab.click("Export")
+  tab.type("Controller step in amps", "0,100")
+  expect text_of(tab, "dialog .danger") == step_refusal and tab.is_disabled("Download")
+  tab.type("Controller step in amps", each("0,1", "0.100"))
+  tab.click("Download")
+  expect tab.downloads()[0].text().starts_with("steps of 100 mA")
+}
+
+test "a step that's refused is given before an overshoot" {
+  tab = tab_with(three_by_three(60), three_by_three(50))
+  tab.click("Export")
+  tab.type("Controller step in amps", "0")
+  expect text_of(tab, "dialog .alert") == step_refusal
+}
+
+test "cut-offs that meet are given before a step that's refused" {
+  tab = tab_with("T,0,50,100\n0,5,5,5\n20,5,5,5\n", "T,0,50,100\n0,50,50,50\n20,50,50,50\n")
+  allow(tab, "10", "0", "0")
+  tab.click("Export")
+  tab.type("Controller step in amps", "0")
+  expect text_of(tab, "dialog .alert")
+    == "The errors make two cut-offs meet or cross, so no reading is left to charge at. "
+      + "There's nothing to export."
+}
+
+test "whole axes that take the map past a made-up ceiling are marked with both reasons" {
+  ceiling = ceiling_in(open_tab("/", browser: "sample")).replace("\n50,", "\n50.5,")
+  tab = tab_with("T,0,100\n-20,1,1\n50.5,1,1\n", ceiling)
+  expect verdict(tab) == "Passes" and tab.is_visible("against a made-up ceiling")
+  tab.click("Export")
+  expect text_of(tab, "dialog label.alert")
+    == "The ceiling is made up. Export it marked NOT PASSED."
+  tab.click("Cancel")
+  box = "The ceiling is made up, and whole axes take the map past its range. Export it marked NOT PASSED."
+  csv = download_in(tab, "Whole", "CSV", box: box)
+  expect csv.starts_with(
+    "NOT PASSED: the ceiling is made up and part of this table has no tested ceiling."
+  )
+  expect csv.ends_with("\n-20,2,2\n51,2,2\n")
+}
+
+test "the format outlasts Cancel but not a reload, and the unit and the step outlast neither" {
+  tab = tab_with(three_by_three(40), three_by_three(50))
+  tab.click("Export")
+  tab.click("C header")
+  tab.click("Whole")
+  tab.type("Controller step in amps", "2")
+  tab.click("Cancel")
+  tab.click("Export")
+  expect text_of(tab, `dialog [aria-pressed="true"]`) == "Tenths C header"
+  expect tab.value("Controller step in amps") == "0.5"
+  tab.click("Download")
+  expect tab.downloads().map(file => file.name) == ["charge-limits.h"]
+  tab.reload()
+  tab.click("Export")
+  expect text_of(tab, `dialog [aria-pressed="true"]`) == "Tenths CSV"
 }

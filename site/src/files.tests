@@ -1,5 +1,7 @@
 import test_tabs { BrowserTab, css, open_tab }
-import ./driving { cell, drop_file, news, press_all, text_of, verdict }
+import ./driving {
+  cell, drop_file, news, press_all, rows, tab_with, text_of, three_by_three, verdict,
+}
 
 with test_tabs
 
@@ -124,4 +126,32 @@ test "a ceiling that's opened or typed in isn't called made up, until the sample
   tab.press("o")
   tab.click("Bring back the sample")
   expect cautions(tab) == (true, true)
+}
+
+// A good ceiling, with enough blank lines after it to take this many bytes.
+fn padded_to(size: Int) -> Text {
+  ceiling = three_by_three(70)
+  ceiling + "\n".repeat(size - ceiling.size)
+}
+
+test "a file that isn't UTF-8, or is over a million bytes, changes nothing" {
+  set_time_limit(120s)
+  (contents, reason) = each(
+    (concat([[u8(0xb0)], three_by_three(70)]), "It isn't UTF-8 text."),
+    (padded_to(1_000_001).into_bytes(), "It's too large to be a table."),
+  )
+
+  tab = tab_with(three_by_three(40), three_by_three(50))
+  saved = tab.stored(:local, "project")
+  drop_file(tab, "ceiling", contents)
+  expect text_of(tab, ".toast").contains("lab.csv wasn't opened. {reason}")
+  tab.click("Close")
+  expect tab.stored(:local, "project") == saved and tab.is_disabled("Undo")
+}
+
+test "a file of just a million bytes opens" {
+  set_time_limit(120s)
+  tab = tab_with(three_by_three(40), three_by_three(50))
+  drop_file(tab, "ceiling", padded_to(1_000_000))
+  expect rows(tab) == "70 70 70, 70 70 70, 70 70 70"
 }

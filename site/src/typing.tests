@@ -1,6 +1,6 @@
 // Selecting cells, typing and pasting into them, and undoing that.
 import test_tabs { css, open_tab }
-import ./driving { cell, news, pick, press_all, selected, verdict }
+import ./driving { cell, news, pick, press_all, rows, selected, tab_with, three_by_three, verdict }
 
 with test_tabs
 
@@ -121,6 +121,7 @@ test "a comma in a current is a decimal comma, unless it could be read two ways"
   (text, current, message) = each(
     ("12,3999", "12.3", "Set 1 cell."),
     ("12,5", "12.5", "Set 1 cell."),
+    ("0,100", "0.1", "Set 1 cell."),
     ("1,200", "34.0", "“1,200” could be read two ways. Write 1.200 or 1200."),
     ("33,333", "34.0", "“33,333” could be read two ways. Write 33.333 or 33333."),
     ("1,200.5", "34.0", "“1,200.5” isn't a current from 0 to 9999.9 A."),
@@ -138,4 +139,42 @@ test "a comma in a current is a decimal comma, unless it could be read two ways"
   }
 
   expect cell(tab, 1, 0) == current and news(tab) == message
+}
+
+test "F2 opens a cell, a blank limit is refused, and each key that keeps an entry moves its own way" {
+  tab = tab_with(three_by_three(40), three_by_three(50))
+  pick(tab, 1, 1)
+  tab.press("f2")
+  expect tab.value("Current in amps") == "40.0"
+  tab.type("Current in amps", "")
+  tab.press("enter")
+  expect tab.count(css("#cell-1-1 #entry")) == 1 and news(tab) == "A limit can't be blank."
+  press_all(tab, "7 shift+enter 8 shift+tab 9 down 6 up")
+  expect rows(tab) == "9 8 40, 6 7 40, 40 40 40" and tab.count(css("#cell-0-0.cursor")) == 1
+}
+
+test "a paste and Delete go around a locked cell, and a block that's refused says why" {
+  tab = tab_with(three_by_three(40), three_by_three(50))
+  press_all(tab, "down right l ctrl+home")
+  tab.paste(css("#table"), "1\t2\n3\t4")
+  expect news(tab) == "Pasted 3 cells. 1 locked cell was left alone."
+  expect rows(tab) == "1 2 40, 3 40 40, 40 40 40" and selected(tab) == 4
+  tab.press("delete")
+  expect news(tab) == "Set 3 cells. 1 locked cell was left alone."
+  pick(tab, 2, 2)
+  tab.paste(css("#table"), "1\t2\n3\t4")
+  expect news(tab) == "2 × 2 cells don't fit from here, so nothing was pasted."
+  pick(tab, 0, 0)
+  tab.paste(css("#table"), "1\t2\n3")
+  expect news(tab) == "The pasted rows aren't all the same length."
+  expect rows(tab) == "0 0 40, 0 40 40, 40 40 40"
+}
+
+test "Undo keeps 200 steps" {
+  set_time_limit(120s)
+  tab = tab_with(three_by_three(40), three_by_three(50))
+  for _ in 0..201 { tab.press("+") }
+  expect cell(tab, 0, 0) == "140.5"
+  for _ in 0..200 { tab.press("ctrl+z") }
+  expect cell(tab, 0, 0) == "40.5" and tab.is_disabled("Undo")
 }
