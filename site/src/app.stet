@@ -8,7 +8,6 @@ import ./state/changes
 import ./state/commands
 import ./state/dialogs
 import ./state/document
-import ./state/dragging
 import ./state/exporting
 import ./state/files
 import ./state/keys
@@ -68,9 +67,9 @@ claim never uses firmware.write except [exporting.offer_checked, export_dialog.P
 claim never uses Clipboard.write except [changes.copy_selection]
 claim never uses exporting.agree except [export_dialog.AgreementBox]
 
-// An entry is dropped only by a key in it, by a click on another cell or by another tab's save.
-claim never uses typing.cancel except [keys.press_in_entry, typing.leave, document.follow_other_tab]
-claim never uses typing.leave except [selection.click]
+// An entry is dropped only by Escape, by a click on another cell or by another tab's save.
+claim never uses typing.drop except [keys.escape, typing.keep_or_drop, document.follow_other_tab]
+claim never uses typing.keep_or_drop except [selection.click]
 claim never uses selection.click except [cells.TableCell]
 
 // While it's open, its cells are the ones that are shown and selected, and no dialog covers them.
@@ -84,11 +83,7 @@ view Page() {
   fn press(event: KeyEvent) {
     // The keys take over from a pointer that's resting on the margin map.
     probe.hover(none)
-    if event.key == "Escape" {
-      dragging.cancel()
-      if typing.entry is not none { keys.press_in_entry(event) }
-    }
-
+    if event.key == "Escape" { keys.escape(event) }
     if @listener.press(event, commands.bindings) is some(command) {
       commands.run(command)
     } else if event.target_is_self {
@@ -98,7 +93,7 @@ view Page() {
   }
 
   fn paste(event: TextEvent) {
-    if event.in_text_field or dialogs.current is not none or not typing.keep() { return }
+    if event.in_text_field or dialogs.current is not none or not typing.keep_or_hold() { return }
     changes.paste(event.text) catch Refusal(refusal) { news.warn(refusal.reason) }
   }
 
@@ -106,7 +101,7 @@ view Page() {
     class="app"
     on.keydown={press(event)}
     on.paste={paste(event)}
-    on.mousedown={if event.button == 0 { typing.keep_after_click() }}
+    on.mousedown={if event.button == 0 { typing.keep_or_hold_after_click() }}
   >
     <TopBar/>
     if document.is_unreadable {

@@ -49,7 +49,7 @@ pub live bindings = @available.flat_map(command => {
 })
 
 pub fn run(command: Command) {
-  if typing.keep() { perform(command) }
+  if typing.keep_or_hold() { perform(command) }
 }
 
 fn perform(command: Command) {

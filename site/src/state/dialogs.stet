@@ -18,7 +18,7 @@ pub type Dialog =
 pub var current: Dialog? = none
 
 pub fn open(dialog: Dialog) {
-  if not typing.keep() { return }
+  if not typing.keep_or_hold() { return }
   dragging.cancel()
   @current = dialog
 }

@@ -176,7 +176,7 @@ fn write(next: Project, is_export: Bool = false) -> Bool {
 // Undo would erase the other tab's work, and a change under way may be to cells that have gone.
 fn follow_other_tab() {
   @history.clear()
-  typing.cancel()
+  typing.drop()
   dragging.cancel()
   if dialogs.current is some(:point(_, _) | :axes | :allowances) { dialogs.close() }
 }

@@ -34,7 +34,7 @@ pub fn Drag.applied_to(self, saved: Project) -> Project? {
 pub var drag: Drag? = none
 
 pub fn grab(side: Side, index: Size) {
-  if not typing.keep() { return }
+  if not typing.keep_or_hold() { return }
   selection.show(:limits)
   extent = (document.check.first_spot(), document.check.last_spot())
   project = document.current

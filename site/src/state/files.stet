@@ -19,7 +19,7 @@ pub action open(file: File, layer: Layer) {
   name = Files.name(file)
   if Files.size(file) > max_bytes { return turn_down(name, "It's too large to be a table.") }
   text = await Files.read_text(file) else return turn_down(name, "It isn't UTF-8 text.")
-  if not typing.keep() {
+  if not typing.keep_or_hold() {
     return turn_down(name, "What's being typed isn't a current.")
   }
 

@@ -2,8 +2,18 @@
 import extra/data_table/cells { Move }
 import widgets/shortcuts
 import ./changes
+import ./dragging
 import ./selection
 import ./typing
+
+// Escape ends a drag and drops an entry, wherever the focus is.
+pub fn escape(event: KeyEvent) {
+  dragging.cancel()
+  if typing.entry is none { return }
+  typing.drop()
+  event.prevent_default()
+  selection.focus_table()
+}
 
 pub fn press_in_table(event: KeyEvent) {
   if event.in_text_field or event.alt { return }
@@ -44,7 +54,6 @@ fn press_plain(key: Str) -> Bool {
 
 pub fn press_in_entry(event: KeyEvent) {
   match event.key {
-    "Escape" => typing.cancel()
     "Enter" => keep_and_move(if event.shift { :up } else { :down })
     "Tab" => keep_and_move(if event.shift { :back } else { :forward })
     "ArrowUp" => keep_and_move(:up)
@@ -58,5 +67,5 @@ pub fn press_in_entry(event: KeyEvent) {
 
 // A range that was filled stays selected.
 fn keep_and_move(move: Move) {
-  if typing.keep() and selection.size == 1 { selection.move(move) }
+  if typing.keep_or_hold() and selection.size == 1 { selection.move(move) }
 }

@@ -46,14 +46,14 @@ pub fn show(next: Layer) {
 // Goes to a table's first cell. A drag or an entry belongs to the table that was showing.
 pub fn start_in(next: Layer) {
   dragging.cancel()
-  if not typing.keep() { return }
+  if not typing.keep_or_hold() { return }
   @layer = next
   go_to(0, 0)
   Window.scroll("cells", 0, 0)
 }
 
 pub fn go_to(row: Size, column: Size, extend: Bool = false) {
-  if not typing.keep() { return }
+  if not typing.keep_or_hold() { return }
   @pinned = none
   @end = Cell { line: row, column }
   if not extend { @start = @end }
@@ -61,7 +61,7 @@ pub fn go_to(row: Size, column: Size, extend: Bool = false) {
 
 // A click on a cell goes there even from an entry that isn't a current.
 pub fn click(row: Size, column: Size, extend: Bool) {
-  typing.leave()
+  typing.keep_or_drop()
   go_to(row, column, extend: extend)
 }
 

@@ -1,4 +1,6 @@
-// A current that's being typed into the table.
+// The entry, which is a current that's being typed into the table. It ends by being kept, which
+// saves it, or dropped. One that isn't a current can't be kept, and is otherwise held open. Only
+// the functions that have `drop` in their names can lose what was typed.
 import ../rules/entry { Refusal }
 import ../rules/grid { Range }
 import ../rules/project { Layer }
@@ -29,11 +31,9 @@ pub fn set_text(text: Str) {
   if edit @entry is some(entry) { (entry.text, entry.is_touched) = (text, true) }
 }
 
-pub fn cancel() { @entry = none }
-
-// Whatever goes on from an entry calls this first, and stops if it returns false. The entry isn't a
-// current then, and stays open to be corrected, with its refusal in sight.
-pub fn keep() -> ignorable Bool {
+// Returns false if the entry isn't a current. It then stays open to be corrected, with its refusal
+// in sight, and the caller has to stop.
+pub fn keep_or_hold() -> ignorable Bool {
   claim if result { @entry is none }
 
   if try_to_keep() { return true }
@@ -45,20 +45,26 @@ pub fn keep() -> ignorable Bool {
 
 // A press that takes the focus from the entry leaves it open until the click is over. Keeping it
 // any sooner could change the verdict, and move what was pressed from under the pointer.
-pub action keep_after_click() {
+pub action keep_or_hold_after_click() {
   restart if running
 
   if @entry is none { return }
   await Window.wait_for(["mouseup", "blur"])
   await sleep(0ms)  // The click comes straight after the mouseup.
-  if not Window.find("#entry", "id").any(((_, has_focus)) => has_focus) { keep() }
+  if not Window.find("#entry", "id").any(((_, has_focus)) => has_focus) { keep_or_hold() }
 }
 
-// Ends the entry even if it isn't a current.
-pub fn leave() {
-  if not try_to_keep() { cancel() }
+pub fn keep_or_hold_on_blur() {
+  if not keep_or_hold_after_click.running { keep_or_hold() }
 }
 
+pub fn keep_or_drop() {
+  if not try_to_keep() { drop() }
+}
+
+pub fn drop() { @entry = none }
+
+// Returns false, and says why, if the entry isn't a current.
 fn try_to_keep() -> Bool {
   if @entry is some(entry) and entry.is_touched {
     if entry.layer != selection.layer { panic("an entry ends before the other table is shown") }

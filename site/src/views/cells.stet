@@ -167,7 +167,7 @@ view TableCell(row: Size, column: Size, text: Str) {
         value={entry.text}
         on.input={typing.set_text(value)}
         on.keydown={keys.press_in_entry(event)}
-        on.blur={if not typing.keep_after_click.running { typing.keep() }}
+        on.blur={typing.keep_or_hold_on_blur()}
       />
     }
   </td>

@@ -33,7 +33,7 @@ pub view Findings() {
         <select
           value={document.current.slack}
           on.change={
-            if typing.keep() {
+            if typing.keep_or_hold() {
               document.commit(Project { ..document.current, slack: value })
             }
           }
