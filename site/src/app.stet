@@ -2,17 +2,17 @@
 import widgets/shortcuts
 import widgets/toasts
 import widgets/tooltips
-import ./rules/entry { Refusal }
 import ./rules/firmware
 import ./state/changes
 import ./state/commands
 import ./state/dialogs
 import ./state/document
+import ./state/dragging
 import ./state/exporting
 import ./state/files
 import ./state/keys
-import ./state/news
 import ./state/probe
+import ./state/requests
 import ./state/selection
 import ./state/shaping
 import ./state/typing
@@ -72,6 +72,25 @@ claim never uses typing.drop except [keys.escape, typing.keep_or_drop, document.
 claim never uses typing.keep_or_drop except [selection.click]
 claim never uses selection.click except [cells.TableCell]
 
+// Whatever would leave an entry behind is reached only through code that ends the entry first.
+claim never uses dialogs.open except [commands.perform, requests.edit_point]
+claim never uses dragging.grab except [requests.grab_point]
+
+claim never uses selection.go_to except [
+  commands.perform,
+  requests.paste,
+  requests.show_table,
+  requests.extend_selection,
+  requests.grab_point,
+  requests.pin,
+  requests.inspect,
+  requests.restore_sample,
+  files.open,
+  keys.press_in_table,
+  keys.press_in_entry,
+  cells.TableCell,
+]
+
 // While it's open, its cells are the ones that are shown and selected, and no dialog covers them.
 tested claim if typing.entry is some(entry) {
   entry.layer == selection.layer and entry.range == selection.range and dialogs.current is none
@@ -85,7 +104,7 @@ view Page() {
     probe.hover(none)
     if event.key == "Escape" { keys.escape(event) }
     if @listener.press(event, commands.bindings) is some(command) {
-      commands.run(command)
+      requests.run(command)
     } else if event.target_is_self {
       // The table also gets the keys when nothing has the focus.
       keys.press_in_table(event)
@@ -93,8 +112,7 @@ view Page() {
   }
 
   fn paste(event: TextEvent) {
-    if event.in_text_field or dialogs.current is not none or not typing.keep_or_hold() { return }
-    changes.paste(event.text) catch Refusal(refusal) { news.warn(refusal.reason) }
+    if not event.in_text_field and dialogs.current is none { requests.paste(event.text) }
   }
 
   <div
@@ -134,7 +152,7 @@ view OpenDialog() {
     :help => <HelpDialog/>
     :palette => <shortcuts.Palette
       commands={commands.available}
-      on.run={commands.run(value)}
+      on.run={requests.run(value)}
       on.close={dialogs.close()}
     />
   }

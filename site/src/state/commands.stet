@@ -1,8 +1,10 @@
 // One list of commands feeds the keys, the toolbar, the palette and the help sheet.
 import widgets/shortcuts
+import ../rules/findings { Finding }
 import ../rules/project { Layer }
 import ./changes
 import ./dialogs
+import ./probe
 import ./selection
 import ./shaping
 import ./typing
@@ -48,13 +50,11 @@ pub live bindings = @available.flat_map(command => {
   }
 })
 
-pub fn run(command: Command) {
-  if typing.keep_or_hold() { perform(command) }
-}
-
-fn perform(command: Command) {
+// It acts on the selection, or else on the cells that cause `finding`.
+pub fn perform(command: Command, finding: Finding? = none) {
   proved require typing.entry is none
 
+  if finding is some(chosen) { probe.inspect(chosen) }
   selection.focus_table()
   match command {
     :scale => dialogs.open(:scale)

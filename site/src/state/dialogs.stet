@@ -2,7 +2,6 @@
 import ../rules/grid { Side }
 import ./dragging
 import ./selection
-import ./typing
 
 pub type Dialog =
   | scale
@@ -18,7 +17,6 @@ pub type Dialog =
 pub var current: Dialog? = none
 
 pub fn open(dialog: Dialog) {
-  if not typing.keep_or_hold() { return }
   dragging.cancel()
   @current = dialog
 }

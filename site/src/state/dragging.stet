@@ -6,7 +6,6 @@ import ../rules/resample { keeps_locked_cells }
 import ./document
 import ./news
 import ./selection
-import ./typing
 
 // Every move resamples `before`, so passing through other values on the way loses nothing.
 // `extent` is the corners of the margin map when the drag began, which hold still until it ends.
@@ -34,7 +33,6 @@ pub fn Drag.applied_to(self, saved: Project) -> Project? {
 pub var drag: Drag? = none
 
 pub fn grab(side: Side, index: Size) {
-  if not typing.keep_or_hold() { return }
   selection.show(:limits)
   extent = (document.check.first_spot(), document.check.last_spot())
   project = document.current

@@ -4,7 +4,6 @@ import ../rules/findings { Finding }
 import ../rules/grid { Spot }
 import ./document
 import ./selection
-import ./typing
 
 var hovered: Spot? = none
 
@@ -15,14 +14,12 @@ pub fn hover(over: Spot?) { @hovered = over }
 
 // Stays on a spot after the pointer has left, and selects the cells around it.
 pub fn pin(chosen: Spot) {
-  if not typing.keep_or_hold() { return }
   selection.surround(chosen, chosen, pin: chosen)
   selection.focus_table()
 }
 
 // Selects the limits that a finding is interpolated from, ready for a command.
 pub fn inspect(finding: Finding) {
-  if not typing.keep_or_hold() { return }
   selection.show(:limits)
   selection.surround(finding.from, finding.to, pin: finding.worst.spot)
   selection.focus_table()

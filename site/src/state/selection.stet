@@ -1,4 +1,5 @@
-// Which table is showing, and which of its cells are selected.
+// Which table is showing, and which of its cells are selected. Neither may change while an entry
+// is open, so a handler comes here by way of requests.stet or keys.stet.
 import extra/data_table/cells { Block, Cell, Move }
 import ../rules/grid { Range, Spot }
 import ../rules/project { Layer }
@@ -43,17 +44,15 @@ pub fn show(next: Layer) {
   if next != @layer { start_in(next) }
 }
 
-// Goes to a table's first cell. A drag or an entry belongs to the table that was showing.
+// Goes to a table's first cell. A drag belongs to the table that was showing.
 pub fn start_in(next: Layer) {
   dragging.cancel()
-  if not typing.keep_or_hold() { return }
   @layer = next
   go_to(0, 0)
   Window.scroll("cells", 0, 0)
 }
 
 pub fn go_to(row: Size, column: Size, extend: Bool = false) {
-  if not typing.keep_or_hold() { return }
   @pinned = none
   @end = Cell { line: row, column }
   if not extend { @start = @end }

@@ -6,9 +6,9 @@ import ../rules/grid { Side }
 import ../rules/marks { Mark, marks_of }
 import ../rules/project { Layer }
 import ../rules/tenths
-import ../state/dialogs
 import ../state/document
 import ../state/keys
+import ../state/requests
 import ../state/selection
 import ../state/typing
 import ./margin_axes { slop }
@@ -91,7 +91,7 @@ view Heading(side: Side, index: Size) {
       class="plain"
       tabindex="-1"
       data-tip="Move, add or remove a {side.line}"
-      on.click={dialogs.open(:point(side, index))}
+      on.click={requests.edit_point(side, index)}
     >
       {side.show(point)}
     </button>
@@ -117,7 +117,7 @@ view TableCell(row: Size, column: Size, text: Str) {
 
   fn sweep_over(event: PointerEvent) {
     if @sweep == :held and @last_press?.is_under(event) == false { @sweep = :moving }
-    if @sweep == :moving and not @is_cursor { selection.go_to(row, column, extend: true) }
+    if @sweep == :moving and not @is_cursor { requests.extend_selection(row, column) }
   }
 
   // A double click opens the cell that its first press was in.

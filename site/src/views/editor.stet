@@ -3,6 +3,7 @@ import widgets/tabs
 import ../rules/project { Layer }
 import ../state/document
 import ../state/news
+import ../state/requests
 import ../state/selection
 import ./cells { CellTable }
 import ./toolbar { AllowancesTool, AxisTools, Toolbar }
@@ -15,7 +16,7 @@ pub view Editor() {
         aria-label="Tables"
         items={Layer.all}
         selected={selection.layer}
-        on.select={selection.show(value)}
+        on.select={requests.show_table(value)}
       >
         view label(layer) { {layer.label} }
       </tabs.Tabs>

@@ -1,6 +1,7 @@
 import uploads
 import ../rules/project { Layer }
 import ../state/files
+import ../state/requests
 import ./forms { CancelButton, Modal }
 
 pub view FilesDialog() {
@@ -13,7 +14,7 @@ pub view FilesDialog() {
       for layer in Layer.all { <TableFile layer={layer}/> }
     </div>
     <footer>
-      <button class="ghost" on.click={files.restore_sample()}>"Bring back the sample"</button>
+      <button class="ghost" on.click={requests.restore_sample()}>"Bring back the sample"</button>
       <CancelButton label="Close"/>
     </footer>
   </Modal>

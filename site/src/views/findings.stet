@@ -2,11 +2,9 @@
 import fields
 import extra/data_table
 import ../rules/findings { Finding, Slack }
-import ../rules/project { Project }
 import ../state/commands { Command }
 import ../state/document
-import ../state/probe
-import ../state/typing
+import ../state/requests
 import ./words
 
 pub data Line { index: Size, kind: Text, place: Text, worst: Text }
@@ -30,14 +28,7 @@ pub view Findings() {
       <h2>"Findings"</h2>
       <label class="setting">
         "Unused past"
-        <select
-          value={document.current.slack}
-          on.change={
-            if typing.keep_or_hold() {
-              document.commit(Project { ..document.current, slack: value })
-            }
-          }
-        >
+        <select value={document.current.slack} on.change={requests.set_slack(value)}>
           for slack in slacks { <option value={slack}>"{slack} % spare"</option> }
         </select>
       </label>
@@ -66,7 +57,7 @@ view FindingCell(line: Line, field: Str) {
   match field {
     "kind" => <span class="kind" data-kind={finding.kind}>{line.kind}</span>
     "place" => {
-      <button class="link" on.click={probe.inspect(finding)}>{line.place}</button>
+      <button class="link" on.click={requests.inspect(finding)}>{line.place}</button>
       if finding.is_hidden and finding.kind == :overshoot { <small>"Hidden between cells"</small> }
     }
     "worst" => <span class="worst" data-kind={finding.kind}>{line.worst}</span>
@@ -79,16 +70,11 @@ view FindingCell(line: Line, field: Str) {
 }
 
 view MendButton(finding: Finding, command: Command, verb: Str) {
-  fn mend() {
-    probe.inspect(finding)
-    commands.run(command)
-  }
-
   // The next finding moves up under the pointer, so a double click mustn't mend that one too.
   <button
     class="small"
     aria-label="{verb} {words.region(finding.from, finding.to)}"
-    on.click={if event.click_count < 2 { mend() }}
+    on.click={if event.click_count < 2 { requests.mend(finding, command) }}
   >
     {verb}
   </button>

@@ -4,9 +4,9 @@ import page
 import ../drawing/scale { Scale }
 import ../rules/grid { Side }
 import ../rules/tenths
-import ../state/dialogs
 import ../state/document
 import ../state/dragging
+import ../state/requests
 import ./margin_frame { bottom, left, right, top, width }
 
 // A press that moves less than this many pixels is a click.
@@ -60,7 +60,7 @@ view Handle(side: Side, index: Size, point: Int, scale: Scale, has_room: Bool) {
       zoom: width / drawing.width,
     }
 
-    dragging.grab(side, index)
+    requests.grab_point(side, index)
   }
 
   fn move(event: PointerEvent) {
@@ -78,7 +78,7 @@ view Handle(side: Side, index: Size, point: Int, scale: Scale, has_room: Bool) {
     held = @press else return
     if not @is_held or event.id != held.pointer { return }
     dragging.drop()
-    if not held.has_moved { dialogs.open(:point(side, index)) }
+    if not held.has_moved { requests.edit_point(side, index) }
   }
 
   <g

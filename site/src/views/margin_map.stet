@@ -4,6 +4,7 @@ import ../drawing/scale { Scale }
 import ../rules/grid { Spot }
 import ../state/document
 import ../state/probe
+import ../state/requests
 import ../state/selection
 import ./margin_axes { CeilingLabels, Handles }
 import ./margin_frame { bottom, height, left, right, top, width }
@@ -107,6 +108,6 @@ view PointerTarget() {
     height={bottom - top}
     on.pointermove={if not event.touch { probe.hover(spot_at(event)) }}
     on.pointerleave={probe.hover(none)}
-    on.click={probe.pin(spot_at(event))}
+    on.click={requests.pin(spot_at(event))}
   />
 }

@@ -6,6 +6,7 @@ import ../rules/tenths
 import ../state/dialogs
 import ../state/document
 import ../state/probe
+import ../state/requests
 import ./forms { CancelButton, Modal, select_all }
 import ./words
 
@@ -15,7 +16,7 @@ pub view ProbeDialog() {
   live spot = read_spot(document.check, @temperature, @charge)
 
   fn submit() {
-    probe.pin(@spot else return)
+    requests.pin(@spot else return)
     dialogs.close()
   }
 

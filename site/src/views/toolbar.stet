@@ -1,6 +1,7 @@
 import icons { Icon }
 import widgets/shortcuts { KeyCaps }
 import ../state/commands { Command }
+import ../state/requests
 import ../state/selection
 import ../state/shaping
 
@@ -44,7 +45,7 @@ view Tool(command: Command, children: view(), ...button) {
     class="small"
     aria-label={command.label}
     data-tip={command.label}
-    on.click={commands.run(command)}
+    on.click={requests.run(command)}
     ...
   >
     children()
@@ -58,7 +59,7 @@ pub view IconCommand(command: Command, children: view(), ...button) {
     class="ghost icon"
     aria-label={command.label}
     data-tip={command.label}
-    on.click={commands.run(command)}
+    on.click={requests.run(command)}
     ...
   >
     children()

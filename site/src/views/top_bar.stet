@@ -1,6 +1,6 @@
 import icons { Icon }
-import ../state/commands
 import ../state/document
+import ../state/requests
 import ./toolbar { IconCommand }
 import ./words
 
@@ -34,8 +34,8 @@ pub view TopBar() {
       </IconCommand>
       <IconCommand command={:palette}><Icon name={icons.search}/></IconCommand>
       <IconCommand command={:help}><Icon name={icons.keyboard}/></IconCommand>
-      <button on.click={commands.run(:files)}><Icon name={icons.folder_open}/>"Tables"</button>
-      <button class="primary" on.click={commands.run(:export_table)}>
+      <button on.click={requests.run(:files)}><Icon name={icons.folder_open}/>"Tables"</button>
+      <button class="primary" on.click={requests.run(:export_table)}>
         <Icon name={icons.cpu}/>"Export"
       </button>
     </div>
