@@ -10,6 +10,7 @@ import ./state/document
 import ./state/dragging
 import ./state/exporting
 import ./state/files
+import ./state/gestures
 import ./state/keys
 import ./state/probe
 import ./state/requests
@@ -69,8 +70,8 @@ claim never uses exporting.agree except [export_dialog.AgreementBox]
 
 // An entry is dropped only by Escape, by a click on another cell or by another tab's save.
 claim never uses typing.drop except [keys.escape, typing.keep_or_drop, document.follow_other_tab]
-claim never uses typing.keep_or_drop except [selection.click]
-claim never uses selection.click except [cells.TableCell]
+claim never uses typing.keep_or_drop except [gestures.press]
+claim never uses gestures.press except [cells.TableCell]
 
 // Whatever would leave an entry behind is reached only through code that ends the entry first.
 claim never uses dialogs.open except [commands.perform, requests.edit_point]
@@ -88,7 +89,8 @@ claim never uses selection.go_to except [
   files.open,
   keys.press_in_table,
   keys.press_in_entry,
-  cells.TableCell,
+  gestures.press,
+  gestures.double_click,
 ]
 
 // While it's open, its cells are the ones that are shown and selected, and no dialog covers them.

@@ -1,11 +1,10 @@
 // Which table is showing, and which of its cells are selected. Neither may change while an entry
-// is open, so a handler comes here by way of requests.stet or keys.stet.
+// is open, so a handler comes here by way of requests.stet, keys.stet or gestures.stet.
 import extra/data_table/cells { Block, Cell, Move }
 import ../rules/grid { Range, Spot }
 import ../rules/project { Layer }
 import ./document
 import ./dragging
-import ./typing
 
 const page_rows = 5
 
@@ -30,6 +29,8 @@ pub live spot = if @pinned is some(spot) and document.check.covers(spot) {
 } else {
   @texts.spot(@cursor.line, @cursor.column)
 }
+
+pub fn is_cursor(row: Size, column: Size) -> Bool { @cursor == Cell { line: row, column } }
 
 fn within(cell: Cell, corner: Cell) -> Cell {
   Cell { line: min(cell.line, corner.line), column: min(cell.column, corner.column) }
@@ -56,12 +57,6 @@ pub fn go_to(row: Size, column: Size, extend: Bool = false) {
   @pinned = none
   @end = Cell { line: row, column }
   if not extend { @start = @end }
-}
-
-// A click on a cell goes there even from an entry that isn't a current.
-pub fn click(row: Size, column: Size, extend: Bool) {
-  typing.keep_or_drop()
-  go_to(row, column, extend: extend)
 }
 
 pub fn move(step: Move, extend: Bool = false) {

@@ -7,44 +7,17 @@ import ../rules/marks { Mark, marks_of }
 import ../rules/project { Layer }
 import ../rules/tenths
 import ../state/document
+import ../state/gestures
 import ../state/keys
 import ../state/requests
 import ../state/selection
 import ../state/typing
-import ./margin_axes { slop }
 import ./words
 
 live marks = marks_of(document.check, selection.texts.temperatures, selection.texts.charges)
 
 // Both tables are shaded on one scale.
 live highest = document.check.highest()
-
-// A press that ends an entry can change the verdict and move the table, so another cell may be
-// under a pointer that hasn't moved. `event` has the pointer and the cell as they were.
-data Press { row: Size, column: Size, event: PointerEvent }
-
-// Whether the pointer is where the cell was, or hasn't left a spot on its edge or on a mark that
-// juts out of it.
-fn Press.is_under(self, pointer: PointerEvent) -> Bool {
-  (across, down) = (pointer.client_x - @event.client_x, pointer.client_y - @event.client_y)
-  (0.0 <= @event.x + across < @event.width and 0.0 <= @event.y + down < @event.height)
-    or max(across.abs(), down.abs()) < slop
-}
-
-var last_press: Press? = none
-var press_before: Press? = none
-
-// A sweep is `held` until the pointer leaves the place where it was pressed.
-type Sweep = idle | held | moving
-
-var sweep = Sweep.idle
-
-task end_sweep {
-  run while @sweep != :idle
-
-  await Window.wait_for(["pointerup", "pointercancel", "blur"])
-  @sweep = :idle
-}
 
 pub view CellTable() {
   <div id="cells" class="cells">
@@ -102,33 +75,10 @@ view TableCell(row: Size, column: Size, text: Str) {
   live reading =
     reading_at(document.current.limits, document.envelope, selection.texts.spot(row, column))
   live kind = kind_of(@reading, document.current.slack)
-  live is_cursor = selection.cursor.line == row and selection.cursor.column == column
+  live is_cursor = selection.is_cursor(row, column)
   live is_selected = selection.range.has(row, column)
   live is_locked =
     selection.layer == :limits and document.current.limits.rows[row][column].is_locked
-
-  fn press(event: PointerEvent) {
-    if event.button != 0 or (@is_cursor and typing.entry is not none) { return }
-    selection.click(row, column, extend: event.shift)
-    @press_before = @last_press
-    @last_press = Press { row, column, event }
-    @sweep = if event.touch { :idle } else { :held }
-  }
-
-  fn sweep_over(event: PointerEvent) {
-    if @sweep == :held and @last_press?.is_under(event) == false { @sweep = :moving }
-    if @sweep == :moving and not @is_cursor { requests.extend_selection(row, column) }
-  }
-
-  // A double click opens the cell that its first press was in.
-  fn open(event: PointerEvent) {
-    if typing.entry is not none { return }
-    if @press_before is some(first) and first.is_under(event) {
-      selection.go_to(first.row, first.column, extend: event.shift)
-    }
-
-    typing.begin()
-  }
 
   // With on.pointermove in place of on.mousemove, the pressed cell would keep the pointer to
   // itself.
@@ -142,10 +92,10 @@ view TableCell(row: Size, column: Size, text: Str) {
     class.right={@is_selected and column == selection.range.right}
     data-kind={@kind}
     style.--heat={own_current(selection.layer, @reading) * 100 / max(@highest, 1)}
-    on.pointerdown={press(event)}
-    on.pointerenter={sweep_over(event)}
-    on.mousemove={sweep_over(event)}
-    on.dblclick={open(event)}
+    on.pointerdown={gestures.press(row, column, event)}
+    on.pointerenter={gestures.move_over(row, column, event)}
+    on.mousemove={gestures.move_over(row, column, event)}
+    on.dblclick={gestures.double_click(event)}
   >
     <span class="current">
       if text.is_empty() { "–" } else { {text} }

@@ -6,11 +6,9 @@ import ../rules/grid { Side }
 import ../rules/tenths
 import ../state/document
 import ../state/dragging
+import ../state/gestures { slop }
 import ../state/requests
 import ./margin_frame { bottom, left, right, top, width }
-
-// A press that moves less than this many pixels is a click.
-pub const slop = 3.0
 
 pub view CeilingLabels() {
   live ceiling = document.current.ceiling
@@ -40,10 +38,10 @@ pub view Handles(side: Side, scale: Scale) {
 
 // The point and the pointer as they were when the handle was pressed. `zoom` is the drawing's units
 // for each pixel.
-data Press { pointer: Int, place: F64, pixel: F64, zoom: F64, has_moved: Bool = false }
+data Hold { pointer: Int, place: F64, pixel: F64, zoom: F64, has_moved: Bool = false }
 
 view Handle(side: Side, index: Size, point: Int, scale: Scale, has_room: Bool) {
-  var press: Press? = none
+  var hold: Hold? = none
   live is_held = dragging.drag is some(drag) and drag.side == side and drag.index == index
 
   fn pixel_of(event: PointerEvent) -> F64 {
@@ -53,7 +51,7 @@ view Handle(side: Side, index: Size, point: Int, scale: Scale, has_room: Bool) {
   fn grab(event: PointerEvent) {
     if event.button != 0 or dragging.drag is not none { return }
     drawing = page.rect("#margins") else return
-    @press = Press {
+    @hold = Hold {
       pointer: event.id,
       place: scale.at(point),
       pixel: pixel_of(event),
@@ -64,7 +62,7 @@ view Handle(side: Side, index: Size, point: Int, scale: Scale, has_room: Bool) {
   }
 
   fn move(event: PointerEvent) {
-    edit held = @press else return
+    edit held = @hold else return
     distance = pixel_of(event) - held.pixel
     if not @is_held or event.id != held.pointer or (distance.abs() < slop and not held.has_moved) {
       return
@@ -75,7 +73,7 @@ view Handle(side: Side, index: Size, point: Int, scale: Scale, has_room: Bool) {
   }
 
   fn release(event: PointerEvent) {
-    held = @press else return
+    held = @hold else return
     if not @is_held or event.id != held.pointer { return }
     dragging.drop()
     if not held.has_moved { requests.edit_point(side, index) }
