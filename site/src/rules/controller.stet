@@ -5,6 +5,7 @@ import ./check { Check, Reading, Verdict, any_crossing, verdict_at }
 import ./cutoffs { Cutoffs, cutoffs_of }
 import ./envelope { Envelope }
 import ./findings { margin_of }
+import ./flaws { Flaw, flaw_of, says_made_up, says_map_is_untested, says_untested }
 import ./grid { Spot }
 import ./lowering { lowering_adds_no_overshoot }
 import ./project
@@ -23,15 +24,12 @@ pub type Obstacle =
   | points_merge(PointsMerge)
   | overshoots_once_moved(worst: Reading)
 
-// `limits` and `cutoffs` are what the controller will really go by, still counted in tenths. It
-// hasn't passed if the ceiling is made up or some of the map is untested, and the files then say
-// which.
+// `limits` and `cutoffs` are what the controller will really go by, still counted in tenths.
 pub type Export {
   pub readonly limits: Limits,
   pub readonly step: Step,
   pub readonly unit: AxisUnit,
-  pub readonly is_made_up: Bool,
-  pub readonly is_untested: Bool,
+  pub readonly flaw: Flaw?,
   pub readonly cutoffs: Cutoffs,
   pub readonly allowances: Allowances,
 }
@@ -40,7 +38,7 @@ pub type Export {
   claim every point in @limits.charges.points { @unit.divides(point) }
   claim @unit.states(@cutoffs)
 
-pub fn Export.has_passed(self) -> Bool { not @is_made_up and not @is_untested }
+pub fn Export.has_passed(self) -> Bool { @flaw is none }
 
 pub spec fn is_refused(limits: Limits, envelope: Envelope) -> Bool {
   any_crossing(limits, envelope, :overshoots) or cutoffs_of(envelope) is none
@@ -75,7 +73,7 @@ pub fn Export.new(limits: Limits, envelope: Envelope, step: Step, unit: AxisUnit
   }
 
   claim every spot: Spot {
-    if succeeds and not result.is_untested and is_checked(result.limits, envelope, spot) {
+    if succeeds and not says_untested(result.flaw) and is_checked(result.limits, envelope, spot) {
       verdict_at(result.limits, envelope, spot) == :passes
     }
   }
@@ -83,7 +81,7 @@ pub fn Export.new(limits: Limits, envelope: Envelope, step: Step, unit: AxisUnit
   // However its sensors are wrong, it charges only where the battery was tested, with the margin.
   claim every reading: Spot {
     every truth: Spot {
-      if succeeds and not result.is_untested and result.may_charge(reading, truth) {
+      if succeeds and not says_untested(result.flaw) and result.may_charge(reading, truth) {
         is_safe(result.limits, envelope, reading, truth)
       }
     }
@@ -98,8 +96,8 @@ pub fn Export.new(limits: Limits, envelope: Envelope, step: Step, unit: AxisUnit
   }
 
   // Lowering currents can do no harm, but moving points can, so that table is checked afresh.
-  is_moved_out = unit == :whole and recheck(stored, envelope) == :untested
-  is_untested = verdict == :untested or is_moved_out
+  file_verdict = if unit == :whole { recheck(stored, envelope) } else { verdict }
+  flaw = flaw_of(project.is_made_up(envelope.measured), verdict, file_verdict)
   prove every spot: Spot { verdict_at(stored, envelope, spot) != :overshoots } by {
     if unit == :whole {
       no_overshoot_hides(stored, envelope, spot)
@@ -110,26 +108,17 @@ pub fn Export.new(limits: Limits, envelope: Envelope, step: Step, unit: AxisUnit
   }
 
   prove every spot: Spot {
-    if not is_untested and is_checked(stored, envelope, spot) {
+    if not says_untested(flaw) and is_checked(stored, envelope, spot) {
       verdict_at(stored, envelope, spot) != :untested
     }
   } by {
     nothing_hides(if unit == :whole { stored } else { limits }, envelope, spot)
   }
 
-  table = Export {
-    limits: stored,
-    step,
-    unit,
-    is_made_up: project.is_made_up(envelope.measured),
-    is_untested,
-    cutoffs,
-    allowances: envelope.allowances,
-  }
-
+  table = Export { limits: stored, step, unit, flaw, cutoffs, allowances: envelope.allowances }
   prove every reading: Spot {
     every truth: Spot {
-      if not is_untested and table.may_charge(reading, truth) {
+      if not says_untested(flaw) and table.may_charge(reading, truth) {
         is_safe(table.limits, envelope, reading, truth)
       }
     }
@@ -167,8 +156,9 @@ pub spec fn Export.is_of(self, limits: Limits, envelope: Envelope) -> Bool {
     and cutoffs_of(envelope) is some(exact)
     and @unit.within(exact) == @cutoffs
     and @allowances == envelope.allowances
-    and @is_made_up == project.is_made_up(envelope.measured)
-    and @is_untested
+    and says_made_up(@flaw) == project.is_made_up(envelope.measured)
+    and says_map_is_untested(@flaw) == any_crossing(limits, envelope, :untested)
+    and says_untested(@flaw)
       == (any_crossing(limits, envelope, :untested)
         or (@unit == :whole and any_crossing(@limits, envelope, :untested)))
 }

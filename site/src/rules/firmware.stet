@@ -74,7 +74,7 @@ fn corner(table: Export) -> Text {
   claim result.contains(units_of(table)) and result.ends_with(stopping_rule(table))
   claim sheet.is_in_steps(result)
 
-  warning = if table.has_passed() { "" } else { "{failure(table)}. " }
+  warning = if table.flaw is some(flaw) { "NOT PASSED: {flaw.in_file}. " } else { "" }
   allowing = if table.allowances.are_zero() { "" } else { "{allowances(table)}. " }
   "{warning}{units_of(table)}. {allowing}{stopping_rule(table)}"
 }
@@ -109,15 +109,6 @@ fn stopping_rule(table: Export) -> Text {
   "Charging must be stopped {place} of {temperatures} and {charges}"
 }
 
-// What both files say of a table that hasn't passed.
-fn failure(table: Export) -> Text {
-  proved require not table.has_passed()
-
-  (made_up, untested) = ("the ceiling is made up", "part of this table has no tested ceiling")
-  if not table.is_untested { return "NOT PASSED: {made_up}" }
-  if table.is_made_up { "NOT PASSED: {made_up} and {untested}" } else { "NOT PASSED: {untested}" }
-}
-
 fn csv_line(label: Str, numbers: [Int]) -> Text {
   proved require not label.has(',') and not label.has('\n')
   claim not result.has('\n') and result.starts_with(label)
@@ -147,10 +138,10 @@ fn write_header(table: Export) -> Text {
   }
 
   lines = rows.map(row => "  \{ {row.map(steps => "{steps}".pad_start(4)).join(", ")} },")
-  verdict = if table.has_passed() {
-    "/* Passed: at or under the tested ceiling across the whole table. */"
+  verdict = if table.flaw is some(flaw) {
+    "#warning \"NOT PASSED: {flaw.in_file}\""
   } else {
-    "#warning \"{failure(table)}\""
+    "/* Passed: at or under the tested ceiling across the whole table. */"
   }
 
   (allowing, ends) = if table.allowances.are_zero() {

@@ -1,8 +1,8 @@
 // Previews and downloads the table for the controller.
 import extra/code_view
-import ../rules/check { Verdict }
 import ../rules/controller { Export, Obstacle, Step }
 import ../rules/firmware { Format }
+import ../rules/flaws { Flaw }
 import ../rules/tenths
 import ../rules/units { AxisUnit }
 import ../state/document
@@ -65,8 +65,8 @@ pub view ExportDialog() {
       }
       if @prepared is some(:ready(table)) {
         <Preview table={table}/>
-        if not table.has_passed() {
-          <AgreementBox table={table} agreement={edit @agreement}/>
+        if table.flaw is some(flaw) {
+          <AgreementBox flaw={flaw} agreement={edit @agreement}/>
         }
       } else if @prepared is some(:refused(obstacle)) {
         <p class="alert danger" role="alert">
@@ -105,26 +105,15 @@ fn explain(obstacle: Obstacle, bound: Str) -> Text {
   }
 }
 
-view AgreementBox(table: Export, edit agreement: Agreement?) {
+view AgreementBox(flaw: Flaw, edit agreement: Agreement?) {
   <label class="alert warning">
     <input
       type="checkbox"
       checked={exporting.is_agreed(@agreement)}
       on.change={@agreement = if checked { exporting.agree() } else { none }}
     />
-    "{reason(table, document.check.verdict)} Export it marked NOT PASSED."
+    "{flaw.on_page} Export it marked NOT PASSED."
   </label>
-}
-
-fn reason(table: Export, verdict: Verdict) -> Str {
-  if table.is_untested and verdict == :passes {
-    if not table.is_made_up { return "Whole axes take the map past the tested range." }
-    return "The ceiling is made up, and whole axes take the map past its range."
-  }
-
-  if not table.is_made_up { return "Part of the map is untested." }
-  if not table.is_untested { return "The ceiling is made up." }
-  "The ceiling is made up, and part of the map is untested."
 }
 
 // This has no Copy button, which would get around the tick box.
