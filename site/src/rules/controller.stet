@@ -1,7 +1,7 @@
 // The table as the controller gets it, in whole steps of current and whole units along its axes.
 import ./allowances { Allowances }
 import ./between { is_checked, no_overshoot_hides, nothing_hides }
-import ./check { Check, Reading, Verdict, any_crossing, verdict_at }
+import ./check { Check, Reading, any_crossing, verdict_at }
 import ./cutoffs { Cutoffs, cutoffs_of }
 import ./envelope { Envelope }
 import ./findings { margin_of }
@@ -12,6 +12,8 @@ import ./project
 import ./promises { is_safe, is_within_errors, passing_is_safe }
 import ./surface { Ceiling, Cell, Current, Limits }
 import ./units { AxisUnit, PointsMerge }
+
+part lemmas/controller
 
 // The controller's smallest change of current, in tenths of an amp.
 pub type Step = Int where 1 <= it <= 1000
@@ -40,21 +42,28 @@ pub type Export {
 
 pub fn Export.has_passed(self) -> Bool { @flaw is none }
 
-pub spec fn is_refused(limits: Limits, envelope: Envelope) -> Bool {
+// The map as it stands rules out any file, whatever the unit and the step.
+pub spec fn is_map_refused(limits: Limits, envelope: Envelope) -> Bool {
   any_crossing(limits, envelope, :overshoots) or cutoffs_of(envelope) is none
 }
 
-// Whole units excuse nothing, and the table and the cut-offs have to be sound once they're rounded.
-pub spec fn is_refused_in(unit: AxisUnit, limits: Limits, envelope: Envelope, step: Step) -> Bool {
-  if unit == :tenths { return is_refused(limits, envelope) }
+// There's no file in this unit and step. Whole units excuse nothing that's wrong with the map, and
+// the table and the cut-offs also have to be sound once they're rounded.
+pub spec fn is_file_refused(
+  unit: AxisUnit,
+  limits: Limits,
+  envelope: Envelope,
+  step: Step,
+) -> Bool {
+  if unit == :tenths { return is_map_refused(limits, envelope) }
   stored = rounded(limits, step, unit) catch PointsMerge(_) { return true }
-  is_refused(limits, envelope)
+  is_map_refused(limits, envelope)
     or any_crossing(stored, envelope, :overshoots)
     or (cutoffs_of(envelope) is some(exact) and unit.within(exact) is none)
 }
 
 pub fn Export.new(limits: Limits, envelope: Envelope, step: Step, unit: AxisUnit) -> Export {
-  claim fails == is_refused_in(unit, limits, envelope, step)
+  claim fails == is_file_refused(unit, limits, envelope, step)
   claim if succeeds {
     result.step == step and result.unit == unit and result.is_of(limits, envelope)
   }
@@ -88,59 +97,29 @@ pub fn Export.new(limits: Limits, envelope: Envelope, step: Step, unit: AxisUnit
   }
 
   exact = cutoffs_of(envelope) else fail Obstacle.no_reading_left
-  verdict = Check(limits, envelope).verdict
-  if verdict == :overshoots { fail Obstacle.overshoots }
+  map_check = Check(limits, envelope)
+  map_verdict = map_check.verdict
+  if map_verdict == :overshoots { fail Obstacle.overshoots }
   cutoffs = unit.within(exact) else fail Obstacle.no_whole_reading_left
   stored = rounded(limits, step, unit) catch PointsMerge(merge) {
     fail Obstacle.points_merge(merge)
   }
 
   // Lowering currents can do no harm, but moving points can, so that table is checked afresh.
-  file_verdict = if unit == :whole { recheck(stored, envelope) } else { verdict }
-  flaw = flaw_of(project.is_made_up(envelope.measured), verdict, file_verdict)
-  prove every spot: Spot { verdict_at(stored, envelope, spot) != :overshoots } by {
-    if unit == :whole {
-      no_overshoot_hides(stored, envelope, spot)
-    } else {
-      no_overshoot_hides(limits, envelope, spot)
-      lowering_adds_no_overshoot(limits, stored, envelope, spot)
-    }
+  file_check = if unit == :whole { Check(stored, envelope) } else { map_check }
+  if file_check.verdict == :overshoots {
+    fail Obstacle.overshoots_once_moved(worst_overshoot(file_check))
   }
 
-  prove every spot: Spot {
-    if not says_untested(flaw) and is_checked(stored, envelope, spot) {
-      verdict_at(stored, envelope, spot) != :untested
-    }
-  } by {
-    nothing_hides(if unit == :whole { stored } else { limits }, envelope, spot)
-  }
-
+  flaw = flaw_of(project.is_made_up(envelope.measured), map_verdict, file_check.verdict)
   table = Export { limits: stored, step, unit, flaw, cutoffs, allowances: envelope.allowances }
-  prove every reading: Spot {
-    every truth: Spot {
-      if not says_untested(flaw) and table.may_charge(reading, truth) {
-        is_safe(table.limits, envelope, reading, truth)
-      }
-    }
-  } by {
-    passing_is_safe(table.limits, envelope, exact, reading, truth)
-  }
-
+  proof file_is_safe(limits, envelope, table)
   table
 }
 
-// The verdict on a table whose points were moved, which is refused if it overshoots.
-fn recheck(moved: Limits, envelope: Envelope) -> Verdict {
-  claim fails == any_crossing(moved, envelope, :overshoots)
-  claim if succeeds {
-    (result == :untested) == any_crossing(moved, envelope, :untested)
-  }
-
-  found = Check(moved, envelope)
-  if found.verdict != :overshoots { return found.verdict }
-  worst = found.overshoots().min_by(reading => margin_of(reading) else panic("it's over something"))
+fn worst_overshoot(check: Check) -> Reading {
+  check.overshoots().min_by(reading => margin_of(reading) else panic("it's over something"))
     else panic("some crossing overshoots")
-  fail Obstacle.overshoots_once_moved(worst)
 }
 
 // The number that the controller stores for a cell.

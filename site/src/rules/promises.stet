@@ -5,7 +5,7 @@ import ./between {
   fits_wherever_it_is, is_checked, no_overshoot_hides, nothing_hides, order_is_passed_on,
 }
 import ./check { any_crossing, verdict_at }
-import ./controller { Step, is_refused, is_refused_in, rounded }
+import ./controller { Step, is_map_refused, is_file_refused, rounded }
 import ./cutoffs { Cutoffs, cutoffs_of }
 import ./envelope { Envelope, no_spot_is_missed }
 import ./grid { Spot }
@@ -175,7 +175,7 @@ pub proof fn raising_excuses_nothing(limits: Limits, before: Envelope, after: En
   require is_raised(before, after)
   claim if passes(limits, after) { passes(limits, before) }
   claim if any_crossing(limits, before, :overshoots) { any_crossing(limits, after, :overshoots) }
-  claim if is_refused(limits, before) { is_refused(limits, after) }
+  claim if is_map_refused(limits, before) { is_map_refused(limits, after) }
 
   if not any_crossing(limits, after, :overshoots) {
     prove every spot: Spot { verdict_at(limits, before, spot) != :overshoots } by {
@@ -202,8 +202,8 @@ pub proof fn raising_lets_out_no_file(
   step: Step,
   unit: AxisUnit,
 ) {
-  require is_raised(before, after) and is_refused_in(unit, limits, before, step)
-  claim is_refused_in(unit, limits, after, step)
+  require is_raised(before, after) and is_file_refused(unit, limits, before, step)
+  claim is_file_refused(unit, limits, after, step)
 
   raising_excuses_nothing(limits, before, after)
   if not unit.merges(limits.temperatures) and not unit.merges(limits.charges) {

@@ -1,6 +1,6 @@
 // Downloads the table for the controller, if the check and the person allow it.
 import ../rules/check { any_crossing }
-import ../rules/controller { Export, Obstacle, Step, is_refused_in }
+import ../rules/controller { Export, Obstacle, Step, is_file_refused }
 import ../rules/cutoffs { cutoffs_of }
 import ../rules/edges { Overrun, overruns_of, warns_of_all }
 import ../rules/firmware { Format }
@@ -26,7 +26,7 @@ pub fn is_agreed(agreement: Agreement?) -> Bool { agreement?.project == document
 pub type Prepared = ready(Export) | refused(Obstacle)
 
 pub fn prepare(project: Project, step: Step, unit: AxisUnit) -> Prepared {
-  claim (result is :refused(_)) == is_refused_in(unit, project.limits, project.envelope(), step)
+  claim (result is :refused(_)) == is_file_refused(unit, project.limits, project.envelope(), step)
   claim if result is :ready(table) {
     table.step == step and table.unit == unit and table.is_of(project.limits, project.envelope())
   }
