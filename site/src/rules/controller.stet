@@ -20,6 +20,7 @@ pub type Step = Int where 1 <= it <= 1000
 
 // Why there's no export. The last three come of rounding to whole units.
 pub type Obstacle =
+  | invalid_step
   | overshoots
   | no_reading_left
   | no_whole_reading_left

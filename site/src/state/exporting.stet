@@ -25,7 +25,7 @@ pub fn is_agreed(agreement: Agreement?) -> Bool { agreement?.project == document
 
 pub type Prepared = ready(Export) | refused(Obstacle)
 
-pub fn prepare(project: Project, step: Step, unit: AxisUnit) -> Prepared {
+fn prepare(project: Project, step: Step, unit: AxisUnit) -> Prepared {
   claim (result is :refused(_)) == is_file_refused(unit, project.limits, project.envelope(), step)
   claim if result is :ready(table) {
     table.step == step and table.unit == unit and table.is_of(project.limits, project.envelope())
@@ -36,21 +36,26 @@ pub fn prepare(project: Project, step: Step, unit: AxisUnit) -> Prepared {
   }
 }
 
+// What the dialog has to offer. `step` is none while what's typed isn't one. That comes before an
+// overshoot, but after cut-offs that meet.
+pub fn offer_for(step: Step?, unit: AxisUnit) -> Prepared {
+  if step is some(valid) { return prepare(document.current, valid, unit) }
+  :refused(if document.cutoffs is none { :no_reading_left } else { :invalid_step })
+}
+
 // What the export says is still allowed at the cut-offs, by the file or else by the map.
 pub data Note { overruns: List<Overrun>, is_of_file: Bool }
 
-pub fn note_for(prepared: Prepared?) -> Note {
+pub fn note_for(prepared: Prepared) -> Note {
   // She goes by this when she tells the firmware's author whether a stop is needed.
-  claim if prepared is some(:ready(table))
+  claim if prepared is :ready(table)
       and table.unit == :whole
       and document.check.verdict == :passes {
     warns_of_all(result.overruns, table.limits, table.cutoffs)
   }
 
   // Whole moves the points and the cut-offs, so its file can allow more there than the map does.
-  if prepared is some(:ready(table))
-      and table.unit == :whole
-      and document.check.verdict == :passes {
+  if prepared is :ready(table) and table.unit == :whole and document.check.verdict == :passes {
     return Note { overruns: overruns_of(table.limits, table.cutoffs), is_of_file: true }
   }
 

@@ -10,8 +10,6 @@ import ../state/exporting { Agreement }
 import ./forms { CancelButton, Modal }
 import ./words
 
-const nothing_to_export = "{words.no_reading_left} There's nothing to export."
-
 var format = Format.csv
 
 pub view ExportDialog() {
@@ -19,9 +17,9 @@ pub view ExportDialog() {
   var unit = document.current.axis_unit
   var agreement: Agreement? = none
   live step = read_step(@step_text)
-  live prepared = @step.map(step => exporting.prepare(document.current, step, @unit))
+  live prepared = exporting.offer_for(@step, @unit)
   live note = exporting.note_for(@prepared)
-  live is_ready = @prepared is some(:ready(table)) and exporting.is_ready(table, @agreement)
+  live is_ready = @prepared is :ready(table) and exporting.is_ready(table, @agreement)
 
   <Modal title="Export for the controller" is_wide>
     <form on.submit={exporting.download(@step else return, @unit, @format, @agreement)}>
@@ -63,20 +61,13 @@ pub view ExportDialog() {
           }
         </p>
       }
-      if @prepared is some(:ready(table)) {
-        <Preview table={table}/>
-        if table.flaw is some(flaw) {
-          <AgreementBox flaw={flaw} agreement={edit @agreement}/>
+      match @prepared {
+        :ready(table) => {
+          <Preview table={table}/>
+          if table.flaw is some(flaw) { <AgreementBox flaw={flaw} agreement={edit @agreement}/> }
         }
-      } else if @prepared is some(:refused(obstacle)) {
-        <p class="alert danger" role="alert">
+        :refused(obstacle) => <p class="alert danger" role="alert">
           {explain(obstacle, document.current.allowances.bound_name())}
-        </p>
-      } else if document.cutoffs is none {
-        <p class="alert danger" role="alert">{nothing_to_export}</p>
-      } else {
-        <p class="alert danger" role="alert">
-          "The step has to be from 0.1 to 100 A, in tenths of an amp."
         </p>
       }
       <footer>
@@ -90,7 +81,8 @@ pub view ExportDialog() {
 // `bound` is what the page calls the current that a map has to stay under.
 fn explain(obstacle: Obstacle, bound: Str) -> Text {
   match obstacle {
-    :no_reading_left => nothing_to_export
+    :invalid_step => "The step has to be from 0.1 to 100 A, in tenths of an amp."
+    :no_reading_left => "{words.no_reading_left} There's nothing to export."
     :overshoots => "A map that overshoots the {bound} can't be exported. "
       + "To lower it just enough, select all of it and press F."
     :no_whole_reading_left => "Rounded inward to whole numbers, two cut-offs meet or cross, "
