@@ -66,6 +66,13 @@ pub fn is_made_up(ceiling: Ceiling) -> Bool {
 
 pub fn Project.envelope(self) -> Envelope { Envelope(@ceiling, @allowances) }
 
+// The step and the axis unit belong to her controller and not to the map.
+pub fn Project.with_controller_of(self, other: Project) -> Project {
+  claim result.limits == @limits and result.ceiling == @ceiling
+
+  Project { ..self, step: other.step, axis_unit: other.axis_unit }
+}
+
 pub fn Project.axis(self, layer: Layer, side: Side) -> read Axis {
   if layer == :limits { @limits.axis(side) } else { @ceiling.axis(side) }
 }
@@ -82,9 +89,16 @@ pub spec fn Project.differs_only_in(self, layer: Layer, next: Project) -> Bool {
   }
 }
 
+// What's asked of any edit: it keeps the locked cells, the measurements and the allowances.
+pub spec fn Project.allows_edit(self, next: Project, shown: Layer) -> Bool {
+  keeps_locked_cells(@limits, next.limits)
+    and @respects_ceiling(next, shown)
+    and next.allowances == @allowances
+}
+
 // An edit changes the ceiling only while that's shown, and then changes nothing else. If it changes
 // the ceiling's axes, it leaves no spot tested that wasn't, or with another ceiling.
-pub spec fn Project.respects_ceiling(self, next: Project, shown: Layer) -> Bool {
+spec fn Project.respects_ceiling(self, next: Project, shown: Layer) -> Bool {
   has_same_axes =
     next.ceiling.temperatures == @ceiling.temperatures and next.ceiling.charges == @ceiling.charges
   next.ceiling == @ceiling

@@ -4,16 +4,13 @@ import ../rules/edits
 import ../rules/entry { refuse }
 import ../rules/grid { Range }
 import ../rules/project { Layer, Project }
-import ../rules/resample { keeps_locked_cells }
 import ./document
 import ./news
 import ./selection
 
 // Commits a change to a range's currents, and tells how many cells it reached.
 pub fn apply(verb: Str, layer: Layer, range: Range, next: Project) {
-  proved require keeps_locked_cells(document.current.limits, next.limits)
-  proved require document.current.respects_ceiling(next, selection.layer)
-  proved require next.allowances == document.current.allowances
+  proved require document.current.allows_edit(next, selection.layer)
 
   changed = document.current.count_changes(next, layer)
   locked = if layer == :limits { edits.count_locked(next.limits, range) } else { 0 }

@@ -12,7 +12,8 @@ import ../rules/edits
 import ../rules/findings { findings_of }
 import ../rules/grid { Range }
 import ../rules/project { Layer, Project, is_made_up, sample }
-import ../rules/resample { keeps_locked_cells, keeps_locked_currents, locks_are_passed_on }
+import ../rules/resample { locks_are_passed_on }
+import ../rules/saves { Change }
 import ../rules/units { AxisUnit }
 import ./dialogs
 import ./dragging
@@ -36,7 +37,7 @@ pub live overruns = if @check.verdict == :passes and @cutoffs is some(cutoffs) {
 }
 
 pub live is_unreadable = @saved.is_unreadable
-pub live is_sample = @saved.value == with_saved_controller(sample())
+pub live is_sample = @saved.value == sample().with_controller_of(@saved.value)
 pub live has_made_up_ceiling = is_made_up(@saved.value.ceiling)
 pub live can_undo = @history.can_undo()
 pub live can_redo = @history.can_redo()
@@ -48,28 +49,25 @@ task hold_unsaved_work {
 }
 
 // Saves an edit as one step for Undo. Returns false if it's no different, or if this tab was behind
-// another. Every caller has to prove that its edit keeps the locked cells, the measurements and the
-// allowances.
+// another.
 pub fn commit(next: Project) -> ignorable Bool {
-  proved require keeps_locked_cells(@current.limits, next.limits)
-  proved require @current.respects_ceiling(next, selection.layer)
-  proved require next.allowances == @current.allowances
+  proved require @current.allows_edit(next, selection.layer)
 
   // These differ during a drag. They're read here since a proof step can't read a var itself.
   (was, shown) = (@saved.value, @current)
   proof locks_are_passed_on(was.limits, shown.limits, next.limits)
-  save_step(next, :kept, may_change_ceiling: selection.layer == :ceiling)
+  save_step(:edited(selection.layer), next)
 }
 
 // This is the only edit that takes a lock off, and even it leaves a locked cell's current alone.
 pub fn set_locks(range: Range, is_locked: Bool) -> Bool {
   limits = edits.with_locks(@current.limits, range, is_locked)
-  save_step(Project { ..@current, limits }, :may_be_unlocked)
+  save_step(:locks, Project { ..@current, limits })
 }
 
 // This is the only edit that changes the allowances, and it changes nothing else.
 pub fn set_allowances(allowances: Allowances) -> Bool {
-  save_step(Project { ..@saved.value, allowances }, :kept, may_change_allowances: true)
+  save_step(:allowances, Project { ..@saved.value, allowances })
 }
 
 // Saves a table that she opened in place of this one, whatever was locked or measured in it.
@@ -78,81 +76,46 @@ pub fn replace_table(layer: Layer, next: Project) -> Bool {
 
   (was, shown) = (@saved.value, @current)
   prove shown.ceiling == was.ceiling  // A drag moves only the map's points.
-  match layer {
-    :limits => save_step(next, :may_be_replaced)
-    :ceiling => save_step(next, :kept, may_change_ceiling: true)
-  }
+  save_step(:opened(layer), next)
 }
 
 pub fn start_over() -> Bool {
-  next = Project { ..sample(), allowances: @saved.value.allowances }
-  save_step(next, :may_be_replaced, may_change_ceiling: true)
+  save_step(:sample, Project { ..sample(), allowances: @saved.value.allowances })
 }
 
-// What a step may do to the locked cells that are saved.
-type Locks = kept | may_be_unlocked | may_be_replaced
+fn save_step(change: Change, next: Project) -> Bool {
+  proved require change is not :history | :controller
+  proved require change.allows(@saved.value, next.with_controller_of(@saved.value))
 
-fn save_step(
-  next: Project,
-  locks: Locks,
-  may_change_ceiling: Bool = false,
-  may_change_allowances: Bool = false,
-) -> Bool {
-  proved require if may_change_allowances {
-    next == Project { ..@saved.value, allowances: next.allowances }
-  } else {
-    next.allowances == @saved.value.allowances
-  }
-
-  proved require may_change_ceiling or next.ceiling == @saved.value.ceiling
-  proved require match locks {
-    :kept => keeps_locked_cells(@saved.value.limits, next.limits)
-    :may_be_unlocked => keeps_locked_currents(@saved.value.limits, next.limits)
-    :may_be_replaced => true
-  }
-
+  (before, after) = (copy @saved.value, next.with_controller_of(@saved.value))
+  is_saved = after != before and write(change, after)
+  if is_saved { @history.record(before) }
   dragging.cancel()
-  (before, after) = (copy @saved.value, with_saved_controller(next))
-  if after == before or not write(after) { return false }
-  @history.record(before)
-  true
+  is_saved
 }
 
 pub fn go_back() -> Bool {
   dragging.cancel()
   var project = copy @saved.value
-  @history.undo(edit project) and write(with_saved_controller(project))
+  @history.undo(edit project) and write(:history, project.with_controller_of(@saved.value))
 }
 
 pub fn go_forward() -> Bool {
   dragging.cancel()
   var project = copy @saved.value
-  @history.redo(edit project) and write(with_saved_controller(project))
+  @history.redo(edit project) and write(:history, project.with_controller_of(@saved.value))
 }
 
-// The step and the axis unit belong to her controller and not to the map, so this is all that
-// changes them. It isn't an edit, and Undo passes over it.
+// This is all that changes the step and the axis unit. It isn't an edit, and Undo passes over it.
 pub fn set_controller(step: Step, axis_unit: AxisUnit) {
   next = Project { ..@saved.value, step, axis_unit }
-  if next != @saved.value { _ = write(next, is_export: true) }
-}
-
-fn with_saved_controller(project: Project) -> Project {
-  claim result.limits == project.limits and result.ceiling == project.ceiling
-
-  Project { ..project, step: @saved.value.step, axis_unit: @saved.value.axis_unit }
+  if next != @saved.value { _ = write(:controller, next) }
 }
 
 // A tab that was frozen may have missed another's save. It then takes that project in place of
 // erasing it, and returns false.
-fn write(next: Project, is_export: Bool = false) -> Bool {
-  // The step and the axis unit say what the numbers in her files mean, so only an export changes
-  // them, and it changes nothing else.
-  proved require if is_export {
-    next == Project { ..@saved.value, step: next.step, axis_unit: next.axis_unit }
-  } else {
-    next.step == @saved.value.step and next.axis_unit == @saved.value.axis_unit
-  }
+fn write(change: Change, next: Project) -> Bool {
+  proved require change.allows(@saved.value, next)
 
   known = copy @saved.value
   is_written = @saved.change(stored => {

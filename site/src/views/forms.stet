@@ -5,7 +5,6 @@ import ../rules/check { Check }
 import ../rules/cutoffs { cutoffs_of }
 import ../rules/findings { findings_of }
 import ../rules/project { Project }
-import ../rules/resample { keeps_locked_cells }
 import ../state/dialogs
 import ../state/document
 import ../state/news
@@ -48,11 +47,7 @@ pub view Outcome(proposal: Proposal) {
 
 // Makes the change and closes the dialog, unless it was refused.
 pub fn accept(proposal: Proposal, message: Str) {
-  proved require if proposal is :ready(next) {
-    keeps_locked_cells(document.current.limits, next.limits)
-      and document.current.respects_ceiling(next, selection.layer)
-      and next.allowances == document.current.allowances
-  }
+  proved require if proposal is :ready(next) { document.current.allows_edit(next, selection.layer) }
 
   :ready(project) = proposal else return
   news.tell(if document.commit(project) { message } else { "Nothing changed." })
