@@ -14,14 +14,10 @@ pub fn apply(verb: Str, layer: Layer, range: Range, next: Project) {
 
   changed = document.current.count_changes(next, layer)
   locked = if layer == :limits { edits.count_locked(next.limits, range) } else { 0 }
-  done = if document.commit(next) and changed > 0 {
-    "{verb} {changed.with_noun("cell", "cells")}."
-  } else {
-    "Nothing changed."
+  news.report(document.commit(next) and changed > 0, "{verb} {changed.with_noun("cell", "cells")}.")
+  if locked > 0 {
+    news.add("{locked.with_noun("locked cell was", "locked cells were")} left alone.")
   }
-
-  spared = " {locked.with_noun("locked cell was", "locked cells were")} left alone."
-  news.tell(if locked > 0 { done + spared } else { done })
 }
 
 pub fn fill(layer: Layer, range: Range, text: Str) {
@@ -76,7 +72,7 @@ pub fn redo() { travel("Redone.", () => document.go_forward()) }
 // Shows the table that a step of history changed, so that nothing changes out of sight.
 fn travel(message: Str, step: fn() -> Bool) {
   before = copy document.current
-  if not step() { return news.tell("Nothing changed.") }
+  if not step() { return news.report_no_change() }
   if document.current.limits != before.limits {
     selection.show(:limits)
   } else if document.current.ceiling != before.ceiling {

@@ -48,7 +48,7 @@ pub fn restore_sample() {
 
 fn show_outcome(has_changed: Bool, layer: Layer, message: Str) {
   dialogs.close()
-  news.tell(if has_changed { "{message} Undo takes that back." } else { "Nothing changed." })
+  news.report(has_changed, "{message} Undo takes that back.")
   selection.start_in(layer)
 }
 

@@ -47,16 +47,15 @@ pub fn blend(how: Blend) {
 
 pub fn toggle_locks() {
   is_locking = not @is_all_locked
-  if not document.set_locks(selection.range, is_locking) { return news.tell("Nothing changed.") }
-  news.tell(
-    "{if is_locking { "Locked" } else { "Unlocked" }} {selection.size.with_noun("cell", "cells")}."
-  )
+  verb = if is_locking { "Locked" } else { "Unlocked" }
+  has_changed = document.set_locks(selection.range, is_locking)
+  news.report(has_changed, "{verb} {selection.size.with_noun("cell", "cells")}.")
 }
 
 pub fn fit_under_ceiling() {
   apply("Lowered", fit.lowered(@limits, document.envelope, selection.range))
   if document.check.verdict == :overshoots {
-    news.tell("{news.text} What still overshoots needs cells that are locked or not selected.")
+    news.add("What still overshoots needs cells that are locked or not selected.")
   }
 }
 
@@ -64,9 +63,8 @@ pub fn raise_to_ceiling() {
   next = fit.raised(@limits, document.envelope, selection.range)
   if next == @limits {
     bound = document.current.allowances.bound_name()
-    return news.tell(
-      "Nothing changed. These cells are at the {bound}, locked, or beside a place that doesn't pass."
-    )
+    news.report_no_change()
+    return news.add("These cells are at the {bound}, locked, or beside a place that doesn't pass.")
   }
 
   apply("Raised", next)

@@ -16,8 +16,7 @@ pub view AllowancesDialog() {
 
   fn submit() {
     :ready(next) = @proposal else return
-    has_changed = document.set_allowances(next.allowances)
-    news.tell(if has_changed { "Set the allowances." } else { "Nothing changed." })
+    news.report(document.set_allowances(next.allowances), "Set the allowances.")
     dialogs.close()
   }
 

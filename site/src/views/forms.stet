@@ -50,7 +50,7 @@ pub fn accept(proposal: Proposal, message: Str) {
   proved require if proposal is :ready(next) { document.current.allows_edit(next, selection.layer) }
 
   :ready(project) = proposal else return
-  news.tell(if document.commit(project) { message } else { "Nothing changed." })
+  news.report(document.commit(project), message)
   dialogs.close()
 }
 
