@@ -1,15 +1,11 @@
-// The project, which is saved in the browser, and all that's worked out from it.
+// The project, which is saved in the browser, and its history for Undo.
 import router
 import storage
 import extra/undo
 import widgets/toasts
 import ../rules/allowances { Allowances }
-import ../rules/check { Check }
 import ../rules/controller { Step }
-import ../rules/cutoffs { cutoffs_of }
-import ../rules/edges { overruns_of }
 import ../rules/edits
-import ../rules/findings { findings_of }
 import ../rules/grid { Range }
 import ../rules/project { Layer, Project, is_made_up, sample }
 import ../rules/resample { locks_are_passed_on }
@@ -25,16 +21,6 @@ var history = undo.History<Project>.new(max_steps: 200)
 
 // While a point is being dragged, this is the project as it would be if it were let go.
 pub live current = dragging.drag?.applied_to(@saved.value) else @saved.value
-pub live envelope = @current.envelope()
-pub live check = Check(@current.limits, @envelope)
-pub live findings = findings_of(@check, @current.limits, @current.slack)
-pub live cutoffs = cutoffs_of(@envelope)
-
-pub live overruns = if @check.verdict == :passes and @cutoffs is some(cutoffs) {
-  overruns_of(@current.limits, cutoffs)
-} else {
-  []
-}
 
 pub live is_unreadable = @saved.is_unreadable
 pub live is_sample = @saved.value == sample().with_controller_of(@saved.value)

@@ -3,6 +3,7 @@ import ../rules/entry { Refusal }
 import ../rules/grid { Side, Spot }
 import ../rules/project { Project }
 import ../rules/resample { keeps_locked_cells }
+import ./analysis
 import ./document
 import ./news
 import ./selection
@@ -34,7 +35,7 @@ pub var drag: Drag? = none
 
 pub fn grab(side: Side, index: Size) {
   selection.show(:limits)
-  extent = (document.check.first_spot(), document.check.last_spot())
+  extent = (analysis.check.first_spot(), analysis.check.last_spot())
   project = document.current
   @drag = Drag { side, index, extent, before: project, after: project }
 }

@@ -6,6 +6,7 @@ import ../rules/edges { Overrun, overruns_of, warns_of_all }
 import ../rules/firmware { Format }
 import ../rules/project { Project, is_made_up }
 import ../rules/units { AxisUnit }
+import ./analysis
 import ./dialogs
 import ./document
 import ./files
@@ -40,7 +41,7 @@ fn prepare(project: Project, step: Step, unit: AxisUnit) -> Prepared {
 // overshoot, but after cut-offs that meet.
 pub fn offer_for(step: Step?, unit: AxisUnit) -> Prepared {
   if step is some(valid) { return prepare(document.current, valid, unit) }
-  :refused(if document.cutoffs is none { :no_reading_left } else { :invalid_step })
+  :refused(if analysis.cutoffs is none { :no_reading_left } else { :invalid_step })
 }
 
 // What the export says is still allowed at the cut-offs, by the file or else by the map.
@@ -50,16 +51,16 @@ pub fn note_for(prepared: Prepared) -> Note {
   // She goes by this when she tells the firmware's author whether a stop is needed.
   claim if prepared is :ready(table)
       and table.unit == :whole
-      and document.check.verdict == :passes {
+      and analysis.check.verdict == :passes {
     warns_of_all(result.overruns, table.limits, table.cutoffs)
   }
 
   // Whole moves the points and the cut-offs, so its file can allow more there than the map does.
-  if prepared is :ready(table) and table.unit == :whole and document.check.verdict == :passes {
+  if prepared is :ready(table) and table.unit == :whole and analysis.check.verdict == :passes {
     return Note { overruns: overruns_of(table.limits, table.cutoffs), is_of_file: true }
   }
 
-  Note { overruns: document.overruns, is_of_file: false }
+  Note { overruns: analysis.overruns, is_of_file: false }
 }
 
 pub fn is_ready(table: Export, agreement: Agreement?) -> Bool {

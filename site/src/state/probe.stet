@@ -2,13 +2,14 @@
 import ../rules/check { reading_at }
 import ../rules/findings { Finding }
 import ../rules/grid { Spot }
+import ./analysis
 import ./document
 import ./selection
 
 var hovered: Spot? = none
 
 pub live spot = @hovered else selection.spot
-pub live reading = reading_at(document.current.limits, document.envelope, @spot)
+pub live reading = reading_at(document.current.limits, analysis.envelope, @spot)
 
 pub fn hover(over: Spot?) { @hovered = over }
 

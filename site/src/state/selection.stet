@@ -3,6 +3,7 @@
 import extra/data_table/cells { Block, Cell, Move }
 import ../rules/grid { Range, Spot }
 import ../rules/project { Layer }
+import ./analysis
 import ./document
 import ./dragging
 
@@ -24,7 +25,7 @@ pub live cursor = within(@end, @last)
 pub live range = range_between(within(@start, @last), @cursor)
 pub live size = @range.height() * @range.width()
 
-pub live spot = if @pinned is some(spot) and document.check.covers(spot) {
+pub live spot = if @pinned is some(spot) and analysis.check.covers(spot) {
   spot
 } else {
   @texts.spot(@cursor.line, @cursor.column)

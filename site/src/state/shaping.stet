@@ -4,6 +4,7 @@ import ../rules/fit
 import ../rules/project { Project }
 import ../rules/resample { keeps_locked_cells }
 import ../rules/surface { Limits }
+import ./analysis
 import ./changes
 import ./document
 import ./news
@@ -53,14 +54,14 @@ pub fn toggle_locks() {
 }
 
 pub fn fit_under_ceiling() {
-  apply("Lowered", fit.lowered(@limits, document.envelope, selection.range))
-  if document.check.verdict == :overshoots {
+  apply("Lowered", fit.lowered(@limits, analysis.envelope, selection.range))
+  if analysis.check.verdict == :overshoots {
     news.add("What still overshoots needs cells that are locked or not selected.")
   }
 }
 
 pub fn raise_to_ceiling() {
-  next = fit.raised(@limits, document.envelope, selection.range)
+  next = fit.raised(@limits, analysis.envelope, selection.range)
   if next == @limits {
     bound = document.current.allowances.bound_name()
     news.report_no_change()

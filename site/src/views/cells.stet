@@ -6,6 +6,7 @@ import ../rules/grid { Side }
 import ../rules/marks { Mark, marks_of }
 import ../rules/project { Layer }
 import ../rules/tenths
+import ../state/analysis
 import ../state/document
 import ../state/gestures
 import ../state/keys
@@ -14,10 +15,10 @@ import ../state/selection
 import ../state/typing
 import ./words
 
-live marks = marks_of(document.check, selection.texts.temperatures, selection.texts.charges)
+live marks = marks_of(analysis.check, selection.texts.temperatures, selection.texts.charges)
 
 // Both tables are shaded on one scale.
-live highest = document.check.highest()
+live highest = analysis.check.highest()
 
 pub view CellTable() {
   <div id="cells" class="cells">
@@ -73,7 +74,7 @@ view Heading(side: Side, index: Size) {
 
 view TableCell(row: Size, column: Size, text: Str) {
   live reading =
-    reading_at(document.current.limits, document.envelope, selection.texts.spot(row, column))
+    reading_at(document.current.limits, analysis.envelope, selection.texts.spot(row, column))
   live kind = kind_of(@reading, document.current.slack)
   live is_cursor = selection.is_cursor(row, column)
   live is_selected = selection.range.has(row, column)

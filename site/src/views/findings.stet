@@ -2,6 +2,7 @@
 import fields
 import extra/data_table
 import ../rules/findings { Finding, Slack }
+import ../state/analysis
 import ../state/commands { Command }
 import ../state/document
 import ../state/requests
@@ -14,7 +15,7 @@ const slacks: List<Slack> = [5, 10, 20, 30, 50]
 
 pub view Findings() {
   live lines =
-    List.filled_by(document.findings.size, index => line_of(index, document.findings[index]))
+    List.filled_by(analysis.findings.size, index => line_of(index, analysis.findings[index]))
   live columns = [
     data_table.column("kind", "Finding", sortable: false),
     data_table.column("place", "Where", sortable: false),
@@ -47,12 +48,12 @@ pub view Findings() {
       </data_table.Table>
       if @table.page_count > 1 { <data_table.Footer table={@table}/> }
     }
-    <p class="coverage">{words.coverage(document.check)}</p>
+    <p class="coverage">{words.coverage(analysis.check)}</p>
   </section>
 }
 
 view FindingCell(line: Line, field: Str) {
-  finding = document.findings.get(line.index) else return
+  finding = analysis.findings.get(line.index) else return
 
   match field {
     "kind" => <span class="kind" data-kind={finding.kind}>{line.kind}</span>

@@ -2,6 +2,7 @@
 import ../drawing/regions { Region, outline, tiles_of }
 import ../drawing/scale { Scale }
 import ../rules/grid { Spot }
+import ../state/analysis
 import ../state/document
 import ../state/probe
 import ../state/requests
@@ -17,7 +18,7 @@ live limits = document.current.limits
 live ceiling = document.current.ceiling
 live x = margin_frame.x
 live y = margin_frame.y
-live tiles = tiles_of(@limits, document.envelope, document.check, @x, @y)
+live tiles = tiles_of(@limits, analysis.envelope, analysis.check, @x, @y)
 
 pub view MarginMap() {
   <svg
@@ -66,7 +67,7 @@ fn lines(temperatures: [Int], charges: [Int], across: Scale, down: Scale) -> Tex
 
 // An overshoot can be too thin to see as an area, so its crossings are marked too.
 view Overshoots() {
-  for reading in document.check.overshoots() key (reading.spot.temperature, reading.spot.charge) {
+  for reading in analysis.check.overshoots() key (reading.spot.temperature, reading.spot.charge) {
     <Diamond x={@x.at(reading.spot.charge)} y={@y.at(reading.spot.temperature)}/>
   }
 }

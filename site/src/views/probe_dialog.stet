@@ -3,8 +3,8 @@ import browser
 import ../rules/check { Check }
 import ../rules/grid { Side, Spot }
 import ../rules/tenths
+import ../state/analysis
 import ../state/dialogs
-import ../state/document
 import ../state/probe
 import ../state/requests
 import ./forms { CancelButton, Modal, select_all }
@@ -13,7 +13,7 @@ import ./words
 pub view ProbeDialog() {
   var temperature = tenths.short(probe.spot.temperature)
   var charge = tenths.short(probe.spot.charge)
-  live spot = read_spot(document.check, @temperature, @charge)
+  live spot = read_spot(analysis.check, @temperature, @charge)
 
   fn submit() {
     requests.pin(@spot else return)
@@ -33,7 +33,7 @@ pub view ProbeDialog() {
       </label>
       <label>"Charge in %" <input autocomplete="off" value={edit @charge}/></label>
       <small class="muted">
-        "Anywhere in {words.region(document.check.first_spot(), document.check.last_spot())}, to a tenth."
+        "Anywhere in {words.region(analysis.check.first_spot(), analysis.check.last_spot())}, to a tenth."
       </small>
       <footer>
         <CancelButton/>

@@ -3,6 +3,7 @@ import ../drawing/relief { Camera }
 import ../drawing/scale { line, polygon }
 import ../rules/grid { Spot }
 import ../rules/surface { limit_at }
+import ../state/analysis
 import ../state/document
 import ../state/probe
 import ./shapes { Diamond }
@@ -10,7 +11,7 @@ import ./shapes { Diamond }
 var degrees = 35
 var is_turning = false
 
-live camera = Camera(document.check, @degrees)
+live camera = Camera(analysis.check, @degrees)
 
 pub view Relief() {
   <svg
@@ -40,7 +41,7 @@ pub view TurnSlider() {
 }
 
 view Floor() {
-  (first, last) = (document.check.first_spot(), document.check.last_spot())
+  (first, last) = (analysis.check.first_spot(), analysis.check.last_spot())
   corners = [
     first,
     Spot { ..first, charge: last.charge },
@@ -58,7 +59,7 @@ view Floor() {
 }
 
 view Facets() {
-  for index, facet in relief.facets(document.current, document.check, @camera) key index {
+  for index, facet in relief.facets(document.current, analysis.check, @camera) key index {
     <path class="facet" d={facet.surface} style.--height={facet.height}/>
     if not facet.is_tested { <path class="untested" d={facet.surface}/> }
     if not facet.unused.is_empty() { <path class="unused" d={facet.unused}/> }
@@ -69,7 +70,7 @@ view Facets() {
 
 // These show through the surface, so that an overshoot can't hide behind it.
 view Markers() {
-  for reading in document.check.overshoots() key (reading.spot.temperature, reading.spot.charge) {
+  for reading in analysis.check.overshoots() key (reading.spot.temperature, reading.spot.charge) {
     (x, y) = @camera.place(reading.spot, reading.limit.approximate())
     <Diamond x={x} y={y}/>
   }

@@ -3,6 +3,7 @@ import ../drawing/scale
 import ../drawing/slice { slice_through }
 import ../rules/grid { Side }
 import ../rules/tenths
+import ../state/analysis
 import ../state/document
 import ../state/probe
 import ./shapes { Diamond }
@@ -46,7 +47,7 @@ pub view Slices() {
 
 view Chart(side: Side, caption: Str) {
   live slice =
-    slice_through(document.current.limits, document.envelope, document.check, side, probe.spot)
+    slice_through(document.current.limits, analysis.envelope, analysis.check, side, probe.spot)
   live ticks = scale.ticks_up_to(@slice.highest())
   live x = scale.across(@slice.points(), left, right)
   live y = scale.across(@ticks, bottom, top)

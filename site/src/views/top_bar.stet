@@ -1,4 +1,5 @@
 import icons { Icon }
+import ../state/analysis
 import ../state/document
 import ../state/requests
 import ./toolbar { IconCommand }
@@ -7,22 +8,22 @@ import ./words
 pub view TopBar() {
   <header>
     <h1><Icon name={icons.battery_charging}/>"Battery Current Limit Map"</h1>
-    <p class="verdict" role="status" data-verdict={document.check.verdict}>
+    <p class="verdict" role="status" data-verdict={analysis.check.verdict}>
       <Icon
         name={
-          if document.check.verdict == :passes { icons.shield_check } else { icons.shield_alert }
+          if analysis.check.verdict == :passes { icons.shield_check } else { icons.shield_alert }
         }
       />
-      {words.verdict(document.check, document.findings)}
+      {words.verdict(analysis.check, analysis.findings)}
     </p>
     if document.has_made_up_ceiling { <p class="made-up">"against a made-up ceiling"</p> }
     <div class="terms">
       if not document.current.allowances.are_zero() {
         <p class="allowances">{words.allowing(document.current.allowances)}</p>
       }
-      if document.cutoffs is none { <p class="beyond closed">{words.no_reading_left}</p> }
-      if not document.overruns.is_empty() {
-        <p class="beyond">{words.overruns(document.overruns, document.current.allowances)}</p>
+      if analysis.cutoffs is none { <p class="beyond closed">{words.no_reading_left}</p> }
+      if not analysis.overruns.is_empty() {
+        <p class="beyond">{words.overruns(analysis.overruns, document.current.allowances)}</p>
       }
     </div>
     <div class="row end">
