@@ -1,9 +1,9 @@
 import ./allowances { Allowances }
 import ./model { plain_verdict }
+import ./surface { Cell }
 import ./tables {
   at, bare, blank, ceiling_of, limits_of, random_ceiling, random_limits, tiny_case, tiny_end,
 }
-import ./surface { Cell }
 
 test "an overshoot is found where one table's row crosses the other's column" {
   // The limits have a ridge along 10 °C, and the ceiling has a valley along 50 %. Every cell of

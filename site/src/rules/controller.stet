@@ -1,15 +1,15 @@
 // The table as the controller gets it, in whole steps of current and whole units along its axes.
 import ./allowances { Allowances }
-import ./between { is_checked, no_overshoot_hides, nothing_hides }
 import ./check { Check, Reading, any_crossing, verdict_at }
 import ./cutoffs { Cutoffs, cutoffs_of }
 import ./envelope { Envelope }
 import ./findings { margin_of }
 import ./flaws { Flaw, flaw_of, says_made_up, says_map_is_untested, says_untested }
 import ./grid { Spot }
-import ./lowering { lowering_adds_no_overshoot }
-import ./project
-import ./promises { is_safe, is_within_errors, passing_is_safe }
+import ./lemmas/between { is_checked, no_overshoot_hides, nothing_hides }
+import ./lemmas/lowering { lowering_adds_no_overshoot }
+import ./lemmas/promises { is_safe, is_within_errors, passing_is_safe }
+import ./sample
 import ./surface { Ceiling, Cell, Current, Limits }
 import ./units { AxisUnit, PointsMerge }
 
@@ -112,7 +112,7 @@ pub fn Export.new(limits: Limits, envelope: Envelope, step: Step, unit: AxisUnit
     fail Obstacle.overshoots_once_moved(worst_overshoot(file_check))
   }
 
-  flaw = flaw_of(project.is_made_up(envelope.measured), map_verdict, file_check.verdict)
+  flaw = flaw_of(sample.is_made_up(envelope.measured), map_verdict, file_check.verdict)
   table = Export { limits: stored, step, unit, flaw, cutoffs, allowances: envelope.allowances }
   proof file_is_safe(limits, envelope, table)
   table
@@ -136,7 +136,7 @@ pub spec fn Export.is_of(self, limits: Limits, envelope: Envelope) -> Bool {
     and cutoffs_of(envelope) is some(exact)
     and @unit.within(exact) == @cutoffs
     and @allowances == envelope.allowances
-    and says_made_up(@flaw) == project.is_made_up(envelope.measured)
+    and says_made_up(@flaw) == sample.is_made_up(envelope.measured)
     and says_map_is_untested(@flaw) == any_crossing(limits, envelope, :untested)
     and says_untested(@flaw)
       == (any_crossing(limits, envelope, :untested)

@@ -2,8 +2,8 @@
 import ./axis { Point }
 import ./cutoffs { Cutoffs }
 import ./grid { Side, Spot }
+import ./lemmas/tiles { is_at_most, no_peak_inside_tile, sides }
 import ./surface { Current, Limits, limit_at }
-import ./tiles { is_at_most, no_peak_inside_tile, sides }
 
 pub table Edge | side: Side   | is_low: Bool {
   cold         | :temperature | true

@@ -2,9 +2,9 @@
 import ./allowances { Allowances, Margin }
 import ./axis { Point, max_points }
 import ./grid { Spot }
+import ./lemmas/tiles { no_dip_inside_tile, spot_at, tested_with_corners }
 import ./sensor { are_bends, bends_of, between_stops, may_read, stops_near }
 import ./surface { Ceiling, Current, Exact, ceiling_at, is_outside }
-import ./tiles { no_dip_inside_tile, spot_at, tested_with_corners }
 
 part lemmas/envelope
 

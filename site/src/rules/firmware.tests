@@ -2,13 +2,13 @@ import codec
 import random
 import sha256
 import ./allowances { Allowances }
+import ./check
 import ./controller { Obstacle, Step }
 import ./envelope { Envelope }
 import ./grid { Spot }
 import ./model { plain_verdict }
 import ./surface { Ceiling, Cell, Current, Limits, max_current }
 import ./tables { Length, bare, blank, ceiling_of, limits_of, scattered_limits, tiny_case }
-import ./check
 
 fn limits() -> Limits { limits_of([-10, 25], [0, 100], [[2, 5], [149, 44]]) }
 fn ceiling(corner: Int) -> Ceiling { ceiling_of([-10, 25], [0, 100], [[9, 9], [9999, corner]]) }

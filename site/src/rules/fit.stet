@@ -1,14 +1,14 @@
 // Moves the limits toward the allowed current: down where they overshoot, or up where there's room.
 // Each crossing that has such a current is a budget for the cells that it's interpolated from.
 import ./axis { Axis, Point, Span }
-import ./between { is_checked, is_corner, passes_if_corners_do }
 import ./check { Check, Reading, Verdict, any_crossing, is_same_set, reading_at, verdict_at }
 import ./edits { is_free, respects_locks, revised }
 import ./envelope { Envelope }
 import ./grid { Range, Spot }
-import ./lowering { lowering_adds_no_overshoot, no_cell_rises }
+import ./lemmas/between { is_checked, is_corner, passes_if_corners_do }
+import ./lemmas/lowering { lowering_adds_no_overshoot, no_cell_rises }
+import ./lemmas/tiles { is_side }
 import ./surface { Exact, Limits, limit_at, max_current }
-import ./tiles { is_side }
 
 part lemmas/budgets
 part lemmas/fit

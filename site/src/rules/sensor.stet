@@ -1,8 +1,8 @@
 // What a sensor's error does along one of the ceiling's axes, which is called `tested` here.
 import ./allowances { SensorError }
 import ./axis { Axis, Point }
-import ./straight { Run, are_in_step, is_straight, still }
-import ./tiles { sides }
+import ./lemmas/straight { Run, are_in_step, is_straight, still }
+import ./lemmas/tiles { sides }
 
 // The reading and the truth are both on the axis, and no further apart than the error.
 pub spec fn may_read(tested: Axis, error: SensorError, reading: Point, truth: Point) -> Bool {

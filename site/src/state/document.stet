@@ -7,8 +7,9 @@ import ../rules/allowances { Allowances }
 import ../rules/controller { Step }
 import ../rules/edits
 import ../rules/grid { Range }
-import ../rules/project { Layer, Project, is_made_up, sample }
+import ../rules/project { Layer, Project }
 import ../rules/resample { locks_are_passed_on }
+import ../rules/sample
 import ../rules/saves { Change }
 import ../rules/units { AxisUnit }
 import ./dialogs
@@ -16,15 +17,15 @@ import ./dragging
 import ./selection
 import ./typing
 
-live saved = storage.slot("project", sample(), on.outside_change: follow_other_tab())
+live saved = storage.slot("project", sample.new_project(), on.outside_change: follow_other_tab())
 var history = undo.History<Project>.new(max_steps: 200)
 
 // While a point is being dragged, this is the project as it would be if it were let go.
 pub live current = dragging.drag?.applied_to(@saved.value) else @saved.value
 
 pub live is_unreadable = @saved.is_unreadable
-pub live is_sample = @saved.value == sample().with_controller_of(@saved.value)
-pub live has_made_up_ceiling = is_made_up(@saved.value.ceiling)
+pub live is_sample = @saved.value == sample.new_project().with_controller_of(@saved.value)
+pub live has_made_up_ceiling = sample.is_made_up(@saved.value.ceiling)
 pub live can_undo = @history.can_undo()
 pub live can_redo = @history.can_redo()
 
@@ -66,7 +67,7 @@ pub fn replace_table(layer: Layer, next: Project) -> Bool {
 }
 
 pub fn start_over() -> Bool {
-  save_step(:sample, Project { ..sample(), allowances: @saved.value.allowances })
+  save_step(:sample, Project { ..sample.new_project(), allowances: @saved.value.allowances })
 }
 
 fn save_step(change: Change, next: Project) -> Bool {

@@ -4,7 +4,8 @@ import ../rules/controller { Export, Obstacle, Step, is_file_refused }
 import ../rules/cutoffs { cutoffs_of }
 import ../rules/edges { Overrun, overruns_of, warns_of_all }
 import ../rules/firmware { Format }
-import ../rules/project { Project, is_made_up }
+import ../rules/project { Project }
+import ../rules/sample
 import ../rules/units { AxisUnit }
 import ./analysis
 import ./dialogs
@@ -90,7 +91,7 @@ fn offer_checked(step: Step, unit: AxisUnit, format: Format, agreement: Agreemen
 
   // Nothing goes out against a made-up ceiling unless she agreed to that, and its name says so.
   claim before files.offer(name, _) {
-    if is_made_up(ceiling) {
+    if sample.is_made_up(ceiling) {
       agreement?.project == document.current and name.starts_with("charge-limits-NOT-PASSED.")
     }
   }

@@ -5,12 +5,12 @@
 // neither the map nor the ceiling at that stop bends. Along any line of constant temperature or
 // charge, the gap between them is straight, and can't be positive in the middle unless it is at an
 // end.
-import ./check { any_crossing, verdict_at }
-import ./envelope { Envelope, no_spot_is_missed }
-import ./grid { Spot }
-import ./sensor { followed }
+import ../check { any_crossing, verdict_at }
+import ../envelope { Envelope, no_spot_is_missed }
+import ../grid { Spot }
+import ../sensor { followed }
+import ../surface { Exact, Limits, ceiling_at, is_outside, limit_at }
 import ./straight { Run, is_straight }
-import ./surface { Exact, Limits, ceiling_at, is_outside, limit_at }
 import ./tiles { fits, fits_inside_tile, is_side, sides, spot_at, tested_with_corners }
 
 // If no crossing is over the allowed current, then no other reading is.

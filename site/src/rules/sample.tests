@@ -1,3 +1,5 @@
+import ./axis { Axis }
+
 // Any run of at least two of the points, which the two numbers choose.
 fn part_of(axis: Axis, start: u8, length: u8) -> Axis {
   first = Int(start) % (axis.size() - 1)
@@ -11,8 +13,8 @@ test "whatever is removed from the ends of the sample's ceiling, it's made up" (
   left: u8,
   width: u8,
 ) {
-  ceiling = sample().ceiling
-  trimmed = sample().with_axes(
+  ceiling = new_project().ceiling
+  trimmed = new_project().with_axes(
     :ceiling,
     part_of(ceiling.temperatures, top, height),
     part_of(ceiling.charges, left, width),

@@ -1,10 +1,10 @@
 // The proof that lowering cells can't raise the surface anywhere between them. No code in this file
 // runs.
-import ./axis { Span }
-import ./check { verdict_at }
-import ./envelope { Envelope }
-import ./grid { Spot }
-import ./surface { Limits, limit_at }
+import ../axis { Span }
+import ../check { verdict_at }
+import ../envelope { Envelope }
+import ../grid { Spot }
+import ../surface { Limits, limit_at }
 
 pub spec fn no_cell_rises(before: Limits, after: Limits) -> Bool {
   after.temperatures == before.temperatures

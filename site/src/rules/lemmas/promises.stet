@@ -1,17 +1,17 @@
 // What a verdict means for the battery, whatever the allowances. No code in this file runs.
-import ./allowances { Allowances, Margin }
-import ./axis { Span }
+import ../allowances { Allowances, Margin }
+import ../axis { Span }
+import ../check { any_crossing, verdict_at }
+import ../controller { Step, is_file_refused, is_map_refused, rounded }
+import ../cutoffs { Cutoffs, cutoffs_of }
+import ../envelope { Envelope, no_spot_is_missed }
+import ../grid { Spot }
+import ../surface { Ceiling, Exact, Limits, ceiling_at, is_beside_untested, is_outside, limit_at }
+import ../units { AxisUnit }
 import ./between {
   fits_wherever_it_is, is_checked, no_overshoot_hides, nothing_hides, order_is_passed_on,
 }
-import ./check { any_crossing, verdict_at }
-import ./controller { Step, is_map_refused, is_file_refused, rounded }
-import ./cutoffs { Cutoffs, cutoffs_of }
-import ./envelope { Envelope, no_spot_is_missed }
-import ./grid { Spot }
-import ./surface { Ceiling, Exact, Limits, ceiling_at, is_beside_untested, is_outside, limit_at }
 import ./tiles { fits }
-import ./units { AxisUnit }
 
 pub proof fn overshoots_just_when(limits: Limits, envelope: Envelope, reading: Spot) {
   claim (verdict_at(limits, envelope, reading) == :overshoots)

@@ -1,7 +1,7 @@
 // The geometry behind between.stet: if one bilinear surface is under another at a tile's four
 // corners, it's under it all across the tile. The two may be read at different spots, as the map
 // and the ceiling are when a sensor is wrong. No code in this file runs.
-import ./axis { Axis, Point, Span }
+import ../axis { Axis, Point, Span }
 
 // A table of plain numbers, whose value at a spot is `sum` divided by `weight`.
 pub spec data Sheet { down: Axis, across: Axis, values: List<List<Int>> }

@@ -1,8 +1,8 @@
 // What a tile's four corners settle about the two tables inside it. No code in this file runs.
-import ./axis { Axis, Point }
-import ./grid { Spot }
+import ../axis { Axis, Point }
+import ../grid { Spot }
+import ../surface { Ceiling, Current, Limits, ceiling_at, limit_at }
 import ./straight { Run, Sheet, are_in_step, is_straight, is_under, still, under_inside_tile }
-import ./surface { Ceiling, Current, Limits, ceiling_at, limit_at }
 
 pub spec fn spot_at(temperature: Point, charge: Point) -> Spot { Spot { temperature, charge } }
 
