@@ -1,5 +1,5 @@
 // Compares the limits with the allowed current at every crossing of their points and the
-// envelope's. Why that's enough for all the readings between is proved in between.stet.
+// envelope's. Why that's enough for all the readings between is proved in lemmas/between.stet.
 import ./axis { Point, increases, max_points }
 import ./envelope { Allowed, Envelope }
 import ./grid { Side, Spot }

@@ -3,7 +3,7 @@ import ./allowances { Allowances }
 import ./check { Check, Reading, any_crossing, verdict_at }
 import ./cutoffs { Cutoffs, cutoffs_of }
 import ./envelope { Envelope }
-import ./findings { margin_of }
+import ./findings { headroom_of }
 import ./flaws { Flaw, flaw_of, says_made_up, says_map_is_untested, says_untested }
 import ./grid { Spot }
 import ./lemmas/between { is_checked, no_overshoot_hides, nothing_hides }
@@ -119,7 +119,7 @@ pub fn Export.new(limits: Limits, envelope: Envelope, step: Step, unit: AxisUnit
 }
 
 fn worst_overshoot(check: Check) -> Reading {
-  check.overshoots().min_by(reading => margin_of(reading) else panic("it's over something"))
+  check.overshoots().min_by(reading => headroom_of(reading) else panic("it's over something"))
     else panic("some crossing overshoots")
 }
 

@@ -29,9 +29,9 @@ pub fn kind_of(reading: Reading, slack: Slack) -> Kind? {
 
 // How far the limit is under the allowed current, in tenths of an amp. It rounds down, so even the
 // smallest overshoot shows as one.
-pub fn margin_of(reading: Reading) -> Int? {
+pub fn headroom_of(reading: Reading) -> Int? {
   claim (result is none) == (reading.verdict() == :untested)
-  claim if result is some(margin) { (margin < 0) == (reading.verdict() == :overshoots) }
+  claim if result is some(headroom) { (headroom < 0) == (reading.verdict() == :overshoots) }
 
   if reading.verdict() == :untested { return none }
   (limit, allowed) = (reading.limit, try reading.allowed.current)
@@ -137,8 +137,10 @@ fn sum_up(kind: Kind, readings: [Reading], limits: Limits) -> Finding {
   }
 }
 
-// Where there's no ceiling to compare with, the highest current is the worst.
-fn severity(reading: Reading) -> Int { margin_of(reading)?.abs() else reading.limit.rounded_down() }
+// Where there's no allowed current to compare with, the highest current is the worst.
+fn severity(reading: Reading) -> Int {
+  headroom_of(reading)?.abs() else reading.limit.rounded_down()
+}
 
 fn is_on_cell(limits: Limits, spot: Spot) -> Bool {
   limits.temperatures.points.has(spot.temperature) and limits.charges.points.has(spot.charge)

@@ -7,7 +7,7 @@ fn flat(amps: Int) -> Limits { limits_of([0, 20], [0, 100], [[amps, amps], [amps
 test "separate dips are separate findings, the worst first" {
   ceiling = ceiling_of([0, 20], [0, 20, 50, 80, 100], [[50, 45, 50, 40, 50], [50, 50, 50, 30, 50]])
   found = findings_of(Check(flat(50), bare(ceiling)), flat(50), 20)
-  expect found.map(it => (it.kind, it.worst.spot, margin_of(it.worst), it.is_hidden))
+  expect found.map(it => (it.kind, it.worst.spot, headroom_of(it.worst), it.is_hidden))
     == [(:overshoot, at(20, 80), -200, true), (:overshoot, at(0, 20), -50, true)]
   expect (found[0].from, found[0].to) == (at(0, 80), at(20, 80))
 }
@@ -28,7 +28,7 @@ test "capacity is unused only past the slack" {
 test "an overshoot of less than a tenth doesn't show as zero" {
   limits = limits_of([0, 100], [0, 100], [[10, 10], [11, 11]])
   ceiling = ceiling_of([0, 100], [0, 100], [[10, 10], [10, 10]])
-  expect margin_of(reading_at(limits, bare(ceiling), at(1, 0))) == -1
+  expect headroom_of(reading_at(limits, bare(ceiling), at(1, 0))) == -1
 }
 
 test "the share that's used is weighted by area, and leaves out overshoots and untested tiles" {
@@ -82,7 +82,8 @@ test "each region is one finding, with its own box and its worst crossing" (
     (ys, xs) = (region.map(it => it.spot.temperature), region.map(it => it.spot.charge))
     expect ys.min() == finding.from.temperature and ys.max() == finding.to.temperature
     expect xs.min() == finding.from.charge and xs.max() == finding.to.charge
-    expect region.filter_map(it => margin_of(it)?.abs()).max() == margin_of(finding.worst)?.abs()
+    expect region.filter_map(it => headroom_of(it)?.abs()).max()
+      == headroom_of(finding.worst)?.abs()
     expect finding.is_hidden == region.all(it => resample.cell_at(limits, it.spot) is none)
   }
 }

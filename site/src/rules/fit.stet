@@ -28,8 +28,8 @@ type Budget { shares: List<Share>, most: Int }
   claim every share in @shares { share.weight > 0 }
   claim are_distinct(@shares)
 
-// Lowers unlocked cells in the range until nothing that they can mend is over the ceiling. No cell
-// is left lower than it has to be, given its neighbors.
+// Lowers unlocked cells in the range until nothing that they can mend overshoots. No cell is left
+// lower than it has to be, given its neighbors.
 pub fn lowered(limits: Limits, envelope: Envelope, range: Range) -> Limits {
   claim respects_locks(limits, result, range)
   claim no_cell_rises(limits, result)
@@ -42,7 +42,7 @@ pub fn lowered(limits: Limits, envelope: Envelope, range: Range) -> Limits {
   // A map that has no overshoot is left alone.
   claim any_crossing(limits, envelope, :overshoots) or result == limits
 
-  // No other change to the same cells could have mended a crossing that's left over the ceiling.
+  // No other change to the same cells could have mended a crossing that still overshoots.
   claim every other: Limits {
     if respects_locks(limits, other, range) { mends_as_much(result, other, envelope) }
   }
@@ -79,7 +79,7 @@ pub fn lowered(limits: Limits, envelope: Envelope, range: Range) -> Limits {
   after
 }
 
-// Each crossing that's over the ceiling in `one` is over it in `other` too.
+// Each crossing that overshoots in `one` does in `other` too.
 spec fn mends_as_much(one: Limits, other: Limits, envelope: Envelope) -> Bool {
   every temperature in one.temperatures.points + envelope.temperatures {
     every charge in one.charges.points + envelope.charges {
@@ -89,14 +89,14 @@ spec fn mends_as_much(one: Limits, other: Limits, envelope: Envelope) -> Bool {
   }
 }
 
-// Raises unlocked cells in the range as far as the ceiling allows. A cell that has any share in an
-// overshoot or an untested region stays as it is.
+// Raises unlocked cells in the range as far as the allowed current lets them go. A cell that has
+// any share in an overshoot or an untested region stays as it is.
 pub fn raised(limits: Limits, envelope: Envelope, range: Range) -> Limits {
   claim respects_locks(limits, result, range)
   claim no_cell_rises(result, limits)
 
-  // Wherever the vehicle's current changes, between the cells too, it's tested and under the
-  // ceiling.
+  // Wherever the vehicle's current changes, between the cells too, it's tested and no higher than
+  // the allowed current.
   claim every spot: Spot {
     if is_checked(limits, envelope, spot) and limit_at(result, spot) != limit_at(limits, spot) {
       verdict_at(result, envelope, spot) == :passes
@@ -137,7 +137,7 @@ pub fn raised(limits: Limits, envelope: Envelope, range: Range) -> Limits {
   after
 }
 
-// How high each cell may be raised, if the ceiling has room.
+// How high each cell may be raised, if its budgets have room.
 fn caps_of(limits: Limits, range: Range, failing: [Range]) -> Currents {
   claim is_within(currents_of(limits), result)
   claim every row, cells in limits.rows {
@@ -203,7 +203,7 @@ fn weighted_sum(currents: Currents, shares: [Share]) -> Int {
   shares.sum(share => share.weight * currents[share.row][share.column])
 }
 
-// This is negative if the crossing is over the ceiling.
+// This is negative if the crossing is over the allowed current.
 fn Budget.room(self, currents: Currents) -> Int { @most - weighted_sum(currents, @shares) }
 
 // Meets each budget in turn, if the unlocked cells in the range can.

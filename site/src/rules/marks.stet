@@ -1,7 +1,7 @@
 // Works out where to flag, in a table's own grid, the failing crossings that aren't its cells.
 import ./axis { Axis, Point }
 import ./check { Check, Reading }
-import ./findings { margin_of }
+import ./findings { headroom_of }
 import ./grid { Spot }
 
 // `down` and `across` are 1 for a mark on the cell's bottom or right edge, and 0 for one in line
@@ -98,4 +98,4 @@ fn place(axis: Axis, point: Point) -> (Size, Int) {
   (index, (point - axis.points[index]).clamp(-1, 1))
 }
 
-fn excess(reading: Reading) -> Int { -(margin_of(reading) else 0) }
+fn excess(reading: Reading) -> Int { -(headroom_of(reading) else 0) }

@@ -4,10 +4,10 @@ import ./allowances { Allowances }
 import ./axis { Axis, AxisError, Point }
 import ./controller { Step }
 import ./edits { respects_locks }
-import ./entry
 import ./envelope { Envelope }
 import ./findings { Slack }
 import ./grid { Grid, Range, Side }
+import ./input
 import ./resample {
   DropsLock, SkipsPoint, has_room_for_locks, keeps_locked_cells, keeps_shared_cells, skips_point,
   tests_nothing_new,
@@ -96,7 +96,7 @@ pub fn Project.entering(self, layer: Layer, range: Range, texts: [List<Text>]) -
     every row, cells in result.limits.rows {
       every column, cell in cells {
         if range.has(row, column) and not cell.is_locked {
-          cell.current == entry.read_current(texts[row - range.top][column - range.left])
+          cell.current == input.read_current(texts[row - range.top][column - range.left])
         }
       }
     }
@@ -106,20 +106,20 @@ pub fn Project.entering(self, layer: Layer, range: Range, texts: [List<Text>]) -
     every row, cells in result.ceiling.rows {
       every column, cell in cells {
         if range.has(row, column) {
-          cell == entry.read_tested(texts[row - range.top][column - range.left])
+          cell == input.read_tested(texts[row - range.top][column - range.left])
         }
       }
     }
   }
 
   if layer == :limits {
-    currents = texts.map(line => line.map(text => entry.read_current(text)))
+    currents = texts.map(line => line.map(text => input.read_current(text)))
     limits =
       edits.revised(@limits, range, (row, column) => currents[row - range.top][column - range.left])
     return Project { ..self, limits }
   }
 
-  tested = texts.map(line => line.map(text => entry.read_tested(text)))
+  tested = texts.map(line => line.map(text => input.read_tested(text)))
   ceiling = grid.build(@ceiling.temperatures, @ceiling.charges, (row, column) => {
     if range.has(row, column) {
       tested[row - range.top][column - range.left]
@@ -177,7 +177,7 @@ pub fn Project.with_axes(self, layer: Layer, temperatures: Axis, charges: Axis) 
 
   if layer == :ceiling {
     ceiling = resample.regridded(@ceiling, temperatures, charges) catch SkipsPoint(skip) {
-      entry.refuse(
+      input.refuse(
         "That would interpolate the ceiling across its {skip.side.line} at {skip.side.show(skip.point)}. "
           + "Clearing those cells marks them untested, and a corrected ceiling can be opened from a file."
       )
@@ -187,7 +187,7 @@ pub fn Project.with_axes(self, layer: Layer, temperatures: Axis, charges: Axis) 
   }
 
   limits = resample.resampled(@limits, temperatures, charges) catch DropsLock(lock) {
-    entry.refuse("That would lose the locked cell at {lock.spot.show()}. Unlock it first.")
+    input.refuse("That would lose the locked cell at {lock.spot.show()}. Unlock it first.")
   }
 
   Project { ..self, limits }
@@ -207,7 +207,7 @@ pub fn Project.changing_point(self, layer: Layer, side: Side, change: PointChang
     :add(point) => before.adding(point)
     :remove(index) => before.removing(index)
   } catch AxisError(error) {
-    entry.refuse(entry.explain(side, error))
+    input.refuse(input.explain(side, error))
   }
 
   match side {

@@ -1,8 +1,8 @@
 // A table in amps as a spreadsheet has it, with charge levels along the top and temperatures down
 // the left.
 import csv
-import ./entry { Refusal, refuse }
 import ./grid { Grid }
+import ./input { Refusal, refuse }
 import ./surface { Ceiling, Cell, Limits }
 import ./tenths
 
@@ -11,7 +11,7 @@ pub fn read_limits(text: Str) -> Limits {
   var limits = grid.filled(texts.temperatures, texts.charges, Cell { current: 0 })
   for row, cells in texts.rows {
     for column, cell in cells {
-      current = entry.read_current(cell) catch refusal { refuse_at(texts, row, column, refusal) }
+      current = input.read_current(cell) catch refusal { refuse_at(texts, row, column, refusal) }
       limits.set(row, column, Cell { current })
     }
   }
@@ -24,7 +24,7 @@ pub fn read_ceiling(text: Str) -> Ceiling {
   var ceiling: Ceiling = grid.filled(texts.temperatures, texts.charges, none)
   for row, cells in texts.rows {
     for column, cell in cells {
-      tested = entry.read_tested(cell) catch refusal { refuse_at(texts, row, column, refusal) }
+      tested = input.read_tested(cell) catch refusal { refuse_at(texts, row, column, refusal) }
       ceiling.set(row, column, tested)
     }
   }
@@ -59,8 +59,8 @@ fn read_texts(text: Str) -> Grid<Text> {
     refuse("The row that starts with “{cells[0]}” doesn't have as many cells as the first row.")
   }
 
-  temperatures = entry.axis_from(:temperature, body.map(cells => cells[0]))
-  charges = entry.axis_from(:charge, header[1..])
+  temperatures = input.axis_from(:temperature, body.map(cells => cells[0]))
+  charges = input.axis_from(:charge, header[1..])
   grid.build(temperatures, charges, (row, column) => body[row][column + 1])
 }
 

@@ -1,8 +1,8 @@
 // Changes to the selected cells. Each is one step for Undo, and says what it did.
 import extra/data_table/clipboard_text
 import ../rules/edits
-import ../rules/entry { refuse }
 import ../rules/grid { Range }
+import ../rules/input { refuse }
 import ../rules/project { Layer, Project }
 import ./document
 import ./news

@@ -1,6 +1,6 @@
 // An axis point of the limits that's being dragged. Nothing is saved until it's let go.
-import ../rules/entry { Refusal }
 import ../rules/grid { Side, Spot }
+import ../rules/input { Refusal }
 import ../rules/project { Project }
 import ../rules/resample { keeps_locked_cells }
 import ./analysis

@@ -1,7 +1,7 @@
 // Opens and saves either table as CSV, in amps.
 import browser
 import widgets/toasts
-import ../rules/entry { Refusal }
+import ../rules/input { Refusal }
 import ../rules/project { Layer, Project }
 import ../rules/sheet
 import ./dialogs

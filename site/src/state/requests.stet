@@ -1,8 +1,8 @@
 // What the page's controls and shortcuts ask for. Any of these may come while an entry is open, so
 // each keeps it first, and goes no further if it's held. The code that they call has no need to.
-import ../rules/entry { Refusal }
 import ../rules/findings { Finding, Slack }
 import ../rules/grid { Side, Spot }
+import ../rules/input { Refusal }
 import ../rules/project { Layer, Project }
 import ./changes
 import ./commands { Command }

@@ -1,8 +1,8 @@
 // The entry, which is a current that's being typed into the table. It ends by being kept, which
 // saves it, or dropped. One that isn't a current can't be kept, and is otherwise held open. Only
 // the functions that have `drop` in their names can lose what was typed.
-import ../rules/entry { Refusal }
 import ../rules/grid { Range }
+import ../rules/input { Refusal }
 import ../rules/project { Layer }
 import ./changes
 import ./news

@@ -1,6 +1,6 @@
 // Sets the sensors' errors and the safety margin.
 import browser
-import ../rules/entry { Refusal, read_allowances }
+import ../rules/input { Refusal, read_allowances }
 import ../rules/project { Project }
 import ../rules/tenths
 import ../state/dialogs

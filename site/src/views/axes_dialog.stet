@@ -1,7 +1,7 @@
 // Puts a table on two new axes at once.
 import ../rules/axis { Axis, AxisError }
-import ../rules/entry { Refusal, read_axis }
 import ../rules/grid { Side }
+import ../rules/input { Refusal, read_axis }
 import ../rules/project { Layer, Project }
 import ../rules/tenths
 import ../state/document

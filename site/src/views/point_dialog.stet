@@ -1,8 +1,8 @@
 // Moves or removes one point of an axis, or adds another.
 import browser
 import ../rules/axis { Axis }
-import ../rules/entry { Refusal, read_point }
 import ../rules/grid { Side }
+import ../rules/input { Refusal, read_point }
 import ../rules/project { Layer, PointChange, Project }
 import ../rules/tenths
 import ../state/document

@@ -1,6 +1,6 @@
 // The marks that all the drawings share.
 
-// Stands for a crossing that's over the ceiling.
+// Stands for a crossing that's over the allowed current.
 pub view Diamond(x: F64, y: F64) {
   <path class="overshoot" d="M{x.to_fixed(1)} {y.to_fixed(1)}m0-5 5 5-5 5-5-5z"/>
 }

@@ -3,7 +3,7 @@ import ../rules/allowances { Allowances }
 import ../rules/check { Check, Reading }
 import ../rules/edges { Overrun }
 import ../rules/envelope { Envelope }
-import ../rules/findings { Finding, margin_of, percent_used }
+import ../rules/findings { Finding, headroom_of, percent_used }
 import ../rules/grid { Side, Spot }
 import ../rules/surface { Ceiling, Limits }
 import ../rules/tenths
@@ -15,8 +15,8 @@ pub fn amps(current: Int) -> Text { "{tenths.fixed(current)} A" }
 
 // How the limit compares with the allowed current at one spot.
 pub fn standing(reading: Reading) -> Text {
-  margin = margin_of(reading) else return "untested"
-  if margin < 0 { "{amps(-margin)} over" } else { "{amps(margin)} spare" }
+  headroom = headroom_of(reading) else return "untested"
+  if headroom < 0 { "{amps(-headroom)} over" } else { "{amps(headroom)} spare" }
 }
 
 // Such as "3 overshoots and 1 untested region", or "" if there are none.

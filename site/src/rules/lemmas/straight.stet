@@ -4,13 +4,13 @@
 import ../axis { Axis, Point, Span }
 
 // A table of plain numbers, whose value at a spot is `sum` divided by `weight`.
-pub spec data Sheet { down: Axis, across: Axis, values: List<List<Int>> }
+pub spec data Mesh { down: Axis, across: Axis, values: List<List<Int>> }
 
-pub spec fn Sheet.is_whole(self) -> Bool {
+pub spec fn Mesh.is_whole(self) -> Bool {
   @values.size == @down.points.size and every row in @values { row.size == @across.points.size }
 }
 
-pub spec fn Sheet.sum(self, y: Point, x: Point) -> Int {
+pub spec fn Mesh.sum(self, y: Point, x: Point) -> Int {
   opaque
 
   require @is_whole()
@@ -20,7 +20,7 @@ pub spec fn Sheet.sum(self, y: Point, x: Point) -> Int {
     + rows.high_weight * mix(columns, @values[rows.high])
 }
 
-pub spec fn Sheet.weight(self, y: Point, x: Point) -> Int {
+pub spec fn Mesh.weight(self, y: Point, x: Point) -> Int {
   @down.locate(y).total() * @across.locate(x).total()
 }
 
@@ -31,7 +31,7 @@ pub spec fn mix(span: Span, values: [Int]) -> Int {
 }
 
 // `lower` at `y` and `x` is no higher than `upper` at `v` and `u`.
-pub spec fn is_under(lower: Sheet, y: Point, x: Point, upper: Sheet, v: Point, u: Point) -> Bool {
+pub spec fn is_under(lower: Mesh, y: Point, x: Point, upper: Mesh, v: Point, u: Point) -> Bool {
   opaque
 
   require lower.is_whole() and upper.is_whole()
@@ -57,7 +57,7 @@ pub spec fn are_in_step(one: Run, other: Run) -> Bool {
     or (one.at - one.from == other.at - other.from and one.to - one.at == other.to - other.at)
 }
 
-pub proof fn under_inside_tile(lower: Sheet, y: Run, x: Run, upper: Sheet, v: Run, u: Run) {
+pub proof fn under_inside_tile(lower: Mesh, y: Run, x: Run, upper: Mesh, v: Run, u: Run) {
   require lower.is_whole() and upper.is_whole()
   require is_straight(lower.down, y) and is_straight(upper.down, v) and are_in_step(y, v)
   require is_straight(lower.across, x) and is_straight(upper.across, u) and are_in_step(x, u)
@@ -77,7 +77,7 @@ pub proof fn under_inside_tile(lower: Sheet, y: Run, x: Run, upper: Sheet, v: Ru
   turning_changes_nothing(lower, y.at, x.at, upper, v.at, u.at)  // And turn the result back.
 }
 
-spec fn Sheet.turned(self) -> Sheet {
+spec fn Mesh.turned(self) -> Mesh {
   opaque
 
   require @is_whole()
@@ -87,30 +87,23 @@ spec fn Sheet.turned(self) -> Sheet {
   }
 
   values = range_list(0, @across.points.size).map(column => @values.map(row => row[column]))
-  Sheet { down: @across, across: @down, values }
+  Mesh { down: @across, across: @down, values }
 }
 
-proof fn turned_sum(sheet: Sheet, y: Point, x: Point) {
-  require sheet.is_whole()
-  claim sheet.turned().sum(x, y) == sheet.sum(y, x)
+proof fn turned_sum(mesh: Mesh, y: Point, x: Point) {
+  require mesh.is_whole()
+  claim mesh.turned().sum(x, y) == mesh.sum(y, x)
 }
 
-proof fn turning_changes_nothing(
-  lower: Sheet,
-  y: Point,
-  x: Point,
-  upper: Sheet,
-  v: Point,
-  u: Point,
-) {
+proof fn turning_changes_nothing(lower: Mesh, y: Point, x: Point, upper: Mesh, v: Point, u: Point) {
   require lower.is_whole() and upper.is_whole()
   claim is_under(lower.turned(), x, y, upper.turned(), u, v) == is_under(lower, y, x, upper, v, u)
 
   turned_sum(lower, y, x)
-  turned_sum(upper, v, u)  // Both sheets are turned.
+  turned_sum(upper, v, u)  // Both meshes are turned.
 }
 
-proof fn under_across(lower: Sheet, y: Point, x: Run, upper: Sheet, v: Point, u: Run) {
+proof fn under_across(lower: Mesh, y: Point, x: Run, upper: Mesh, v: Point, u: Run) {
   require lower.is_whole() and upper.is_whole()
   require is_straight(lower.across, x) and is_straight(upper.across, u) and are_in_step(x, u)
   require is_under(lower, y, x.from, upper, v, u.from) and is_under(lower, y, x.to, upper, v, u.to)
@@ -146,18 +139,18 @@ spec fn stretch(axis: Axis, end: Point, x: Point) -> Int {
   if axis.locate(end).low == axis.locate(end).high { axis.locate(x).total() } else { 1 }
 }
 
-spec fn Sheet.sum_for(self, y: Point, end: Point, x: Point) -> Int {
+spec fn Mesh.sum_for(self, y: Point, end: Point, x: Point) -> Int {
   require @is_whole()
 
   stretch(@across, end, x) * @sum(y, end)
 }
 
 proof fn end_is_under(
-  lower: Sheet,
+  lower: Mesh,
   y: Point,
   x_end: Point,
   x: Point,
-  upper: Sheet,
+  upper: Mesh,
   v: Point,
   u_end: Point,
   u: Point,
@@ -176,27 +169,27 @@ proof fn end_is_under(
 }
 
 // A run that stands still is any blend of its ends.
-proof fn sum_is_blend(sheet: Sheet, y: Point, x: Run, start_share: Int, end_share: Int) {
-  require sheet.is_whole() and is_straight(sheet.across, x)
+proof fn sum_is_blend(mesh: Mesh, y: Point, x: Run, start_share: Int, end_share: Int) {
+  require mesh.is_whole() and is_straight(mesh.across, x)
   require x.from == x.to or (start_share == x.to - x.at and end_share == x.at - x.from)
-  claim sheet.weight(y, x.at) == stretch(sheet.across, x.from, x.at) * sheet.weight(y, x.from)
-  claim sheet.weight(y, x.at) == stretch(sheet.across, x.to, x.at) * sheet.weight(y, x.to)
-  claim sheet.sum(y, x.at) * (start_share + end_share)
-    == sheet.sum_for(y, x.from, x.at) * start_share + sheet.sum_for(y, x.to, x.at) * end_share
+  claim mesh.weight(y, x.at) == stretch(mesh.across, x.from, x.at) * mesh.weight(y, x.from)
+  claim mesh.weight(y, x.at) == stretch(mesh.across, x.to, x.at) * mesh.weight(y, x.to)
+  claim mesh.sum(y, x.at) * (start_share + end_share)
+    == mesh.sum_for(y, x.from, x.at) * start_share + mesh.sum_for(y, x.to, x.at) * end_share
 
-  if x.from < x.to { sum_is_straight(sheet, y, x.from, x.at, x.to) }
+  if x.from < x.to { sum_is_straight(mesh, y, x.from, x.at, x.to) }
 }
 
-proof fn sum_is_straight(sheet: Sheet, y: Point, from: Point, x: Point, to: Point) {
-  require sheet.is_whole() and from < x and is_straight(sheet.across, Run { from, at: x, to })
-  claim sheet.weight(y, x) == stretch(sheet.across, from, x) * sheet.weight(y, from)
-  claim sheet.weight(y, x) == stretch(sheet.across, to, x) * sheet.weight(y, to)
-  claim sheet.sum(y, x) * ((to - x) + (x - from))
-    == sheet.sum_for(y, from, x) * (to - x) + sheet.sum_for(y, to, x) * (x - from)
+proof fn sum_is_straight(mesh: Mesh, y: Point, from: Point, x: Point, to: Point) {
+  require mesh.is_whole() and from < x and is_straight(mesh.across, Run { from, at: x, to })
+  claim mesh.weight(y, x) == stretch(mesh.across, from, x) * mesh.weight(y, from)
+  claim mesh.weight(y, x) == stretch(mesh.across, to, x) * mesh.weight(y, to)
+  claim mesh.sum(y, x) * ((to - x) + (x - from))
+    == mesh.sum_for(y, from, x) * (to - x) + mesh.sum_for(y, to, x) * (x - from)
 
-  rows = sheet.down.locate(y)
-  mix_is_straight(sheet.across, sheet.values[rows.low], from, x, to)
-  mix_is_straight(sheet.across, sheet.values[rows.high], from, x, to)
+  rows = mesh.down.locate(y)
+  mix_is_straight(mesh.across, mesh.values[rows.low], from, x, to)
+  mix_is_straight(mesh.across, mesh.values[rows.high], from, x, to)
 }
 
 proof fn mix_is_straight(axis: Axis, values: [Int], from: Point, x: Point, to: Point) {

@@ -2,7 +2,7 @@
 import ../axis { Axis, Point }
 import ../grid { Spot }
 import ../surface { Ceiling, Current, Limits, ceiling_at, limit_at }
-import ./straight { Run, Sheet, are_in_step, is_straight, is_under, still, under_inside_tile }
+import ./straight { Mesh, Run, are_in_step, is_straight, is_under, still, under_inside_tile }
 
 pub spec fn spot_at(temperature: Point, charge: Point) -> Spot { Spot { temperature, charge } }
 
@@ -51,7 +51,7 @@ pub proof fn fits_inside_tile(limits: Limits, y: Run, x: Run, ceiling: Ceiling, 
   fits_if_under(limits, y.from, x.to, ceiling, v.from, u.to)
   fits_if_under(limits, y.to, x.from, ceiling, v.to, u.from)
   fits_if_under(limits, y.to, x.to, ceiling, v.to, u.to)
-  under_inside_tile(limit_sheet(limits), y, x, ceiling_sheet(ceiling), v, u)
+  under_inside_tile(limit_mesh(limits), y, x, ceiling_mesh(ceiling), v, u)
   tested_with_corners(ceiling, v, u)
   fits_if_under(limits, y.at, x.at, ceiling, v.at, u.at)  // It's tested and under, so it fits.
 }
@@ -59,7 +59,7 @@ pub proof fn fits_inside_tile(limits: Limits, y: Run, x: Run, ceiling: Ceiling, 
 proof fn fits_if_under(limits: Limits, y: Point, x: Point, ceiling: Ceiling, v: Point, u: Point) {
   require is_tested(ceiling, v, u)
   claim fits(limits, spot_at(y, x), ceiling, spot_at(v, u))
-    == is_under(limit_sheet(limits), y, x, ceiling_sheet(ceiling), v, u)
+    == is_under(limit_mesh(limits), y, x, ceiling_mesh(ceiling), v, u)
 
   limit_is_bilinear(limits, spot_at(y, x))
   ceiling_is_bilinear(ceiling, spot_at(v, u))
@@ -82,21 +82,21 @@ pub proof fn no_dip_inside_tile(ceiling: Ceiling, low: Spot, y: Run, x: Run) {
   lower_if_under(ceiling, low, y.from, x.to)
   lower_if_under(ceiling, low, y.to, x.from)
   lower_if_under(ceiling, low, y.to, x.to)  // The tile needs all four corners.
-  sheet = ceiling_sheet(ceiling)
-  under_inside_tile(sheet, still(low.temperature), still(low.charge), sheet, y, x)
+  mesh = ceiling_mesh(ceiling)
+  under_inside_tile(mesh, still(low.temperature), still(low.charge), mesh, y, x)
   tested_with_corners(ceiling, y, x)
   lower_if_under(ceiling, low, y.at, x.at)  // It's tested and under, so it's lower.
 }
 
 proof fn lower_if_under(ceiling: Ceiling, low: Spot, y: Point, x: Point) {
-  spec sheet = ceiling_sheet(ceiling)
+  spec mesh = ceiling_mesh(ceiling)
 
   require ceiling_at(ceiling, low) is not none and is_tested(ceiling, y, x)
 
-  claim is_lower(ceiling, low, y, x) == is_under(sheet, low.temperature, low.charge, sheet, y, x)
+  claim is_lower(ceiling, low, y, x) == is_under(mesh, low.temperature, low.charge, mesh, y, x)
 
   ceiling_is_bilinear(ceiling, low)
-  ceiling_is_bilinear(ceiling, spot_at(y, x))  // Both spots are read from the sheet.
+  ceiling_is_bilinear(ceiling, spot_at(y, x))  // Both spots are read from the mesh.
 }
 
 pub spec fn is_at_most(limits: Limits, spot: Spot, most: Int) -> Bool {
@@ -112,14 +112,14 @@ pub proof fn no_peak_inside_tile(limits: Limits, y: Run, x: Run, most: Current) 
   claim is_at_most(limits, spot_at(y.at, x.at), most)
 
   // Compare it with the first cell of a table that has `most` everywhere.
-  flat = Sheet { ..limit_sheet(limits), values: limits.rows.map(row => row.map(_ => Int(most))) }
+  flat = Mesh { ..limit_mesh(limits), values: limits.rows.map(row => row.map(_ => Int(most))) }
   (top, left) = (limits.temperatures.first(), limits.charges.first())
   prove flat.sum(top, left) == most and flat.weight(top, left) == 1
   limit_is_bilinear(limits, spot_at(y.from, x.from))
   limit_is_bilinear(limits, spot_at(y.from, x.to))
   limit_is_bilinear(limits, spot_at(y.to, x.from))
   limit_is_bilinear(limits, spot_at(y.to, x.to))
-  under_inside_tile(limit_sheet(limits), y, x, flat, still(top), still(left))
+  under_inside_tile(limit_mesh(limits), y, x, flat, still(top), still(left))
   limit_is_bilinear(limits, spot_at(y.at, x.at))
 }
 
@@ -143,30 +143,30 @@ pub spec fn sides(points: [Point], at: Point) -> Run {
   }
 }
 
-spec fn limit_sheet(limits: Limits) -> Sheet {
+spec fn limit_mesh(limits: Limits) -> Mesh {
   claim result.is_whole()
 
   values = limits.rows.map(row => row.map(cell => Int(cell.current)))
-  Sheet { down: limits.temperatures, across: limits.charges, values }
+  Mesh { down: limits.temperatures, across: limits.charges, values }
 }
 
 // The zero that stands for an untested cell never has a share in a tested spot.
-spec fn ceiling_sheet(ceiling: Ceiling) -> Sheet {
+spec fn ceiling_mesh(ceiling: Ceiling) -> Mesh {
   claim result.is_whole()
 
   values = ceiling.rows.map(row => row.map(cell => Int(cell else 0)))
-  Sheet { down: ceiling.temperatures, across: ceiling.charges, values }
+  Mesh { down: ceiling.temperatures, across: ceiling.charges, values }
 }
 
 // The code's interpolation is the textbook's.
 proof fn limit_is_bilinear(limits: Limits, spot: Spot) {
-  claim limit_at(limits, spot).sum == limit_sheet(limits).sum(spot.temperature, spot.charge)
-  claim limit_at(limits, spot).weight == limit_sheet(limits).weight(spot.temperature, spot.charge)
+  claim limit_at(limits, spot).sum == limit_mesh(limits).sum(spot.temperature, spot.charge)
+  claim limit_at(limits, spot).weight == limit_mesh(limits).weight(spot.temperature, spot.charge)
 }
 
 proof fn ceiling_is_bilinear(ceiling: Ceiling, spot: Spot) {
   claim if ceiling_at(ceiling, spot) is some(tested) {
-    tested.sum == ceiling_sheet(ceiling).sum(spot.temperature, spot.charge)
-      and tested.weight == ceiling_sheet(ceiling).weight(spot.temperature, spot.charge)
+    tested.sum == ceiling_mesh(ceiling).sum(spot.temperature, spot.charge)
+      and tested.weight == ceiling_mesh(ceiling).weight(spot.temperature, spot.charge)
   }
 }
