@@ -3,7 +3,7 @@ import ./allowances { Allowances, max_charge_error, max_margin, max_temperature_
 import ./axis { Axis, AxisError, Point, max_points }
 import ./grid { Side }
 import ./surface { Current, max_current }
-import ./tenths
+import ./tenths { TwoWays }
 
 // Why something wasn't done, as a sentence to show.
 pub data Refusal { reason: Text }
@@ -13,15 +13,11 @@ pub fn refuse(reason: Str) -> never fails Refusal { fail Refusal { reason } }
 pub fn read_current(text: Str) -> Current {
   if text.is_blank() { refuse("A limit can't be blank.") }
   amps = text.trim().strip_suffix("A") else text
-  if tenths.read_rounding_down(amps) is some(number) and Current.of(number) is some(current) {
-    return current
+  number = tenths.read_rounding_down(amps) catch TwoWays(ways) {
+    refuse("“{text.trim()}” could be read two ways. Write {ways.decimal} or {ways.thousands}.")
   }
 
-  if tenths.is_ambiguous(amps) {
-    (decimal, thousands) = (amps.trim().replace(",", "."), amps.trim().replace(",", ""))
-    refuse("“{text.trim()}” could be read two ways. Write {decimal} or {thousands}.")
-  }
-
+  if number is some(found) and Current.of(found) is some(current) { return current }
   refuse("“{text.trim()}” isn't a current from 0 to {tenths.short(max_current)} A.")
 }
 
