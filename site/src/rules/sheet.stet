@@ -3,37 +3,36 @@
 import csv
 import ./grid { Grid }
 import ./input { Refusal, refuse }
-import ./surface { Ceiling, Cell, Limits }
+import ./surface { Ceiling, Cell, Current, Limits }
 import ./tenths
 
 pub fn read_limits(text: Str) -> Limits {
-  texts = read_texts(text)
-  var limits = grid.filled(texts.temperatures, texts.charges, Cell { current: 0 })
-  for row, cells in texts.rows {
-    for column, cell in cells {
-      current = input.read_current(cell) catch refusal { refuse_at(texts, row, column, refusal) }
-      limits.set(row, column, Cell { current })
-    }
-  }
-
-  limits
+  read_grid(text, Cell { current: 0 }, cell => Cell { current: input.read_current(cell) })
 }
 
 pub fn read_ceiling(text: Str) -> Ceiling {
+  read_grid<Current?>(text, none, cell => input.read_tested(cell))
+}
+
+// Each cell is `unread` until it's been read. One that's refused is named by its spot.
+fn read_grid<T: Owned + Copy>(
+  text: Str,
+  unread: T,
+  read_cell: fn(Str) -> T fails Refusal,
+) -> Grid<T> {
   texts = read_texts(text)
-  var ceiling: Ceiling = grid.filled(texts.temperatures, texts.charges, none)
+  var table = grid.filled(texts.temperatures, texts.charges, unread)
   for row, cells in texts.rows {
     for column, cell in cells {
-      tested = input.read_tested(cell) catch refusal { refuse_at(texts, row, column, refusal) }
-      ceiling.set(row, column, tested)
+      found = read_cell(cell) catch refusal {
+        refuse("At {texts.spot(row, column).show()}: {refusal.reason}")
+      }
+
+      table.set(row, column, found)
     }
   }
 
-  ceiling
-}
-
-fn refuse_at(texts: Grid<Text>, row: Size, column: Size, refusal: Refusal) -> never fails Refusal {
-  refuse("At {texts.spot(row, column).show()}: {refusal.reason}")
+  table
 }
 
 // Whether this is the corner of a controller's CSV, in either axis unit, passed or not.
