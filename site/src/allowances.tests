@@ -1,9 +1,9 @@
 // Setting the allowances, and keeping them.
 import test_tabs { BrowserTab, css, open_tab }
 import ./driving {
-  allow, ceiling_in, cell, drop_file, news, press_all, row_of, sagging_ceiling, straight_map,
-  tab_with, text_of, type_allowances, verdict,
+  allow, ceiling_in, cell, drop_file, news, press_all, row_of, text_of, type_allowances, verdict,
 }
+import ./fixtures { sagging_ceiling, straight_map, tab_with }
 
 with test_tabs
 

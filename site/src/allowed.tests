@@ -1,21 +1,9 @@
 // What the page makes of a map, once there are allowances.
 import test_tabs { BrowserTab, css, open_tab }
-import ./driving {
-  allow, ceiling_in, constants, download, press_all, row_of, tab_with, text_of, verdict,
-}
+import ./driving { allow, ceiling_in, constants, download, press_all, row_of, text_of, verdict }
+import ./fixtures { mend_sample, tab_with, table_of }
 
 with test_tabs
-
-// A table with the same current at 0 and 100 %, from rows such as "20:100".
-fn table_of(rows: Str) -> Text {
-  var text = "T,0,100\n"
-  for row in rows.words() {
-    (temperature, some(amps)) = row.cut(':') else panic("a row has a colon")
-    text.add("{temperature},{amps},{amps}\n")
-  }
-
-  text
-}
 
 fn worst(tab: BrowserTab) -> Text { tab.texts(css(".findings .worst"))[0] }
 
@@ -102,7 +90,7 @@ test "the mended sample fails with real sensors, and Fit mends it again" {
   set_time_limit(120s)
   tab = open_tab("/")
   measured = ceiling_in(tab)
-  press_all(tab, "ctrl+down t 5 0 enter ctrl+a f")
+  press_all(tab, mend_sample)
   allow(tab, "2", "3", "0")
   expect verdict(tab).starts_with("Doesn't pass") and worst(tab) == "26.3 A over"
   allow(tab, "2", "3", "5")

@@ -1,13 +1,12 @@
 // Moving, adding and removing axis points in the dialogs.
 import test_tabs { BrowserTab, css, open_tab }
-import ./driving {
-  cell, pick, press_all, row_of, sagging_ceiling, selected, straight_map, tab_with, text_of,
-  three_by_three, verdict,
-}
+import ./driving { cell, pick, press_all, row_of, selected, text_of, verdict }
+import ./fixtures { level_tab, sagging_ceiling, straight_map, tab_with, table_of }
 
 with test_tabs
 
 fn temperatures(tab: BrowserTab) -> Text { text_of(tab, "#table tbody th").replace(" °C", "") }
+
 fn charges(tab: BrowserTab) -> Text { text_of(tab, "#table thead th").replace(" %", "") }
 
 test "the sample passes once its hottest row is moved and it's fitted, all from the keys" {
@@ -123,11 +122,11 @@ fn expect_gap_is_refused(tab: BrowserTab) {
 test "a row can't be removed from inside the ceiling, even if it has blank cells" {
   set_time_limit(120s)
   (row, expected) = each(
-    ("10,30,30", "Doesn't pass: 1 overshoot"),
-    ("10,30,", "Doesn't pass: 1 overshoot and 1 untested region"),
-    ("10,,", "Doesn't pass: 1 untested region"),
+    ("10:30", "Doesn't pass: 1 overshoot"),
+    ("10:30,", "Doesn't pass: 1 overshoot and 1 untested region"),
+    ("10:", "Doesn't pass: 1 untested region"),
   )
-  tab = tab_with(straight_map, sagging_ceiling.replace("10,30,30", row))
+  tab = tab_with(straight_map, table_of("0:20 {row} 20:100"))
   expect verdict(tab) == expected
   press_all(tab, "g down t")
   tab.click("Remove")
@@ -144,7 +143,7 @@ test "a row can't be left out of the ceiling's list of temperatures" {
 }
 
 test "a column can't be removed from inside the ceiling" {
-  tab = tab_with(straight_map, "T,0,50,100\n0,20,10,20\n20,100,50,100\n")
+  tab = tab_with(straight_map, table_of("0:20,10,20 20:100,50,100", charges: "0,50,100"))
   press_all(tab, "g right c")
   tab.click("Remove")
   expect_gap_is_refused(tab)
@@ -175,7 +174,7 @@ test "a row can be removed from the ceiling's end" {
 }
 
 test "a point may have a decimal comma, but not with three digits after it" {
-  tab = tab_with(three_by_three(40), three_by_three(50))
+  tab = level_tab(40)
   tab.press("t")
   for text in ["12,500", "0,500"] {
     tab.type("Temperature in °C", text)

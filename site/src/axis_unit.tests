@@ -1,13 +1,13 @@
 // Exporting the axes in whole degrees and whole percent.
 import test_tabs { BrowserTab, css, open_tab }
 import ./driving {
-  allow, ceiling_in, constants, download, download_in, drop_file, press_all, row_of,
-  sagging_ceiling, tab_with, text_of, verdict,
+  allow, ceiling_in, constants, download, download_in, drop_file, press_all, row_of, text_of,
+  verdict,
 }
+import ./fixtures { mend_sample, ridged_map, sagging_ceiling, tab_with, table_of }
 
 with test_tabs
 
-const ridged_map = "T,0,100\n0,0,0\n10,20,20\n20,0,0\n"
 const whole_units = "steps of 500 mA by 1 degC (down) and 1 % (across)"
 const made_up_box = "The ceiling is made up. Export it marked NOT PASSED."
 
@@ -57,12 +57,9 @@ test "the keys choose the unit, and the preview follows it" {
 }
 
 test "points go to the nearest whole number, and the page keeps its tenths" {
-  rows = ["-20,10", "-7.5,20", "-0.4,25", "12.4,30.4", "22.5,40", "50,50"].map(row => {
-    row + ",{row.cut(',').1 else ""}".repeat(3)
-  })
-
-  ceiling = "T,0,100\n-20,100,100\n50,100,100\n"
-  tab = tab_with("T,0,33.3,66.7,100\n{rows.join("\n")}", ceiling)
+  map = table_of("-20:10 -7.5:20 -0.4:25 12.4:30.4 22.5:40 50:50", charges: "0,33.3,66.7,100")
+  ceiling = table_of("-20:100 50:100")
+  tab = tab_with(map, ceiling)
   expect numbers_in(download_in(tab, "Whole", "CSV")) == [
     "0,33,67,100",
     "-20,20,20,20,20",
@@ -82,7 +79,10 @@ test "points go to the nearest whole number, and the page keeps its tenths" {
 }
 
 fn tab_with_errors(temperature: Str, charge: Str) -> BrowserTab {
-  tab = tab_with("T,10,90\n0,50,50\n40,50,50\n", "T,10,90\n0,100,100\n40,100,100\n")
+  tab = tab_with(
+    table_of("0:50 40:50", charges: "10,90"),
+    table_of("0:100 40:100", charges: "10,90"),
+  )
   allow(tab, temperature, charge, "0")
   tab
 }
@@ -111,7 +111,7 @@ test "the sample is refused in Whole too, and once it's mended goes out marked" 
   set_time_limit(120s)
   tab = open_tab("/")
   expect refusal_in_whole(tab).starts_with("A map that overshoots the ceiling can't be exported.")
-  press_all(tab, "ctrl+down t 5 0 enter ctrl+a f")
+  press_all(tab, mend_sample)
   whole = numbers_in(download_in(tab, "Whole", "CSV", box: made_up_box))[1..]
   tenths = numbers_in(download_in(tab, "Tenths", "CSV", box: made_up_box))[1..]
   expect tab.downloads()[0].name == "charge-limits-NOT-PASSED.csv"
@@ -119,12 +119,15 @@ test "the sample is refused in Whole too, and once it's mended goes out marked" 
   expect whole.map(numbers_in) == tenths.map(numbers_in)
 }
 
-const generous_ceiling = "T,0,100\n0,100,100\n20,100,100\n"
+const generous_ceiling = table_of("0:100 20:100")
 
 test "points that would merge are refused in Whole, and named" {
   (map, named) = each(
-    ("T,0,100\n0,5,5\n11.5,5,5\n12.4,5,5\n", "rows at 11.5 °C and 12.4 °C would both be at 12 °C"),
-    ("T,0,99.5,100\n0,5,5,5\n20,5,5,5\n", "columns at 99.5 % and 100 % would both be at 100 %"),
+    (table_of("0:5 11.5:5 12.4:5"), "rows at 11.5 °C and 12.4 °C would both be at 12 °C"),
+    (
+      table_of("0:5 20:5", charges: "0,99.5,100"),
+      "columns at 99.5 % and 100 % would both be at 100 %",
+    ),
   )
 
   tab = tab_with(map, generous_ceiling)
@@ -134,7 +137,7 @@ test "points that would merge are refused in Whole, and named" {
 
 test "a passing map is refused in Whole if a moved row would overshoot" {
   // At 10 °C the ceiling is 96.9 A, and the row of 100 A would land there.
-  ramp = "T,0,100\n0,20,20\n10.4,100,100\n20,100,100\n"
+  ramp = table_of("0:20 10.4:100 20:100")
   tab = tab_with(ramp, ramp)
   expect verdict(tab) == "Passes"
   expect refusal_in_whole(tab)
@@ -150,14 +153,14 @@ test "a passing map is refused in Whole if a moved row would overshoot" {
 }
 
 test "cut-offs that meet once they're whole are refused" {
-  tab = tab_with("T,0,100\n0,5,5\n20,5,5\n", generous_ceiling)
+  tab = tab_with(table_of("0:5 20:5"), generous_ceiling)
   allow(tab, "9.4", "0", "0")
   expect refusal_in_whole(tab).starts_with("Rounded inward to whole numbers, two cut-offs meet")
   expect download(tab, "CSV").contains("9.4 to 10.6 degC")
 }
 
 test "a row that would move past the ceiling's axes takes the tick box, and is marked" {
-  tab = tab_with("T,0,100\n0,5,5\n20.5,5,5\n", "T,0,100\n0,9,9\n20.5,9,9\n")
+  tab = tab_with(table_of("0:5 20.5:5"), table_of("0:9 20.5:9"))
   tab.click("Export")
   expect not tab.is_disabled("Download")
   tab.click("Whole")
@@ -170,7 +173,7 @@ test "a row that would move past the ceiling's axes takes the tick box, and is m
 }
 
 test "an untested map is still marked if its whole axes are all tested" {
-  tab = tab_with("T,0,100\n0,5,5\n20.4,5,5\n", generous_ceiling)
+  tab = tab_with(table_of("0:5 20.4:5"), generous_ceiling)
   box = "Part of the map is untested. Export it marked NOT PASSED."
   expect download_in(tab, "Whole", "CSV", box: box).starts_with("NOT PASSED")
 }
@@ -198,7 +201,7 @@ test "Tables refuses a controller's CSV, in either unit and as either table" {
 test "Tables refuses one that's marked NOT PASSED too" {
   set_time_limit(120s)
   tab = open_tab("/")
-  press_all(tab, "ctrl+down t 5 0 enter ctrl+a f")
+  press_all(tab, mend_sample)
   expect_refused(tab, download_in(tab, each("Whole", "Tenths"), "CSV", box: made_up_box))
 }
 

@@ -1,6 +1,7 @@
 // With Caps Lock on, a letter comes as a capital, unless Shift is held.
 import test_tabs { BrowserTab, css, open_tab }
-import ./driving { press_all, rows, selected, tab_with, three_by_three }
+import ./driving { press_all, rows, selected }
+import ./fixtures { level_table, tab_with, table_of }
 import ./state/commands { Command }
 
 with test_tabs
@@ -14,7 +15,7 @@ fn strike(tab: BrowserTab, keys: Str) {
 }
 
 test "copying, pasting, selecting all, Undo and Redo work with Caps Lock on" {
-  tab = tab_with("T,0,50,100\n0,10,10,10\n20,20,20,20\n40,20,20,20\n", three_by_three(50))
+  tab = tab_with(table_of("0:10 20:20 40:20", charges: "0,50,100"), level_table(50))
   tab.set_clipboard("45")
   strike(tab, "ctrl+C")
   tab.press("down")

@@ -1,6 +1,7 @@
 // A click that ends an entry can change the verdict, which moves the page under the pointer.
 import test_tabs { BrowserTab, css, wait }
-import ./driving { news, press_all, rows, selected, tab_with, text_of, three_by_three }
+import ./driving { news, press_all, rows, selected, text_of }
+import ./fixtures { level_tab, level_table, tab_with, table_of }
 
 with test_tabs
 
@@ -14,7 +15,7 @@ fn click_slowly(tab: BrowserTab, target: Str) {
 
 test "a click that ends an entry in the ceiling selects one cell" {
   set_time_limit(120s)
-  tab = tab_with(three_by_three(20), three_by_three(50, middle: 10))
+  tab = tab_with(level_table(20), table_of("0:50 20:50,10,50 40:50", charges: "0,50,100"))
   tab.resize(each(700, 860, 900, 960, 1440), 800)
   press_all(tab, "g down right 3 0")
   click_slowly(tab, css("#cell-2-0"))
@@ -24,7 +25,7 @@ test "a click that ends an entry in the ceiling selects one cell" {
 
 test "so does one in the map, and a drag still selects a range" {
   set_time_limit(120s)
-  tab = tab_with(three_by_three(20), three_by_three(50))
+  tab = level_tab(20)
   tab.resize(each(900, 960), 800)
   press_all(tab, "down right 6 0")
   click_slowly(tab, css("#cell-1-0"))
@@ -36,7 +37,7 @@ test "so does one in the map, and a drag still selects a range" {
 
 // Leaves an entry open in the map's first cell. Keeping it turns the verdict round, either way.
 fn tab_with_entry(width: Int) -> BrowserTab {
-  tab = tab_with(three_by_three(20), three_by_three(50))
+  tab = level_tab(20)
   tab.resize(width, 800)
   press_all(tab, each("6 0", "6 0 enter up 2 0"))
   tab
@@ -99,7 +100,7 @@ test "however the page moves, a click that ends an entry reaches the control tha
 }
 
 test "a click in an entry leaves it open, and one outside it keeps it" {
-  tab = tab_with(three_by_three(20), three_by_three(50))
+  tab = level_tab(20)
   tab.press("3")
   tab.click("Current in amps")
   tab.press("5")
@@ -108,8 +109,8 @@ test "a click in an entry leaves it open, and one outside it keeps it" {
 }
 
 test "a click on a mark selects one cell, even where the mark juts out of it" {
-  ceiling = "T,0,25,50,100\n0,50,50,50,50\n20,50,15,50,50\n40,50,50,50,50\n"
-  tab = tab_with(three_by_three(20), ceiling)
+  ceiling = table_of("0:50 20:50,15,50,50 40:50", charges: "0,25,50,100")
+  tab = tab_with(level_table(20), ceiling)
   tab.resize(900, 800)
   press_all(tab, "down right shift+right 5")
   mark = tab.bounding_box(css("#cell-1-0 .mark"))

@@ -1,25 +1,5 @@
-// Helpers for the page's tests.
-import test_tabs { BrowserTab, css, open_tab }
-
-// The map's cells are at this ceiling, but halfway between its rows it's 30 A over.
-pub const straight_map = "T,0,100\n0,20,20\n20,100,100\n"
-pub const sagging_ceiling = "T,0,100\n0,20,20\n10,30,30\n20,100,100\n"
-
-// A table with rows at 0, 20 and 40 °C and columns at 0, 50 and 100 %. It has `amps` in every cell,
-// unless the middle one is given.
-pub fn three_by_three(amps: Int, middle: Int? = none) -> Text {
-  edge = "{amps},{amps},{amps}"
-  "T,0,50,100\n0,{edge}\n20,{amps},{middle else amps},{amps}\n40,{edge}\n"
-}
-
-// A tab that shows the map, with nothing to undo.
-pub fn tab_with(map: Str, ceiling: Str) -> BrowserTab {
-  tab = open_tab("/")
-  drop_file(tab, "limits", map)
-  drop_file(tab, "ceiling", ceiling)
-  tab.reload()
-  tab
-}
+// Helpers that act on the page, and read back what it shows.
+import test_tabs { BrowserTab, css }
 
 pub fn drop_file(tab: BrowserTab, layer: Str, contents: [u8]) {
   tab.add_file("lab.csv", "text/csv", contents)
@@ -97,7 +77,9 @@ pub fn rows(tab: BrowserTab) -> Text {
 }
 
 pub fn verdict(tab: BrowserTab) -> Text { text_of(tab, "header .verdict") }
+
 pub fn news(tab: BrowserTab) -> Text { text_of(tab, ".news") }
+
 pub fn selected(tab: BrowserTab) -> Int { tab.count(css(`#table td[aria-selected="true"]`)) }
 
 pub fn text_of(tab: BrowserTab, selector: Str) -> Text { tab.texts(css(selector)).join(" ") }

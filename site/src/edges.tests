@@ -1,9 +1,7 @@
 // What the page and the files say about charging beyond the ceiling's edges.
 import test_tabs { BrowserTab, open_tab }
-import ./driving {
-  allow, constants, download, press_all, sagging_ceiling, straight_map, tab_with, text_of,
-  type_allowances, verdict,
-}
+import ./driving { allow, constants, download, press_all, text_of, type_allowances, verdict }
+import ./fixtures { mend_sample, ridged_map, sagging_ceiling, straight_map, tab_with, table_of }
 
 with test_tabs
 
@@ -30,7 +28,7 @@ const stop_of_sagging =
 
 test "the mended sample would go on charging below -20 and above 50 °C" {
   tab = open_tab("/")
-  press_all(tab, "ctrl+down t 5 0 enter ctrl+a f")
+  press_all(tab, mend_sample)
   expect note(tab) == preface + "12.5 A below -20 °C and 133.0 A above 50 °C."
   header = download(tab, "C header", box: "The ceiling is made up. Export it marked NOT PASSED.")
   expect constants(header)
@@ -38,7 +36,7 @@ test "the mended sample would go on charging below -20 and above 50 °C" {
 }
 
 test "the edges are the ceiling's, even where the map ends sooner" {
-  tab = tab_with("T,0,100\n0,20,20\n10,30,30\n", sagging_ceiling)
+  tab = tab_with(table_of("0:20 10:30"), sagging_ceiling)
   expect verdict(tab) == "Passes"
   expect note(tab) == preface + "20.0 A below 0 °C and 30.0 A above 20 °C."
   expect download(tab, "CSV").lines() == [
@@ -52,24 +50,25 @@ test "the edges are the ceiling's, even where the map ends sooner" {
 }
 
 test "an edge of charge is named unless it's 0 or 100 %, and one at 0 A is left out" {
-  tab = tab_with("T,10,90\n0,0,0\n10,50,30\n20,40,20\n", "T,10,90\n0,20,20\n20,100,100\n")
+  tab = tab_with(
+    table_of("0:0 10:50,30 20:40,20", charges: "10,90"),
+    table_of("0:20 20:100", charges: "10,90"),
+  )
   expect verdict(tab) == "Passes"
   expect note(tab) == preface + "40.0 A above 20 °C, 50.0 A below 10 % and 30.0 A above 90 %."
 }
 
 test "a map that stops by itself has no note, but its files still give the range" {
-  tab = tab_with("T,0,100\n0,0,0\n10,30,30\n20,0,0\n", sagging_ceiling)
+  tab = tab_with(table_of("0:0 10:30 20:0"), sagging_ceiling)
   expect verdict(tab) == "Passes" and note(tab) == ""
   expect download(tab, "CSV").contains(stop_of_sagging)
   expect constants(download(tab, "C header")) == constants_of_sagging
 }
 
 test "a map that doesn't pass has no note" {
-  tab = tab_with(each(straight_map, "T,0,100\n0,5,5\n30,5,5\n"), sagging_ceiling)
+  tab = tab_with(each(straight_map, table_of("0:5 30:5")), sagging_ceiling)
   expect verdict(tab).starts_with("Doesn't pass") and note(tab) == ""
 }
-
-const ridged_map = "T,0,100\n0,0,0\n10,20,20\n20,0,0\n"
 
 const moved_preface = "Beyond the cut-offs, the map still charges at up to "
 
@@ -82,8 +81,8 @@ test "the note has the currents at the moved cut-offs, though the map's edges ar
 
 test "cut-offs of charge move too, unless they're at 0 or 100 %" {
   tab = tab_with(
-    ridged_map.replace("T,0,100", "T,10,90"),
-    sagging_ceiling.replace("T,0,100", "T,10,90"),
+    table_of("0:0 10:20 20:0", charges: "10,90"),
+    table_of("0:20 10:30 20:100", charges: "10,90"),
   )
   allow(tab, "2", "3", "5")
   expect note(tab)
@@ -120,7 +119,7 @@ test "if the cut-offs meet, the page says so, and there's no export" {
 }
 
 const file_preface = "Beyond its cut-offs, this file still charges at up to "
-const flat_ceiling = "T,0,100\n0,100,100\n40,100,100\n"
+const flat_ceiling = table_of("0:100 40:100")
 
 // The export's note in this unit, or "" if there's none.
 fn note_in(tab: BrowserTab, unit: Str) -> Text {
@@ -132,18 +131,14 @@ test "on Whole, the export's note is about the file, though the map stops by its
   set_time_limit(120s)
   (rows, whole_note) = each(
     (
-      ["0,0", "1.4,0", "5,90", "30,90", "38.6,0", "40,0"][..],
+      "0:0 1.4:0 5:90 30:90 38.6:0 40:0",
       file_preface + "22.5 A below 2 °C and 10.0 A above 38 °C.",
     ),
-    (
-      ["0,0", "1.4,0", "20,50", "38.6,0", "40,0"][..],
-      file_preface + "2.7 A below 2 °C and 2.7 A above 38 °C.",
-    ),
-    (["0,0", "2,0", "20,50", "38,0", "40,0"][..], Text("")),
+    ("0:0 1.4:0 20:50 38.6:0 40:0", file_preface + "2.7 A below 2 °C and 2.7 A above 38 °C."),
+    ("0:0 2:0 20:50 38:0 40:0", Text("")),
   )
 
-  lines = rows.map(row => "{row},{row.cut(',').1 else ""}")
-  tab = tab_with("T,0,100\n{lines.join("\n")}", flat_ceiling)
+  tab = tab_with(table_of(rows), flat_ceiling)
   allow(tab, "1.4", "0", "0")
   expect verdict(tab) == "Passes" and note(tab) == ""
   tab.click("Export")
@@ -152,7 +147,10 @@ test "on Whole, the export's note is about the file, though the map stops by its
 }
 
 test "that note has the file's own cut-offs and steps, and the others keep the map's" {
-  tab = tab_with("T,10,90\n0,50.4,50.4\n40,50.4,50.4\n", flat_ceiling.replace("T,0,100", "T,10,90"))
+  tab = tab_with(
+    table_of("0:50.4 40:50.4", charges: "10,90"),
+    table_of("0:100 40:100", charges: "10,90"),
+  )
   allow(tab, "1.7", "2.6", "0")
   map_note = moved_preface
     + "50.4 A below 1.7 °C, 50.4 A above 38.3 °C, 50.4 A below 12.6 % and 50.4 A above 87.4 %."
@@ -169,14 +167,14 @@ test "that note has the file's own cut-offs and steps, and the others keep the m
 test "a Whole file that's marked has its note, unless the map itself doesn't pass" {
   (ceiling_end, whole_note) =
     each(("20.5", file_preface + "5.0 A below 0 °C and 5.0 A above 20 °C."), ("20", Text("")))
-  tab = tab_with("T,0,100\n0,5,5\n20.5,5,5\n", "T,0,100\n0,9,9\n{ceiling_end},9,9\n")
+  tab = tab_with(table_of("0:5 20.5:5"), table_of("0:9 {ceiling_end}:9"))
   tab.click("Export")
   expect note_in(tab, "Whole") == whole_note
     and text_of(tab, "dialog figure").contains("NOT PASSED")
 }
 
 test "where Whole offers no file, the export keeps the map's note" {
-  tab = tab_with("T,0,100\n0,5,5\n11.5,5,5\n12.4,5,5\n", flat_ceiling)
+  tab = tab_with(table_of("0:5 11.5:5 12.4:5"), flat_ceiling)
   tab.click("Export")
   expect note_in(tab, "Whole") == preface + "5.0 A below 0 °C and 5.0 A above 40 °C."
   expect tab.is_disabled("Download")

@@ -1,8 +1,6 @@
 import test_tabs { BrowserTab, css, open_tab }
-import ./driving {
-  allow, ceiling_in, cell, download_in, drop_file, press_all, tab_with, text_of, three_by_three,
-  verdict,
-}
+import ./driving { allow, ceiling_in, cell, download_in, drop_file, press_all, text_of, verdict }
+import ./fixtures { level_tab, mend_sample, tab_with, table_of }
 
 with test_tabs
 
@@ -11,7 +9,7 @@ const agreement = "Part of the map is untested. Export it marked NOT PASSED."
 // The sample's map against a ceiling of her own, which ends at 50 °C.
 fn untested_tab() -> BrowserTab {
   tab = open_tab("/")
-  drop_file(tab, "ceiling", "T,0,100\n-20,14,14\n-10,300,300\n50,300,300\n")
+  drop_file(tab, "ceiling", table_of("-20:14 -10:300 50:300"))
   press_all(tab, "g ctrl+a")
   tab
 }
@@ -140,7 +138,7 @@ fn download_both_after(tab: BrowserTab, box: Str) {
 
 test "the mended sample passes on the page, but goes out marked as made up" {
   tab = open_tab("/")
-  press_all(tab, "ctrl+down t 5 0 enter ctrl+a f")
+  press_all(tab, mend_sample)
   expect verdict(tab) == "Passes" and tab.is_visible("against a made-up ceiling")
   download_both_after(tab, "The ceiling is made up. Export it marked NOT PASSED.")
   for file in tab.downloads() {
@@ -164,7 +162,7 @@ test "a map that's untested against a made-up ceiling is marked with both reason
 
 test "the sample's ceiling is still made up with a row and a column off its ends" {
   tab = open_tab("/")
-  drop_file(tab, "limits", "T,0,90\n0,1,1\n25,1,1\n")
+  drop_file(tab, "limits", table_of("0:1 25:1", charges: "0,90"))
   press_all(tab, "g a")
   tab.type("Temperature points in °C", "-10 0 10 25 35 45 50")
   tab.type("Charge points in %", "0 15 35 55 65 75 85 95")
@@ -176,7 +174,7 @@ test "the sample's ceiling is still made up with a row and a column off its ends
 const step_refusal = "The step has to be from 0.1 to 100 A, in tenths of an amp."
 
 test "a step may have a decimal comma, but not with three digits after it" {
-  tab = tab_with(three_by_three(40), three_by_three(50))
+  tab = level_tab(40)
   tab.click("Export")
   tab.type("Controller step in amps", "0,100")
   expect text_of(tab, "dialog .danger") == step_refusal and tab.is_disabled("Download")
@@ -186,14 +184,17 @@ test "a step may have a decimal comma, but not with three digits after it" {
 }
 
 test "a step that's refused is given before an overshoot" {
-  tab = tab_with(three_by_three(60), three_by_three(50))
+  tab = level_tab(60)
   tab.click("Export")
   tab.type("Controller step in amps", "0")
   expect text_of(tab, "dialog .alert") == step_refusal
 }
 
 test "cut-offs that meet are given before a step that's refused" {
-  tab = tab_with("T,0,50,100\n0,5,5,5\n20,5,5,5\n", "T,0,50,100\n0,50,50,50\n20,50,50,50\n")
+  tab = tab_with(
+    table_of("0:5 20:5", charges: "0,50,100"),
+    table_of("0:50 20:50", charges: "0,50,100"),
+  )
   allow(tab, "10", "0", "0")
   tab.click("Export")
   tab.type("Controller step in amps", "0")
@@ -204,7 +205,7 @@ test "cut-offs that meet are given before a step that's refused" {
 
 test "whole axes that take the map past a made-up ceiling are marked with both reasons" {
   ceiling = ceiling_in(open_tab("/", browser: "sample")).replace("\n50,", "\n50.5,")
-  tab = tab_with("T,0,100\n-20,1,1\n50.5,1,1\n", ceiling)
+  tab = tab_with(table_of("-20:1 50.5:1"), ceiling)
   expect verdict(tab) == "Passes" and tab.is_visible("against a made-up ceiling")
   tab.click("Export")
   expect text_of(tab, "dialog label.alert")
@@ -219,7 +220,7 @@ test "whole axes that take the map past a made-up ceiling are marked with both r
 }
 
 test "the format outlasts Cancel but not a reload, and the unit and the step outlast neither" {
-  tab = tab_with(three_by_three(40), three_by_three(50))
+  tab = level_tab(40)
   tab.click("Export")
   tab.click("C header")
   tab.click("Whole")

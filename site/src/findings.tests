@@ -1,7 +1,6 @@
 import test_tabs { BrowserTab, css, open_tab }
-import ./driving {
-  ceiling_in, cell, press_all, sagging_ceiling, selected, straight_map, tab_with, text_of, verdict,
-}
+import ./driving { ceiling_in, cell, press_all, selected, text_of, verdict }
+import ./fixtures { mend_sample, sagging_ceiling, straight_map, tab_with }
 
 with test_tabs
 
@@ -49,7 +48,7 @@ test "a finding's button mends that one alone, even if it's double-clicked" {
 
 test "the slack decides what counts as unused, and an empty list says so" {
   tab = open_tab("/")
-  press_all(tab, "ctrl+down t 5 0 enter ctrl+a f")
+  press_all(tab, mend_sample)
   expect worst(tab) == ["105.0 A spare"]
   tab.type("Unused past", "50")
   expect tab.is_visible("Nothing is over the ceiling, untested or far below it.")

@@ -1,12 +1,11 @@
 // An entry that isn't a current holds everything back, until it's corrected or dropped.
 import test_tabs { BoundingBox, BrowserTab, css, open_tab }
-import ./driving { news, pick, press_all, rows, tab_with, text_of, three_by_three, verdict }
+import ./driving { news, pick, press_all, rows, text_of, verdict }
+import ./fixtures { level_tab }
 
 with test_tabs
 
 const refusal = "“3o” isn't a current from 0 to 9999.9 A."
-
-fn tab_under_ceiling() -> BrowserTab { tab_with(three_by_three(40), three_by_three(50)) }
 
 fn expect_held(tab: BrowserTab, layer: Str) {
   expect tab.count(css("dialog")) == 0 and tab.attribute(css("#table"), "aria-label") == layer
@@ -15,7 +14,7 @@ fn expect_held(tab: BrowserTab, layer: Str) {
 }
 
 test "a mistyped measurement holds back the export, which then goes by the correction" {
-  tab = tab_under_ceiling()
+  tab = level_tab(40)
   press_all(tab, "g down right 3 o")
   for control in [Text("Export"), css("button", text: "Tables"), Text("Limit map")] {
     tab.click(control)
@@ -30,7 +29,7 @@ test "a mistyped measurement holds back the export, which then goes by the corre
 }
 
 test "a mistyped limit holds back Raise until Escape" {
-  tab = tab_under_ceiling()
+  tab = level_tab(40)
   press_all(tab, "down right 3 o")
   tab.click("Raise to the ceiling")
   expect rows(tab) == "40 40 40, 40 40 40, 40 40 40"
@@ -102,7 +101,7 @@ test "nor does a key while a button that's held down has the focus" {
 }
 
 test "a click on another cell drops a refused entry" {
-  tab = tab_under_ceiling()
+  tab = level_tab(40)
   press_all(tab, "down right 3 o")
   tab.click("Export")
   pick(tab, 2, 0)

@@ -1,27 +1,20 @@
 // In tables too large for their panel, the cells that the next key would change are in sight.
 import test_tabs { BrowserTab, css, open_tab }
-import ./driving { press_all }
+import ./driving { drop_file, press_all }
+import ./fixtures { square_table }
 
 with test_tabs
 
 // A table of 25 by 25 points, with 100 A in every cell but the middle one.
-fn open_table(tab: BrowserTab, layer: Str, middle: Int) {
+fn dipped(middle: Int) -> Text {
   points = List.filled_by(25, index => 4 * index)
-  rows = points.map(row => {
-    currents = points.map(column => "{if row == 48 and column == 48 { middle } else { 100 }}")
-    "{row},{currents.join(",")}"
-  })
-
-  text = "T,{points.map(point => "{point}").join(",")}\n{rows.join("\n")}"
-  tab.add_file("{layer}-{middle}.csv", "text/csv", text)
-  tab.press("o")
-  tab.drop_files(css("#drop-{layer}"), ["{layer}-{middle}.csv"])
+  square_table(points, (row, column) => if row == 48 and column == 48 { middle } else { 100 })
 }
 
 fn tab_at_far_corner() -> BrowserTab {
   tab = open_tab("/")
-  open_table(tab, "ceiling", 90)
-  open_table(tab, "limits", 100)
+  drop_file(tab, "ceiling", dipped(90))
+  drop_file(tab, "limits", dipped(100))
   tab.press("ctrl+end")
   tab
 }
@@ -46,7 +39,7 @@ test "the cursor is in sight after anything that moves it" {
   match each(Jump.all) {
     :other_table => tab.click("Tested ceiling")
     :undo => press_all(tab, "5 enter g ctrl+end ctrl+z")
-    :opening => open_table(tab, "limits", 80)
+    :opening => drop_file(tab, "limits", dipped(80))
     :finding => tab.click("48 °C, 48 %")
     :margin_map => {
       tab.point_at(css("#margins"), 100.0, 60.0)

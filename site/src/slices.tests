@@ -1,5 +1,6 @@
 import test_tabs { BrowserTab, css, open_tab }
-import ./driving { allow, pick, press_all, tab_with, text_of }
+import ./driving { allow, pick, press_all, text_of }
+import ./fixtures { tab_with, table_of }
 
 with test_tabs
 
@@ -87,7 +88,7 @@ test "a spot that's mistyped or beyond both tables isn't probed" {
 }
 
 test "with allowances, a spot gives the allowed current beside the measured ceiling" {
-  tab = tab_with("T,0,100\n0,10,10\n20,10,10\n", "T,0,100\n0,40,20\n20,120,60\n")
+  tab = tab_with(table_of("0:10 20:10"), table_of("0:40,20 20:120,60"))
   expect tab.count(css(".allowed")) == 0
   allow(tab, "5", "10", "20")
   press_all(tab, "p 1 0 tab 5 0 enter")

@@ -1,6 +1,7 @@
 // Selecting cells, typing and pasting into them, and undoing that.
 import test_tabs { css, open_tab }
-import ./driving { cell, news, pick, press_all, rows, selected, tab_with, three_by_three, verdict }
+import ./driving { cell, news, pick, press_all, rows, selected, verdict }
+import ./fixtures { level_tab }
 
 with test_tabs
 
@@ -142,7 +143,7 @@ test "a comma in a current is a decimal comma, unless it could be read two ways"
 }
 
 test "F2 opens a cell, a blank limit is refused, and each key that keeps an entry moves its own way" {
-  tab = tab_with(three_by_three(40), three_by_three(50))
+  tab = level_tab(40)
   pick(tab, 1, 1)
   tab.press("f2")
   expect tab.value("Current in amps") == "40.0"
@@ -154,7 +155,7 @@ test "F2 opens a cell, a blank limit is refused, and each key that keeps an entr
 }
 
 test "a paste and Delete go around a locked cell, and a block that's refused says why" {
-  tab = tab_with(three_by_three(40), three_by_three(50))
+  tab = level_tab(40)
   press_all(tab, "down right l ctrl+home")
   tab.paste(css("#table"), "1\t2\n3\t4")
   expect news(tab) == "Pasted 3 cells. 1 locked cell was left alone."
@@ -172,7 +173,7 @@ test "a paste and Delete go around a locked cell, and a block that's refused say
 
 test "Undo keeps 200 steps" {
   set_time_limit(120s)
-  tab = tab_with(three_by_three(40), three_by_three(50))
+  tab = level_tab(40)
   for _ in 0..201 { tab.press("+") }
   expect cell(tab, 0, 0) == "140.5"
   for _ in 0..200 { tab.press("ctrl+z") }
