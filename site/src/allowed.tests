@@ -1,7 +1,7 @@
 // What the page makes of a map, once there are allowances.
 import test_tabs { BrowserTab, css, open_tab }
 import ./driving { allow, ceiling_in, constants, download, press_all, row_of, text_of, verdict }
-import ./fixtures { mend_sample, tab_with, table_of }
+import ./fixtures { made_up_box, mend_sample, tab_with, table_of }
 
 with test_tabs
 
@@ -96,8 +96,7 @@ test "the mended sample fails with real sensors, and Fit mends it again" {
   allow(tab, "2", "3", "5")
   press_all(tab, "ctrl+a f")
   expect verdict(tab) == "Passes" and tab.is_visible("against a made-up ceiling")
-  expect constants(
-    download(tab, "C header", box: "The ceiling is made up. Export it marked NOT PASSED.")
-  ) == ["BELOW_TEMPERATURE -180", "ABOVE_TEMPERATURE 480", "BELOW_LEVEL 0", "ABOVE_LEVEL 1000"]
+  expect constants(download(tab, "C header", box: made_up_box))
+    == ["BELOW_TEMPERATURE -180", "ABOVE_TEMPERATURE 480", "BELOW_LEVEL 0", "ABOVE_LEVEL 1000"]
   expect ceiling_in(tab) == measured
 }

@@ -1,15 +1,13 @@
 // Exporting the axes in whole degrees and whole percent.
 import test_tabs { BrowserTab, css, open_tab }
 import ./driving {
-  allow, ceiling_in, constants, download, download_in, drop_file, press_all, row_of, text_of,
-  verdict,
+  allow, ceiling_in, constants, download, drop_file, press_all, row_of, text_of, verdict,
 }
-import ./fixtures { mend_sample, ridged_map, sagging_ceiling, tab_with, table_of }
+import ./fixtures { made_up_box, mend_sample, ridged_map, sagging_ceiling, tab_with, table_of }
 
 with test_tabs
 
 const whole_units = "steps of 500 mA by 1 degC (down) and 1 % (across)"
-const made_up_box = "The ceiling is made up. Export it marked NOT PASSED."
 
 // test/header.sh gives these same files to a C compiler.
 const whole_header: Str = embed "rules/golden/whole-axes.h"
@@ -37,12 +35,12 @@ test "both files state whole units, and are as they were back on Tenths" {
   corner = "{whole_units}. "
     + "Allows for a temperature error of 2 degC and a charge-level error of 3 % with a safety margin of 5 %. "
     + "Charging must be stopped at readings outside the cut-offs of 2 to 18 degC and 0 to 100 %"
-  expect download_in(tab, "Whole", "CSV") == "{corner},0,100\n0,0,0\n10,40,40\n20,0,0\n"
-  expect download_in(tab, "Whole", "C header") == whole_header
+  expect download(tab, "CSV", unit: "Whole") == "{corner},0,100\n0,0,0\n10,40,40\n20,0,0\n"
+  expect download(tab, "C header", unit: "Whole") == whole_header
   expect not whole_header.contains("0.1 degC")
-  expect download_in(tab, "Tenths", "CSV")
+  expect download(tab, "CSV", unit: "Tenths")
     == "{corner.replace("1 degC (down) and 1 %", "0.1 degC (down) and 0.1 %")},0,1000\n0,0,0\n100,40,40\n200,0,0\n"
-  expect download_in(tab, "Tenths", "C header") == tenths_header
+  expect download(tab, "C header", unit: "Tenths") == tenths_header
   expect tab.downloads()[..2].map(file => file.name) == ["charge-limits.csv", "charge-limits.h"]
 }
 
@@ -60,7 +58,7 @@ test "points go to the nearest whole number, and the page keeps its tenths" {
   map = table_of("-20:10 -7.5:20 -0.4:25 12.4:30.4 22.5:40 50:50", charges: "0,33.3,66.7,100")
   ceiling = table_of("-20:100 50:100")
   tab = tab_with(map, ceiling)
-  expect numbers_in(download_in(tab, "Whole", "CSV")) == [
+  expect numbers_in(download(tab, "CSV", unit: "Whole")) == [
     "0,33,67,100",
     "-20,20,20,20,20",
     "-8,40,40,40,40",
@@ -70,7 +68,7 @@ test "points go to the nearest whole number, and the page keeps its tenths" {
     "50,100,100,100,100",
   ]
 
-  header = download_in(tab, "Whole", "C header")
+  header = download(tab, "C header", unit: "Whole")
   expect header.contains(`{ -20, -8, 0, 12, 23, 50 }`) and header.contains(`{ 0, 33, 67, 100 }`)
   expect header.contains(`{   60,   60,   60,   60 }`) and not header.contains("-0")
   expect text_of(tab, "#table tbody tr:nth-child(2) th") == "-7.5 °C"
@@ -91,10 +89,10 @@ test "cut-offs are whole, and never further out than the errors allow, which sta
   set_time_limit(120s)
   (temperature, charge) = each(("1.7", "2.6"), ("1.1", "2.4"))
   tab = tab_with_errors(temperature, charge)
-  header = download_in(tab, "Whole", "C header")
+  header = download(tab, "C header", unit: "Whole")
   expect constants(header)
     == ["BELOW_TEMPERATURE 2", "ABOVE_TEMPERATURE 38", "BELOW_LEVEL 13", "ABOVE_LEVEL 87"]
-  for text in [header, download_in(tab, "Whole", "CSV")] {
+  for text in [header, download(tab, "CSV", unit: "Whole")] {
     expect text.contains("2 to 38 degC and 13 to 87 %") and not text.contains("NOT PASSED")
     expect text.contains("error of {temperature} degC and a charge-level error of {charge} %")
   }
@@ -112,8 +110,8 @@ test "the sample is refused in Whole too, and once it's mended goes out marked" 
   tab = open_tab("/")
   expect refusal_in_whole(tab).starts_with("A map that overshoots the ceiling can't be exported.")
   press_all(tab, mend_sample)
-  whole = numbers_in(download_in(tab, "Whole", "CSV", box: made_up_box))[1..]
-  tenths = numbers_in(download_in(tab, "Tenths", "CSV", box: made_up_box))[1..]
+  whole = numbers_in(download(tab, "CSV", unit: "Whole", box: made_up_box))[1..]
+  tenths = numbers_in(download(tab, "CSV", unit: "Tenths", box: made_up_box))[1..]
   expect tab.downloads()[0].name == "charge-limits-NOT-PASSED.csv"
   expect whole.map(line => Text(line.cut(',').0)).join(" ") == "-20 -10 -5 5 15 25 35 45 50"
   expect whole.map(numbers_in) == tenths.map(numbers_in)
@@ -175,7 +173,7 @@ test "a row that would move past the ceiling's axes takes the tick box, and is m
 test "an untested map is still marked if its whole axes are all tested" {
   tab = tab_with(table_of("0:5 20.4:5"), generous_ceiling)
   box = "Part of the map is untested. Export it marked NOT PASSED."
-  expect download_in(tab, "Whole", "CSV", box: box).starts_with("NOT PASSED")
+  expect download(tab, "CSV", unit: "Whole", box: box).starts_with("NOT PASSED")
 }
 
 // Opens the file as each table in turn.
@@ -195,14 +193,14 @@ test "Tables refuses a controller's CSV, in either unit and as either table" {
   set_time_limit(120s)
   tab = tab_with(ridged_map, sagging_ceiling)
   allow(tab, "2", "3", "5")
-  expect_refused(tab, download_in(tab, each("Whole", "Tenths"), "CSV"))
+  expect_refused(tab, download(tab, "CSV", unit: each("Whole", "Tenths")))
 }
 
 test "Tables refuses one that's marked NOT PASSED too" {
   set_time_limit(120s)
   tab = open_tab("/")
   press_all(tab, mend_sample)
-  expect_refused(tab, download_in(tab, each("Whole", "Tenths"), "CSV", box: made_up_box))
+  expect_refused(tab, download(tab, "CSV", unit: each("Whole", "Tenths"), box: made_up_box))
 }
 
 // The unit and the step that the export opens on.
@@ -221,9 +219,9 @@ test "only Download saves the unit, even if the step stays" {
   tab.click("Whole")
   tab.click("Cancel")
   expect settings(tab) == "Tenths, 0.5 A"
-  _ = download_in(tab, "Whole", "CSV")
+  _ = download(tab, "CSV", unit: "Whole")
   expect settings(tab) == "Whole, 0.5 A" and settings(open_tab("/")) == "Whole, 0.5 A"
-  _ = download_in(tab, "Tenths", "CSV")
+  _ = download(tab, "CSV", unit: "Tenths")
   expect settings(tab) == "Tenths, 0.5 A"
 }
 

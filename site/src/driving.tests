@@ -16,20 +16,16 @@ pub fn ceiling_in(tab: BrowserTab) -> Text {
   file.text().replace("A by degC and %", "T").replace(".0", "")
 }
 
-pub fn download(tab: BrowserTab, format: Str, box: Str? = none) -> Text {
+// Exports a file, and returns its text. With `box`, Download has to wait for that tick box.
+pub fn download(tab: BrowserTab, format: Str, unit: Str? = none, box: Str? = none) -> Text {
   tab.click("Export")
-  finish_download(tab, format, box)
-}
-
-pub fn download_in(tab: BrowserTab, unit: Str, format: Str, box: Str? = none) -> Text {
-  tab.click("Export")
-  tab.click(unit)
-  finish_download(tab, format, box)
-}
-
-fn finish_download(tab: BrowserTab, format: Str, box: Str?) -> Text {
+  if unit is some(label) { tab.click(label) }
   tab.click(format)
-  if box is some(label) { tab.click(label) }
+  if box is some(label) {
+    expect tab.is_disabled("Download")
+    tab.click(label)
+  }
+
   tab.click("Download")
   (tab.downloads().last() else panic("nothing was downloaded")).text()
 }

@@ -1,7 +1,9 @@
 // What the page and the files say about charging beyond the ceiling's edges.
 import test_tabs { BrowserTab, open_tab }
 import ./driving { allow, constants, download, press_all, text_of, type_allowances, verdict }
-import ./fixtures { mend_sample, ridged_map, sagging_ceiling, straight_map, tab_with, table_of }
+import ./fixtures {
+  made_up_box, mend_sample, ridged_map, sagging_ceiling, straight_map, tab_with, table_of,
+}
 
 with test_tabs
 
@@ -30,7 +32,7 @@ test "the mended sample would go on charging below -20 and above 50 °C" {
   tab = open_tab("/")
   press_all(tab, mend_sample)
   expect note(tab) == preface + "12.5 A below -20 °C and 133.0 A above 50 °C."
-  header = download(tab, "C header", box: "The ceiling is made up. Export it marked NOT PASSED.")
+  header = download(tab, "C header", box: made_up_box)
   expect constants(header)
     == ["BELOW_TEMPERATURE -200", "ABOVE_TEMPERATURE 500", "BELOW_LEVEL 0", "ABOVE_LEVEL 1000"]
 }

@@ -1,6 +1,6 @@
 import test_tabs { BrowserTab, css, open_tab }
-import ./driving { allow, ceiling_in, cell, download_in, drop_file, press_all, text_of, verdict }
-import ./fixtures { level_tab, mend_sample, tab_with, table_of }
+import ./driving { allow, ceiling_in, cell, download, drop_file, press_all, text_of, verdict }
+import ./fixtures { level_tab, made_up_box, mend_sample, tab_with, table_of }
 
 with test_tabs
 
@@ -122,42 +122,31 @@ test "Undo after an export takes back the last edit, and not the controller's st
   expect cell(tab, 0, 0) == "12.5"
 }
 
-// Downloads both files from the dialog, which has to wait for this tick box each time.
-fn download_both_after(tab: BrowserTab, box: Str) {
-  for format in ["CSV", "C header"] {
-    tab.click("Export")
-    tab.click(format)
-    expect tab.is_disabled("Download")
-    tab.click(box)
-    tab.click("Download")
-  }
-
-  expect tab.downloads().map(file => file.name)
-    == ["charge-limits-NOT-PASSED.csv", "charge-limits-NOT-PASSED.h"]
-}
+const marked_names: List<Text> = ["charge-limits-NOT-PASSED.csv", "charge-limits-NOT-PASSED.h"]
 
 test "the mended sample passes on the page, but goes out marked as made up" {
   tab = open_tab("/")
   press_all(tab, mend_sample)
   expect verdict(tab) == "Passes" and tab.is_visible("against a made-up ceiling")
-  download_both_after(tab, "The ceiling is made up. Export it marked NOT PASSED.")
-  for file in tab.downloads() {
-    expect file.text().contains("NOT PASSED: the ceiling is made up")
-    expect not file.text().contains("Passed") and not file.text().contains("no tested ceiling")
+  for format in ["CSV", "C header"] {
+    text = download(tab, format, box: made_up_box)
+    expect text.contains("NOT PASSED: the ceiling is made up")
+    expect not text.contains("Passed") and not text.contains("no tested ceiling")
   }
+
+  expect tab.downloads().map(file => file.name) == marked_names
 }
 
 test "a map that's untested against a made-up ceiling is marked with both reasons" {
   tab = open_tab("/")
   press_all(tab, "ctrl+a f")
-  download_both_after(
-    tab,
-    "The ceiling is made up, and part of the map is untested. Export it marked NOT PASSED.",
-  )
-  for file in tab.downloads() {
-    expect file.text()
+  box = "The ceiling is made up, and part of the map is untested. Export it marked NOT PASSED."
+  for format in ["CSV", "C header"] {
+    expect download(tab, format, box: box)
       .contains("NOT PASSED: the ceiling is made up and part of this table has no tested ceiling")
   }
+
+  expect tab.downloads().map(file => file.name) == marked_names
 }
 
 test "the sample's ceiling is still made up with a row and a column off its ends" {
@@ -168,7 +157,8 @@ test "the sample's ceiling is still made up with a row and a column off its ends
   tab.type("Charge points in %", "0 15 35 55 65 75 85 95")
   tab.press("enter")
   expect verdict(tab) == "Passes" and tab.is_visible("against a made-up ceiling")
-  download_both_after(tab, "The ceiling is made up. Export it marked NOT PASSED.")
+  for format in ["CSV", "C header"] { _ = download(tab, format, box: made_up_box) }
+  expect tab.downloads().map(file => file.name) == marked_names
 }
 
 const step_refusal = "The step has to be from 0.1 to 100 A, in tenths of an amp."
@@ -208,11 +198,10 @@ test "whole axes that take the map past a made-up ceiling are marked with both r
   tab = tab_with(table_of("-20:1 50.5:1"), ceiling)
   expect verdict(tab) == "Passes" and tab.is_visible("against a made-up ceiling")
   tab.click("Export")
-  expect text_of(tab, "dialog label.alert")
-    == "The ceiling is made up. Export it marked NOT PASSED."
+  expect text_of(tab, "dialog label.alert") == made_up_box
   tab.click("Cancel")
   box = "The ceiling is made up, and whole axes take the map past its range. Export it marked NOT PASSED."
-  csv = download_in(tab, "Whole", "CSV", box: box)
+  csv = download(tab, "CSV", unit: "Whole", box: box)
   expect csv.starts_with(
     "NOT PASSED: the ceiling is made up and part of this table has no tested ceiling."
   )

@@ -48,3 +48,6 @@ pub fn level_tab(amps: Int) -> BrowserTab { tab_with(level_table(amps), level_ta
 
 // Moves the sample's untested row from 55 to 50 °C, and fits all of the map, which then passes.
 pub const mend_sample = "ctrl+down t 5 0 enter ctrl+a f"
+
+// The tick box that the mended sample's export takes.
+pub const made_up_box = "The ceiling is made up. Export it marked NOT PASSED."
