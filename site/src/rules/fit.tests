@@ -67,19 +67,32 @@ test "the widest tables and the highest currents don't overflow" {
   expect Check(lowered(limits, bare(ceiling), limits.whole()), bare(ceiling)).verdict == :passes
 }
 
+// Gives each cell that `is_tried` picks a tenth more, one at a time. Each has to put more crossings
+// over the allowed current than the map has.
+fn expect_no_room(map: Limits, envelope: Envelope, is_tried: fn(Size, Size) -> Bool) {
+  left_over = Check(map, envelope).count(:overshoots)
+  for row, cells in map.rows {
+    for column in 0..cells.size {
+      if not is_tried(row, column) { continue }
+      higher = edits.shifted(map, one_cell(row, column), 1)
+      expect Check(higher, envelope).count(:overshoots) > left_over
+    }
+  }
+}
+
+fn expect_no_needless_cut(before: Limits, after: Limits, envelope: Envelope) {
+  expect_no_room(after, envelope, (row, column) => {
+    expect after.rows[row][column].current <= before.rows[row][column].current
+    after.rows[row][column] != before.rows[row][column]
+  })
+}
+
 test "lowering an unlocked map mends every overshoot, and takes no more than it must" (seed: u32) {
   limits = edits.with_locks(random_limits(seed), random_limits(seed).whole(), false)
   ceiling = random_ceiling(seed)
   after = lowered(limits, bare(ceiling), limits.whole())
   expect Check(after, bare(ceiling)).verdict != :overshoots
-  for row, cells in after.rows {
-    for column, cell in cells {
-      expect cell.current <= limits.rows[row][column].current
-      if cell == limits.rows[row][column] { continue }
-      expect Check(edits.shifted(after, one_cell(row, column), 1), bare(ceiling)).verdict
-        == :overshoots
-    }
-  }
+  expect_no_needless_cut(limits, after, bare(ceiling))
 }
 
 test "with any locks and selection, each tenth that Fit takes mends a crossing" (
@@ -89,14 +102,7 @@ test "with any locks and selection, each tenth that Fit takes mends a crossing" 
   (limits, ceiling) = (random_limits(seed), random_ceiling(seed))
   range = Range { ..limits.whole(), top: Int(top) % limits.rows.size }
   after = lowered(limits, bare(ceiling), range)
-  left_over = Check(after, bare(ceiling)).count(:overshoots)
-  for row, cells in after.rows {
-    for column, cell in cells {
-      if cell == limits.rows[row][column] { continue }
-      given_back = edits.shifted(after, one_cell(row, column), 1)
-      expect Check(given_back, bare(ceiling)).count(:overshoots) > left_over
-    }
-  }
+  expect_no_needless_cut(limits, after, bare(ceiling))
 }
 
 test "raising lifts no spot that ends up over the ceiling or untested" (seed: u32) {
@@ -120,13 +126,7 @@ test "raising a map that passes leaves no unlocked cell with room for more" (see
   (limits, ceiling) = (random_limits(seed), generous_ceiling(seed))
   after = raised(limits, bare(ceiling), limits.whole())
   expect Check(after, bare(ceiling)).verdict == :passes
-  for row, cells in after.rows {
-    for column, cell in cells {
-      if cell.is_locked { continue }
-      expect Check(edits.shifted(after, one_cell(row, column), 1), bare(ceiling)).verdict
-        == :overshoots
-    }
-  }
+  expect_no_room(after, bare(ceiling), (row, column) => not after.rows[row][column].is_locked)
 }
 
 // An uneven ceiling with no blank, which reaches past any of `random_limits` and is above it.
@@ -141,12 +141,7 @@ test "with any allowances, Fit mends every overshoot, and takes no more than it 
   envelope = Envelope(ceiling, allowances)
   after = lowered(limits, envelope, limits.whole())
   expect Check(after, envelope).verdict != :overshoots
-  for row, cells in after.rows {
-    for column, cell in cells {
-      if cell == limits.rows[row][column] { continue }
-      expect Check(edits.shifted(after, one_cell(row, column), 1), envelope).verdict == :overshoots
-    }
-  }
+  expect_no_needless_cut(limits, after, envelope)
 }
 
 test "with any allowances, raising a map that passes uses all the room and no more" (
@@ -158,9 +153,5 @@ test "with any allowances, raising a map that passes uses all the room and no mo
   limits = grid.filled(shape.temperatures, shape.charges, Cell { current: 0 })
   after = raised(limits, envelope, limits.whole())
   expect Check(after, envelope).verdict == :passes
-  for row, cells in after.rows {
-    for column in 0..cells.size {
-      expect Check(edits.shifted(after, one_cell(row, column), 1), envelope).verdict == :overshoots
-    }
-  }
+  expect_no_room(after, envelope, (_, _) => true)
 }
