@@ -1,7 +1,7 @@
 #!/bin/sh
 # A C compiler accepts an exported header, and finds each current at its own temperature and charge
-# level. firmware.tests, edges.tests and axis_unit.tests check that these headers are what the page
-# writes.
+# level. rules/firmware.tests and tests/exporting/contents.tests check that these headers are what
+# the page writes.
 set -eu
 
 if ! command -v cc >/dev/null; then

@@ -1,13 +1,11 @@
 // Moving, adding and removing axis points in the dialogs.
 import test_tabs { BrowserTab, css, open_tab }
-import ./driving { cell, pick, press_all, row_of, selected, text_of, verdict }
-import ./fixtures { level_tab, sagging_ceiling, straight_map, tab_with, table_of }
+import ../driving { cell, pick, press_all, row_of, selected, text_of, verdict }
+import ../fixtures { level_tab, sagging_ceiling, straight_map, tab_with, table_of }
 
 with test_tabs
 
 fn temperatures(tab: BrowserTab) -> Text { text_of(tab, "#table tbody th").replace(" °C", "") }
-
-fn charges(tab: BrowserTab) -> Text { text_of(tab, "#table thead th").replace(" %", "") }
 
 test "the sample passes once its hottest row is moved and it's fitted, all from the keys" {
   tab = open_tab("/")
@@ -28,6 +26,8 @@ test "a point can't be moved onto or past its neighbor" {
   press_all(tab, "enter escape")
   expect tab.is_disabled("Undo")
 }
+
+fn charges(tab: BrowserTab) -> Text { text_of(tab, "#table thead th").replace(" %", "") }
 
 test "a column is added halfway to the next" {
   tab = open_tab("/")

@@ -1,7 +1,7 @@
-// The margin map. In the sample, x is 62 + 4.2 for each percent, and y is 34 + 3.76 for each degree
-// above -20 °C.
+// The margin map and the 3D view. In the sample, the map's x is 62 + 4.2 for each percent, and its
+// y is 34 + 3.76 for each degree above -20 °C.
 import test_tabs { BrowserTab, css, open_tab }
-import ./driving { press_all, selected, text_of }
+import ../driving { press_all, selected, text_of }
 
 with test_tabs
 

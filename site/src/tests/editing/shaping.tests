@@ -1,6 +1,6 @@
 // Scaling, blending, smoothing, locking and fitting, from the keyboard and the toolbar.
 import test_tabs { css, open_tab }
-import ./driving { cell, news, pick, press_all, text_of, verdict }
+import ../driving { cell, news, pick, press_all, text_of, verdict }
 
 with test_tabs
 
@@ -109,12 +109,4 @@ test "the shaping keys do nothing while the ceiling is showing" {
   tab = open_tab("/")
   press_all(tab, "g ctrl+a s + f r l")
   expect cell(tab, 0, 0) == "14.0" and tab.is_disabled("Undo")
-}
-
-test "the palette runs a command by name, and the help lists the keys" {
-  tab = open_tab("/")
-  press_all(tab, "ctrl+k l o c k enter")
-  expect news(tab) == "Locked 1 cell."
-  tab.press("?")
-  expect tab.has_text(css("dialog"), "Fit under the ceiling")
 }

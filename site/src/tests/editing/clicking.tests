@@ -1,9 +1,29 @@
-// A click that ends an entry can change the verdict, which moves the page under the pointer.
-import test_tabs { BrowserTab, css, wait }
-import ./driving { news, press_all, rows, selected, text_of }
-import ./fixtures { level_tab, level_table, tab_with, table_of }
+// Selecting cells with the pointer. A click that ends an entry can change the verdict, which moves
+// the page under the pointer.
+import test_tabs { BrowserTab, css, open_tab, wait }
+import ../driving { cell, news, pick, press_all, rows, selected, text_of }
+import ../fixtures { level_tab, level_table, tab_with, table_of }
 
 with test_tabs
+
+test "the pointer sweeps out a range, and stops when it's let go" {
+  tab = open_tab("/")
+  tab.drag(css("#cell-1-1"), css("#cell-2-3"))
+  tab.hover(css("#cell-6-6"))
+  expect selected(tab) == 6
+}
+
+test "a click elsewhere keeps an entry in the cell that it was typed in" {
+  tab = open_tab("/")
+  tab.press("8")
+  pick(tab, 4, 4)
+  expect (cell(tab, 0, 0), cell(tab, 4, 4)) == ("8.0", "161.0")
+  tab.press("7")
+  tab.click("Tested ceiling")
+  expect cell(tab, 4, 4) == "158.0"
+  tab.click("Limit map")
+  expect cell(tab, 4, 4) == "7.0"
+}
 
 // Holds the button as long as a person does, and the mouse still.
 fn click_slowly(tab: BrowserTab, target: Str) {

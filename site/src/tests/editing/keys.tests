@@ -1,10 +1,19 @@
-// With Caps Lock on, a letter comes as a capital, unless Shift is held.
+// The palette, the help sheet, and the shortcuts with Caps Lock on. A letter then comes as a
+// capital, unless Shift is held.
 import test_tabs { BrowserTab, css, open_tab }
-import ./driving { press_all, rows, selected }
-import ./fixtures { level_table, tab_with, table_of }
-import ./state/commands { Command }
+import ../../state/commands { Command }
+import ../driving { news, press_all, rows, selected }
+import ../fixtures { level_table, tab_with, table_of }
 
 with test_tabs
+
+test "the palette runs a command by name, and the help lists the keys" {
+  tab = open_tab("/")
+  press_all(tab, "ctrl+k l o c k enter")
+  expect news(tab) == "Locked 1 cell."
+  tab.press("?")
+  expect tab.has_text(css("dialog"), "Fit under the ceiling")
+}
 
 // Holds each of the keys in turn, as in "ctrl+C". Unlike `press`, this sends a letter as it's
 // given.

@@ -1,7 +1,7 @@
 // In tables too large for their panel, the cells that the next key would change are in sight.
 import test_tabs { BrowserTab, css, open_tab }
-import ./driving { drop_file, press_all }
-import ./fixtures { square_table }
+import ../driving { drop_file, press_all }
+import ../fixtures { square_table }
 
 with test_tabs
 

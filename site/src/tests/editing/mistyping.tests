@@ -1,9 +1,18 @@
 // An entry that isn't a current holds everything back, until it's corrected or dropped.
 import test_tabs { BoundingBox, BrowserTab, css, open_tab }
-import ./driving { news, pick, press_all, rows, text_of, verdict }
-import ./fixtures { level_tab }
+import ../driving { cell, news, pick, press_all, rows, text_of, verdict }
+import ../fixtures { level_tab }
 
 with test_tabs
+
+test "an entry that isn't a current stays open, and Escape drops it" {
+  tab = open_tab("/")
+  press_all(tab, "1 . . enter")
+  expect news(tab) == "“1..” isn't a current from 0 to 9999.9 A."
+  expect tab.is_focused("Current in amps")
+  press_all(tab, "escape down 5 enter")
+  expect (cell(tab, 0, 0), cell(tab, 1, 0)) == ("12.5", "5.0")
+}
 
 const refusal = "“3o” isn't a current from 0 to 9999.9 A."
 

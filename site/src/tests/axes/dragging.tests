@@ -1,8 +1,8 @@
 // Dragging the margin map's handles. In the sample, the row at 55 °C has its handle at y = 316, and
 // each degree is 3.76 units.
 import test_tabs { BrowserTab, css, open_tab }
-import ./driving { cell, news, press_all, text_of, verdict }
-import ./state/commands { Command }
+import ../../state/commands { Command }
+import ../driving { cell, news, press_all, text_of, verdict }
 
 with test_tabs
 

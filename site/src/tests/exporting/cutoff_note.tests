@@ -1,7 +1,8 @@
-// What the page and the files say about charging beyond the ceiling's edges.
+// The note on charging beyond the cut-offs, by the verdict and in the export, and the cut-offs that
+// the files give with it.
 import test_tabs { BrowserTab, open_tab }
-import ./driving { allow, constants, download, press_all, text_of, type_allowances, verdict }
-import ./fixtures {
+import ../driving { allow, constants, download, press_all, text_of, verdict }
+import ../fixtures {
   made_up_box, mend_sample, ridged_map, sagging_ceiling, straight_map, tab_with, table_of,
 }
 
@@ -18,6 +19,15 @@ fn note(tab: BrowserTab) -> Text {
   shown
 }
 
+test "the mended sample would go on charging below -20 and above 50 °C" {
+  tab = open_tab("/")
+  press_all(tab, mend_sample)
+  expect note(tab) == preface + "12.5 A below -20 °C and 133.0 A above 50 °C."
+  header = download(tab, "C header", box: made_up_box)
+  expect constants(header)
+    == ["BELOW_TEMPERATURE -200", "ABOVE_TEMPERATURE 500", "BELOW_LEVEL 0", "ABOVE_LEVEL 1000"]
+}
+
 const constants_of_sagging: List<Text> = [
   "BELOW_TEMPERATURE 0",
   "ABOVE_TEMPERATURE 200",
@@ -27,15 +37,6 @@ const constants_of_sagging: List<Text> = [
 
 const stop_of_sagging =
   "Charging must be stopped outside the ceiling's range of 0 to 20 degC and 0 to 100 %"
-
-test "the mended sample would go on charging below -20 and above 50 °C" {
-  tab = open_tab("/")
-  press_all(tab, mend_sample)
-  expect note(tab) == preface + "12.5 A below -20 °C and 133.0 A above 50 °C."
-  header = download(tab, "C header", box: made_up_box)
-  expect constants(header)
-    == ["BELOW_TEMPERATURE -200", "ABOVE_TEMPERATURE 500", "BELOW_LEVEL 0", "ABOVE_LEVEL 1000"]
-}
 
 test "the edges are the ceiling's, even where the map ends sooner" {
   tab = tab_with(table_of("0:20 10:30"), sagging_ceiling)
@@ -92,32 +93,6 @@ test "cut-offs of charge move too, unless they're at 0 or 100 %" {
       + "4.0 A below 2 °C, 4.0 A above 18 °C, 20.0 A below 13 % and 20.0 A above 87 %."
   expect constants(download(tab, "C header"))
     == ["BELOW_TEMPERATURE 20", "ABOVE_TEMPERATURE 180", "BELOW_LEVEL 130", "ABOVE_LEVEL 870"]
-}
-
-// test/header.sh gives this same file to a C compiler.
-const header_with_allowances: Str = embed "rules/golden/with-allowances.h"
-
-test "both files give the moved cut-offs and the allowances" {
-  tab = tab_with(ridged_map, sagging_ceiling)
-  allow(tab, "2", "3", "5")
-  corner = "steps of 500 mA by 0.1 degC (down) and 0.1 % (across). "
-    + "Allows for a temperature error of 2 degC and a charge-level error of 3 % with a safety margin of 5 %. "
-    + "Charging must be stopped at readings outside the cut-offs of 2 to 18 degC and 0 to 100 %"
-  expect download(tab, "CSV").lines() == ["{corner},0,1000", "0,0,0", "100,40,40", "200,0,0"]
-  expect download(tab, "C header") == header_with_allowances
-}
-
-test "if the cut-offs meet, the page says so, and there's no export" {
-  reason = "The errors make two cut-offs meet or cross, so no reading is left to charge at."
-  tab = tab_with(ridged_map, sagging_ceiling)
-  tab.press("m")
-  type_allowances(tab, "10", "3", "0")
-  expect text_of(tab, ".outcome").contains(reason)
-  tab.press("enter")
-  expect verdict(tab) == "Passes" and text_of(tab, "header .beyond") == reason
-  press_all(tab, "e enter")
-  expect text_of(tab, "dialog .alert") == "{reason} There's nothing to export."
-  expect tab.is_disabled("Download") and tab.downloads().is_empty()
 }
 
 const file_preface = "Beyond its cut-offs, this file still charges at up to "

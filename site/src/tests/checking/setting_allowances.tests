@@ -1,27 +1,26 @@
 // Setting the allowances, and keeping them.
-import test_tabs { BrowserTab, css, open_tab }
-import ./driving {
-  allow, ceiling_in, cell, drop_file, news, press_all, row_of, text_of, type_allowances, verdict,
+import test_tabs { css, open_tab }
+import ../driving {
+  allow, allowances_in, ceiling_in, cell, drop_file, news, press_all, row_of, text_of,
+  type_allowances, verdict,
 }
-import ./fixtures { sagging_ceiling, straight_map, tab_with }
+import ../fixtures { sagging_ceiling, straight_map, tab_with }
 
 with test_tabs
 
 const all_three = "Allowing for ±2 °C, ±3 % and a margin of 5 %."
 
-fn shown(tab: BrowserTab) -> Text { text_of(tab, "header .allowances") }
-
 test "the keys set all three as one step for Undo" {
   tab = open_tab("/")
-  expect shown(tab) == ""
+  expect allowances_in(tab) == ""
   press_all(tab, "m 2 tab 3 tab 5 enter")
-  expect shown(tab) == all_three and news(tab) == "Set the allowances."
+  expect allowances_in(tab) == all_three and news(tab) == "Set the allowances."
   tab.press("ctrl+z")
-  expect shown(tab) == "" and tab.is_disabled("Undo")
+  expect allowances_in(tab) == "" and tab.is_disabled("Undo")
   tab.press("ctrl+shift+z")
-  expect shown(tab) == all_three
+  expect allowances_in(tab) == all_three
   press_all(tab, "m enter")
-  expect shown(tab) == all_three and news(tab) == "Nothing changed."
+  expect allowances_in(tab) == all_three and news(tab) == "Nothing changed."
 }
 
 test "their verdict shows before they're accepted, and they change neither table" {
@@ -29,7 +28,7 @@ test "their verdict shows before they're accepted, and they change neither table
   tab.click("Allowances for error and margin")
   type_allowances(tab, "0", "0", "0.1")
   expect text_of(tab, ".outcome p") == "Doesn't pass: 1 overshoot"
-  expect verdict(tab) == "Passes" and shown(tab) == ""
+  expect verdict(tab) == "Passes" and allowances_in(tab) == ""
   tab.click("Set the allowances")
   expect verdict(tab) == "Doesn't pass: 1 overshoot"
   expect [0, 1, 2].map(row => row_of(tab, row)) == ["20.0 20.0", "30.0 30.0", "100.0 100.0"]
@@ -41,14 +40,14 @@ test "they outlast a reload, opening either table, and bringing back the sample"
   tab = open_tab("/")
   allow(tab, "2", "3", "5")
   tab.reload()
-  expect shown(tab) == all_three
+  expect allowances_in(tab) == all_three
   drop_file(tab, "limits", straight_map)
-  expect cell(tab, 1, 0) == "100.0" and shown(tab) == all_three
+  expect cell(tab, 1, 0) == "100.0" and allowances_in(tab) == all_three
   drop_file(tab, "ceiling", sagging_ceiling)
-  expect cell(tab, 1, 0) == "30.0" and shown(tab) == all_three
+  expect cell(tab, 1, 0) == "30.0" and allowances_in(tab) == all_three
   tab.press("o")
   tab.click("Bring back the sample")
-  expect cell(tab, 1, 0) == "34.0" and shown(tab) == all_three
+  expect cell(tab, 1, 0) == "34.0" and allowances_in(tab) == all_three
 }
 
 test "an error that's negative, too fine, too large or blank is refused, and changes nothing" {
@@ -58,18 +57,9 @@ test "an error that's negative, too fine, too large or blank is refused, and cha
     == "The temperature error has to be from 0 to 10 °C, with at most one decimal."
   expect tab.is_disabled("Set the allowances")
   tab.press("escape")
-  expect shown(tab) == "" and tab.is_disabled("Undo") and tab.stored(:local, "project") is none
-}
-
-// As the page saved it before there were allowances.
-const older_project: Str = embed "rules/golden/project-without-allowances.json"
-
-test "an older project opens with its tables and locks, and no allowances" {
-  tab = open_tab("/")
-  tab.store(:local, "project", older_project)
-  tab.reload()
-  expect row_of(tab, 0) == "7.0 20.0" and tab.count(css("#cell-0-0 .lock")) == 1
-  expect ceiling_in(tab) == sagging_ceiling and shown(tab) == ""
+  expect allowances_in(tab) == ""
+    and tab.is_disabled("Undo")
+    and tab.stored(:local, "project") is none
 }
 
 test "another tab's allowances show here, and close a dialog that would put the old ones back" {
@@ -77,5 +67,5 @@ test "another tab's allowances show here, and close a dialog that would put the 
   tab.press("m")
   expect tab.count(css("dialog")) == 1
   allow(open_tab("/"), "2", "3", "5")
-  expect shown(tab) == all_three and tab.count(css("dialog")) == 0
+  expect allowances_in(tab) == all_three and tab.count(css("dialog")) == 0
 }

@@ -30,6 +30,15 @@ pub fn download(tab: BrowserTab, format: Str, unit: Str? = none, box: Str? = non
   (tab.downloads().last() else panic("nothing was downloaded")).text()
 }
 
+// The unit and the step that the export opens on.
+pub fn export_settings(tab: BrowserTab) -> Text {
+  tab.click("Export")
+  unit = text_of(tab, `.unit [aria-pressed="true"]`)
+  step = tab.value("Controller step in amps")
+  tab.click("Cancel")
+  "{unit}, {step} A"
+}
+
 // A header's four cut-offs.
 pub fn constants(header: Str) -> List<Text> {
   header.lines()
@@ -47,6 +56,8 @@ pub fn type_allowances(tab: BrowserTab, temperature: Str, charge: Str, margin: S
   tab.type("Charge-level error in points of %", charge)
   tab.type("Safety margin in % of the ceiling", margin)
 }
+
+pub fn allowances_in(tab: BrowserTab) -> Text { text_of(tab, "header .allowances") }
 
 pub fn pick(tab: BrowserTab, row: Int, column: Int) {
   tab.click(css("#cell-{row}-{column} .current"))

@@ -1,6 +1,9 @@
-// Work that's been saved isn't lost.
+// Saving in the browser. Work that's been saved isn't lost, whatever saved it.
 import test_tabs { BrowserTab, css, open_tab }
-import ./driving { cell, news, press_all, text_of }
+import ../driving {
+  allowances_in, ceiling_in, cell, export_settings, news, press_all, row_of, text_of,
+}
+import ../fixtures { sagging_ceiling }
 
 with test_tabs
 
@@ -128,4 +131,44 @@ test "the browser asks before a tab is left, just while it has edits that couldn
   press_all(tab, "6 enter")
   tab.reload()
   expect tab.browser_messages() == ["Leave site?"] and cell(tab, 0, 0) == "5.0"
+}
+
+test "editing goes on when the browser can't save" {
+  tab = open_tab("/")
+  tab.set_storage_full(true)
+  press_all(tab, "5 enter 6 enter")
+  expect (cell(tab, 0, 0), cell(tab, 1, 0)) == ("5.0", "6.0")
+}
+
+test "a saved project whose axis doesn't increase isn't used, and the page says so" {
+  tab = open_tab("/")
+  press_all(tab, "7 enter")
+  saved = tab.stored(:local, "project") else ""
+  tab.store(:local, "project", saved.replace("[-200,-100,-50,", "[-200,-200,-50,"))
+  tab.reload()
+  expect cell(tab, 0, 0) == "12.5"
+  expect tab.is_visible("What this browser had saved couldn't be read, so this is the sample.")
+}
+
+// As the page saved it before there were allowances.
+const without_allowances: Str = embed "../../rules/golden/project-without-allowances.json"
+
+test "an older project opens with its tables and locks, and no allowances" {
+  tab = open_tab("/")
+  tab.store(:local, "project", without_allowances)
+  tab.reload()
+  expect row_of(tab, 0) == "7.0 20.0" and tab.count(css("#cell-0-0 .lock")) == 1
+  expect ceiling_in(tab) == sagging_ceiling and allowances_in(tab) == ""
+}
+
+// As the page saved it before there was a choice of unit.
+const without_axis_unit: Str = embed "../../rules/golden/project-without-axis-unit.json"
+
+test "an older project opens with its tables, locks, allowances and step, on Tenths" {
+  tab = open_tab("/")
+  tab.store(:local, "project", without_axis_unit)
+  tab.reload()
+  expect row_of(tab, 0) == "7.0 10.0" and tab.count(css("#cell-0-0 .lock")) == 1
+  expect ceiling_in(tab) == sagging_ceiling and export_settings(tab) == "Tenths, 2 A"
+  expect text_of(tab, "header .allowances") == "Allowing for ±2 °C, ±3 % and a margin of 5 %."
 }

@@ -1,6 +1,7 @@
+// The readout at a spot, and the slices through it.
 import test_tabs { BrowserTab, css, open_tab }
-import ./driving { allow, pick, press_all, text_of }
-import ./fixtures { tab_with, table_of }
+import ../driving { allow, pick, press_all, text_of }
+import ../fixtures { tab_with, table_of }
 
 with test_tabs
 

@@ -1,6 +1,7 @@
+// The list of findings, and its buttons.
 import test_tabs { BrowserTab, css, open_tab }
-import ./driving { ceiling_in, cell, press_all, selected, text_of, verdict }
-import ./fixtures { mend_sample, sagging_ceiling, straight_map, tab_with }
+import ../driving { ceiling_in, cell, press_all, selected, text_of, verdict }
+import ../fixtures { mend_sample, sagging_ceiling, straight_map, tab_with }
 
 with test_tabs
 

@@ -1,18 +1,11 @@
 // What the page makes of a map, once there are allowances.
 import test_tabs { BrowserTab, css, open_tab }
-import ./driving { allow, ceiling_in, constants, download, press_all, row_of, text_of, verdict }
-import ./fixtures { made_up_box, mend_sample, tab_with, table_of }
+import ../driving { allow, ceiling_in, constants, download, press_all, row_of, text_of, verdict }
+import ../fixtures { made_up_box, mend_sample, tab_with, table_of }
 
 with test_tabs
 
 fn worst(tab: BrowserTab) -> Text { tab.texts(css(".findings .worst"))[0] }
-
-fn read_at(tab: BrowserTab, temperature: Str) -> Text {
-  tab.press("p")
-  tab.type("Temperature in °C", temperature)
-  tab.press("enter")
-  text_of(tab, ".readout > *")
-}
 
 const peak = table_of("0:20 20:100 40:60")
 
@@ -61,6 +54,13 @@ test "the margin rounds the ceiling down, for the check, for Raise and for what'
   expect tab.is_visible("No crossing is over the allowed current, untested or far below it.")
   press_all(tab, "5 enter escape l ctrl+a r")
   expect (row_of(tab, 0), row_of(tab, 1)) == ("5.0 11.2", "11.2 11.2")
+}
+
+fn read_at(tab: BrowserTab, temperature: Str) -> Text {
+  tab.press("p")
+  tab.type("Temperature in °C", temperature)
+  tab.press("enter")
+  text_of(tab, ".readout > *")
 }
 
 const blank_at_30 = table_of("0:50 10:50 20:50 30:")

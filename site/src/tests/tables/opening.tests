@@ -1,6 +1,10 @@
+// Opening and saving tables as CSV files.
 import test_tabs { BrowserTab, css, open_tab }
-import ./driving { cell, drop_file, news, press_all, rows, text_of, verdict }
-import ./fixtures { level_tab, level_table, mend_sample, square_table, table_of }
+import ../driving { allow, cell, download, drop_file, news, press_all, rows, text_of, verdict }
+import ../fixtures {
+  level_tab, level_table, made_up_box, mend_sample, ridged_map, sagging_ceiling, square_table,
+  tab_with, table_of,
+}
 
 with test_tabs
 
@@ -47,16 +51,6 @@ test "opening a ceiling keeps the locks, and opening a map or the sample replace
   expect cell(tab, 0, 0) == "12.5" and tab.count(css("#table .lock")) == 0
 }
 
-test "a saved project whose axis doesn't increase isn't used, and the page says so" {
-  tab = open_tab("/")
-  press_all(tab, "7 enter")
-  saved = tab.stored(:local, "project") else ""
-  tab.store(:local, "project", saved.replace("[-200,-100,-50,", "[-200,-200,-50,"))
-  tab.reload()
-  expect cell(tab, 0, 0) == "12.5"
-  expect tab.is_visible("What this browser had saved couldn't be read, so this is the sample.")
-}
-
 // A table of the most points, 3 apart from `first`, whose currents zigzag around `amps`.
 fn zigzag(first: Int, amps: Int) -> Text {
   points = List.filled_by(32, index => first + 3 * index)
@@ -72,57 +66,6 @@ test "the largest tables are checked and fitted" {
   expect verdict(tab).contains("overshoot")
   press_all(tab, "ctrl+a f")
   expect verdict(tab) == "Doesn't pass: 1 untested region"
-}
-
-test "her own map doesn't pass against the sample's ceiling without a word about that" {
-  tab = open_tab("/")
-  drop_file(tab, "limits", table_of("-20:1 0:1 25:50,10 45:50,10"))
-  expect verdict(tab) == "Passes"
-  expect text_of(tab, "header").contains("made-up")
-  tab.press("e")
-  expect text_of(tab, "dialog").contains("made-up")
-}
-
-// Whether the verdict and the export each say that the ceiling is made up.
-fn cautions(tab: BrowserTab) -> (Bool, Bool) {
-  tab.click("Export")
-  found = (text_of(tab, "header").contains("made-up"), text_of(tab, "dialog").contains("made-up"))
-  tab.click("Cancel")
-  found
-}
-
-test "the sample's ceiling is called made up, through any change to the map or to part of it" {
-  set_time_limit(120s)
-  tab = open_tab("/")
-  press_all(
-    tab,
-    each(
-      "",
-      "ctrl+a f",
-      "ctrl+a 1 enter",
-      mend_sample,
-      "g 1 3 enter",
-      "g shift+end 9 enter",
-      "g ctrl+end c 9 9 enter",
-      "g ctrl+a 3 0 0 enter ctrl+z",
-    ),
-  )
-  tab.reload()
-  expect cautions(tab) == (true, true)
-}
-
-test "a ceiling that's opened or typed in isn't called made up, until the sample is back" {
-  tab = open_tab("/")
-  if each(true, false) {
-    drop_file(tab, "ceiling", table_of("-20:14,2 50:140,30"))
-  } else {
-    press_all(tab, "g ctrl+a 1 4 enter")
-  }
-
-  expect cautions(tab) == (false, false)
-  tab.press("o")
-  tab.click("Bring back the sample")
-  expect cautions(tab) == (true, true)
 }
 
 // A good ceiling, with enough blank lines after it to take this many bytes.
@@ -151,4 +94,31 @@ test "a file of just a million bytes opens" {
   tab = level_tab(40)
   drop_file(tab, "ceiling", padded_to(1_000_000))
   expect rows(tab) == "70 70 70, 70 70 70, 70 70 70"
+}
+
+// Opens the file as each table in turn.
+fn expect_refused(tab: BrowserTab, csv: Str) {
+  saved = tab.stored(:local, "project")
+  for layer in ["limits", "ceiling"] {
+    tab.reload()
+    drop_file(tab, layer, csv)
+    expect text_of(tab, ".toast")
+      .contains("lab.csv wasn't opened. It's a controller's file, which is in steps and not amps.")
+    tab.click("Close")
+    expect tab.stored(:local, "project") == saved and tab.is_disabled("Undo")
+  }
+}
+
+test "Tables refuses a controller's CSV, in either unit and as either table" {
+  set_time_limit(120s)
+  tab = tab_with(ridged_map, sagging_ceiling)
+  allow(tab, "2", "3", "5")
+  expect_refused(tab, download(tab, "CSV", unit: each("Whole", "Tenths")))
+}
+
+test "Tables refuses one that's marked NOT PASSED too" {
+  set_time_limit(120s)
+  tab = open_tab("/")
+  press_all(tab, mend_sample)
+  expect_refused(tab, download(tab, "CSV", unit: each("Whole", "Tenths"), box: made_up_box))
 }
