@@ -82,7 +82,7 @@ pub fn findings_of(check: Check, limits: Limits, slack: Slack) -> List<Finding> 
         every x in 0..check.charges.size { kinds[y][x] is none }
       }
 
-      invariant every x in 0..column { kinds[row][x] is none }
+      invariant every x in 0..column { kinds[row][x] is none }  // This row is cleared so far.
 
       kind = kinds[row][column] else continue
       region = take_region(edit kinds, kind, row, column)

@@ -62,6 +62,8 @@ proof fn budget_decides(
   (rows, columns) =
     (limits.temperatures.locate(spot.temperature), limits.charges.locate(spot.charge))
   prove load(currents, budget.shares) == bilinear(currents, rows, columns)
+
+  // So the load is the top of the limit's fraction, whose bottom is the same as it was.
   prove bilinear(currents, rows, columns) == limit_at(after, spot).sum
   prove limit_at(after, spot).weight == limit_at(limits, spot).weight
   if envelope.allowed_at(spot).current is some(tested) {

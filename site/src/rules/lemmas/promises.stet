@@ -130,7 +130,7 @@ proof fn cells_bound_the_surface(lower: Ceiling, upper: Ceiling, share: Int, spo
   prove low.sum == rows.low_weight * low_top + rows.high_weight * low_bottom
   prove high.sum == rows.low_weight * top + rows.high_weight * bottom
   prove 1000 * low_top <= share * top
-  prove 1000 * low_bottom <= share * bottom
+  prove 1000 * low_bottom <= share * bottom  // The blend needs both rows.
   ends_bound_the_blend(rows, share, low_top, low_bottom, low.sum, top, bottom, high.sum)
 }
 
